@@ -1,0 +1,16 @@
+// Masses and marks, and the sums on them that both the server and the page's previews need.
+
+pub type Milligrams = Int where 0 <= it <= 1_000_000, "Enter whole milligrams, from 0 to 1,000,000."
+
+// A mass that can't be nothing.
+pub type Portion = Int where 1 <= it <= 1_000_000, "Enter whole milligrams, from 1 to 1,000,000."
+
+pub type Marks = Decimal(2)
+
+// The marks that 100 mg costs.
+pub type Price = Marks where 0 <= it <= 100, "Enter a price from 0 to 100 marks."
+
+// `best_yield` is the most product that `minimum` of starting material can give.
+pub data Targets { minimum: Portion, best_yield: Portion }
+
+pub fn mg(amount: Int) -> Text { "{amount.with_commas()} mg" }
