@@ -14,3 +14,4 @@ pub type Price = Marks where 0 <= it <= 100, "Enter a price from 0 to 100 marks.
 pub data Targets { minimum: Portion, best_yield: Portion }
 
 pub fn mg(amount: Int) -> Text { "{amount.with_commas()} mg" }
+pub fn marks(cost: Marks) -> Text { "{cost} marks" }

@@ -25,3 +25,22 @@
 .sign-in-again > .row { order: -1 }
 .sign-in-again::backdrop { background: var(--background) }
 fieldset[name=code] { display: contents }
+
+/* Forms */
+.form-dialog { width: 38rem }
+.form-dialog > h2 { margin-bottom: 1rem }
+.field-pairs { display: grid; grid-template-columns: repeat(auto-fit, minmax(12rem, 1fr)); gap: 1rem; align-items: start }
+
+/* A row of small labeled figures */
+.figures { display: flex; flex-wrap: wrap; gap: 0.5rem 1rem; margin: 0 }
+.figures > div { min-width: 6.75rem }
+.figures dt { font-size: 0.8rem; font-weight: 400; color: var(--muted-foreground) }
+.figures dd { margin: 0; font-weight: 600; font-variant-numeric: tabular-nums }
+
+/* The course's chain */
+.chain { display: grid; gap: 0.5rem; margin: 0; padding: 0; list-style: none }
+.chain > li { padding: 0.85rem 1rem; border: 1px solid var(--border); border-radius: var(--radius); background: var(--card) }
+.step { display: flex; flex: 1; flex-wrap: wrap; align-items: center; gap: 0.75rem 1rem }
+.step-number { display: grid; place-items: center; width: 2.25rem; height: 2.5rem; font-weight: 700; color: var(--primary-foreground); background: var(--primary); clip-path: polygon(50% 0, 100% 25%, 100% 75%, 50% 100%, 0 75%, 0 25%) }
+.step-name { flex: 1 1 12rem; overflow-wrap: anywhere }
+.step-buttons:has(button) { display: flex; width: 4.5rem }

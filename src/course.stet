@@ -1,12 +1,66 @@
 // The course's chain of steps, which the class reads and an instructor sets.
-import server/backend { User }
-import ../share/plan { Link, Settings }
+import calls { Edit, Seen }
+import server/backend { Tx, User }
+import ../share/plan { Details, Link, Settings, Step, max_steps }
 import ./access
 import ./state { State }
 
-pub data Outline { settings: Settings, chain: List<Link> }
+pub data Outline { settings: Settings, issue: Int, chain: List<Link>, may_edit: Bool }
 
 export query outline(user: User, db: State) -> Outline {
   course = access.course(db, user)
-  Outline { settings: course.settings, chain: course.chain() }
+  Outline {
+    settings: course.settings,
+    issue: course.issue(),
+    chain: course.chain(),
+    may_edit: access.may_plan(user),
+  }
+}
+
+export mutation set_settings(user: User, edit db: State, change: Edit<Settings>) -> Settings {
+  access.check_may_plan(user)
+  db.course.settings = change.over(db.course.settings)
+  db.course.settings
+}
+
+export mutation add_step(user: User, edit db: State, edit tx: Tx, details: Details) {
+  access.check_may_plan(user)
+  if db.course.steps.size >= max_steps {
+    fail calls.invalid("A course can have up to {max_steps} steps.")
+  }
+
+  db.course.steps.push(Step { id: tx.new_id(), details })
+}
+
+export mutation update_step(
+  user: User,
+  edit db: State,
+  id: Text,
+  change: Edit<Details>,
+) -> Details {
+  access.check_may_plan(user)
+  at = position_of(db, id)
+  details = change.over(db.course.steps[at].details)
+  db.course.steps[at].details = details
+  details
+}
+
+export mutation remove_step(user: User, edit db: State, id: Text, seen: Seen<Details>) {
+  access.check_may_plan(user)
+  at = position_of(db, id)
+  seen.check_unchanged(db.course.steps[at].details)
+  _ = db.course.steps.remove(at)
+}
+
+// Puts a step just before another, or else last.
+export mutation move_step(user: User, edit db: State, id: Text, before_id: Text?) {
+  access.check_may_plan(user)
+  step = db.course.steps.remove(position_of(db, id))
+  to = if before_id is some(other) { position_of(db, other) } else { db.course.steps.size }
+  db.course.steps.insert(to, step)
+}
+
+fn position_of(db: State, id: Str) -> Size {
+  db.course.steps.find_where(step => step.id == id)
+    else fail calls.not_found("That step has been removed.")
 }

@@ -1,10 +1,95 @@
-import test_tabs
-import server/scenarios
+import test_tabs { css }
+import server/scenarios { TestClient }
+import ../share/amounts { Price, Targets }
 import ./account { signed_in }
 import ./main { play }
+import ./people { invited }
 
-test "a new course has no steps" with scenarios, test_tabs {
+pub fn step(title: Str, product: Str, minimum: Int, best_yield: Int, price: Price) -> Details {
+  Details { title, product, day: none, targets: Targets { minimum, best_yield }, price }
+}
+
+// Sets the course that most scenes use, in which everyone is issued 2,000 mg. Returns the
+// instructor.
+pub fn set_course() -> TestClient {
+  instructor = signed_in("admin")
+  instructor.send(Server.course.add_step(step("Acetylation", "amide", 1_000, 1_200, 1)))
+  instructor.send(Server.course.add_step(step("Oxidation", "acid", 800, 600, 1.5)))
+  instructor.send(Server.course.add_step(step("Esterification", "ester", 300, 360, 2)))
+  instructor
+}
+
+pub fn chain(reader: TestClient) -> List<Link> { reader.send(Server.course.outline()).chain }
+
+test "an instructor names the course, and adds, edits and removes a step"
+    with scenarios, test_tabs {
   play(() => {
-    expect signed_in("admin").open_tab("/course").is_visible("The course has no steps yet.")
+    tab = signed_in("admin").open_tab("/course")
+    expect tab.is_visible("The course has no steps yet.")
+    tab.click("Settings")
+    tab.type("Course name", "Organic II")
+    tab.type("First starting material", "aniline")
+    tab.type("Issued to each student", "900")
+    tab.click("Save")
+    expect tab.is_visible("Organic II")
+      and tab.is_visible("Everyone starts with 900 mg of aniline.")
+
+    tab.click("Add a step")
+    tab.type("Experiment", "Acetylation")
+    tab.type("Product", "acetanilide")
+    tab.type("Minimum to start", "0")
+    tab.type("Best possible yield", "1450")
+    tab.type("Marks per 100 mg of top-up", "1.5")
+    tab.click("Add")
+    expect tab.is_visible("Enter whole milligrams, from 1 to 1,000,000.")
+    tab.type("Minimum to start", "1000")
+    tab.click("Add")
+    expect tab.texts(css(".step dd")) == ["Not set", "1,000 mg", "1,450 mg", "1.50 marks"]
+    expect tab.is_visible("Everyone starts with 1,000 mg of aniline.")
+
+    tab.click("Edit Acetylation")
+    tab.type("Lab day (optional)", "2027-03-09")
+    tab.click("Save")
+    expect tab.is_visible("Mar 9, 2027")
+    tab.click("Remove Acetylation")
+    tab.click("Remove")
+    expect tab.is_visible("The course has no steps yet.")
+  })
+}
+
+test "moving a step changes what each one starts from" with scenarios, test_tabs {
+  play(() => {
+    instructor = set_course()
+    links = chain(instructor)
+    instructor.send(Server.course.move_step(links[2].id, links[1].id))
+    expect instructor.open_tab("/course").texts(css(".step-name p"))
+      == ["starting material → amide", "amide → ester", "ester → acid"]
+  })
+}
+
+test "students and assistants read the course, but can't change it" with scenarios, test_tabs {
+  play(() => {
+    link = copy chain(set_course())[0]
+    (reader, _) = invited("ann", each(:student, :assistant))
+    tab = reader.open_tab("/course")
+    expect tab.count(css(".step")) == 3 and tab.count(css("main button")) == 0
+
+    settings = reader.send(Server.course.outline()).settings
+    replies = [
+      reader.post_call(Server.course.set_settings(Edit.of(settings, settings))),
+      reader.post_call(Server.course.add_step(link.details)),
+      reader.post_call(Server.course.update_step(link.id, Edit.of(link.details, link.details))),
+      reader.post_call(Server.course.move_step(link.id, none)),
+      reader.post_call(Server.course.remove_step(link.id, Seen.of(link.details))),
+    ]
+    expect replies.all(reply => reply.contains("Only an instructor can do that."))
+  })
+}
+
+test "a course has at most 20 steps" with scenarios {
+  play(() => {
+    (instructor, adding) = (signed_in("admin"), Server.course.add_step(step("A", "b", 1, 1, 0)))
+    for _ in 0..20 { instructor.send(adding) }
+    expect instructor.send(adding) fails e and e.message == "A course can have up to 20 steps."
   })
 }
