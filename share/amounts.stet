@@ -15,3 +15,10 @@ pub data Targets { minimum: Portion, best_yield: Portion }
 
 pub fn mg(amount: Int) -> Text { "{amount.with_commas()} mg" }
 pub fn marks(cost: Marks) -> Text { "{cost} marks" }
+
+// The most product that this much starting material can give.
+pub fn Targets.best_from(self, used: Milligrams) -> Int {
+  claim result * @minimum <= used * @best_yield < (result + 1) * @minimum
+
+  used * @best_yield / @minimum
+}

@@ -1,0 +1,155 @@
+// One student's notebook, and each change that can be made to it. Who may make a change is decided
+// in access.stet. A step is known here by its position in the chain, from 0.
+import calls
+import ../share/amounts { Marks, Milligrams, Portion, Targets, mg }
+
+pub type Note = Text where it.char_count() <= 300, "Keep the note to 300 characters."
+
+pub type Reason = Text
+  where not it.is_blank() and it.char_count() <= 300, "Give a reason of up to 300 characters."
+
+// What the student writes down. `recovered` is none until the product has been weighed.
+pub data Figures { used: Portion, recovered: Milligrams?, note: Note = "" }
+
+pub type Review = unconfirmed | confirmed | sent_back(reason: Reason)
+
+// `targets` are the step's at the time, since the instructor may change them later.
+pub data Weighing { figures: Figures, targets: Targets, logged_at: Moment, review: Review }
+
+// Starting material from the stockroom, for one step.
+pub data TopUp { step: Size, amount: Portion, cost: Marks, note: Note, asked_at: Moment }
+
+pub data Notebook {
+  issued: Milligrams = 0,          // for the first step
+  weighings: List<Weighing> = [],  // one for each step that has been started
+  top_ups: List<TopUp> = [],       // those that have been granted
+  request: TopUp? = none,
+}
+
+// The first step that isn't confirmed.
+pub fn Notebook.current_step(self) -> Size {
+  is_open = @weighings.last() is some(last) and last.review is not :confirmed
+  if is_open { @weighings.size - 1 } else { @weighings.size }
+}
+
+// What the student brings to a step, which is nothing until the step before it is confirmed.
+pub fn Notebook.carried_into(self, step: Size) -> Milligrams {
+  if step == 0 { return @issued }
+  previous = @weighings.get(step - 1) else return 0
+  if previous.review is :confirmed { previous.figures.recovered else 0 } else { 0 }
+}
+
+pub fn Notebook.granted_for(self, step: Size) -> Int {
+  @top_ups.sum(top_up => if top_up.step == step { top_up.amount } else { 0 })
+}
+
+pub fn Notebook.available_for(self, step: Size) -> Int { @carried_into(step) + @granted_for(step) }
+
+pub fn Notebook.is_locked(self, step: Size) -> Bool { step + 1 < @weighings.size }
+
+// A larger issue reaches a student until their first step is confirmed. None is ever taken away.
+pub fn Notebook.receive_issue(edit self, amount: Milligrams) {
+  if @current_step() == 0 { @issued = max(@issued, amount) }
+}
+
+// Starts the current step, or corrects its figures.
+pub fn Notebook.log(edit self, step: Size, figures: Figures, targets: Targets, now: Moment) {
+  claim if succeeds { @weighings.get(step)?.figures == figures }
+
+  // Nobody with enough material and believable figures is turned away.
+  claim if step == old @current_step()
+      and targets.minimum <= figures.used <= old @available_for(step)
+      and (figures.recovered else 0) * targets.minimum <= figures.used * targets.best_yield {
+    succeeds
+  }
+
+  // Nobody recovers more than the chemistry allows.
+  claim if succeeds {
+    (figures.recovered else 0) * targets.minimum <= figures.used * targets.best_yield
+  }
+
+  @check_is_current(step)
+  @check_amount_used(step, figures.used, targets.minimum)
+  check_amount_recovered(figures, targets)
+
+  weighing = Weighing { figures, targets, logged_at: now, review: :unconfirmed }
+  if step < @weighings.size { @weighings[step] = weighing } else { @weighings.push(weighing) }
+  @request = none
+}
+
+pub fn Notebook.confirm(edit self, step: Size) {
+  weighing = @weighing(step)
+  if weighing.review is :confirmed {
+    fail calls.invalid("That weighing has already been confirmed.")
+  }
+
+  if weighing.review is :sent_back(_) {
+    fail calls.invalid("That weighing was sent back, and hasn't been logged again yet.")
+  }
+
+  if weighing.figures.recovered is none {
+    fail calls.invalid("The product hasn't been weighed yet.")
+  }
+
+  @weighings[step].review = :confirmed
+}
+
+pub fn Notebook.send_back(edit self, step: Size, reason: Reason) {
+  if @weighing(step).review is :sent_back(_) {
+    fail calls.invalid("That weighing has already been sent back.")
+  }
+
+  @check_is_unlocked(step)
+  if @request is not none {
+    fail calls.invalid("A top-up request rests on this weighing. Decline that first.")
+  }
+
+  @weighings[step].review = :sent_back(reason)
+}
+
+pub fn Notebook.weighing(self, step: Size) -> Weighing {
+  @weighings.get(step) else fail calls.not_found("Nothing has been logged for that step.")
+}
+
+fn Notebook.check_is_unlocked(self, step: Size) {
+  if @is_locked(step) {
+    fail calls.invalid("Step {step + 2} has drawn on this weighing, so it can't change.")
+  }
+}
+
+fn Notebook.check_is_current(self, step: Size) {
+  @check_is_unlocked(step)
+  current = @current_step()
+  if step < current {
+    fail calls.invalid(
+      "That step has been confirmed. If it's wrong, ask an assistant to send it back."
+    )
+  }
+
+  if step > current {
+    fail calls.invalid("Step {current + 1} has to be confirmed first.")
+  }
+}
+
+fn Notebook.check_amount_used(self, step: Size, used: Portion, minimum: Portion) {
+  available = @available_for(step)
+  if used > available {
+    fail calls.invalid("You only have {mg(available)} to use.", field: "used")
+  }
+
+  // A student who has started can still finish if the minimum is raised meanwhile.
+  least = min(minimum, @weighings.get(step)?.figures.used else minimum)
+  if used < least {
+    fail calls.invalid("This step needs at least {mg(least)}.", field: "used")
+  }
+}
+
+fn check_amount_recovered(figures: Figures, targets: Targets) {
+  best = targets.best_from(figures.used)
+  if (figures.recovered else 0) > best {
+    fail calls.invalid(
+      "{mg(figures.used)} can give at most {mg(best)}. Dry your product and weigh it again.",
+      field: "recovered",
+    )
+  }
+}

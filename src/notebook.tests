@@ -1,0 +1,80 @@
+pub const first = Targets { minimum: 1_000, best_yield: 1_200 }
+pub const second = Targets { minimum: 800, best_yield: 600 }
+
+pub fn write(edit book: Notebook, step: Size, used: Int, recovered: Milligrams?, targets: Targets) {
+  book.log(step, Figures { used, recovered }, targets, Moment.epoch())
+}
+
+// A notebook whose first step is confirmed.
+pub fn with_product(recovered: Milligrams) -> Notebook {
+  var book = Notebook { issued: 2_000 }
+  write(edit book, 0, 1_500, recovered, first)
+  book.confirm(0)
+  book
+}
+
+test "the first step draws on the issue, and needs its minimum" {
+  var book = Notebook { issued: 2_000 }
+  expect write(edit book, 0, 2_001, 900, first) fails e
+    and e.message == "You only have 2,000 mg to use."
+  expect write(edit book, 0, 999, 900, first) fails e
+    and e.message == "This step needs at least 1,000 mg."
+  write(edit book, 0, each(1_000, 2_000), 900, first)
+}
+
+test "the best possible yield scales with what was used" {
+  var book = Notebook { issued: 2_000 }
+  expect write(edit book, 0, 1_501, 1_802, first) fails e and e.message.contains("at most 1,801 mg")
+  write(edit book, 0, 1_501, 1_801, first)
+  write(edit book, 0, 1_501, 0, first)
+}
+
+test "a product can't be used until it's weighed and confirmed" {
+  var book = Notebook { issued: 2_000 }
+  write(edit book, 0, 1_000, none, first)
+  expect book.confirm(0) fails e and e.message == "The product hasn't been weighed yet."
+  write(edit book, 0, 1_000, 900, first)
+  expect book.available_for(1) == 0
+  expect write(edit book, 1, 800, 500, second) fails e
+    and e.message == "Step 1 has to be confirmed first."
+  book.confirm(0)
+  expect book.available_for(1) == 900
+}
+
+test "a confirmed weighing changes only after it's sent back" {
+  var book = with_product(900)
+  expect write(edit book, 0, 1_500, 950, first) fails e and e.message.contains("has been confirmed")
+  book.send_back(0, "Still damp.")
+  expect book.available_for(1) == 0
+  expect book.confirm(0) fails e and e.message.contains("hasn't been logged again")
+  write(edit book, 0, 1_500, 850, first)
+  book.confirm(0)
+  expect book.available_for(1) == 850
+}
+
+test "starting a step locks the weighing that it draws on" {
+  var book = with_product(900)
+  write(edit book, 1, 800, none, second)
+  locked = "Step 2 has drawn on this weighing, so it can't change."
+  expect book.send_back(0, "Still damp.") fails e and e.message == locked
+  book.send_back(1, "Wrong flask.")
+  expect write(edit book, 0, 1_500, 950, first) fails e and e.message == locked
+}
+
+test "a step that has been started can be finished after its minimum is raised" {
+  var book = with_product(900)
+  write(edit book, 1, 850, none, second)
+  raised = Targets { minimum: 1_000, best_yield: 750 }
+  expect write(edit book, 1, 849, 500, raised) fails _
+  write(edit book, 1, 850, 500, raised)
+}
+
+test "an issue only grows, and only until the first step is confirmed" {
+  var book = Notebook { issued: 2_000 }
+  book.receive_issue(2_500)
+  book.receive_issue(1_000)
+  expect book.issued == 2_500
+  book = with_product(900)
+  book.receive_issue(2_500)
+  expect book.issued == 2_000
+}
