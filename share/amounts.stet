@@ -22,3 +22,11 @@ pub fn Targets.best_from(self, used: Milligrams) -> Int {
 
   used * @best_yield / @minimum
 }
+
+// What a top-up costs, rounded up to a hundredth of a mark.
+pub fn cost_of(amount: Milligrams, price: Price) -> Marks {
+  claim (result.units - 1) * 100 < amount * price.units <= result.units * 100
+  claim result >= 0  // Nobody gains marks by asking.
+
+  Marks.units((amount * price.units).ceil_div(100))
+}

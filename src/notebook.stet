@@ -1,5 +1,7 @@
 // One student's notebook, and each change that can be made to it. Who may make a change is decided
 // in access.stet. A step is known here by its position in the chain, from 0.
+part notebook_top_ups
+
 import calls
 import ../share/amounts { Marks, Milligrams, Portion, Targets, mg }
 

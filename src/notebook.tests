@@ -78,3 +78,53 @@ test "an issue only grows, and only until the first step is confirmed" {
   book.receive_issue(2_500)
   expect book.issued == 2_000
 }
+
+// ## Top-ups
+
+pub fn top_up(step: Size, amount: Portion) -> TopUp {
+  TopUp { step, amount, cost: amounts.cost_of(amount, 1.5), note: "", asked_at: Moment.epoch() }
+}
+
+test "the smallest top-up is just enough, and can be used only once it's granted" {
+  var book = with_product(619)
+  expect book.shortfall(1, 800) == 181
+  book.ask(top_up(1, 181), 800)
+  expect write(edit book, 1, 800, 500, second) fails e
+    and e.message == "You only have 619 mg to use."
+  expect book.marks_lost() == 0
+  _ = book.grant(800)
+  expect book.marks_lost() == 2.72
+  expect write(edit book, 1, 801, 500, second) fails _
+  write(edit book, 1, 800, 500, second)
+}
+
+test "only a student who is short can ask, once, for an amount that would do" {
+  var enough = with_product(800), short = with_product(700)
+  expect enough.ask(top_up(1, 50), 800) fails e and e.message.contains("You have enough")
+  expect short.ask(top_up(1, each(99, 801)), 800) fails e
+    and e.message == "Ask for at least 100 mg and at most 800 mg."
+  expect short.ask(top_up(2, 300), 300) fails e and e.message == "Step 2 has to be confirmed first."
+  short.ask(top_up(1, 800), 800)
+  expect short.ask(top_up(1, 100), 800) fails e and e.message.contains("already waiting")
+}
+
+test "a request holds the weighing before it, and isn't granted once it's needless" {
+  var book = with_product(700)
+  book.ask(top_up(1, 100), 800)
+  expect book.send_back(0, "Still damp.") fails e and e.message.contains("Decline that first.")
+  expect book.grant(700) fails e and e.message.contains("They have enough now")
+}
+
+test "a top-up can be taken back until it's used, and its leftovers don't carry on" {
+  var book = with_product(700)
+  book.ask(top_up(1, 400), 800)
+  _ = book.grant(800)
+  var refunded = copy book
+  _ = refunded.take_back()
+  expect refunded.marks_lost() == 0 and refunded.available_for(1) == 700
+
+  write(edit book, 1, 800, 500, second)
+  expect book.take_back() fails _
+  book.confirm(1)
+  expect book.available_for(2) == 500
+}

@@ -1,0 +1,72 @@
+// Asking the stockroom for more starting material, and its answers.
+part of notebook
+
+// The smallest top-up that would let this step start. It's 0 for a student who has enough.
+pub fn Notebook.shortfall(self, step: Size, minimum: Portion) -> Milligrams {
+  claim @available_for(step) + result >= minimum
+  claim every less in 0..result { @available_for(step) + less < minimum }
+
+  max(0, minimum - @available_for(step))
+}
+
+pub fn Notebook.marks_lost(self) -> Marks { @top_ups.sum(top_up => top_up.cost) }
+
+pub fn Notebook.ask(edit self, request: TopUp, minimum: Portion) {
+  claim @top_ups == old @top_ups  // Asking is free, and brings no material.
+
+  @check_is_current(request.step)
+  if request.step < @weighings.size { fail calls.invalid("You've already started this step.") }
+  if @request is not none { fail calls.invalid("You're already waiting for a top-up.") }
+
+  shortfall = @shortfall(request.step, minimum)
+  if shortfall == 0 {
+    fail calls.invalid("You have enough, so you don't need a top-up.")
+  }
+
+  if not (shortfall <= request.amount <= minimum) {
+    fail calls.invalid(
+      "Ask for at least {mg(shortfall)} and at most {mg(minimum)}.",
+      field: "amount",
+    )
+  }
+
+  @request = request
+}
+
+// Removes the request that's waiting, as when it's withdrawn or declined.
+pub fn Notebook.close_request(edit self) -> TopUp {
+  claim @top_ups == old @top_ups
+
+  @request.take() else fail calls.invalid("That request has already been answered or withdrawn.")
+}
+
+pub fn Notebook.grant(edit self, minimum: Portion) -> TopUp {
+  // The student is charged just what they agreed to, and can't be charged for it again.
+  claim if succeeds { old @request == result and @request is none }
+  claim if succeeds { @marks_lost() == old @marks_lost() + result.cost }
+
+  // Nobody is charged who could have started without it.
+  claim if succeeds { (old self).available_for(result.step) < minimum }
+
+  request = @close_request()
+  if @shortfall(request.step, minimum) == 0 {
+    fail calls.invalid("They have enough now, so decline this and save them the marks.")
+  }
+
+  @top_ups.push(request)
+  request
+}
+
+// The latest top-up, if its step hasn't been started.
+pub fn Notebook.unused_top_up(self) -> TopUp? {
+  latest = try @top_ups.last()
+  if latest.step >= @weighings.size { latest } else { none }
+}
+
+pub fn Notebook.take_back(edit self) -> TopUp {
+  top_up =
+    @unused_top_up() else fail calls.invalid("That top-up has already been used or taken back.")
+  if @request is not none { fail calls.invalid("Answer their newer request first.") }
+  _ = @top_ups.pop()
+  top_up
+}
