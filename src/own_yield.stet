@@ -1,0 +1,51 @@
+// Tells a student's own material from the stockroom's. Once the two are mixed in a flask, every
+// later product has them in the same proportion, so a top-up never turns into own yield.
+import ../share/amounts { Milligrams, Portion }
+import ./notebook { Notebook }
+
+// An amount of one compound, and how much of it goes back to the student's first issue.
+pub data Batch { total: Milligrams, own: Milligrams } where own <= total
+
+// One step's material. `topped_up` is the part of `used` that came straight from the stockroom.
+pub data Flow { used: Batch, topped_up: Milligrams, product: Batch }
+
+// A batch of `total` with the same share of own material, rounded down.
+fn Batch.scaled_to(self, total: Milligrams) -> Batch {
+  Batch { total, own: if @total == 0 { 0 } else { @own * total / @total } }
+}
+
+// The student's product goes in first, and a top-up makes up the rest.
+fn react(carried: Batch, used: Portion, recovered: Milligrams) -> Flow {
+  claim result.used.total == used and result.product.total == recovered
+
+  // Own yield is the product's share that own material made, to the milligram below.
+  claim result.product.own * used <= recovered * result.used.own < (result.product.own + 1) * used
+
+  // However large a top-up is, none of it is taken for the student's own.
+  claim result.used.own <= carried.own and result.used.own + result.topped_up <= used
+
+  // A student who has never needed the stockroom gets credit for everything.
+  claim if carried.own == carried.total and used <= carried.total {
+    result.product.own == recovered
+  }
+
+  drawn = carried.scaled_to(min(used, carried.total))
+  mixture = Batch { total: used, own: drawn.own }
+  Flow { used: mixture, topped_up: used - drawn.total, product: mixture.scaled_to(recovered) }
+}
+
+// The flow of each step that has been started.
+pub fn flows(book: Notebook) -> List<Flow> {
+  claim result.size == book.weighings.size
+
+  // No step begins with more own material than the one before it made.
+  claim every step in 1..result.size { result[step].used.own <= result[step - 1].product.own }
+
+  var found = List<Flow>()
+  for weighing in book.weighings {
+    carried = found.last()?.product else Batch { total: book.issued, own: book.issued }
+    found.push(react(carried, weighing.figures.used, weighing.figures.recovered else 0))
+  }
+
+  found
+}
