@@ -1,9 +1,12 @@
 // What the server saves, and the rules that it follows. Rows are held in memory, and each change is
 // synced to a log on disk before the reply is sent.
 import server/members
+import server/private_rows { Private }
 import server/saved_state
 import server/store
 import ../share/plan { Course }
+import ./notebook { Notebook }
+import ./notebook_rules
 import ./roles { Role }
 
 // A form shows the message that follows each `where`.
@@ -14,6 +17,9 @@ pub type State {
   // By user id. Show these to others, and not email addresses.
   pub names: store.Table<Text, UserName> = store.Table(),
   pub course: Course = Course {},
+
+  // By the student's id. Someone who has no row here has a blank notebook.
+  pub notebooks: store.Table<Text, Private<Notebook>> = store.Table(),
 }
 
 pub State is store.Tables
@@ -26,7 +32,7 @@ pub const store_options: saved_state.Options = saved_state.Options {
     token_transport: :cookie,
     names: :confirmed_emails,
     // So that an admin who leaves can be removed by another. Any admin can then demote or disable
-    // the rest, so say that in your README.
+    // the rest.
     top_role: Role.instructor.rank(),
   },
 }
@@ -39,7 +45,7 @@ pub State is saved_state.Stored {
   // This runs after every change, whichever mutation, job or sign-up made it. If a rule is broken,
   // nothing is saved.
   fn rules(before: State, after: State, edit tx: saved_state.Tx) {
-    State { names, course } = after
+    State { names, course, notebooks } = after
 
     only_own_name = names.all_changes(before.names, (member_id, _, _) => member_id == tx.user_id)
     tx.guard_rule(
@@ -51,5 +57,65 @@ pub State is saved_state.Stored {
       "only an instructor sets the course",
       course == before.course or roles.is_instructor(tx.role),
     )
+
+    // A blank notebook is within its supply, so every notebook is.
+    within_supply = notebooks.all_changes(before.notebooks, (_, was, now) => {
+      notebook_rules.is_within_supply(opened(now))
+        or not notebook_rules.is_within_supply(opened(was))
+    })
+
+    kept_supply = tx.keeps_rule(
+      "nobody uses more than their confirmed product and granted top-ups",
+      within_supply,
+    )
+    proved require kept_supply
+
+    stays_locked = notebooks.all_changes(before.notebooks, (_, was, now) => {
+      notebook_rules.keeps_what_was_drawn_on(opened(was), opened(now))
+    })
+
+    kept_locks = tx.keeps_rule("a weighing that has been drawn on never changes", stays_locked)
+    proved require kept_locks
+
+    staff_decide = notebooks.all_changes(before.notebooks, (id, was, now) => {
+      (roles.is_staff(tx.role) and id != tx.user_id)
+        or notebook_rules.decides_nothing(opened(was), opened(now))
+    })
+
+    kept_decisions =
+      tx.keeps_rule("only staff confirm or grant, and not for themselves", staff_decide)
+    proved require kept_decisions
+
+    student_writes = notebooks.all_changes(before.notebooks, (id, was, now) => {
+      id == tx.user_id or notebook_rules.writes_nothing(opened(was), opened(now))
+    })
+
+    kept_figures =
+      tx.keeps_rule("only the student writes their figures and requests", student_writes)
+    proved require kept_figures
+
+    as_agreed = notebooks.all_changes(before.notebooks, (_, was, now) => {
+      notebook_rules.charges_as_agreed(opened(was), opened(now))
+    })
+
+    kept_charges = tx.keeps_rule("a student is charged once, for what they asked for", as_agreed)
+    proved require kept_charges
+
+    as_issued = notebooks.all_changes(before.notebooks, (_, was, now) => {
+      opened(now).issued <= max(opened(was).issued, course.issue())
+    })
+
+    kept_issue = tx.keeps_rule("nobody is issued more than the course gives", as_issued)
+    proved require kept_issue
   }
+}
+
+// This is for the rules alone. Everything else gets a notebook from access.stet.
+fn opened(stored: Private<Notebook>?) -> Notebook {
+  row = stored else return Notebook {}
+  row.read(private_rows.read_as(row.owner)) else panic("a row's owner can read it")
+}
+
+pub fn State.save_notebook(edit self, student_id: Str, take book: Notebook) {
+  @notebooks.put(student_id, Private(student_id, book))
 }

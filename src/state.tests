@@ -1,5 +1,6 @@
 // These tests break each rule in `State.rules` on purpose. The mutations never do, so nothing else
 // would notice if a rule were weakened or removed.
+import ./notebook { second, top_up, with_product, write }
 
 // Returns whether the rules let `user_id` make this edit.
 fn is_allowed(user_id: Str, role: Int = 0, make_edit: fn(edit State)) -> Bool {
@@ -20,4 +21,79 @@ test "only an instructor sets the course" {
   role = each(Role.student, Role.assistant, Role.instructor)
   expect is_allowed("bo", role.rank(), current => { current.course.settings.issued = 5 })
     == (role is :instructor)
+}
+
+// Ann has made 700 mg, been granted 100 more, and logged her second step.
+fn anns_notebook() -> Notebook {
+  var book = with_product(700)
+  book.top_ups.push(top_up(1, 100))
+  write(edit book, 1, 800, 500, second)
+  book
+}
+
+// Returns the rule that's broken if someone edits Ann's notebook in this way, or else "".
+fn broken_by(user_id: Str, role: Role, was: Notebook, make_edit: fn(edit Notebook)) -> Text {
+  var before = State {}, book = copy was
+  before.save_notebook("ann", was)
+  var after = copy before, tx = saved_state.fake_tx(user_id, Moment.epoch(), role.rank())
+  make_edit(edit book)
+  after.save_notebook("ann", book)
+  saved_state.run_rules(before, after, edit tx)
+  tx.broken_rule.map(rule => "{rule.text()}") else ""
+}
+
+fn broken_by_ann(make_edit: fn(edit Notebook)) -> Text {
+  broken_by("ann", :student, anns_notebook(), make_edit)
+}
+
+fn broken_by_staff(make_edit: fn(edit Notebook)) -> Text {
+  broken_by("tom", :instructor, anns_notebook(), make_edit)
+}
+
+fn confirm_second(edit book: Notebook) { book.weighings[1].review = :confirmed }
+
+test "nobody uses more than their confirmed product and granted top-ups" {
+  expect broken_by_ann(book => { book.weighings[1].figures.used = 799 }) == ""
+  expect broken_by_ann(book => { book.weighings[1].figures.used = 801 }).contains("uses more")
+  expect broken_by_staff(book => book.top_ups.clear()).contains("uses more")
+  expect broken_by_ann(book => {
+    book.weighings.push(book.weighings[1])
+    book.weighings[2].figures.used = 1
+  }).contains("uses more")
+}
+
+test "a weighing that has been drawn on never changes" {
+  expect broken_by_staff(book => { book.weighings[0].figures.recovered = 900 }).contains("drawn on")
+  expect broken_by_ann(book => book.weighings.truncate(1)).contains("drawn on")
+}
+
+test "only staff confirm or grant, and not for themselves" {
+  role = each(Role.student, Role.instructor)
+  expect broken_by_staff(confirm_second) == ""
+  expect broken_by("ann", role, anns_notebook(), confirm_second).contains("only staff")
+  expect broken_by("bo", :student, anns_notebook(), confirm_second).contains("only staff")
+  expect broken_by_ann(book => book.top_ups.push(top_up(2, 50))).contains("only staff")
+  expect broken_by("ann", role, with_product(700), book => {
+    book.weighings[0].review = :unconfirmed
+  }).contains("only staff")
+}
+
+test "only the student writes their figures and requests" {
+  expect broken_by_staff(book => { book.weighings[1].figures.recovered = 1 })
+    .contains("only the student")
+  expect broken_by_staff(book => { book.request = top_up(2, 50) }).contains("only the student")
+}
+
+test "a student is charged once, for what they asked for" {
+  asking = Notebook { ..with_product(700), request: top_up(1, 100) }
+  granted = Notebook { ..with_product(700), top_ups: [top_up(1, 100)] }
+  expect broken_by("tom", :assistant, asking, book => { book = granted }) == ""
+  expect broken_by("tom", :assistant, asking, book => book.top_ups.push(top_up(1, 100)))
+    .contains("charged once")
+  expect broken_by_staff(book => book.top_ups.push(top_up(2, 50))).contains("charged once")
+  expect broken_by_staff(book => { book.top_ups[0].cost = 9 }).contains("charged once")
+}
+
+test "nobody is issued more than the course gives" {
+  expect broken_by_ann(book => { book.issued = 2_001 }).contains("issued more")
 }

@@ -1,0 +1,50 @@
+// What `State.rules` asks of every change to a notebook. These don't use the notebook's own methods,
+// so that a mistake in one of those can't get into the rule that's meant to catch it.
+import ./notebook { Notebook, Weighing }
+
+pub fn is_within_supply(book: Notebook) -> Bool {
+  every step in 0..book.weighings.size {
+    product = if step == 0 { book.issued } else { confirmed_product(book.weighings[step - 1]) }
+    granted = book.top_ups.sum(top_up => if top_up.step == step { top_up.amount } else { 0 })
+    book.weighings[step].figures.used <= product + granted
+  }
+}
+
+fn confirmed_product(weighing: Weighing) -> Int {
+  if weighing.review is :confirmed { weighing.figures.recovered else 0 } else { 0 }
+}
+
+// Every weighing but the last has been drawn on. The last can't be removed, or it would unlock one.
+pub fn keeps_what_was_drawn_on(was: Notebook, now: Notebook) -> Bool {
+  now.weighings.size >= was.weighings.size
+    and every step in 0..was.weighings.size - 1 { now.weighings[step] == was.weighings[step] }
+}
+
+// Whether a change leaves alone all that's for staff to decide.
+pub fn decides_nothing(was: Notebook, now: Notebook) -> Bool {
+  now.top_ups == was.top_ups and has_confirmed_of(was, now) and has_confirmed_of(now, was)
+}
+
+fn has_confirmed_of(book: Notebook, other: Notebook) -> Bool {
+  every step in 0..other.weighings.size {
+    other.weighings[step].review is not :confirmed or book.weighings.get(step) == other.weighings[step]
+  }
+}
+
+// Whether a change leaves alone all that's for the student to write.
+pub fn writes_nothing(was: Notebook, now: Notebook) -> Bool {
+  (now.request is none or now.request == was.request)
+    and now.weighings.size == was.weighings.size
+    and every step in 0..was.weighings.size { now.weighings[step].figures == was.weighings[step].figures }
+}
+
+// The only top-up that may be added is the one that was asked for, which uses up the request.
+pub fn charges_as_agreed(was: Notebook, now: Notebook) -> Bool {
+  every at in 0..now.top_ups.size {
+    if at < was.top_ups.size {
+      now.top_ups[at] == was.top_ups[at]
+    } else {
+      at == was.top_ups.size and was.request == now.top_ups[at] and now.request is none
+    }
+  }
+}
