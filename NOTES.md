@@ -40,4 +40,5 @@
 - A weighing keeps the minimum and the best yield that it was logged under, and a request keeps its price, if the instructor changes them later.
 - A step's lab day is only a guide. Late work is accepted.
 - Invited students are enrolled at once. A student whose account is disabled, or who is made staff, leaves the class list and the queue. Their notebook is kept for if they return.
+- Staff can correct a name. Students can't change their own.
 - The sample class loads only into a course with no steps. Its students have no accounts, and are the only ones whose work can be removed.

@@ -9,7 +9,7 @@
   --stockroom: light-dark(#d9820b, #f0a63c);
 }
 
-.account-link { display: flex; align-items: center; gap: 0.5rem; color: inherit; text-decoration: none }
+.person { display: flex; align-items: center; gap: 0.5rem; color: inherit; text-decoration: none }
 .short-form { max-width: 28rem }
 
 /* Signing in */

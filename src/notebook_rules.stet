@@ -1,5 +1,5 @@
-// What `State.rules` asks of every change to a notebook. These don't use the notebook's own methods,
-// so that a mistake in one of those can't get into the rule that's meant to catch it.
+// What `State.rules` asks of every change to a notebook. These don't use the notebook's own
+// methods, so that a mistake in one of those can't get into the rule that's meant to catch it.
 import ./notebook { Notebook, Weighing }
 
 pub fn is_within_supply(book: Notebook) -> Bool {
@@ -27,7 +27,8 @@ pub fn decides_nothing(was: Notebook, now: Notebook) -> Bool {
 
 fn has_confirmed_of(book: Notebook, other: Notebook) -> Bool {
   every step in 0..other.weighings.size {
-    other.weighings[step].review is not :confirmed or book.weighings.get(step) == other.weighings[step]
+    other.weighings[step].review is not :confirmed
+      or book.weighings.get(step) == other.weighings[step]
   }
 }
 
@@ -35,7 +36,9 @@ fn has_confirmed_of(book: Notebook, other: Notebook) -> Bool {
 pub fn writes_nothing(was: Notebook, now: Notebook) -> Bool {
   (now.request is none or now.request == was.request)
     and now.weighings.size == was.weighings.size
-    and every step in 0..was.weighings.size { now.weighings[step].figures == was.weighings[step].figures }
+    and every step in 0..was.weighings.size {
+      now.weighings[step].figures == was.weighings[step].figures
+    }
 }
 
 // The only top-up that may be added is the one that was asked for, which uses up the request.

@@ -1,18 +1,21 @@
-// What staff and admins do to other people's accounts. Each can change those of a lower rank, and
-// admins can also demote or disable each other. Nobody can change their own, so an admin is always
+// What staff do to other people's accounts. Each can change those of a lower rank, and instructors
+// can also demote or disable each other. Nobody can change their own, so an instructor is always
 // left.
 //
 // Nothing here sets a password or an address, since whoever can do that can sign in as anyone, and
 // read what's private to them. People choose their own passwords, by a link that's mailed to them.
+import calls { Edit }
+import fields
 import server/backend { After, Staff, Tx }
 import server/members
 import server/password_reset
+import ./access
 import ./account
 import ./account { UserName }
 import ./account_mail
 import ./roles
 import ./roles { Role }
-import ./state { database, State }
+import ./state { database, State, Student }
 
 // If the role went to whoever joined first, a stranger could take over a new server. If no admin
 // can sign in, a new ADMIN_EMAIL adds another, who can then disable the old ones.
@@ -26,29 +29,78 @@ pub fn add_first_admin() {
   )
 }
 
+pub type Status = waiting | invited | active | disabled
+
 pub data Person {
   key id: Text,
-  name: Text,
+  name: UserName,
   email: Text,
   role: Role,
-  is_invited: Bool,
-  is_disabled: Bool,
+  status: Status,
   may_change: Bool,
+  may_rename: Bool,
 }
 
+pub Person is fields.Fields
+
 export query list(staff: Staff) -> List<Person> {
+  db = database.state()
   database.members().list().items.map(member => Person {
     id: member.id,
-    name: account.name_of(database.state(), member.id),
+    name: account.name_of(db, member.id),
     email: member.name,
     role: roles.with_rank(member.role),
-    is_invited: member.invited,
-    is_disabled: member.disabled,
-    may_change: member.role < staff.role
-      or (member.role == staff.role
-        and staff.role >= Role.instructor.rank()
-        and member.id != staff.id),
+    status: status_of(db, member),
+    may_change: access.may_change(staff, member),
+    may_rename: access.may_rename(staff, member),
   })
+}
+
+fn status_of(db: State, member: members.Member) -> Status {
+  if member.disabled { return :disabled }
+  if access.is_waiting(db, member.id, member.role) { return :waiting }
+  if member.invited { :invited } else { :active }
+}
+
+export mutation enroll(_: Staff, edit db: State, edit tx: Tx, id: Text) {
+  if not may_study(account_of(tx, id)) {
+    fail calls.invalid("Only a student whose account is enabled can be enrolled.")
+  }
+
+  db.students.put(id, Student {})
+}
+
+export mutation rename(
+  staff: Staff,
+  edit db: State,
+  edit tx: Tx,
+  id: Text,
+  change: Edit<UserName>,
+) -> UserName {
+  if not access.may_rename(staff, account_of(tx, id)) {
+    fail calls.forbidden("Only an instructor can rename other staff.")
+  }
+
+  name = change.over(account.name_of(db, id))
+  db.names.put(id, name)
+  name
+}
+
+fn account_of(tx: Tx, id: Str) -> members.Member {
+  tx.members.get(id) else fail calls.not_found("That account has been removed.")
+}
+
+fn may_study(member: members.Member) -> Bool {
+  not member.disabled and not roles.is_staff(member.role)
+}
+
+// Keeps the class list in line with an account that staff have just changed.
+fn update_class(edit db: State, tx: Tx, id: Str) {
+  if may_study(account_of(tx, id)) {
+    db.students.put(id, Student {})
+  } else {
+    db.students.remove(id)
+  }
 }
 
 // Adds a member, and mails them a link. Until they've used it, inviting them again sends a new one.
@@ -67,6 +119,7 @@ Invitation is backend.Change {
     member = password_reset.invite(edit tx, @email, members.as_staff(staff), database)
     members.set_role(edit tx, member.id, @role.rank(), members.as_staff(staff), database)
     db.names.put(member.id, @name)
+    update_class(edit db, tx, member.id)
   }
 }
 
@@ -74,17 +127,19 @@ Invitation is backend.Change {
 export mutation withdraw(staff: Staff, edit db: State, edit tx: Tx, id: Text) {
   members.withdraw_invitation(edit tx, id, members.as_staff(staff), database)
   db.names.remove(id)
+  db.students.remove(id)
 }
 
-export mutation set_role(staff: Staff, edit _db: State, edit tx: Tx, id: Text, role: Role) {
+export mutation set_role(staff: Staff, edit db: State, edit tx: Tx, id: Text, role: Role) {
   roles.check_instructor(staff.role)
   members.set_role(edit tx, id, role.rank(), members.as_staff(staff), database)
+  update_class(edit db, tx, id)
 }
 
 // For someone who has left. They're signed out and can't sign in, and their rows stay.
 export mutation set_disabled(
   staff: Staff,
-  edit _db: State,
+  edit db: State,
   edit tx: Tx,
   id: Text,
   is_disabled: Bool,
@@ -94,4 +149,6 @@ export mutation set_disabled(
   } else {
     members.enable(edit tx, id, members.as_staff(staff), database)
   }
+
+  update_class(edit db, tx, id)
 }

@@ -1,10 +1,11 @@
 import test_tabs { open_tab }
 import server/scenarios { TestClient, anonymous, checkpoint }
-import ./account { mailed_code, signed_in }
+import ./account { joined, mailed_code, signed_in }
 import ./main { play }
 import ./people
 import ./reset
 import ./roles { Role }
+import ./course
 
 // Returns someone whom the admin has invited, and their account's id.
 pub fn invited(name: Str, role: Role = :student) -> (TestClient, Text) {
@@ -19,11 +20,11 @@ fn id_of(staff: TestClient, name: Str) -> Text {
   copy (everyone.first_where(it => it.email == "{name}@example.com") else panic("not listed")).id
 }
 
-test "an admin invites someone as staff, demotes them, and disables them"
+test "an instructor invites an assistant, renames them, demotes them, and disables them"
     with scenarios, test_tabs {
   play(() => {
-    (office, since) = (signed_in("admin").open_tab("/account"), checkpoint())
-    office.click("People")
+    (office, since) = (signed_in("admin").open_tab("/people"), checkpoint())
+    office.click("Invite someone")
     office.type("Their name", "ann")
     office.type("Their email", "ann@example.com")
     office.type("Their role", "assistant")
@@ -32,14 +33,41 @@ test "an admin invites someone as staff, demotes them, and disables them"
 
     ann = signed_in("ann")
     expect ann.send(Server.people.list()).size == 2
-    office.click("Make ann@example.com student")
+    office.click("Manage ann@example.com")
+    office.click("Rename")
+    office.type("New name", "Ann Lee")
+    office.click("Save")
+    expect ann.send(Server.account.me()).name == "Ann Lee"
+    office.click("Manage ann@example.com")
+    office.click("Make student")
     expect ann.send(Server.people.list()) fails e and e.kind is :forbidden
-    office.click("Disable ann@example.com")
+    office.click("Manage ann@example.com")
+    office.click("Disable")
     expect ann.send(Server.people.list()) fails e and e.kind is :signed_out
   })
 }
 
-test "staff can't give a role, or change their equals or an admin" with scenarios {
+test "someone who joins sees nothing until staff enroll them" with scenarios, test_tabs {
+  play(() => {
+    (ann, (tom, tom_id)) = (joined("ann"), invited("tom", :assistant))
+    expect ann.send(Server.course.outline()) fails e
+      and e.message == "You haven't been enrolled yet."
+    expect ann.send(Server.people.enroll(id_of(tom, "ann"))) fails e and e.kind is :forbidden
+    expect tom.send(Server.people.enroll(tom_id)) fails e and e.kind is :invalid
+    tom.open_tab("/people").click("Enroll ann@example.com")
+    expect ann.send(Server.course.outline()).chain.is_empty()
+  })
+}
+
+test "an assistant can't rename an instructor" with scenarios {
+  play(() => {
+    (tom, _) = invited("tom", :assistant)
+    renaming = Server.people.rename(id_of(tom, "admin"), Edit.of("Instructor", "Nobody"))
+    expect tom.send(renaming) fails e and e.kind is :forbidden
+  })
+}
+
+test "staff can't give a role, or change their equals or an instructor" with scenarios {
   play(() => {
     ((ann, _), _) = (invited("ann", :assistant), invited("bo", :assistant))
     inviting = Server.people.invite("cy", "cy@example.com", :assistant)
@@ -50,7 +78,7 @@ test "staff can't give a role, or change their equals or an admin" with scenario
   })
 }
 
-test "an admin can disable another, even the first, but not themselves" with scenarios {
+test "an instructor can disable another, even the first, but not themselves" with scenarios {
   play(() => {
     ((ann, ann_id), first) = (invited("ann", :instructor), signed_in("admin"))
     ann.send(Server.people.set_disabled(id_of(ann, "admin"), true))

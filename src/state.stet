@@ -13,10 +13,14 @@ import ./roles { Role }
 pub type UserName = Text
   where not it.is_blank() and it.char_count() <= 100, "Enter a name of up to 100 characters."
 
+// A sample student has a name and a notebook, but no account.
+pub data Student { is_sample: Bool = false }
+
 pub type State {
   // By user id. Show these to others, and not email addresses.
   pub names: store.Table<Text, UserName> = store.Table(),
   pub course: Course = Course {},
+  pub students: store.Table<Text, Student> = store.Table(),  // those who are enrolled, by user id
 
   // By the student's id. Someone who has no row here has a blank notebook.
   pub notebooks: store.Table<Text, Private<Notebook>> = store.Table(),
@@ -45,7 +49,7 @@ pub State is saved_state.Stored {
   // This runs after every change, whichever mutation, job or sign-up made it. If a rule is broken,
   // nothing is saved.
   fn rules(before: State, after: State, edit tx: saved_state.Tx) {
-    State { names, course, notebooks } = after
+    State { names, course, students, notebooks } = after
 
     only_own_name = names.all_changes(before.names, (member_id, _, _) => member_id == tx.user_id)
     tx.guard_rule(
@@ -57,6 +61,9 @@ pub State is saved_state.Stored {
       "only an instructor sets the course",
       course == before.course or roles.is_instructor(tx.role),
     )
+
+    same_class = students.all_changes(before.students, (_, _, _) => false)
+    tx.guard_rule("only staff say who is in the class", same_class or roles.is_staff(tx.role))
 
     // A blank notebook is within its supply, so every notebook is.
     within_supply = notebooks.all_changes(before.notebooks, (_, was, now) => {

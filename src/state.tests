@@ -23,6 +23,12 @@ test "only an instructor sets the course" {
     == (role is :instructor)
 }
 
+test "only staff say who is in the class" {
+  role = each(Role.student, Role.assistant)
+  expect is_allowed("bo", role.rank(), current => current.students.put("bo", Student {}))
+    == (role is :assistant)
+}
+
 // Ann has made 700 mg, been granted 100 more, and logged her second step.
 fn anns_notebook() -> Notebook {
   var book = with_product(700)

@@ -1,78 +1,91 @@
 // The staff's list of accounts. For anyone else the query is refused, and they get the error page.
+import avatar { Avatar }
+import icons { Icon }
+import extra/data_table { DataTable }
+import widgets/menus { Menu, MenuItem }
 import ../../src/account
 import ../../src/people { Person }
 import ../../src/roles { Role }
-import ./forms { Field }
 import ./layout { Shell }
+import ./people_forms { InviteDialog, RenameDialog }
 
 view PeopleScreen() at "/people" in Shell {
   live everyone = await Server.people.list()
   live me = await Server.account.me()
-  live is_admin = @me.role is :instructor
+  live gives_roles = @me.role is :instructor
+  live columns = [
+    data_table.column("name", "Name"),
+    data_table.column("email", "Email"),
+    data_table.column("role", "Role", filter: true),
+    data_table.column("status", "Status", filter: true),
+    data_table.actions_column("Actions"),
+  ]
+  live table =
+    data_table.table(@everyone, person => person.id, @columns, default_sort: "status,name")
+  var is_inviting = false
 
   <title>"People"</title>
-  <h1>"People"</h1>
-  <ul class="list">
-    for person in @everyone { <PersonRow person={person} is_admin={@is_admin}/> }
-  </ul>
-  <h2>"Invite someone"</h2>
-  <form
-    class="card"
-    on.submit={
-      await Server.people.invite(form)
-      form.reset()
+  <header>
+    <hgroup>
+      <h1>"People"</h1>
+      <p>"Invite students, or have them create an account and enroll them here."</p>
+    </hgroup>
+    <button class="primary" on.click={@is_inviting = true}>
+      <Icon name={icons.user_plus}/>"Invite someone"
+    </button>
+  </header>
+  <DataTable table={@table} label="People">
+    view cell(person, field) {
+      match field {
+        "name" => <span class="person"><Avatar name={person.name}/>{person.name}</span>
+        "status" => <StatusCell person={person}/>
+        "actions" => <PersonMenu person={person} gives_roles={@gives_roles}/>
+        else => "{@table.cell_text(person, field)}"
+      }
     }
-  >
-    <Field label="Their name" name="name" required autocomplete="off"/>
-    <Field label="Their email" name="email" type="email" required autocomplete="off"/>
-    <label>
-      "Their role"
-      <select name="role">
-        for role in Role.all.filter(it => @is_admin or it is :student) key role {
-          <option value={role}>{role.name}</option>
-        }
-      </select>
-    </label>
-    if @is_admin {
-      <p class="muted">"An admin can demote or disable any other admin, including you."</p>
-    }
-    <button class="primary">"Invite"</button>
-  </form>
+  </DataTable>
+  if @is_inviting {
+    <InviteDialog gives_roles={@gives_roles} on.close={@is_inviting = false}/>
+  }
 }
 
-view PersonRow(person: Person, is_admin: Bool) {
-  <li tabindex="-1">
-    <div>
-      "{person.name} ({person.email})"
-      <small>
-        {person.role.name}
-        if person.is_invited { ", invited" }
-      </small>
-    </div>
-    if person.may_change {
-      for role in Role.all.filter(it => is_admin and it != person.role) key role {
-        <button
-          aria-label="Make {person.email} {role.name}"
-          on.click={await Server.people.set_role(person.id, role)}
-        >
-          "Make {role.name}"
-        </button>
+view StatusCell(person: Person) {
+  match person.status {
+    :waiting => <button
+      class="small"
+      aria-label="Enroll {person.email}"
+      on.click={await Server.people.enroll(person.id)}
+    >
+      "Enroll"
+    </button>
+    :invited => <span class="status warning">"Invited"</span>
+    :active => <span class="status success">"Active"</span>
+    :disabled => <span class="status">"Disabled"</span>
+  }
+}
+
+view PersonMenu(person: Person, gives_roles: Bool) {
+  var is_renaming = false
+
+  if person.may_rename {
+    <Menu class="ghost icon" aria-label="Manage {person.email}">
+      view label() { <Icon name={icons.ellipsis}/> }
+      <MenuItem on.click={@is_renaming = true}>"Rename"</MenuItem>
+      if person.may_change {
+        for role in Role.all.filter(it => gives_roles and it != person.role) key role {
+          <MenuItem on.click={Server.people.set_role(person.id, role)}>"Make {role.name}"</MenuItem>
+        }
+        is_disabled = person.status is :disabled
+        <MenuItem on.click={Server.people.set_disabled(person.id, not is_disabled)}>
+          if is_disabled { "Enable" } else { "Disable" }
+        </MenuItem>
+        if person.status is :invited {
+          <MenuItem on.click={Server.people.withdraw(person.id)}>"Withdraw invitation"</MenuItem>
+        }
       }
-      verb = if person.is_disabled { "Enable" } else { "Disable" }
-      <button
-        aria-label="{verb} {person.email}"
-        on.click={await Server.people.set_disabled(person.id, not person.is_disabled)}
-      >
-        {verb}
-      </button>
-      if person.is_invited {
-        <button
-          aria-label="Delete {person.email}"
-          on.click={await Server.people.withdraw(person.id)}
-        >
-          "Delete"
-        </button>
-      }
-    }
-  </li>
+    </Menu>
+  }
+  if @is_renaming {
+    <RenameDialog person={person} on.close={@is_renaming = false}/>
+  }
 }
