@@ -30,3 +30,10 @@ pub fn cost_of(amount: Milligrams, price: Price) -> Marks {
 
   Marks.units((amount * price.units).ceil_div(100))
 }
+
+// Rounded to the nearest, and 0 if there's no whole.
+pub fn percent(part: Int, whole: Int) -> Int {
+  if whole == 0 { 0 } else { (part * 100 + whole / 2) / whole }
+}
+
+expect percent(2, 3) == 67 and percent(1, 3) == 33 and percent(0, 0) == 0

@@ -3,7 +3,9 @@
 import calls
 import server/backend { Staff, User }
 import server/members { Member }
+import server/private_rows
 import ../share/plan { Course }
+import ./notebook { Notebook }
 import ./roles
 import ./state { State }
 
@@ -19,6 +21,42 @@ pub fn course(db: State, user: User) -> Course {
 
 pub fn may_plan(user: User) -> Bool { roles.is_instructor(user.role) }
 pub fn check_may_plan(user: User) { roles.check_instructor(user.role) }
+
+// ## Notebooks
+
+// This is the only way for a query or a mutation to look inside a notebook.
+pub fn read_notebook(db: State, user: User, student_id: Str) -> Notebook {
+  claim if succeeds {
+    student_id == user.id or user.role >= roles.Role.assistant.rank()
+  }
+
+  may_read = student_id == user.id or roles.is_staff(user.role)
+  exists = db.students.has(student_id) or db.notebooks.has(student_id)
+  if not (may_read and exists) { fail calls.not_found("There's no such notebook.") }
+
+  var book = Notebook {}
+  if db.notebooks.get(student_id) is some(stored) {
+    book = stored.read(private_rows.read_as(student_id)) else panic("a notebook's key is its owner")
+  }
+
+  book.receive_issue(db.course.issue())
+  book
+}
+
+// The notebook that the user may write in.
+pub fn own_notebook(db: State, user: User) -> Notebook {
+  if not db.students.has(user.id) {
+    fail calls.forbidden("Only an enrolled student can do that.")
+  }
+
+  read_notebook(db, user, user.id)
+}
+
+// How many steps anyone has reached, counting students who have left and may return.
+pub fn steps_reached(db: State, user: User) -> Int {
+  check_may_plan(user)
+  db.notebooks.all().keys().map(id => read_notebook(db, user, id).steps_reached()).max() else 0
+}
 
 // ## People
 

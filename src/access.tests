@@ -1,7 +1,11 @@
 import server/access_test { Customer }
-import server/scenarios { anonymous }
+import server/scenarios { TestClient, anonymous }
 import server/two_worlds
 import ./account { joined, signed_in }
+import ./bench
+import ./course { chain, set_course }
+import ./notebook { Figures }
+import ./notebooks
 import ./main { play }
 import ./people { invited }
 
@@ -9,7 +13,7 @@ import ./people { invited }
 // each export by itself.
 test "each route keeps users apart" with scenarios {
   set_time_limit(5m)
-  access_test.run(play, set_up_users, [
+  access_test.run(play_with_course, set_up_users, [
     :shared("/_calls/account/join"),
     :shared("/_calls/reset/*"),
     :shared("/_calls/course/outline"),
@@ -39,10 +43,19 @@ const giving_roles = """
 
 const planning = "/_calls/course/* except /_calls/course/outline"
 
+fn play_with_course(scene: fn()) {
+  play(() => {
+    _ = set_course()
+    scene()
+  })
+}
+
 // This is called for each of two users, on one server. If the test can't make an export work, it
 // prints a line to add here, and a release waits for that.
 fn set_up_users(name: Str) -> Customer {
-  (user, signed_out, admin) = (joined(name), joined("old-{name}"), signed_in("admin"))
+  ((user, user_id), signed_out, admin) = (invited(name), joined("old-{name}"), signed_in("admin"))
+  fill_notebook(name, user)
+  _ = user.send(Server.notebooks.of_student(user_id))
   expect signed_out.post("/_calls/sign_out", "").status() == 204
   ((helper, _), (leaver, leaver_id)) =
     (invited("helper-{name}", :assistant), invited("left-{name}", :assistant))
@@ -53,4 +66,10 @@ fn set_up_users(name: Str) -> Customer {
     refused: [(signed_out, "/_calls/account/me"), (helper, giving_roles), (helper, planning)],
     leavers: [(leaver, admin.new_call(Server.people.set_disabled(leaver_id, true)))],
   }
+}
+
+// A leak is recognized by the student's name, so their notes have that.
+fn fill_notebook(name: Str, student: TestClient) {
+  figures = Figures { used: 1_000, recovered: 700, note: "{name}'s crystals" }
+  student.send(Server.bench.start_step(chain(student)[0].id, figures))
 }

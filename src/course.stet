@@ -5,15 +5,24 @@ import ../share/plan { Details, Link, Settings, Step, max_steps }
 import ./access
 import ./state { State }
 
-pub data Outline { settings: Settings, issue: Int, chain: List<Link>, may_edit: Bool }
+// The user can't move or remove the first `fixed_steps` of the chain.
+pub data Outline {
+  settings: Settings,
+  issue: Int,
+  chain: List<Link>,
+  may_edit: Bool,
+  fixed_steps: Int,
+}
 
 export query outline(user: User, db: State) -> Outline {
   course = access.course(db, user)
+  may_edit = access.may_plan(user)
   Outline {
     settings: course.settings,
     issue: course.issue(),
     chain: course.chain(),
-    may_edit: access.may_plan(user),
+    may_edit,
+    fixed_steps: if may_edit { access.steps_reached(db, user) } else { course.steps.size },
   }
 }
 
@@ -49,18 +58,27 @@ export mutation remove_step(user: User, edit db: State, id: Text, seen: Seen<Det
   access.check_may_plan(user)
   at = position_of(db, id)
   seen.check_unchanged(db.course.steps[at].details)
+  check_is_unreached(db, user, at)
   _ = db.course.steps.remove(at)
 }
 
 // Puts a step just before another, or else last.
 export mutation move_step(user: User, edit db: State, id: Text, before_id: Text?) {
   access.check_may_plan(user)
-  step = db.course.steps.remove(position_of(db, id))
+  from = position_of(db, id)
+  step = db.course.steps.remove(from)
   to = if before_id is some(other) { position_of(db, other) } else { db.course.steps.size }
+  check_is_unreached(db, user, min(from, to))
   db.course.steps.insert(to, step)
 }
 
-fn position_of(db: State, id: Str) -> Size {
+fn check_is_unreached(db: State, user: User, position: Size) {
+  if position < access.steps_reached(db, user) {
+    fail calls.invalid("Students have reached step {position + 1}, so it has to stay where it is.")
+  }
+}
+
+pub fn position_of(db: State, id: Str) -> Size {
   db.course.steps.find_where(step => step.id == id)
     else fail calls.not_found("That step has been removed.")
 }

@@ -49,6 +49,13 @@ pub fn Notebook.available_for(self, step: Size) -> Int { @carried_into(step) + @
 
 pub fn Notebook.is_locked(self, step: Size) -> Bool { step + 1 < @weighings.size }
 
+// How many steps have a weighing, a top-up or a request.
+pub fn Notebook.steps_reached(self) -> Int {
+  supplied = @top_ups.map(top_up => top_up.step + 1).max() else 0
+  asked = @request.map(request => request.step + 1) else 0
+  max(@weighings.size, max(supplied, asked))
+}
+
 // A larger issue reaches a student until their first step is confirmed. None is ever taken away.
 pub fn Notebook.receive_issue(edit self, amount: Milligrams) {
   if @current_step() == 0 { @issued = max(@issued, amount) }

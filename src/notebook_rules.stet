@@ -1,5 +1,6 @@
 // What `State.rules` asks of every change to a notebook. These don't use the notebook's own
 // methods, so that a mistake in one of those can't get into the rule that's meant to catch it.
+import ../share/plan { Step }
 import ./notebook { Notebook, Weighing }
 
 pub fn is_within_supply(book: Notebook) -> Bool {
@@ -49,5 +50,15 @@ pub fn charges_as_agreed(was: Notebook, now: Notebook) -> Bool {
     } else {
       at == was.top_ups.size and was.request == now.top_ups[at] and now.request is none
     }
+  }
+}
+
+// A notebook knows its steps by position, so those positions have to go on meaning the same steps.
+pub fn keeps_its_steps(book: Notebook, was: [Step], now: [Step]) -> Bool {
+  every step in 0..was.size {
+    is_reached = step < book.weighings.size
+      or book.request?.step == step
+      or book.top_ups.any(top_up => top_up.step == step)
+    not is_reached or now.get(step)?.id == was[step].id
   }
 }

@@ -114,6 +114,13 @@ pub State is saved_state.Stored {
 
     kept_issue = tx.keeps_rule("nobody is issued more than the course gives", as_issued)
     proved require kept_issue
+
+    // This walks every notebook, but only when an instructor changes the steps.
+    steps_stay = course.steps == before.course.steps or notebooks.all().values().all(stored => {
+      notebook_rules.keeps_its_steps(opened(stored), before.course.steps, course.steps)
+    })
+
+    tx.guard_rule("a step that somebody has reached keeps its place", steps_stay)
   }
 }
 

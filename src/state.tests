@@ -1,5 +1,7 @@
 // These tests break each rule in `State.rules` on purpose. The mutations never do, so nothing else
 // would notice if a rule were weakened or removed.
+import ../share/plan { Step }
+import ./course { step }
 import ./notebook { second, top_up, with_product, write }
 
 // Returns whether the rules let `user_id` make this edit.
@@ -102,4 +104,19 @@ test "a student is charged once, for what they asked for" {
 
 test "nobody is issued more than the course gives" {
   expect broken_by_ann(book => { book.issued = 2_001 }).contains("issued more")
+}
+
+test "a step that somebody has reached keeps its place" {
+  var before = State {}
+  for id in ["a", "b", "c"] {
+    before.course.steps.push(Step { id, details: step("A", "b", 1, 1, 0) })
+  }
+
+  before.save_notebook("ann", Notebook { ..with_product(700), request: top_up(1, 100) })
+
+  var after = copy before, tx = saved_state.fake_tx("tom", Moment.epoch(), Role.instructor.rank())
+  removed = each(0, 1, 2)
+  _ = after.course.steps.remove(removed)
+  saved_state.run_rules(before, after, edit tx)
+  expect (tx.broken_rule is none) == (removed == 2)
 }

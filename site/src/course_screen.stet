@@ -30,12 +30,21 @@ view CourseScreen() at "/course" in Shell {
   </header>
   if @outline.chain.is_empty() {
     <p class="empty">"The course has no steps yet."</p>
-  } else if @outline.may_edit {
-    <MovableSteps links={@outline.chain}/>
-  } else {
+  }
+  if @outline.fixed_steps > 0 {
     <ul class="chain">
-      for link in @outline.chain { <li><StepSummary link={link}/></li> }
+      for link in @outline.chain[..@outline.fixed_steps] {
+        <li>
+          <StepSummary link={link}>
+            if @outline.may_edit { <EditButton link={link}/> }
+          </StepSummary>
+        </li>
+      }
     </ul>
+  }
+  if @outline.fixed_steps < @outline.chain.size {
+    <p class="muted">"Nobody has reached these steps, so you can still reorder or remove them."</p>
+    <MovableSteps links={@outline.chain[@outline.fixed_steps..]}/>
   }
   if @is_adding { <NewStepDialog on.close={@is_adding = false}/> }
   if @is_setting {

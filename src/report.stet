@@ -1,0 +1,82 @@
+// A notebook read against the course: where its student stands, and the figures for each step.
+import ../share/amounts { Marks, percent }
+import ../share/plan { Link }
+import ./notebook { Notebook, TopUp, Weighing }
+import ./own_yield { Flow }
+
+pub type Stage =
+  | short
+  | top_up_asked
+  | sent_back
+  | awaiting_confirmation
+  | at_bench
+  | ready
+  | finished
+
+// A step that has been started. `recovery` is the product as a percentage of `best`.
+pub data Work { weighing: Weighing, flow: Flow, best: Int, recovery: Int, is_locked: Bool }
+
+// `carried` and `granted` are what the student may use, and `cost` is what the second cost them.
+pub data StepReport { link: Link, carried: Int, granted: Int, cost: Marks, work: Work? }
+
+// `current` is the position of the first step that isn't confirmed.
+pub data Report {
+  stage: Stage,
+  current: Int,
+  shortfall: Int,
+  steps: List<StepReport>,
+  request: TopUp?,
+  unused_top_up: TopUp?,
+  marks_lost: Marks,
+}
+
+pub fn report_on(book: Notebook, chain: [Link]) -> Report {
+  flows = own_yield.flows(book)
+  shortfall = shortfall_now(book, chain)
+  Report {
+    stage: stage_of(book, chain.size, shortfall),
+    current: book.current_step(),
+    shortfall,
+    steps: List.filled_by(chain.size, step => StepReport {
+      link: chain[step],
+      carried: book.carried_into(step),
+      granted: book.granted_for(step),
+      cost: book.top_ups.filter(top_up => top_up.step == step).sum(top_up => top_up.cost),
+      work: flows.get(step).map(flow => work_on(book, step, flow)),
+    }),
+    request: book.request,
+    unused_top_up: book.unused_top_up(),
+    marks_lost: book.marks_lost(),
+  }
+}
+
+// Only a step that's waiting to be started can be short.
+fn shortfall_now(book: Notebook, chain: [Link]) -> Int {
+  step = book.current_step()
+  link = chain.get(step) else return 0
+  if step < book.weighings.size { 0 } else { book.shortfall(step, link.details.targets.minimum) }
+}
+
+fn stage_of(book: Notebook, step_count: Int, shortfall: Int) -> Stage {
+  step = book.current_step()
+  if step >= step_count { return :finished }
+  if book.weighings.get(step) is some(weighing) {
+    if weighing.review is :sent_back(_) { return :sent_back }
+    return if weighing.figures.recovered is none { :at_bench } else { :awaiting_confirmation }
+  }
+
+  if book.request is not none { return :top_up_asked }
+  if shortfall > 0 { :short } else { :ready }
+}
+
+fn work_on(book: Notebook, step: Size, flow: Flow) -> Work {
+  weighing = book.weighings[step]
+  best = weighing.targets.best_from(weighing.figures.used)
+  Work {
+    weighing,
+    flow,
+    best,
+    recovery: percent(flow.product.total, best),
+    is_locked: book.is_locked(step),
+  }
+}
