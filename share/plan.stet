@@ -28,6 +28,8 @@ pub data Course {
 // A step in its place in the chain, with the compound that it starts from. The first is number 1.
 pub data Link { key id: Text, number: Int, material: Text, details: Details }
 
+pub fn Link.label(self) -> Text { "{@number}. {@details.title}" }
+
 pub fn Course.chain(self) -> List<Link> {
   var chain = List<Link>()
   for at, step in @steps {

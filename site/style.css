@@ -44,3 +44,12 @@ fieldset[name=code] { display: contents }
 .step-number { display: grid; place-items: center; width: 2.25rem; height: 2.5rem; font-weight: 700; color: var(--primary-foreground); background: var(--primary); clip-path: polygon(50% 0, 100% 25%, 100% 75%, 50% 100%, 0 75%, 0 25%) }
 .step-name { flex: 1 1 12rem; overflow-wrap: anywhere }
 .step-buttons:has(button) { display: flex; width: 4.5rem }
+
+/* Tables */
+.person > a { font-weight: 600; color: inherit; text-decoration: none }
+.person > a:hover { text-decoration: underline }
+.note { display: block; color: var(--muted-foreground); overflow-wrap: anywhere }
+.buttons { --gap: 0.5rem }
+td.decision { width: 1% }
+td.decision .buttons { flex-wrap: nowrap }
+td dialog { white-space: normal; text-align: start }

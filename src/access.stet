@@ -1,7 +1,7 @@
 // Who may see and do what. Queries and mutations get their rows from these functions, and don't
 // test the user themselves.
 import calls
-import server/backend { Staff, User }
+import server/backend { Staff, Tx, User }
 import server/members { Member }
 import server/private_rows
 import ../share/plan { Course }
@@ -50,6 +50,26 @@ pub fn own_notebook(db: State, user: User) -> Notebook {
   }
 
   read_notebook(db, user, user.id)
+}
+
+pub fn may_review(user: User) -> Bool { roles.is_staff(user.role) }
+
+// A notebook in which the user may confirm weighings and answer requests. This goes by `tx`, since
+// that's who the rules hold to account.
+pub fn notebook_to_review(db: State, user: User, tx: Tx, student_id: Str) -> Notebook {
+  roles.check_staff(tx.role)
+  if student_id == tx.user_id {
+    fail calls.forbidden("Someone else has to check your own work.")
+  }
+
+  if not db.students.has(student_id) { fail calls.not_found("They're no longer in the class.") }
+  read_notebook(db, user, student_id)
+}
+
+// The ids of the students who are enrolled.
+pub fn class_list(db: State, user: User) -> List<Text> {
+  roles.check_staff(user.role)
+  db.students.all().keys()
 }
 
 // How many steps anyone has reached, counting students who have left and may return.

@@ -21,3 +21,7 @@ pub fn open(db: State, user: User, student_id: Str) -> Opened {
     report: report_on(book, course.chain()),
   }
 }
+
+pub fn open_all(db: State, user: User) -> List<Opened> {
+  access.class_list(db, user).map(id => open(db, user, id))
+}

@@ -18,6 +18,10 @@ pub fn with_rank(rank: Int) -> Role {
 pub fn is_staff(rank: Int) -> Bool { rank >= Role.assistant.rank() }
 pub fn is_instructor(rank: Int) -> Bool { rank >= Role.instructor.rank() }
 
+pub fn check_staff(rank: Int) {
+  if not is_staff(rank) { fail calls.forbidden("Only staff can do that.") }
+}
+
 pub fn check_instructor(rank: Int) {
   if not is_instructor(rank) { fail calls.forbidden("Only an instructor can do that.") }
 }

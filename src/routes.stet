@@ -5,9 +5,11 @@ import ./account
 import ./account_mail
 import ./bench
 import ./course
+import ./home
 import ./notebooks
 import ./people
 import ./reset
+import ./review
 import ./state { database }
 
 // To keep one user from filling the server, add `calls_per_tenant` (`stet doc OVERLOAD`).
@@ -22,9 +24,11 @@ pub fn add(edit router: backend.Router) {
   account.add_routes(edit router)
   bench.add_routes(edit router)
   course.add_routes(edit router)
+  home.add_routes(edit router)
   notebooks.add_routes(edit router)
   people.add_routes(edit router)
   reset.add_routes(edit router)
+  review.add_routes(edit router)
   backend.add_sign_out(edit router, database)
   router.background(() => account_mail.send_codes(database))
   router.background(() => account_mail.send_links(database))

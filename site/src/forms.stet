@@ -1,5 +1,6 @@
 // The pieces that forms are made of.
 import widgets/dialog
+import ../../src/notebook { Reason }
 
 // An input and its label. If what's typed is refused, Stet puts the reason after the label, inside
 // the div.
@@ -30,4 +31,26 @@ pub view FormButtons(accept: Str, on.cancel) {
     <button type="button" on.click={on.cancel()}>"Cancel"</button>
     <button class="primary">{accept}</button>
   </footer>
+}
+
+// Asks staff why they're saying no.
+pub view ReasonDialog(title: Str, accept: Str, on.give: Reason, on.close) {
+  fn give(reason: Reason) {
+    await on.give(reason)
+    on.close()
+  }
+
+  <FormDialog title={title} on.close={on.close()}>
+    <form on.submit={await give(form)}>
+      <Field
+        label="Reason"
+        name="reason"
+        placeholder="The student will see this."
+        required
+        autofocus
+        autocomplete="off"
+      />
+      <FormButtons accept={accept} on.cancel={on.close()}/>
+    </form>
+  </FormDialog>
 }

@@ -1,0 +1,62 @@
+// What's waiting for staff. It follows the lab as students log their work.
+import extra/data_table { DataTable }
+import widgets/relative_time { RelativeTime }
+import ../../share/amounts { mg }
+import ../../src/queue { Queue, WaitingWeighing }
+import ./parts { StudentLink }
+import ./review_buttons { ReviewButtons }
+
+pub view QueueView(queue: Queue) {
+  <title>"Queue"</title>
+  <header><hgroup><h1>"Queue"</h1><p>{queue.course}</p></hgroup></header>
+  if not queue.has_steps {
+    <p class="alert">
+      <span>
+        "Students can start once an instructor has "
+        <a href="/course">"set the course's steps"</a> "."
+      </span>
+    </p>
+  }
+  <section>
+    <h2>"Weighings to confirm ({queue.weighings.size})"</h2>
+    if queue.weighings.is_empty() {
+      <p class="empty">"Nobody is waiting at the balance."</p>
+    } else {
+      <Weighings rows={queue.weighings}/>
+    }
+  </section>
+}
+
+view Weighings(rows: List<WaitingWeighing>) {
+  live columns = [
+    data_table.column("name", "Student"),
+    data_table.column("step", "Step", cell_class: "wrap"),
+    data_table.column("logged_at", "Logged"),
+    data_table.column("used", "Used"),
+    data_table.column("recovered", "Recovered"),
+    data_table.column("recovery", "Of best"),
+    data_table.column("decide", "Decision", cell_class: "decision", has_data: false),
+  ]
+  live table = data_table.table(rows, row => row.entry.student_id, @columns)
+
+  <DataTable table={@table} label="Weighings to confirm" class="weighings">
+    view cell(row, field) {
+      match field {
+        "name" => <StudentLink id={row.entry.student_id} name={row.name}/>
+        "step" => <StepAndNote step={row.step} note={row.entry.weighing.figures.note}/>
+        "logged_at" => <RelativeTime at={row.logged_at} is_past={true} class="muted"/>
+        "used" => "{mg(row.used)}"
+        "recovered" => <strong>{mg(row.recovered)}</strong>
+        "recovery" => "{row.recovery}%"
+        else => <ReviewButtons name={row.name} entry={row.entry}/>
+      }
+    }
+  </DataTable>
+}
+
+view StepAndNote(step: Str, note: Str) {
+  <div>
+    {step}
+    if not note.is_blank() { <small class="note">"“{note}”"</small> }
+  </div>
+}

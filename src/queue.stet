@@ -1,0 +1,45 @@
+// What's waiting for staff, oldest first.
+import fields
+import server/backend { User }
+import ./notebooks { Opened }
+import ./review { Entry }
+import ./state { State }
+
+pub data WaitingWeighing {
+  name: Text,
+  step: Text,
+  used: Int,
+  recovered: Int,
+  recovery: Int,
+  logged_at: Moment,
+  entry: Entry,
+}
+
+pub WaitingWeighing is fields.Fields
+
+pub data Queue { course: Text, has_steps: Bool, weighings: List<WaitingWeighing> }
+
+pub fn gather(db: State, user: User) -> Queue {
+  class = notebooks.open_all(db, user)
+  Queue {
+    course: db.course.settings.title,
+    has_steps: not db.course.steps.is_empty(),
+    weighings: class.filter_map(waiting_weighing).sorted_by(waiting => waiting.logged_at),
+  }
+}
+
+fn waiting_weighing(opened: Opened) -> WaitingWeighing? {
+  Opened { student_id, name, report, .. } = opened
+  if report.stage is not :awaiting_confirmation { return none }
+  step = report.steps[report.current]
+  work = try step.work
+  WaitingWeighing {
+    name,
+    step: step.link.label(),
+    used: work.flow.used.total,
+    recovered: work.flow.product.total,
+    recovery: work.recovery,
+    logged_at: work.weighing.logged_at,
+    entry: Entry { student_id, step: report.current, weighing: work.weighing },
+  }
+}

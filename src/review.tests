@@ -1,0 +1,85 @@
+import test_tabs { css }
+import server/scenarios { TestClient, becomes_true, wait }
+import ./bench { weigh }
+import ./course { set_course }
+import ./main { play }
+import ./notebooks
+import ./people { invited }
+import ./report { Report }
+
+// The people in most scenes. Ann is a student, and Tom is an assistant.
+pub data Lab { instructor: TestClient, tom: TestClient, ann: TestClient, ann_id: Text }
+
+pub fn open_lab() -> Lab {
+  (instructor, (ann, ann_id)) = (set_course(), invited("ann"))
+  Lab { instructor, tom: invited("tom", :assistant).0, ann, ann_id }
+}
+
+pub fn report_of(reader: TestClient, student_id: Str) -> Report {
+  reader.send(Server.notebooks.of_student(student_id)).report
+}
+
+// The weighing of the step that has this number, as it's shown now.
+pub fn entry(reader: TestClient, student_id: Str, number: Int) -> Seen<Entry> {
+  work = copy report_of(reader, student_id).steps[number - 1].work else panic("it isn't logged")
+  Seen.of(Entry { student_id, step: number - 1, weighing: work.weighing })
+}
+
+// Ann logs a step, and Tom confirms it.
+pub fn complete(lab: Lab, number: Int, used: Int, recovered: Int) {
+  weigh(lab.ann, number, used, recovered)
+  lab.tom.send(Server.review.confirm(entry(lab.tom, lab.ann_id, number)))
+}
+
+test "the queue follows the lab, and has each weighed product, oldest first"
+    with scenarios, test_tabs {
+  play(() => {
+    (lab, (bo, _), (cy, _)) = (open_lab(), invited("bo"), invited("cy"))
+    tab = lab.tom.open_tab("/")
+    expect tab.is_visible("Nobody is waiting at the balance.")
+    weigh(bo, 1, 1_000, 1_100)
+    wait(10m)
+    weigh(cy, 1, 1_000, none)
+    weigh(lab.ann, 1, 1_500, 900)
+    expect becomes_true(15s, () => tab.texts(css(".weighings td a")) == ["bo", "ann"])
+    expect tab.is_visible("Weighings to confirm (2)")
+    expect tab.texts(css(".weighings td:nth-child(4)")) == ["1,000 mg", "1,500 mg"]
+    expect tab.texts(css(".weighings td:nth-child(5)")) == ["1,100 mg", "900 mg"]
+    expect tab.texts(css(".weighings td:nth-child(6)")) == ["92%", "50%"]
+
+    tab.click("Confirm ann")
+    expect tab.is_visible("Confirm 900 mg for ann?")
+    tab.click("Confirm weighing")
+    expect report_of(lab.ann, lab.ann_id).stage is :ready
+    tab.click("Send back to bo")
+    tab.type("Reason", "Still damp.")
+    tab.click("Send it back")
+    expect tab.is_visible("Nobody is waiting at the balance.")
+  })
+}
+
+test "no student confirms or sends back a weighing" with scenarios {
+  play(() => {
+    lab = open_lab()
+    weigh(lab.ann, 1, 1_500, 900)
+    seen = entry(lab.ann, lab.ann_id, 1)
+    for student in [copy lab.ann, invited("bo").0] {
+      expect student.send(Server.review.confirm(seen)) fails e
+        and e.message == "Only staff can do that."
+      expect student.send(Server.review.send_back(seen, "No.")) fails e and e.kind is :forbidden
+    }
+  })
+}
+
+test "a student who is made an assistant can't confirm their own weighing" with scenarios {
+  play(() => {
+    lab = open_lab()
+    weigh(lab.ann, 1, 1_500, 900)
+    confirming = Server.review.confirm(entry(lab.ann, lab.ann_id, 1))
+    lab.instructor.send(Server.people.set_role(lab.ann_id, :assistant))
+    expect lab.ann.send(confirming) fails e and e.message.contains("your own")
+    expect lab.tom.send(confirming) fails e and e.message == "They're no longer in the class."
+    lab.instructor.send(Server.people.set_role(lab.ann_id, :student))
+    lab.tom.send(confirming)
+  })
+}
