@@ -53,3 +53,28 @@ fieldset[name=code] { display: contents }
 td.decision { width: 1% }
 td.decision .buttons { flex-wrap: nowrap }
 td dialog { white-space: normal; text-align: start }
+
+/* Where a student stands, beside what they can do next */
+.now { display: flex; flex-wrap: wrap; gap: 1rem }
+.now > * { flex: 2 1 20rem; min-width: 0; margin: 0 }
+.now > .verdict { flex-grow: 5; border-color: color-mix(in oklab, var(--verdict) 35%, var(--card)); background: color-mix(in oklab, var(--verdict) 6%, var(--card)); align-content: center; justify-content: stretch }
+.verdict h2 { font-size: 2.1rem; line-height: 1.1; color: var(--verdict) }
+.verdict blockquote { margin: 0; font-size: 1.1rem; overflow-wrap: anywhere }
+.eyebrow { font-size: 0.85rem; font-weight: 600; color: var(--muted-foreground) }
+.tone-success { --verdict: light-dark(#17703f, #62cf92) }
+.tone-danger { --verdict: light-dark(#b42318, #ff8f84) }
+.tone-warning { --verdict: light-dark(#965800, #f0b45c) }
+.tone-primary { --verdict: var(--primary-text) }
+.decisions:not(:has(.card)) { display: none }
+
+.gauge { position: relative; display: flex; height: 1.75rem; margin-top: 0.5rem; border: 1px solid var(--input); border-radius: 1rem 0.25rem 0.25rem 1rem; background: var(--card) }
+.gauge > :first-child { border-radius: 1rem 0 0 1rem }
+.gauge::after { content: ""; position: absolute; inset: 0 0 65% 5%; background: repeating-linear-gradient(90deg, #0005 0 1px, transparent 1px 5%) }
+.gauge-mark { position: absolute; inset-block: -0.5rem; width: 3px; border-radius: 2px; background: var(--foreground) }
+
+.legend { display: flex; flex-wrap: wrap; gap: 0.25rem 1.25rem; margin: 0; padding: 0; list-style: none; font-size: 0.85rem; color: var(--muted-foreground) }
+.legend li { display: flex; align-items: center; gap: 0.4rem; margin: 0 }
+.legend i { width: 0.75rem; height: 0.75rem; border-radius: 2px }
+.legend .key-mark { width: 3px; background: var(--foreground) }
+.fill-product { background: light-dark(#6b87a6, #8aa4c0) }
+.fill-top-up { background: var(--stockroom); fill: var(--stockroom) }

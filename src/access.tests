@@ -7,7 +7,7 @@ import ./course { chain, set_course }
 import ./notebook { Figures }
 import ./notebooks
 import ./main { play }
-import ./people { invited }
+import ./people { id_of, invited }
 
 // This fails if a user can see or change what's another's, or use what's only for staff. It finds
 // each export by itself.
@@ -59,6 +59,8 @@ fn set_up_users(name: Str) -> Customer {
   expect signed_out.post("/_calls/sign_out", "").status() == 204
   ((helper, _), (leaver, leaver_id)) =
     (invited("helper-{name}", :assistant), invited("left-{name}", :assistant))
+  admin.send(Server.people.invite("new-{name}", "new-{name}@example.com", :student))
+  admin.send(Server.people.withdraw(id_of(admin, "new-{name}")))
   Customer {
     people: [user],
     staff: [copy admin, copy helper],  // They may see every user's data.

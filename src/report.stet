@@ -2,7 +2,7 @@
 import ../share/amounts { Marks, percent }
 import ../share/plan { Link }
 import ./notebook { Notebook, TopUp, Weighing }
-import ./own_yield { Flow }
+import ./own_yield { Batch, Flow }
 
 pub type Stage =
   | short
@@ -19,11 +19,13 @@ pub data Work { weighing: Weighing, flow: Flow, best: Int, recovery: Int, is_loc
 // `carried` and `granted` are what the student may use, and `cost` is what the second cost them.
 pub data StepReport { link: Link, carried: Int, granted: Int, cost: Marks, work: Work? }
 
-// `current` is the position of the first step that isn't confirmed.
+// `current` is the position of the first step that isn't confirmed, and `product` is what the one
+// before it made.
 pub data Report {
   stage: Stage,
   current: Int,
   shortfall: Int,
+  product: Batch?,
   steps: List<StepReport>,
   request: TopUp?,
   unused_top_up: TopUp?,
@@ -37,6 +39,7 @@ pub fn report_on(book: Notebook, chain: [Link]) -> Report {
     stage: stage_of(book, chain.size, shortfall),
     current: book.current_step(),
     shortfall,
+    product: flows.get(book.current_step() - 1)?.product,
     steps: List.filled_by(chain.size, step => StepReport {
       link: chain[step],
       carried: book.carried_into(step),

@@ -1,6 +1,8 @@
 // The first screen, which is the queue for staff, and their own notebook for a student.
 import ../../src/home
+import ../../src/notebooks { Opened }
 import ./layout { Shell }
+import ./notebook_view { NotebookView }
 import ./queue_view { QueueView }
 
 view HomeScreen() at "/" in Shell {
@@ -8,7 +10,7 @@ view HomeScreen() at "/" in Shell {
 
   match @screen {
     :waiting => <Waiting/>
-    :student(opened) => <h1>{opened.course}</h1>
+    :student(opened) => <MyNotebook opened={opened}/>
     :staff(queue) => <QueueView queue={queue}/>
   }
 }
@@ -18,4 +20,10 @@ view Waiting() {
   <p class="empty">
     "Ask your instructor or an assistant to enroll you. Your notebook will appear here as soon as they do."
   </p>
+}
+
+view MyNotebook(opened: Opened) {
+  <title>"My notebook"</title>
+  <header><hgroup><h1>"My notebook"</h1><p>{opened.course}</p></hgroup></header>
+  <NotebookView report={opened.report}/>
 }

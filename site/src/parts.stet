@@ -1,6 +1,21 @@
 // Small things that several screens draw.
 import avatar { Avatar }
+import ../../src/report { Stage }
 
 pub view StudentLink(id: Str, name: Str) {
   <span class="person"><Avatar name={name}/><a href="/students/{id}">{name}</a></span>
+}
+
+pub view StepAndNote(step: Str, note: Str) {
+  <div>
+    {step}
+    if not note.is_blank() { <small class="note">"“{note}”"</small> }
+  </div>
+}
+
+pub table tone_of(stage: Stage) -> Literal {
+  :short or :sent_back                => "danger"
+  :top_up_asked                       => "warning"
+  :at_bench or :awaiting_confirmation => "primary"
+  :ready or :finished                 => "success"
 }

@@ -3,7 +3,7 @@ import extra/data_table { DataTable }
 import widgets/relative_time { RelativeTime }
 import ../../share/amounts { mg }
 import ../../src/queue { Queue, WaitingWeighing }
-import ./parts { StudentLink }
+import ./parts { StepAndNote, StudentLink }
 import ./review_buttons { ReviewButtons }
 
 pub view QueueView(queue: Queue) {
@@ -52,11 +52,4 @@ view Weighings(rows: List<WaitingWeighing>) {
       }
     }
   </DataTable>
-}
-
-view StepAndNote(step: Str, note: Str) {
-  <div>
-    {step}
-    if not note.is_blank() { <small class="note">"“{note}”"</small> }
-  </div>
 }

@@ -1,0 +1,32 @@
+// One student's notebook. They and staff see the same thing, each with their own buttons.
+import ../../share/amounts { mg }
+import ../../src/report { Report }
+import ./step_table { StepTable }
+import ./verdict { Verdict }
+
+pub view NotebookView(report: Report, children: view()) {
+  if report.steps.is_empty() {
+    <p class="empty">"The instructor hasn't set the first step yet."</p>
+  } else {
+    <div class="now">
+      <Verdict report={report}/>
+      children()
+    </div>
+    <Totals report={report}/>
+    <section>
+      <h2>"Weighings"</h2>
+      <StepTable steps={report.steps}/>
+    </section>
+  }
+}
+
+view Totals(report: Report) {
+  <dl class="stats">
+    <div><dt>"Steps confirmed"</dt><dd>"{report.current} of {report.steps.size}"</dd></div>
+    <div>
+      <dt>"Last confirmed product"</dt><dd>{report.product.map(it => mg(it.total)) else "–"}</dd>
+    </div>
+    <div><dt>"Own yield in it"</dt><dd>{report.product.map(it => mg(it.own)) else "–"}</dd></div>
+    <div><dt>"Marks spent on top-ups"</dt><dd>"{report.marks_lost}"</dd></div>
+  </dl>
+}

@@ -1,0 +1,98 @@
+// The figures of each step that a student has started.
+import fields
+import icons { Icon }
+import extra/data_table
+import ../../share/amounts { Marks, mg }
+import ../../src/report { StepReport, Work }
+import ./parts { StepAndNote }
+
+table Status  | label: Str     | tone: Literal {
+  at_bench    | "At the bench" | "primary"
+  unconfirmed | "Unconfirmed"  | "primary"
+  sent_back   | "Sent back"    | "danger"
+  confirmed   | "Confirmed"    | "success"
+  locked      | "Locked"       | "muted"
+}
+
+data Row {
+  step: Text,
+  note: Text,
+  granted: Int,
+  cost: Marks,
+  used: Int,
+  recovered: Int?,
+  recovery: Int,
+  own: Int,
+  status: Status,
+}
+
+Row is fields.Fields
+
+fn row_for(step: StepReport) -> Row? {
+  work = try step.work
+  Row {
+    step: step.link.label(),
+    note: work.weighing.figures.note,
+    granted: step.granted,
+    cost: step.cost,
+    used: work.weighing.figures.used,
+    recovered: work.weighing.figures.recovered,
+    recovery: work.recovery,
+    own: work.flow.product.own,
+    status: status_of(work),
+  }
+}
+
+fn status_of(work: Work) -> Status {
+  match work.weighing.review {
+    :confirmed => if work.is_locked { :locked } else { :confirmed }
+    :sent_back(_) => :sent_back
+    :unconfirmed => if work.weighing.figures.recovered is none { :at_bench } else { :unconfirmed }
+  }
+}
+
+pub view StepTable(steps: [StepReport]) {
+  live columns = [
+    data_table.column("step", "Step", sortable: false, cell_class: "wrap"),
+    data_table.column("granted", "Top-up", sortable: false),
+    data_table.column("cost", "Marks", sortable: false),
+    data_table.column("used", "Used", sortable: false),
+    data_table.column("recovered", "Recovered", sortable: false),
+    data_table.column("recovery", "Of best", sortable: false),
+    data_table.column("own", "Own yield", sortable: false),
+    data_table.column("status", "Status", sortable: false, cell_class: "card-top"),
+  ]
+  live table = data_table.table(steps.filter_map(row_for), row => row.step, @columns)
+
+  <data_table.Table
+    table={@table}
+    label="Weighings"
+    empty="Nothing has been logged yet."
+    class="steps"
+  >
+    view cell(row, field) {
+      match field {
+        "step" => <StepAndNote step={row.step} note={row.note}/>
+        "granted" | "cost" if row.granted == 0 => <span class="muted">"–"</span>
+        "granted" => "{mg(row.granted)}"
+        "cost" => "{row.cost}"
+        "used" => "{mg(row.used)}"
+        "recovered" | "recovery" | "own" if row.recovered is none => <span class="muted">"–"</span>
+        "recovered" => "{mg(row.recovered else 0)}"
+        "recovery" => "{row.recovery}%"
+        "own" => <strong>{mg(row.own)}</strong>
+        else => <StatusBadge status={row.status}/>
+      }
+    }
+  </data_table.Table>
+}
+
+view StatusBadge(status: Status) {
+  <span
+    class="badge {status.tone}"
+    data-tip={if status is :locked { "A later step has drawn on this, so it can't change." }}
+  >
+    if status is :locked { <Icon name={icons.lock}/> }
+    {status.label}
+  </span>
+}

@@ -1,0 +1,98 @@
+// The answer to "Is there enough for next week?"
+import locale
+import ../../share/amounts { cost_of, marks, mg, percent }
+import ../../src/report { Report, StepReport, Work }
+import ./parts { tone_of }
+
+pub view Verdict(report: Report) {
+  <div class="card stack verdict tone-{tone_of(report.stage)}">
+    if report.steps.get(report.current) is some(step) {
+      <p class="eyebrow">
+        "Step {step.link.number} of {report.steps.size} · {step.link.details.title}"
+        if step.link.details.day is some(day) { " · {locale.date(day)}" }
+      </p>
+      if step.work is some(work) {
+        <InProgress work={work} next={report.steps.get(report.current + 1)}/>
+      } else {
+        <NotStarted step={step} shortfall={report.shortfall}/>
+      }
+    } else {
+      <h2>"The chain is complete"</h2>
+      <p>"Every step has been weighed and confirmed."</p>
+    }
+  </div>
+}
+
+view NotStarted(step: StepReport, shortfall: Int) {
+  live details = step.link.details
+
+  <h2>
+    if shortfall > 0 { "{mg(shortfall)} short" } else { "Enough to continue" }
+  </h2>
+  <p>
+    "There's {mg(step.carried + step.granted)} of {step.link.material}, and this step needs {mg(@details.targets.minimum)}."
+  </p>
+  <Gauge
+    product={step.carried}
+    granted={step.granted}
+    minimum={@details.targets.minimum}
+    source={if step.link.number == 1 { "Issued" } else { "Confirmed product" }}
+  />
+  if shortfall > 0 {
+    <p>
+      "The smallest top-up that would do is " <strong>{mg(shortfall)}</strong> ", for "
+      <strong>{marks(cost_of(shortfall, @details.price))}</strong> "."
+    </p>
+  }
+}
+
+view InProgress(work: Work, next: StepReport?) {
+  live used = mg(work.weighing.figures.used)
+
+  if work.weighing.review is :sent_back(reason) {
+    <h2>"Sent back"</h2>
+    <p>"The weighing has to be logged again. Staff wrote:"</p>
+    <blockquote>{reason}</blockquote>
+  } else if work.weighing.figures.recovered is some(recovered) {
+    <h2>"Waiting to be confirmed"</h2>
+    <p>"{@used} gave {mg(recovered)}, which is {work.recovery}% of the best possible."</p>
+    if next is some(step) {
+      <Gauge
+        source="Unconfirmed product"
+        product={recovered}
+        granted={step.granted}
+        minimum={step.link.details.targets.minimum}
+      />
+      <p>{forecast(recovered, step)}</p>
+    }
+  } else {
+    <h2>"At the bench"</h2>
+    <p>"{@used} has gone in, which can give up to {mg(work.best)}."</p>
+    if next is some(step) {
+      <p>"Step {step.link.number} will need {mg(step.link.details.targets.minimum)} of it."</p>
+    }
+  }
+}
+
+// Says how the next step would stand with this much product.
+pub fn forecast(recovered: Int, next: StepReport) -> Text {
+  missing = next.link.details.targets.minimum - next.granted - recovered
+  outcome: Text = if missing > 0 { "{mg(missing)} short" } else { "enough" }
+  "Once confirmed, that's {outcome} for step {next.link.number}."
+}
+
+// A graduated tube on its side, filled with what there is, and marked at what's needed.
+view Gauge(source: Str, product: Int, granted: Int, minimum: Int) {
+  live capacity = max(product + granted, minimum) * 11 / 10
+
+  <div class="gauge" aria-hidden="true">
+    <span class="fill-product" style.width="{percent(product, @capacity)}%"></span>
+    <span class="fill-top-up" style.width="{percent(granted, @capacity)}%"></span>
+    <span class="gauge-mark" style.left="{percent(minimum, @capacity)}%"></span>
+  </div>
+  <ul class="legend">
+    <li><i class="fill-product"></i>"{source} {mg(product)}"</li>
+    if granted > 0 { <li><i class="fill-top-up"></i>"Top-up {mg(granted)}"</li> }
+    <li><i class="key-mark"></i>"Minimum {mg(minimum)}"</li>
+  </ul>
+}
