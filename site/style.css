@@ -29,7 +29,8 @@ fieldset[name=code] { display: contents }
 /* Forms */
 .form-dialog { width: 38rem }
 .form-dialog > h2 { margin-bottom: 1rem }
-.field-pairs { display: grid; grid-template-columns: repeat(auto-fit, minmax(12rem, 1fr)); gap: 1rem; align-items: start }
+.field-pairs { display: grid; grid-template-columns: repeat(2, minmax(0, 1fr)); gap: 1rem; align-items: start }
+.preview { padding: 0.5rem 0.75rem; border-radius: var(--radius); background: var(--muted); font-size: 0.9rem }
 
 /* A row of small labeled figures */
 .figures { display: flex; flex-wrap: wrap; gap: 0.5rem 1rem; margin: 0 }

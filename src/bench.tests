@@ -1,11 +1,13 @@
 import calls { Seen }
-import server/scenarios { TestClient }
+import test_tabs { css }
+import server/scenarios { TestClient, becomes_true }
 import ../share/amounts { Milligrams }
 import ./account { joined }
 import ./course { chain, set_course }
 import ./main { play }
 import ./notebooks
 import ./people { invited }
+import ./review { complete, entry, open_lab }
 
 // Starts the step that has this number.
 pub fn weigh(student: TestClient, number: Int, used: Int, recovered: Milligrams?) {
@@ -49,5 +51,60 @@ test "a step that a student has reached keeps its place" with scenarios {
     ]
     expect replies.all(reply => reply.contains("Students have reached step 1"))
     instructor.send(Server.course.move_step(links[2].id, links[1].id))
+  })
+}
+
+test "nobody can change a weighing once the next step has started" with scenarios {
+  play(() => {
+    lab = open_lab()
+    complete(lab, 1, 1_500, 900)
+    first = entry(lab.tom, lab.ann_id, 1)
+    change = Edit.of(first.value.weighing.figures, Figures { used: 1_500, recovered: 1_000 })
+    correcting = Server.bench.correct(chain(lab.ann)[0].id, change)
+    expect lab.ann.send(correcting) fails e and e.message.contains("has been confirmed")
+
+    weigh(lab.ann, 2, 800, none)
+    expect lab.ann.send(correcting) fails e and e.message.contains("Step 2 has drawn on")
+    expect lab.instructor.send(Server.review.send_back(first, "Damp.")) fails e
+      and e.message.contains("Step 2 has drawn on")
+  })
+}
+
+// ## Through the page
+
+test "a student logs what they used, and later what they recovered" with scenarios, test_tabs {
+  play(() => {
+    tab = open_lab().ann.open_tab("/")
+    expect tab.is_visible("From 1,000 mg to 2,000 mg.")
+    tab.type("Used", "2001")
+    tab.click("Log weighing")
+    expect tab.is_visible("You only have 2,000 mg to use.") and tab.is_focused("Used")
+    tab.type("Used", "1500")
+    expect tab.is_visible("The best possible yield is 1,800 mg.")
+    tab.click("Log weighing")
+    expect tab.is_visible("1,500 mg has gone in, which can give up to 1,800 mg.")
+    expect tab.is_visible("Step 2 will need 800 mg of it.")
+
+    tab.type("Recovered", "1801")
+    tab.click("Save weighing")
+    expect tab.has_text(css("form"), "Dry your product and weigh it again.")
+    tab.type("Recovered", "800")
+    expect tab.is_visible("44% of a possible 1,800 mg. Once confirmed, that's enough for step 2.")
+    tab.click("Save weighing")
+    expect tab.is_visible("Waiting to be confirmed")
+  })
+}
+
+test "a student is told why a weighing came back, and can stand by it or change it"
+    with scenarios, test_tabs {
+  play(() => {
+    lab = open_lab()
+    complete(lab, 1, 1_500, 900)
+    tab = lab.ann.open_tab("/")
+    lab.tom.send(Server.review.send_back(entry(lab.tom, lab.ann_id, 1), "Still damp."))
+    expect becomes_true(15s, () => tab.is_visible("Still damp."))
+    if each(true, false) { tab.type("Recovered", "850") }
+    tab.click("Save weighing")
+    expect tab.is_visible("Waiting to be confirmed")
   })
 }

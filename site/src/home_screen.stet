@@ -1,8 +1,7 @@
 // The first screen, which is the queue for staff, and their own notebook for a student.
 import ../../src/home
-import ../../src/notebooks { Opened }
 import ./layout { Shell }
-import ./notebook_view { NotebookView }
+import ./my_notebook { MyNotebook }
 import ./queue_view { QueueView }
 
 view HomeScreen() at "/" in Shell {
@@ -20,10 +19,4 @@ view Waiting() {
   <p class="empty">
     "Ask your instructor or an assistant to enroll you. Your notebook will appear here as soon as they do."
   </p>
-}
-
-view MyNotebook(opened: Opened) {
-  <title>"My notebook"</title>
-  <header><hgroup><h1>"My notebook"</h1><p>{opened.course}</p></hgroup></header>
-  <NotebookView report={opened.report}/>
 }

@@ -1,0 +1,22 @@
+// A student's own notebook, with the form for whatever they have to do next.
+import ../../src/notebooks { Opened }
+import ../../src/report { Report }
+import ./notebook_view { NotebookView }
+import ./weighing_forms { CorrectionForm, StartForm }
+
+pub view MyNotebook(opened: Opened) {
+  <title>"My notebook"</title>
+  <header><hgroup><h1>"My notebook"</h1><p>{opened.course}</p></hgroup></header>
+  <NotebookView report={opened.report}><NextTask report={opened.report}/></NotebookView>
+}
+
+view NextTask(report: Report) {
+  step = report.steps.get(report.current) else return
+  next = report.steps.get(report.current + 1)
+
+  if step.work is some(work) {
+    <CorrectionForm weighing={work.weighing} step={step} next={next}/>
+  } else if report.shortfall == 0 {
+    <StartForm step={step} next={next}/>
+  }
+}

@@ -1,0 +1,90 @@
+// The forms in which a student logs what they used and recovered.
+import editing { Draft }
+import ../../share/amounts { mg, percent }
+import ../../src/bench
+import ../../src/notebook { Figures, Weighing }
+import ../../src/report { StepReport }
+import ./forms { Field, MassField }
+import ./verdict { forecast }
+
+pub view StartForm(step: StepReport, next: StepReport?) {
+  var draft = Draft<Figures>.blank()
+
+  <form
+    class="card"
+    edits={edit @draft}
+    key={step.link.id}
+    on.submit={await Server.bench.start_step(step.link.id, form)}
+  >
+    <h3>"Log step {step.link.number}"</h3>
+    <FigureFields figures={edit @draft} step={step} next={next}/>
+    if step.link.number > 1 {
+      <small class="muted">"This locks step {step.link.number - 1}'s weighing for good."</small>
+    }
+    <button class="primary">"Log weighing"</button>
+  </form>
+}
+
+pub view CorrectionForm(weighing: Weighing, step: StepReport, next: StepReport?) {
+  var draft = Draft.of(weighing.figures)
+
+  <form
+    class="card"
+    edits={edit @draft}
+    key={step.link.id}
+    on.submit={await Server.bench.correct(step.link.id, form)}
+  >
+    <h3>
+      if weighing.figures.recovered is none { "Log your product" } else { "Correct your figures" }
+    </h3>
+    <FigureFields figures={edit @draft} step={step} next={next}/>
+    <button class="primary">"Save weighing"</button>
+  </form>
+}
+
+view FigureFields(edit figures: Draft<Figures>, step: StepReport, next: StepReport?) {
+  live minimum = step.link.details.targets.minimum
+  live available = step.carried + step.granted
+
+  <div class="field-pairs">
+    <MassField
+      label="Used"
+      hint={
+        if @minimum < @available {
+          "From {mg(@minimum)} to {mg(@available)}."
+        } else {
+          "You have {mg(@available)}."
+        }
+      }
+      value={edit @figures.used}
+      required
+    />
+    <MassField
+      label="Recovered"
+      hint="Leave blank until it's dry."
+      value={edit @figures.recovered}
+    />
+  </div>
+  if @figures.value() is some(typed) and typed.used <= @available {
+    <Preview figures={typed} step={step} next={next}/>
+  }
+  <Field
+    label="Observations (optional)"
+    placeholder="White needles, m.p. 148–150 °C"
+    autocomplete="off"
+    value={edit @figures.note}
+  />
+}
+
+view Preview(figures: Figures, step: StepReport, next: StepReport?) {
+  best = step.link.details.targets.best_from(figures.used)
+
+  <p class="preview">
+    if figures.recovered is some(recovered) and recovered <= best {
+      "{percent(recovered, best)}% of a possible {mg(best)}."
+      if next is some(following) { " {forecast(recovered, following)}" }
+    } else {
+      "The best possible yield is {mg(best)}."
+    }
+  </p>
+}
