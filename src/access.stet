@@ -3,8 +3,9 @@
 import calls
 import server/backend { Staff, Tx, User }
 import server/members { Member }
-import server/private_rows
+import server/private_rows { Reader }
 import ../share/plan { Course }
+import ./event { Event }
 import ./notebook { Notebook }
 import ./roles
 import ./state { State }
@@ -24,23 +25,34 @@ pub fn check_may_plan(user: User) { roles.check_instructor(user.role) }
 
 // ## Notebooks
 
-// This is the only way for a query or a mutation to look inside a notebook.
-pub fn read_notebook(db: State, user: User, student_id: Str) -> Notebook {
+// This is the only way for a query or a mutation to look inside a notebook or its history.
+pub fn reader_for(db: State, user: User, student_id: Str) -> Reader {
   claim if succeeds {
-    student_id == user.id or user.role >= roles.Role.assistant.rank()
+    result.owner == user.id or user.role >= roles.Role.assistant.rank()
   }
 
   may_read = student_id == user.id or roles.is_staff(user.role)
   exists = db.students.has(student_id) or db.notebooks.has(student_id)
   if not (may_read and exists) { fail calls.not_found("There's no such notebook.") }
+  private_rows.read_as(student_id)
+}
 
+pub fn read_notebook(db: State, user: User, student_id: Str) -> Notebook {
+  reader = reader_for(db, user, student_id)
   var book = Notebook {}
   if db.notebooks.get(student_id) is some(stored) {
-    book = stored.read(private_rows.read_as(student_id)) else panic("a notebook's key is its owner")
+    book = stored.read(reader) else panic("a notebook is kept under its owner")
   }
 
   book.receive_issue(db.course.issue())
   book
+}
+
+pub fn read_history(db: State, user: User, student_id: Str) -> List<Event> {
+  reader = reader_for(db, user, student_id)
+  db.history.all().under(student_id).values().map(stored => {
+    copy stored.read(reader) else panic("an event is kept under its owner")
+  })
 }
 
 // The notebook that the user may write in.

@@ -38,5 +38,5 @@ export mutation correct(
 
 fn log(edit db: State, tx: Tx, take book: Notebook, step: Size, figures: Figures) {
   book.log(step, figures, db.course.steps[step].details.targets, tx.now)
-  db.save_notebook(tx.user_id, book)
+  db.save(tx, tx.user_id, book, step, :logged(figures))
 }

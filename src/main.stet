@@ -18,7 +18,7 @@ import ./routes
 import ./state { database }
 
 // A notebook is opened only for its student, for staff, or to check the rules.
-claim never uses private_rows.read_as except [access.read_notebook, state.State.rules]
+claim never uses private_rows.read_as except [access.reader_for, state.State.rules]
 
 fn main() {
   system.private_file_modes()  // so that this machine's other users can't read what it saves

@@ -9,9 +9,10 @@ import ./state { State }
 pub data Entry { student_id: Text, step: Size, weighing: Weighing }
 
 export mutation confirm(user: User, edit db: State, edit tx: Tx, seen: Seen<Entry>) {
+  Entry { student_id, step, weighing } = seen.value
   var book = notebook_as_seen(db, user, tx, seen)
-  book.confirm(seen.value.step)
-  db.save_notebook(seen.value.student_id, book)
+  book.confirm(step)
+  db.save(tx, student_id, book, step, :confirmed(weighing.figures))
 }
 
 export mutation send_back(
@@ -21,9 +22,10 @@ export mutation send_back(
   seen: Seen<Entry>,
   reason: Reason,
 ) {
+  Entry { student_id, step, .. } = seen.value
   var book = notebook_as_seen(db, user, tx, seen)
-  book.send_back(seen.value.step, reason)
-  db.save_notebook(seen.value.student_id, book)
+  book.send_back(step, reason)
+  db.save(tx, student_id, book, step, :sent_back(reason))
 }
 
 fn notebook_as_seen(db: State, user: User, tx: Tx, seen: Seen<Entry>) -> Notebook {

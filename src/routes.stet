@@ -5,6 +5,7 @@ import ./account
 import ./account_mail
 import ./bench
 import ./course
+import ./history
 import ./home
 import ./notebooks
 import ./people
@@ -24,6 +25,7 @@ pub fn add(edit router: backend.Router) {
   account.add_routes(edit router)
   bench.add_routes(edit router)
   course.add_routes(edit router)
+  history.add_routes(edit router)
   home.add_routes(edit router)
   notebooks.add_routes(edit router)
   people.add_routes(edit router)

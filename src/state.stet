@@ -5,6 +5,7 @@ import server/private_rows { Private }
 import server/saved_state
 import server/store
 import ../share/plan { Course }
+import ./event { Action, Event }
 import ./notebook { Notebook }
 import ./notebook_rules
 import ./roles { Role }
@@ -24,6 +25,9 @@ pub type State {
 
   // By the student's id. Someone who has no row here has a blank notebook.
   pub notebooks: store.Table<Text, Private<Notebook>> = store.Table(),
+
+  // By the student's id, and then in order.
+  pub history: store.Table<(Text, Int), Private<Event>> = store.Table(),
 }
 
 pub State is store.Tables
@@ -49,7 +53,7 @@ pub State is saved_state.Stored {
   // This runs after every change, whichever mutation, job or sign-up made it. If a rule is broken,
   // nothing is saved.
   fn rules(before: State, after: State, edit tx: saved_state.Tx) {
-    State { names, course, students, notebooks } = after
+    State { names, course, students, notebooks, history } = after
 
     only_own_name = names.all_changes(before.names, (member_id, _, _) => member_id == tx.user_id)
     tx.guard_rule(
@@ -121,6 +125,15 @@ pub State is saved_state.Stored {
     })
 
     tx.guard_rule("a step that somebody has reached keeps its place", steps_stay)
+
+    is_recorded = notebooks.all_changes(before.notebooks, (id, _, _) => {
+      history.count_under(id) > before.history.count_under(id)
+    })
+
+    tx.guard_rule("every change to a notebook goes in its history", is_recorded)
+
+    only_grows = history.all_changes(before.history, (_, was, _) => was is none)
+    tx.guard_rule("the history is never rewritten", only_grows)
   }
 }
 
@@ -130,6 +143,23 @@ fn opened(stored: Private<Notebook>?) -> Notebook {
   row.read(private_rows.read_as(row.owner)) else panic("a row's owner can read it")
 }
 
-pub fn State.save_notebook(edit self, student_id: Str, take book: Notebook) {
+// Saves a notebook, and adds what was done to its history.
+pub fn State.save(
+  edit self,
+  tx: saved_state.Tx,
+  student_id: Str,
+  take book: Notebook,
+  step: Size,
+  take action: Action,
+) {
+  @put_notebook(student_id, book)
+  @add_event(student_id, Event { at: tx.now, user_id: tx.user_id, step, action })
+}
+
+pub fn State.put_notebook(edit self, student_id: Str, take book: Notebook) {
   @notebooks.put(student_id, Private(student_id, book))
+}
+
+pub fn State.add_event(edit self, student_id: Str, take event: Event) {
+  @history.insert((student_id, @history.count_under(student_id)), Private(student_id, event))
 }

@@ -31,6 +31,13 @@ test "only staff say who is in the class" {
     == (role is :assistant)
 }
 
+const some_event = Event {
+  at: Moment.epoch(),
+  user_id: "tom",
+  step: 0,
+  action: :sent_back("Damp."),
+}
+
 // Ann has made 700 mg, been granted 100 more, and logged her second step.
 fn anns_notebook() -> Notebook {
   var book = with_product(700)
@@ -42,10 +49,10 @@ fn anns_notebook() -> Notebook {
 // Returns the rule that's broken if someone edits Ann's notebook in this way, or else "".
 fn broken_by(user_id: Str, role: Role, was: Notebook, make_edit: fn(edit Notebook)) -> Text {
   var before = State {}, book = copy was
-  before.save_notebook("ann", was)
+  before.put_notebook("ann", was)
   var after = copy before, tx = saved_state.fake_tx(user_id, Moment.epoch(), role.rank())
   make_edit(edit book)
-  after.save_notebook("ann", book)
+  after.save(tx, "ann", book, 0, some_event.action)
   saved_state.run_rules(before, after, edit tx)
   tx.broken_rule.map(rule => "{rule.text()}") else ""
 }
@@ -112,11 +119,32 @@ test "a step that somebody has reached keeps its place" {
     before.course.steps.push(Step { id, details: step("A", "b", 1, 1, 0) })
   }
 
-  before.save_notebook("ann", Notebook { ..with_product(700), request: top_up(1, 100) })
+  before.put_notebook("ann", Notebook { ..with_product(700), request: top_up(1, 100) })
 
   var after = copy before, tx = saved_state.fake_tx("tom", Moment.epoch(), Role.instructor.rank())
   removed = each(0, 1, 2)
   _ = after.course.steps.remove(removed)
   saved_state.run_rules(before, after, edit tx)
   expect (tx.broken_rule is none) == (removed == 2)
+}
+
+test "every change to a notebook goes in its history" {
+  is_recorded = each(true, false)
+  expect is_recorded == is_allowed("ann", current => {
+    current.put_notebook("ann", Notebook { issued: 1 })
+    if is_recorded { current.add_event("ann", some_event) }
+  })
+}
+
+test "the history is never rewritten" {
+  var before = State {}
+  before.add_event("ann", some_event)
+  var after = copy before, tx = saved_state.fake_tx("tom", Moment.epoch(), Role.instructor.rank())
+  after.history.remove(("ann", 0))
+  if each(true, false) {
+    after.add_event("ann", Event { ..some_event, user_id: "bo" })
+  }
+
+  saved_state.run_rules(before, after, edit tx)
+  expect tx.broken_rule is not none
 }

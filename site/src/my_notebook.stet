@@ -7,7 +7,9 @@ import ./weighing_forms { CorrectionForm, StartForm }
 pub view MyNotebook(opened: Opened) {
   <title>"My notebook"</title>
   <header><hgroup><h1>"My notebook"</h1><p>{opened.course}</p></hgroup></header>
-  <NotebookView report={opened.report}><NextTask report={opened.report}/></NotebookView>
+  <NotebookView student_id={opened.student_id} report={opened.report}>
+    <NextTask report={opened.report}/>
+  </NotebookView>
 }
 
 view NextTask(report: Report) {

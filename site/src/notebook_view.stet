@@ -1,10 +1,11 @@
 // One student's notebook. They and staff see the same thing, each with their own buttons.
 import ../../share/amounts { mg }
 import ../../src/report { Report }
+import ./history_view { HistoryView }
 import ./step_table { StepTable }
 import ./verdict { Verdict }
 
-pub view NotebookView(report: Report, children: view()) {
+pub view NotebookView(student_id: Str, report: Report, children: view()) {
   if report.steps.is_empty() {
     <p class="empty">"The instructor hasn't set the first step yet."</p>
   } else {
@@ -17,6 +18,7 @@ pub view NotebookView(report: Report, children: view()) {
       <h2>"Weighings"</h2>
       <StepTable steps={report.steps}/>
     </section>
+    <HistoryView student_id={student_id}/>
   }
 }
 

@@ -12,7 +12,7 @@ view StudentScreen(id: Text) at "/students/{id}" in Shell {
 
   <title>{@opened.name}</title>
   <header><hgroup><h1>{@opened.name}</h1><p>{@opened.course}</p></hgroup></header>
-  <NotebookView report={@opened.report}>
+  <NotebookView student_id={id} report={@opened.report}>
     if @me.role is not :student {
       <div class="stack decisions"><LatestWeighing opened={@opened}/></div>
     }

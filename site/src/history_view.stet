@@ -1,0 +1,43 @@
+// A notebook's history, newest first.
+import widgets/relative_time { RelativeTime }
+import ../../share/amounts { mg }
+import ../../src/history { Line }
+
+const recent_lines = 6
+
+pub view HistoryView(student_id: Str) {
+  live history = Server.history.of_student(student_id)
+  var shows_all = false
+
+  lines = @history else return
+
+  if lines.is_empty() { return }
+  <section>
+    <h2>"History"</h2>
+    <ul class="list history">
+      for i, line in lines.reversed() key lines.size - i {
+        if @shows_all or i < recent_lines {
+          <li>
+            <div><strong>{line.name}</strong> " {describe(line)}"</div>
+            <RelativeTime at={line.at} is_past={true} class="muted"/>
+          </li>
+        }
+      }
+    </ul>
+    if not @shows_all and lines.size > recent_lines {
+      <div><button class="link" on.click={@shows_all = true}>"Show all {lines.size}"</button></div>
+    }
+  </section>
+}
+
+fn describe(line: Line) -> Text {
+  step: Text = "step {line.step_number}"
+  match line.action {
+    :logged(figures) => match figures.recovered {
+      some(recovered) => "logged {mg(recovered)} from {mg(figures.used)} in {step}."
+      none => "started {step} with {mg(figures.used)}."
+    }
+    :confirmed(figures) => "confirmed {mg(figures.recovered else 0)} in {step}."
+    :sent_back(reason) => "sent {step} back: “{reason}”"
+  }
+}

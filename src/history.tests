@@ -1,0 +1,38 @@
+import calls { Edit }
+import test_tabs { css }
+import server/scenarios
+import ./bench { weigh }
+import ./course { chain }
+import ./main { play }
+import ./notebook { Figures }
+import ./people { invited }
+import ./review { complete, entry, open_lab }
+
+test "the history says who did what, and keeps a figure that was corrected"
+    with scenarios, test_tabs {
+  play(() => {
+    lab = open_lab()
+    complete(lab, 1, 1_500, 900)
+    lab.instructor.send(Server.review.send_back(entry(lab.tom, lab.ann_id, 1), "Still damp."))
+    change =
+      Edit.of(Figures { used: 1_500, recovered: 900 }, Figures { used: 1_500, recovered: 850 })
+    _ = lab.ann.send(Server.bench.correct(chain(lab.ann)[0].id, change))
+    lab.tom.send(Server.review.confirm(entry(lab.tom, lab.ann_id, 1)))
+    complete(lab, 2, 800, 400)
+    weigh(lab.ann, 3, 350, none)
+
+    tab = lab.ann.open_tab("/")
+    expect tab.texts(css(".history div")) == [
+      "ann started step 3 with 350 mg.",
+      "tom confirmed 400 mg in step 2.",
+      "ann logged 400 mg from 800 mg in step 2.",
+      "tom confirmed 850 mg in step 1.",
+      "ann logged 850 mg from 1,500 mg in step 1.",
+      "Instructor sent step 1 back: “Still damp.”",
+    ]
+    tab.click("Show all 8")
+    expect tab.is_visible("ann logged 900 mg from 1,500 mg in step 1.")
+    expect invited("bo").0.send(Server.history.of_student(lab.ann_id)) fails e
+      and e.kind is :not_found
+  })
+}
