@@ -5,9 +5,10 @@ import ./account { joined, signed_in }
 import ./bench
 import ./course { chain, set_course }
 import ./notebook { Figures }
-import ./notebooks
 import ./main { play }
 import ./people { id_of, invited }
+import ./review { entry }
+import ./stockroom { ask }
 
 // This fails if a user can see or change what's another's, or use what's only for staff. It finds
 // each export by itself.
@@ -54,8 +55,7 @@ fn play_with_course(scene: fn()) {
 // prints a line to add here, and a release waits for that.
 fn set_up_users(name: Str) -> Customer {
   ((user, user_id), signed_out, admin) = (invited(name), joined("old-{name}"), signed_in("admin"))
-  fill_notebook(name, user)
-  _ = user.send(Server.notebooks.of_student(user_id))
+  fill_notebook(name, user, user_id)
   expect signed_out.post("/_calls/sign_out", "").status() == 204
   ((helper, _), (leaver, leaver_id)) =
     (invited("helper-{name}", :assistant), invited("left-{name}", :assistant))
@@ -64,14 +64,16 @@ fn set_up_users(name: Str) -> Customer {
   Customer {
     people: [user],
     staff: [copy admin, copy helper],  // They may see every user's data.
-    staff_only: ["/_calls/people/*", "/_calls/review/*", planning],
+    staff_only: ["/_calls/people/*", "/_calls/review/*", "/_calls/stockroom/*", planning],
     refused: [(signed_out, "/_calls/account/me"), (helper, giving_roles), (helper, planning)],
     leavers: [(leaver, admin.new_call(Server.people.set_disabled(leaver_id, true)))],
   }
 }
 
 // A leak is recognized by the student's name, so their notes have that.
-fn fill_notebook(name: Str, student: TestClient) {
+fn fill_notebook(name: Str, student: TestClient, id: Str) {
   figures = Figures { used: 1_000, recovered: 700, note: "{name}'s crystals" }
   student.send(Server.bench.start_step(chain(student)[0].id, figures))
+  signed_in("admin").send(Server.review.confirm(entry(student, id, 1)))
+  ask(student, 2, 100)
 }

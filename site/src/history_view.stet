@@ -1,6 +1,6 @@
 // A notebook's history, newest first.
 import widgets/relative_time { RelativeTime }
-import ../../share/amounts { mg }
+import ../../share/amounts { marks, mg }
 import ../../src/history { Line }
 
 const recent_lines = 6
@@ -39,5 +39,10 @@ fn describe(line: Line) -> Text {
     }
     :confirmed(figures) => "confirmed {mg(figures.recovered else 0)} in {step}."
     :sent_back(reason) => "sent {step} back: “{reason}”"
+    :asked(top_up) => "asked for {mg(top_up.amount)} for {step}, at {marks(top_up.cost)}."
+    :withdrew => "withdrew the request for {step}."
+    :granted(top_up) => "granted {mg(top_up.amount)} for {step}, at {marks(top_up.cost)}."
+    :declined(reason) => "declined the request for {step}: “{reason}”"
+    :took_back(top_up) => "took back {mg(top_up.amount)}, and refunded {marks(top_up.cost)}."
   }
 }

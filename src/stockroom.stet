@@ -1,0 +1,36 @@
+// Staff answer requests for top-ups.
+import calls { Seen }
+import server/backend { Tx, User }
+import ./access
+import ./notebook { Reason, TopUp }
+import ./state { State }
+
+// A request or a top-up as staff saw it when they decided. Each mutation compares that with the one
+// that it has acted on, and saves nothing if they differ.
+pub data Slip { student_id: Text, top_up: TopUp }
+
+export mutation grant(user: User, edit db: State, edit tx: Tx, seen: Seen<Slip>) {
+  student_id = seen.value.student_id
+  var book = access.notebook_to_review(db, user, tx, student_id)
+  step = db.course.steps.get(seen.value.top_up.step)
+    else fail calls.not_found("That step has been removed.")
+  top_up = book.grant(step.details.targets.minimum)
+  seen.check_unchanged(Slip { student_id, top_up })
+  db.save(tx, student_id, book, top_up.step, :granted(top_up))
+}
+
+export mutation decline(user: User, edit db: State, edit tx: Tx, seen: Seen<Slip>, reason: Reason) {
+  student_id = seen.value.student_id
+  var book = access.notebook_to_review(db, user, tx, student_id)
+  top_up = book.close_request()
+  seen.check_unchanged(Slip { student_id, top_up })
+  db.save(tx, student_id, book, top_up.step, :declined(reason))
+}
+
+export mutation take_back(user: User, edit db: State, edit tx: Tx, seen: Seen<Slip>) {
+  student_id = seen.value.student_id
+  var book = access.notebook_to_review(db, user, tx, student_id)
+  top_up = book.take_back()
+  seen.check_unchanged(Slip { student_id, top_up })
+  db.save(tx, student_id, book, top_up.step, :took_back(top_up))
+}
