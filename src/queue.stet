@@ -1,9 +1,11 @@
 // What's waiting for staff, oldest first.
 import fields
 import server/backend { User }
+import ../share/amounts { Marks }
 import ./notebooks { Opened }
 import ./review { Entry }
 import ./state { State }
+import ./stockroom { Slip }
 
 pub data WaitingWeighing {
   name: Text,
@@ -17,7 +19,24 @@ pub data WaitingWeighing {
 
 pub WaitingWeighing is fields.Fields
 
-pub data Queue { course: Text, has_steps: Bool, weighings: List<WaitingWeighing> }
+pub data WaitingRequest {
+  name: Text,
+  material: Text,
+  shortfall: Int,
+  amount: Int,
+  cost: Marks,
+  asked_at: Moment,
+  slip: Slip,
+}
+
+pub WaitingRequest is fields.Fields
+
+pub data Queue {
+  course: Text,
+  has_steps: Bool,
+  weighings: List<WaitingWeighing>,
+  requests: List<WaitingRequest>,
+}
 
 pub fn gather(db: State, user: User) -> Queue {
   class = notebooks.open_all(db, user)
@@ -25,6 +44,7 @@ pub fn gather(db: State, user: User) -> Queue {
     course: db.course.settings.title,
     has_steps: not db.course.steps.is_empty(),
     weighings: class.filter_map(waiting_weighing).sorted_by(waiting => waiting.logged_at),
+    requests: class.filter_map(waiting_request).sorted_by(waiting => waiting.asked_at),
   }
 }
 
@@ -41,5 +61,19 @@ fn waiting_weighing(opened: Opened) -> WaitingWeighing? {
     recovery: work.recovery,
     logged_at: work.weighing.logged_at,
     entry: Entry { student_id, step: report.current, weighing: work.weighing },
+  }
+}
+
+fn waiting_request(opened: Opened) -> WaitingRequest? {
+  Opened { student_id, name, report, .. } = opened
+  top_up = try report.request
+  WaitingRequest {
+    name,
+    material: report.steps[top_up.step].link.material,
+    shortfall: report.shortfall,
+    amount: top_up.amount,
+    cost: top_up.cost,
+    asked_at: top_up.asked_at,
+    slip: Slip { student_id, top_up },
   }
 }

@@ -1,5 +1,6 @@
 import calls { Edit }
-import server/scenarios { TestClient }
+import test_tabs { css }
+import server/scenarios { TestClient, becomes_true }
 import ../share/plan { Details }
 import ./bench { Wanted, weigh }
 import ./course { chain }
@@ -27,6 +28,15 @@ pub fn anns_slip(lab: Lab) -> Seen<Slip> {
 pub fn top_up(lab: Lab, number: Int, amount: Int) {
   ask(lab.ann, number, amount)
   lab.tom.send(Server.stockroom.grant(anns_slip(lab)))
+}
+
+pub fn lab_with_two_top_ups() -> Lab {
+  lab = lab_with_ann_short()
+  top_up(lab, 2, 250)
+  complete(lab, 2, 800, 200)
+  top_up(lab, 3, 100)
+  complete(lab, 3, 300, 330)
+  lab
 }
 
 test "a student can't grant their own request, or use it before staff do" with scenarios {
@@ -76,5 +86,75 @@ test "a decision on one request doesn't fall on the one that replaced it" with s
     expect lab.ann.send(withdrawing) fails e and e.code == "changed_elsewhere"
     lab.tom.send(Server.stockroom.grant(anns_slip(lab)))
     expect lab.tom.send(Server.stockroom.take_back(slip)) fails e and e.code == "changed_elsewhere"
+  })
+}
+
+// ## Through the page
+
+test "a student who is short asks, an assistant grants, and they can go on"
+    with scenarios, test_tabs {
+  play(() => {
+    lab = lab_with_ann_short()
+    ann = lab.ann.open_tab("/")
+    expect ann.value("Top-up") == "181" and not ann.is_visible("Log weighing")
+    ann.type("Top-up", "180")
+    ann.click("Ask for a top-up")
+    expect ann.is_visible("Ask for at least 181 mg and at most 800 mg.")
+    ann.type("Top-up", "250")
+    expect ann.texts(css(".preview strong")) == ["3.75 marks"]
+    ann.click("Ask for a top-up")
+    expect ann.is_visible("You asked for 250 mg, at 3.75 marks.")
+
+    tom = lab.tom.open_tab("/")
+    cells = tom.texts(css(".requests td"))
+    expect cells[1] == "amide" and cells[3..6] == ["181 mg", "250 mg", "3.75"]
+    tom.click("Grant ann")
+    tom.click("Grant top-up")
+    expect becomes_true(15s, () => ann.is_visible("Enough to continue"))
+    expect ann.is_visible("From 800 mg to 869 mg.")
+    expect ann.texts(css(".stats dd")) == ["1 of 3", "619 mg", "619 mg", "3.75"]
+
+    // The gauge holds 955 mg.
+    for (part, share) in [("fill-product", "65%"), ("fill-top-up", "26%"), ("gauge-mark", "84%")] {
+      expect (ann.attribute(css(".gauge .{part}"), "style") else "").contains(share)
+    }
+  })
+}
+
+test "a request that's declined, withdrawn or taken back costs nothing" with scenarios, test_tabs {
+  play(() => {
+    lab = lab_with_ann_short()
+    ann = lab.ann.open_tab("/")
+    ann.click("Ask for a top-up")
+    ann.click("Withdraw request")
+    ann.click("Ask for a top-up")
+
+    tom = lab.tom.open_tab("/students/{lab.ann_id}")
+    tom.click("Decline ann")
+    tom.type("Reason", "Try a second crop.")
+    tom.click("Decline request")
+    expect becomes_true(
+      15s,
+      () => ann.is_visible("Your last request was declined: “Try a second crop.”"),
+    )
+
+    top_up(lab, 2, 181)
+    tom.reload()
+    tom.click("Take back")
+    tom.click("Take it back")
+    expect tom.is_visible("181 mg short") and tom.texts(css(".stats dd"))[3] == "0.00"
+    expect tom.is_visible("tom took back 181 mg, and refunded 2.72 marks.")
+  })
+}
+
+test "the notebook keeps top-ups out of own yield, step after step" with scenarios, test_tabs {
+  play(() => {
+    tab = lab_with_two_top_ups().ann.open_tab("/")
+    expect tab.texts(css(".steps td")).chunks(8).map(row => row.join(" | ")) == [
+      "1. Acetylation | – | – | 1,500 mg | 619 mg | 34% | 619 mg | Locked",
+      "2. Oxidation | 250 mg | 3.75 | 800 mg | 200 mg | 33% | 154 mg | Locked",
+      "3. Esterification | 100 mg | 2.00 | 300 mg | 330 mg | 92% | 169 mg | Confirmed",
+    ]
+    expect tab.texts(css(".stats dd")) == ["3 of 3", "330 mg", "169 mg", "5.75"]
   })
 }

@@ -6,9 +6,9 @@ pub view StudentLink(id: Str, name: Str) {
   <span class="person"><Avatar name={name}/><a href="/students/{id}">{name}</a></span>
 }
 
-pub view StepAndNote(step: Str, note: Str) {
+pub view WithNote(text: Str, note: Str) {
   <div>
-    {step}
+    {text}
     if not note.is_blank() { <small class="note">"“{note}”"</small> }
   </div>
 }

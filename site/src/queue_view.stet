@@ -2,9 +2,10 @@
 import extra/data_table { DataTable }
 import widgets/relative_time { RelativeTime }
 import ../../share/amounts { mg }
-import ../../src/queue { Queue, WaitingWeighing }
-import ./parts { StepAndNote, StudentLink }
+import ../../src/queue { Queue, WaitingRequest, WaitingWeighing }
+import ./parts { WithNote, StudentLink }
 import ./review_buttons { ReviewButtons }
+import ./stockroom_buttons { RequestButtons }
 
 pub view QueueView(queue: Queue) {
   <title>"Queue"</title>
@@ -25,6 +26,14 @@ pub view QueueView(queue: Queue) {
       <Weighings rows={queue.weighings}/>
     }
   </section>
+  <section>
+    <h2>"Top-up requests ({queue.requests.size})"</h2>
+    if queue.requests.is_empty() {
+      <p class="empty">"Nobody is waiting at the stockroom."</p>
+    } else {
+      <Requests rows={queue.requests}/>
+    }
+  </section>
 }
 
 view Weighings(rows: List<WaitingWeighing>) {
@@ -43,12 +52,39 @@ view Weighings(rows: List<WaitingWeighing>) {
     view cell(row, field) {
       match field {
         "name" => <StudentLink id={row.entry.student_id} name={row.name}/>
-        "step" => <StepAndNote step={row.step} note={row.entry.weighing.figures.note}/>
+        "step" => <WithNote text={row.step} note={row.entry.weighing.figures.note}/>
         "logged_at" => <RelativeTime at={row.logged_at} is_past={true} class="muted"/>
         "used" => "{mg(row.used)}"
         "recovered" => <strong>{mg(row.recovered)}</strong>
         "recovery" => "{row.recovery}%"
         else => <ReviewButtons name={row.name} entry={row.entry}/>
+      }
+    }
+  </DataTable>
+}
+
+view Requests(rows: List<WaitingRequest>) {
+  live columns = [
+    data_table.column("name", "Student"),
+    data_table.column("material", "Material", cell_class: "wrap"),
+    data_table.column("asked_at", "Asked"),
+    data_table.column("shortfall", "Short by"),
+    data_table.column("amount", "Asks for"),
+    data_table.column("cost", "Marks"),
+    data_table.column("decide", "Decision", cell_class: "decision", has_data: false),
+  ]
+  live table = data_table.table(rows, row => row.slip.student_id, @columns)
+
+  <DataTable table={@table} label="Top-up requests" class="requests">
+    view cell(row, field) {
+      match field {
+        "name" => <StudentLink id={row.slip.student_id} name={row.name}/>
+        "material" => <WithNote text={row.material} note={row.slip.top_up.note}/>
+        "asked_at" => <RelativeTime at={row.asked_at} is_past={true} class="muted"/>
+        "shortfall" => "{mg(row.shortfall)}"
+        "amount" => <strong>{mg(row.amount)}</strong>
+        "cost" => "{row.cost}"
+        else => <RequestButtons name={row.name} slip={row.slip}/>
       }
     }
   </DataTable>

@@ -4,7 +4,7 @@ import icons { Icon }
 import extra/data_table
 import ../../share/amounts { Marks, mg }
 import ../../src/report { StepReport, Work }
-import ./parts { StepAndNote }
+import ./parts { WithNote }
 
 table Status  | label: Str     | tone: Literal {
   at_bench    | "At the bench" | "primary"
@@ -72,7 +72,7 @@ pub view StepTable(steps: [StepReport]) {
   >
     view cell(row, field) {
       match field {
-        "step" => <StepAndNote step={row.step} note={row.note}/>
+        "step" => <WithNote text={row.step} note={row.note}/>
         "granted" | "cost" if row.granted == 0 => <span class="muted">"–"</span>
         "granted" => "{mg(row.granted)}"
         "cost" => "{row.cost}"

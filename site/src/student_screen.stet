@@ -1,10 +1,13 @@
 // A student's notebook as staff see it.
+import ../../share/amounts { marks, mg }
 import ../../src/account
 import ../../src/notebooks { Opened }
 import ../../src/review { Entry }
+import ../../src/stockroom { Slip }
 import ./layout { Shell }
 import ./notebook_view { NotebookView }
 import ./review_buttons { ReviewButtons }
+import ./stockroom_buttons { RequestButtons, TakeBackButton }
 
 view StudentScreen(id: Text) at "/students/{id}" in Shell {
   live opened = await Server.notebooks.of_student(id)
@@ -14,7 +17,9 @@ view StudentScreen(id: Text) at "/students/{id}" in Shell {
   <header><hgroup><h1>{@opened.name}</h1><p>{@opened.course}</p></hgroup></header>
   <NotebookView student_id={id} report={@opened.report}>
     if @me.role is not :student {
-      <div class="stack decisions"><LatestWeighing opened={@opened}/></div>
+      <div class="stack decisions">
+        <LatestTopUp opened={@opened}/><LatestWeighing opened={@opened}/>
+      </div>
     }
   </NotebookView>
 }
@@ -24,7 +29,7 @@ view LatestWeighing(opened: Opened) {
   step = opened.report.steps.last_where(it => it.work is not none) else return
   weighing = step.work?.weighing else return
 
-  if weighing.review is not :sent_back(_) {
+  if weighing.review is not :sent_back(_) and opened.report.request is none {
     <div class="card stack">
       <h3>"Step {step.link.number}'s weighing"</h3>
       <p class="muted">"It can be sent back until a later step draws on it."</p>
@@ -32,6 +37,25 @@ view LatestWeighing(opened: Opened) {
         name={opened.name}
         entry={Entry { student_id: opened.student_id, step: step.link.number - 1, weighing }}
       />
+    </div>
+  }
+}
+
+view LatestTopUp(opened: Opened) {
+  student_id = opened.student_id
+
+  if opened.report.request is some(top_up) {
+    <div class="card stack">
+      <h3>"Top-up request"</h3>
+      <p>"{mg(top_up.amount)}, at {marks(top_up.cost)}."</p>
+      if not top_up.note.is_blank() { <p class="note">"“{top_up.note}”"</p> }
+      <RequestButtons name={opened.name} slip={Slip { student_id, top_up }}/>
+    </div>
+  } else if opened.report.unused_top_up is some(top_up) {
+    <div class="card stack">
+      <h3>"Unused top-up"</h3>
+      <p>"{mg(top_up.amount)}, at {marks(top_up.cost)}."</p>
+      <TakeBackButton slip={Slip { student_id, top_up }}/>
     </div>
   }
 }
