@@ -42,7 +42,7 @@ const giving_roles = """
   /_calls/people/set_disabled /_calls/people/enroll /_calls/people/rename
   """
 
-const planning = "/_calls/course/* except /_calls/course/outline"
+const planning = "/_calls/sample/* /_calls/course/* except /_calls/course/outline"
 
 fn play_with_course(scene: fn()) {
   play(() => {

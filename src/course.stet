@@ -12,6 +12,7 @@ pub data Outline {
   chain: List<Link>,
   may_edit: Bool,
   fixed_steps: Int,
+  has_sample: Bool,
 }
 
 export query outline(user: User, db: State) -> Outline {
@@ -22,6 +23,7 @@ export query outline(user: User, db: State) -> Outline {
     issue: course.issue(),
     chain: course.chain(),
     may_edit,
+    has_sample: may_edit and db.students.all().values().any(student => student.is_sample),
     fixed_steps: if may_edit { access.steps_reached(db, user) } else { course.steps.size },
   }
 }

@@ -7,7 +7,10 @@ import server/store
 import ../share/plan { Course }
 import ./event { Action, Event }
 import ./notebook { Notebook }
-import ./notebook_rules
+import ./notebook_rules {
+  charges_as_agreed, decides_nothing, is_within_supply, keeps_its_steps, keeps_what_was_drawn_on,
+  writes_nothing,
+}
 import ./roles { Role }
 
 // A form shows the message that follows each `where`.
@@ -69,73 +72,81 @@ pub State is saved_state.Stored {
     same_class = students.all_changes(before.students, (_, _, _) => false)
     tx.guard_rule("only staff say who is in the class", same_class or roles.is_staff(tx.role))
 
-    // A blank notebook is within its supply, so every notebook is.
-    within_supply = notebooks.all_changes(before.notebooks, (_, was, now) => {
-      notebook_rules.is_within_supply(opened(now))
-        or not notebook_rules.is_within_supply(opened(was))
+    only_made_up = students.all_changes(before.students, (id, _, _) => {
+      not comes_or_goes(before, after, id)
+        or (roles.is_instructor(tx.role) and tx.members.get(id) is none)
     })
 
-    kept_supply = tx.keeps_rule(
-      "nobody uses more than their confirmed product and granted top-ups",
-      within_supply,
+    tx.guard_rule(
+      "only an instructor adds or removes a sample student, who has no account",
+      only_made_up,
     )
+
+    // A blank notebook is within its supply, so every real one is.
+    within_supply =
+      all_edits(before, after, (_, was, now) => is_within_supply(now) or not is_within_supply(was))
+    kept_supply = tx.keeps_rule("nobody uses more than their product and top-ups", within_supply)
     proved require kept_supply
 
-    stays_locked = notebooks.all_changes(before.notebooks, (_, was, now) => {
-      notebook_rules.keeps_what_was_drawn_on(opened(was), opened(now))
-    })
-
-    kept_locks = tx.keeps_rule("a weighing that has been drawn on never changes", stays_locked)
-    proved require kept_locks
-
-    staff_decide = notebooks.all_changes(before.notebooks, (id, was, now) => {
-      (roles.is_staff(tx.role) and id != tx.user_id)
-        or notebook_rules.decides_nothing(opened(was), opened(now))
-    })
-
-    kept_decisions =
-      tx.keeps_rule("only staff confirm or grant, and not for themselves", staff_decide)
-    proved require kept_decisions
-
-    student_writes = notebooks.all_changes(before.notebooks, (id, was, now) => {
-      id == tx.user_id or notebook_rules.writes_nothing(opened(was), opened(now))
-    })
-
-    kept_figures =
-      tx.keeps_rule("only the student writes their figures and requests", student_writes)
-    proved require kept_figures
-
-    as_agreed = notebooks.all_changes(before.notebooks, (_, was, now) => {
-      notebook_rules.charges_as_agreed(opened(was), opened(now))
-    })
-
-    kept_charges = tx.keeps_rule("a student is charged once, for what they asked for", as_agreed)
-    proved require kept_charges
-
-    as_issued = notebooks.all_changes(before.notebooks, (_, was, now) => {
-      opened(now).issued <= max(opened(was).issued, course.issue())
-    })
-
+    as_issued =
+      all_edits(before, after, (_, was, now) => now.issued <= max(was.issued, course.issue()))
     kept_issue = tx.keeps_rule("nobody is issued more than the course gives", as_issued)
     proved require kept_issue
 
+    stays_locked = all_edits(before, after, (_, was, now) => keeps_what_was_drawn_on(was, now))
+    kept_locks = tx.keeps_rule("a weighing that has been drawn on never changes", stays_locked)
+    proved require kept_locks
+
+    staff_decide = all_edits(before, after, (id, was, now) => {
+      (roles.is_staff(tx.role) and id != tx.user_id) or decides_nothing(was, now)
+    })
+
+    kept_roles = tx.keeps_rule("only staff confirm or grant, and not for themselves", staff_decide)
+    proved require kept_roles
+
+    own_figures =
+      all_edits(before, after, (id, was, now) => id == tx.user_id or writes_nothing(was, now))
+    kept_figures = tx.keeps_rule("only the student writes their figures and requests", own_figures)
+    proved require kept_figures
+
+    as_agreed = all_edits(before, after, (_, was, now) => charges_as_agreed(was, now))
+    kept_charges = tx.keeps_rule("a student is charged once, for what they asked for", as_agreed)
+    proved require kept_charges
+
     // This walks every notebook, but only when an instructor changes the steps.
     steps_stay = course.steps == before.course.steps or notebooks.all().values().all(stored => {
-      notebook_rules.keeps_its_steps(opened(stored), before.course.steps, course.steps)
+      keeps_its_steps(opened(stored), before.course.steps, course.steps)
     })
 
     tx.guard_rule("a step that somebody has reached keeps its place", steps_stay)
 
     is_recorded = notebooks.all_changes(before.notebooks, (id, _, _) => {
-      history.count_under(id) > before.history.count_under(id)
+      history.count_under(id) > before.history.count_under(id) or comes_or_goes(before, after, id)
     })
 
     tx.guard_rule("every change to a notebook goes in its history", is_recorded)
 
-    only_grows = history.all_changes(before.history, (_, was, _) => was is none)
+    only_grows = history.all_changes(
+      before.history,
+      (key, was, _) => was is none or comes_or_goes(before, after, key.0),
+    )
     tx.guard_rule("the history is never rewritten", only_grows)
   }
 }
+
+// Tests each notebook that a change has edited, given its student's id and how it was and is.
+fn all_edits(before: State, after: State, rule: fn(Str, Notebook, Notebook) -> Bool) -> Bool {
+  after.notebooks.all_changes(before.notebooks, (id, was, now) => {
+    comes_or_goes(before, after, id) or rule(id, opened(was), opened(now))
+  })
+}
+
+// A sample student arrives with weeks of work done, and takes it all away again.
+fn comes_or_goes(before: State, after: State, id: Str) -> Bool {
+  before.is_sample(id) != after.is_sample(id)
+}
+
+pub fn State.is_sample(self, id: Str) -> Bool { @students.get(id)?.is_sample == true }
 
 // This is for the rules alone. Everything else gets a notebook from access.stet.
 fn opened(stored: Private<Notebook>?) -> Notebook {

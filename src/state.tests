@@ -31,6 +31,13 @@ test "only staff say who is in the class" {
     == (role is :assistant)
 }
 
+test "only an instructor adds a sample student" {
+  role = each(Role.assistant, Role.instructor)
+  expect is_allowed("bo", role.rank(), current => current.students.put("x", Student {
+    is_sample: true,
+  })) == (role is :instructor)
+}
+
 const some_event = Event {
   at: Moment.epoch(),
   user_id: "tom",

@@ -7,6 +7,7 @@ import widgets/dialog
 import ../../share/amounts { marks, mg }
 import ../../share/plan { Link }
 import ../../src/course
+import ../../src/sample
 import ./course_forms { EditStepDialog, NewStepDialog, SettingsDialog }
 import ./layout { Shell }
 
@@ -29,7 +30,21 @@ view CourseScreen() at "/course" in Shell {
     }
   </header>
   if @outline.chain.is_empty() {
-    <p class="empty">"The course has no steps yet."</p>
+    <div class="empty">
+      <p>"The course has no steps yet."</p>
+      if @outline.may_edit {
+        <p>"Add the first, or try the app with six steps and a dozen made-up students."</p>
+        <button on.click={await Server.sample.load()}>"Load a sample class"</button>
+      }
+    </div>
+  }
+  if @outline.has_sample {
+    <div class="row">
+      <p class="muted">"This class includes made-up students."</p>
+      <button class="small" on.click={await Server.sample.remove()}>
+        "Remove the sample students"
+      </button>
+    </div>
   }
   if @outline.fixed_steps > 0 {
     <ul class="chain">

@@ -1,0 +1,60 @@
+// Loading and removing the sample class, with which an instructor can try the app.
+import calls
+import time
+import server/backend { Tx, User }
+import ../share/amounts { Targets }
+import ../share/plan { Course, Details, Step }
+import ./access
+import ./sample_data { Experiment, this_week }
+import ./sample_work { Term }
+import ./state { State, Student }
+
+export mutation load(user: User, edit db: State, edit tx: Tx) {
+  access.check_may_plan(user)
+  if not db.course.steps.is_empty() {
+    fail calls.invalid("The sample class can only be loaded into a course with no steps.")
+  }
+
+  db.course = sample_course(edit tx)
+  for number, story in sample_data.stories {
+    id = tx.new_id()
+    term = sample_work.act_out(story, db.course, id, user.id, tx.now - 12m - 3m * number)
+    add_student(edit db, id, story.name, term)
+  }
+}
+
+// The steps stay, since real students may have begun them.
+export mutation remove(user: User, edit db: State) {
+  access.check_may_plan(user)
+  for id in db.students.all().keys() {
+    if not db.is_sample(id) { continue }
+    db.students.remove(id)
+    db.names.remove(id)
+    db.notebooks.remove(id)
+    for key in db.history.all().under(id).keys() { db.history.remove(key) }
+  }
+}
+
+fn sample_course(edit tx: Tx) -> Course {
+  var course = Course { settings: sample_data.settings }
+  for week, experiment in Experiment.all {
+    details = Details {
+      title: experiment.title,
+      product: experiment.product,
+      day: time.date(tx.now).plus_days(7 * (week - this_week)),
+      targets: Targets { minimum: experiment.minimum, best_yield: experiment.best_yield },
+      price: experiment.price,
+    }
+
+    course.steps.push(Step { id: tx.new_id(), details })
+  }
+
+  course
+}
+
+fn add_student(edit db: State, id: Str, name: Str, term: Term) {
+  db.students.insert(id, Student { is_sample: true })
+  db.names.insert(id, name)
+  db.put_notebook(id, term.book)
+  for event in term.events { db.add_event(id, event) }
+}

@@ -1,0 +1,39 @@
+import test_tabs { css }
+import server/scenarios
+import ./account { signed_in }
+import ./bench { weigh }
+import ./main { play }
+import ./people { invited }
+import ./review { report_of }
+
+test "an instructor loads the sample class, works its queue, and removes just its students"
+    with scenarios, test_tabs {
+  play(() => {
+    tab = signed_in("admin").open_tab("/course")
+    tab.click("Load a sample class")
+    expect tab.count(css(".step")) == 6
+    (ann, ann_id) = invited("ann")
+    weigh(ann, 1, 1_000, 900)
+
+    tab.click("Queue")
+    expect tab.is_visible("Weighings to confirm (4)") and tab.is_visible("Top-up requests (2)")
+    tab.click("Confirm Dev Raman")
+    tab.click("Confirm weighing")
+
+    tab.click("Course")
+    tab.click("Remove the sample students")
+    tab.click("Queue")
+    expect tab.texts(css("td a")) == ["ann"]
+    expect report_of(ann, ann_id).stage is :awaiting_confirmation
+  })
+}
+
+test "only an instructor loads or removes the sample, and it's loaded once" with scenarios {
+  play(() => {
+    (instructor, (tom, _)) = (signed_in("admin"), invited("tom", :assistant))
+    expect tom.send(Server.sample.load()) fails e and e.kind is :forbidden
+    instructor.send(Server.sample.load())
+    expect instructor.send(Server.sample.load()) fails e and e.message.contains("no steps")
+    expect tom.send(Server.sample.remove()) fails e and e.kind is :forbidden
+  })
+}
