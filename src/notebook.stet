@@ -87,6 +87,7 @@ pub fn Notebook.log(edit self, step: Size, figures: Figures, targets: Targets, n
 }
 
 pub fn Notebook.confirm(edit self, step: Size) {
+  @check_is_unlocked(step)
   weighing = @weighing(step)
   if weighing.review is :confirmed {
     fail calls.invalid("That weighing has already been confirmed.")

@@ -11,7 +11,7 @@ import ./forms { Field, MassField }
 pub view TopUpForm(student_id: Str, link: Link, shortfall: Portion) {
   live price = calls.deciding_on(link.details.price)
   live lines = Server.history.of_student(student_id)
-  var draft = Draft.of(Wanted { amount: shortfall })
+  var draft = Draft<Wanted>.blank().preset((edit wanted) => wanted.amount.set(shortfall))
 
   <form
     class="card"
