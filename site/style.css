@@ -6,7 +6,8 @@
 :root {
   --font-heading: Charter, "Bitstream Charter", "Iowan Old Style", Georgia, serif;
   --own: light-dark(#1f74c7, #5aa7f0);
-  --stockroom: light-dark(#d9820b, #f0a63c);
+  --stockroom: light-dark(#c96a06, #e8871e);
+  --borrowed: light-dark(#f2c069, #f3d398);
 }
 
 .person { display: flex; align-items: center; gap: 0.5rem; color: inherit; text-decoration: none }
@@ -79,3 +80,5 @@ td dialog { white-space: normal; text-align: start }
 .legend .key-mark { width: 3px; background: var(--foreground) }
 .fill-product { background: light-dark(#6b87a6, #8aa4c0) }
 .fill-top-up { background: var(--stockroom); fill: var(--stockroom) }
+.fill-own { background: var(--own); fill: var(--own) }
+.fill-borrowed { background: var(--borrowed); fill: var(--borrowed) }

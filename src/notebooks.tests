@@ -1,10 +1,11 @@
 // These read the notebook's screen back, and compare it with figures that were worked out by hand.
-import test_tabs { css }
+import test_tabs { BrowserTab, css }
 import server/scenarios
 import ./bench { weigh }
 import ./main { play }
 import ./people { invited }
 import ./review { complete, open_lab }
+import ./stockroom { lab_with_ann_short, lab_with_two_top_ups, top_up }
 
 test "a notebook is empty until the course has a step" with scenarios, test_tabs {
   play(() => {
@@ -55,5 +56,45 @@ test "staff confirm the last step from the student's notebook" with scenarios, t
     tab.click("Confirm weighing")
     expect tab.is_visible("The chain is complete")
     expect tab.texts(css(".stats dd")) == ["3 of 3", "450 mg", "450 mg", "0.00"]
+  })
+}
+
+// ## The chart
+
+// The heights of a bar's own material, what was made from top-ups, and its fresh top-up.
+fn layers(tab: BrowserTab, bar: Str) -> List<Text> {
+  ["fill-own", "fill-borrowed", "fill-top-up"].map(fill => {
+    tab.attribute(css(".bar[aria-label^='{bar}'] .{fill}"), "height") else ""
+  })
+}
+
+test "the chart draws each step's material to scale, by where it came from"
+    with scenarios, test_tabs {
+  play(() => {
+    tab = lab_with_two_top_ups().ann.open_tab("/")
+    expect tab.texts(css(".chart .amount")) == ["1,500", "619", "800", "200", "300", "330"]
+
+    // The 2,000 mg of the axis take 240 pixels, up from a baseline at 270.
+    expect tab.texts(css(".chart .tick")) == ["mg", "0", "500", "1,000", "1,500", "2,000"]
+    expect layers(tab, "Step 1 used") == ["180", "0", "0"]
+    expect layers(tab, "Step 2 used") == ["74", "0", "22"]
+    expect layers(tab, "Step 3 used") == ["18", "6", "12"]
+    expect layers(tab, "Step 3 gave") == ["20", "19", "0"]
+    expect [150, 174, 234].all(y => tab.count(css(".minimum[y1='{y}']")) == 1)
+    expect [216, 72, 43].all(height => tab.count(css(".best[height='{height}']")) == 1)
+  })
+}
+
+test "the chart fades what hasn't been used or confirmed yet" with scenarios, test_tabs {
+  play(() => {
+    lab = lab_with_ann_short()
+    top_up(lab, 2, 250)
+    tab = lab.ann.open_tab("/")
+    expect tab.attribute(css(".bar.unsettled"), "aria-label")
+      == "Step 2 can draw on 869 mg: 619 mg own, 250 mg from top-ups"
+    weigh(lab.ann, 2, 800, 200)
+    tab.reload()
+    expect tab.attribute(css(".bar.unsettled"), "aria-label")
+      == "Step 2 gave 200 mg: 154 mg own, 46 mg from top-ups"
   })
 }

@@ -1,6 +1,7 @@
 // One student's notebook. They and staff see the same thing, each with their own buttons.
 import ../../share/amounts { mg }
 import ../../src/report { Report }
+import ./chart { MaterialChart }
 import ./history_view { HistoryView }
 import ./step_table { StepTable }
 import ./verdict { Verdict }
@@ -14,6 +15,10 @@ pub view NotebookView(student_id: Str, report: Report, children: view()) {
       children()
     </div>
     <Totals report={report}/>
+    <section>
+      <h2>"Material through the term"</h2>
+      <MaterialChart report={report}/>
+    </section>
     <section>
       <h2>"Weighings"</h2>
       <StepTable steps={report.steps}/>

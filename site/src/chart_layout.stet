@@ -1,0 +1,106 @@
+// Where everything goes in the chart of a student's material. Each step has a column, with one bar
+// for what went in and one for what came out. Amounts are in milligrams, and the rest in pixels.
+import ../../share/plan { Link }
+import ../../src/report { Report, StepReport }
+
+pub const left = 56
+pub const baseline = 270
+pub const bar_width = 40
+
+const plot_height = 240
+const least_plot_width = 1_020
+const least_column_width = 140
+
+// The rest of `total`, after `own` and `top_up`, was made from top-ups.
+pub data Bar { key name: Text, x: Int, total: Int, own: Int, top_up: Int = 0, is_settled: Bool }
+
+pub data Column { link: Link, in_x: Int, out_x: Int, minimum: Int, best: Int }
+
+pub data Chart { width: Int, column_width: Int, tick: Int, columns: List<Column>, bars: List<Bar> }
+
+pub const tick_count = 4
+
+pub fn Chart.y(self, amount: Int) -> Int { baseline - amount * plot_height / (@tick * tick_count) }
+
+pub fn lay_out(report: Report) -> Chart {
+  column_width = max(least_column_width, least_plot_width / max(1, report.steps.size))
+  columns = report.steps.map(step => column_for(step, column_width))
+  var bars = List<Bar>()
+  for at, step in report.steps { bars.append(bars_for(step, columns[at])) }
+  if report.steps.get(report.current) is some(step) and step.work is none {
+    bars.push(on_hand(step, columns[report.current], report.product?.own else step.carried))
+  }
+
+  heights = bars.map(bar => bar.total) + columns.map(column => max(column.minimum, column.best))
+  Chart {
+    width: left + column_width * columns.size,
+    column_width,
+    tick: tick_for(heights.max() else 0),
+    columns,
+    bars,
+  }
+}
+
+fn column_for(step: StepReport, width: Int) -> Column {
+  middle = left + (step.link.number - 1) * width + width / 2
+  targets = step.work?.weighing.targets else step.link.details.targets
+  Column {
+    link: step.link,
+    in_x: middle - 14 - bar_width,
+    out_x: middle + 14,
+    minimum: targets.minimum,
+    best: step.work?.best else targets.best_yield,
+  }
+}
+
+fn bars_for(step: StepReport, column: Column) -> List<Bar> {
+  work = step.work else return []
+  (used, product, number) = (work.flow.used, work.flow.product, step.link.number)
+  var bars: List<Bar> = [
+    Bar {
+      name: "Step {number} used",
+      x: column.in_x,
+      total: used.total,
+      own: used.own,
+      top_up: work.flow.topped_up,
+      is_settled: true,
+    },
+  ]
+  if work.weighing.figures.recovered is not none {
+    is_settled = work.weighing.review is :confirmed
+    bars.push(Bar {
+      name: "Step {number} gave",
+      x: column.out_x,
+      total: product.total,
+      own: product.own,
+      is_settled,
+    })
+  }
+
+  bars
+}
+
+fn on_hand(step: StepReport, column: Column, own: Int) -> Bar {
+  Bar {
+    name: "Step {step.link.number} can draw on",
+    x: column.in_x,
+    total: step.carried + step.granted,
+    own,
+    top_up: step.granted,
+    is_settled: false,
+  }
+}
+
+// The smallest round gap between grid lines at which `highest` fits.
+fn tick_for(highest: Int) -> Int {
+  var unit = 1
+  loop {
+    for multiple in [10, 15, 20, 25, 30, 40, 50, 60, 80] {
+      if multiple * unit * tick_count >= highest { return multiple * unit }
+    }
+
+    unit *= 10
+  }
+}
+
+expect tick_for(0) == 10 and tick_for(2_000) == 500 and tick_for(2_001) == 600
