@@ -5,6 +5,7 @@
 
 :root {
   --font-heading: Charter, "Bitstream Charter", "Iowan Old Style", Georgia, serif;
+  --hexagon: polygon(50% 0, 100% 25%, 100% 75%, 50% 100%, 0 75%, 0 25%);
   --own: light-dark(#1f74c7, #5aa7f0);
   --stockroom: light-dark(#c96a06, #e8871e);
   --borrowed: light-dark(#f2c069, #f3d398);
@@ -43,7 +44,7 @@ fieldset[name=code] { display: contents }
 .chain { display: grid; gap: 0.5rem; margin: 0; padding: 0; list-style: none }
 .chain > li { padding: 0.85rem 1rem; border: 1px solid var(--border); border-radius: var(--radius); background: var(--card) }
 .step { display: flex; flex: 1; flex-wrap: wrap; align-items: center; gap: 0.75rem 1rem }
-.step-number { display: grid; place-items: center; width: 2.25rem; height: 2.5rem; font-weight: 700; color: var(--primary-foreground); background: var(--primary); clip-path: polygon(50% 0, 100% 25%, 100% 75%, 50% 100%, 0 75%, 0 25%) }
+.step-number { display: grid; place-items: center; width: 2.25rem; height: 2.5rem; font-weight: 700; color: var(--primary-foreground); background: var(--primary); clip-path: var(--hexagon) }
 .step-name { flex: 1 1 12rem; overflow-wrap: anywhere }
 .step-buttons:has(button) { display: flex; width: 4.5rem }
 

@@ -64,7 +64,13 @@ fn set_up_users(name: Str) -> Customer {
   Customer {
     people: [user],
     staff: [copy admin, copy helper],  // They may see every user's data.
-    staff_only: ["/_calls/people/*", "/_calls/review/*", "/_calls/stockroom/*", planning],
+    staff_only: [
+      "/_calls/people/*",
+      "/_calls/class/*",
+      "/_calls/review/*",
+      "/_calls/stockroom/*",
+      planning,
+    ],
     refused: [(signed_out, "/_calls/account/me"), (helper, giving_roles), (helper, planning)],
     leavers: [(leaver, admin.new_call(Server.people.set_disabled(leaver_id, true)))],
   }

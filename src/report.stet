@@ -19,6 +19,10 @@ pub data Work { weighing: Weighing, flow: Flow, best: Int, recovery: Int, is_loc
 // `carried` and `granted` are what the student may use, and `cost` is what the second cost them.
 pub data StepReport { link: Link, carried: Int, granted: Int, cost: Marks, work: Work? }
 
+pub fn StepReport.confirmed_work(self) -> Work? {
+  if @work?.weighing.review == :confirmed { @work } else { none }
+}
+
 // `current` is the position of the first step that isn't confirmed, and `product` is what the one
 // before it made.
 pub data Report {

@@ -4,6 +4,7 @@ import server/http
 import ./account
 import ./account_mail
 import ./bench
+import ./class
 import ./course
 import ./history
 import ./home
@@ -26,6 +27,7 @@ pub fn config() -> http.Config {
 pub fn add(edit router: backend.Router) {
   account.add_routes(edit router)
   bench.add_routes(edit router)
+  class.add_routes(edit router)
   course.add_routes(edit router)
   history.add_routes(edit router)
   home.add_routes(edit router)

@@ -48,6 +48,11 @@ pub view Shell(children: view()) in Layout {
             <Icon name={icons.notebook_pen}/>"My notebook"
           }
         </a>
+        if @is_staff {
+          <a href="/class" aria-current={if is_at("class") or is_at("students") { "page" }}>
+            <Icon name={icons.test_tubes}/>"Class"
+          </a>
+        }
         <a href="/course" aria-current={if is_at("course") { "page" }}>
           <Icon name={icons.route}/>"Course"
         </a>

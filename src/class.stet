@@ -1,0 +1,86 @@
+// The whole class at a glance, for staff.
+import fields
+import server/backend { User }
+import ../share/amounts { Marks, percent }
+import ../share/plan { Link }
+import ./notebooks { Opened }
+import ./report { Report, Stage, StepReport }
+import ./state { State }
+
+pub type Progress = not_started | started | confirmed | confirmed_with_top_up
+
+// `product` and `own` are from the last step that was confirmed.
+pub data StudentRow {
+  id: Text,
+  name: Text,
+  steps_confirmed: Int,
+  progress: List<Progress>,
+  stage: Stage,
+  shortfall: Int,
+  product: Int?,
+  own: Int?,
+  marks_lost: Marks,
+}
+
+// `recovery` is the class's confirmed product as a percentage of the best possible. `needed` is
+// what the stockroom would have to give out for everyone who is short to start.
+pub data StepRow {
+  step: Text,
+  material: Text,
+  confirmed: Int,
+  recovery: Int,
+  granted: Int,
+  short: Int,
+  needed: Int,
+}
+
+pub StudentRow is fields.Fields
+pub StepRow is fields.Fields
+
+pub data Overview { course: Text, students: List<StudentRow>, steps: List<StepRow> }
+
+export query overview(user: User, db: State) -> Overview {
+  class = notebooks.open_all(db, user)
+  reports = class.map(opened => opened.report)
+  Overview {
+    course: db.course.settings.title,
+    students: class.map(student_row),
+    steps: db.course.chain().map(link => step_row(link, reports)),
+  }
+}
+
+fn student_row(opened: Opened) -> StudentRow {
+  report = opened.report
+  StudentRow {
+    id: opened.student_id,
+    name: opened.name,
+    steps_confirmed: report.current,
+    progress: report.steps.map(progress_of),
+    stage: report.stage,
+    shortfall: report.shortfall,
+    product: report.product?.total,
+    own: report.product?.own,
+    marks_lost: report.marks_lost,
+  }
+}
+
+fn progress_of(step: StepReport) -> Progress {
+  if step.work is none { return :not_started }
+  if step.confirmed_work() is none { return :started }
+  if step.granted > 0 { :confirmed_with_top_up } else { :confirmed }
+}
+
+fn step_row(link: Link, reports: [Report]) -> StepRow {
+  at = link.number - 1
+  done = reports.filter_map(report => report.steps[at].confirmed_work())
+  short = reports.filter(report => report.current == at and report.shortfall > 0)
+  StepRow {
+    step: link.label(),
+    material: link.material,
+    confirmed: done.size,
+    recovery: percent(done.sum(work => work.flow.product.total), done.sum(work => work.best)),
+    granted: reports.sum(report => report.steps[at].granted),
+    short: short.size,
+    needed: short.sum(report => report.shortfall),
+  }
+}
