@@ -67,6 +67,7 @@ fn set_up_users(name: Str) -> Customer {
     staff_only: [
       "/_calls/people/*",
       "/_calls/class/*",
+      "/_calls/marks_sheet/*",
       "/_calls/review/*",
       "/_calls/stockroom/*",
       planning,

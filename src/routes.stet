@@ -8,6 +8,7 @@ import ./class
 import ./course
 import ./history
 import ./home
+import ./marks_sheet
 import ./notebooks
 import ./people
 import ./reset
@@ -31,6 +32,7 @@ pub fn add(edit router: backend.Router) {
   course.add_routes(edit router)
   history.add_routes(edit router)
   home.add_routes(edit router)
+  marks_sheet.add_routes(edit router)
   notebooks.add_routes(edit router)
   people.add_routes(edit router)
   reset.add_routes(edit router)

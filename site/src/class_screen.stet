@@ -1,7 +1,10 @@
 // The whole class, by student and by step.
+import browser
+import icons { Icon }
 import extra/data_table { DataTable, FilterOption }
 import ../../share/amounts { mg }
 import ../../src/class { StepRow, StudentRow }
+import ../../src/marks_sheet
 import ../../src/report { Stage }
 import ./layout { Shell }
 import ./parts { StudentLink, tone_of }
@@ -15,6 +18,7 @@ view ClassScreen() at "/class" in Shell {
       <h1>"Class"</h1>
       <p>"{@overview.course} · {@overview.students.size.with_noun("student", "students")}"</p>
     </hgroup>
+    <button on.click={await download_marks()}><Icon name={icons.download}/>"Download marks"</button>
   </header>
   <Students rows={@overview.students}/>
   <ul class="legend">
@@ -26,6 +30,11 @@ view ClassScreen() at "/class" in Shell {
     <h2>"Steps and the stockroom"</h2>
     <Steps rows={@overview.steps}/>
   </section>
+}
+
+fn download_marks() {
+  sheet = await Server.marks_sheet.as_csv()
+  Files.download(File([sheet], "marks.csv"))
 }
 
 table label_of(stage: Stage) -> Str {

@@ -1,0 +1,32 @@
+// The class's results as a spreadsheet, for the grade book. Only confirmed weighings are in it.
+import csv
+import server/backend { User }
+import ./notebooks
+import ./report { StepReport }
+import ./state { database }
+
+const step_headings: [Str] = ["top-up", "used", "recovered", "own yield"]
+
+export query as_csv(user: User) -> Text {
+  db = database.state()
+  var sheet = csv.Writer.for_people(',', [:words, :words])
+  for heading in ["Student", "Email", "Marks spent"] { sheet.write_cell(heading) }
+  for link in db.course.chain() {
+    for heading in step_headings { sheet.write_cell("Step {link.number} {heading} (mg)") }
+  }
+
+  sheet.end_row()
+  for opened in notebooks.open_all(db, user).sorted_by(it => it.name) {
+    email = database.members().get(opened.student_id)?.name else ""
+    student: List<Text> = [opened.name, email, "{opened.report.marks_lost}"]
+    sheet.write_row(student + opened.report.steps.flat_map(step_cells))
+  }
+
+  // Excel needs this mark to show accents.
+  "\u{feff}{sheet.take_text()}"
+}
+
+fn step_cells(step: StepReport) -> List<Text> {
+  flow = step.confirmed_work()?.flow else return ["{step.granted}", "", "", ""]
+  ["{step.granted}", "{flow.used.total}", "{flow.product.total}", "{flow.product.own}"]
+}
