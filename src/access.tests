@@ -1,3 +1,4 @@
+import calls { Edit }
 import server/access_test { Customer }
 import server/scenarios { TestClient, anonymous }
 import server/two_worlds
@@ -7,8 +8,8 @@ import ./course { chain, set_course }
 import ./notebook { Figures }
 import ./main { play }
 import ./people { id_of, invited }
-import ./review { entry }
-import ./stockroom { ask }
+import ./review { complete, entry, open_lab }
+import ./stockroom { ask, top_up }
 
 // This fails if a user can see or change what's another's, or use what's only for staff. It finds
 // each export by itself.
@@ -36,6 +37,23 @@ test "only staff can tell what a member's email address is" with scenarios {
   })
 }
 
+test "no classmate or stranger can tell what's in a notebook" with scenarios {
+  set_time_limit(5m)
+  two_worlds.run(play, worlds => {
+    (lab, (bo, bo_id)) = (open_lab(), invited("bo"))
+    _ = worlds.secretly(owner: lab.ann, outsiders: [copy bo, joined("mal")], () => {
+      complete(lab, 1, 1_500, 619)
+      top_up(lab, 2, 181)
+      lab.ann.post_call(Server.bench.start_step(chain(lab.ann)[1].id, Figures {
+        used: 800,
+        recovered: none,
+      }))
+    })
+
+    fill_notebook("bo", bo, bo_id)
+  })
+}
+
 // List what a lower role may use after `except`, so that a route that's added later is refused too.
 const giving_roles = """
   /_calls/people/* except /_calls/people/list /_calls/people/invite /_calls/people/withdraw
@@ -55,12 +73,12 @@ fn play_with_course(scene: fn()) {
 // prints a line to add here, and a release waits for that.
 fn set_up_users(name: Str) -> Customer {
   ((user, user_id), signed_out, admin) = (invited(name), joined("old-{name}"), signed_in("admin"))
-  fill_notebook(name, user, user_id)
   expect signed_out.post("/_calls/sign_out", "").status() == 204
   ((helper, _), (leaver, leaver_id)) =
     (invited("helper-{name}", :assistant), invited("left-{name}", :assistant))
   admin.send(Server.people.invite("new-{name}", "new-{name}@example.com", :student))
   admin.send(Server.people.withdraw(id_of(admin, "new-{name}")))
+  fill_notebook(name, user, user_id)
   Customer {
     people: [user],
     staff: [copy admin, copy helper],  // They may see every user's data.
@@ -81,6 +99,11 @@ fn set_up_users(name: Str) -> Customer {
 fn fill_notebook(name: Str, student: TestClient, id: Str) {
   figures = Figures { used: 1_000, recovered: 700, note: "{name}'s crystals" }
   student.send(Server.bench.start_step(chain(student)[0].id, figures))
+  _ = student.send(Server.bench.correct(chain(student)[0].id, Edit.of(figures, Figures {
+    ..figures,
+    recovered: 710,
+  })))
+
   signed_in("admin").send(Server.review.confirm(entry(student, id, 1)))
   ask(student, 2, 100)
 }
