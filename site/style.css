@@ -16,6 +16,8 @@
 
 /* Signing in */
 .welcome { display: flex; flex-wrap: wrap; place-content: center; align-items: center; gap: 2rem 5rem; min-height: 100dvh; padding: 1.5rem }
+/* The squared paper of a lab notebook. */
+.welcome { --rule: color-mix(in oklab, var(--own) 9%, transparent); background: linear-gradient(var(--rule) 1px, transparent 0), linear-gradient(90deg, var(--rule) 1px, transparent 0); background-size: 1.5rem 1.5rem }
 .welcome > .stack { max-width: 26rem; margin: 0 }
 .welcome h1 { font-size: 2.5rem; line-height: 1.1 }
 .welcome h1 + p { font-size: 1.1rem; color: var(--muted-foreground) }
@@ -32,7 +34,9 @@ fieldset[name=code] { display: contents }
 .form-dialog { width: 38rem }
 .form-dialog > h2 { margin-bottom: 1rem }
 .field-pairs { display: grid; grid-template-columns: repeat(2, minmax(0, 1fr)); gap: 1rem; align-items: start }
-.preview { padding: 0.5rem 0.75rem; border-radius: var(--radius); background: var(--muted); font-size: 0.9rem }
+.unit { padding-inline-end: 0.4rem; color: var(--muted-foreground) }
+@media (max-width: 30rem) { dialog .field-pairs { grid-template-columns: 1fr } }
+.preview { margin: 0; padding: 0.5rem 0.75rem; border-radius: var(--radius); background: var(--muted); font-size: 0.9rem }
 
 /* A row of small labeled figures */
 .figures { display: flex; flex-wrap: wrap; gap: 0.5rem 1rem; margin: 0 }
@@ -41,11 +45,12 @@ fieldset[name=code] { display: contents }
 .figures dd { margin: 0; font-weight: 600; font-variant-numeric: tabular-nums }
 
 /* The course's chain */
-.chain { display: grid; gap: 0.5rem; margin: 0; padding: 0; list-style: none }
+.chain { display: grid; gap: 0.5rem; padding: 0; list-style: none }
 .chain > li { padding: 0.85rem 1rem; border: 1px solid var(--border); border-radius: var(--radius); background: var(--card) }
 .step { display: flex; flex: 1; flex-wrap: wrap; align-items: center; gap: 0.75rem 1rem }
 .step-number { display: grid; place-items: center; width: 2.25rem; height: 2.5rem; font-weight: 700; color: var(--primary-foreground); background: var(--primary); clip-path: var(--hexagon) }
 .step-name { flex: 1 1 12rem; overflow-wrap: anywhere }
+.step-name > p { margin: 0 }
 .step-buttons:has(button) { display: flex; width: 4.5rem }
 
 /* Tables */
@@ -58,16 +63,18 @@ td.decision .buttons { flex-wrap: nowrap }
 td dialog { white-space: normal; text-align: start }
 
 /* Where a student stands, beside what they can do next */
-.now { display: flex; flex-wrap: wrap; gap: 1rem }
+.now { display: flex; flex-wrap: wrap; gap: 1rem; padding-bottom: 1rem }
 .now > * { flex: 2 1 20rem; min-width: 0; margin: 0 }
-.now > .verdict { flex-grow: 5; border-color: color-mix(in oklab, var(--verdict) 35%, var(--card)); background: color-mix(in oklab, var(--verdict) 6%, var(--card)); align-content: center; justify-content: stretch }
-.verdict h2 { font-size: 2.1rem; line-height: 1.1; color: var(--verdict) }
+.now > .verdict { flex-grow: 5; border-color: color-mix(in oklab, var(--verdict) 35%, var(--card)); background: color-mix(in oklab, var(--verdict) 6%, var(--card)); justify-content: center; padding: clamp(1rem, 3vw, 2rem) }
+.verdict p:not(.eyebrow) { font-size: 1.05rem }
+.verdict h2 { font-family: var(--font-heading); font-size: 2.1rem; line-height: 1.1; color: var(--verdict) }
 .verdict blockquote { margin: 0; font-size: 1.1rem; overflow-wrap: anywhere }
 .eyebrow { font-size: 0.85rem; font-weight: 600; color: var(--muted-foreground) }
 .tone-success { --verdict: light-dark(#17703f, #62cf92) }
 .tone-danger { --verdict: light-dark(#b42318, #ff8f84) }
 .tone-warning { --verdict: light-dark(#965800, #f0b45c) }
 .tone-primary { --verdict: var(--primary-text) }
+.decisions { display: grid; align-content: stretch }
 .decisions:not(:has(.card)) { display: none }
 
 .gauge { position: relative; display: flex; height: 1.75rem; margin-top: 0.5rem; border: 1px solid var(--input); border-radius: 1rem 0.25rem 0.25rem 1rem; background: var(--card) }

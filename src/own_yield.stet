@@ -41,7 +41,8 @@ pub fn flows(book: Notebook) -> List<Flow> {
   // No step begins with more own material than the one before it made.
   claim every step in 1..result.size { result[step].used.own <= result[step - 1].product.own }
 
-  // No step's own yield is a larger share of what was recovered than own material was of what was used.
+  // No step's own yield is a larger share of what was recovered than own material was of what was
+  // used.
   claim every step in 0..result.size {
     figures = book.weighings[step].figures
     result[step].product.own * figures.used <= (figures.recovered else 0) * result[step].used.own

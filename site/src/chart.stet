@@ -1,10 +1,21 @@
 // The chart that follows a student's material through the term.
 import ../../share/amounts { mg }
 import ../../src/report { Report }
-import ./chart_layout { Bar, Chart, Column, bar_width, baseline, lay_out, left, tick_count }
+import ./chart_layout { Bar, Chart, Column, baseline, lay_out, left, tick_count }
+
+const page_margins = 32
+const widest = 1_080
 
 pub view MaterialChart(report: Report) {
-  live chart = lay_out(report)
+  var window_width = Window.size().0
+  live chart = lay_out(report, min(@window_width - page_margins, widest))
+
+  task resizing {
+    loop {
+      await Window.wait_for(["resize"])
+      @window_width = Window.size().0
+    }
+  }
 
   <div class="chart" tabindex="0" role="group" aria-label="Material through the term">
     <svg viewBox="0 0 {@chart.width} {baseline + 48}" style.min-width="{@chart.width * 4 / 5}px">
@@ -17,8 +28,8 @@ pub view MaterialChart(report: Report) {
       for column in @chart.columns key column.link.id {
         <MinimumMark chart={@chart} column={column}/>
       }
-      for bar in @chart.bars {
-        <text class="amount" x="{bar.x + bar_width / 2}" y="{@chart.y(bar.total) - 7}">
+      for bar in @chart.bars if @chart.is_roomy() {
+        <text class="amount" x="{bar.x + @chart.bar_width / 2}" y="{@chart.y(bar.total) - 7}">
           {bar.total.with_commas()}
         </text>
       }
@@ -46,7 +57,7 @@ view Grid(chart: Chart) {
 
 // Joins two bars, so that the material reads as one stream.
 view Ribbon(chart: Chart, from: Bar, to: Bar) {
-  (start, end) = (from.x + bar_width, to.x)
+  (start, end) = (from.x + chart.bar_width, to.x)
   (own_start, own_end) = (chart.y(from.own), chart.y(to.own))
   (top_start, top_end) = (chart.y(from.total), chart.y(to.total - to.top_up))
 
@@ -67,14 +78,18 @@ view Backdrop(chart: Chart, column: Column) {
     class="best"
     x="{column.out_x}"
     y="{top}"
-    width="{bar_width}"
+    width="{chart.bar_width}"
     height="{baseline - top}"
     data-tip="At best {mg(column.best)}"
   />
-  <text x="{column.in_x + bar_width / 2}" y="{baseline + 16}">"in"</text>
-  <text x="{column.out_x + bar_width / 2}" y="{baseline + 16}">"out"</text>
-  <text class="title" x="{(column.in_x + column.out_x + bar_width) / 2}" y="{baseline + 38}">
-    {shortened(column.link.label(), chart.column_width / 8)}
+  <text x="{column.in_x + chart.bar_width / 2}" y="{baseline + 16}">"in"</text>
+  <text x="{column.out_x + chart.bar_width / 2}" y="{baseline + 16}">"out"</text>
+  <text class="title" x="{(column.in_x + column.out_x + chart.bar_width) / 2}" y="{baseline + 38}">
+    if chart.is_roomy() {
+      {shortened(column.link.label(), chart.column_width / 8)}
+    } else {
+      "{column.link.number}"
+    }
   </text>
 }
 
@@ -83,8 +98,8 @@ view MinimumMark(chart: Chart, column: Column) {
 
   <line
     class="minimum"
-    x1="{column.in_x - 6}"
-    x2="{column.in_x + bar_width + 6}"
+    x1="{column.in_x - 3}"
+    x2="{column.in_x + chart.bar_width + 3}"
     y1="{y}"
     y2="{y}"
     data-tip="At least {mg(column.minimum)}"
@@ -114,7 +129,7 @@ view Layer(chart: Chart, x: Int, from: Int, to: Int, fill: Literal) {
     class={fill}
     x="{x}"
     y="{chart.y(to)}"
-    width="{bar_width}"
+    width="{chart.bar_width}"
     height="{chart.y(from) - chart.y(to)}"
   />
 }

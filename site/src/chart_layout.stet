@@ -3,28 +3,37 @@
 import ../../share/plan { Link }
 import ../../src/report { Report, StepReport }
 
-pub const left = 56
+pub const left = 48
 pub const baseline = 270
-pub const bar_width = 40
 
 const plot_height = 240
-const least_plot_width = 1_020
-const least_column_width = 140
+const least_column_width = 48  // Below this the chart scrolls.
 
 // The rest of `total`, after `own` and `top_up`, was made from top-ups.
 pub data Bar { key name: Text, x: Int, total: Int, own: Int, top_up: Int = 0, is_settled: Bool }
 
 pub data Column { link: Link, in_x: Int, out_x: Int, minimum: Int, best: Int }
 
-pub data Chart { width: Int, column_width: Int, tick: Int, columns: List<Column>, bars: List<Bar> }
+pub data Chart {
+  width: Int,
+  column_width: Int,
+  bar_width: Int,
+  tick: Int,
+  columns: List<Column>,
+  bars: List<Bar>,
+}
 
 pub const tick_count = 4
 
 pub fn Chart.y(self, amount: Int) -> Int { baseline - amount * plot_height / (@tick * tick_count) }
 
-pub fn lay_out(report: Report) -> Chart {
-  column_width = max(least_column_width, least_plot_width / max(1, report.steps.size))
-  columns = report.steps.map(step => column_for(step, column_width))
+// Whether the columns have room for words and amounts. The table below the chart has them too.
+pub fn Chart.is_roomy(self) -> Bool { @column_width >= 100 }
+
+pub fn lay_out(report: Report, width: Int) -> Chart {
+  column_width = max(least_column_width, (width - left) / max(1, report.steps.size))
+  bar_width = (column_width / 4).clamp(16, 56)
+  columns = report.steps.map(step => column_for(step, column_width, bar_width))
   var bars = List<Bar>()
   for at, step in report.steps { bars.append(bars_for(step, columns[at])) }
   if report.steps.get(report.current) is some(step) and step.work is none {
@@ -35,19 +44,20 @@ pub fn lay_out(report: Report) -> Chart {
   Chart {
     width: left + column_width * columns.size,
     column_width,
+    bar_width,
     tick: tick_for(heights.max() else 0),
     columns,
     bars,
   }
 }
 
-fn column_for(step: StepReport, width: Int) -> Column {
+fn column_for(step: StepReport, width: Int, bar_width: Int) -> Column {
   middle = left + (step.link.number - 1) * width + width / 2
   targets = step.work?.weighing.targets else step.link.details.targets
   Column {
     link: step.link,
-    in_x: middle - 14 - bar_width,
-    out_x: middle + 14,
+    in_x: middle - bar_width / 4 - bar_width,
+    out_x: middle + bar_width / 4,
     minimum: targets.minimum,
     best: step.work?.best else targets.best_yield,
   }

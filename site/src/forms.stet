@@ -12,7 +12,8 @@ pub view MassField(label: Str, hint: Str = "", ...input) {
     <label>
       {label}
       <span class="input">
-        <input aria-label={label} inputmode="numeric" autocomplete="off" .../>"mg"
+        <input aria-label={label} inputmode="numeric" autocomplete="off" .../>
+        <span class="unit">"mg"</span>
       </span>
       if not hint.is_empty() { <small>{hint}</small> }
     </label>

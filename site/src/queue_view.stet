@@ -1,9 +1,9 @@
 // What's waiting for staff. It follows the lab as students log their work.
-import extra/data_table { DataTable }
+import extra/data_table
 import widgets/relative_time { RelativeTime }
 import ../../share/amounts { mg }
 import ../../src/queue { Queue, WaitingRequest, WaitingWeighing }
-import ./parts { WithNote, StudentLink }
+import ./parts { StudentLink, WithNote }
 import ./review_buttons { ReviewButtons }
 import ./stockroom_buttons { RequestButtons }
 
@@ -48,7 +48,7 @@ view Weighings(rows: List<WaitingWeighing>) {
   ]
   live table = data_table.table(rows, row => row.entry.student_id, @columns)
 
-  <DataTable table={@table} label="Weighings to confirm" class="weighings">
+  <data_table.Table table={@table} label="Weighings to confirm" class="weighings">
     view cell(row, field) {
       match field {
         "name" => <StudentLink id={row.entry.student_id} name={row.name}/>
@@ -60,7 +60,8 @@ view Weighings(rows: List<WaitingWeighing>) {
         else => <ReviewButtons name={row.name} entry={row.entry}/>
       }
     }
-  </DataTable>
+  </data_table.Table>
+  if @table.page_count > 1 { <data_table.Footer table={@table}/> }
 }
 
 view Requests(rows: List<WaitingRequest>) {
@@ -75,7 +76,7 @@ view Requests(rows: List<WaitingRequest>) {
   ]
   live table = data_table.table(rows, row => row.slip.student_id, @columns)
 
-  <DataTable table={@table} label="Top-up requests" class="requests">
+  <data_table.Table table={@table} label="Top-up requests" class="requests">
     view cell(row, field) {
       match field {
         "name" => <StudentLink id={row.slip.student_id} name={row.name}/>
@@ -87,5 +88,6 @@ view Requests(rows: List<WaitingRequest>) {
         else => <RequestButtons name={row.name} slip={row.slip}/>
       }
     }
-  </DataTable>
+  </data_table.Table>
+  if @table.page_count > 1 { <data_table.Footer table={@table}/> }
 }

@@ -32,6 +32,10 @@ view LatestWeighing(opened: Opened) {
   if weighing.review is not :sent_back(_) and opened.report.request is none {
     <div class="card stack">
       <h3>"Step {step.link.number}'s weighing"</h3>
+      <dl class="figures">
+        <div><dt>"Used"</dt><dd>{mg(weighing.figures.used)}</dd></div>
+        <div><dt>"Recovered"</dt><dd>{weighing.figures.recovered.map(mg) else "Not yet"}</dd></div>
+      </dl>
       <p class="muted">"It can be sent back until a later step draws on it."</p>
       <ReviewButtons
         name={opened.name}

@@ -1,5 +1,6 @@
 // The forms in which a student logs what they used and recovered.
 import editing { Draft }
+import widgets/toasts
 import ../../share/amounts { mg, percent }
 import ../../src/bench
 import ../../src/notebook { Figures, Weighing }
@@ -32,7 +33,10 @@ pub view CorrectionForm(weighing: Weighing, step: StepReport, next: StepReport?)
     class="card"
     edits={edit @draft}
     key={step.link.id}
-    on.submit={await Server.bench.correct(step.link.id, form)}
+    on.submit={
+      await Server.bench.correct(step.link.id, form)
+      toasts.show("Your weighing is saved.", kind: :success)
+    }
   >
     <h3>
       if weighing.figures.recovered is none { "Log your product" } else { "Correct your figures" }
