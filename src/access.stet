@@ -32,8 +32,10 @@ pub fn reader_for(db: State, user: User, student_id: Str) -> Reader {
   }
 
   may_read = student_id == user.id or roles.is_staff(user.role)
-  exists = db.students.has(student_id) or db.notebooks.has(student_id)
-  if not (may_read and exists) { fail calls.not_found("There's no such notebook.") }
+  if not (may_read and db.has_notebook(student_id)) {
+    fail calls.not_found("There's no such notebook.")
+  }
+
   private_rows.read_as(student_id)
 }
 

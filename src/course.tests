@@ -59,10 +59,12 @@ test "an instructor names the course, and adds, edits and removes a step"
 
 test "moving a step changes what each one starts from" with scenarios, test_tabs {
   play(() => {
-    instructor = set_course()
-    links = chain(instructor)
-    instructor.send(Server.course.move_step(links[2].id, links[1].id))
-    expect instructor.open_tab("/course").texts(css(".step-name p"))
+    tab = set_course().open_tab("/course")
+    tab.press_in(css(".chain > li:nth-child(3) > button"), "enter")
+    tab.press("up")
+    tab.press("enter")
+    tab.reload()
+    expect tab.texts(css(".step-name p"))
       == ["starting material → amide", "amide → ester", "ester → acid"]
   })
 }

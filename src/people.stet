@@ -37,6 +37,7 @@ pub data Person {
   email: Text,
   role: Role,
   status: Status,
+  has_notebook: Bool,
   may_change: Bool,
   may_rename: Bool,
 }
@@ -51,6 +52,7 @@ export query list(staff: Staff) -> List<Person> {
     email: member.name,
     role: roles.with_rank(member.role),
     status: status_of(db, member),
+    has_notebook: db.has_notebook(member.id),
     may_change: access.may_change(staff, member),
     may_rename: access.may_rename(staff, member),
   })

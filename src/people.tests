@@ -1,5 +1,5 @@
 import test_tabs { open_tab }
-import server/scenarios { TestClient, anonymous, checkpoint }
+import server/scenarios { TestClient, anonymous, becomes_true, checkpoint }
 import ./account { joined, mailed_code, signed_in }
 import ./main { play }
 import ./people
@@ -54,7 +54,13 @@ test "someone who joins sees nothing until staff enroll them" with scenarios, te
       and e.message == "You haven't been enrolled yet."
     expect ann.send(Server.people.enroll(id_of(tom, "ann"))) fails e and e.kind is :forbidden
     expect tom.send(Server.people.enroll(tom_id)) fails e and e.kind is :invalid
-    tom.open_tab("/people").click("Enroll ann@example.com")
+    (anns_tab, office) = (ann.open_tab("/"), tom.open_tab("/"))
+    expect anns_tab.is_visible("You're nearly in")
+    office.click("1 person is waiting to be enrolled.")
+    office.click("Enroll ann@example.com")
+    office.click("ann")
+    expect office.address() == "/students/{id_of(tom, "ann")}"
+    expect becomes_true(15s, () => not anns_tab.is_visible("You're nearly in"))
     expect ann.send(Server.course.outline()).chain.is_empty()
   })
 }

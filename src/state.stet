@@ -146,6 +146,7 @@ fn comes_or_goes(before: State, after: State, id: Str) -> Bool {
   before.is_sample(id) != after.is_sample(id)
 }
 
+pub fn State.has_notebook(self, id: Str) -> Bool { @students.has(id) or @notebooks.has(id) }
 pub fn State.is_sample(self, id: Str) -> Bool { @students.get(id)?.is_sample == true }
 
 // This is for the rules alone. Everything else gets a notebook from access.stet.

@@ -7,6 +7,7 @@ import ../../src/account
 import ../../src/people { Person }
 import ../../src/roles { Role }
 import ./layout { Shell }
+import ./parts { StudentLink }
 import ./people_forms { InviteDialog, RenameDialog }
 
 view PeopleScreen() at "/people" in Shell {
@@ -37,6 +38,7 @@ view PeopleScreen() at "/people" in Shell {
   <DataTable table={@table} label="People">
     view cell(person, field) {
       match field {
+        "name" if person.has_notebook => <StudentLink id={person.id} name={person.name}/>
         "name" => <span class="person"><Avatar name={person.name}/>{person.name}</span>
         "status" => <StatusCell person={person}/>
         "actions" => <PersonMenu person={person} gives_roles={@gives_roles}/>

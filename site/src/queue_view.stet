@@ -2,6 +2,7 @@
 import extra/data_table
 import widgets/relative_time { RelativeTime }
 import ../../share/amounts { mg }
+import ../../src/people
 import ../../src/queue { Queue, WaitingRequest, WaitingWeighing }
 import ./parts { StudentLink, WithNote }
 import ./review_buttons { ReviewButtons }
@@ -10,6 +11,7 @@ import ./stockroom_buttons { RequestButtons }
 pub view QueueView(queue: Queue) {
   <title>"Queue"</title>
   <header><hgroup><h1>"Queue"</h1><p>{queue.course}</p></hgroup></header>
+  <Newcomers/>
   if not queue.has_steps {
     <p class="alert">
       <span>
@@ -34,6 +36,18 @@ pub view QueueView(queue: Queue) {
       <Requests rows={queue.requests}/>
     }
   </section>
+}
+
+view Newcomers() {
+  live everyone = Server.people.list()
+
+  waiting = @everyone?.count(person => person.status is :waiting) else 0
+
+  if waiting > 0 {
+    <p class="alert">
+      <a href="/people">"{waiting.with_noun("person is", "people are")} waiting to be enrolled."</a>
+    </p>
+  }
 }
 
 view Weighings(rows: List<WaitingWeighing>) {
