@@ -28,7 +28,7 @@
 ## Other rules that a user would notice
 - Amounts are whole milligrams, up to 1,000,000. A course has up to 20 steps.
 - Steps are done in order. A step can't be started until the one before it is confirmed, or with less than its minimum.
-- The first step's issue is never less than that step's minimum.
+- The first step's issue is never less than that step's minimum. Raising it reaches everyone whose first step isn't confirmed, and lowering it only those who haven't started.
 - A student may log what they used first, and what they recovered later. The first of those locks the step before. Only a weighing with both figures can be confirmed.
 - Recovering nothing is allowed. Recovering more than the best possible yield is refused.
 - A weighing is corrected, and never deleted. Staff can send one back with a reason, even a confirmed one, until it's locked.
@@ -37,8 +37,8 @@
 - Only a student who is short can ask for a top-up, one request at a time, for anything from the shortfall up to the step's minimum.
 - A request can't be granted if the student is no longer short. While it waits, the weighing before it can't be sent back, and starting the step withdraws it.
 - Staff can take back the latest top-up, which refunds its marks, until its step has been started.
-- A weighing keeps the minimum and the best yield that it was logged under, and a request keeps its price, if the instructor changes them later.
+- A weighing keeps the minimum and the best yield that it was last logged under, and a request keeps its price, if the instructor changes them later. A student who has started a step can finish it after its minimum is raised.
 - A step's lab day is only a guide. Late work is accepted.
-- Invited students are enrolled at once. A student whose account is disabled, or who is made staff, leaves the class list and the queue. Their notebook is kept for if they return.
+- A student is enrolled at once when staff invite them, enable their account or give them that role. A student whose account is disabled, or who is made staff, leaves the class list and the queue. Their notebook is kept, and staff can open it from People.
 - Staff can correct a name. Students can't change their own.
-- The sample class loads only into a course with no steps. Its students have no accounts, and are the only ones whose work can be removed.
+- The sample class loads only into a course with no steps, and replaces its settings. Removing it leaves the steps. Its students have no accounts, and are the only ones whose work can be removed.

@@ -68,6 +68,7 @@ td dialog { white-space: normal; text-align: start }
 .now > .verdict { flex-grow: 5; border-color: color-mix(in oklab, var(--verdict) 35%, var(--card)); background: color-mix(in oklab, var(--verdict) 6%, var(--card)); justify-content: center; padding: clamp(1rem, 3vw, 2rem) }
 .verdict p:not(.eyebrow) { font-size: 1.05rem }
 .verdict h2 { font-family: var(--font-heading); font-size: 2.1rem; line-height: 1.1; color: var(--verdict) }
+.verdict strong { white-space: nowrap }
 .verdict blockquote { margin: 0; font-size: 1.1rem; overflow-wrap: anywhere }
 .eyebrow { font-size: 0.85rem; font-weight: 600; color: var(--muted-foreground) }
 .tone-success { --verdict: light-dark(#17703f, #62cf92) }

@@ -42,8 +42,8 @@ pub const store_options: saved_state.Options = saved_state.Options {
   members: members.Options {
     token_transport: :cookie,
     names: :confirmed_emails,
-    // So that an admin who leaves can be removed by another. Any admin can then demote or disable
-    // the rest.
+    // So that an instructor who leaves can be removed by another. Any of them can then demote or
+    // disable the rest.
     top_role: Role.instructor.rank(),
   },
 }

@@ -29,7 +29,7 @@ pub view MaterialChart(report: Report) {
         <MinimumMark chart={@chart} column={column}/>
       }
       for bar in @chart.bars if @chart.is_roomy() {
-        <text class="amount" x="{bar.x + @chart.bar_width / 2}" y="{@chart.y(bar.total) - 7}">
+        <text class="amount" x="{bar.x + @chart.bar_width / 2}" y="{@chart.label_y(bar)}">
           {bar.total.with_commas()}
         </text>
       }

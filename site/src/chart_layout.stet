@@ -10,7 +10,15 @@ const plot_height = 240
 const least_column_width = 48  // Below this the chart scrolls.
 
 // The rest of `total`, after `own` and `top_up`, was made from top-ups.
-pub data Bar { key name: Text, x: Int, total: Int, own: Int, top_up: Int = 0, is_settled: Bool }
+pub data Bar {
+  key name: Text,
+  x: Int,
+  total: Int,
+  own: Int,
+  top_up: Int = 0,
+  is_settled: Bool,
+  is_short: Bool = false,
+}
 
 pub data Column { link: Link, in_x: Int, out_x: Int, minimum: Int, best: Int }
 
@@ -29,6 +37,12 @@ pub fn Chart.y(self, amount: Int) -> Int { baseline - amount * plot_height / (@t
 
 // Whether the columns have room for words and amounts. The table below the chart has them too.
 pub fn Chart.is_roomy(self) -> Bool { @column_width >= 100 }
+
+// A short bar has the minimum's mark just above it, so its amount goes inside if that fits.
+pub fn Chart.label_y(self, bar: Bar) -> Int {
+  top = @y(bar.total)
+  if bar.is_short and baseline - top >= 20 { top + 16 } else { top - 7 }
+}
 
 pub fn lay_out(report: Report, width: Int) -> Chart {
   column_width = max(least_column_width, (width - left) / max(1, report.steps.size))
@@ -98,6 +112,7 @@ fn on_hand(step: StepReport, column: Column, own: Int) -> Bar {
     own,
     top_up: step.granted,
     is_settled: false,
+    is_short: step.carried + step.granted < column.minimum,
   }
 }
 

@@ -33,7 +33,7 @@ view CourseScreen() at "/course" in Shell {
     <div class="empty">
       <p>"The course has no steps yet."</p>
       if @outline.may_edit {
-        <p>"Add the first, or try the app with six steps and a dozen made-up students."</p>
+        <p>"Add the first, or try the app with a made-up class."</p>
         <button on.click={await Server.sample.load()}>"Load a sample class"</button>
       }
     </div>
