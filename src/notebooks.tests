@@ -4,7 +4,7 @@ import server/scenarios
 import ./bench { weigh }
 import ./main { play }
 import ./people { invited }
-import ./review { complete, open_lab }
+import ./review { complete, entry, open_lab }
 import ./stockroom { lab_with_ann_short, lab_with_two_top_ups, top_up }
 
 test "a notebook is empty until the course has a step" with scenarios, test_tabs {
@@ -59,6 +59,26 @@ test "staff confirm the last step from the student's notebook" with scenarios, t
   })
 }
 
+test "a granted top-up counts toward what there is, even if the product is weighed again"
+    with scenarios, test_tabs {
+  play(() => {
+    lab = lab_with_ann_short()
+    top_up(lab, 2, 250)
+    tom = lab.tom.open_tab("/students/{lab.ann_id}")
+    expect tom.is_visible("There's 869 mg of amide, and this step needs 800 mg.")
+    expect tom.is_visible("250 mg, at 3.75 marks.")
+    expect tom.texts(css(".decisions dd")) == ["1,500 mg", "619 mg"]
+
+    lab.tom.send(Server.review.send_back(entry(lab.tom, lab.ann_id, 1), "Still damp."))
+    ann = lab.ann.open_tab("/")
+    ann.type("Recovered", "540")
+    ann.click("Save weighing")
+    expect ann.is_visible("Once confirmed, that's 10 mg short for step 2.")
+    expect ann.texts(css(".verdict li"))
+      == ["Unconfirmed product 540 mg", "Top-up 250 mg", "Minimum 800 mg"]
+  })
+}
+
 // ## The chart
 
 // The heights of a bar's own material, what was made from top-ups, and its fresh top-up.
@@ -96,5 +116,9 @@ test "the chart fades what hasn't been used or confirmed yet" with scenarios, te
     tab.reload()
     expect tab.attribute(css(".bar.unsettled"), "aria-label")
       == "Step 2 gave 200 mg: 154 mg own, 46 mg from top-ups"
+    lab.tom.send(Server.review.confirm(entry(lab.tom, lab.ann_id, 2)))
+    tab.reload()
+    expect tab.attribute(css(".bar.unsettled"), "aria-label")
+      == "Step 3 can draw on 200 mg: 154 mg own, 46 mg from top-ups"
   })
 }

@@ -5,7 +5,8 @@ import ../share/plan { Details }
 import ./bench { Wanted, weigh }
 import ./course { chain }
 import ./main { play }
-import ./review { Lab, complete, open_lab, report_of }
+import ./people { invited }
+import ./review { Lab, complete, entry, open_lab, report_of }
 
 // Ann has made 619 mg, and the second step needs 800.
 pub fn lab_with_ann_short() -> Lab {
@@ -156,5 +157,17 @@ test "the notebook keeps top-ups out of own yield, step after step" with scenari
       "3. Esterification | 100 mg | 2.00 | 300 mg | 330 mg | 92% | 169 mg | Confirmed",
     ]
     expect tab.texts(css(".stats dd")) == ["3 of 3", "330 mg", "169 mg", "5.75"]
+  })
+}
+
+test "the request that has waited longest is first" with scenarios, test_tabs {
+  play(() => {
+    (lab, (bo, bo_id)) = (lab_with_ann_short(), invited("bo"))
+    weigh(bo, 1, 1_000, 700)
+    lab.tom.send(Server.review.confirm(entry(lab.tom, bo_id, 1)))
+    ask(bo, 2, 100)
+    scenarios.wait(1m)
+    ask(lab.ann, 2, 181)
+    expect lab.tom.open_tab("/").texts(css(".requests td a")) == ["bo", "ann"]
   })
 }
