@@ -14,9 +14,18 @@ fn Batch.scaled_to(self, total: Milligrams) -> Batch {
   Batch { total, own: if @total == 0 { 0 } else { @own * total / @total } }
 }
 
+// Whether `part` is to `whole` as `own` is to `total`, to the milligram below.
+spec fn is_share(part: Int, whole: Int, own: Int, total: Int) -> Bool {
+  if total == 0 { part == 0 } else { part * total <= own * whole < (part + 1) * total }
+}
+
 // The student's product goes in first, and a top-up makes up the rest.
 fn react(carried: Batch, used: Portion, recovered: Milligrams) -> Flow {
   claim result.used.total == used and result.product.total == recovered
+  claim result.topped_up == max(0, used - carried.total)
+
+  // A part of a mixed product is as mixed as the rest, so nobody can pick out their own material.
+  claim is_share(result.used.own, used - result.topped_up, carried.own, carried.total)
 
   // Own yield is the product's share that own material made, to the milligram below.
   claim result.product.own * used <= recovered * result.used.own < (result.product.own + 1) * used
@@ -37,6 +46,28 @@ fn react(carried: Batch, used: Portion, recovered: Milligrams) -> Flow {
 // The flow of each step that has been started.
 pub fn flows(book: Notebook) -> List<Flow> {
   claim result.size == book.weighings.size
+
+  // Each step's totals are its weighing's, and its own amounts are exact shares of what it drew on.
+  claim every step in 0..result.size {
+    (flow, figures) = (result[step], book.weighings[step].figures)
+    total = if step == 0 { book.issued } else { result[step - 1].product.total }
+    own = if step == 0 { book.issued } else { result[step - 1].product.own }
+    flow.used.total == figures.used
+      and flow.product.total == (figures.recovered else 0)
+      and flow.topped_up == max(0, figures.used - total)
+      and is_share(flow.used.own, figures.used - flow.topped_up, own, total)
+      and is_share(flow.product.own, flow.product.total, flow.used.own, figures.used)
+  }
+
+  // A student gets credit for everything until a top-up goes in, and never again after that.
+  claim every step in 0..result.size {
+    product = result[step].product
+    if every earlier in 0..=step { result[earlier].topped_up == 0 } {
+      product.own == product.total
+    } else {
+      product.own < product.total or product.total == 0
+    }
+  }
 
   // No step begins with more own material than the one before it made.
   claim every step in 1..result.size { result[step].used.own <= result[step - 1].product.own }

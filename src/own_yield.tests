@@ -17,6 +17,11 @@ test "a top-up's share is left out of that step's own yield, and of every later 
     == [(1_500, 0, 600), (600, 200, 375), (300, 0, 301)]
 }
 
+test "a part of a mixed product is as mixed as the rest" {
+  flow = react(Batch { total: 500, own: 375 }, 400, 400)
+  expect flow.used == Batch { total: 400, own: 300 } and flow.topped_up == 0
+}
+
 test "top-up that stays in the vial doesn't count against the student" {
   var book = topped_up(600, 800)
   write(edit book, 1, 800, 500, second)
