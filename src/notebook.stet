@@ -4,6 +4,7 @@ part notebook_top_ups
 
 import calls
 import ../share/amounts { Marks, Milligrams, Portion, Targets, mg }
+import ./ledger
 
 pub type Note = Text where it.char_count() <= 300, "Keep the note to 300 characters."
 
@@ -30,6 +31,8 @@ pub data Notebook {
 
 // The first step that isn't confirmed.
 pub fn Notebook.current_step(self) -> Size {
+  claim ledger.is_next(self, result) or ledger.is_open(self, result)
+
   is_open = @weighings.last() is some(last) and last.review is not :confirmed
   if is_open { @weighings.size - 1 } else { @weighings.size }
 }
@@ -45,7 +48,11 @@ pub fn Notebook.granted_for(self, step: Size) -> Int {
   @top_ups.sum(top_up => if top_up.step == step { top_up.amount } else { 0 })
 }
 
-pub fn Notebook.available_for(self, step: Size) -> Int { @carried_into(step) + @granted_for(step) }
+pub fn Notebook.available_for(self, step: Size) -> Int {
+  claim result == ledger.supply(self, step)
+
+  @carried_into(step) + @granted_for(step)
+}
 
 pub fn Notebook.is_locked(self, step: Size) -> Bool { step + 1 < @weighings.size }
 

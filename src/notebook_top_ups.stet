@@ -3,8 +3,8 @@ part of notebook
 
 // The smallest top-up that would let this step start. It's 0 for a student who has enough.
 pub fn Notebook.shortfall(self, step: Size, minimum: Portion) -> Milligrams {
-  claim @available_for(step) + result >= minimum
-  claim every less in 0..result { @available_for(step) + less < minimum }
+  claim ledger.supply(self, step) + result >= minimum
+  claim every less in 0..result { ledger.supply(self, step) + less < minimum }
 
   max(0, minimum - @available_for(step))
 }
@@ -46,7 +46,7 @@ pub fn Notebook.grant(edit self, minimum: Portion) -> TopUp {
   claim if succeeds { @marks_lost() == old @marks_lost() + result.cost }
 
   // Nobody is charged who could have started without it.
-  claim if succeeds { (old self).available_for(result.step) < minimum }
+  claim if succeeds { ledger.supply(old self, result.step) < minimum }
 
   request = @close_request()
   if @shortfall(request.step, minimum) == 0 {

@@ -1,6 +1,7 @@
 // A notebook read against the course: where its student stands, and the figures for each step.
 import ../share/amounts { Marks, percent }
 import ../share/plan { Link }
+import ./ledger
 import ./notebook { Notebook, TopUp, Weighing }
 import ./own_yield { Batch, Flow }
 
@@ -37,6 +38,45 @@ pub data Report {
 }
 
 pub fn report_on(book: Notebook, chain: [Link]) -> Report {
+  claim ledger.is_next(book, result.current) or ledger.is_open(book, result.current)
+  claim (result.stage is :finished) == (result.current >= chain.size)
+
+  // "Enough" and "short" are true, and the shortfall is just what's missing.
+  claim if result.current < chain.size and ledger.is_next(book, result.current) {
+    missing = chain[result.current].details.targets.minimum - ledger.supply(book, result.current)
+    result.shortfall == max(0, missing)
+      and (result.stage is :top_up_asked) == (book.request is not none)
+      and (result.stage is :short) == (book.request is none and missing > 0)
+      and (result.stage is :ready) == (book.request is none and missing <= 0)
+  } else {
+    result.shortfall == 0 and result.stage is not (:short | :ready | :top_up_asked)
+  }
+
+  // The queue goes by this stage, so no weighed product is left waiting unseen.
+  claim (result.stage is :awaiting_confirmation)
+    == (result.current < chain.size
+      and ledger.is_open(book, result.current)
+      and book.weighings[result.current].review is :unconfirmed
+      and book.weighings[result.current].figures.recovered is not none)
+
+  claim result.steps.size == chain.size
+  claim every step in 0..chain.size {
+    result.steps[step].link == chain[step]
+      and result.steps[step].carried == ledger.carried(book, step)
+      and result.steps[step].granted == ledger.granted(book, step)
+  }
+
+  // Each step has its own weighing and its own yield.
+  claim every step in 0..chain.size {
+    result.steps[step].work?.weighing == book.weighings.get(step)
+      and result.steps[step].work?.flow == own_yield.flows(book).get(step)
+  }
+
+  claim result.product == own_yield.flows(book).get(result.current - 1)?.product
+
+  // Only a top-up that has been granted costs anything.
+  claim result.marks_lost == book.top_ups.sum(top_up => top_up.cost)
+
   flows = own_yield.flows(book)
   shortfall = shortfall_now(book, chain)
   Report {
