@@ -1,6 +1,7 @@
 // The words that the claims about a notebook are written in. They come from NOTES.md, and call none
 // of the notebook's methods, so that a mistake in one of those can't get into its own claim.
-import ./notebook { Notebook }
+import ../share/amounts { Targets }
+import ./notebook { Figures, Notebook }
 
 pub spec fn is_confirmed(book: Notebook, step: Int) -> Bool {
   0 <= step < book.weighings.size and book.weighings[step].review is :confirmed
@@ -28,3 +29,45 @@ pub spec fn granted(book: Notebook, step: Int) -> Int {
 
 // All that the student may use in a step.
 pub spec fn supply(book: Notebook, step: Int) -> Int { carried(book, step) + granted(book, step) }
+
+pub spec fn is_within_best_yield(figures: Figures, targets: Targets) -> Bool {
+  (figures.recovered else 0) * targets.minimum <= figures.used * targets.best_yield
+}
+
+// ## When each change is allowed
+
+// A step starts with at least its minimum. Someone who started before that was raised may keep to
+// what they used.
+pub spec fn may_log(book: Notebook, step: Int, figures: Figures, targets: Targets) -> Bool {
+  is_enough = figures.used >= targets.minimum
+    or (is_open(book, step) and figures.used >= book.weighings[step].figures.used)
+  (is_next(book, step) or is_open(book, step))
+    and is_enough
+    and figures.used <= supply(book, step)
+    and is_within_best_yield(figures, targets)
+}
+
+pub spec fn may_confirm(book: Notebook, step: Int) -> Bool {
+  is_open(book, step)
+    and book.weighings[step].review is :unconfirmed
+    and book.weighings[step].figures.recovered is not none
+}
+
+pub spec fn may_send_back(book: Notebook, step: Int) -> Bool {
+  step >= 0
+    and step == book.weighings.size - 1
+    and book.weighings[step].review is not :sent_back(_)
+    and book.request is none
+}
+
+pub spec fn may_ask(book: Notebook, step: Int, amount: Int, minimum: Int) -> Bool {
+  is_next(book, step) and book.request is none and 0 < minimum - supply(book, step) <= amount <= minimum
+}
+
+pub spec fn may_grant(book: Notebook, minimum: Int) -> Bool {
+  book.request is some(request) and supply(book, request.step) < minimum
+}
+
+pub spec fn may_take_back(book: Notebook) -> Bool {
+  book.top_ups.last() is some(latest) and latest.step >= book.weighings.size and book.request is none
+}

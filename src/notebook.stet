@@ -70,19 +70,14 @@ pub fn Notebook.receive_issue(edit self, amount: Milligrams) {
 
 // Starts the current step, or corrects its figures.
 pub fn Notebook.log(edit self, step: Size, figures: Figures, targets: Targets, now: Moment) {
-  claim if succeeds { @weighings.get(step)?.figures == figures }
-
-  // Nobody with enough material and believable figures is turned away.
-  claim if step == old @current_step()
-      and targets.minimum <= figures.used <= old @available_for(step)
-      and (figures.recovered else 0) * targets.minimum <= figures.used * targets.best_yield {
-    succeeds
-  }
-
-  // Nobody recovers more than the chemistry allows.
+  claim succeeds == ledger.may_log(old self, step, figures, targets)
   claim if succeeds {
-    (figures.recovered else 0) * targets.minimum <= figures.used * targets.best_yield
+    @weighings.get(step) == Weighing { figures, targets, logged_at: now, review: :unconfirmed }
   }
+
+  // Nobody starts with less than the minimum, or recovers more than the chemistry allows.
+  claim if succeeds and @weighings.size > old @weighings.size { figures.used >= targets.minimum }
+  claim if succeeds { ledger.is_within_best_yield(figures, targets) }
 
   @check_is_current(step)
   @check_amount_used(step, figures.used, targets.minimum)
@@ -94,6 +89,13 @@ pub fn Notebook.log(edit self, step: Size, figures: Figures, targets: Targets, n
 }
 
 pub fn Notebook.confirm(edit self, step: Size) {
+  claim succeeds == ledger.may_confirm(old self, step)
+
+  // The next step can then use just what was weighed.
+  claim if succeeds {
+    (old self).weighings[step].figures.recovered == ledger.carried(self, step + 1)
+  }
+
   @check_is_unlocked(step)
   weighing = @weighing(step)
   if weighing.review is :confirmed {
@@ -112,6 +114,9 @@ pub fn Notebook.confirm(edit self, step: Size) {
 }
 
 pub fn Notebook.send_back(edit self, step: Size, reason: Reason) {
+  claim succeeds == ledger.may_send_back(old self, step)
+  claim if succeeds { @weighings[step].review == :sent_back(reason) }
+
   if @weighing(step).review is :sent_back(_) {
     fail calls.invalid("That weighing has already been sent back.")
   }

@@ -12,6 +12,8 @@ pub fn Notebook.shortfall(self, step: Size, minimum: Portion) -> Milligrams {
 pub fn Notebook.marks_lost(self) -> Marks { @top_ups.sum(top_up => top_up.cost) }
 
 pub fn Notebook.ask(edit self, request: TopUp, minimum: Portion) {
+  claim succeeds == ledger.may_ask(old self, request.step, request.amount, minimum)
+  claim if succeeds { @request == request }
   claim @top_ups == old @top_ups  // Asking is free, and brings no material.
 
   @check_is_current(request.step)
@@ -35,12 +37,19 @@ pub fn Notebook.ask(edit self, request: TopUp, minimum: Portion) {
 
 // Removes the request that's waiting, as when it's withdrawn or declined.
 pub fn Notebook.close_request(edit self) -> TopUp {
+  claim succeeds == (old @request is not none)
+  claim if succeeds { old @request == result and @request is none }
   claim @top_ups == old @top_ups
 
   @request.take() else fail calls.invalid("That request has already been answered or withdrawn.")
 }
 
 pub fn Notebook.grant(edit self, minimum: Portion) -> TopUp {
+  claim succeeds == ledger.may_grant(old self, minimum)
+  claim if succeeds {
+    ledger.supply(self, result.step) == ledger.supply(old self, result.step) + result.amount
+  }
+
   // The student is charged just what they agreed to, and can't be charged for it again.
   claim if succeeds { old @request == result and @request is none }
   claim if succeeds { @marks_lost() == old @marks_lost() + result.cost }
@@ -64,6 +73,9 @@ pub fn Notebook.unused_top_up(self) -> TopUp? {
 }
 
 pub fn Notebook.take_back(edit self) -> TopUp {
+  claim succeeds == ledger.may_take_back(old self)
+  claim if succeeds { @marks_lost() == old @marks_lost() - result.cost }
+
   top_up =
     @unused_top_up() else fail calls.invalid("That top-up has already been used or taken back.")
   if @request is not none { fail calls.invalid("Answer their newer request first.") }
