@@ -53,6 +53,27 @@ pub fn charges_as_agreed(was: Notebook, now: Notebook) -> Bool {
   }
 }
 
+// A new request costs its step's price for that amount, rounded up to a hundredth of a mark.
+pub fn asks_at_the_price(was: Notebook, now: Notebook, steps: [Step]) -> Bool {
+  request = now.request else return true
+  if was.request == request { return true }
+  step = steps.get(request.step) else return false
+  request.cost.units == (request.amount * step.details.price.units + 99) / 100
+}
+
+// Once a step has started, its top-ups are paid for, even one that it could have done without.
+pub fn keeps_started_top_ups(was: Notebook, now: Notebook) -> Bool {
+  every at in 0..was.top_ups.size {
+    was.top_ups[at].step >= now.weighings.size or now.top_ups.get(at) == was.top_ups[at]
+  }
+}
+
+// The issue never falls, and is settled while the first step is confirmed or locked.
+pub fn keeps_its_issue(was: Notebook, now: Notebook) -> Bool {
+  is_settled = was.weighings.size > 1 or was.weighings.first()?.review == :confirmed
+  if is_settled { now.issued == was.issued } else { now.issued >= was.issued }
+}
+
 // A notebook knows its steps by position, so those positions have to go on meaning the same steps.
 pub fn keeps_its_steps(book: Notebook, was: [Step], now: [Step]) -> Bool {
   every step in 0..was.size {

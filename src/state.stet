@@ -8,8 +8,8 @@ import ../share/plan { Course }
 import ./event { Action, Event }
 import ./notebook { Notebook }
 import ./notebook_rules {
-  charges_as_agreed, decides_nothing, is_within_supply, keeps_its_steps, keeps_what_was_drawn_on,
-  writes_nothing,
+  asks_at_the_price, charges_as_agreed, decides_nothing, is_within_supply, keeps_its_issue,
+  keeps_its_steps, keeps_started_top_ups, keeps_what_was_drawn_on, writes_nothing,
 }
 import ./roles { Role }
 
@@ -112,6 +112,18 @@ pub State is saved_state.Stored {
     as_agreed = all_edits(before, after, (_, was, now) => charges_as_agreed(was, now))
     kept_charges = tx.keeps_rule("a student is charged once, for what they asked for", as_agreed)
     proved require kept_charges
+
+    as_priced = all_edits(before, after, (_, was, now) => asks_at_the_price(was, now, course.steps))
+    kept_price = tx.keeps_rule("a request is made at its step's price", as_priced)
+    proved require kept_price
+
+    stays_paid = all_edits(before, after, (_, was, now) => keeps_started_top_ups(was, now))
+    kept_top_ups = tx.keeps_rule("a top-up stays once its step has started", stays_paid)
+    proved require kept_top_ups
+
+    issue_stays = all_edits(before, after, (_, was, now) => keeps_its_issue(was, now))
+    kept_settled = tx.keeps_rule("an issue only grows, until step 1 is confirmed", issue_stays)
+    proved require kept_settled
 
     // This walks every notebook, but only when an instructor changes the steps.
     steps_stay = course.steps == before.course.steps or notebooks.all().values().all(stored => {

@@ -1,8 +1,9 @@
 // These tests break each rule in `State.rules` on purpose. The mutations never do, so nothing else
 // would notice if a rule were weakened or removed.
+import ../share/amounts { Marks }
 import ../share/plan { Step }
 import ./course { step }
-import ./notebook { second, top_up, with_product, write }
+import ./notebook { TopUp, second, top_up, with_product, write }
 
 // Returns whether the rules let `user_id` make this edit.
 fn is_allowed(user_id: Str, role: Int = 0, make_edit: fn(edit State)) -> Bool {
@@ -45,6 +46,16 @@ const some_event = Event {
   action: :sent_back("Damp."),
 }
 
+fn three_steps() -> Course {
+  Course {
+    steps: [
+      Step { id: "a", details: step("Acetylation", "amide", 1_000, 1_200, 1) },
+      Step { id: "b", details: step("Oxidation", "acid", 800, 600, 1.5) },
+      Step { id: "c", details: step("Esterification", "ester", 300, 360, 2) },
+    ],
+  }
+}
+
 // Ann has made 700 mg, been granted 100 more, and logged her second step.
 fn anns_notebook() -> Notebook {
   var book = with_product(700)
@@ -55,7 +66,7 @@ fn anns_notebook() -> Notebook {
 
 // Returns the rule that's broken if someone edits Ann's notebook in this way, or else "".
 fn broken_by(user_id: Str, role: Role, was: Notebook, make_edit: fn(edit Notebook)) -> Text {
-  var before = State {}, book = copy was
+  var before = State { course: three_steps() }, book = copy was
   before.put_notebook("ann", was)
   var after = copy before, tx = saved_state.fake_tx(user_id, Moment.epoch(), role.rank())
   make_edit(edit book)
@@ -120,12 +131,43 @@ test "nobody is issued more than the course gives" {
   expect broken_by_ann(book => { book.issued = 2_001 }).contains("issued more")
 }
 
-test "a step that somebody has reached keeps its place" {
-  var before = State {}
-  for id in ["a", "b", "c"] {
-    before.course.steps.push(Step { id, details: step("A", "b", 1, 1, 0) })
-  }
+test "a request is made at its step's price" {
+  // 101 mg at 1.50 marks comes to 1.515, and the steps on either side would give 1.01 and 2.02.
+  cost: Marks = each(0, 1.01, 1.51, 1.52, 1.53, 2.02)
+  broken = broken_by("ann", :student, with_product(700), book => {
+    book.request = TopUp { ..top_up(1, 101), cost }
+  })
 
+  expect broken == if cost == 1.52 { "" } else { "a request is made at its step's price" }
+}
+
+test "a request can't grow at its old cost, or be for a step that isn't there" {
+  asking = Notebook { ..with_product(700), request: top_up(1, 100) }
+  request = each(TopUp { ..top_up(1, 100), amount: 800 }, top_up(3, 100))
+  expect broken_by("ann", :student, asking, book => { book.request = request }).contains("price")
+}
+
+test "a top-up stays once its step has started, even if it wasn't needed" {
+  var book = Notebook { ..with_product(700), top_ups: [top_up(1, 100), top_up(1, 50)] }
+  expect broken_by("tom", :instructor, book, it => it.top_ups.truncate(1)) == ""
+  write(edit book, 1, 800, none, second)
+  expect broken_by("tom", :instructor, book, it => it.top_ups.truncate(1)).contains("top-up stays")
+}
+
+test "an issue only grows, until step 1 is confirmed" {
+  rule = "an issue only grows, until step 1 is confirmed"
+  var book = Notebook { ..each(with_product(700), anns_notebook()), issued: 1_800 }
+  issued = each(1_799, 1_801)
+  expect broken_by("tom", :instructor, book, it => { it.issued = issued }) == rule
+
+  book.weighings.truncate(1)
+  book.send_back(0, "Damp.")
+  expect broken_by("tom", :instructor, book, it => { it.issued = issued })
+    == if issued > 1_800 { "" } else { rule }
+}
+
+test "a step that somebody has reached keeps its place" {
+  var before = State { course: three_steps() }
   before.put_notebook("ann", Notebook { ..with_product(700), request: top_up(1, 100) })
 
   var after = copy before, tx = saved_state.fake_tx("tom", Moment.epoch(), Role.instructor.rank())
