@@ -15,6 +15,30 @@ fn confirmed_product(weighing: Weighing) -> Int {
   if weighing.review is :confirmed { weighing.figures.recovered else 0 } else { 0 }
 }
 
+// No step is started until the one before it is confirmed, which takes both of its figures.
+pub fn is_in_order(book: Notebook) -> Bool {
+  every step in 0..book.weighings.size {
+    if book.weighings[step].review is :confirmed {
+      book.weighings[step].figures.recovered is not none
+    } else {
+      step == book.weighings.size - 1
+    }
+  }
+}
+
+// Figures are logged under the course's targets, and meet them. Someone who has started may keep to
+// what they used, even if the minimum has been raised since.
+pub fn logs_within_targets(was: Notebook, now: Notebook, steps: [Step]) -> Bool {
+  every step in 0..now.weighings.size {
+    Weighing { figures, targets, .. } = now.weighings[step]
+    earlier = was.weighings.get(step)
+    is_valid = steps.get(step)?.details.targets == targets
+      and figures.used >= min(targets.minimum, earlier?.figures.used else targets.minimum)
+      and (figures.recovered else 0) * targets.minimum <= figures.used * targets.best_yield
+    is_valid or (earlier?.figures == figures and earlier?.targets == targets)
+  }
+}
+
 // Every weighing but the last has been drawn on. The last can't be removed, or it would unlock one.
 pub fn keeps_what_was_drawn_on(was: Notebook, now: Notebook) -> Bool {
   now.weighings.size >= was.weighings.size

@@ -8,8 +8,9 @@ import ../share/plan { Course }
 import ./event { Action, Event }
 import ./notebook { Notebook }
 import ./notebook_rules {
-  asks_at_the_price, charges_as_agreed, decides_nothing, is_within_supply, keeps_its_issue,
-  keeps_its_steps, keeps_started_top_ups, keeps_what_was_drawn_on, writes_nothing,
+  asks_at_the_price, charges_as_agreed, decides_nothing, is_in_order, is_within_supply,
+  keeps_its_issue, keeps_its_steps, keeps_started_top_ups, keeps_what_was_drawn_on,
+  logs_within_targets, writes_nothing,
 }
 import ./roles { Role }
 
@@ -87,6 +88,15 @@ pub State is saved_state.Stored {
       all_edits(before, after, (_, was, now) => is_within_supply(now) or not is_within_supply(was))
     kept_supply = tx.keeps_rule("nobody uses more than their product and top-ups", within_supply)
     proved require kept_supply
+
+    in_order = all_edits(before, after, (_, was, now) => is_in_order(now) or not is_in_order(was))
+    kept_order = tx.keeps_rule("steps are weighed and confirmed in order", in_order)
+    proved require kept_order
+
+    on_target =
+      all_edits(before, after, (_, was, now) => logs_within_targets(was, now, course.steps))
+    kept_targets = tx.keeps_rule("a weighing meets its step's minimum and best yield", on_target)
+    proved require kept_targets
 
     as_issued =
       all_edits(before, after, (_, was, now) => now.issued <= max(was.issued, course.issue()))

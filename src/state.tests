@@ -3,7 +3,7 @@
 import ../share/amounts { Marks }
 import ../share/plan { Step }
 import ./course { step }
-import ./notebook { TopUp, second, top_up, with_product, write }
+import ./notebook { Figures, TopUp, second, top_up, with_product, write }
 
 // Returns whether the rules let `user_id` make this edit.
 fn is_allowed(user_id: Str, role: Int = 0, make_edit: fn(edit State)) -> Bool {
@@ -86,13 +86,39 @@ fn broken_by_staff(make_edit: fn(edit Notebook)) -> Text {
 fn confirm_second(edit book: Notebook) { book.weighings[1].review = :confirmed }
 
 test "nobody uses more than their confirmed product and granted top-ups" {
-  expect broken_by_ann(book => { book.weighings[1].figures.used = 799 }) == ""
+  expect broken_by_ann(book => { book.weighings[1].figures.recovered = 499 }) == ""
   expect broken_by_ann(book => { book.weighings[1].figures.used = 801 }).contains("uses more")
   expect broken_by_staff(book => book.top_ups.clear()).contains("uses more")
   expect broken_by_ann(book => {
     book.weighings.push(book.weighings[1])
     book.weighings[2].figures.used = 1
   }).contains("uses more")
+}
+
+test "steps are weighed and confirmed in order, even if a top-up would cover the next" {
+  var covered = Notebook { ..with_product(0), top_ups: [top_up(1, 800)] }
+  started = copy anns_notebook().weighings[1]
+  expect broken_by("ann", :student, covered, book => book.weighings.push(started)) == ""
+  covered.send_back(0, "Damp.")
+  expect broken_by("ann", :student, covered, book => book.weighings.push(started))
+    .contains("in order")
+
+  var drying = anns_notebook()
+  drying.weighings[1].figures.recovered = none
+  expect broken_by("tom", :assistant, drying, confirm_second).contains("in order")
+}
+
+test "a weighing meets its step's minimum and best yield" {
+  rule = "a weighing meets its step's minimum and best yield"
+  (used, recovered) = each((800, 600), (799, 1), (800, 601))
+  var started = copy anns_notebook().weighings[1]
+  started.figures = Figures { used, recovered }
+  expect broken_by("ann", :student, with_product(900), book => book.weighings.push(started))
+    == if recovered == 600 { "" } else { rule }
+
+  // Nobody brings targets of their own.
+  expect broken_by_ann(book => { book.weighings[1].targets.minimum = 700 }) == rule
+  expect broken_by_staff(book => { book.weighings[1].targets.best_yield = 700 }) == rule
 }
 
 test "a weighing that has been drawn on never changes" {
