@@ -6,6 +6,7 @@ import server/members { Member }
 import server/private_rows { Reader }
 import ../share/plan { Course }
 import ./event { Event }
+import ./ledger
 import ./notebook { Notebook }
 import ./roles
 import ./state { State }
@@ -88,6 +89,10 @@ pub fn class_list(db: State, user: User) -> List<Text> {
 
 // How many steps anyone has reached, counting students who have left and may return.
 pub fn steps_reached(db: State, user: User) -> Int {
+  claim if succeeds {
+    every id: Text { ledger.stays_within(db.saved_notebook(id), result) }
+  }
+
   check_may_plan(user)
   db.notebooks.all().keys().map(id => read_notebook(db, user, id).steps_reached()).max() else 0
 }

@@ -17,6 +17,13 @@ pub spec fn is_open(book: Notebook, step: Int) -> Bool {
   step >= 0 and step == book.weighings.size - 1 and not is_confirmed(book, step)
 }
 
+// Whether the notebook has nothing for any step past the first `count`.
+pub spec fn stays_within(book: Notebook, count: Int) -> Bool {
+  book.weighings.size <= count
+    and (book.request?.step else -1) < count
+    and every top_up in book.top_ups { top_up.step < count }
+}
+
 // The first issue, or else the confirmed product of the step before.
 pub spec fn carried(book: Notebook, step: Int) -> Int {
   if step == 0 { return book.issued }
@@ -61,7 +68,9 @@ pub spec fn may_send_back(book: Notebook, step: Int) -> Bool {
 }
 
 pub spec fn may_ask(book: Notebook, step: Int, amount: Int, minimum: Int) -> Bool {
-  is_next(book, step) and book.request is none and 0 < minimum - supply(book, step) <= amount <= minimum
+  is_next(book, step)
+    and book.request is none
+    and 0 < minimum - supply(book, step) <= amount <= minimum
 }
 
 pub spec fn may_grant(book: Notebook, minimum: Int) -> Bool {
@@ -69,5 +78,7 @@ pub spec fn may_grant(book: Notebook, minimum: Int) -> Bool {
 }
 
 pub spec fn may_take_back(book: Notebook) -> Bool {
-  book.top_ups.last() is some(latest) and latest.step >= book.weighings.size and book.request is none
+  book.top_ups.last() is some(latest)
+    and latest.step >= book.weighings.size
+    and book.request is none
 }

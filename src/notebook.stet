@@ -58,6 +58,8 @@ pub fn Notebook.is_locked(self, step: Size) -> Bool { step + 1 < @weighings.size
 
 // How many steps have a weighing, a top-up or a request.
 pub fn Notebook.steps_reached(self) -> Int {
+  claim ledger.stays_within(self, result)
+
   supplied = @top_ups.map(top_up => top_up.step + 1).max() else 0
   asked = @request.map(request => request.step + 1) else 0
   max(@weighings.size, max(supplied, asked))

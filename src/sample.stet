@@ -17,6 +17,15 @@ export mutation load(user: User, edit db: State, edit tx: Tx) {
 
   db.course = sample_course(edit tx)
   for number, story in sample_data.stories {
+    invariant every key: Text {
+      if (old db).students.row(key) is none and db.students.row(key) is some(student) {
+        student.is_sample
+      } else {
+        identical(db.notebooks.row(key), (old db).notebooks.row(key))
+          and db.students.row(key) == (old db).students.row(key)
+      }
+    }
+
     id = tx.new_id()
     term = sample_work.act_out(story, db.course, id, user.id, tx.now - 12m - 3m * number)
     add_student(edit db, id, story.name, term)
@@ -27,12 +36,26 @@ export mutation load(user: User, edit db: State, edit tx: Tx) {
 export mutation remove(user: User, edit db: State) {
   access.check_may_plan(user)
   for id in db.students.all().keys() {
+    invariant every key: Text {
+      is_gone(old db, db, key)
+        or (db.students.row(key) == (old db).students.row(key)
+          and identical(db.notebooks.row(key), (old db).notebooks.row(key)))
+    }
+
+    invariant every key: (Text, Int) {
+      is_gone(old db, db, key.0) or identical(db.history.row(key), (old db).history.row(key))
+    }
+
     if not db.is_sample(id) { continue }
     db.students.remove(id)
     db.names.remove(id)
     db.notebooks.remove(id)
-    for key in db.history.all().under(id).keys() { db.history.remove(key) }
+    _ = db.history.remove_range(:under(id))
   }
+}
+
+spec fn is_gone(before: State, after: State, id: Text) -> Bool {
+  before.students.row(id)?.is_sample == true and after.students.row(id) is none
 }
 
 fn sample_course(edit tx: Tx) -> Course {

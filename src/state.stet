@@ -65,13 +65,14 @@ pub State is saved_state.Stored {
       only_own_name or roles.is_staff(tx.role),
     )
 
-    tx.guard_rule(
-      "only an instructor sets the course",
-      course == before.course or roles.is_instructor(tx.role),
-    )
+    as_planned = course == before.course or roles.is_instructor(tx.role)
+    kept_course = tx.keeps_rule("only an instructor sets the course", as_planned)
+    proved require kept_course
 
     same_class = students.all_changes(before.students, (_, _, _) => false)
-    tx.guard_rule("only staff say who is in the class", same_class or roles.is_staff(tx.role))
+    kept_class =
+      tx.keeps_rule("only staff say who is in the class", same_class or roles.is_staff(tx.role))
+    proved require kept_class
 
     only_made_up = students.all_changes(before.students, (id, _, _) => {
       not comes_or_goes(before, after, id)
@@ -140,19 +141,22 @@ pub State is saved_state.Stored {
       keeps_its_steps(opened(stored), before.course.steps, course.steps)
     })
 
-    tx.guard_rule("a step that somebody has reached keeps its place", steps_stay)
+    kept_steps = tx.keeps_rule("a step that somebody has reached keeps its place", steps_stay)
+    proved require kept_steps
 
     is_recorded = notebooks.all_changes(before.notebooks, (id, _, _) => {
       history.count_under(id) > before.history.count_under(id) or comes_or_goes(before, after, id)
     })
 
-    tx.guard_rule("every change to a notebook goes in its history", is_recorded)
+    kept_record = tx.keeps_rule("every change to a notebook goes in its history", is_recorded)
+    proved require kept_record
 
     only_grows = history.all_changes(
       before.history,
       (key, was, _) => was is none or comes_or_goes(before, after, key.0),
     )
-    tx.guard_rule("the history is never rewritten", only_grows)
+    kept_history = tx.keeps_rule("the history is never rewritten", only_grows)
+    proved require kept_history
   }
 }
 
@@ -176,6 +180,9 @@ fn opened(stored: Private<Notebook>?) -> Notebook {
   row = stored else return Notebook {}
   row.read(private_rows.read_as(row.owner)) else panic("a row's owner can read it")
 }
+
+// For claims, which never run, and so can't give a notebook away.
+pub spec fn State.saved_notebook(self, id: Text) -> Notebook { opened(@notebooks.row(id)) }
 
 // Saves a notebook, and adds what was done to its history.
 pub fn State.save(

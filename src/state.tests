@@ -194,7 +194,14 @@ test "an issue only grows, until step 1 is confirmed" {
 
 test "a step that somebody has reached keeps its place" {
   var before = State { course: three_steps() }
-  before.put_notebook("ann", Notebook { ..with_product(700), request: top_up(1, 100) })
+  before.put_notebook(
+    "ann",
+    each(
+      Notebook { ..with_product(700), request: top_up(1, 100) },
+      Notebook { ..with_product(700), top_ups: [top_up(1, 100)] },
+      Notebook { ..anns_notebook(), top_ups: [] },
+    ),
+  )
 
   var after = copy before, tx = saved_state.fake_tx("tom", Moment.epoch(), Role.instructor.rank())
   removed = each(0, 1, 2)
