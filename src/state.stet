@@ -157,6 +157,14 @@ pub State is saved_state.Stored {
     )
     kept_history = tx.keeps_rule("the history is never rewritten", only_grows)
     proved require kept_history
+
+    is_signed = history.all_changes(before.history, (key, _, now) => {
+      event = now?.read(private_rows.read_as(key.0))
+      comes_or_goes(before, after, key.0) or (event?.user_id == tx.user_id and event?.at == tx.now)
+    })
+
+    kept_signed = tx.keeps_rule("the history says who made a change, and when", is_signed)
+    proved require kept_signed
   }
 }
 

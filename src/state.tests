@@ -39,6 +39,15 @@ test "only an instructor adds a sample student" {
   })) == (role is :instructor)
 }
 
+// The other rules let a sample student off, so they all rest on this.
+test "nobody with an account can be passed off as a sample student" {
+  var after = State {}, tx = saved_state.fake_tx("tom", Moment.epoch(), Role.instructor.rank())
+  ann = members.add_account(edit tx, "ann@example.com", members.no_password(), database)
+  after.students.put(ann.id, Student { is_sample: true })
+  saved_state.run_rules(State {}, after, edit tx)
+  expect tx.broken_rule is some(rule) and "{rule.text()}".contains("who has no account")
+}
+
 const some_event = Event {
   at: Moment.epoch(),
   user_id: "tom",
@@ -214,8 +223,17 @@ test "every change to a notebook goes in its history" {
   is_recorded = each(true, false)
   expect is_recorded == is_allowed("ann", current => {
     current.put_notebook("ann", Notebook { issued: 1 })
-    if is_recorded { current.add_event("ann", some_event) }
+    if is_recorded {
+      current.add_event("ann", Event { ..some_event, user_id: "ann" })
+    }
   })
+}
+
+test "the history says who made a change, and when" {
+  later = Event { ..some_event, at: Moment.epoch() + 1s }
+  expect is_allowed("tom", current => current.add_event("ann", some_event))
+  expect not is_allowed("ann", current => current.add_event("ann", some_event))
+  expect not is_allowed("tom", current => current.add_event("ann", later))
 }
 
 test "the history is never rewritten" {
