@@ -41,6 +41,8 @@ pub fn reader_for(db: State, user: User, student_id: Str) -> Reader {
 }
 
 pub fn read_notebook(db: State, user: User, student_id: Str) -> Notebook {
+  claim if succeeds { result == db.current_notebook(student_id) }
+
   reader = reader_for(db, user, student_id)
   var book = Notebook {}
   if db.notebooks.get(student_id) is some(stored) {
@@ -68,6 +70,14 @@ pub fn own_notebook(db: State, user: User) -> Notebook {
 }
 
 pub fn may_review(user: User) -> Bool { roles.is_staff(user.role) }
+
+// The server passes a mutation the same person twice, but a proof has to be told that.
+pub spec fn is_caller(user: User, tx: Tx) -> Bool { user.id == tx.user_id and user.role == tx.role }
+
+// Staff decide for anyone in the class but themselves.
+pub spec fn may_decide(db: State, user: User, student_id: Text) -> Bool {
+  user.role >= roles.Role.assistant.rank() and student_id != user.id and db.students.has(student_id)
+}
 
 // A notebook in which the user may confirm weighings and answer requests. This goes by `tx`, since
 // that's who the rules hold to account.

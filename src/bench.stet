@@ -5,6 +5,7 @@ import ../share/amounts { Portion, Price, cost_of }
 import ../share/plan { Details }
 import ./access
 import ./course
+import ./ledger
 import ./notebook { Figures, Note, Notebook, TopUp }
 import ./state { State }
 
@@ -15,6 +16,17 @@ export mutation start_step(
   step_id: Text,
   figures: Figures,
 ) {
+  spec was = (old db).current_notebook(user.id)
+  spec steps = (old db).course.steps
+  spec is_valid = (old db).students.has(user.id)
+    and steps.find_where(it => it.id == step_id) is some(at)
+    and ledger.is_next(was, at)
+    and ledger.may_log(was, at, figures, steps[at].details.targets)
+  claim succeeds == is_valid
+  claim if succeeds {
+    db.saved_notebook(tx.user_id).weighings.last()?.figures == figures
+  }
+
   book = access.own_notebook(db, user)
   step = course.position_of(db, step_id)
   if step < book.weighings.size {
@@ -54,6 +66,17 @@ export mutation ask_for_top_up(
   seen_price: Seen<Price>,
   wanted: Wanted,
 ) {
+  spec was = (old db).current_notebook(user.id)
+  spec steps = (old db).course.steps
+  spec is_valid = (old db).students.has(user.id)
+    and steps.find_where(it => it.id == step_id) is some(at)
+    and seen_price.value == steps[at].details.price
+    and ledger.may_ask(was, at, wanted.amount, steps[at].details.targets.minimum)
+  claim succeeds == is_valid
+  claim if succeeds {
+    db.saved_notebook(tx.user_id).request?.amount == wanted.amount
+  }
+
   var book = access.own_notebook(db, user)
   step = course.position_of(db, step_id)
   Details { price, targets, .. } = db.course.steps[step].details

@@ -47,7 +47,10 @@ pub fn Notebook.close_request(edit self) -> TopUp {
 pub fn Notebook.grant(edit self, minimum: Portion) -> TopUp {
   claim succeeds == ledger.may_grant(old self, minimum)
   claim if succeeds {
-    ledger.supply(self, result.step) == ledger.supply(old self, result.step) + result.amount
+    every step: Int {
+      added = if step == result.step { result.amount } else { 0 }
+      ledger.supply(self, step) == ledger.supply(old self, step) + added
+    }
   }
 
   // The student is charged just what they agreed to, and can't be charged for it again.

@@ -2,6 +2,7 @@
 import calls { Seen }
 import server/backend { Tx, User }
 import ./access
+import ./ledger
 import ./notebook { Notebook, Reason, Weighing }
 import ./state { State }
 
@@ -9,6 +10,16 @@ import ./state { State }
 pub data Entry { student_id: Text, step: Size, weighing: Weighing }
 
 export mutation confirm(user: User, edit db: State, edit tx: Tx, seen: Seen<Entry>) {
+  spec entry = seen.value
+  spec was = (old db).saved_notebook(seen.value.student_id)
+  spec is_valid = access.may_decide(old db, user, entry.student_id)
+    and ledger.may_confirm(was, entry.step)
+    and was.weighings[entry.step] == entry.weighing
+  claim if access.is_caller(user, old tx) { succeeds == is_valid }
+  claim if succeeds {
+    ledger.is_confirmed(db.saved_notebook(entry.student_id), entry.step)
+  }
+
   Entry { student_id, step, weighing } = seen.value
   var book = notebook_as_seen(db, user, tx, seen)
   book.confirm(step)

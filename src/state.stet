@@ -6,6 +6,7 @@ import server/saved_state
 import server/store
 import ../share/plan { Course }
 import ./event { Action, Event }
+import ./ledger
 import ./notebook { Notebook }
 import ./notebook_rules {
   asks_at_the_price, charges_as_agreed, decides_nothing, is_in_order, is_within_supply,
@@ -191,6 +192,17 @@ fn opened(stored: Private<Notebook>?) -> Notebook {
 
 // For claims, which never run, and so can't give a notebook away.
 pub spec fn State.saved_notebook(self, id: Text) -> Notebook { opened(@notebooks.row(id)) }
+
+// The same, once it has the course's latest issue.
+pub spec fn State.current_notebook(self, id: Text) -> Notebook {
+  book = @saved_notebook(id)
+  is_at_first = ledger.is_next(book, 0) or ledger.is_open(book, 0)
+  if is_at_first {
+    Notebook { ..book, issued: max(book.issued, @course.issue()) }
+  } else {
+    book
+  }
+}
 
 // Saves a notebook, and adds what was done to its history.
 pub fn State.save(

@@ -2,6 +2,7 @@
 import calls { Seen }
 import server/backend { Tx, User }
 import ./access
+import ./ledger
 import ./notebook { Reason, TopUp }
 import ./state { State }
 
@@ -10,6 +11,17 @@ import ./state { State }
 pub data Slip { student_id: Text, top_up: TopUp }
 
 export mutation grant(user: User, edit db: State, edit tx: Tx, seen: Seen<Slip>) {
+  spec slip = seen.value
+  spec was = (old db).current_notebook(seen.value.student_id)
+  spec is_valid = access.may_decide(old db, user, slip.student_id)
+    and was.request == slip.top_up
+    and (old db).course.steps.get(slip.top_up.step) is some(planned)
+    and ledger.may_grant(was, planned.details.targets.minimum)
+  claim if access.is_caller(user, old tx) { succeeds == is_valid }
+  claim if succeeds {
+    db.saved_notebook(slip.student_id).top_ups.last() == slip.top_up
+  }
+
   student_id = seen.value.student_id
   var book = access.notebook_to_review(db, user, tx, student_id)
   step = db.course.steps.get(seen.value.top_up.step)
