@@ -55,7 +55,8 @@ pub fn read_notebook(db: State, user: User, student_id: Str) -> Notebook {
 
 pub fn read_history(db: State, user: User, student_id: Str) -> List<Event> {
   reader = reader_for(db, user, student_id)
-  db.history.all().under(student_id).values().map(stored => {
+  List.filled_by(db.history.count_under(student_id), position => {
+    stored = db.history.get((student_id, position)) else panic("a history has no gaps")
     copy stored.read(reader) else panic("an event is kept under its owner")
   })
 }
