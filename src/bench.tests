@@ -2,7 +2,7 @@ import test_tabs { css }
 import server/scenarios { TestClient, becomes_true }
 import ../share/amounts { Milligrams }
 import ./account { joined }
-import ./course { chain, set_course }
+import ./course { chain, replan, set_course }
 import ./main { play }
 import ./notebooks
 import ./people { invited }
@@ -49,6 +49,7 @@ test "a step that a student has reached keeps its place" with scenarios {
       instructor.post_call(Server.course.move_step(links[2].id, links[0].id)),
     ]
     expect replies.all(reply => reply.contains("Students have reached step 1"))
+    expect instructor.send(Server.course.outline()).fixed_steps == 1
     instructor.send(Server.course.move_step(links[2].id, links[1].id))
   })
 }
@@ -105,5 +106,44 @@ test "a student is told why a weighing came back, and can stand by it or change 
     if each(true, false) { tab.type("Recovered", "850") }
     tab.click("Save weighing")
     expect tab.is_visible("Waiting to be confirmed")
+  })
+}
+
+test "the form names the step that it locks, and forecasts the one after"
+    with scenarios, test_tabs {
+  play(() => {
+    lab = open_lab()
+    complete(lab, 1, 1_500, 800)
+    tab = lab.ann.open_tab("/")
+    expect tab.is_visible("Log step 2") and tab.is_visible("You have 800 mg.")
+    expect tab.is_visible("This locks step 1's weighing for good.")
+    tab.type("Used", "800")
+    for (recovered, preview) in [
+      ("299", "50% of a possible 600 mg. Once confirmed, that's 1 mg short for step 3."),
+      ("600", "100% of a possible 600 mg. Once confirmed, that's enough for step 3."),
+      ("601", "The best possible yield is 600 mg."),
+    ] {
+      tab.type("Recovered", recovered)
+      expect tab.texts(css(".preview")) == [preview]
+    }
+
+    tab.type("Used", "801")
+    expect tab.count(css(".preview")) == 0
+  })
+}
+
+test "a student finishes a step whose minimum has risen past what they have"
+    with scenarios, test_tabs {
+  play(() => {
+    lab = open_lab()
+    complete(lab, 1, 1_500, 900)
+    weigh(lab.ann, 2, 840, none)
+    replan(lab.instructor, 2, details => { details.targets.minimum = 1_000 })
+    tab = lab.ann.open_tab("/")
+    expect tab.is_visible("840 mg has gone in, which can give up to 630 mg.")
+    expect tab.is_visible("You have 900 mg.") and tab.value("Used") == "840"
+    tab.type("Recovered", "252")
+    tab.click("Save weighing")
+    expect tab.is_visible("840 mg gave 252 mg, which is 50% of the best possible.")
   })
 }

@@ -21,6 +21,14 @@ pub fn set_course() -> TestClient {
 
 pub fn chain(reader: TestClient) -> List<Link> { reader.send(Server.course.outline()).chain }
 
+// Changes the details of the step that has this number.
+pub fn replan(instructor: TestClient, number: Int, change: fn(edit Details)) {
+  link = copy chain(instructor)[number - 1]
+  var details = copy link.details
+  change(edit details)
+  _ = instructor.send(Server.course.update_step(link.id, Edit.of(link.details, details)))
+}
+
 test "an instructor names the course, and adds, edits and removes a step"
     with scenarios, test_tabs {
   play(() => {
@@ -75,6 +83,8 @@ test "students and assistants read the course, but can't change it" with scenari
     (reader, _) = invited("ann", each(:student, :assistant))
     tab = reader.open_tab("/course")
     expect tab.count(css(".step")) == 3 and tab.count(css("main button")) == 0
+    expect tab.texts(css(".step-number, .step h3"))
+      == ["1", "Acetylation", "2", "Oxidation", "3", "Esterification"]
 
     settings = reader.send(Server.course.outline()).settings
     replies = [

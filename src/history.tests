@@ -19,7 +19,9 @@ test "the history says who did what, and keeps a figure that was corrected"
     _ = lab.ann.send(Server.bench.correct(chain(lab.ann)[0].id, change))
     lab.tom.send(Server.review.confirm(entry(lab.tom, lab.ann_id, 1)))
     complete(lab, 2, 800, 400)
+    scenarios.wait(10m)
     weigh(lab.ann, 3, 350, none)
+    scenarios.wait(5m)
 
     tab = lab.ann.open_tab("/")
     expect tab.texts(css(".history div")) == [
@@ -30,6 +32,7 @@ test "the history says who did what, and keeps a figure that was corrected"
       "ann logged 850 mg from 1,500 mg in step 1.",
       "Instructor sent step 1 back: “Still damp.”",
     ]
+    expect tab.texts(css(".history time"))[..2] == ["5 minutes ago", "15 minutes ago"]
     tab.click("Show all 8")
     expect tab.is_visible("ann logged 900 mg from 1,500 mg in step 1.")
     expect invited("bo").0.send(Server.history.of_student(lab.ann_id)) fails e

@@ -1,7 +1,9 @@
 // These read the notebook's screen back, and compare it with figures that were worked out by hand.
 import test_tabs { BrowserTab, css }
+import time
 import server/scenarios
 import ./bench { weigh }
+import ./course { replan }
 import ./main { play }
 import ./people { invited }
 import ./review { complete, entry, open_lab }
@@ -12,6 +14,25 @@ test "a notebook is empty until the course has a step" with scenarios, test_tabs
     expect invited("ann").0
       .open_tab("/")
       .is_visible("The instructor hasn't set the first step yet.")
+  })
+}
+
+test "a new notebook has the issue, and no totals" with scenarios, test_tabs {
+  play(() => {
+    lab = open_lab()
+    replan(lab.instructor, 1, details => { details.day = time.Date.parse("2027-03-09") })
+    tab = lab.ann.open_tab("/")
+    expect tab.texts(css(".verdict p, .verdict h2, .verdict li")) == [
+      "Step 1 of 3 · Acetylation · Mar 9, 2027",
+      "Enough to continue",
+      "There's 2,000 mg of starting material, and this step needs 1,000 mg.",
+      "Issued 2,000 mg",
+      "Minimum 1,000 mg",
+    ]
+    expect tab.texts(css(".stats dd")) == ["0 of 3", "–", "–", "0.00"]
+    expect tab.is_visible("Nothing has been logged yet.")
+    expect tab.attribute(css(".bar"), "aria-label")
+      == "Step 1 can draw on 2,000 mg: 2,000 mg own, 0 mg from top-ups"
   })
 }
 
@@ -28,6 +49,9 @@ test "a student sees whether they have enough, and the smallest top-up that woul
       799 => "1 mg short; 1 mg; 0.02 marks"
       else => "Enough to continue"
     }
+
+    tone = if recovered < 800 { "danger" } else { "success" }
+    expect tab.is_visible(css(".verdict.tone-{tone}"))
   })
 }
 
@@ -41,6 +65,31 @@ test "an unconfirmed product is forecast, but isn't in the totals" with scenario
     expect tab.is_visible("Once confirmed, that's 40 mg short for step 3.")
     expect tab.texts(css(".stats dd")) == ["1 of 3", "900 mg", "900 mg", "0.00"]
     expect tab.texts(css(".steps .badge")) == ["Locked", "Unconfirmed"]
+  })
+}
+
+test "a step at the bench has no product yet, and staff decide on that one"
+    with scenarios, test_tabs {
+  play(() => {
+    lab = open_lab()
+    complete(lab, 1, 1_500, 900)
+    ann = lab.ann.open_tab("/")
+    ann.type("Used", "880")
+    ann.type("Observations (optional)", "Yellow oil")
+    ann.click("Log weighing")
+
+    tom = lab.tom.open_tab("/students/{lab.ann_id}")
+    expect tom.texts(css("hgroup > *")) == ["ann", "Synthesis lab"]
+    expect tom.texts(css(".steps .note")) == ["“Yellow oil”"]
+    expect tom.texts(css(".steps td"))[9..] == ["–", "–", "880 mg", "–", "–", "–", "At the bench"]
+    expect tom.texts(css(".chart .amount")) == ["1,500", "900", "880"]
+    expect tom.texts(css(".decisions h3, .decisions dd, .decisions button"))
+      == ["Step 2's weighing", "880 mg", "Not yet", "Send back"]
+
+    tom.click("Send back to ann")
+    tom.type("Reason", "Wrong flask.")
+    tom.click("Send it back")
+    expect tom.texts(css(".steps .badge")) == ["Locked", "Sent back"]
   })
 }
 

@@ -1,11 +1,13 @@
 import test_tabs { css }
 import server/scenarios { TestClient, becomes_true, wait }
 import ./bench { weigh }
-import ./course { set_course }
+import ./course { chain, set_course }
 import ./main { play }
+import ./notebook { Figures }
 import ./notebooks
 import ./people { invited }
 import ./report { Report }
+import ./stockroom { lab_with_ann_short, top_up }
 
 // The people in most scenes. Ann is a student, and Tom is an assistant.
 pub data Lab { instructor: TestClient, tom: TestClient, ann: TestClient, ann_id: Text }
@@ -43,6 +45,7 @@ test "the queue follows the lab, and has each weighed product, oldest first"
     weigh(lab.ann, 1, 1_500, 900)
     expect becomes_true(15s, () => tab.texts(css(".weighings td a")) == ["bo", "ann"])
     expect tab.is_visible("Weighings to confirm (2)")
+    expect tab.texts(css(".weighings td:nth-child(3)"))[0] == "10 minutes ago"
     expect tab.texts(css(".weighings td:nth-child(4)")) == ["1,000 mg", "1,500 mg"]
     expect tab.texts(css(".weighings td:nth-child(5)")) == ["1,100 mg", "900 mg"]
     expect tab.texts(css(".weighings td:nth-child(6)")) == ["92%", "50%"]
@@ -55,6 +58,22 @@ test "the queue follows the lab, and has each weighed product, oldest first"
     tab.type("Reason", "Still damp.")
     tab.click("Send it back")
     expect tab.is_visible("Nobody is waiting at the balance.")
+  })
+}
+
+test "staff confirm what's on the balance, top-up and all" with scenarios, test_tabs {
+  play(() => {
+    lab = lab_with_ann_short()
+    top_up(lab, 2, 250)
+    figures = Figures { used: 840, recovered: 315, note: "White needles" }
+    lab.ann.send(Server.bench.start_step(chain(lab.ann)[1].id, figures))
+    tab = lab.tom.open_tab("/")
+    cells = tab.texts(css(".weighings td"))
+    expect cells[1].starts_with("2. Oxidation") and cells[1].ends_with("“White needles”")
+    expect cells[3..6] == ["840 mg", "315 mg", "50%"]
+    tab.click("Confirm ann")
+    expect tab.is_visible("Confirm 315 mg for ann?")
+    expect tab.is_visible("It was made from 840 mg, in step 2.")
   })
 }
 

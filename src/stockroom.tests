@@ -3,7 +3,7 @@ import test_tabs { css }
 import server/scenarios { TestClient, becomes_true }
 import ../share/plan { Details }
 import ./bench { Wanted, weigh }
-import ./course { chain }
+import ./course { chain, replan }
 import ./main { play }
 import ./people { invited }
 import ./review { Lab, complete, entry, open_lab, report_of }
@@ -98,6 +98,8 @@ test "a student who is short asks, an assistant grants, and they can go on"
     lab = lab_with_ann_short()
     ann = lab.ann.open_tab("/")
     expect ann.value("Top-up") == "181" and not ann.is_visible("Log weighing")
+    expect ann.is_visible("From 181 mg to 800 mg.")
+    ann.type("What happened? (optional)", "The paper tore.")
     ann.type("Top-up", "180")
     ann.click("Ask for a top-up")
     expect ann.is_visible("Ask for at least 181 mg and at most 800 mg.")
@@ -106,10 +108,13 @@ test "a student who is short asks, an assistant grants, and they can go on"
     ann.click("Ask for a top-up")
     expect ann.is_visible("You asked for 250 mg, at 3.75 marks.")
 
-    tom = lab.tom.open_tab("/")
+    tom = lab.tom.open_tab("/students/{lab.ann_id}")
+    expect tom.texts(css(".decisions p")) == ["250 mg, at 3.75 marks.", "“The paper tore.”"]
+    tom.click("Queue")
     cells = tom.texts(css(".requests td"))
-    expect cells[1] == "amide" and cells[3..6] == ["181 mg", "250 mg", "3.75"]
+    expect cells[1] == "amide “The paper tore.”" and cells[3..6] == ["181 mg", "250 mg", "3.75"]
     tom.click("Grant ann")
+    expect tom.is_visible("Grant 250 mg to ann?") and tom.is_visible("It costs them 3.75 marks.")
     tom.click("Grant top-up")
     expect becomes_true(15s, () => ann.is_visible("Enough to continue"))
     expect ann.is_visible("From 800 mg to 869 mg.")
@@ -142,9 +147,38 @@ test "a request that's declined, withdrawn or taken back costs nothing" with sce
     top_up(lab, 2, 181)
     tom.reload()
     tom.click("Take back")
+    expect tom.is_visible("Take back 181 mg, and refund 2.72 marks?")
     tom.click("Take it back")
     expect tom.is_visible("181 mg short") and tom.texts(css(".stats dd"))[3] == "0.00"
-    expect tom.is_visible("tom took back 181 mg, and refunded 2.72 marks.")
+    expect tom.texts(css(".history div")) == [
+      "tom took back 181 mg, and refunded 2.72 marks.",
+      "tom granted 181 mg for step 2, at 2.72 marks.",
+      "ann asked for 181 mg for step 2, at 2.72 marks.",
+      "tom declined the request for step 2: “Try a second crop.”",
+      "ann asked for 181 mg for step 2, at 2.72 marks.",
+      "ann withdrew the request for step 2.",
+    ]
+  })
+}
+
+test "a second top-up for a step makes up just the rest, at its own price"
+    with scenarios, test_tabs {
+  play(() => {
+    lab = lab_with_ann_short()
+    top_up(lab, 2, 200)
+    replan(lab.instructor, 2, details => {
+      details.targets.minimum = 900
+      details.price = 4
+    })
+
+    tab = lab.ann.open_tab("/")
+    expect tab.texts(css(".verdict h2, .verdict strong")) == ["81 mg short", "81 mg", "3.24 marks"]
+    top_up(lab, 2, 81)
+    expect lab.tom.open_tab("/students/{lab.ann_id}").is_visible("81 mg, at 3.24 marks.")
+    complete(lab, 2, 900, 450)
+    tab.reload()
+    expect tab.texts(css(".steps td"))[9..]
+      == ["281 mg", "6.24", "900 mg", "450 mg", "75%", "309 mg", "Confirmed"]
   })
 }
 
@@ -168,6 +202,8 @@ test "the request that has waited longest is first" with scenarios, test_tabs {
     ask(bo, 2, 100)
     scenarios.wait(1m)
     ask(lab.ann, 2, 181)
-    expect lab.tom.open_tab("/").texts(css(".requests td a")) == ["bo", "ann"]
+    tab = lab.tom.open_tab("/")
+    expect tab.texts(css(".requests td a")) == ["bo", "ann"]
+    expect tab.texts(css(".requests td:nth-child(3)"))[0] == "1 minute ago"
   })
 }
