@@ -15,7 +15,7 @@
 5. Only the student writes their figures, and they can't change confirmed ones.
 6. A student loses marks only for a top-up that they asked for and were granted, once, at the price that they were shown.
 7. A step that somebody has reached keeps its place in the chain.
-8. Every change to a notebook goes in its history, which is never rewritten.
+8. Every change to a notebook goes in its history, with who made it and when, and that's never rewritten.
 9. No student sees another's notebook.
 
 | Who | May see | May do |

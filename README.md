@@ -15,29 +15,34 @@ A web app for a chemistry lab course in which each week's product is the next we
 Open http://127.0.0.1:8081 and sign in with those, as the instructor. Under Course, add your steps or load the sample class. Under People, invite students and assistants. `stet run` prints the mail that it would send. It needs Node 22.15 or later, and `stet test` needs Chromium too.
 
 ## What's proved, and what's tested
-**Proved for every mutation,** and checked again on each write:
+**Proved for every mutation,** and checked again on each write (src/state.stet):
 - A student never uses more than their confirmed product plus their granted top-ups, or in the first step, more than they were issued.
+- A step isn't started until the one before it is confirmed, or with less than its minimum. Nobody logs more than the best possible yield.
 - A weighing never changes once a later step has been started.
+- A saved issue never falls, never rises past what the course gives, and doesn't change while step 1 is confirmed.
 - Only staff confirm a weighing, reopen one or grant a top-up, and never their own.
 - Only the student writes their figures and makes their requests.
-- A granted top-up is just the one that was asked for, cost included, and granting it uses up the request.
+- A request is made at its step's price. A granted top-up is just the one that was asked for, cost included. Granting it uses up the request, and it can't be removed once its step has started.
+- Only an instructor sets the course, only staff enroll students, and a step that somebody has reached keeps its place.
+- Each change to a notebook adds a line to its history, which says who made it and when, and is never rewritten. That the line describes the change rightly is only tested.
 
-Those leave out the change that adds or removes a sample student. That such a student has no account is checked on each write.
+The rules on notebooks and histories leave out the change that adds or removes a sample student. They're about changes, so they don't vouch for rows that an older release saved.
 
-**Proved of the functions that work them out.** Passing them the right figures, and showing their answers, is only tested.
-- Own yield is never a larger share of a product than own material was of what went in, and no step starts with more own material than the step before it made. A step that used only own material gets full credit.
-- The smallest top-up is enough, and one milligram less isn't. Adding up what the student already has is only tested.
+**Proved of starting a step, asking for a top-up, confirming and granting:** the mutation accepts a call exactly when it's valid, as src/ledger.stet spells out, and saves what was asked for. A request is refused if the price that it names is out of date. For correcting, sending back, withdrawing, declining and taking back, it's proved just when the notebook accepts, and the mutation around that is only tested.
+
+**Proved of the functions that work them out.** Passing them the right course, and showing their answers, is only tested.
+- A report's "enough" and "short" are true of the confirmed product plus the granted top-ups, and its smallest top-up is just what's missing. Its marks spent are the sum of the granted top-ups' costs.
+- Each step's own yield is the exact share of its weighed product that own material made, rounded down, and a part of a mixed product is as mixed as the rest. A student gets full credit until a top-up goes in, and never again after that.
 - A cost is the price's exact share, rounded up to a hundredth of a mark.
-- A product that's over the best possible yield is refused.
 
-**Checked on each write, and tested:** only an instructor sets the course, only staff enroll students, a step that somebody has reached keeps its place, and each change to a notebook adds to a history that's never rewritten.
+**Privacy.** It's proved that what's in a notebook or its history makes no difference to what a classmate or an unenrolled account gets from the six queries in src/privacy.stet, refusals included. That says nothing of timing. That the spreadsheet, the list of people and the mutations give nothing away is only tested.
 
-**Privacy.** Notebooks and their histories are private rows, and it's proved that the one function that opens them for a caller does so only for their student or for staff. That nothing else gives them away is only tested.
+**Checked on each write, and tested:** only staff set someone else's name, and only an instructor adds or removes a sample student, who has no account.
 
-**Only tested:** every screen, the chart, the class's totals, the spreadsheet, accounts, and what happens with stale screens, simultaneous calls, lost replies and crashes.
+**Only tested:** every screen, the chart, the forecasts, each step's percentage and cost, the class's totals, the spreadsheet, accounts, and what happens with stale screens, simultaneous calls, lost replies and crashes. The access test notes that it can't try a leaver's ids, so a scene beside it does that.
 
 ## Reading the code
-Start with src/notebook.stet and src/own_yield.stet, which are the lab's bookkeeping. src/state.stet and src/notebook_rules.stet hold every change to the rules, and src/access.stet says who may see and do what. Most other files in src/ export what the screens in site/src/ call. share/ has what both sides use.
+Start with src/notebook.stet and src/own_yield.stet, which are the lab's bookkeeping. src/ledger.stet has the words that their claims use. src/state.stet and src/notebook_rules.stet hold every change to the rules, and src/access.stet says who may see and do what. Most other files in src/ export what the screens in site/src/ call. share/ has what both sides use.
 
 The page uses Stet's look, data_table, sortable, icons, dialog, menus, toasts and tooltips. It leaves out tabs, since each screen has its own address, and combobox, since the only choice is among three roles. Stet has no part for charts, so that one is our own SVG.
 
