@@ -4,7 +4,8 @@ import ./bench { weigh }
 import ./main { play }
 import ./people { invited }
 import ./review { Lab, entry }
-import ./stockroom { lab_with_two_top_ups }
+import ./stockroom { ask, lab_with_ann_short, lab_with_two_top_ups }
+import ./marks_sheet
 
 // Ann has finished, Bo and Cy are short for the second step, and Di's first isn't confirmed.
 pub fn lab_of_four() -> Lab {
@@ -35,11 +36,34 @@ test "the class screen adds up each student and each step" with scenarios, test_
       "Finished |  | – | 330 mg | 169 mg | 5.75",
     ]
     expect Progress.all.map(it => tab.count(css(".pips .{it.name}"))) == [6, 1, 3, 2]
+    expect tab.is_visible("Synthesis lab · 4 students")
+    expect [0, 1, 2, 3].map(done => tab.count(css(".pips[aria-label='{done} of 3 confirmed']")))
+      == [1, 2, 0, 1]
+    expect tab.texts(css(".steps td:first-child"))
+      == ["1. Acetylation", "2. Oxidation", "3. Esterification"]
     expect rows(tab, ".steps") == [
       "starting material | 3 | 49% | – | 0 | –",
       "amide | 1 | 33% | 250 mg | 2 | 150 mg",
       "acid | 1 | 92% | 100 mg | 0 | –",
     ]
+  })
+}
+
+test "each standing has its name, and someone who has asked is still short"
+    with scenarios, test_tabs {
+  play(() => {
+    (lab, (bo, bo_id), _) = (lab_with_ann_short(), invited("bo"), invited("di"))
+    ask(lab.ann, 2, 250)
+    weigh(bo, 1, 1_000, 700)
+    lab.tom.send(Server.review.send_back(entry(lab.tom, bo_id, 1), "Still damp."))
+    weigh(invited("cy").0, 1, 1_000, none)
+    tab = lab.tom.open_tab("/class")
+    expect tab.texts(css(".students td .status"))
+      == ["Asked for a top-up", "Sent back", "At the bench", "Has enough"]
+    expect rows(tab, ".steps")[1] == "amide | 0 | – | – | 1 | 181 mg"
+
+    sheet = lab.tom.send(Server.marks_sheet.as_csv()).replace("\"", "")
+    expect sheet.lines()[1..].map(line => Text(line.cut(',').0)) == ["ann", "bo", "cy", "di"]
   })
 }
 

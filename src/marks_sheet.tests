@@ -15,6 +15,7 @@ test "staff download the marks and the confirmed weighings" with scenarios, test
     expect lines[0].contains(
       "Email,Marks spent,Step 1 top-up (mg),Step 1 used (mg),Step 1 recovered"
     )
+    expect lines[0].ends_with("Step 3 recovered (mg),Step 3 own yield (mg)")
     expect lines[1..] == [
       "ann,ann@example.com,5.75,0,1500,619,619,250,800,200,154,100,300,330,169",
       "bo,bo@example.com,0.00,0,1000,700,700,0,,,,0,,,",

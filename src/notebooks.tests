@@ -151,6 +151,22 @@ test "the chart draws each step's material to scale, by where it came from"
     expect layers(tab, "Step 3 gave") == ["20", "19", "0"]
     expect [150, 174, 234].all(y => tab.count(css(".minimum[y1='{y}']")) == 1)
     expect [216, 72, 43].all(height => tab.count(css(".best[height='{height}']")) == 1)
+    expect tab.attribute(css(".bar[aria-label^='Step 3 used'] .fill-top-up"), "y") == "234"
+    expect tab.texts(css(".chart .title"))
+      == ["1. Acetylation", "2. Oxidation", "3. Esterification"]
+  })
+}
+
+test "the chart marks the targets that a step was logged under, or else the course's"
+    with scenarios, test_tabs {
+  play(() => {
+    lab = lab_with_ann_short()
+    replan(lab.instructor, 1, details => { details.targets.minimum = 1_100 })
+    tab = lab.ann.open_tab("/")
+    for (minimum, best) in [("1,000", "1,800"), ("800", "600"), ("300", "360")] {
+      expect tab.count(css(".minimum[data-tip='At least {minimum} mg']")) == 1
+      expect tab.count(css(".best[data-tip='At best {best} mg']")) == 1
+    }
   })
 }
 
