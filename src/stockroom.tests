@@ -90,6 +90,23 @@ test "a decision on one request doesn't fall on the one that replaced it" with s
   })
 }
 
+test "a top-up has to come back before the product that it made up is weighed again"
+    with scenarios {
+  play(() => {
+    lab = lab_with_ann_short()
+    ask(lab.ann, 2, 181)
+    slip = anns_slip(lab)
+    lab.tom.send(Server.stockroom.grant(slip))
+
+    // Ann now holds 800 mg of amide, all of which the balance would take for her own.
+    sending_back = Server.review.send_back(entry(lab.tom, lab.ann_id, 1), "Still damp.")
+    expect lab.tom.send(sending_back) fails e
+      and e.message == "A top-up rests on this weighing. Take that back first."
+    lab.tom.send(Server.stockroom.take_back(slip))
+    lab.tom.send(sending_back)
+  })
+}
+
 // ## Through the page
 
 test "a student who is short asks, an assistant grants, and they can go on"
