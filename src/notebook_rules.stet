@@ -45,6 +45,18 @@ pub fn keeps_what_was_drawn_on(was: Notebook, now: Notebook) -> Bool {
     and every step in 0..was.weighings.size - 1 { now.weighings[step] == was.weighings[step] }
 }
 
+// A top-up is the same compound as the product that it makes up. If that were weighed again, the
+// balance would take both for the student's own.
+pub fn keeps_what_was_topped_up(was: Notebook, now: Notebook) -> Bool {
+  every step in 0..was.weighings.size {
+    is_topped_up =
+      now.request?.step == step + 1 or now.top_ups.any(top_up => top_up.step == step + 1)
+    not is_topped_up
+      or was.weighings[step].review is not :confirmed
+      or now.weighings.get(step) == was.weighings[step]
+  }
+}
+
 // Whether a change leaves alone all that's for staff to decide.
 pub fn decides_nothing(was: Notebook, now: Notebook) -> Bool {
   now.top_ups == was.top_ups and has_confirmed_of(was, now) and has_confirmed_of(now, was)

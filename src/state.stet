@@ -11,7 +11,7 @@ import ./notebook { Notebook }
 import ./notebook_rules {
   asks_at_the_price, charges_as_agreed, decides_nothing, is_in_order, is_within_supply,
   keeps_its_issue, keeps_its_steps, keeps_started_top_ups, keeps_what_was_drawn_on,
-  logs_within_targets, writes_nothing,
+  keeps_what_was_topped_up, logs_within_targets, writes_nothing,
 }
 import ./roles { Role }
 
@@ -108,6 +108,10 @@ pub State is saved_state.Stored {
     stays_locked = all_edits(before, after, (_, was, now) => keeps_what_was_drawn_on(was, now))
     kept_locks = tx.keeps_rule("a weighing that has been drawn on never changes", stays_locked)
     proved require kept_locks
+
+    stays_apart = all_edits(before, after, (_, was, now) => keeps_what_was_topped_up(was, now))
+    kept_apart = tx.keeps_rule("a weighing that a top-up rests on doesn't change", stays_apart)
+    proved require kept_apart
 
     staff_decide = all_edits(before, after, (id, was, now) => {
       (roles.is_staff(tx.role) and id != tx.user_id) or decides_nothing(was, now)

@@ -135,6 +135,16 @@ test "a weighing that has been drawn on never changes" {
   expect broken_by_ann(book => book.weighings.truncate(1)).contains("drawn on")
 }
 
+test "a weighing that a top-up rests on doesn't change" {
+  book = each(
+    Notebook { ..with_product(700), request: top_up(1, 100) },
+    Notebook { ..with_product(700), top_ups: [top_up(1, 100)] },
+  )
+
+  expect broken_by("tom", :instructor, book, it => { it.weighings[0].review = :sent_back("Damp.") })
+    == "a weighing that a top-up rests on doesn't change"
+}
+
 test "only staff confirm or grant, and not for themselves" {
   role = each(Role.student, Role.instructor)
   expect broken_by_staff(confirm_second) == ""
