@@ -9,7 +9,7 @@
 
 ## Rules that must always hold
 1. A student never uses more than their confirmed product from the step before, plus the top-ups granted for this step.
-2. Top-up material never counts as a student's own yield.
+2. Top-up material never counts as a student's own yield. So a product can't be weighed again while a top-up for it is out.
 3. Only staff confirm a weighing or grant a top-up, and never their own.
 4. A weighing can't change once a later step has drawn on it, whoever asks.
 5. Only the student writes their figures, and they can't change confirmed ones.
@@ -31,7 +31,7 @@
 - The first step's issue is never less than that step's minimum. Raising it reaches everyone whose first step isn't confirmed, and lowering it only those who haven't started.
 - A student may log what they used first, and what they recovered later. The first of those locks the step before. Only a weighing with both figures can be confirmed.
 - Recovering nothing is allowed. Recovering more than the best possible yield is refused.
-- A weighing is corrected, and never deleted. Staff can send one back with a reason, even a confirmed one, until it's locked.
+- A weighing is corrected, and never deleted. Staff can send one back with a reason, even a confirmed one, until it's locked. If the next step has a top-up, they take that back first.
 - A student's product is used before their top-up. What's left over of either doesn't carry on, since the next step needs a different compound.
 - Own yield and the best possible yield are rounded down to a milligram, and a top-up's cost is rounded up to a hundredth of a mark.
 - Only a student who is short can ask for a top-up, one request at a time, for anything from the shortfall up to the step's minimum.

@@ -65,6 +65,7 @@ pub spec fn may_send_back(book: Notebook, step: Int) -> Bool {
     and step == book.weighings.size - 1
     and book.weighings[step].review is not :sent_back(_)
     and book.request is none
+    and every top_up in book.top_ups { top_up.step != step + 1 }
 }
 
 pub spec fn may_ask(book: Notebook, step: Int, amount: Int, minimum: Int) -> Bool {

@@ -128,6 +128,10 @@ pub fn Notebook.send_back(edit self, step: Size, reason: Reason) {
     fail calls.invalid("A top-up request rests on this weighing. Decline that first.")
   }
 
+  if @top_ups.any(top_up => top_up.step == step + 1) {
+    fail calls.invalid("A top-up rests on this weighing. Take that back first.")
+  }
+
   @weighings[step].review = :sent_back(reason)
 }
 

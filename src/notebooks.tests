@@ -108,7 +108,7 @@ test "staff confirm the last step from the student's notebook" with scenarios, t
   })
 }
 
-test "a granted top-up counts toward what there is, even if the product is weighed again"
+test "a granted top-up counts toward what there is, until it's taken back"
     with scenarios, test_tabs {
   play(() => {
     lab = lab_with_ann_short()
@@ -116,15 +116,19 @@ test "a granted top-up counts toward what there is, even if the product is weigh
     tom = lab.tom.open_tab("/students/{lab.ann_id}")
     expect tom.is_visible("There's 869 mg of amide, and this step needs 800 mg.")
     expect tom.is_visible("250 mg, at 3.75 marks.")
-    expect tom.texts(css(".decisions dd")) == ["1,500 mg", "619 mg"]
+    expect tom.texts(css(".verdict li"))
+      == ["Confirmed product 619 mg", "Top-up 250 mg", "Minimum 800 mg"]
+    expect tom.texts(css(".decisions button")) == ["Take back"]
 
+    tom.click("Take back")
+    tom.click("Take it back")
+    expect tom.texts(css(".decisions dd")) == ["1,500 mg", "619 mg"]
     lab.tom.send(Server.review.send_back(entry(lab.tom, lab.ann_id, 1), "Still damp."))
     ann = lab.ann.open_tab("/")
     ann.type("Recovered", "540")
     ann.click("Save weighing")
-    expect ann.is_visible("Once confirmed, that's 10 mg short for step 2.")
-    expect ann.texts(css(".verdict li"))
-      == ["Unconfirmed product 540 mg", "Top-up 250 mg", "Minimum 800 mg"]
+    expect ann.is_visible("Once confirmed, that's 260 mg short for step 2.")
+    expect ann.texts(css(".verdict li")) == ["Unconfirmed product 540 mg", "Minimum 800 mg"]
   })
 }
 

@@ -108,7 +108,7 @@ test "steps are weighed and confirmed in order, even if a top-up would cover the
   var covered = Notebook { ..with_product(0), top_ups: [top_up(1, 800)] }
   started = copy anns_notebook().weighings[1]
   expect broken_by("ann", :student, covered, book => book.weighings.push(started)) == ""
-  covered.send_back(0, "Damp.")
+  covered.weighings[0].review = :sent_back("Damp.")
   expect broken_by("ann", :student, covered, book => book.weighings.push(started))
     .contains("in order")
 
@@ -206,7 +206,7 @@ test "an issue only grows, until step 1 is confirmed" {
   expect broken_by("tom", :instructor, book, it => { it.issued = issued }) == rule
 
   book.weighings.truncate(1)
-  book.send_back(0, "Damp.")
+  book.weighings[0].review = :sent_back("Damp.")
   expect broken_by("tom", :instructor, book, it => { it.issued = issued })
     == if issued > 1_800 { "" } else { rule }
 }

@@ -28,8 +28,9 @@ view StudentScreen(id: Text) at "/students/{id}" in Shell {
 view LatestWeighing(opened: Opened) {
   step = opened.report.steps.last_where(it => it.work is not none) else return
   weighing = step.work?.weighing else return
+  is_held = opened.report.request is not none or opened.report.unused_top_up is not none
 
-  if weighing.review is not :sent_back(_) and opened.report.request is none {
+  if weighing.review is not :sent_back(_) and not is_held {
     <div class="card stack">
       <h3>"Step {step.link.number}'s weighing"</h3>
       <dl class="figures">
@@ -59,6 +60,7 @@ view LatestTopUp(opened: Opened) {
     <div class="card stack">
       <h3>"Unused top-up"</h3>
       <p>"{mg(top_up.amount)}, at {marks(top_up.cost)}."</p>
+      <p class="muted">"The weighing before it can't be sent back while it's out."</p>
       <TakeBackButton slip={Slip { student_id, top_up }}/>
     </div>
   }

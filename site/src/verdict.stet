@@ -60,7 +60,6 @@ view InProgress(work: Work, next: StepReport?) {
       <Gauge
         source="Unconfirmed product"
         product={recovered}
-        granted={step.granted}
         minimum={step.link.details.targets.minimum}
       />
       <p>{forecast(recovered, step)}</p>
@@ -76,13 +75,13 @@ view InProgress(work: Work, next: StepReport?) {
 
 // Says how the next step would stand with this much product.
 pub fn forecast(recovered: Int, next: StepReport) -> Text {
-  missing = next.link.details.targets.minimum - next.granted - recovered
+  missing = next.link.details.targets.minimum - recovered
   outcome: Text = if missing > 0 { "{mg(missing)} short" } else { "enough" }
   "Once confirmed, that's {outcome} for step {next.link.number}."
 }
 
 // A graduated tube on its side, filled with what there is, and marked at what's needed.
-view Gauge(source: Str, product: Int, granted: Int, minimum: Int) {
+view Gauge(source: Str, product: Int, minimum: Int, granted: Int = 0) {
   live capacity = max(product + granted, minimum) * 11 / 10
 
   <div class="gauge" aria-hidden="true">
