@@ -1,6 +1,6 @@
 import test_tabs { css }
 import server/scenarios { TestClient, becomes_true }
-import ../share/amounts { Milligrams }
+import ../share/amounts { Milligrams, Targets }
 import ./account { joined }
 import ./course { chain, replan, set_course }
 import ./main { play }
@@ -145,5 +145,29 @@ test "a student finishes a step whose minimum has risen past what they have"
     tab.type("Recovered", "252")
     tab.click("Save weighing")
     expect tab.is_visible("840 mg gave 252 mg, which is 50% of the best possible.")
+  })
+}
+
+test "a student can log the yield that they were promised, whatever the instructor changes"
+    with scenarios, test_tabs {
+  play(() => {
+    lab = open_lab()
+    complete(lab, 1, 1_500, 900)
+    weigh(lab.ann, 2, 840, none)
+    (minimum, best_yield) = each((1_000, 600), (800, 400))
+    replan(lab.instructor, 2, details => { details.targets = Targets { minimum, best_yield } })
+    tab = lab.ann.open_tab("/")
+    expect tab.is_visible("840 mg has gone in, which can give up to 630 mg.")
+    tab.type("Recovered", "630")
+    tab.click("Save weighing")
+    expect tab.is_visible("840 mg gave 630 mg, which is 100% of the best possible.")
+
+    // She can still mend a slip in what she used, down to the minimum that she started under.
+    expect tab.is_visible("From 800 mg to 900 mg.")
+    tab.type("Used", "800")
+    tab.type("Recovered", "300")
+    expect tab.has_text(css(".preview"), "50% of a possible 600 mg.")
+    tab.click("Save weighing")
+    expect tab.is_visible("800 mg gave 300 mg, which is 50% of the best possible.")
   })
 }
