@@ -41,6 +41,13 @@ pub spec fn is_within_best_yield(figures: Figures, targets: Targets) -> Bool {
   (figures.recovered else 0) * targets.minimum <= figures.used * targets.best_yield
 }
 
+// Whether a step that's under way allowed these figures when it was last logged.
+pub spec fn was_promised(book: Notebook, step: Int, figures: Figures) -> Bool {
+  is_open(book, step)
+    and book.weighings[step].targets.minimum <= figures.used <= supply(book, step)
+    and is_within_best_yield(figures, book.weighings[step].targets)
+}
+
 // ## When each change is allowed
 
 // A step starts with at least its minimum. Someone who started before that was raised may keep to

@@ -81,6 +81,9 @@ pub fn Notebook.log(edit self, step: Size, figures: Figures, targets: Targets, n
   claim if succeeds and @weighings.size > old @weighings.size { figures.used >= targets.minimum }
   claim if succeeds { ledger.is_within_best_yield(figures, targets) }
 
+  // Whatever the course has become, it takes nothing from a student who has started.
+  claim if ledger.was_promised(old self, step, figures) { succeeds }
+
   @check_is_current(step)
   @check_amount_used(step, figures.used, targets.minimum)
   check_amount_recovered(figures, targets)

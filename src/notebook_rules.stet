@@ -39,6 +39,14 @@ pub fn logs_within_targets(was: Notebook, now: Notebook, steps: [Step]) -> Bool 
   }
 }
 
+// A milligram that has gone into a step is never worth less product than it was.
+pub fn keeps_its_best_yields(was: Notebook, now: Notebook) -> Bool {
+  every step in 0..min(was.weighings.size, now.weighings.size) {
+    (earlier, later) = (was.weighings[step].targets, now.weighings[step].targets)
+    later.best_yield * earlier.minimum >= earlier.best_yield * later.minimum
+  }
+}
+
 // Every weighing but the last has been drawn on. The last can't be removed, or it would unlock one.
 pub fn keeps_what_was_drawn_on(was: Notebook, now: Notebook) -> Bool {
   now.weighings.size >= was.weighings.size

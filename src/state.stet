@@ -10,8 +10,8 @@ import ./ledger
 import ./notebook { Notebook }
 import ./notebook_rules {
   asks_at_the_price, charges_as_agreed, decides_nothing, is_in_order, is_within_supply,
-  keeps_its_issue, keeps_its_steps, keeps_started_top_ups, keeps_what_was_drawn_on,
-  keeps_what_was_topped_up, logs_within_targets, writes_nothing,
+  keeps_its_best_yields, keeps_its_issue, keeps_its_steps, keeps_started_top_ups,
+  keeps_what_was_drawn_on, keeps_what_was_topped_up, logs_within_targets, writes_nothing,
 }
 import ./roles { Role }
 
@@ -99,6 +99,10 @@ pub State is saved_state.Stored {
       all_edits(before, after, (_, was, now) => logs_within_targets(was, now, course.steps))
     kept_targets = tx.keeps_rule("a weighing meets its step's minimum and best yield", on_target)
     proved require kept_targets
+
+    as_promised = all_edits(before, after, (_, was, now) => keeps_its_best_yields(was, now))
+    kept_promise = tx.keeps_rule("a started step's best yield never falls", as_promised)
+    proved require kept_promise
 
     as_issued =
       all_edits(before, after, (_, was, now) => now.issued <= max(was.issued, course.issue()))

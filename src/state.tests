@@ -130,6 +130,14 @@ test "a weighing meets its step's minimum and best yield" {
   expect broken_by_staff(book => { book.weighings[1].targets.best_yield = 700 }) == rule
 }
 
+test "a started step's best yield never falls, even to the course's" {
+  var book = anns_notebook()
+  best_yield = each(599, 601)
+  book.weighings[1].targets.best_yield = best_yield
+  expect broken_by("ann", :student, book, it => { it.weighings[1].targets = second })
+    == if best_yield < 600 { "" } else { "a started step's best yield never falls" }
+}
+
 test "a weighing that has been drawn on never changes" {
   expect broken_by_staff(book => { book.weighings[0].figures.recovered = 900 }).contains("drawn on")
   expect broken_by_ann(book => book.weighings.truncate(1)).contains("drawn on")
