@@ -37,7 +37,7 @@
 - Only a student who is short can ask for a top-up, one request at a time, for anything from the shortfall up to the step's minimum.
 - A request can't be granted if the student is no longer short. While it waits, the weighing before it can't be sent back, and starting the step withdraws it.
 - Staff can take back the latest top-up, which refunds its marks, until its step has been started.
-- A weighing keeps the minimum and the best yield that it was last logged under, and a request keeps its price, if the instructor changes them later. A student who has started a step can finish it after its minimum is raised.
+- A weighing keeps the minimum and the best yield that it was last logged under, and a request keeps its price, if the instructor changes them later. A student who is finishing or correcting a step gets the lower of the two minimums, and the higher of the two best yields.
 - A step's lab day is only a guide. Late work is accepted.
 - A student is enrolled at once when staff invite them, enable their account or give them that role. A student whose account is disabled, or who is made staff, leaves the class list and the queue. Their notebook is kept, and staff can open it from People.
 - Staff can correct a name. Students can't change their own.

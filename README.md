@@ -17,7 +17,7 @@ Open http://127.0.0.1:8081 and sign in with those, as the instructor. Under Cour
 ## What's proved, and what's tested
 **Proved for every mutation,** and checked again on each write (src/state.stet):
 - A student never uses more than their confirmed product plus their granted top-ups, or in the first step, more than they were issued.
-- A step isn't started until the one before it is confirmed, or with less than its minimum. Nobody logs more than the best possible yield.
+- A step isn't started until the one before it is confirmed, or with less than its minimum. Nobody logs more than the best possible yield, and that never falls for a student who has started.
 - A weighing never changes once a later step has been started. Nor does a confirmed one while the next step has a request or a top-up.
 - A saved issue never falls, never rises past what the course gives, and doesn't change while step 1 is confirmed.
 - Only staff confirm a weighing, reopen one or grant a top-up, and never their own.

@@ -141,10 +141,10 @@ test "a student finishes a step whose minimum has risen past what they have"
     replan(lab.instructor, 2, details => { details.targets.minimum = 1_000 })
     tab = lab.ann.open_tab("/")
     expect tab.is_visible("840 mg has gone in, which can give up to 630 mg.")
-    expect tab.is_visible("You have 900 mg.") and tab.value("Used") == "840"
+    expect tab.is_visible("From 800 mg to 900 mg.") and tab.value("Used") == "840"
     tab.type("Recovered", "252")
     tab.click("Save weighing")
-    expect tab.is_visible("840 mg gave 252 mg, which is 50% of the best possible.")
+    expect tab.is_visible("840 mg gave 252 mg, which is 40% of the best possible.")
   })
 }
 
@@ -169,5 +169,21 @@ test "a student can log the yield that they were promised, whatever the instruct
     expect tab.has_text(css(".preview"), "50% of a possible 600 mg.")
     tab.click("Save weighing")
     expect tab.is_visible("800 mg gave 300 mg, which is 50% of the best possible.")
+  })
+}
+
+test "a best yield that was set too low can be raised for a student who has started"
+    with scenarios, test_tabs {
+  play(() => {
+    lab = open_lab()
+    complete(lab, 1, 1_500, 900)
+    weigh(lab.ann, 2, 840, none)
+    replan(lab.instructor, 2, details => { details.targets.best_yield = 800 })
+    tab = lab.ann.open_tab("/")
+    expect tab.is_visible("840 mg has gone in, which can give up to 840 mg.")
+    expect tab.is_visible("The best possible yield is 840 mg.")
+    tab.type("Recovered", "756")
+    tab.click("Save weighing")
+    expect tab.is_visible("840 mg gave 756 mg, which is 90% of the best possible.")
   })
 }

@@ -50,15 +50,17 @@ pub spec fn was_promised(book: Notebook, step: Int, figures: Figures) -> Bool {
 
 // ## When each change is allowed
 
-// A step starts with at least its minimum. Someone who started before that was raised may keep to
-// what they used.
-pub spec fn may_log(book: Notebook, step: Int, figures: Figures, targets: Targets) -> Bool {
-  is_enough = figures.used >= targets.minimum
-    or (is_open(book, step) and figures.used >= book.weighings[step].figures.used)
-  (is_next(book, step) or is_open(book, step))
-    and is_enough
-    and figures.used <= supply(book, step)
-    and is_within_best_yield(figures, targets)
+// A step starts under the course's targets. After that, it's enough to meet either those or the
+// weighing's own, and the student may always keep to what they used.
+pub spec fn may_log(book: Notebook, step: Int, figures: Figures, planned: Targets) -> Bool {
+  if figures.used > supply(book, step) { return false }
+  is_enough = figures.used >= planned.minimum
+  is_possible = is_within_best_yield(figures, planned)
+  if not is_open(book, step) { return is_next(book, step) and is_enough and is_possible }
+
+  earlier = book.weighings[step]
+  (is_enough or figures.used >= earlier.targets.minimum or figures.used >= earlier.figures.used)
+    and (is_possible or is_within_best_yield(figures, earlier.targets))
 }
 
 pub spec fn may_confirm(book: Notebook, step: Int) -> Bool {

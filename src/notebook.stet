@@ -19,6 +19,9 @@ pub type Review = unconfirmed | confirmed | sent_back(reason: Reason)
 // `targets` are the step's at the time, since the instructor may change them later.
 pub data Weighing { figures: Figures, targets: Targets, logged_at: Moment, review: Review }
 
+// The least that a student may use in a step, and the targets that their yield is judged by.
+pub data Limits { least: Portion, targets: Targets }
+
 // Starting material from the stockroom, for one step.
 pub data TopUp { step: Size, amount: Portion, cost: Marks, note: Note, asked_at: Moment }
 
@@ -70,22 +73,39 @@ pub fn Notebook.receive_issue(edit self, amount: Milligrams) {
   if @current_step() == 0 { @issued = max(@issued, amount) }
 }
 
-// Starts the current step, or corrects its figures.
-pub fn Notebook.log(edit self, step: Size, figures: Figures, targets: Targets, now: Moment) {
-  claim succeeds == ledger.may_log(old self, step, figures, targets)
+// What a step's figures have to meet, given the course's targets for it. Once it has been started,
+// a change to those reaches the student only where it's in their favor.
+pub fn Notebook.limits_for(self, step: Size, planned: Targets) -> Limits {
+  weighing = @weighings.get(step) else return Limits { least: planned.minimum, targets: planned }
+  kept = weighing.targets
+  gives_more = planned.best_yield * kept.minimum > kept.best_yield * planned.minimum
+  Limits {
+    least: min(planned.minimum, min(kept.minimum, weighing.figures.used)),
+    targets: if gives_more { planned } else { kept },
+  }
+}
+
+// Starts the current step, or corrects its figures. `planned` is what the course asks now.
+pub fn Notebook.log(edit self, step: Size, figures: Figures, planned: Targets, now: Moment) {
+  claim succeeds == ledger.may_log(old self, step, figures, planned)
   claim if succeeds {
-    @weighings.get(step) == Weighing { figures, targets, logged_at: now, review: :unconfirmed }
+    targets = @weighings[step].targets
+    @weighings[step] == Weighing { figures, targets, logged_at: now, review: :unconfirmed }
+      and (targets == planned or (old self).weighings.get(step)?.targets == targets)
   }
 
   // Nobody starts with less than the minimum, or recovers more than the chemistry allows.
-  claim if succeeds and @weighings.size > old @weighings.size { figures.used >= targets.minimum }
-  claim if succeeds { ledger.is_within_best_yield(figures, targets) }
+  claim if succeeds and @weighings.size > old @weighings.size { figures.used >= planned.minimum }
+  claim if succeeds {
+    ledger.is_within_best_yield(figures, @weighings[step].targets)
+  }
 
   // Whatever the course has become, it takes nothing from a student who has started.
   claim if ledger.was_promised(old self, step, figures) { succeeds }
 
   @check_is_current(step)
-  @check_amount_used(step, figures.used, targets.minimum)
+  Limits { least, targets } = @limits_for(step, planned)
+  @check_amount_used(step, figures.used, least)
   check_amount_recovered(figures, targets)
 
   weighing = Weighing { figures, targets, logged_at: now, review: :unconfirmed }
@@ -162,14 +182,12 @@ fn Notebook.check_is_current(self, step: Size) {
   }
 }
 
-fn Notebook.check_amount_used(self, step: Size, used: Portion, minimum: Portion) {
+fn Notebook.check_amount_used(self, step: Size, used: Portion, least: Portion) {
   available = @available_for(step)
   if used > available {
     fail calls.invalid("You only have {mg(available)} to use.", field: "used")
   }
 
-  // A student who has started can still finish if the minimum is raised meanwhile.
-  least = min(minimum, @weighings.get(step)?.figures.used else minimum)
   if used < least {
     fail calls.invalid("This step needs at least {mg(least)}.", field: "used")
   }

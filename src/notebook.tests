@@ -65,8 +65,9 @@ test "a step that has been started can be finished after its minimum is raised" 
   var book = with_product(900)
   write(edit book, 1, 850, none, second)
   raised = Targets { minimum: 1_000, best_yield: 750 }
-  expect write(edit book, 1, 849, 500, raised) fails _
-  write(edit book, 1, 850, 500, raised)
+  expect write(edit book, 1, 799, 500, raised) fails e
+    and e.message == "This step needs at least 800 mg."
+  write(edit book, 1, each(800, 850), 500, raised)
 }
 
 test "an issue only grows, and only until the first step is confirmed" {

@@ -26,14 +26,16 @@ pub fn is_in_order(book: Notebook) -> Bool {
   }
 }
 
-// Figures are logged under the course's targets, and meet them. Someone who has started may keep to
-// what they used, even if the minimum has been raised since.
+// Figures are logged under the course's targets or those that they had, and meet them. Someone who
+// has started may keep to their minimum or to what they used, even if the course now asks for more.
 pub fn logs_within_targets(was: Notebook, now: Notebook, steps: [Step]) -> Bool {
   every step in 0..now.weighings.size {
     Weighing { figures, targets, .. } = now.weighings[step]
-    earlier = was.weighings.get(step)
-    is_valid = steps.get(step)?.details.targets == targets
-      and figures.used >= min(targets.minimum, earlier?.figures.used else targets.minimum)
+    (earlier, planned) = (was.weighings.get(step), steps.get(step)?.details.targets)
+    is_enough = (planned is some(asked) and figures.used >= asked.minimum)
+      or (earlier is some(kept) and figures.used >= min(kept.targets.minimum, kept.figures.used))
+    is_valid = (planned == targets or earlier?.targets == targets)
+      and is_enough
       and (figures.recovered else 0) * targets.minimum <= figures.used * targets.best_yield
     is_valid or (earlier?.figures == figures and earlier?.targets == targets)
   }

@@ -1,8 +1,8 @@
 // A notebook read against the course: where its student stands, and the figures for each step.
-import ../share/amounts { Marks, percent }
+import ../share/amounts { Marks, Targets, percent }
 import ../share/plan { Link }
 import ./ledger
-import ./notebook { Notebook, TopUp, Weighing }
+import ./notebook { Limits, Notebook, TopUp, Weighing }
 import ./own_yield { Batch, Flow }
 
 pub type Stage =
@@ -18,7 +18,14 @@ pub type Stage =
 pub data Work { weighing: Weighing, flow: Flow, best: Int, recovery: Int, is_locked: Bool }
 
 // `carried` and `granted` are what the student may use, and `cost` is what the second cost them.
-pub data StepReport { link: Link, carried: Int, granted: Int, cost: Marks, work: Work? }
+pub data StepReport {
+  link: Link,
+  limits: Limits,
+  carried: Int,
+  granted: Int,
+  cost: Marks,
+  work: Work?,
+}
 
 pub fn StepReport.confirmed_work(self) -> Work? {
   if @work?.weighing.review == :confirmed { @work } else { none }
@@ -86,10 +93,11 @@ pub fn report_on(book: Notebook, chain: [Link]) -> Report {
     product: flows.get(book.current_step() - 1)?.product,
     steps: List.filled_by(chain.size, step => StepReport {
       link: chain[step],
+      limits: book.limits_for(step, chain[step].details.targets),
       carried: book.carried_into(step),
       granted: book.granted_for(step),
       cost: book.top_ups.filter(top_up => top_up.step == step).sum(top_up => top_up.cost),
-      work: flows.get(step).map(flow => work_on(book, step, flow)),
+      work: flows.get(step).map(flow => work_on(book, step, chain[step].details.targets, flow)),
     }),
     request: book.request,
     unused_top_up: book.unused_top_up(),
@@ -116,9 +124,13 @@ fn stage_of(book: Notebook, step_count: Int, shortfall: Int) -> Stage {
   if shortfall > 0 { :short } else { :ready }
 }
 
-fn work_on(book: Notebook, step: Size, flow: Flow) -> Work {
+fn work_on(book: Notebook, step: Size, planned: Targets, flow: Flow) -> Work {
   weighing = book.weighings[step]
-  best = weighing.targets.best_from(weighing.figures.used)
+
+  // A product that's still to be weighed will be judged by the limits as they are now.
+  is_weighed = weighing.figures.recovered is not none
+  targets = if is_weighed { weighing.targets } else { book.limits_for(step, planned).targets }
+  best = targets.best_from(weighing.figures.used)
   Work {
     weighing,
     flow,

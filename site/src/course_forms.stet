@@ -61,7 +61,7 @@ pub view EditStepDialog(link: Link, on.close) {
     >
       <StepFields step={edit @draft}/>
       <p class="muted">
-        "Weighings and requests that have been made keep the figures they were made under."
+        "Students who have started this step keep its minimum and best yield, unless the new ones are easier to meet. Requests keep their price."
       </p>
       <FormButtons accept="Save" on.cancel={on.close()}/>
     </form>

@@ -47,7 +47,7 @@ pub view CorrectionForm(weighing: Weighing, step: StepReport, next: StepReport?)
 }
 
 view FigureFields(edit figures: Draft<Figures>, step: StepReport, next: StepReport?) {
-  live minimum = step.link.details.targets.minimum
+  live minimum = step.limits.least
   live available = step.carried + step.granted
 
   <div class="field-pairs">
@@ -81,7 +81,7 @@ view FigureFields(edit figures: Draft<Figures>, step: StepReport, next: StepRepo
 }
 
 view Preview(figures: Figures, step: StepReport, next: StepReport?) {
-  best = step.link.details.targets.best_from(figures.used)
+  best = step.limits.targets.best_from(figures.used)
 
   <p class="preview">
     if figures.recovered is some(recovered) and recovered <= best {
