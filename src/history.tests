@@ -39,3 +39,22 @@ test "the history says who did what, and keeps a figure that was corrected"
       and e.kind is :not_found
   })
 }
+
+test "a student can't bury their history, or fill the server with it" with scenarios {
+  set_time_limit(2m)
+  play(() => {
+    lab = open_lab()
+    weigh(lab.ann, 1, 1_500, 900)
+    figures = Figures { used: 1_500, recovered: 900 }
+    correcting = Server.bench.correct(chain(lab.ann)[0].id, Edit.of(figures, figures))
+    for _ in 1..200 { _ = lab.ann.send(correcting) }
+    scenarios.wait(23h)
+    expect lab.ann.send(correcting) fails e and e.message.contains("200 changes in a day")
+
+    // Staff aren't held up, and she can go on once the day is over.
+    lab.tom.send(Server.review.confirm(entry(lab.tom, lab.ann_id, 1)))
+    scenarios.wait(1h + 1m)
+    weigh(lab.ann, 2, 800, none)
+    expect lab.tom.send(Server.history.of_student(lab.ann_id)).size == 202
+  })
+}
