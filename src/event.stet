@@ -1,6 +1,10 @@
 // One line of a notebook's history.
 import ./notebook { Figures, Reason, TopUp }
 
+// Lines are kept for good, so a student can't add one to a history that has gained this many in a
+// day. Staff need no limit, since each of their lines answers one of the student's.
+pub const daily_lines = 200
+
 pub type Action =
   | logged(Figures)
   | confirmed(Figures)

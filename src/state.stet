@@ -5,7 +5,7 @@ import server/private_rows { Private }
 import server/saved_state
 import server/store
 import ../share/plan { Course }
-import ./event { Action, Event }
+import ./event { Action, Event, daily_lines }
 import ./ledger
 import ./notebook { Notebook }
 import ./notebook_rules {
@@ -174,6 +174,16 @@ pub State is saved_state.Stored {
 
     kept_signed = tx.keeps_rule("the history says who made a change, and when", is_signed)
     proved require kept_signed
+
+    is_paced = history.all_changes(before.history, (key, _, _) => {
+      earlier = before.history.get((key.0, key.1 - daily_lines))
+      is_too_soon =
+        earlier?.read(private_rows.read_as(key.0)) is some(event) and tx.now - event.at < 24h
+      comes_or_goes(before, after, key.0) or key.0 != tx.user_id or not is_too_soon
+    })
+
+    kept_pace = tx.keeps_rule("a student adds only so many lines in a day", is_paced)
+    proved require kept_pace
   }
 }
 

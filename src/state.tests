@@ -266,3 +266,13 @@ test "the history is never rewritten" {
   saved_state.run_rules(before, after, edit tx)
   expect tx.broken_rule is not none
 }
+
+test "a student adds only so many lines in a day" {
+  (lines, age, user_id) = (each(199, 200), each(24h - 1ms, 24h), each("ann", "tom"))
+  var before = State {}
+  for _ in 0..lines { before.add_event("ann", some_event) }
+  var after = copy before, tx = saved_state.fake_tx(user_id, Moment.epoch() + age)
+  after.add_event("ann", Event { ..some_event, user_id, at: tx.now })
+  saved_state.run_rules(before, after, edit tx)
+  expect (tx.broken_rule is none) == (lines == 199 or age == 24h or user_id == "tom")
+}
