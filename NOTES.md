@@ -38,6 +38,7 @@
 - A request can't be granted if the student is no longer short. While it waits, the weighing before it can't be sent back, and starting the step withdraws it.
 - Staff can take back the latest top-up, which refunds its marks, until its step has been started.
 - A weighing keeps the minimum and the best yield that it was last logged under, and a request keeps its price, if the instructor changes them later. A student who is finishing or correcting a step gets the lower of the two minimums, and the higher of the two best yields.
+- Once a notebook has had 200 changes within 24 hours, its student has to wait to make another. Staff never do.
 - A step's lab day is only a guide. Late work is accepted.
 - A student is enrolled at once when staff invite them, enable their account or give them that role. A student whose account is disabled, or who is made staff, leaves the class list and the queue. Their notebook is kept, and staff can open it from People.
 - Staff can correct a name. Students can't change their own.

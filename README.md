@@ -25,6 +25,7 @@ Open http://127.0.0.1:8081 and sign in with those, as the instructor. Under Cour
 - A request is made at its step's price. A granted top-up is just the one that was asked for, cost included. Granting it uses up the request, and it can't be removed once its step has started.
 - Only an instructor sets the course, only staff enroll students, and a step that somebody has reached keeps its place.
 - Each change to a notebook adds a line to its history, which says who made it and when, and is never rewritten. That the line describes the change rightly is only tested.
+- A student can't add to a history that has gained 200 lines in the last 24 hours.
 
 The rules on notebooks and histories leave out the change that adds or removes a sample student. They're about changes, so they don't vouch for rows that an older release saved.
 

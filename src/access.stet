@@ -5,7 +5,7 @@ import server/backend { Staff, Tx, User }
 import server/members { Member }
 import server/private_rows { Reader }
 import ../share/plan { Course }
-import ./event { Event }
+import ./event { Event, daily_lines }
 import ./ledger
 import ./notebook { Notebook }
 import ./roles
@@ -62,12 +62,21 @@ pub fn read_history(db: State, user: User, student_id: Str) -> List<Event> {
 }
 
 // The notebook that the user may write in.
-pub fn own_notebook(db: State, user: User) -> Notebook {
+pub fn own_notebook(db: State, user: User, tx: Tx) -> Notebook {
   if not db.students.has(user.id) {
     fail calls.forbidden("Only an enrolled student can do that.")
   }
 
+  check_daily_limit(db, user, tx)
   read_notebook(db, user, user.id)
+}
+
+fn check_daily_limit(db: State, user: User, tx: Tx) {
+  reader = reader_for(db, user, tx.user_id)
+  earlier = db.history.get((tx.user_id, db.history.count_under(tx.user_id) - daily_lines))
+  if earlier?.read(reader) is some(event) and tx.now - event.at < 24h {
+    fail calls.invalid("Your notebook has had {daily_lines} changes in a day. Try again tomorrow.")
+  }
 }
 
 pub fn may_review(user: User) -> Bool { roles.is_staff(user.role) }

@@ -18,16 +18,16 @@ export mutation start_step(
 ) {
   spec was = (old db).current_notebook(user.id)
   spec steps = (old db).course.steps
-  spec is_valid = (old db).students.has(user.id)
+  spec is_valid = (old db).may_write(user.id, (old tx).now)
     and steps.find_where(it => it.id == step_id) is some(at)
     and ledger.is_next(was, at)
     and ledger.may_log(was, at, figures, steps[at].details.targets)
-  claim succeeds == is_valid
+  claim if access.is_caller(user, old tx) { succeeds == is_valid }
   claim if succeeds {
     db.saved_notebook(tx.user_id).weighings.last()?.figures == figures
   }
 
-  book = access.own_notebook(db, user)
+  book = access.own_notebook(db, user, tx)
   step = course.position_of(db, step_id)
   if step < book.weighings.size {
     fail calls.invalid("You've already logged this step, perhaps on another device.")
@@ -43,7 +43,7 @@ export mutation correct(
   step_id: Text,
   change: Edit<Figures>,
 ) -> Figures {
-  book = access.own_notebook(db, user)
+  book = access.own_notebook(db, user, tx)
   step = course.position_of(db, step_id)
   figures = change.over(book.weighing(step).figures)
   log(edit db, tx, book, step, figures)
@@ -68,16 +68,16 @@ export mutation ask_for_top_up(
 ) {
   spec was = (old db).current_notebook(user.id)
   spec steps = (old db).course.steps
-  spec is_valid = (old db).students.has(user.id)
+  spec is_valid = (old db).may_write(user.id, (old tx).now)
     and steps.find_where(it => it.id == step_id) is some(at)
     and seen_price.value == steps[at].details.price
     and ledger.may_ask(was, at, wanted.amount, steps[at].details.targets.minimum)
-  claim succeeds == is_valid
+  claim if access.is_caller(user, old tx) { succeeds == is_valid }
   claim if succeeds {
     db.saved_notebook(tx.user_id).request?.amount == wanted.amount
   }
 
-  var book = access.own_notebook(db, user)
+  var book = access.own_notebook(db, user, tx)
   step = course.position_of(db, step_id)
   Details { price, targets, .. } = db.course.steps[step].details
   seen_price.check_unchanged(price, message: "The price has changed. Check it, and ask again.")
@@ -89,7 +89,7 @@ export mutation ask_for_top_up(
 }
 
 export mutation withdraw_request(user: User, edit db: State, edit tx: Tx, seen: Seen<TopUp>) {
-  var book = access.own_notebook(db, user)
+  var book = access.own_notebook(db, user, tx)
   request = book.close_request()
   seen.check_unchanged(request)
   db.save(tx, tx.user_id, book, request.step, :withdrew)

@@ -2,11 +2,12 @@ import calls { Edit }
 import test_tabs { css }
 import server/scenarios
 import ./bench { weigh }
-import ./course { chain }
+import ./course { chain, step }
 import ./main { play }
 import ./notebook { Figures }
 import ./people { invited }
-import ./review { complete, entry, open_lab }
+import ./review { complete, entry, open_lab, report_of }
+import ./stockroom { anns_slip, ask, top_up }
 
 test "the history says who did what, and keeps a figure that was corrected"
     with scenarios, test_tabs {
@@ -56,5 +57,35 @@ test "a student can't bury their history, or fill the server with it" with scena
     scenarios.wait(1h + 1m)
     weigh(lab.ann, 2, 800, none)
     expect lab.tom.send(Server.history.of_student(lab.ann_id)).size == 202
+  })
+}
+
+test "a student can copy in the longest course in one day, with a mishap at every step"
+    with scenarios {
+  set_time_limit(2m)
+  play(() => {
+    lab = open_lab()
+    for _ in 3..20 {
+      lab.instructor.send(Server.course.add_step(step("A", "b", 300, 360, 1)))
+    }
+
+    for link in chain(lab.ann) {
+      (number, used) = (link.number, link.details.targets.minimum)
+      if number > 1 {
+        ask(lab.ann, number, used)
+        lab.tom.send(Server.stockroom.decline(anns_slip(lab), "Ask for less."))
+        top_up(lab, number, used - 100)
+      }
+
+      weigh(lab.ann, number, used, none)
+      (started, damp) = (Figures { used, recovered: none }, Figures { used, recovered: 120 })
+      _ = lab.ann.send(Server.bench.correct(link.id, Edit.of(started, damp)))
+      lab.tom.send(Server.review.send_back(entry(lab.tom, lab.ann_id, number), "Still damp."))
+      dry = Figures { used, recovered: 100 }
+      _ = lab.ann.send(Server.bench.correct(link.id, Edit.of(damp, dry)))
+      lab.tom.send(Server.review.confirm(entry(lab.tom, lab.ann_id, number)))
+    }
+
+    expect report_of(lab.ann, lab.ann_id).stage is :finished
   })
 }

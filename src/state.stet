@@ -222,6 +222,13 @@ pub spec fn State.current_notebook(self, id: Text) -> Notebook {
   }
 }
 
+// Whether this is an enrolled student whose history has room for another line.
+pub spec fn State.may_write(self, id: Text, now: Moment) -> Bool {
+  earlier = @history.row((id, @history.count_under(id) - daily_lines))
+  is_too_soon = earlier?.read(private_rows.read_as(id)) is some(event) and now - event.at < 24h
+  @students.has(id) and not is_too_soon
+}
+
 // Saves a notebook, and adds what was done to its history.
 pub fn State.save(
   edit self,
