@@ -1,13 +1,13 @@
-import calls { Edit }
+import calls { Edit, Seen }
 import test_tabs { css }
 import server/scenarios
 import ./bench { weigh }
-import ./course { chain, step }
+import ./course { chain, replan, step }
 import ./main { play }
 import ./notebook { Figures }
 import ./people { invited }
 import ./review { complete, entry, open_lab, report_of }
-import ./stockroom { anns_slip, ask, top_up }
+import ./stockroom { anns_slip, ask, lab_with_ann_short, top_up }
 
 test "the history says who did what, and keeps a figure that was corrected"
     with scenarios, test_tabs {
@@ -38,6 +38,19 @@ test "the history says who did what, and keeps a figure that was corrected"
     expect tab.is_visible("ann logged 900 mg from 1,500 mg in step 1.")
     expect invited("bo").0.send(Server.history.of_student(lab.ann_id)) fails e
       and e.kind is :not_found
+  })
+}
+
+test "a request doesn't vanish without a line when its step is started" with scenarios {
+  play(() => {
+    lab = lab_with_ann_short()
+    ask(lab.ann, 2, 181)
+    replan(lab.instructor, 2, details => { details.targets.minimum = 600 })
+    expect weigh(lab.ann, 2, 619, none) fails e
+      and e.message == "Withdraw your top-up request first."
+    lab.ann.send(Server.bench.withdraw_request(Seen.of(anns_slip(lab).value.top_up)))
+    weigh(lab.ann, 2, 619, none)
+    expect lab.tom.send(Server.history.of_student(lab.ann_id))[3].action is :withdrew
   })
 }
 
