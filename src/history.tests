@@ -1,13 +1,15 @@
 import calls { Edit, Seen }
+import random
 import test_tabs { css }
 import server/scenarios
 import ./bench { weigh }
 import ./course { chain, replan, step }
 import ./main { play }
-import ./notebook { Figures }
+import ./notebook { Figures, Review, TopUp }
 import ./people { invited }
-import ./review { complete, entry, open_lab, report_of }
-import ./stockroom { anns_slip, ask, lab_with_ann_short, top_up }
+import ./report { Report }
+import ./review { Lab, complete, entry, open_lab, report_of }
+import ./stockroom { Slip, anns_slip, ask, lab_with_ann_short, top_up }
 
 test "the history says who did what, and keeps a figure that was corrected"
     with scenarios, test_tabs {
@@ -100,5 +102,81 @@ test "a student can copy in the longest course in one day, with a mishap at ever
     }
 
     expect report_of(lab.ann, lab.ann_id).stage is :finished
+  })
+}
+
+// ## The history tells the whole story
+
+type Move = log | confirm | send_back | ask | withdraw | grant | decline | take_back | set_minimum
+
+// Makes the move through the server, if there's anything to make it on. It may be refused.
+fn make(lab: Lab, move: Move, amount: Int) {
+  report = report_of(lab.tom, lab.ann_id)
+  current = report.steps.get(report.current) else return
+  (link, started) = (current.link, report.steps.count(it => it.work is not none))
+  slip = (if report.request is none { report.unused_top_up } else { report.request }).map(
+    it => Seen.of(Slip { student_id: lab.ann_id, top_up: it })
+  )
+  match move {
+    :log => {
+      used = max(1, current.carried + current.granted)
+      figures = Figures { used, recovered: if amount < 50 { none } else { amount } }
+      if current.work is some(work) {
+        _ = lab.ann.send(Server.bench.correct(link.id, Edit.of(work.weighing.figures, figures)))
+      } else {
+        lab.ann.send(Server.bench.start_step(link.id, figures))
+      }
+    }
+    :confirm => lab.tom.send(Server.review.confirm(entry(lab.tom, lab.ann_id, started)))
+    :send_back => lab.tom.send(Server.review.send_back(entry(lab.tom, lab.ann_id, started), "No."))
+    :ask => ask(lab.ann, link.number, max(1, report.shortfall))
+    :withdraw => lab.ann.send(Server.bench.withdraw_request(Seen.of(report.request else return)))
+    :grant => lab.tom.send(Server.stockroom.grant(slip else return))
+    :decline => lab.tom.send(Server.stockroom.decline(slip else return, "No."))
+    :take_back => lab.tom.send(Server.stockroom.take_back(slip else return))
+    :set_minimum => replan(lab.instructor, link.number, details => {
+      details.targets.minimum = if amount < 128 { 50 } else { 900 }
+    })
+  }
+}
+
+// Works a notebook out from its history alone, and compares it with the report.
+fn check_story(lines: [Line], report: Report) {
+  var weighings = Map<Int, (Figures, Review)>(), top_ups = List<TopUp>(), request: TopUp? = none
+  for Line { step_number, action, .. } in lines {
+    match action {
+      :logged(figures) => weighings[step_number] = (figures, :unconfirmed)
+      :confirmed(figures) => weighings[step_number] = (figures, :confirmed)
+      :sent_back(reason) => weighings[step_number].1 = :sent_back(reason)
+      :asked(asked) => request = asked
+      :withdrew | :declined(_) => { expect request.take()?.step == step_number - 1 }
+      :granted(granted) => {
+        expect request.take() == granted
+        top_ups.push(granted)
+      }
+      :took_back(returned) => { expect top_ups.pop() == returned }
+    }
+  }
+
+  expect report.request == request and report.marks_lost == top_ups.sum(it => it.cost)
+  for at, shown in report.steps {
+    expect shown.granted == top_ups.filter(it => it.step == at).sum(it => it.amount)
+    expect shown.work.map(it => (it.weighing.figures, it.weighing.review)) == weighings.get(at + 1)
+  }
+}
+
+test "after any calls, the notebook is just what its history says" with scenarios {
+  set_time_limit(5m)
+  play(() => {
+    lab = lab_with_ann_short()
+    var rng = random.new(each(0..16))
+    for _ in 0..80 {
+      make(lab, Move.all[rng.below(Move.all.size)], rng.below(256)) catch refusal {
+        expect 400 <= (refusal.status else 0) < 500
+      }
+
+      lines = lab.tom.send(Server.history.of_student(lab.ann_id))
+      check_story(lines, report_of(lab.tom, lab.ann_id))
+    }
   })
 }
