@@ -35,7 +35,7 @@
 - A student's product is used before their top-up. What's left over of either doesn't carry on, since the next step needs a different compound.
 - Own yield and the best possible yield are rounded down to a milligram, and a top-up's cost is rounded up to a hundredth of a mark.
 - Only a student who is short can ask for a top-up, one request at a time, for anything from the shortfall up to the step's minimum.
-- A request can't be granted if the student is no longer short. While it waits, the weighing before it can't be sent back, and starting the step withdraws it.
+- A request can't be granted if the student is no longer short. While it waits, the weighing before it can't be sent back, and the step can't be started.
 - Staff can take back the latest top-up, which refunds its marks, until its step has been started.
 - A weighing keeps the minimum and the best yield that it was last logged under, and a request keeps its price, if the instructor changes them later. A student who is finishing or correcting a step gets the lower of the two minimums, and the higher of the two best yields.
 - Once a notebook has had 200 changes within 24 hours, its student has to wait to make another. Staff never do.

@@ -56,7 +56,9 @@ pub spec fn may_log(book: Notebook, step: Int, figures: Figures, planned: Target
   if figures.used > supply(book, step) { return false }
   is_enough = figures.used >= planned.minimum
   is_possible = is_within_best_yield(figures, planned)
-  if not is_open(book, step) { return is_next(book, step) and is_enough and is_possible }
+  if not is_open(book, step) {
+    return is_next(book, step) and book.request is none and is_enough and is_possible
+  }
 
   earlier = book.weighings[step]
   (is_enough or figures.used >= earlier.targets.minimum or figures.used >= earlier.figures.used)

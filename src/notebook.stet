@@ -107,10 +107,12 @@ pub fn Notebook.log(edit self, step: Size, figures: Figures, planned: Targets, n
   Limits { least, targets } = @limits_for(step, planned)
   @check_amount_used(step, figures.used, least)
   check_amount_recovered(figures, targets)
+  if step == @weighings.size and @request is not none {
+    fail calls.invalid("Withdraw your top-up request first.")
+  }
 
   weighing = Weighing { figures, targets, logged_at: now, review: :unconfirmed }
   if step < @weighings.size { @weighings[step] = weighing } else { @weighings.push(weighing) }
-  @request = none
 }
 
 pub fn Notebook.confirm(edit self, step: Size) {
