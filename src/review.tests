@@ -102,3 +102,21 @@ test "a student who is made an assistant can't confirm their own weighing" with 
     lab.tom.send(confirming)
   })
 }
+
+test "a reason for one step isn't sent back with the next unawares" with scenarios, test_tabs {
+  play(() => {
+    lab = open_lab()
+    complete(lab, 1, 1_500, 900)
+    tab = lab.tom.open_tab("/students/{lab.ann_id}")
+    tab.click("Send back to ann")
+    tab.type("Reason", "Still damp.")
+    expect tab.texts(css("dialog p")) == ["In step 1, 1,500 mg gave 900 mg."]
+
+    weigh(lab.ann, 2, 840, none)
+    wait(15s)
+    tab.click("Send it back")
+    expect report_of(lab.ann, lab.ann_id).stage is :at_bench
+    expect tab.has_text(css("dialog"), "changed since")
+    expect tab.has_text(css("dialog"), "In step 2, 840 mg has gone in.")
+  })
+}
