@@ -34,14 +34,15 @@ pub view FormButtons(accept: Str, on.cancel) {
   </footer>
 }
 
-// Asks staff why they're saying no.
-pub view ReasonDialog(title: Str, accept: Str, on.give: Reason, on.close) {
+// Asks staff why they're saying no. `detail` says to what, since that can change behind the dialog.
+pub view ReasonDialog(title: Str, detail: Str, accept: Str, on.give: Reason, on.close) {
   fn give(reason: Reason) {
     await on.give(reason)
     on.close()
   }
 
   <FormDialog title={title} on.close={on.close()}>
+    <p>{detail}</p>
     <form on.submit={await give(form)}>
       <Field
         label="Reason"
