@@ -154,6 +154,7 @@ test "a request that's declined, withdrawn or taken back costs nothing" with sce
 
     tom = lab.tom.open_tab("/students/{lab.ann_id}")
     tom.click("Decline ann")
+    expect tom.is_visible("It's for 181 mg, in step 2.")
     tom.type("Reason", "Try a second crop.")
     tom.click("Decline request")
     expect becomes_true(

@@ -35,9 +35,16 @@ pub view ReviewButtons(name: Str, entry: Entry) {
   if @is_sending_back {
     <ReasonDialog
       title="Send {name}'s weighing back"
+      detail={describe(entry)}
       accept="Send it back"
       on.close={@is_sending_back = false}
       on.give={await Server.review.send_back(@decision.seen, value)}
     />
   }
+}
+
+fn describe(entry: Entry) -> Text {
+  figures = entry.weighing.figures
+  outcome: Text = figures.recovered.map(it => "gave {mg(it)}") else "has gone in"
+  "In step {entry.step + 1}, {mg(figures.used)} {outcome}."
 }

@@ -29,6 +29,7 @@ pub view RequestButtons(name: Str, slip: Slip) {
   if @is_declining {
     <ReasonDialog
       title="Decline {name}'s request"
+      detail="It's for {mg(slip.top_up.amount)}, in step {slip.top_up.step + 1}."
       accept="Decline request"
       on.close={@is_declining = false}
       on.give={await Server.stockroom.decline(@decision.seen, value)}
