@@ -1,7 +1,8 @@
 import test_tabs { css }
-import server/scenarios { TestClient }
+import server/scenarios { TestClient, becomes_true }
 import ../share/amounts { Price, Targets }
 import ./account { signed_in }
+import ./bench { weigh }
 import ./main { play }
 import ./people { invited }
 
@@ -62,6 +63,20 @@ test "an instructor names the course, and adds, edits and removes a step"
     tab.click("Remove Acetylation")
     tab.click("Remove")
     expect tab.is_visible("The course has no steps yet.")
+  })
+}
+
+test "a step's dialog stays open when a student starts that step" with scenarios, test_tabs {
+  play(() => {
+    (instructor, (ann, _)) = (set_course(), invited("ann"))
+    tab = instructor.open_tab("/course")
+    tab.click("Edit Acetylation")
+    tab.type("Best possible yield", "1450")
+    weigh(ann, 1, 1_000, none)
+    expect becomes_true(15s, () => tab.count(css("[aria-label='Remove Acetylation']")) == 0)
+    expect tab.is_visible("Save")
+    tab.click("Save")
+    expect chain(ann)[0].details.targets.best_yield == 1_450
   })
 }
 
