@@ -10,7 +10,8 @@ import ./bench { weigh }
 import ./course { chain }
 import ./home
 import ./notebook { Figures }
-import ./review { complete, entry, open_lab, report_of }
+import ./people { invited }
+import ./review { Lab, complete, entry, open_lab, report_of }
 import ./stockroom { anns_slip, ask, lab_with_ann_short, lab_with_two_top_ups }
 
 // Starts the server and runs a scene.
@@ -86,6 +87,41 @@ test "an assistant never confirms a figure that they weren't shown" with scenari
     expect becomes_true(10s, () => tab.has_text(css("body"), "changed since"))
     expect report_of(lab.ann, lab.ann_id).stage is :awaiting_confirmation
   })
+}
+
+// Each of these dialogs is opened from a row. Other people's work then moves that row to another
+// list, or past the 25 that a table has on a page.
+test "a dialog keeps its typing wherever its row goes" with scenarios, test_tabs {
+  set_time_limit(2m)
+  (address, sort_by, clicks, field): (Str, Str, [Str], Str) = each(
+    ("/course", "", ["Edit Esterification"], "Experiment"),
+    ("/people", "", ["Manage ann@example.com", "Rename"], "New name"),
+    ("/", ".weighings", ["Send back to bo"], "Reason"),
+    ("/", ".requests", ["Decline ann"], "Reason"),
+  )
+
+  play(() => {
+    lab = lab_with_ann_short()
+    ask(lab.ann, 2, 181)
+    weigh(invited("bo").0, 1, 1_000, 900)
+    tab = invited("ida", :instructor).0.open_tab(address)
+    if not sort_by.is_empty() { tab.click(css("{sort_by} th button", text: "Student")) }
+    for target in clicks { tab.click(target) }
+    tab.type(field, "Half typed")
+
+    for number in 0..25 { work_ahead(lab, "a{number}", sort_by == ".requests") }
+    wait(15s)
+    expect tab.count(css("dialog input")) > 0 and tab.value(field) == "Half typed"
+  })
+}
+
+// A new student gets to the third step, and waits there for the stockroom or else the balance.
+fn work_ahead(lab: Lab, name: Str, asks: Bool) {
+  (student, id) = invited(name)
+  theirs = Lab { ..lab, ann: copy student, ann_id: id }
+  complete(theirs, 1, 1_000, 900)
+  complete(theirs, 2, 900, if asks { 200 } else { 400 })
+  if asks { ask(student, 3, 100) } else { weigh(student, 3, 400, 300) }
 }
 
 test "a request is made once, whatever the network does" with scenarios, test_tabs {
