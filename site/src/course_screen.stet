@@ -15,6 +15,7 @@ view CourseScreen() at "/course" in Shell {
   live outline = await Server.course.outline()
   var is_adding = false
   var is_setting = false
+  var edited_id: Text? = none  // A row can't hold this, since it changes lists once it's reached.
 
   <title>"Course"</title>
   <header>
@@ -51,7 +52,7 @@ view CourseScreen() at "/course" in Shell {
       for link in @outline.chain[..@outline.fixed_steps] {
         <li>
           <StepSummary link={link}>
-            if @outline.may_edit { <EditButton link={link}/> }
+            if @outline.may_edit { <EditButton link={link} on.open={@edited_id = link.id}/> }
           </StepSummary>
         </li>
       }
@@ -59,15 +60,18 @@ view CourseScreen() at "/course" in Shell {
   }
   if @outline.fixed_steps < @outline.chain.size {
     <p class="muted">"Nobody has reached these steps, so you can still reorder or remove them."</p>
-    <MovableSteps links={@outline.chain[@outline.fixed_steps..]}/>
+    <MovableSteps links={@outline.chain[@outline.fixed_steps..]} on.open={@edited_id = value}/>
   }
   if @is_adding { <NewStepDialog on.close={@is_adding = false}/> }
+  if @outline.chain.first_where(link => link.id == @edited_id) is some(link) {
+    <EditStepDialog link={link} on.close={@edited_id = none}/>
+  }
   if @is_setting {
     <SettingsDialog settings={@outline.settings} on.close={@is_setting = false}/>
   }
 }
 
-view MovableSteps(links: [Link]) {
+view MovableSteps(links: [Link], on.open: Text) {
   // A dragged step stays where it was dropped while the move is being saved.
   fn with_pending_moves() -> List<Link> {
     var moved = links.map(link => copy link)
@@ -90,7 +94,9 @@ view MovableSteps(links: [Link]) {
     on.move={Server.course.move_step(value.id, value.before)}
   >
     view row(link) {
-      <StepSummary link={link}><EditButton link={link}/><RemoveButton link={link}/></StepSummary>
+      <StepSummary link={link}>
+        <EditButton link={link} on.open={on.open(link.id)}/><RemoveButton link={link}/>
+      </StepSummary>
     }
   </Sortable>
 }
@@ -114,20 +120,15 @@ view StepSummary(link: Link, children: view()) {
   </div>
 }
 
-view EditButton(link: Link) {
-  var is_editing = false
-
+view EditButton(link: Link, on.open) {
   <button
     class="ghost icon"
     aria-label="Edit {link.details.title}"
     data-tip="Edit"
-    on.click={@is_editing = true}
+    on.click={on.open()}
   >
     <Icon name={icons.pencil}/>
   </button>
-  if @is_editing {
-    <EditStepDialog link={link} on.close={@is_editing = false}/>
-  }
 }
 
 view RemoveButton(link: Link) {

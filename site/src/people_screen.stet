@@ -24,6 +24,7 @@ view PeopleScreen() at "/people" in Shell {
   live table =
     data_table.table(@everyone, person => person.id, @columns, default_sort: "status,name")
   var is_inviting = false
+  var renamed_id: Text? = none  // A row can't hold this, since it may move to another page.
 
   <title>"People"</title>
   <header>
@@ -41,11 +42,18 @@ view PeopleScreen() at "/people" in Shell {
         "name" if person.has_notebook => <StudentLink id={person.id} name={person.name}/>
         "name" => <span class="person"><Avatar name={person.name}/>{person.name}</span>
         "status" => <StatusCell person={person}/>
-        "actions" => <PersonMenu person={person} gives_roles={@gives_roles}/>
+        "actions" => <PersonMenu
+          person={person}
+          gives_roles={@gives_roles}
+          on.rename={@renamed_id = person.id}
+        />
         else => "{@table.cell_text(person, field)}"
       }
     }
   </DataTable>
+  if @everyone.first_where(person => person.id == @renamed_id) is some(person) {
+    <RenameDialog person={person} on.close={@renamed_id = none}/>
+  }
   if @is_inviting {
     <InviteDialog gives_roles={@gives_roles} on.close={@is_inviting = false}/>
   }
@@ -66,13 +74,11 @@ view StatusCell(person: Person) {
   }
 }
 
-view PersonMenu(person: Person, gives_roles: Bool) {
-  var is_renaming = false
-
+view PersonMenu(person: Person, gives_roles: Bool, on.rename) {
   if person.may_rename {
     <Menu class="ghost icon" aria-label="Manage {person.email}">
       view label() { <Icon name={icons.ellipsis}/> }
-      <MenuItem on.click={@is_renaming = true}>"Rename"</MenuItem>
+      <MenuItem on.click={on.rename()}>"Rename"</MenuItem>
       if person.may_change {
         for role in Role.all.filter(it => gives_roles and it != person.role) key role {
           <MenuItem on.click={Server.people.set_role(person.id, role)}>"Make {role.name}"</MenuItem>
@@ -86,8 +92,5 @@ view PersonMenu(person: Person, gives_roles: Bool) {
         }
       }
     </Menu>
-  }
-  if @is_renaming {
-    <RenameDialog person={person} on.close={@is_renaming = false}/>
   }
 }

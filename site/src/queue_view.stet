@@ -1,5 +1,5 @@
 // What's waiting for staff. It follows the lab as students log their work.
-import extra/data_table
+import extra/data_table { Query }
 import widgets/relative_time { RelativeTime }
 import ../../share/amounts { mg }
 import ../../src/people
@@ -51,6 +51,7 @@ view Newcomers() {
 }
 
 view Weighings(rows: List<WaitingWeighing>) {
+  var query = Query {}
   live columns = [
     data_table.column("name", "Student"),
     data_table.column("step", "Step", cell_class: "wrap"),
@@ -60,7 +61,13 @@ view Weighings(rows: List<WaitingWeighing>) {
     data_table.column("recovery", "Of best"),
     data_table.column("decide", "Decision", cell_class: "decision", has_data: false),
   ]
-  live table = data_table.table(rows, row => row.entry.student_id, @columns)
+  live table = data_table.table(
+    rows,
+    row => row.entry.student_id,
+    @columns,
+    query: on_one_page(@query, rows.size),
+    on.query: @query = value,
+  )
 
   <data_table.Table table={@table} label="Weighings to confirm" class="weighings">
     view cell(row, field) {
@@ -75,10 +82,10 @@ view Weighings(rows: List<WaitingWeighing>) {
       }
     }
   </data_table.Table>
-  if @table.page_count > 1 { <data_table.Footer table={@table}/> }
 }
 
 view Requests(rows: List<WaitingRequest>) {
+  var query = Query {}
   live columns = [
     data_table.column("name", "Student"),
     data_table.column("material", "Material", cell_class: "wrap"),
@@ -88,7 +95,13 @@ view Requests(rows: List<WaitingRequest>) {
     data_table.column("cost", "Marks"),
     data_table.column("decide", "Decision", cell_class: "decision", has_data: false),
   ]
-  live table = data_table.table(rows, row => row.slip.student_id, @columns)
+  live table = data_table.table(
+    rows,
+    row => row.slip.student_id,
+    @columns,
+    query: on_one_page(@query, rows.size),
+    on.query: @query = value,
+  )
 
   <data_table.Table table={@table} label="Top-up requests" class="requests">
     view cell(row, field) {
@@ -103,5 +116,7 @@ view Requests(rows: List<WaitingRequest>) {
       }
     }
   </data_table.Table>
-  if @table.page_count > 1 { <data_table.Footer table={@table}/> }
 }
+
+// A row that moved to another page would take its open dialog with it.
+fn on_one_page(query: Query, row_count: Int) -> Query { query.with_page_size(max(1, row_count)) }
