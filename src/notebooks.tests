@@ -191,3 +191,19 @@ test "the chart fades what hasn't been used or confirmed yet" with scenarios, te
       == "Step 3 can draw on 200 mg: 154 mg own, 46 mg from top-ups"
   })
 }
+
+test "the chart's figures can be read with the keyboard alone" with scenarios, test_tabs {
+  play(() => {
+    tab = lab_with_two_top_ups().ann.open_tab("/")
+    tab.press_in(css(".chart"), "tab")
+    var tips = List<Text>()
+    for _ in 0..12 {
+      scenarios.wait(1s)
+      tips.append(tab.texts(css("[role='tooltip']")))
+      tab.press("tab")
+    }
+
+    expect tips.has("At best 1,800 mg") and tips.has("At least 800 mg")
+    expect tips.has("Step 3 used 300 mg: 154 mg own, 146 mg from top-ups")
+  })
+}
