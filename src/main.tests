@@ -124,6 +124,17 @@ fn work_ahead(lab: Lab, name: Str, asks: Bool) {
   if asks { ask(student, 3, 100) } else { weigh(student, 3, 400, 300) }
 }
 
+test "Tab reaches everything that has a tooltip, on each screen" with scenarios, test_tabs {
+  play(() => {
+    lab = lab_with_two_top_ups()
+    tab = lab.instructor.open_tab("/")
+    for address in ["/", "/class", "/course", "/people", "/account", "/students/{lab.ann_id}"] {
+      tab.visit(address)
+      expect tab.count(css("[data-tip]:not(a):not(button):not([tabindex='0'])")) == 0
+    }
+  })
+}
+
 test "a request is made once, whatever the network does" with scenarios, test_tabs {
   play(() => {
     tab = lab_with_ann_short().ann.open_tab("/")
