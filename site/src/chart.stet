@@ -80,6 +80,9 @@ view Backdrop(chart: Chart, column: Column) {
     y="{top}"
     width="{chart.bar_width}"
     height="{baseline - top}"
+    tabindex="0"
+    role="img"
+    aria-label="Step {column.link.number} gives at best {mg(column.best)}"
     data-tip="At best {mg(column.best)}"
   />
   <text x="{column.in_x + chart.bar_width / 2}" y="{baseline + 16}">"in"</text>
@@ -102,6 +105,9 @@ view MinimumMark(chart: Chart, column: Column) {
     x2="{column.in_x + chart.bar_width + 3}"
     y1="{y}"
     y2="{y}"
+    tabindex="0"
+    role="img"
+    aria-label="Step {column.link.number} needs at least {mg(column.minimum)}"
     data-tip="At least {mg(column.minimum)}"
   />
 }
@@ -114,6 +120,7 @@ view StackedBar(chart: Chart, bar: Bar) {
   <g
     class="bar"
     class.unsettled={not bar.is_settled}
+    tabindex="0"
     role="img"
     aria-label={words}
     data-tip={words}

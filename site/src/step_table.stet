@@ -90,6 +90,7 @@ pub view StepTable(steps: [StepReport]) {
 view StatusBadge(status: Status) {
   <span
     class="badge {status.tone}"
+    tabindex={if status is :locked { 0 }}
     data-tip={if status is :locked { "A later step has drawn on this, so it can't change." }}
   >
     if status is :locked { <Icon name={icons.lock}/> }
