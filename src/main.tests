@@ -63,6 +63,41 @@ test "of sending a weighing back and drawing on it at once, just one happens" wi
   })
 }
 
+test "of taking a top-up back and using it at once, just one happens" with scenarios {
+  play(() => {
+    lab = lab_with_ann_short()
+    ask(lab.ann, 2, 200)
+    slip = anns_slip(lab)
+    lab.tom.send(Server.stockroom.grant(slip))
+    taking_back = Server.stockroom.take_back(slip)
+    starting = Server.bench.start_step(chain(lab.ann)[1].id, Figures { used: 800, recovered: none })
+    toms_turn = each(0, 1)
+    replies = simulate(only: [], () => tasks.map_index(2, turn => {
+      if turn == toms_turn { lab.tom.post_call(taking_back) } else { lab.ann.post_call(starting) }
+    }))
+
+    expect replies.count(reply => reply.status() == 200) == 1
+    report = report_of(lab.ann, lab.ann_id)
+    if replies[toms_turn].status() == 200 {
+      expect report.stage is :short and report.marks_lost == 0
+    } else {
+      expect report.stage is :at_bench and report.marks_lost == 3
+    }
+  })
+}
+
+test "two instructors disable each other at once, and one is left" with scenarios {
+  play(() => {
+    both = [invited("ida", :instructor), invited("jo", :instructor)]
+    replies = simulate(only: [], () => tasks.map_index(2, turn => {
+      both[turn].0.post_call(Server.people.set_disabled(both[1 - turn].1, true))
+    }))
+
+    expect replies.count(reply => reply.status() == 200) == 1
+    expect both.count(it => it.0.post_call(Server.people.list()).status() == 200) == 1
+  })
+}
+
 test "an assistant never confirms a figure that they weren't shown" with scenarios, test_tabs {
   play(() => {
     lab = open_lab()

@@ -161,6 +161,30 @@ test "the chart draws each step's material to scale, by where it came from"
   })
 }
 
+test "the chart's ribbons join each bar to the next, and leave out a fresh top-up"
+    with scenarios, test_tabs {
+  play(() => {
+    tab = lab_with_two_top_ups().ann.open_tab("/")
+
+    // Each of the three columns is 344 pixels wide, from 48, and each bar is 56.
+    bars = ["1 used", "1 gave", "2 used", "2 gave", "3 used", "3 gave"]
+    expect bars.filter_map(it => tab.attribute(css(".bar[aria-label^='Step {it}'] .fill-own"), "x"))
+      == ["150", "234", "494", "578", "838", "922"]
+
+    // These run from step 2's 800 mg to its 200 mg, and on into step 3.
+    for (fill, points) in [
+      ("fill-own", "550,270 550,196 578,252 578,270"),
+      ("fill-top-up", "550,196 550,174 578,246 578,252"),
+      ("fill-own", "634,270 634,252 838,252 838,270"),
+      ("fill-top-up", "634,252 634,246 838,246 838,252"),
+    ] {
+      expect tab.count(css(".ribbon.{fill}[points='{points}']")) == 1
+    }
+
+    expect tab.count(css(".ribbon")) == 10
+  })
+}
+
 test "the chart marks the targets that a step was logged under, or else the course's"
     with scenarios, test_tabs {
   play(() => {
