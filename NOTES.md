@@ -6,6 +6,9 @@
 - **What does the first step draw on?** There's no product yet, so the course issues everyone the same amount, free, and it counts as their own.
 - **What does a top-up cost?** The instructor gives each step a price in marks for 100 mg. The app adds up the marks lost, and keeps no other grades.
 - **Is there more than one class?** One server holds one course for one term.
+- **May an instructor undo a raised issue?** Yes, until a student's notebook next changes. So someone at the bench can be shown 3,000 mg and then 2,000 mg again. Otherwise a slip in typing it would be permanent.
+- **May two students have the same name?** Yes, and the queue and the class list then can't tell them apart. Staff see the address when they enroll someone, and can rename either.
+- **Whose marks go in the spreadsheet?** Those of the class as it is now. That leaves out a student who has been disabled or made staff, and includes any sample students.
 
 ## Rules that must always hold
 1. A student never uses more than their confirmed product from the step before, plus the top-ups granted for this step.
@@ -28,7 +31,7 @@
 ## Other rules that a user would notice
 - Amounts are whole milligrams, up to 1,000,000. A course has up to 20 steps.
 - Steps are done in order. A step can't be started until the one before it is confirmed, or with less than its minimum.
-- The first step's issue is never less than that step's minimum. Raising it reaches everyone whose first step isn't confirmed, and lowering it only those who haven't started.
+- The first step's issue is never less than that step's minimum. Raising it reaches everyone whose first step isn't confirmed, and lowering it never leaves them less than they had when their notebook last changed.
 - A student may log what they used first, and what they recovered later. The first of those locks the step before. Only a weighing with both figures can be confirmed.
 - Recovering nothing is allowed. Recovering more than the best possible yield is refused.
 - A weighing is corrected, and never deleted. Staff can send one back with a reason, even a confirmed one, until it's locked. If the next step has a top-up, they take that back first.

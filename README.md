@@ -17,30 +17,30 @@ Open http://127.0.0.1:8081 and sign in with those, as the instructor. Under Cour
 ## What's proved, and what's tested
 **Proved for every mutation,** and checked again on each write (src/state.stet):
 - A student never uses more than their confirmed product plus their granted top-ups, or in the first step, more than they were issued.
-- A step isn't started until the one before it is confirmed, or with less than its minimum. Nobody logs more than the best possible yield, and that never falls for a student who has started.
+- A step isn't started until the one before it is confirmed, or with less than its minimum. Nobody logs more than the best possible yield, by the course's targets or by those saved with their weighing. A saved best yield never falls.
 - A weighing never changes once a later step has been started. Nor does a confirmed one while the next step has a request or a top-up.
 - A saved issue never falls, never rises past what the course gives, and doesn't change while step 1 is confirmed.
 - Only staff confirm a weighing, reopen one or grant a top-up, and never their own.
 - Only the student writes their figures and makes their requests.
 - A request is made at its step's price. A granted top-up is just the one that was asked for, cost included. Granting it uses up the request, and it can't be removed once its step has started.
 - Only an instructor sets the course, only staff enroll students, and a step that somebody has reached keeps its place.
-- Each change to a notebook adds a line to its history, which says who made it and when, and is never rewritten. That the line describes the change rightly is only tested.
+- Each change to a notebook adds a line to its history, which says who made it and when, and is never rewritten. That the line describes the change rightly is only tested, by rebuilding notebooks from their histories.
 - A student can't add to a history that has gained 200 lines in the last 24 hours.
 
 The rules on notebooks and histories leave out the change that adds or removes a sample student. They're about changes, so they don't vouch for rows that an older release saved.
 
-**Proved of starting a step, asking for a top-up, confirming and granting:** the mutation accepts a call exactly when it's valid, as src/ledger.stet spells out, and saves what was asked for. A request is refused if the price that it names is out of date. For correcting, sending back, withdrawing, declining and taking back, it's proved just when the notebook accepts, and the mutation around that is only tested.
+**Proved of starting a step, asking for a top-up, confirming and granting:** the mutation accepts a call exactly when it's valid, as src/ledger.stet spells out, and within a student's daily limit. It saves what was asked for. A request is refused if the price that it names is out of date. For correcting, sending back, withdrawing, declining and taking back, it's proved just when the notebook accepts, and the mutation around that is only tested. The notebook accepts any correction that the weighing's saved targets allow, whatever the course has become.
 
 **Proved of the functions that work them out.** Passing them the right course, and showing their answers, is only tested.
 - A report's "enough" and "short" are true of the confirmed product plus the granted top-ups, and its smallest top-up is just what's missing. Its marks spent are the sum of the granted top-ups' costs.
-- Each step's own yield is the exact share of its weighed product that own material made, rounded down, and a part of a mixed product is as mixed as the rest. A student gets full credit until a top-up goes in, and never again after that.
+- Each step's own yield is the exact share of its weighed product that own material made, rounded down, and a part of a mixed product is as mixed as the rest. A student gets full credit until a top-up goes in, and never again after that. This takes each confirmed weighing as true, so it's for staff to see that a top-up which they take back is really returned.
 - A cost is the price's exact share, rounded up to a hundredth of a mark.
 
 **Privacy.** It's proved that what's in a notebook or its history makes no difference to what a classmate or an unenrolled account gets from the six queries in src/privacy.stet, refusals included. That says nothing of timing. That the spreadsheet, the list of people and the mutations give nothing away is only tested.
 
 **Checked on each write, and tested:** only staff set someone else's name, and only an instructor adds or removes a sample student, who has no account.
 
-**Only tested:** every screen, the chart, the forecasts, each step's percentage and cost, the class's totals, the spreadsheet, accounts, and what happens with stale screens, simultaneous calls, lost replies and crashes. The access test notes that it can't try a leaver's ids, so a scene beside it does that.
+**Only tested:** every screen, the chart, the forecasts, the limits that a form shows, each step's percentage and cost, the class's totals, the spreadsheet, accounts, and what happens with stale screens, simultaneous calls, lost replies and crashes. The access test notes that it can't try a leaver's ids, so a scene beside it does that.
 
 ## Reading the code
 Start with src/notebook.stet and src/own_yield.stet, which are the lab's bookkeeping. src/ledger.stet has the words that their claims use. src/state.stet and src/notebook_rules.stet hold every change to the rules, and src/access.stet says who may see and do what. Most other files in src/ export what the screens in site/src/ call. share/ has what both sides use.

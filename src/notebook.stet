@@ -68,7 +68,7 @@ pub fn Notebook.steps_reached(self) -> Int {
   max(@weighings.size, max(supplied, asked))
 }
 
-// A larger issue reaches a student until their first step is confirmed. None is ever taken away.
+// A larger issue reaches a student until their first step is confirmed. Once saved, it's theirs.
 pub fn Notebook.receive_issue(edit self, amount: Milligrams) {
   if @current_step() == 0 { @issued = max(@issued, amount) }
 }
