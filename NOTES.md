@@ -1,20 +1,14 @@
 # Notes
 
 ## Open questions
-- **Is the best possible yield a fixed amount?** We take it as the most that the step's minimum starting amount can give, and scale it as a theoretical yield scales. Someone who starts with twice the minimum may recover twice as much.
-- **How far does "never counts as their own" reach?** We follow top-up material to the end of the term. If a quarter of what went into a step came from the stockroom, so did a quarter of its product, and of whatever is made from that. A student who loses everything has no own yield from then on, though each step's recovery still shows how well they worked.
-- **What does the first step draw on?** There's no product yet, so the course issues everyone the same amount, free, and it counts as their own.
-- **What does a top-up cost?** The instructor gives each step a price in marks for 100 mg. The app adds up the marks lost, and keeps no other grades.
-- **Is there more than one class?** One server holds one course for one term.
-- **May an instructor undo a raised issue?** Yes, until a student's notebook next changes. So someone at the bench can be shown 3,000 mg and then 2,000 mg again. Otherwise a slip in typing it would be permanent.
-- **May two students have the same name?** Yes, and the queue and the class list then can't tell them apart. Staff see the address when they enroll someone, and can rename either.
-- **Whose marks go in the spreadsheet?** Those of the class as it is now. That leaves out a student who has been disabled or made staff, and includes any sample students.
+- **What is the "last confirmed product" while a step is being run again?** We show what that step's confirmed runs have made so far, though the step doesn't count as confirmed.
+- **May a run be topped up twice after its step's runs were lowered?** Yes. A granted top-up keeps that run allowed for its student, so if a raised minimum leaves them short again, they may ask for the rest and be granted it.
 
 ## Rules that must always hold
-1. A student never uses more than their confirmed product from the step before, plus the top-ups granted for this step.
-2. Top-up material never counts as a student's own yield. So a product can't be weighed again while a top-up for it is out.
+1. Nothing is used twice. A step's runs together never use more than the confirmed product of the step before, or the issue, plus that step's top-ups.
+2. However runs are pooled, top-up material never counts as a student's own yield. So a product can't be weighed again, or added to by another run, while a top-up for it is out.
 3. Only staff confirm a weighing or grant a top-up, and never their own.
-4. A weighing can't change once a later step has drawn on it, whoever asks.
+4. A run can't change once a later run or step has been started, whoever asks.
 5. Only the student writes their figures, and they can't change confirmed ones.
 6. A student loses marks only for a top-up that they asked for and were granted, once, at the price that they were shown.
 7. A step that somebody has reached keeps its place in the chain.
@@ -24,18 +18,45 @@
 | Who | May see | May do |
 |-|-|-|
 | Someone who has only made an account | Their own name | Wait to be enrolled |
-| A student | The course, and their own notebook | Log and correct their weighings, ask for a top-up, and withdraw the request |
+| A student | The course, and their own notebook | Log and correct their weighings, run a step again, ask for a top-up, and withdraw the request |
 | An assistant | The course, every notebook, and the list of accounts | Confirm or send back weighings, grant, decline or take back top-ups, and invite, enroll or disable students |
 | An instructor | The same | All that an assistant may, and also set the course, give roles, and load or remove the sample class |
 
 ## Other rules that a user would notice
+
+### Decided by the owner
+- The best possible yield is the most that the step's minimum can give, and it scales with what's used. Someone who starts with twice the minimum may recover twice as much.
+- Top-up material is followed to the end of the term. If a quarter of what went into a run came from the stockroom, so did a quarter of its product, and of whatever is made from that. A student who has no own material left has no own yield from then on, though each run's recovery still shows how well they worked.
+- The first step draws on an issue that's the same for everyone, is free, and counts as their own.
+- The instructor gives each step a price in marks for 100 mg of top-up. The app adds up the marks lost, and keeps no other grades.
+- One server holds one course for one term.
+- An instructor may undo a raised issue, until a student's notebook next changes. So someone at the bench can be shown 3,000 mg and then 2,000 mg again.
+- Two students may have the same name, and the queue and the class list then can't tell them apart. Staff see the address when they enroll someone, and can rename either.
+- The spreadsheet has the class as it is now. That leaves out a student who has been disabled or made staff, and includes any sample students.
+
+### Running a step again
+- The instructor sets each step's "Runs allowed", from 1 to 3. It starts at 1. A run is one weighing, with its own minimum and best possible yield, and starts under the course's targets as they are then.
+- A student may start another run of the last step that they started, once its latest run is confirmed, if the setting allows. They can't while any request waits, or while the next step has a top-up.
+- Until the new run is confirmed, that step is their current step again, so they can't start the next one or ask for its top-up, and haven't finished.
+- A run uses at least the step's minimum, and at most the step's supply less what its earlier runs used. A step's confirmed products are pooled, and the next step draws on the pool.
+- Across a step's runs, the student's product goes in before any top-up. What a run draws from a pool has the whole pool's share of own material, rounded down. A pool's own yield is the sum of its runs'.
+- A student who could run again, but has too little left, may ask for a top-up for that run, at that step's price, even in step 1. The rules on top-ups below apply, with the run in place of the step.
+- While that request waits, the next step can't be started. Once it's granted, they may go on to the next step without it, or ask for that step's top-up. When the next step starts, it stays paid for and can't be taken back.
+- Lowering the setting never removes a run. A student may finish one that they started, or start one for which they were granted a top-up. A waiting request for a run that's no longer allowed can be declined or withdrawn, but not granted.
+- A student who could run again sees what's left for it, and the smallest top-up and its cost if they need one, beside how they stand for the next step.
+- The weighings table has a row for each run, with the top-ups that were granted for that run. One for a run that was never started is only in the totals, the history and the spreadsheet. The chart shows each step's totals, and the minimum of its first run.
+- The queue, the dialogs and the history name the run, from the second on.
+- The class's recovery counts every confirmed run, while "Confirmed" counts the students who are past the step. The stockroom's forecast counts only what students lack for their next step.
+- In the spreadsheet, used, recovered and own yield are sums over confirmed runs, and "Step N runs" is how many those are.
+
+### The rest
 - Amounts are whole milligrams, up to 1,000,000. A course has up to 20 steps.
 - Steps are done in order. A step can't be started until the one before it is confirmed, or with less than its minimum.
-- The first step's issue is never less than that step's minimum. Raising it reaches everyone whose first step isn't confirmed, and lowering it never leaves them less than they had when their notebook last changed.
+- The first step's issue is never less than that step's minimum. Raising it reaches everyone whose first run isn't confirmed, and lowering it never leaves them less than they had when their notebook last changed.
 - A student may log what they used first, and what they recovered later. The first of those locks the step before. Only a weighing with both figures can be confirmed.
 - Recovering nothing is allowed. Recovering more than the best possible yield is refused.
-- A weighing is corrected, and never deleted. Staff can send one back with a reason, even a confirmed one, until it's locked. If the next step has a top-up, they take that back first.
-- A student's product is used before their top-up. What's left over of either doesn't carry on, since the next step needs a different compound.
+- A weighing is corrected, and never deleted. Staff can send one back with a reason, even a confirmed one, until it's locked. If the next step or the next run has a top-up, they take that back first.
+- A student's product is used before their top-up. What's left over of either can go into another run, but not into the next step, which needs a different compound.
 - Own yield and the best possible yield are rounded down to a milligram, and a top-up's cost is rounded up to a hundredth of a mark.
 - Only a student who is short can ask for a top-up, one request at a time, for anything from the shortfall up to the step's minimum.
 - A request can't be granted if the student is no longer short. While it waits, the weighing before it can't be sent back, and the step can't be started.
@@ -45,4 +66,4 @@
 - A step's lab day is only a guide. Late work is accepted.
 - A student is enrolled at once when staff invite them, enable their account or give them that role. A student whose account is disabled, or who is made staff, leaves the class list and the queue. Their notebook is kept, and staff can open it from People.
 - Staff can correct a name. Students can't change their own.
-- The sample class loads only into a course with no steps, and replaces its settings. Removing it leaves the steps. Its students have no accounts, and are the only ones whose work can be removed.
+- The sample class loads only into a course with no steps, and replaces its settings. It shows a second run. Removing it leaves the steps. Its students have no accounts, and are the only ones whose work can be removed.
