@@ -11,8 +11,17 @@ pub type Title = Text
 // Everyone is issued some of the first step's `material`, free.
 pub data Settings { title: Title, material: Title, issued: Portion }
 
+pub type RunsAllowed = Int where 1 <= it <= 3, "Allow from 1 to 3 runs."
+
 // `price` is for a top-up of this step's starting material.
-pub data Details { title: Title, product: Title, day: time.Date?, targets: Targets, price: Price }
+pub data Details {
+  title: Title,
+  product: Title,
+  day: time.Date?,
+  targets: Targets,
+  price: Price,
+  runs_allowed: RunsAllowed = 1,
+}
 
 pub data Step { key id: Text, details: Details }
 

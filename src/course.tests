@@ -1,3 +1,4 @@
+import json
 import test_tabs { css }
 import server/scenarios { TestClient, becomes_true }
 import ../share/amounts { Price, Targets }
@@ -63,6 +64,39 @@ test "an instructor names the course, and adds, edits and removes a step"
     tab.click("Remove Acetylation")
     tab.click("Remove")
     expect tab.is_visible("The course has no steps yet.")
+  })
+}
+
+test "a step allows 1 run, until an instructor allows up to 3" with scenarios, test_tabs {
+  play(() => {
+    instructor = set_course()
+    tab = instructor.open_tab("/course")
+    tab.click("Add a step")
+    expect tab.value("Runs allowed") == "1"
+    tab.click("Cancel")
+
+    tab.click("Edit Oxidation")
+    tab.type("Runs allowed", each("0", "4"))
+    tab.click("Save")
+    expect tab.is_visible("Allow from 1 to 3 runs.")
+    tab.type("Runs allowed", "3")
+    tab.click("Save")
+    expect tab.texts(css(".step .badge")) == ["3 runs allowed"]
+    expect chain(instructor).map(link => link.details.runs_allowed) == [1, 3, 1]
+  })
+}
+
+test "the server refuses 0 or 4 runs, whatever the page does" with scenarios {
+  play(() => {
+    runs = each(0, 1, 3, 4)
+    body = json.fill(
+      `{"details":{"title":"A","product":"b","targets":{"minimum":1,"best_yield":1},"price":"1.00","runs_allowed":?}}`,
+      runs,
+    )
+
+    reply = signed_in("admin").post("/_calls/course/add_step", body)
+    expect (reply.status() == 200) == (1 <= runs <= 3)
+    expect reply.contains("Allow from 1 to 3 runs.") != (1 <= runs <= 3)
   })
 }
 

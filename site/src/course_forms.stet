@@ -90,6 +90,7 @@ view StepFields(edit step: Draft<Details>) {
       value={edit @step.price}
       required
     />
+    <Field label="Runs allowed" inputmode="numeric" value={edit @step.runs_allowed} required/>
     <Field label="Lab day (optional)" type="date" value={edit @step.day}/>
   </div>
 }
