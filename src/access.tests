@@ -68,7 +68,7 @@ test "no classmate or stranger can tell what's in a notebook" with scenarios {
 
 // Sends the calls whose arguments two_worlds can't make up, aimed at this student.
 fn pry(outsider: TestClient, student_id: Str) {
-  weighing = Seen.of(Entry { student_id, step: 0, weighing: with_product(619).weighings[0] })
+  weighing = Seen.of(Entry { student_id, step: 0, weighing: with_product(619).started[0].latest })
   slip = Seen.of(Slip { student_id, top_up: notebook.top_up(1, 181) })
   replies = [
     outsider.post_call(Server.review.confirm(weighing)),

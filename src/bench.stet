@@ -24,12 +24,12 @@ export mutation start_step(
     and ledger.may_log(was, at, figures, steps[at].details.targets)
   claim if access.is_caller(user, old tx) { succeeds == is_valid }
   claim if succeeds {
-    db.saved_notebook(tx.user_id).weighings.last()?.figures == figures
+    db.saved_notebook(tx.user_id).started.last()?.latest.figures == figures
   }
 
   book = access.own_notebook(db, user, tx)
   step = course.position_of(db, step_id)
-  if step < book.weighings.size {
+  if step < book.started.size {
     fail calls.invalid("You've already logged this step, perhaps on another device.")
   }
 

@@ -4,22 +4,22 @@ import ../share/amounts { Targets }
 import ./notebook { Figures, Notebook }
 
 pub spec fn is_confirmed(book: Notebook, step: Int) -> Bool {
-  0 <= step < book.weighings.size and book.weighings[step].review is :confirmed
+  0 <= step < book.started.size and book.started[step].latest.review is :confirmed
 }
 
 // Whether this is the step to start now.
 pub spec fn is_next(book: Notebook, step: Int) -> Bool {
-  step == book.weighings.size and (step == 0 or is_confirmed(book, step - 1))
+  step == book.started.size and (step == 0 or is_confirmed(book, step - 1))
 }
 
 // Whether this step has been started, and its student may still correct it.
 pub spec fn is_open(book: Notebook, step: Int) -> Bool {
-  step >= 0 and step == book.weighings.size - 1 and not is_confirmed(book, step)
+  step >= 0 and step == book.started.size - 1 and not is_confirmed(book, step)
 }
 
 // Whether the notebook has nothing for any step past the first `count`.
 pub spec fn stays_within(book: Notebook, count: Int) -> Bool {
-  book.weighings.size <= count
+  book.started.size <= count
     and (book.request?.step else -1) < count
     and every top_up in book.top_ups { top_up.step < count }
 }
@@ -27,7 +27,11 @@ pub spec fn stays_within(book: Notebook, count: Int) -> Bool {
 // The first issue, or else the confirmed product of the step before.
 pub spec fn carried(book: Notebook, step: Int) -> Int {
   if step == 0 { return book.issued }
-  if is_confirmed(book, step - 1) { book.weighings[step - 1].figures.recovered else 0 } else { 0 }
+  if is_confirmed(book, step - 1) {
+    book.started[step - 1].latest.figures.recovered else 0
+  } else {
+    0
+  }
 }
 
 pub spec fn granted(book: Notebook, step: Int) -> Int {
@@ -44,8 +48,8 @@ pub spec fn is_within_best_yield(figures: Figures, targets: Targets) -> Bool {
 // Whether a step that's under way allowed these figures when it was last logged.
 pub spec fn was_promised(book: Notebook, step: Int, figures: Figures) -> Bool {
   is_open(book, step)
-    and book.weighings[step].targets.minimum <= figures.used <= supply(book, step)
-    and is_within_best_yield(figures, book.weighings[step].targets)
+    and book.started[step].latest.targets.minimum <= figures.used <= supply(book, step)
+    and is_within_best_yield(figures, book.started[step].latest.targets)
 }
 
 // ## When each change is allowed
@@ -60,21 +64,21 @@ pub spec fn may_log(book: Notebook, step: Int, figures: Figures, planned: Target
     return is_next(book, step) and book.request is none and is_enough and is_possible
   }
 
-  earlier = book.weighings[step]
+  earlier = book.started[step].latest
   (is_enough or figures.used >= earlier.targets.minimum or figures.used >= earlier.figures.used)
     and (is_possible or is_within_best_yield(figures, earlier.targets))
 }
 
 pub spec fn may_confirm(book: Notebook, step: Int) -> Bool {
   is_open(book, step)
-    and book.weighings[step].review is :unconfirmed
-    and book.weighings[step].figures.recovered is not none
+    and book.started[step].latest.review is :unconfirmed
+    and book.started[step].latest.figures.recovered is not none
 }
 
 pub spec fn may_send_back(book: Notebook, step: Int) -> Bool {
   step >= 0
-    and step == book.weighings.size - 1
-    and book.weighings[step].review is not :sent_back(_)
+    and step == book.started.size - 1
+    and book.started[step].latest.review is not :sent_back(_)
     and book.request is none
     and every top_up in book.top_ups { top_up.step != step + 1 }
 }
@@ -90,7 +94,5 @@ pub spec fn may_grant(book: Notebook, minimum: Int) -> Bool {
 }
 
 pub spec fn may_take_back(book: Notebook) -> Bool {
-  book.top_ups.last() is some(latest)
-    and latest.step >= book.weighings.size
-    and book.request is none
+  book.top_ups.last() is some(latest) and latest.step >= book.started.size and book.request is none
 }

@@ -3,6 +3,7 @@
 part notebook_top_ups
 
 import calls
+import server/store
 import ../share/amounts { Marks, Milligrams, Portion, Targets, mg }
 import ./ledger
 
@@ -19,6 +20,10 @@ pub type Review = unconfirmed | confirmed | sent_back(reason: Reason)
 // `targets` are the step's at the time, since the instructor may change them later.
 pub data Weighing { figures: Figures, targets: Targets, logged_at: Moment, review: Review }
 
+// A step's weighings, one for each time that it has been run. Only the latest can still change.
+pub data Runs { earlier: List<Weighing> = [], latest: Weighing }
+  where earlier.all(weighing => weighing.review is :confirmed)
+
 // The least that a student may use in a step, and the targets that their yield is judged by.
 pub data Limits { least: Portion, targets: Targets }
 
@@ -26,24 +31,47 @@ pub data Limits { least: Portion, targets: Targets }
 pub data TopUp { step: Size, amount: Portion, cost: Marks, note: Note, asked_at: Moment }
 
 pub data Notebook {
-  issued: Milligrams = 0,          // for the first step
-  weighings: List<Weighing> = [],  // one for each step that has been started
-  top_ups: List<TopUp> = [],       // those that have been granted
+  issued: Milligrams = 0,     // for the first step
+  started: List<Runs> = [],   // one for each step that has been started
+  top_ups: List<TopUp> = [],  // those that have been granted
   request: TopUp? = none,
 }
+
+pub Notebook is store.Row {
+  version = 2
+
+  fn upgrade(take old: NotebookV1) -> Notebook {
+    Notebook {
+      issued: old.issued,
+      started: old.weighings.map(latest => Runs { latest }),
+      top_ups: old.top_ups,
+      request: old.request,
+    }
+  }
+}
+
+// A notebook as it was saved when each step had just one run.
+data NotebookV1 {
+  issued: Milligrams = 0,
+  weighings: List<Weighing> = [],
+  top_ups: List<TopUp> = [],
+  request: TopUp? = none,
+}
+
+pub NotebookV1 is store.Row
 
 // The first step that isn't confirmed.
 pub fn Notebook.current_step(self) -> Size {
   claim ledger.is_next(self, result) or ledger.is_open(self, result)
 
-  is_open = @weighings.last() is some(last) and last.review is not :confirmed
-  if is_open { @weighings.size - 1 } else { @weighings.size }
+  is_open = @started.last()?.latest is some(last) and last.review is not :confirmed
+  if is_open { @started.size - 1 } else { @started.size }
 }
 
 // What the student brings to a step, which is nothing until the step before it is confirmed.
 pub fn Notebook.carried_into(self, step: Size) -> Milligrams {
   if step == 0 { return @issued }
-  previous = @weighings.get(step - 1) else return 0
+  previous = @started.get(step - 1)?.latest else return 0
   if previous.review is :confirmed { previous.figures.recovered else 0 } else { 0 }
 }
 
@@ -57,7 +85,7 @@ pub fn Notebook.available_for(self, step: Size) -> Int {
   @carried_into(step) + @granted_for(step)
 }
 
-pub fn Notebook.is_locked(self, step: Size) -> Bool { step + 1 < @weighings.size }
+pub fn Notebook.is_locked(self, step: Size) -> Bool { step + 1 < @started.size }
 
 // How many steps have a weighing, a top-up or a request.
 pub fn Notebook.steps_reached(self) -> Int {
@@ -65,7 +93,7 @@ pub fn Notebook.steps_reached(self) -> Int {
 
   supplied = @top_ups.map(top_up => top_up.step + 1).max() else 0
   asked = @request.map(request => request.step + 1) else 0
-  max(@weighings.size, max(supplied, asked))
+  max(@started.size, max(supplied, asked))
 }
 
 // A larger issue reaches a student until their first step is confirmed. Once saved, it's theirs.
@@ -76,7 +104,8 @@ pub fn Notebook.receive_issue(edit self, amount: Milligrams) {
 // What a step's figures have to meet, given the course's targets for it. Once it has been started,
 // a change to those reaches the student only where it's in their favor.
 pub fn Notebook.limits_for(self, step: Size, planned: Targets) -> Limits {
-  weighing = @weighings.get(step) else return Limits { least: planned.minimum, targets: planned }
+  weighing = @started.get(step)?.latest
+    else return Limits { least: planned.minimum, targets: planned }
   kept = weighing.targets
   gives_more = planned.best_yield * kept.minimum > kept.best_yield * planned.minimum
   Limits {
@@ -89,15 +118,15 @@ pub fn Notebook.limits_for(self, step: Size, planned: Targets) -> Limits {
 pub fn Notebook.log(edit self, step: Size, figures: Figures, planned: Targets, now: Moment) {
   claim succeeds == ledger.may_log(old self, step, figures, planned)
   claim if succeeds {
-    targets = @weighings[step].targets
-    @weighings[step] == Weighing { figures, targets, logged_at: now, review: :unconfirmed }
-      and (targets == planned or (old self).weighings.get(step)?.targets == targets)
+    targets = @started[step].latest.targets
+    @started[step].latest == Weighing { figures, targets, logged_at: now, review: :unconfirmed }
+      and (targets == planned or (old self).started.get(step)?.latest.targets == targets)
   }
 
   // Nobody starts with less than the minimum, or recovers more than the chemistry allows.
-  claim if succeeds and @weighings.size > old @weighings.size { figures.used >= planned.minimum }
+  claim if succeeds and @started.size > old @started.size { figures.used >= planned.minimum }
   claim if succeeds {
-    ledger.is_within_best_yield(figures, @weighings[step].targets)
+    ledger.is_within_best_yield(figures, @started[step].latest.targets)
   }
 
   // Whatever the course has become, it takes nothing from a student who has started.
@@ -107,12 +136,16 @@ pub fn Notebook.log(edit self, step: Size, figures: Figures, planned: Targets, n
   Limits { least, targets } = @limits_for(step, planned)
   @check_amount_used(step, figures.used, least)
   check_amount_recovered(figures, targets)
-  if step == @weighings.size and @request is not none {
+  if step == @started.size and @request is not none {
     fail calls.invalid("Withdraw your top-up request first.")
   }
 
   weighing = Weighing { figures, targets, logged_at: now, review: :unconfirmed }
-  if step < @weighings.size { @weighings[step] = weighing } else { @weighings.push(weighing) }
+  if step < @started.size {
+    @started[step].latest = weighing
+  } else {
+    @started.push(Runs { latest: weighing })
+  }
 }
 
 pub fn Notebook.confirm(edit self, step: Size) {
@@ -120,7 +153,7 @@ pub fn Notebook.confirm(edit self, step: Size) {
 
   // The next step can then use just what was weighed.
   claim if succeeds {
-    (old self).weighings[step].figures.recovered == ledger.carried(self, step + 1)
+    (old self).started[step].latest.figures.recovered == ledger.carried(self, step + 1)
   }
 
   @check_is_unlocked(step)
@@ -137,12 +170,12 @@ pub fn Notebook.confirm(edit self, step: Size) {
     fail calls.invalid("The product hasn't been weighed yet.")
   }
 
-  @weighings[step].review = :confirmed
+  @started[step].latest.review = :confirmed
 }
 
 pub fn Notebook.send_back(edit self, step: Size, reason: Reason) {
   claim succeeds == ledger.may_send_back(old self, step)
-  claim if succeeds { @weighings[step].review == :sent_back(reason) }
+  claim if succeeds { @started[step].latest.review == :sent_back(reason) }
 
   if @weighing(step).review is :sent_back(_) {
     fail calls.invalid("That weighing has already been sent back.")
@@ -157,11 +190,11 @@ pub fn Notebook.send_back(edit self, step: Size, reason: Reason) {
     fail calls.invalid("A top-up rests on this weighing. Take that back first.")
   }
 
-  @weighings[step].review = :sent_back(reason)
+  @started[step].latest.review = :sent_back(reason)
 }
 
 pub fn Notebook.weighing(self, step: Size) -> Weighing {
-  @weighings.get(step) else fail calls.not_found("Nothing has been logged for that step.")
+  @started.get(step)?.latest else fail calls.not_found("Nothing has been logged for that step.")
 }
 
 fn Notebook.check_is_unlocked(self, step: Size) {

@@ -80,6 +80,16 @@ test "an issue only grows, and only until the first step is confirmed" {
   expect book.issued == 2_000
 }
 
+test "a notebook that was saved before there were runs has one for each of its steps" {
+  var book = Notebook { ..with_product(700), top_ups: [top_up(1, 100)] }
+  write(edit book, 1, 800, 250, second)
+  book.confirm(1)
+  book.request = top_up(2, 50)
+  weighings = book.started.map(runs => runs.latest)
+  saved = NotebookV1 { issued: 2_000, weighings, top_ups: book.top_ups, request: book.request }
+  expect Notebook.upgrade(saved) == book
+}
+
 // ## Top-ups
 
 pub fn top_up(step: Size, amount: Portion) -> TopUp {

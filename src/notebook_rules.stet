@@ -4,10 +4,10 @@ import ../share/plan { Step }
 import ./notebook { Notebook, Weighing }
 
 pub fn is_within_supply(book: Notebook) -> Bool {
-  every step in 0..book.weighings.size {
-    product = if step == 0 { book.issued } else { confirmed_product(book.weighings[step - 1]) }
+  every step in 0..book.started.size {
+    product = if step == 0 { book.issued } else { confirmed_product(book.started[step - 1].latest) }
     granted = book.top_ups.sum(top_up => if top_up.step == step { top_up.amount } else { 0 })
-    book.weighings[step].figures.used <= product + granted
+    book.started[step].latest.figures.used <= product + granted
   }
 }
 
@@ -17,11 +17,11 @@ fn confirmed_product(weighing: Weighing) -> Int {
 
 // No step is started until the one before it is confirmed, which takes both of its figures.
 pub fn is_in_order(book: Notebook) -> Bool {
-  every step in 0..book.weighings.size {
-    if book.weighings[step].review is :confirmed {
-      book.weighings[step].figures.recovered is not none
+  every step in 0..book.started.size {
+    if book.started[step].latest.review is :confirmed {
+      book.started[step].latest.figures.recovered is not none
     } else {
-      step == book.weighings.size - 1
+      step == book.started.size - 1
     }
   }
 }
@@ -29,9 +29,9 @@ pub fn is_in_order(book: Notebook) -> Bool {
 // Figures are logged under the course's targets or those that they had, and meet them. Someone who
 // has started may keep to their minimum or to what they used, even if the course now asks for more.
 pub fn logs_within_targets(was: Notebook, now: Notebook, steps: [Step]) -> Bool {
-  every step in 0..now.weighings.size {
-    Weighing { figures, targets, .. } = now.weighings[step]
-    (earlier, planned) = (was.weighings.get(step), steps.get(step)?.details.targets)
+  every step in 0..now.started.size {
+    Weighing { figures, targets, .. } = now.started[step].latest
+    (earlier, planned) = (was.started.get(step)?.latest, steps.get(step)?.details.targets)
     is_enough = (planned is some(asked) and figures.used >= asked.minimum)
       or (earlier is some(kept) and figures.used >= min(kept.targets.minimum, kept.figures.used))
     is_valid = (planned == targets or earlier?.targets == targets)
@@ -43,27 +43,28 @@ pub fn logs_within_targets(was: Notebook, now: Notebook, steps: [Step]) -> Bool 
 
 // A milligram that has gone into a step is never worth less product than it was.
 pub fn keeps_its_best_yields(was: Notebook, now: Notebook) -> Bool {
-  every step in 0..min(was.weighings.size, now.weighings.size) {
-    (earlier, later) = (was.weighings[step].targets, now.weighings[step].targets)
+  every step in 0..min(was.started.size, now.started.size) {
+    (earlier, later) = (was.started[step].latest.targets, now.started[step].latest.targets)
     later.best_yield * earlier.minimum >= earlier.best_yield * later.minimum
   }
 }
 
 // Every weighing but the last has been drawn on. The last can't be removed, or it would unlock one.
 pub fn keeps_what_was_drawn_on(was: Notebook, now: Notebook) -> Bool {
-  now.weighings.size >= was.weighings.size
-    and every step in 0..was.weighings.size - 1 { now.weighings[step] == was.weighings[step] }
+  now.started.size >= was.started.size and every step in 0..was.started.size - 1 {
+    now.started[step].latest == was.started[step].latest
+  }
 }
 
 // A top-up is the same compound as the product that it makes up. If that were weighed again, the
 // balance would take both for the student's own.
 pub fn keeps_what_was_topped_up(was: Notebook, now: Notebook) -> Bool {
-  every step in 0..was.weighings.size {
+  every step in 0..was.started.size {
     is_topped_up =
       now.request?.step == step + 1 or now.top_ups.any(top_up => top_up.step == step + 1)
     not is_topped_up
-      or was.weighings[step].review is not :confirmed
-      or now.weighings.get(step) == was.weighings[step]
+      or was.started[step].latest.review is not :confirmed
+      or now.started.get(step)?.latest == was.started[step].latest
   }
 }
 
@@ -73,18 +74,18 @@ pub fn decides_nothing(was: Notebook, now: Notebook) -> Bool {
 }
 
 fn has_confirmed_of(book: Notebook, other: Notebook) -> Bool {
-  every step in 0..other.weighings.size {
-    other.weighings[step].review is not :confirmed
-      or book.weighings.get(step) == other.weighings[step]
+  every step in 0..other.started.size {
+    other.started[step].latest.review is not :confirmed
+      or book.started.get(step)?.latest == other.started[step].latest
   }
 }
 
 // Whether a change leaves alone all that's for the student to write.
 pub fn writes_nothing(was: Notebook, now: Notebook) -> Bool {
   (now.request is none or now.request == was.request)
-    and now.weighings.size == was.weighings.size
-    and every step in 0..was.weighings.size {
-      now.weighings[step].figures == was.weighings[step].figures
+    and now.started.size == was.started.size
+    and every step in 0..was.started.size {
+      now.started[step].latest.figures == was.started[step].latest.figures
     }
 }
 
@@ -110,20 +111,20 @@ pub fn asks_at_the_price(was: Notebook, now: Notebook, steps: [Step]) -> Bool {
 // Once a step has started, its top-ups are paid for, even one that it could have done without.
 pub fn keeps_started_top_ups(was: Notebook, now: Notebook) -> Bool {
   every at in 0..was.top_ups.size {
-    was.top_ups[at].step >= now.weighings.size or now.top_ups.get(at) == was.top_ups[at]
+    was.top_ups[at].step >= now.started.size or now.top_ups.get(at) == was.top_ups[at]
   }
 }
 
 // The issue never falls, and is settled while the first step is confirmed or locked.
 pub fn keeps_its_issue(was: Notebook, now: Notebook) -> Bool {
-  is_settled = was.weighings.size > 1 or was.weighings.first()?.review == :confirmed
+  is_settled = was.started.size > 1 or was.started.first()?.latest.review == :confirmed
   if is_settled { now.issued == was.issued } else { now.issued >= was.issued }
 }
 
 // A notebook knows its steps by position, so those positions have to go on meaning the same steps.
 pub fn keeps_its_steps(book: Notebook, was: [Step], now: [Step]) -> Bool {
   every step in 0..was.size {
-    is_reached = step < book.weighings.size
+    is_reached = step < book.started.size
       or book.request?.step == step
       or book.top_ups.any(top_up => top_up.step == step)
     not is_reached or now.get(step)?.id == was[step].id

@@ -17,7 +17,7 @@ pub fn Notebook.ask(edit self, request: TopUp, minimum: Portion) {
   claim @top_ups == old @top_ups  // Asking is free, and brings no material.
 
   @check_is_current(request.step)
-  if request.step < @weighings.size { fail calls.invalid("You've already started this step.") }
+  if request.step < @started.size { fail calls.invalid("You've already started this step.") }
   if @request is not none { fail calls.invalid("You're already waiting for a top-up.") }
 
   shortfall = @shortfall(request.step, minimum)
@@ -72,7 +72,7 @@ pub fn Notebook.grant(edit self, minimum: Portion) -> TopUp {
 // The latest top-up, if its step hasn't been started.
 pub fn Notebook.unused_top_up(self) -> TopUp? {
   latest = try @top_ups.last()
-  if latest.step >= @weighings.size { latest } else { none }
+  if latest.step >= @started.size { latest } else { none }
 }
 
 pub fn Notebook.take_back(edit self) -> TopUp {

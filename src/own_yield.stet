@@ -45,11 +45,11 @@ fn react(carried: Batch, used: Portion, recovered: Milligrams) -> Flow {
 
 // The flow of each step that has been started.
 pub fn flows(book: Notebook) -> List<Flow> {
-  claim result.size == book.weighings.size
+  claim result.size == book.started.size
 
   // Each step's totals are its weighing's, and its own amounts are exact shares of what it drew on.
   claim every step in 0..result.size {
-    (flow, figures) = (result[step], book.weighings[step].figures)
+    (flow, figures) = (result[step], book.started[step].latest.figures)
     total = if step == 0 { book.issued } else { result[step - 1].product.total }
     own = if step == 0 { book.issued } else { result[step - 1].product.own }
     flow.used.total == figures.used
@@ -75,12 +75,13 @@ pub fn flows(book: Notebook) -> List<Flow> {
   // No step's own yield is a larger share of what was recovered than own material was of what was
   // used.
   claim every step in 0..result.size {
-    figures = book.weighings[step].figures
+    figures = book.started[step].latest.figures
     result[step].product.own * figures.used <= (figures.recovered else 0) * result[step].used.own
   }
 
   var found = List<Flow>()
-  for weighing in book.weighings {
+  for runs in book.started {
+    weighing = runs.latest
     carried = found.last()?.product else Batch { total: book.issued, own: book.issued }
     found.push(react(carried, weighing.figures.used, weighing.figures.recovered else 0))
   }

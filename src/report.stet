@@ -63,8 +63,8 @@ pub fn report_on(book: Notebook, chain: [Link]) -> Report {
   claim (result.stage is :awaiting_confirmation)
     == (result.current < chain.size
       and ledger.is_open(book, result.current)
-      and book.weighings[result.current].review is :unconfirmed
-      and book.weighings[result.current].figures.recovered is not none)
+      and book.started[result.current].latest.review is :unconfirmed
+      and book.started[result.current].latest.figures.recovered is not none)
 
   claim result.steps.size == chain.size
   claim every step in 0..chain.size {
@@ -75,7 +75,7 @@ pub fn report_on(book: Notebook, chain: [Link]) -> Report {
 
   // Each step has its own weighing and its own yield.
   claim every step in 0..chain.size {
-    result.steps[step].work?.weighing == book.weighings.get(step)
+    result.steps[step].work?.weighing == book.started.get(step)?.latest
       and result.steps[step].work?.flow == own_yield.flows(book).get(step)
   }
 
@@ -109,13 +109,13 @@ pub fn report_on(book: Notebook, chain: [Link]) -> Report {
 fn shortfall_now(book: Notebook, chain: [Link]) -> Int {
   step = book.current_step()
   link = chain.get(step) else return 0
-  if step < book.weighings.size { 0 } else { book.shortfall(step, link.details.targets.minimum) }
+  if step < book.started.size { 0 } else { book.shortfall(step, link.details.targets.minimum) }
 }
 
 fn stage_of(book: Notebook, step_count: Int, shortfall: Int) -> Stage {
   step = book.current_step()
   if step >= step_count { return :finished }
-  if book.weighings.get(step) is some(weighing) {
+  if book.started.get(step)?.latest is some(weighing) {
     if weighing.review is :sent_back(_) { return :sent_back }
     return if weighing.figures.recovered is none { :at_bench } else { :awaiting_confirmation }
   }
@@ -125,7 +125,7 @@ fn stage_of(book: Notebook, step_count: Int, shortfall: Int) -> Stage {
 }
 
 fn work_on(book: Notebook, step: Size, planned: Targets, flow: Flow) -> Work {
-  weighing = book.weighings[step]
+  weighing = book.started[step].latest
 
   // A product that's still to be weighed will be judged by the limits as they are now.
   is_weighed = weighing.figures.recovered is not none

@@ -30,7 +30,7 @@ fn make(edit book: Notebook, move: Move) {
       book.ask(notebook.top_up(at, max(1, book.shortfall(at, 1_000) + extra)), 1_000)
       if move is :top_up(_) { _ = book.grant(1_000) }
     }
-    :send_back => book.send_back(max(0, book.weighings.size - 1), "Damp.")
+    :send_back => book.send_back(max(0, book.started.size - 1), "Damp.")
     :grant => { _ = book.grant(1_000) }
     :decline => { _ = book.close_request() }
     :take_back => { _ = book.take_back() }
@@ -41,8 +41,8 @@ fn make(edit book: Notebook, move: Move) {
 fn own_fraction(book: Notebook) -> F64 {
   var fraction = 1.0
   for at in 1..book.current_step() {
-    carried = book.weighings[at - 1].figures.recovered else 0
-    fraction *= min(1.0, F64(carried) / F64(book.weighings[at].figures.used))
+    carried = book.started[at - 1].latest.figures.recovered else 0
+    fraction *= min(1.0, F64(carried) / F64(book.started[at].latest.figures.used))
   }
 
   fraction

@@ -14,7 +14,7 @@ export mutation confirm(user: User, edit db: State, edit tx: Tx, seen: Seen<Entr
   spec was = (old db).saved_notebook(seen.value.student_id)
   spec is_valid = access.may_decide(old db, user, entry.student_id)
     and ledger.may_confirm(was, entry.step)
-    and was.weighings[entry.step] == entry.weighing
+    and was.started[entry.step].latest == entry.weighing
   claim if access.is_caller(user, old tx) { succeeds == is_valid }
   claim if succeeds {
     ledger.is_confirmed(db.saved_notebook(entry.student_id), entry.step)

@@ -35,7 +35,7 @@ fn Term.complete(edit self, details: Details, recovery: Int) {
   step = @book.current_step()
   @log(details, recovery, "")
   @book.confirm(step)
-  @record(@staff_id, step, :confirmed(@book.weighings[step].figures))
+  @record(@staff_id, step, :confirmed(@book.started[step].latest.figures))
 }
 
 fn Term.reach_stage(edit self, details: Details, story: Story) {

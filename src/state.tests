@@ -92,55 +92,56 @@ fn broken_by_staff(make_edit: fn(edit Notebook)) -> Text {
   broken_by("tom", :instructor, anns_notebook(), make_edit)
 }
 
-fn confirm_second(edit book: Notebook) { book.weighings[1].review = :confirmed }
+fn confirm_second(edit book: Notebook) { book.started[1].latest.review = :confirmed }
 
 test "nobody uses more than their confirmed product and granted top-ups" {
-  expect broken_by_ann(book => { book.weighings[1].figures.recovered = 499 }) == ""
-  expect broken_by_ann(book => { book.weighings[1].figures.used = 801 }).contains("uses more")
+  expect broken_by_ann(book => { book.started[1].latest.figures.recovered = 499 }) == ""
+  expect broken_by_ann(book => { book.started[1].latest.figures.used = 801 }).contains("uses more")
   expect broken_by_staff(book => book.top_ups.clear()).contains("uses more")
   expect broken_by_ann(book => {
-    book.weighings.push(book.weighings[1])
-    book.weighings[2].figures.used = 1
+    book.started.push(book.started[1])
+    book.started[2].latest.figures.used = 1
   }).contains("uses more")
 }
 
 test "steps are weighed and confirmed in order, even if a top-up would cover the next" {
   var covered = Notebook { ..with_product(0), top_ups: [top_up(1, 800)] }
-  started = copy anns_notebook().weighings[1]
-  expect broken_by("ann", :student, covered, book => book.weighings.push(started)) == ""
-  covered.weighings[0].review = :sent_back("Damp.")
-  expect broken_by("ann", :student, covered, book => book.weighings.push(started))
+  started = copy anns_notebook().started[1]
+  expect broken_by("ann", :student, covered, book => book.started.push(started)) == ""
+  covered.started[0].latest.review = :sent_back("Damp.")
+  expect broken_by("ann", :student, covered, book => book.started.push(started))
     .contains("in order")
 
   var drying = anns_notebook()
-  drying.weighings[1].figures.recovered = none
+  drying.started[1].latest.figures.recovered = none
   expect broken_by("tom", :assistant, drying, confirm_second).contains("in order")
 }
 
 test "a weighing meets its step's minimum and best yield" {
   rule = "a weighing meets its step's minimum and best yield"
   (used, recovered) = each((800, 600), (799, 1), (800, 601))
-  var started = copy anns_notebook().weighings[1]
-  started.figures = Figures { used, recovered }
-  expect broken_by("ann", :student, with_product(900), book => book.weighings.push(started))
+  var started = copy anns_notebook().started[1]
+  started.latest.figures = Figures { used, recovered }
+  expect broken_by("ann", :student, with_product(900), book => book.started.push(started))
     == if recovered == 600 { "" } else { rule }
 
   // Nobody brings targets of their own.
-  expect broken_by_ann(book => { book.weighings[1].targets.minimum = 700 }) == rule
-  expect broken_by_staff(book => { book.weighings[1].targets.best_yield = 700 }) == rule
+  expect broken_by_ann(book => { book.started[1].latest.targets.minimum = 700 }) == rule
+  expect broken_by_staff(book => { book.started[1].latest.targets.best_yield = 700 }) == rule
 }
 
 test "a started step's best yield never falls, even to the course's" {
   var book = anns_notebook()
   best_yield = each(599, 601)
-  book.weighings[1].targets.best_yield = best_yield
-  expect broken_by("ann", :student, book, it => { it.weighings[1].targets = second })
+  book.started[1].latest.targets.best_yield = best_yield
+  expect broken_by("ann", :student, book, it => { it.started[1].latest.targets = second })
     == if best_yield < 600 { "" } else { "a started step's best yield never falls" }
 }
 
 test "a weighing that has been drawn on never changes" {
-  expect broken_by_staff(book => { book.weighings[0].figures.recovered = 900 }).contains("drawn on")
-  expect broken_by_ann(book => book.weighings.truncate(1)).contains("drawn on")
+  expect broken_by_staff(book => { book.started[0].latest.figures.recovered = 900 })
+    .contains("drawn on")
+  expect broken_by_ann(book => book.started.truncate(1)).contains("drawn on")
 }
 
 test "a weighing that a top-up rests on doesn't change" {
@@ -149,8 +150,9 @@ test "a weighing that a top-up rests on doesn't change" {
     Notebook { ..with_product(700), top_ups: [top_up(1, 100)] },
   )
 
-  expect broken_by("tom", :instructor, book, it => { it.weighings[0].review = :sent_back("Damp.") })
-    == "a weighing that a top-up rests on doesn't change"
+  expect broken_by("tom", :instructor, book, it => {
+    it.started[0].latest.review = :sent_back("Damp.")
+  }) == "a weighing that a top-up rests on doesn't change"
 }
 
 test "only staff confirm or grant, and not for themselves" {
@@ -160,12 +162,12 @@ test "only staff confirm or grant, and not for themselves" {
   expect broken_by("bo", :student, anns_notebook(), confirm_second).contains("only staff")
   expect broken_by_ann(book => book.top_ups.push(top_up(2, 50))).contains("only staff")
   expect broken_by("ann", role, with_product(700), book => {
-    book.weighings[0].review = :unconfirmed
+    book.started[0].latest.review = :unconfirmed
   }).contains("only staff")
 }
 
 test "only the student writes their figures and requests" {
-  expect broken_by_staff(book => { book.weighings[1].figures.recovered = 1 })
+  expect broken_by_staff(book => { book.started[1].latest.figures.recovered = 1 })
     .contains("only the student")
   expect broken_by_staff(book => { book.request = top_up(2, 50) }).contains("only the student")
 }
@@ -213,8 +215,8 @@ test "an issue only grows, until step 1 is confirmed" {
   issued = each(1_799, 1_801)
   expect broken_by("tom", :instructor, book, it => { it.issued = issued }) == rule
 
-  book.weighings.truncate(1)
-  book.weighings[0].review = :sent_back("Damp.")
+  book.started.truncate(1)
+  book.started[0].latest.review = :sent_back("Damp.")
   expect broken_by("tom", :instructor, book, it => { it.issued = issued })
     == if issued > 1_800 { "" } else { rule }
 }

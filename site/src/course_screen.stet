@@ -109,7 +109,9 @@ view StepSummary(link: Link, children: view()) {
     <div class="step-name">
       <h3>{@step.title}</h3>
       <p class="muted">"{link.material} → {@step.product}"</p>
-      if @step.runs_allowed > 1 { <span class="badge">"{@step.runs_allowed} runs allowed"</span> }
+      if @step.runs_allowed > 1 {
+        <span class="badge">"{@step.runs_allowed} runs allowed"</span>
+      }
     </div>
     <dl class="figures">
       <div><dt>"Lab day"</dt><dd>{@step.day.map(day => locale.date(day)) else "Not set"}</dd></div>
