@@ -3,8 +3,14 @@
 import ../share/amounts { Targets }
 import ./notebook { Figures, Notebook }
 
+// Whether this step's latest run is confirmed.
 pub spec fn is_confirmed(book: Notebook, step: Int) -> Bool {
   0 <= step < book.started.size and book.started[step].latest.review is :confirmed
+}
+
+pub spec fn runs_confirmed(book: Notebook, step: Int) -> Int {
+  runs = book.started.get(step) else return 0
+  runs.earlier.size + if is_confirmed(book, step) { 1 } else { 0 }
 }
 
 // Whether this is the step to start now.
@@ -12,7 +18,7 @@ pub spec fn is_next(book: Notebook, step: Int) -> Bool {
   step == book.started.size and (step == 0 or is_confirmed(book, step - 1))
 }
 
-// Whether this step has been started, and its student may still correct it.
+// Whether this step has been started, and its student may still correct its latest run.
 pub spec fn is_open(book: Notebook, step: Int) -> Bool {
   step >= 0 and step == book.started.size - 1 and not is_confirmed(book, step)
 }
@@ -24,14 +30,12 @@ pub spec fn stays_within(book: Notebook, count: Int) -> Bool {
     and every top_up in book.top_ups { top_up.step < count }
 }
 
-// The first issue, or else the confirmed product of the step before.
+// The first issue, or else the confirmed products of the step before.
 pub spec fn carried(book: Notebook, step: Int) -> Int {
   if step == 0 { return book.issued }
-  if is_confirmed(book, step - 1) {
-    book.started[step - 1].latest.figures.recovered else 0
-  } else {
-    0
-  }
+  runs = book.started.get(step - 1) else return 0
+  latest = if is_confirmed(book, step - 1) { runs.latest.figures.recovered else 0 } else { 0 }
+  runs.earlier.sum(weighing => weighing.figures.recovered else 0) + latest
 }
 
 pub spec fn granted(book: Notebook, step: Int) -> Int {
@@ -41,14 +45,21 @@ pub spec fn granted(book: Notebook, step: Int) -> Int {
 // All that the student may use in a step.
 pub spec fn supply(book: Notebook, step: Int) -> Int { carried(book, step) + granted(book, step) }
 
+// What its confirmed runs have left of that.
+pub spec fn left(book: Notebook, step: Int) -> Int {
+  runs = book.started.get(step) else return supply(book, step)
+  latest = if is_confirmed(book, step) { runs.latest.figures.used } else { 0 }
+  supply(book, step) - runs.earlier.sum(weighing => Int(weighing.figures.used)) - latest
+}
+
 pub spec fn is_within_best_yield(figures: Figures, targets: Targets) -> Bool {
   (figures.recovered else 0) * targets.minimum <= figures.used * targets.best_yield
 }
 
-// Whether a step that's under way allowed these figures when it was last logged.
+// Whether a run that's under way allowed these figures when it was last logged.
 pub spec fn was_promised(book: Notebook, step: Int, figures: Figures) -> Bool {
   is_open(book, step)
-    and book.started[step].latest.targets.minimum <= figures.used <= supply(book, step)
+    and book.started[step].latest.targets.minimum <= figures.used <= left(book, step)
     and is_within_best_yield(figures, book.started[step].latest.targets)
 }
 
@@ -57,7 +68,7 @@ pub spec fn was_promised(book: Notebook, step: Int, figures: Figures) -> Bool {
 // A step starts under the course's targets. After that, it's enough to meet either those or the
 // weighing's own, and the student may always keep to what they used.
 pub spec fn may_log(book: Notebook, step: Int, figures: Figures, planned: Targets) -> Bool {
-  if figures.used > supply(book, step) { return false }
+  if figures.used > left(book, step) { return false }
   is_enough = figures.used >= planned.minimum
   is_possible = is_within_best_yield(figures, planned)
   if not is_open(book, step) {
@@ -67,6 +78,27 @@ pub spec fn may_log(book: Notebook, step: Int, figures: Figures, planned: Target
   earlier = book.started[step].latest
   (is_enough or figures.used >= earlier.targets.minimum or figures.used >= earlier.figures.used)
     and (is_possible or is_within_best_yield(figures, earlier.targets))
+}
+
+// This leaves out whether there's enough material.
+pub spec fn may_run_again(book: Notebook, step: Int, allowed: Int) -> Bool {
+  step == book.started.size - 1
+    and is_confirmed(book, step)
+    and runs_confirmed(book, step) < allowed
+    and book.request is none
+    and every top_up in book.top_ups { top_up.step != step + 1 }
+}
+
+pub spec fn may_start_run(
+  book: Notebook,
+  step: Int,
+  figures: Figures,
+  planned: Targets,
+  allowed: Int,
+) -> Bool {
+  may_run_again(book, step, allowed)
+    and planned.minimum <= figures.used <= left(book, step)
+    and is_within_best_yield(figures, planned)
 }
 
 pub spec fn may_confirm(book: Notebook, step: Int) -> Bool {

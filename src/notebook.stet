@@ -1,10 +1,12 @@
 // One student's notebook, and each change that can be made to it. Who may make a change is decided
-// in access.stet. A step is known here by its position in the chain, from 0.
+// in access.stet. A step is known here by its position in the chain, and a run by its position in
+// its step, both from 0.
 part notebook_top_ups
 
 import calls
 import server/store
 import ../share/amounts { Marks, Milligrams, Portion, Targets, mg }
+import ../share/plan { RunsAllowed }
 import ./ledger
 
 pub type Note = Text where it.char_count() <= 300, "Keep the note to 300 characters."
@@ -23,6 +25,8 @@ pub data Weighing { figures: Figures, targets: Targets, logged_at: Moment, revie
 // A step's weighings, one for each time that it has been run. Only the latest can still change.
 pub data Runs { earlier: List<Weighing> = [], latest: Weighing }
   where earlier.all(weighing => weighing.review is :confirmed)
+
+pub fn Runs.all(self) -> List<Weighing> { @earlier + [@latest] }
 
 // The least that a student may use in a step, and the targets that their yield is judged by.
 pub data Limits { least: Portion, targets: Targets }
@@ -68,21 +72,36 @@ pub fn Notebook.current_step(self) -> Size {
   if is_open { @started.size - 1 } else { @started.size }
 }
 
-// What the student brings to a step, which is nothing until the step before it is confirmed.
-pub fn Notebook.carried_into(self, step: Size) -> Milligrams {
+pub fn Notebook.confirmed_runs(self, step: Size) -> List<Weighing> {
+  runs = @started.get(step) else return []
+  if runs.latest.review is :confirmed { runs.all() } else { runs.earlier }
+}
+
+// A step's first run that isn't confirmed, which may not have been started.
+pub fn Notebook.current_run(self, step: Size) -> Size {
+  claim result == ledger.runs_confirmed(self, step)
+
+  @confirmed_runs(step).size
+}
+
+// What the student brings to a step: the pool of the confirmed products of the step before.
+pub fn Notebook.carried_into(self, step: Size) -> Int {
+  claim result == ledger.carried(self, step)
+
   if step == 0 { return @issued }
-  previous = @started.get(step - 1)?.latest else return 0
-  if previous.review is :confirmed { previous.figures.recovered else 0 } else { 0 }
+  @confirmed_runs(step - 1).sum(weighing => weighing.figures.recovered else 0)
 }
 
 pub fn Notebook.granted_for(self, step: Size) -> Int {
   @top_ups.sum(top_up => if top_up.step == step { top_up.amount } else { 0 })
 }
 
+// The most that a step's current run may use.
 pub fn Notebook.available_for(self, step: Size) -> Int {
-  claim result == ledger.supply(self, step)
+  claim result == ledger.left(self, step)
 
-  @carried_into(step) + @granted_for(step)
+  spent = @confirmed_runs(step).sum(weighing => Int(weighing.figures.used))
+  @carried_into(step) + @granted_for(step) - spent
 }
 
 pub fn Notebook.is_locked(self, step: Size) -> Bool { step + 1 < @started.size }
@@ -96,16 +115,17 @@ pub fn Notebook.steps_reached(self) -> Int {
   max(@started.size, max(supplied, asked))
 }
 
-// A larger issue reaches a student until their first step is confirmed. Once saved, it's theirs.
+// A larger issue reaches a student until their first run is confirmed. Once saved, it's theirs.
 pub fn Notebook.receive_issue(edit self, amount: Milligrams) {
-  if @current_step() == 0 { @issued = max(@issued, amount) }
+  if @current_step() == 0 and @current_run(0) == 0 { @issued = max(@issued, amount) }
 }
 
-// What a step's figures have to meet, given the course's targets for it. Once it has been started,
-// a change to those reaches the student only where it's in their favor.
+// What a step's current run has to meet, given the course's targets for it. Once it has been
+// started, a change to those reaches the student only where it's in their favor.
 pub fn Notebook.limits_for(self, step: Size, planned: Targets) -> Limits {
-  weighing = @started.get(step)?.latest
-    else return Limits { least: planned.minimum, targets: planned }
+  unstarted = Limits { least: planned.minimum, targets: planned }
+  weighing = @started.get(step)?.latest else return unstarted
+  if weighing.review is :confirmed { return unstarted }
   kept = weighing.targets
   gives_more = planned.best_yield * kept.minimum > kept.best_yield * planned.minimum
   Limits {
@@ -114,7 +134,7 @@ pub fn Notebook.limits_for(self, step: Size, planned: Targets) -> Limits {
   }
 }
 
-// Starts the current step, or corrects its figures. `planned` is what the course asks now.
+// Starts the current step, or corrects its latest run. `planned` is what the course asks now.
 pub fn Notebook.log(edit self, step: Size, figures: Figures, planned: Targets, now: Moment) {
   claim succeeds == ledger.may_log(old self, step, figures, planned)
   claim if succeeds {
@@ -148,12 +168,65 @@ pub fn Notebook.log(edit self, step: Size, figures: Figures, planned: Targets, n
   }
 }
 
+// Why the student can't start another run of this step, however much they have left for it.
+pub fn Notebook.bar_to_another_run(self, step: Size, allowed: RunsAllowed) -> Text? {
+  claim (result is none) == ledger.may_run_again(self, step, allowed)
+
+  runs = @started.get(step) else return "That step hasn't been started."
+  if @is_locked(step) {
+    return "Step {step + 2} has been started, so this can't be run again."
+  }
+
+  if runs.latest.review is not :confirmed { return "Your latest run has to be confirmed first." }
+  if @current_run(step) >= allowed {
+    return "This step allows {allowed.with_noun("run", "runs")}."
+  }
+
+  if @request is not none { return "Withdraw your top-up request first." }
+  if @top_ups.any(top_up => top_up.step == step + 1) {
+    return "Step {step + 2} has a top-up. Ask an assistant to take that back first."
+  }
+
+  none
+}
+
+// Starts another run of a step, which locks the one before it.
+pub fn Notebook.run_again(
+  edit self,
+  step: Size,
+  figures: Figures,
+  planned: Targets,
+  allowed: RunsAllowed,
+  now: Moment,
+) {
+  claim succeeds == ledger.may_start_run(old self, step, figures, planned, allowed)
+  claim if succeeds {
+    was = (old self).started[step]
+    @started[step].earlier == was.earlier + [was.latest]
+      and @started[step].latest
+        == Weighing { figures, targets: planned, logged_at: now, review: :unconfirmed }
+  }
+
+  // It takes nothing from the pool that the student has, but the step is theirs to finish again.
+  claim if succeeds {
+    ledger.carried(self, step + 1) == ledger.carried(old self, step + 1)
+      and ledger.is_open(self, step)
+  }
+
+  if @bar_to_another_run(step, allowed) is some(reason) { fail calls.invalid(reason) }
+  @check_amount_used(step, figures.used, planned.minimum)
+  check_amount_recovered(figures, planned)
+  latest = Weighing { figures, targets: planned, logged_at: now, review: :unconfirmed }
+  @started[step] = Runs { earlier: @started[step].all(), latest }
+}
+
 pub fn Notebook.confirm(edit self, step: Size) {
   claim succeeds == ledger.may_confirm(old self, step)
 
-  // The next step can then use just what was weighed.
+  // The next step's pool grows by just what was weighed.
   claim if succeeds {
-    (old self).started[step].latest.figures.recovered == ledger.carried(self, step + 1)
+    (old self).started[step].latest.figures.recovered
+      == ledger.carried(self, step + 1) - ledger.carried(old self, step + 1)
   }
 
   @check_is_unlocked(step)

@@ -90,6 +90,86 @@ test "a notebook that was saved before there were runs has one for each of its s
   expect Notebook.upgrade(saved) == book
 }
 
+// ## Running a step again
+
+pub fn rerun(
+  edit book: Notebook,
+  step: Size,
+  used: Int,
+  recovered: Milligrams?,
+  targets: Targets,
+  allowed: RunsAllowed = 2,
+) {
+  book.run_again(step, Figures { used, recovered }, targets, allowed, Moment.epoch())
+}
+
+// The first run has made 600 mg, and left 1,000 mg of the issue.
+pub fn with_enough_left() -> Notebook {
+  var book = Notebook { issued: 2_000 }
+  write(edit book, 0, 1_000, 600, first)
+  book.confirm(0)
+  book
+}
+
+test "another run draws on what's left, and has its own minimum and best yield" {
+  var book = with_enough_left()
+  expect rerun(edit book, 0, 999, 700, first) fails e
+    and e.message == "This step needs at least 1,000 mg."
+  expect rerun(edit book, 0, 1_001, 700, first) fails e
+    and e.message == "You only have 1,000 mg to use."
+  expect rerun(edit book, 0, 1_000, 1_201, first) fails e and e.message.contains("at most 1,200 mg")
+
+  // The first run's targets were easier, but they were that run's alone.
+  expect rerun(edit book, 0, 1_000, 700, Targets { minimum: 1_001, best_yield: 1_200 }) fails _
+  expect rerun(edit book, 0, 1_000, 700, Targets { minimum: 1_000, best_yield: 699 }) fails _
+  rerun(edit book, 0, 1_000, 1_200, first)
+}
+
+test "a step is current again until its new run is confirmed, and its products are then pooled" {
+  var book = with_enough_left()
+  rerun(edit book, 0, 1_000, 700, first)
+  expect book.current_step() == 0 and book.carried_into(1) == 600
+  expect write(edit book, 1, 600, none, Targets { minimum: 600, best_yield: 600 }) fails e
+    and e.message == "Step 1 has to be confirmed first."
+  expect rerun(edit book, 0, 1_000, 700, first, allowed: 3) fails e
+    and e.message == "Your latest run has to be confirmed first."
+  book.confirm(0)
+  expect write(edit book, 1, 1_301, none, second) fails e
+    and e.message == "You only have 1,300 mg to use."
+  write(edit book, 1, 1_300, none, second)
+}
+
+test "only the last step that was started is run again, as often as it allows" {
+  var book = Notebook { issued: 5_000 }
+  expect rerun(edit book, 0, 1_000, 900, first) fails e
+    and e.message.contains("hasn't been started")
+  write(edit book, 0, 1_000, 900, first)
+  book.confirm(0)
+  var moved_on = copy book
+  write(edit moved_on, 1, 800, none, second)
+  expect rerun(edit moved_on, 0, 1_000, 900, first) fails e
+    and e.message == "Step 2 has been started, so this can't be run again."
+
+  allowed = each(1, 2, 3)
+  for _ in 1..allowed {
+    rerun(edit book, 0, 1_000, 900, first, allowed: allowed)
+    book.confirm(0)
+  }
+
+  expect rerun(edit book, 0, 1_000, 900, first, allowed: allowed) fails e
+    and e.message.starts_with("This step allows {allowed} run")
+  expect book.available_for(0) == 5_000 - 1_000 * allowed and book.carried_into(1) == 900 * allowed
+}
+
+test "a raised issue doesn't reach a second run, even one that's sent back" {
+  var book = with_enough_left()
+  rerun(edit book, 0, 1_000, 500, first)
+  if each(true, false) { book.send_back(0, "Still damp.") }
+  book.receive_issue(3_000)
+  expect write(edit book, 0, 1_001, 500, first) fails e
+    and e.message == "You only have 1,000 mg to use."
+}
+
 // ## Top-ups
 
 pub fn top_up(step: Size, amount: Portion) -> TopUp {

@@ -1,18 +1,31 @@
 // What `State.rules` asks of every change to a notebook. These don't use the notebook's own
 // methods, so that a mistake in one of those can't get into the rule that's meant to catch it.
 import ../share/plan { Step }
-import ./notebook { Notebook, Weighing }
+import ./notebook { Notebook, Runs, Weighing }
 
+// A step's runs together use no more than its supply.
 pub fn is_within_supply(book: Notebook) -> Bool {
   every step in 0..book.started.size {
-    product = if step == 0 { book.issued } else { confirmed_product(book.started[step - 1].latest) }
+    product = if step == 0 { book.issued } else { confirmed_product(book.started[step - 1]) }
     granted = book.top_ups.sum(top_up => if top_up.step == step { top_up.amount } else { 0 })
-    book.started[step].latest.figures.used <= product + granted
+    Runs { earlier, latest } = book.started[step]
+    earlier.sum(weighing => Int(weighing.figures.used)) + latest.figures.used <= product + granted
   }
 }
 
-fn confirmed_product(weighing: Weighing) -> Int {
-  if weighing.review is :confirmed { weighing.figures.recovered else 0 } else { 0 }
+fn confirmed_product(runs: Runs) -> Int {
+  latest = if runs.latest.review is :confirmed { runs.latest.figures.recovered else 0 } else { 0 }
+  runs.earlier.sum(weighing => weighing.figures.recovered else 0) + latest
+}
+
+fn run_at(book: Notebook, step: Int, run: Int) -> Weighing? {
+  runs = try book.started.get(step)
+  if run == runs.earlier.size { runs.latest } else { runs.earlier.get(run) }
+}
+
+// What `other` has in the place of this step's latest run in `book`.
+fn same_run(other: Notebook, book: Notebook, step: Int) -> Weighing? {
+  run_at(other, step, book.started[step].earlier.size)
 }
 
 // No step is started until the one before it is confirmed, which takes both of its figures.
@@ -31,7 +44,7 @@ pub fn is_in_order(book: Notebook) -> Bool {
 pub fn logs_within_targets(was: Notebook, now: Notebook, steps: [Step]) -> Bool {
   every step in 0..now.started.size {
     Weighing { figures, targets, .. } = now.started[step].latest
-    (earlier, planned) = (was.started.get(step)?.latest, steps.get(step)?.details.targets)
+    (earlier, planned) = (same_run(was, now, step), steps.get(step)?.details.targets)
     is_enough = (planned is some(asked) and figures.used >= asked.minimum)
       or (earlier is some(kept) and figures.used >= min(kept.targets.minimum, kept.figures.used))
     is_valid = (planned == targets or earlier?.targets == targets)
@@ -41,30 +54,48 @@ pub fn logs_within_targets(was: Notebook, now: Notebook, steps: [Step]) -> Bool 
   }
 }
 
-// A milligram that has gone into a step is never worth less product than it was.
+// A milligram that has gone into a run is never worth less product than it was.
 pub fn keeps_its_best_yields(was: Notebook, now: Notebook) -> Bool {
-  every step in 0..min(was.started.size, now.started.size) {
-    (earlier, later) = (was.started[step].latest.targets, now.started[step].latest.targets)
+  every step in 0..now.started.size {
+    later = now.started[step].latest.targets
+    earlier = same_run(was, now, step)?.targets else later
     later.best_yield * earlier.minimum >= earlier.best_yield * later.minimum
   }
 }
 
-// Every weighing but the last has been drawn on. The last can't be removed, or it would unlock one.
+// Every run but the last is locked, just as it was. The last can't be removed, or it would unlock
+// one. So the other rules only have to look at each step's latest run.
 pub fn keeps_what_was_drawn_on(was: Notebook, now: Notebook) -> Bool {
-  now.started.size >= was.started.size and every step in 0..was.started.size - 1 {
-    now.started[step].latest == was.started[step].latest
+  now.started.size >= was.started.size and every step in 0..now.started.size {
+    runs = now.started[step]
+    if was.started.get(step) is not some(before) {
+      runs.earlier.is_empty()
+    } else if step + 1 < now.started.size {
+      runs == before
+    } else {
+      runs.earlier == before.earlier or runs.earlier == before.earlier + [before.latest]
+    }
   }
 }
 
-// A top-up is the same compound as the product that it makes up. If that were weighed again, the
-// balance would take both for the student's own.
+// A step gains a run only if the course allows it, and no request is waiting.
+pub fn reruns_as_allowed(was: Notebook, now: Notebook, steps: [Step]) -> Bool {
+  every step in 0..min(was.started.size, now.started.size) {
+    run = now.started[step].earlier.size
+    run == was.started[step].earlier.size
+      or (was.request is none and run < (steps.get(step)?.details.runs_allowed else 0))
+  }
+}
+
+// A top-up is the same compound as the product that it makes up. If that were weighed again, or
+// pooled with another run's, the balance would take both for the student's own.
 pub fn keeps_what_was_topped_up(was: Notebook, now: Notebook) -> Bool {
   every step in 0..was.started.size {
     is_topped_up =
       now.request?.step == step + 1 or now.top_ups.any(top_up => top_up.step == step + 1)
     not is_topped_up
       or was.started[step].latest.review is not :confirmed
-      or now.started.get(step)?.latest == was.started[step].latest
+      or now.started.get(step) == was.started[step]
   }
 }
 
@@ -76,7 +107,7 @@ pub fn decides_nothing(was: Notebook, now: Notebook) -> Bool {
 fn has_confirmed_of(book: Notebook, other: Notebook) -> Bool {
   every step in 0..other.started.size {
     other.started[step].latest.review is not :confirmed
-      or book.started.get(step)?.latest == other.started[step].latest
+      or same_run(book, other, step) == other.started[step].latest
   }
 }
 
@@ -85,7 +116,8 @@ pub fn writes_nothing(was: Notebook, now: Notebook) -> Bool {
   (now.request is none or now.request == was.request)
     and now.started.size == was.started.size
     and every step in 0..was.started.size {
-      now.started[step].latest.figures == was.started[step].latest.figures
+      now.started[step].earlier.size == was.started[step].earlier.size
+        and now.started[step].latest.figures == was.started[step].latest.figures
     }
 }
 
@@ -115,9 +147,9 @@ pub fn keeps_started_top_ups(was: Notebook, now: Notebook) -> Bool {
   }
 }
 
-// The issue never falls, and is settled while the first step is confirmed or locked.
+// The issue never falls, and is settled while the first run is confirmed or locked.
 pub fn keeps_its_issue(was: Notebook, now: Notebook) -> Bool {
-  is_settled = was.started.size > 1 or was.started.first()?.latest.review == :confirmed
+  is_settled = was.started.size > 1 or run_at(was, 0, 0)?.review == :confirmed
   if is_settled { now.issued == was.issued } else { now.issued >= was.issued }
 }
 

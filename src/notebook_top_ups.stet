@@ -1,10 +1,10 @@
 // Asking the stockroom for more starting material, and its answers.
 part of notebook
 
-// The smallest top-up that would let this step start. It's 0 for a student who has enough.
+// The smallest top-up that would let a step's next run start. It's 0 for a student who has enough.
 pub fn Notebook.shortfall(self, step: Size, minimum: Portion) -> Milligrams {
-  claim ledger.supply(self, step) + result >= minimum
-  claim every less in 0..result { ledger.supply(self, step) + less < minimum }
+  claim ledger.left(self, step) + result >= minimum
+  claim every less in 0..result { ledger.left(self, step) + less < minimum }
 
   max(0, minimum - @available_for(step))
 }

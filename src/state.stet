@@ -11,7 +11,8 @@ import ./notebook { Notebook }
 import ./notebook_rules {
   asks_at_the_price, charges_as_agreed, decides_nothing, is_in_order, is_within_supply,
   keeps_its_best_yields, keeps_its_issue, keeps_its_steps, keeps_started_top_ups,
-  keeps_what_was_drawn_on, keeps_what_was_topped_up, logs_within_targets, writes_nothing,
+  keeps_what_was_drawn_on, keeps_what_was_topped_up, logs_within_targets, reruns_as_allowed,
+  writes_nothing,
 }
 import ./roles { Role }
 
@@ -113,6 +114,11 @@ pub State is saved_state.Stored {
     kept_locks = tx.keeps_rule("a weighing that has been drawn on never changes", stays_locked)
     proved require kept_locks
 
+    as_allowed =
+      all_edits(before, after, (_, was, now) => reruns_as_allowed(was, now, course.steps))
+    kept_runs = tx.keeps_rule("a step is run again only as the course allows", as_allowed)
+    proved require kept_runs
+
     stays_apart = all_edits(before, after, (_, was, now) => keeps_what_was_topped_up(was, now))
     kept_apart = tx.keeps_rule("a weighing that a top-up rests on doesn't change", stays_apart)
     proved require kept_apart
@@ -142,7 +148,7 @@ pub State is saved_state.Stored {
     proved require kept_top_ups
 
     issue_stays = all_edits(before, after, (_, was, now) => keeps_its_issue(was, now))
-    kept_settled = tx.keeps_rule("an issue only grows, until step 1 is confirmed", issue_stays)
+    kept_settled = tx.keeps_rule("an issue only grows, until a run is confirmed", issue_stays)
     proved require kept_settled
 
     // This walks every notebook, but only when an instructor changes the steps.
@@ -214,7 +220,7 @@ pub spec fn State.saved_notebook(self, id: Text) -> Notebook { opened(@notebooks
 // The same, once it has the course's latest issue.
 pub spec fn State.current_notebook(self, id: Text) -> Notebook {
   book = @saved_notebook(id)
-  is_at_first = ledger.is_next(book, 0) or ledger.is_open(book, 0)
+  is_at_first = book.started.size <= 1 and ledger.runs_confirmed(book, 0) == 0
   if is_at_first {
     Notebook { ..book, issued: max(book.issued, @course.issue()) }
   } else {

@@ -1,9 +1,12 @@
 // These tests break each rule in `State.rules` on purpose. The mutations never do, so nothing else
 // would notice if a rule were weakened or removed.
-import ../share/amounts { Marks }
-import ../share/plan { Step }
+import ../share/amounts { Marks, Targets }
+import ../share/plan { Details, Step }
 import ./course { step }
-import ./notebook { Figures, TopUp, second, top_up, with_product, write }
+import ./notebook {
+  Figures, Runs, TopUp, Weighing, first, rerun, second, top_up, with_enough_left, with_product,
+  write,
+}
 
 // Returns whether the rules let `user_id` make this edit.
 fn is_allowed(user_id: Str, role: Int = 0, make_edit: fn(edit State)) -> Bool {
@@ -58,7 +61,10 @@ const some_event = Event {
 fn three_steps() -> Course {
   Course {
     steps: [
-      Step { id: "a", details: step("Acetylation", "amide", 1_000, 1_200, 1) },
+      Step {
+        id: "a",
+        details: Details { ..step("Acetylation", "amide", 1_000, 1_200, 1), runs_allowed: 2 },
+      },
       Step { id: "b", details: step("Oxidation", "acid", 800, 600, 1.5) },
       Step { id: "c", details: step("Esterification", "ester", 300, 360, 2) },
     ],
@@ -209,8 +215,8 @@ test "a top-up stays once its step has started, even if it wasn't needed" {
   expect broken_by("tom", :instructor, book, it => it.top_ups.truncate(1)).contains("top-up stays")
 }
 
-test "an issue only grows, until step 1 is confirmed" {
-  rule = "an issue only grows, until step 1 is confirmed"
+test "an issue only grows, until a run is confirmed" {
+  rule = "an issue only grows, until a run is confirmed"
   var book = Notebook { ..each(with_product(700), anns_notebook()), issued: 1_800 }
   issued = each(1_799, 1_801)
   expect broken_by("tom", :instructor, book, it => { it.issued = issued }) == rule
@@ -220,6 +226,91 @@ test "an issue only grows, until step 1 is confirmed" {
   expect broken_by("tom", :instructor, book, it => { it.issued = issued })
     == if issued > 1_800 { "" } else { rule }
 }
+
+// ## Runs
+
+// Adds a run to the last step that was started, with none of the notebook's checks.
+fn add_run(edit book: Notebook, used: Int) {
+  edit runs = book.started[book.started.size - 1]
+  latest = Weighing {
+    ..runs.latest,
+    figures: Figures { used, recovered: 100 },
+    review: :unconfirmed,
+  }
+
+  runs = Runs { earlier: runs.all(), latest }
+}
+
+fn in_second_run() -> Notebook {
+  var book = with_enough_left()
+  rerun(edit book, 0, 1_000, 700, first)
+  book
+}
+
+test "a step's runs together use no more than its supply, and the next no more than their pool" {
+  expect broken_by("ann", :student, with_enough_left(), book => add_run(edit book, 1_000)) == ""
+  expect broken_by("ann", :student, with_enough_left(), book => add_run(edit book, 1_001))
+    .contains("uses more")
+
+  var book = in_second_run()
+  book.confirm(0)
+  write(edit book, 1, 800, none, second)
+  used = each(1_300, 1_301)
+  expect broken_by("ann", :student, book, it => { it.started[1].latest.figures.used = used })
+    == if used == 1_300 { "" } else { "nobody uses more than their product and top-ups" }
+}
+
+test "a new run meets the course's targets, and not those of the run before" {
+  var book = with_enough_left()
+  book.started[0].latest.targets = Targets { minimum: 900, best_yield: 1_200 }
+  expect broken_by("ann", :student, book, it => add_run(edit it, 1_000)).contains("minimum")
+  used = each(999, 1_000)
+  broken = broken_by("ann", :student, book, it => {
+    add_run(edit it, used)
+    it.started[0].latest.targets = first
+  })
+
+  expect broken
+    == if used == 1_000 { "" } else { "a weighing meets its step's minimum and best yield" }
+}
+
+test "a run never changes once a later one has been started" {
+  (user_id, role) = each(("ann", Role.student), ("tom", Role.instructor))
+  expect broken_by(user_id, role, in_second_run(), book => {
+    book.started[0].earlier[0].figures.recovered = 601
+  }).contains("drawn on")
+
+  expect broken_by(user_id, role, in_second_run(), book => { book = with_enough_left() })
+    .contains("drawn on")
+  expect broken_by(user_id, role, with_enough_left(), book => {
+    book.started[0].latest.figures.recovered = 601
+    add_run(edit book, 1_000)
+  }).contains("drawn on")
+
+  expect broken_by(user_id, role, Notebook {}, book => { book = in_second_run() })
+    .contains("drawn on")
+}
+
+test "a step is run again only as the course allows, and only by its student" {
+  rule = "a step is run again only as the course allows"
+  var twice = Notebook { ..in_second_run(), issued: 3_000 }
+  twice.confirm(0)
+  expect broken_by("ann", :student, twice, book => add_run(edit book, 1_000)) == rule
+
+  asking = Notebook { ..with_enough_left(), request: top_up(1, 200) }
+  expect broken_by("ann", :student, asking, book => add_run(edit book, 1_000)) == rule
+  granted = Notebook { ..with_enough_left(), top_ups: [top_up(1, 200)] }
+  expect broken_by("ann", :student, granted, book => add_run(edit book, 1_000)).contains("rests on")
+  expect broken_by("tom", :instructor, with_enough_left(), book => add_run(edit book, 1_000))
+    .contains("only the student")
+}
+
+test "a second run doesn't reopen the issue" {
+  var book = Notebook { ..in_second_run(), issued: 1_999, top_ups: [top_up(0, 1)] }
+  expect broken_by("ann", :student, book, it => { it.issued = 2_000 }).contains("issue only grows")
+}
+
+// ## The course and the history
 
 test "a step that somebody has reached keeps its place" {
   var before = State { course: three_steps() }
