@@ -71,7 +71,7 @@ export mutation ask_for_top_up(
   spec is_valid = (old db).may_write(user.id, (old tx).now)
     and steps.find_where(it => it.id == step_id) is some(at)
     and seen_price.value == steps[at].details.price
-    and ledger.may_ask(was, at, wanted.amount, steps[at].details.targets.minimum)
+    and ledger.may_ask(was, at, 0, wanted.amount, steps[at].details.targets.minimum, 1)
   claim if access.is_caller(user, old tx) { succeeds == is_valid }
   claim if succeeds {
     db.saved_notebook(tx.user_id).request?.amount == wanted.amount

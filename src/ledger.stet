@@ -45,11 +45,22 @@ pub spec fn granted(book: Notebook, step: Int) -> Int {
 // All that the student may use in a step.
 pub spec fn supply(book: Notebook, step: Int) -> Int { carried(book, step) + granted(book, step) }
 
-// What its confirmed runs have left of that.
+// What the step's first unconfirmed run may use of that. It can't have a later run's top-up.
 pub spec fn left(book: Notebook, step: Int) -> Int {
-  runs = book.started.get(step) else return supply(book, step)
+  run = runs_confirmed(book, step)
+  topped_up = book.top_ups.sum(it => if it.step == step and it.run <= run { it.amount } else { 0 })
+  carried(book, step) + topped_up - spent(book, step)
+}
+
+// What the step's confirmed runs have used.
+pub spec fn spent(book: Notebook, step: Int) -> Int {
+  runs = book.started.get(step) else return 0
   latest = if is_confirmed(book, step) { runs.latest.figures.used } else { 0 }
-  supply(book, step) - runs.earlier.sum(weighing => Int(weighing.figures.used)) - latest
+  runs.earlier.sum(weighing => Int(weighing.figures.used)) + latest
+}
+
+pub spec fn is_topped_up(book: Notebook, step: Int, run: Int) -> Bool {
+  any top_up in book.top_ups { top_up.step == step and top_up.run == run }
 }
 
 pub spec fn is_within_best_yield(figures: Figures, targets: Targets) -> Bool {
@@ -84,7 +95,7 @@ pub spec fn may_log(book: Notebook, step: Int, figures: Figures, planned: Target
 pub spec fn may_run_again(book: Notebook, step: Int, allowed: Int) -> Bool {
   step == book.started.size - 1
     and is_confirmed(book, step)
-    and runs_confirmed(book, step) < allowed
+    and (runs_confirmed(book, step) < allowed or is_topped_up(book, step, runs_confirmed(book, step)))
     and book.request is none
     and every top_up in book.top_ups { top_up.step != step + 1 }
 }
@@ -92,11 +103,13 @@ pub spec fn may_run_again(book: Notebook, step: Int, allowed: Int) -> Bool {
 pub spec fn may_start_run(
   book: Notebook,
   step: Int,
+  run: Int,
   figures: Figures,
   planned: Targets,
   allowed: Int,
 ) -> Bool {
   may_run_again(book, step, allowed)
+    and run == runs_confirmed(book, step)
     and planned.minimum <= figures.used <= left(book, step)
     and is_within_best_yield(figures, planned)
 }
@@ -111,20 +124,34 @@ pub spec fn may_send_back(book: Notebook, step: Int) -> Bool {
   step >= 0
     and step == book.started.size - 1
     and book.started[step].latest.review is not :sent_back(_)
+    and not is_topped_up(book, step, book.started[step].earlier.size + 1)
     and book.request is none
     and every top_up in book.top_ups { top_up.step != step + 1 }
 }
 
-pub spec fn may_ask(book: Notebook, step: Int, amount: Int, minimum: Int) -> Bool {
-  is_next(book, step)
+pub spec fn may_ask(
+  book: Notebook,
+  step: Int,
+  run: Int,
+  amount: Int,
+  minimum: Int,
+  allowed: Int,
+) -> Bool {
+  (is_next(book, step) or may_run_again(book, step, allowed))
+    and run == runs_confirmed(book, step)
     and book.request is none
-    and 0 < minimum - supply(book, step) <= amount <= minimum
+    and 0 < minimum - left(book, step) <= amount <= minimum
 }
 
-pub spec fn may_grant(book: Notebook, minimum: Int) -> Bool {
-  book.request is some(request) and supply(book, request.step) < minimum
+pub spec fn may_grant(book: Notebook, minimum: Int, allowed: Int) -> Bool {
+  book.request is some(request)
+    and (request.run < allowed or is_topped_up(book, request.step, request.run))
+    and left(book, request.step) < minimum
 }
 
 pub spec fn may_take_back(book: Notebook) -> Bool {
-  book.top_ups.last() is some(latest) and latest.step >= book.started.size and book.request is none
+  latest = book.top_ups.last() else return false
+  is_for_next_run =
+    latest.step == book.started.size - 1 and latest.run > book.started[latest.step].earlier.size
+  (latest.step >= book.started.size or is_for_next_run) and book.request is none
 }

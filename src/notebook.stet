@@ -31,8 +31,15 @@ pub fn Runs.all(self) -> List<Weighing> { @earlier + [@latest] }
 // The least that a student may use in a step, and the targets that their yield is judged by.
 pub data Limits { least: Portion, targets: Targets }
 
-// Starting material from the stockroom, for one step.
-pub data TopUp { step: Size, amount: Portion, cost: Marks, note: Note, asked_at: Moment }
+// Starting material from the stockroom, for one run of a step. Later runs may use what that leaves.
+pub data TopUp {
+  step: Size,
+  run: Size = 0,
+  amount: Portion,
+  cost: Marks,
+  note: Note,
+  asked_at: Moment,
+}
 
 pub data Notebook {
   issued: Milligrams = 0,     // for the first step
@@ -101,7 +108,9 @@ pub fn Notebook.available_for(self, step: Size) -> Int {
   claim result == ledger.left(self, step)
 
   spent = @confirmed_runs(step).sum(weighing => Int(weighing.figures.used))
-  @carried_into(step) + @granted_for(step) - spent
+  run = @current_run(step)
+  granted = @top_ups.sum(it => if it.step == step and it.run <= run { it.amount } else { 0 })
+  @carried_into(step) + granted - spent
 }
 
 pub fn Notebook.is_locked(self, step: Size) -> Bool { step + 1 < @started.size }
@@ -168,6 +177,11 @@ pub fn Notebook.log(edit self, step: Size, figures: Figures, planned: Targets, n
   }
 }
 
+// A student keeps a run that they've paid for, even if the step now allows fewer.
+fn Notebook.is_allowed(self, step: Size, run: Size, allowed: RunsAllowed) -> Bool {
+  run < allowed or @has_top_up(step, run)
+}
+
 // Why the student can't start another run of this step, however much they have left for it.
 pub fn Notebook.bar_to_another_run(self, step: Size, allowed: RunsAllowed) -> Text? {
   claim (result is none) == ledger.may_run_again(self, step, allowed)
@@ -178,7 +192,7 @@ pub fn Notebook.bar_to_another_run(self, step: Size, allowed: RunsAllowed) -> Te
   }
 
   if runs.latest.review is not :confirmed { return "Your latest run has to be confirmed first." }
-  if @current_run(step) >= allowed {
+  if not @is_allowed(step, @current_run(step), allowed) {
     return "This step allows {allowed.with_noun("run", "runs")}."
   }
 
@@ -194,12 +208,13 @@ pub fn Notebook.bar_to_another_run(self, step: Size, allowed: RunsAllowed) -> Te
 pub fn Notebook.run_again(
   edit self,
   step: Size,
+  run: Size,
   figures: Figures,
   planned: Targets,
   allowed: RunsAllowed,
   now: Moment,
 ) {
-  claim succeeds == ledger.may_start_run(old self, step, figures, planned, allowed)
+  claim succeeds == ledger.may_start_run(old self, step, run, figures, planned, allowed)
   claim if succeeds {
     was = (old self).started[step]
     @started[step].earlier == was.earlier + [was.latest]
@@ -213,7 +228,7 @@ pub fn Notebook.run_again(
       and ledger.is_open(self, step)
   }
 
-  if @bar_to_another_run(step, allowed) is some(reason) { fail calls.invalid(reason) }
+  @check_may_start(step, run, allowed)
   @check_amount_used(step, figures.used, planned.minimum)
   check_amount_recovered(figures, planned)
   latest = Weighing { figures, targets: planned, logged_at: now, review: :unconfirmed }
@@ -259,7 +274,8 @@ pub fn Notebook.send_back(edit self, step: Size, reason: Reason) {
     fail calls.invalid("A top-up request rests on this weighing. Decline that first.")
   }
 
-  if @top_ups.any(top_up => top_up.step == step + 1) {
+  if @top_ups.any(top_up => top_up.step == step + 1)
+      or @has_top_up(step, @started[step].earlier.size + 1) {
     fail calls.invalid("A top-up rests on this weighing. Take that back first.")
   }
 
@@ -288,6 +304,16 @@ fn Notebook.check_is_current(self, step: Size) {
   if step > current {
     fail calls.invalid("Step {current + 1} has to be confirmed first.")
   }
+}
+
+// The caller names the run, so that a form that was left open can't start the one after it.
+fn Notebook.check_may_start(self, step: Size, run: Size, allowed: RunsAllowed) {
+  if run < @current_run(step) {
+    fail calls.invalid("You've already logged that run, perhaps on another device.")
+  }
+
+  if @bar_to_another_run(step, allowed) is some(reason) { fail calls.invalid(reason) }
+  if run > @current_run(step) { fail calls.invalid("Run {run} has to be confirmed first.") }
 }
 
 fn Notebook.check_amount_used(self, step: Size, used: Portion, least: Portion) {

@@ -100,7 +100,8 @@ pub fn rerun(
   targets: Targets,
   allowed: RunsAllowed = 2,
 ) {
-  book.run_again(step, Figures { used, recovered }, targets, allowed, Moment.epoch())
+  run = book.current_run(step)
+  book.run_again(step, run, Figures { used, recovered }, targets, allowed, Moment.epoch())
 }
 
 // The first run has made 600 mg, and left 1,000 mg of the issue.
@@ -218,4 +219,72 @@ test "a top-up can be taken back until it's used, and its leftovers don't carry 
   expect book.take_back() fails _
   book.confirm(1)
   expect book.available_for(2) == 500
+}
+
+// ## Top-ups for another run
+
+pub fn top_up_for_run(step: Size, run: Size, amount: Portion) -> TopUp {
+  TopUp { ..top_up(step, amount), run }
+}
+
+// The first run has left 500 mg, and a request for as much again is waiting.
+fn asking_to_run_again(recovered: Milligrams) -> Notebook {
+  var book = with_product(recovered)
+  book.ask(top_up_for_run(0, 1, 500), 1_000, allowed: 2)
+  book
+}
+
+test "a top-up for another run is for the next one, if that's allowed and short" {
+  var enough = with_enough_left(), short = with_product(0)
+  expect enough.ask(top_up_for_run(0, 1, 50), 1_000, allowed: 2) fails e
+    and e.message.contains("You have enough")
+  expect short.ask(top_up_for_run(0, 1, each(499, 1_001)), 1_000, allowed: 2) fails e
+    and e.message == "Ask for at least 500 mg and at most 1,000 mg."
+  expect short.ask(top_up_for_run(0, 1, 500), 1_000) fails e
+    and e.message == "This step allows 1 run."
+  expect short.ask(top_up_for_run(0, 2, 500), 1_000, allowed: 3) fails e
+    and e.message == "Run 2 has to be confirmed first."
+  expect short.ask(top_up_for_run(1, 1, 800), 800, allowed: 3) fails e
+    and e.message == "That step hasn't been started."
+  short.ask(top_up_for_run(0, 1, 1_000), 1_000, allowed: 2)
+  expect short.ask(top_up(1, 800), 800) fails e and e.message.contains("already waiting")
+}
+
+test "a run's top-up can be taken back until that run starts, and a later run has what's left" {
+  var book = with_product(0)
+  book.ask(top_up_for_run(0, 1, 1_000), 1_000, allowed: 3)
+  _ = book.grant(1_000, allowed: 3)
+  var refunded = copy book
+  _ = refunded.take_back()
+  expect refunded.marks_lost() == 0 and refunded.available_for(0) == 500
+
+  rerun(edit book, 0, 1_000, 0, first, allowed: 3)
+  expect book.take_back() fails _
+  book.send_back(0, "Weigh the flask.")
+  write(edit book, 0, 1_100, 0, first)
+  book.confirm(0)
+  expect book.shortfall(0, 1_000) == 600
+}
+
+test "a top-up for the next step holds up a run that has its own, until it's taken back" {
+  var book = asking_to_run_again(600)
+  _ = book.grant(1_000, allowed: 2)
+  book.ask(top_up(1, 200), 800)
+  _ = book.grant(800)
+  expect rerun(edit book, 0, 1_000, none, first) fails e
+    and e.message.contains("Step 2 has a top-up")
+  expect book.take_back().step == 1
+  rerun(edit book, 0, 1_000, none, first)
+}
+
+test "a run that's no longer allowed isn't topped up, unless it already has been" {
+  var book = asking_to_run_again(600), lowered = copy book
+  expect lowered.grant(1_000) fails e and e.message.contains("no longer allows")
+  _ = book.grant(1_000, allowed: 2)
+  book.ask(top_up_for_run(0, 1, 100), 1_100)
+  _ = book.grant(1_100)
+  rerun(edit book, 0, 1_100, 0, first, allowed: 1)
+  book.confirm(0)
+  expect book.ask(top_up_for_run(0, 2, 1_000), 1_000) fails e
+    and e.message == "This step allows 1 run."
 }

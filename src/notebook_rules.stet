@@ -1,14 +1,15 @@
 // What `State.rules` asks of every change to a notebook. These don't use the notebook's own
 // methods, so that a mistake in one of those can't get into the rule that's meant to catch it.
 import ../share/plan { Step }
-import ./notebook { Notebook, Runs, Weighing }
+import ./notebook { Notebook, Runs, TopUp, Weighing }
 
-// A step's runs together use no more than its supply.
+// A step's runs together use no more than its product and the top-ups that were granted for them.
 pub fn is_within_supply(book: Notebook) -> Bool {
   every step in 0..book.started.size {
     product = if step == 0 { book.issued } else { confirmed_product(book.started[step - 1]) }
-    granted = book.top_ups.sum(top_up => if top_up.step == step { top_up.amount } else { 0 })
     Runs { earlier, latest } = book.started[step]
+    granted =
+      book.top_ups.sum(it => if it.step == step and it.run <= earlier.size { it.amount } else { 0 })
     earlier.sum(weighing => Int(weighing.figures.used)) + latest.figures.used <= product + granted
   }
 }
@@ -78,13 +79,22 @@ pub fn keeps_what_was_drawn_on(was: Notebook, now: Notebook) -> Bool {
   }
 }
 
-// A step gains a run only if the course allows it, and no request is waiting.
+// A run is started or topped up only if it's allowed, and isn't started while a request waits.
 pub fn reruns_as_allowed(was: Notebook, now: Notebook, steps: [Step]) -> Bool {
-  every step in 0..min(was.started.size, now.started.size) {
+  starts = every step in 0..min(was.started.size, now.started.size) {
     run = now.started[step].earlier.size
     run == was.started[step].earlier.size
-      or (was.request is none and run < (steps.get(step)?.details.runs_allowed else 0))
+      or (was.request is none and is_allowed(was, step, run, steps))
   }
+
+  starts and every at in was.top_ups.size..now.top_ups.size {
+    is_allowed(was, now.top_ups[at].step, now.top_ups[at].run, steps)
+  }
+}
+
+fn is_allowed(book: Notebook, step: Int, run: Int, steps: [Step]) -> Bool {
+  run < (steps.get(step)?.details.runs_allowed else 1)
+    or book.top_ups.any(top_up => top_up.step == step and top_up.run == run)
 }
 
 // A top-up is the same compound as the product that it makes up. If that were weighed again, or
@@ -96,6 +106,18 @@ pub fn keeps_what_was_topped_up(was: Notebook, now: Notebook) -> Bool {
     not is_topped_up
       or was.started[step].latest.review is not :confirmed
       or now.started.get(step) == was.started[step]
+  }
+}
+
+// A run's top-up was worked out from what the run before it left, and is the same compound.
+pub fn keeps_the_run_before_a_top_up(was: Notebook, now: Notebook) -> Bool {
+  every step in 0..was.started.size {
+    run = was.started[step].earlier.size + 1
+    is_topped_up = (now.request?.step == step and now.request?.run == run)
+      or now.top_ups.any(top_up => top_up.step == step and top_up.run == run)
+    not is_topped_up
+      or was.started[step].latest.review is not :confirmed
+      or same_run(now, was, step) == was.started[step].latest
   }
 }
 
@@ -140,10 +162,12 @@ pub fn asks_at_the_price(was: Notebook, now: Notebook, steps: [Step]) -> Bool {
   request.cost.units == (request.amount * step.details.price.units + 99) / 100
 }
 
-// Once a step has started, its top-ups are paid for, even one that it could have done without.
+// Once a run or a later step has started, the run's top-ups are paid for, even if they go unused.
 pub fn keeps_started_top_ups(was: Notebook, now: Notebook) -> Bool {
   every at in 0..was.top_ups.size {
-    was.top_ups[at].step >= now.started.size or now.top_ups.get(at) == was.top_ups[at]
+    TopUp { step, run, .. } = was.top_ups[at]
+    is_started = step + 1 < now.started.size or run_at(now, step, run) is not none
+    not is_started or now.top_ups.get(at) == was.top_ups[at]
   }
 }
 

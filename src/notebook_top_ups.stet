@@ -11,14 +11,23 @@ pub fn Notebook.shortfall(self, step: Size, minimum: Portion) -> Milligrams {
 
 pub fn Notebook.marks_lost(self) -> Marks { @top_ups.sum(top_up => top_up.cost) }
 
-pub fn Notebook.ask(edit self, request: TopUp, minimum: Portion) {
-  claim succeeds == ledger.may_ask(old self, request.step, request.amount, minimum)
+fn Notebook.has_top_up(self, step: Size, run: Size) -> Bool {
+  @top_ups.any(top_up => top_up.step == step and top_up.run == run)
+}
+
+pub fn Notebook.ask(edit self, request: TopUp, minimum: Portion, allowed: RunsAllowed = 1) {
+  claim succeeds
+    == ledger.may_ask(old self, request.step, request.run, request.amount, minimum, allowed)
   claim if succeeds { @request == request }
   claim @top_ups == old @top_ups  // Asking is free, and brings no material.
 
-  @check_is_current(request.step)
-  if request.step < @started.size { fail calls.invalid("You've already started this step.") }
+  if request.run == 0 {
+    @check_is_current(request.step)
+    if request.step < @started.size { fail calls.invalid("You've already started this step.") }
+  }
+
   if @request is not none { fail calls.invalid("You're already waiting for a top-up.") }
+  if request.run > 0 { @check_may_start(request.step, request.run, allowed) }
 
   shortfall = @shortfall(request.step, minimum)
   if shortfall == 0 {
@@ -44,8 +53,8 @@ pub fn Notebook.close_request(edit self) -> TopUp {
   @request.take() else fail calls.invalid("That request has already been answered or withdrawn.")
 }
 
-pub fn Notebook.grant(edit self, minimum: Portion) -> TopUp {
-  claim succeeds == ledger.may_grant(old self, minimum)
+pub fn Notebook.grant(edit self, minimum: Portion, allowed: RunsAllowed = 1) -> TopUp {
+  claim succeeds == ledger.may_grant(old self, minimum, allowed)
   claim if succeeds {
     every step: Int {
       added = if step == result.step { result.amount } else { 0 }
@@ -58,9 +67,13 @@ pub fn Notebook.grant(edit self, minimum: Portion) -> TopUp {
   claim if succeeds { @marks_lost() == old @marks_lost() + result.cost }
 
   // Nobody is charged who could have started without it.
-  claim if succeeds { ledger.supply(old self, result.step) < minimum }
+  claim if succeeds { ledger.left(old self, result.step) < minimum }
 
   request = @close_request()
+  if not @is_allowed(request.step, request.run, allowed) {
+    fail calls.invalid("This step no longer allows that run, so decline this.")
+  }
+
   if @shortfall(request.step, minimum) == 0 {
     fail calls.invalid("They have enough now, so decline this and save them the marks.")
   }
@@ -69,10 +82,11 @@ pub fn Notebook.grant(edit self, minimum: Portion) -> TopUp {
   request
 }
 
-// The latest top-up, if its step hasn't been started.
+// The latest top-up, if neither its run nor a later step has been started.
 pub fn Notebook.unused_top_up(self) -> TopUp? {
   latest = try @top_ups.last()
-  if latest.step >= @started.size { latest } else { none }
+  runs = @started.get(latest.step) else return latest
+  if latest.run > runs.earlier.size and not @is_locked(latest.step) { latest } else { none }
 }
 
 pub fn Notebook.take_back(edit self) -> TopUp {

@@ -50,7 +50,7 @@ pub fn report_on(book: Notebook, chain: [Link]) -> Report {
 
   // "Enough" and "short" are true, and the shortfall is just what's missing.
   claim if result.current < chain.size and ledger.is_next(book, result.current) {
-    missing = chain[result.current].details.targets.minimum - ledger.supply(book, result.current)
+    missing = chain[result.current].details.targets.minimum - ledger.left(book, result.current)
     result.shortfall == max(0, missing)
       and (result.stage is :top_up_asked) == (book.request is not none)
       and (result.stage is :short) == (book.request is none and missing > 0)

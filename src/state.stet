@@ -11,8 +11,8 @@ import ./notebook { Notebook }
 import ./notebook_rules {
   asks_at_the_price, charges_as_agreed, decides_nothing, is_in_order, is_within_supply,
   keeps_its_best_yields, keeps_its_issue, keeps_its_steps, keeps_started_top_ups,
-  keeps_what_was_drawn_on, keeps_what_was_topped_up, logs_within_targets, reruns_as_allowed,
-  writes_nothing,
+  keeps_the_run_before_a_top_up, keeps_what_was_drawn_on, keeps_what_was_topped_up,
+  logs_within_targets, reruns_as_allowed, writes_nothing,
 }
 import ./roles { Role }
 
@@ -119,7 +119,10 @@ pub State is saved_state.Stored {
     kept_runs = tx.keeps_rule("a step is run again only as the course allows", as_allowed)
     proved require kept_runs
 
-    stays_apart = all_edits(before, after, (_, was, now) => keeps_what_was_topped_up(was, now))
+    stays_apart = all_edits(before, after, (_, was, now) => {
+      keeps_what_was_topped_up(was, now) and keeps_the_run_before_a_top_up(was, now)
+    })
+
     kept_apart = tx.keeps_rule("a weighing that a top-up rests on doesn't change", stays_apart)
     proved require kept_apart
 
@@ -144,7 +147,8 @@ pub State is saved_state.Stored {
     proved require kept_price
 
     stays_paid = all_edits(before, after, (_, was, now) => keeps_started_top_ups(was, now))
-    kept_top_ups = tx.keeps_rule("a top-up stays once its step has started", stays_paid)
+    kept_top_ups =
+      tx.keeps_rule("a top-up stays once its run or a later step has started", stays_paid)
     proved require kept_top_ups
 
     issue_stays = all_edits(before, after, (_, was, now) => keeps_its_issue(was, now))

@@ -4,8 +4,8 @@ import ../share/amounts { Marks, Targets }
 import ../share/plan { Details, Step }
 import ./course { step }
 import ./notebook {
-  Figures, Runs, TopUp, Weighing, first, rerun, second, top_up, with_enough_left, with_product,
-  write,
+  Figures, Runs, TopUp, Weighing, first, rerun, second, top_up, top_up_for_run, with_enough_left,
+  with_product, write,
 }
 
 // Returns whether the rules let `user_id` make this edit.
@@ -303,6 +303,45 @@ test "a step is run again only as the course allows, and only by its student" {
   expect broken_by("ann", :student, granted, book => add_run(edit book, 1_000)).contains("rests on")
   expect broken_by("tom", :instructor, with_enough_left(), book => add_run(edit book, 1_000))
     .contains("only the student")
+}
+
+test "a run that was granted a top-up stays allowed, but no other is topped up" {
+  rule = "a step is run again only as the course allows"
+  var twice = in_second_run()
+  twice.confirm(0)
+  granted = Notebook { ..twice, top_ups: [top_up_for_run(0, 2, 1_000)] }
+  expect broken_by("ann", :student, granted, book => add_run(edit book, 1_000)) == ""
+  asking = Notebook { ..twice, request: top_up_for_run(0, 2, 1_000) }
+  expect broken_by("tom", :instructor, asking, book => { book = granted }) == rule
+}
+
+test "a run can't use a later run's top-up" {
+  book = Notebook { ..in_second_run(), top_ups: [top_up_for_run(0, each(1, 2), 1)] }
+  broken = broken_by("ann", :student, book, it => { it.started[0].latest.figures.used = 1_001 })
+  expect broken.contains("uses more") == (book.top_ups[0].run == 2)
+}
+
+test "the run before a top-up doesn't change" {
+  book = each(
+    Notebook { ..with_product(700), request: top_up_for_run(0, 1, 500) },
+    Notebook { ..with_product(700), top_ups: [top_up_for_run(0, 1, 500)] },
+  )
+
+  expect broken_by("tom", :instructor, book, it => {
+    it.started[0].latest.review = :sent_back("Damp.")
+  }) == "a weighing that a top-up rests on doesn't change"
+}
+
+test "a run's top-up stays once that run or the next step has started" {
+  var book = Notebook { ..with_enough_left(), top_ups: [top_up_for_run(0, 1, 500)] }
+  expect broken_by("tom", :instructor, book, it => it.top_ups.clear()) == ""
+  if each(true, false) {
+    rerun(edit book, 0, 1_000, none, first)
+  } else {
+    write(edit book, 1, 600, none, Targets { minimum: 600, best_yield: 600 })
+  }
+
+  expect broken_by("tom", :instructor, book, it => it.top_ups.clear()).contains("top-up stays")
 }
 
 test "a second run doesn't reopen the issue" {

@@ -16,7 +16,7 @@ export mutation grant(user: User, edit db: State, edit tx: Tx, seen: Seen<Slip>)
   spec is_valid = access.may_decide(old db, user, slip.student_id)
     and was.request == slip.top_up
     and (old db).course.steps.get(slip.top_up.step) is some(planned)
-    and ledger.may_grant(was, planned.details.targets.minimum)
+    and ledger.may_grant(was, planned.details.targets.minimum, planned.details.runs_allowed)
   claim if access.is_caller(user, old tx) { succeeds == is_valid }
   claim if succeeds {
     db.saved_notebook(slip.student_id).top_ups.last() == slip.top_up
@@ -26,7 +26,7 @@ export mutation grant(user: User, edit db: State, edit tx: Tx, seen: Seen<Slip>)
   var book = access.notebook_to_review(db, user, tx, student_id)
   step = db.course.steps.get(seen.value.top_up.step)
     else fail calls.not_found("That step has been removed.")
-  top_up = book.grant(step.details.targets.minimum)
+  top_up = book.grant(step.details.targets.minimum, allowed: step.details.runs_allowed)
   seen.check_unchanged(Slip { student_id, top_up })
   db.save(tx, student_id, book, top_up.step, :granted(top_up))
 }
