@@ -9,7 +9,7 @@ import ./state { State }
 
 pub type Progress = not_started | started | confirmed | confirmed_with_top_up
 
-// `product` and `own` are from the last step that was confirmed.
+// `product` and `own` are from the last step that has a confirmed run.
 pub data StudentRow {
   id: Text,
   name: Text,
@@ -22,12 +22,14 @@ pub data StudentRow {
   marks_lost: Marks,
 }
 
-// `recovery` is the class's confirmed product as a percentage of the best possible. `needed` is
-// what the stockroom would have to give out for everyone who is short to start.
+// `confirmed` counts students. `recovery` is the product of every confirmed run as a percentage of
+// the best possible. `needed` is what the stockroom would have to give out for everyone who is
+// short to start the step, and leaves out further runs.
 pub data StepRow {
   step: Text,
   material: Text,
   confirmed: Int,
+  confirmed_runs: Int,
   recovery: Int,
   granted: Int,
   short: Int,
@@ -65,19 +67,20 @@ fn student_row(opened: Opened) -> StudentRow {
 }
 
 fn progress_of(step: StepReport) -> Progress {
-  if step.work is none { return :not_started }
-  if step.confirmed_work() is none { return :started }
+  if step.runs.is_empty() { return :not_started }
+  if step.current_run < step.runs.size { return :started }
   if step.granted > 0 { :confirmed_with_top_up } else { :confirmed }
 }
 
 fn step_row(link: Link, reports: [Report]) -> StepRow {
   at = link.number - 1
-  done = reports.filter_map(report => report.steps[at].confirmed_work())
+  done = reports.flat_map(report => report.steps[at].confirmed_runs())
   short = reports.filter(report => report.current == at and report.shortfall > 0)
   StepRow {
     step: link.label(),
     material: link.material,
-    confirmed: done.size,
+    confirmed: reports.count(report => report.current > at),
+    confirmed_runs: done.size,
     recovery: percent(done.sum(work => work.flow.product.total), done.sum(work => work.best)),
     granted: reports.sum(report => report.steps[at].granted),
     short: short.size,

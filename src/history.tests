@@ -113,7 +113,7 @@ type Move = log | confirm | send_back | ask | withdraw | grant | decline | take_
 fn make(lab: Lab, move: Move, amount: Int) {
   report = report_of(lab.tom, lab.ann_id)
   current = report.steps.get(report.current) else return
-  (link, started) = (current.link, report.steps.count(it => it.work is not none))
+  (link, started) = (current.link, report.steps.count(it => not it.runs.is_empty()))
   slip = (if report.request is none { report.unused_top_up } else { report.request }).map(
     it => Seen.of(Slip { student_id: lab.ann_id, top_up: it })
   )
@@ -121,7 +121,7 @@ fn make(lab: Lab, move: Move, amount: Int) {
     :log => {
       used = max(1, current.carried + current.granted)
       figures = Figures { used, recovered: if amount < 50 { none } else { amount } }
-      if current.work is some(work) {
+      if current.runs.last() is some(work) {
         _ = lab.ann.send(Server.bench.correct(link.id, Edit.of(work.weighing.figures, figures)))
       } else {
         lab.ann.send(Server.bench.start_step(link.id, figures))
@@ -161,7 +161,8 @@ fn check_story(lines: [Line], report: Report) {
   expect report.request == request and report.marks_lost == top_ups.sum(it => it.cost)
   for at, shown in report.steps {
     expect shown.granted == top_ups.filter(it => it.step == at).sum(it => it.amount)
-    expect shown.work.map(it => (it.weighing.figures, it.weighing.review)) == weighings.get(at + 1)
+    expect shown.runs.last().map(it => (it.weighing.figures, it.weighing.review))
+      == weighings.get(at + 1)
   }
 }
 

@@ -95,7 +95,8 @@ pub spec fn may_log(book: Notebook, step: Int, figures: Figures, planned: Target
 pub spec fn may_run_again(book: Notebook, step: Int, allowed: Int) -> Bool {
   step == book.started.size - 1
     and is_confirmed(book, step)
-    and (runs_confirmed(book, step) < allowed or is_topped_up(book, step, runs_confirmed(book, step)))
+    and (runs_confirmed(book, step) < allowed
+      or is_topped_up(book, step, runs_confirmed(book, step)))
     and book.request is none
     and every top_up in book.top_ups { top_up.step != step + 1 }
 }

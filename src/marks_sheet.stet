@@ -2,6 +2,7 @@
 import csv
 import server/backend { User }
 import ./notebooks
+import ./own_yield
 import ./report { StepReport }
 import ./state { database }
 
@@ -27,6 +28,8 @@ export query as_csv(user: User) -> Text {
 }
 
 fn step_cells(step: StepReport) -> List<Text> {
-  flow = step.confirmed_work()?.flow else return ["{step.granted}", "", "", ""]
-  ["{step.granted}", "{flow.used.total}", "{flow.product.total}", "{flow.product.own}"]
+  flows = step.confirmed_runs().map(work => work.flow)
+  if flows.is_empty() { return ["{step.granted}", "", "", ""] }
+  (used, product) = (flows.sum(flow => Int(flow.used.total)), own_yield.pool(flows))
+  ["{step.granted}", "{used}", "{product.total}", "{product.own}"]
 }

@@ -52,7 +52,7 @@ fn waiting_weighing(opened: Opened) -> WaitingWeighing? {
   Opened { student_id, name, report, .. } = opened
   if report.stage is not :awaiting_confirmation { return none }
   step = report.steps[report.current]
-  work = try step.work
+  work = try step.runs.last()
   WaitingWeighing {
     name,
     step: step.link.label(),

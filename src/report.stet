@@ -14,25 +14,35 @@ pub type Stage =
   | ready
   | finished
 
-// A step that has been started. `recovery` is the product as a percentage of `best`.
-pub data Work { weighing: Weighing, flow: Flow, best: Int, recovery: Int, is_locked: Bool }
-
-// `carried` and `granted` are what the student may use, and `cost` is what the second cost them.
-pub data StepReport {
-  link: Link,
-  limits: Limits,
-  carried: Int,
+// One run. `recovery` is the product as a percentage of `best`. `granted` is the top-ups that were
+// for this run, and `cost` is what they cost.
+pub data Work {
+  weighing: Weighing,
+  flow: Flow,
+  best: Int,
+  recovery: Int,
+  is_locked: Bool,
   granted: Int,
   cost: Marks,
-  work: Work?,
 }
 
-pub fn StepReport.confirmed_work(self) -> Work? {
-  if @work?.weighing.review == :confirmed { @work } else { none }
+// `carried` and `granted` are what the step's runs may use together. The fields after `runs` are
+// about its first run that isn't confirmed, which may not have been started.
+pub data StepReport {
+  link: Link,
+  carried: Int,
+  granted: Int,
+  runs: List<Work>,
+  current_run: Size,
+  limits: Limits,
+  available: Int,
+  shortfall: Int,
 }
 
-// `current` is the position of the first step that isn't confirmed, and `product` is what the one
-// before it made.
+pub fn StepReport.confirmed_runs(self) -> [Work] { @runs[..@current_run] }
+
+// `current` is the position of the first step that isn't confirmed, and `product` is the pool of
+// the last step that has a confirmed run.
 pub data Report {
   stage: Stage,
   current: Int,
@@ -71,15 +81,38 @@ pub fn report_on(book: Notebook, chain: [Link]) -> Report {
     result.steps[step].link == chain[step]
       and result.steps[step].carried == ledger.carried(book, step)
       and result.steps[step].granted == ledger.granted(book, step)
+      and result.steps[step].current_run == ledger.runs_confirmed(book, step)
+      and result.steps[step].available == ledger.left(book, step)
+      and result.steps[step].shortfall
+        == max(0, chain[step].details.targets.minimum - ledger.left(book, step))
   }
 
-  // Each step has its own weighing and its own yield.
+  // Each run has its own weighing and its own yield.
   claim every step in 0..chain.size {
-    result.steps[step].work?.weighing == book.started.get(step)?.latest
-      and result.steps[step].work?.flow == own_yield.flows(book).get(step)
+    runs = result.steps[step].runs
+    if book.started.get(step) is some(started) {
+      runs.size == started.earlier.size + 1 and every run in 0..runs.size {
+        runs[run].weighing == (started.earlier.get(run) else started.latest)
+          and runs[run].flow == own_yield.flows(book)[step][run]
+      }
+    } else {
+      runs.is_empty()
+    }
   }
 
-  claim result.product == own_yield.flows(book).get(result.current - 1)?.product
+  // Only confirmed runs are in the product.
+  spec last = if ledger.runs_confirmed(book, result.current) > 0 {
+    result.current
+  } else {
+    result.current - 1
+  }
+
+  claim (result.product is none) == (last < 0)
+  claim if result.product is some(product) {
+    confirmed = own_yield.flows(book)[last][..ledger.runs_confirmed(book, last)]
+    product.total == own_yield.total_made(confirmed)
+      and product.own == own_yield.own_made(confirmed)
+  }
 
   // Only a top-up that has been granted costs anything.
   claim result.marks_lost == book.top_ups.sum(top_up => top_up.cost)
@@ -90,19 +123,34 @@ pub fn report_on(book: Notebook, chain: [Link]) -> Report {
     stage: stage_of(book, chain.size, shortfall),
     current: book.current_step(),
     shortfall,
-    product: flows.get(book.current_step() - 1)?.product,
-    steps: List.filled_by(chain.size, step => StepReport {
-      link: chain[step],
-      limits: book.limits_for(step, chain[step].details.targets),
-      carried: book.carried_into(step),
-      granted: book.granted_for(step),
-      cost: book.top_ups.filter(top_up => top_up.step == step).sum(top_up => top_up.cost),
-      work: flows.get(step).map(flow => work_on(book, step, chain[step].details.targets, flow)),
-    }),
+    product: last_product(book, flows),
+    steps: List.filled_by(chain.size, step => step_report(book, step, chain[step], flows)),
     request: book.request,
     unused_top_up: book.unused_top_up(),
     marks_lost: book.marks_lost(),
   }
+}
+
+fn step_report(book: Notebook, step: Size, link: Link, flows: [List<Flow>]) -> StepReport {
+  planned = link.details.targets
+  run_count = flows.get(step)?.size else 0
+  StepReport {
+    link,
+    carried: book.carried_into(step),
+    granted: book.granted_for(step),
+    runs: List.filled_by(run_count, run => work_on(book, step, run, planned, flows[step][run])),
+    current_run: book.current_run(step),
+    limits: book.limits_for(step, planned),
+    available: book.available_for(step),
+    shortfall: book.shortfall(step, planned.minimum),
+  }
+}
+
+fn last_product(book: Notebook, flows: [List<Flow>]) -> Batch? {
+  current = book.current_step()
+  step = if book.current_run(current) > 0 { current } else { current - 1 }
+  runs = try flows.get(step)
+  own_yield.pool(runs[..book.current_run(step)])
 }
 
 // Only a step that's waiting to be started can be short.
@@ -124,8 +172,10 @@ fn stage_of(book: Notebook, step_count: Int, shortfall: Int) -> Stage {
   if shortfall > 0 { :short } else { :ready }
 }
 
-fn work_on(book: Notebook, step: Size, planned: Targets, flow: Flow) -> Work {
-  weighing = book.started[step].latest
+fn work_on(book: Notebook, step: Size, run: Size, planned: Targets, flow: Flow) -> Work {
+  runs = book.started[step]
+  weighing = runs.earlier.get(run) else runs.latest
+  top_ups = book.top_ups.filter(top_up => top_up.step == step and top_up.run == run)
 
   // A product that's still to be weighed will be judged by the limits as they are now.
   is_weighed = weighing.figures.recovered is not none
@@ -136,6 +186,8 @@ fn work_on(book: Notebook, step: Size, planned: Targets, flow: Flow) -> Work {
     flow,
     best,
     recovery: percent(flow.product.total, best),
-    is_locked: book.is_locked(step),
+    is_locked: run < runs.earlier.size or book.is_locked(step),
+    granted: top_ups.sum(top_up => Int(top_up.amount)),
+    cost: top_ups.sum(top_up => top_up.cost),
   }
 }

@@ -58,7 +58,7 @@ test "after any moves, the report says truly whether the next step can start" (m
     book = changed
 
     report = report_on(book, chain)
-    if report.steps[report.current].work is none {
+    if report.steps[report.current].runs.is_empty() {
       var trial = copy book
       expect (report.shortfall > 0)
         == (write(edit trial, report.current, 1_000, none, targets) fails _)

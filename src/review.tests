@@ -23,7 +23,8 @@ pub fn report_of(reader: TestClient, student_id: Str) -> Report {
 
 // The weighing of the step that has this number, as it's shown now.
 pub fn entry(reader: TestClient, student_id: Str, number: Int) -> Seen<Entry> {
-  work = copy report_of(reader, student_id).steps[number - 1].work else panic("it isn't logged")
+  work =
+    copy report_of(reader, student_id).steps[number - 1].runs.last() else panic("it isn't logged")
   Seen.of(Entry { student_id, step: number - 1, weighing: work.weighing })
 }
 

@@ -1,5 +1,6 @@
 // Where everything goes in the chart of a student's material. Each step has a column, with one bar
-// for what went in and one for what came out. Amounts are in milligrams, and the rest in pixels.
+// for what went in and one for what came out, over all of its runs. Amounts are in milligrams, and
+// the rest in pixels.
 import ../../share/plan { Link }
 import ../../src/report { Report, StepReport }
 
@@ -50,7 +51,7 @@ pub fn lay_out(report: Report, width: Int) -> Chart {
   columns = report.steps.map(step => column_for(step, column_width, bar_width))
   var bars = List<Bar>()
   for at, step in report.steps { bars.append(bars_for(step, columns[at])) }
-  if report.steps.get(report.current) is some(step) and step.work is none {
+  if report.steps.get(report.current) is some(step) and step.runs.is_empty() {
     bars.push(on_hand(step, columns[report.current], report.product?.own else step.carried))
   }
 
@@ -67,37 +68,36 @@ pub fn lay_out(report: Report, width: Int) -> Chart {
 
 fn column_for(step: StepReport, width: Int, bar_width: Int) -> Column {
   middle = left + (step.link.number - 1) * width + width / 2
-  targets = step.work?.weighing.targets else step.link.details.targets
+  targets = step.runs.first()?.weighing.targets else step.link.details.targets
   Column {
     link: step.link,
     in_x: middle - bar_width / 4 - bar_width,
     out_x: middle + bar_width / 4,
     minimum: targets.minimum,
-    best: step.work?.best else targets.best_yield,
+    best: if step.runs.is_empty() { targets.best_yield } else { step.runs.sum(work => work.best) },
   }
 }
 
 fn bars_for(step: StepReport, column: Column) -> List<Bar> {
-  work = step.work else return []
-  (used, product, number) = (work.flow.used, work.flow.product, step.link.number)
+  if step.runs.is_empty() { return [] }
   var bars: List<Bar> = [
     Bar {
-      name: "Step {number} used",
+      name: "Step {step.link.number} used",
       x: column.in_x,
-      total: used.total,
-      own: used.own,
-      top_up: work.flow.topped_up,
+      total: step.runs.sum(work => Int(work.flow.used.total)),
+      own: step.runs.sum(work => Int(work.flow.used.own)),
+      top_up: step.runs.sum(work => Int(work.flow.topped_up)),
       is_settled: true,
     },
   ]
-  if work.weighing.figures.recovered is not none {
-    is_settled = work.weighing.review is :confirmed
+  weighed = step.runs.filter(work => work.weighing.figures.recovered is not none)
+  if not weighed.is_empty() {
     bars.push(Bar {
-      name: "Step {number} gave",
+      name: "Step {step.link.number} gave",
       x: column.out_x,
-      total: product.total,
-      own: product.own,
-      is_settled,
+      total: weighed.sum(work => Int(work.flow.product.total)),
+      own: weighed.sum(work => Int(work.flow.product.own)),
+      is_settled: weighed.all(work => work.weighing.review is :confirmed),
     })
   }
 

@@ -96,7 +96,7 @@ view Steps(rows: List<StepRow>) {
   <data_table.Table table={@table} label="Steps" empty="The course has no steps yet." class="steps">
     view cell(row, field) {
       match field {
-        "recovery" => if row.confirmed > 0 { "{row.recovery}%" } else { "–" }
+        "recovery" => if row.confirmed_runs > 0 { "{row.recovery}%" } else { "–" }
         "granted" => "{mg_if_any(row.granted)}"
         "needed" => <strong>{mg_if_any(row.needed)}</strong>
         else => "{@table.cell_text(row, field)}"

@@ -17,7 +17,7 @@ view NextTask(student_id: Str, report: Report) {
   step = report.steps.get(report.current) else return
   next = report.steps.get(report.current + 1)
 
-  if step.work is some(work) {
+  if step.runs.last() is some(work) {
     <CorrectionForm weighing={work.weighing} step={step} next={next}/>
   } else if report.request is some(request) {
     <WaitingRequest request={request}/>

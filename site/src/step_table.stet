@@ -29,12 +29,12 @@ data Row {
 Row is fields.Fields
 
 fn row_for(step: StepReport) -> Row? {
-  work = try step.work
+  work = try step.runs.last()
   Row {
     step: step.link.label(),
     note: work.weighing.figures.note,
-    granted: step.granted,
-    cost: step.cost,
+    granted: work.granted,
+    cost: work.cost,
     used: work.weighing.figures.used,
     recovered: work.weighing.figures.recovered,
     recovery: work.recovery,

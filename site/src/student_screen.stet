@@ -26,8 +26,8 @@ view StudentScreen(id: Text) at "/students/{id}" in Shell {
 
 // Every earlier weighing is locked, so this is the only one to decide on.
 view LatestWeighing(opened: Opened) {
-  step = opened.report.steps.last_where(it => it.work is not none) else return
-  weighing = step.work?.weighing else return
+  step = opened.report.steps.last_where(it => not it.runs.is_empty()) else return
+  weighing = step.runs.last()?.weighing else return
   is_held = opened.report.request is not none or opened.report.unused_top_up is not none
 
   if weighing.review is not :sent_back(_) and not is_held {

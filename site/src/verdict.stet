@@ -11,7 +11,7 @@ pub view Verdict(report: Report) {
         "Step {step.link.number} of {report.steps.size} · {step.link.details.title}"
         if step.link.details.day is some(day) { " · {locale.date(day)}" }
       </p>
-      if step.work is some(work) {
+      if step.runs.last() is some(work) {
         <InProgress work={work} next={report.steps.get(report.current + 1)}/>
       } else {
         <NotStarted step={step} shortfall={report.shortfall}/>
@@ -30,7 +30,7 @@ view NotStarted(step: StepReport, shortfall: Int) {
     if shortfall > 0 { "{mg(shortfall)} short" } else { "Enough to continue" }
   </h2>
   <p>
-    "There's {mg(step.carried + step.granted)} of {step.link.material}, and this step needs {mg(@details.targets.minimum)}."
+    "There's {mg(step.available)} of {step.link.material}, and this step needs {mg(@details.targets.minimum)}."
   </p>
   <Gauge
     product={step.carried}

@@ -48,7 +48,7 @@ pub view CorrectionForm(weighing: Weighing, step: StepReport, next: StepReport?)
 
 view FigureFields(edit figures: Draft<Figures>, step: StepReport, next: StepReport?) {
   live minimum = step.limits.least
-  live available = step.carried + step.granted
+  live available = step.available
 
   <div class="field-pairs">
     <MassField
