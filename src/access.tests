@@ -4,7 +4,7 @@ import server/scenarios { Reply, TestClient, anonymous }
 import server/two_worlds
 import ./account { joined, signed_in }
 import ./bench { weigh }
-import ./course { chain, set_course }
+import ./course { chain, replan, set_course, step }
 import ./notebook { Figures, with_product }
 import ./main { play }
 import ./people { id_of, invited }
@@ -25,6 +25,18 @@ test "each route keeps users apart" with scenarios {
     :shared("/_calls/account/join"),
     :shared("/_calls/reset/*"),
     :shared("/_calls/course/outline"),
+    // Their waiting requests rule it out, so it's tested next.
+    :untested("/_calls/bench/run_again"),
+  ])
+}
+
+test "running a step again keeps users apart" with scenarios {
+  set_time_limit(5m)
+  access_test.run(play_with_two_runs, set_up_second_run, [
+    :shared("/_calls/course/outline"),
+    :untested(
+      "/_calls/* except /_calls/bench/run_again /_calls/home/* /_calls/notebooks/* /_calls/history/*"
+    ),
   ])
 }
 
@@ -68,8 +80,10 @@ test "no classmate or stranger can tell what's in a notebook" with scenarios {
 
 // Sends the calls whose arguments two_worlds can't make up, aimed at this student.
 fn pry(outsider: TestClient, student_id: Str) {
-  weighing = Seen.of(Entry { student_id, step: 0, weighing: with_product(619).started[0].latest })
+  weighing =
+    Seen.of(Entry { student_id, step: 0, run: 0, weighing: with_product(619).started[0].latest })
   slip = Seen.of(Slip { student_id, top_up: notebook.top_up(1, 181) })
+  details = step("A", "b", 1, 1, 0)
   replies = [
     outsider.post_call(Server.review.confirm(weighing)),
     outsider.post_call(Server.review.send_back(weighing, "No.")),
@@ -77,7 +91,11 @@ fn pry(outsider: TestClient, student_id: Str) {
     outsider.post_call(Server.stockroom.decline(slip, "No.")),
     outsider.post_call(Server.stockroom.take_back(slip)),
     outsider.post_call(Server.bench.withdraw_request(Seen.of(slip.value.top_up))),
+    outsider.post_call(Server.bench.run_again(student_id, 1, weighing.value.weighing.figures)),
     outsider.post_call(Server.sample.load()),
+    outsider.post_call(Server.course.remove_step(student_id, Seen.of(details))),
+    outsider.post_call(Server.course.move_step(student_id, none)),
+    outsider.post_call(Server.course.update_step(student_id, Edit.of(details, details))),
   ]
   expect replies.all(reply => 400 <= reply.status() < 500)
 }
@@ -147,6 +165,22 @@ fn play_with_course(scene: fn()) {
   })
 }
 
+fn play_with_two_runs(scene: fn()) {
+  play(() => {
+    replan(set_course(), 1, details => { details.runs_allowed = 2 })
+    scene()
+  })
+}
+
+fn set_up_second_run(name: Str) -> Customer {
+  ((user, user_id), admin) = (invited(name), signed_in("admin"))
+  weigh(user, 1, 1_000, 700)
+  admin.send(Server.review.confirm(entry(admin, user_id, 1)))
+  figures = Figures { used: 1_000, recovered: 700, note: "{name}'s crystals" }
+  user.send(Server.bench.run_again(chain(user)[0].id, 1, figures))
+  Customer { people: [user], staff: [admin] }
+}
+
 // This is called for each of two users, on one server. If the test can't make an export work, it
 // prints a line to add here, and a release waits for that.
 fn set_up_users(name: Str) -> Customer {
@@ -178,7 +212,7 @@ fn set_up_users(name: Str) -> Customer {
 fn fill_notebook(name: Str, student: TestClient, id: Str, staff: TestClient) {
   figures = Figures { used: 1_000, recovered: 700, note: "{name}'s crystals" }
   student.send(Server.bench.start_step(chain(student)[0].id, figures))
-  _ = student.send(Server.bench.correct(chain(student)[0].id, Edit.of(figures, Figures {
+  _ = student.send(Server.bench.correct(chain(student)[0].id, 0, Edit.of(figures, Figures {
     ..figures,
     recovered: 710,
   })))

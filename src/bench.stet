@@ -33,7 +33,41 @@ export mutation start_step(
     fail calls.invalid("You've already logged this step, perhaps on another device.")
   }
 
-  log(edit db, tx, book, step, figures)
+  log(edit db, tx, book, step, 0, figures)
+}
+
+export mutation run_again(
+  user: User,
+  edit db: State,
+  edit tx: Tx,
+  step_id: Text,
+  run: Size,
+  figures: Figures,
+) {
+  spec was = (old db).current_notebook(user.id)
+  spec steps = (old db).course.steps
+  spec is_valid = (old db).may_write(user.id, (old tx).now)
+    and steps.find_where(it => it.id == step_id) is some(at)
+    and ledger.may_start_run(
+      was,
+      at,
+      run,
+      figures,
+      steps[at].details.targets,
+      steps[at].details.runs_allowed,
+    )
+  claim if access.is_caller(user, old tx) { succeeds == is_valid }
+  claim if succeeds {
+    db.saved_notebook(tx.user_id).started.last() is some(runs)
+      and runs.earlier.size == run
+      and runs.latest.figures == figures
+  }
+
+  var book = access.own_notebook(db, user, tx)
+  step = course.position_of(db, step_id)
+  Details { targets, runs_allowed, .. } = db.course.steps[step].details
+  book.run_again(step, run, figures, targets, runs_allowed, tx.now)
+  db.save(tx, tx.user_id, book, step, run, :logged(figures))
 }
 
 export mutation correct(
@@ -41,18 +75,19 @@ export mutation correct(
   edit db: State,
   edit tx: Tx,
   step_id: Text,
+  run: Size,
   change: Edit<Figures>,
 ) -> Figures {
   book = access.own_notebook(db, user, tx)
   step = course.position_of(db, step_id)
-  figures = change.over(book.weighing(step).figures)
-  log(edit db, tx, book, step, figures)
+  figures = change.over(book.weighing_to_change(step, run).figures)
+  log(edit db, tx, book, step, run, figures)
   figures
 }
 
-fn log(edit db: State, tx: Tx, take book: Notebook, step: Size, figures: Figures) {
+fn log(edit db: State, tx: Tx, take book: Notebook, step: Size, run: Size, figures: Figures) {
   book.log(step, figures, db.course.steps[step].details.targets, tx.now)
-  db.save(tx, tx.user_id, book, step, :logged(figures))
+  db.save(tx, tx.user_id, book, step, run, :logged(figures))
 }
 
 pub data Wanted { amount: Portion, note: Note = "" }
@@ -63,6 +98,7 @@ export mutation ask_for_top_up(
   edit db: State,
   edit tx: Tx,
   step_id: Text,
+  run: Size,
   seen_price: Seen<Price>,
   wanted: Wanted,
 ) {
@@ -71,26 +107,35 @@ export mutation ask_for_top_up(
   spec is_valid = (old db).may_write(user.id, (old tx).now)
     and steps.find_where(it => it.id == step_id) is some(at)
     and seen_price.value == steps[at].details.price
-    and ledger.may_ask(was, at, 0, wanted.amount, steps[at].details.targets.minimum, 1)
+    and ledger.may_ask(
+      was,
+      at,
+      run,
+      wanted.amount,
+      steps[at].details.targets.minimum,
+      steps[at].details.runs_allowed,
+    )
   claim if access.is_caller(user, old tx) { succeeds == is_valid }
   claim if succeeds {
-    db.saved_notebook(tx.user_id).request?.amount == wanted.amount
+    db.saved_notebook(tx.user_id).request is some(saved)
+      and saved.amount == wanted.amount
+      and saved.run == run
   }
 
   var book = access.own_notebook(db, user, tx)
   step = course.position_of(db, step_id)
-  Details { price, targets, .. } = db.course.steps[step].details
+  Details { price, targets, runs_allowed, .. } = db.course.steps[step].details
   seen_price.check_unchanged(price, message: "The price has changed. Check it, and ask again.")
 
   Wanted { amount, note } = wanted
-  request = TopUp { step, amount, cost: cost_of(amount, price), note, asked_at: tx.now }
-  book.ask(request, targets.minimum)
-  db.save(tx, tx.user_id, book, step, :asked(request))
+  request = TopUp { step, run, amount, cost: cost_of(amount, price), note, asked_at: tx.now }
+  book.ask(request, targets.minimum, allowed: runs_allowed)
+  db.save(tx, tx.user_id, book, step, run, :asked(request))
 }
 
 export mutation withdraw_request(user: User, edit db: State, edit tx: Tx, seen: Seen<TopUp>) {
   var book = access.own_notebook(db, user, tx)
   request = book.close_request()
   seen.check_unchanged(request)
-  db.save(tx, tx.user_id, book, request.step, :withdrew)
+  db.save(tx, tx.user_id, book, request.step, request.run, :withdrew)
 }

@@ -60,7 +60,7 @@ test "nobody can change a weighing once the next step has started" with scenario
     complete(lab, 1, 1_500, 900)
     first = entry(lab.tom, lab.ann_id, 1)
     change = Edit.of(first.value.weighing.figures, Figures { used: 1_500, recovered: 1_000 })
-    correcting = Server.bench.correct(chain(lab.ann)[0].id, change)
+    correcting = Server.bench.correct(chain(lab.ann)[0].id, 0, change)
     expect lab.ann.send(correcting) fails e and e.message.contains("has been confirmed")
 
     weigh(lab.ann, 2, 800, none)

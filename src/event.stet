@@ -15,4 +15,4 @@ pub type Action =
   | declined(Reason)
   | took_back(TopUp)
 
-pub data Event { at: Moment, user_id: Text, step: Size, action: Action }
+pub data Event { at: Moment, user_id: Text, step: Size, run: Size = 0, action: Action }

@@ -19,7 +19,7 @@ test "the history says who did what, and keeps a figure that was corrected"
     lab.instructor.send(Server.review.send_back(entry(lab.tom, lab.ann_id, 1), "Still damp."))
     change =
       Edit.of(Figures { used: 1_500, recovered: 900 }, Figures { used: 1_500, recovered: 850 })
-    _ = lab.ann.send(Server.bench.correct(chain(lab.ann)[0].id, change))
+    _ = lab.ann.send(Server.bench.correct(chain(lab.ann)[0].id, 0, change))
     lab.tom.send(Server.review.confirm(entry(lab.tom, lab.ann_id, 1)))
     complete(lab, 2, 800, 400)
     scenarios.wait(10m)
@@ -62,7 +62,7 @@ test "a student can't bury their history, or fill the server with it" with scena
     lab = open_lab()
     weigh(lab.ann, 1, 1_500, 900)
     figures = Figures { used: 1_500, recovered: 900 }
-    correcting = Server.bench.correct(chain(lab.ann)[0].id, Edit.of(figures, figures))
+    correcting = Server.bench.correct(chain(lab.ann)[0].id, 0, Edit.of(figures, figures))
     for _ in 1..200 { _ = lab.ann.send(correcting) }
     scenarios.wait(23h)
     expect lab.ann.send(correcting) fails e and e.message.contains("200 changes in a day")
@@ -94,10 +94,10 @@ test "a student can copy in the longest course in one day, with a mishap at ever
 
       weigh(lab.ann, number, used, none)
       (started, damp) = (Figures { used, recovered: none }, Figures { used, recovered: 120 })
-      _ = lab.ann.send(Server.bench.correct(link.id, Edit.of(started, damp)))
+      _ = lab.ann.send(Server.bench.correct(link.id, 0, Edit.of(started, damp)))
       lab.tom.send(Server.review.send_back(entry(lab.tom, lab.ann_id, number), "Still damp."))
       dry = Figures { used, recovered: 100 }
-      _ = lab.ann.send(Server.bench.correct(link.id, Edit.of(damp, dry)))
+      _ = lab.ann.send(Server.bench.correct(link.id, 0, Edit.of(damp, dry)))
       lab.tom.send(Server.review.confirm(entry(lab.tom, lab.ann_id, number)))
     }
 
@@ -122,7 +122,7 @@ fn make(lab: Lab, move: Move, amount: Int) {
       used = max(1, current.carried + current.granted)
       figures = Figures { used, recovered: if amount < 50 { none } else { amount } }
       if current.runs.last() is some(work) {
-        _ = lab.ann.send(Server.bench.correct(link.id, Edit.of(work.weighing.figures, figures)))
+        _ = lab.ann.send(Server.bench.correct(link.id, 0, Edit.of(work.weighing.figures, figures)))
       } else {
         lab.ann.send(Server.bench.start_step(link.id, figures))
       }

@@ -104,7 +104,7 @@ test "an assistant never confirms a figure that they weren't shown" with scenari
     weigh(lab.ann, 1, 1_500, 600)
     change =
       Edit.of(Figures { used: 1_500, recovered: 600 }, Figures { used: 1_500, recovered: 1_600 })
-    correcting = Server.bench.correct(chain(lab.ann)[0].id, change)
+    correcting = Server.bench.correct(chain(lab.ann)[0].id, 0, change)
     tab = lab.tom.open_tab("/")
     tab.click("Confirm ann")
 

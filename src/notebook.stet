@@ -282,7 +282,22 @@ pub fn Notebook.send_back(edit self, step: Size, reason: Reason) {
   @started[step].latest.review = :sent_back(reason)
 }
 
-pub fn Notebook.weighing(self, step: Size) -> Weighing {
+// The weighing that a caller means to change, which has to be its step's latest.
+pub fn Notebook.weighing_to_change(self, step: Size, run: Size) -> Weighing {
+  weighing = @weighing(step)
+  latest = @started[step].earlier.size
+  if run < latest {
+    fail calls.invalid("Run {run + 2} has been started, so this weighing can't change.")
+  }
+
+  if run > latest {
+    fail calls.not_found("Nothing has been logged for that run.")
+  }
+
+  weighing
+}
+
+fn Notebook.weighing(self, step: Size) -> Weighing {
   @started.get(step)?.latest else fail calls.not_found("Nothing has been logged for that step.")
 }
 

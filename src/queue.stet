@@ -60,7 +60,12 @@ fn waiting_weighing(opened: Opened) -> WaitingWeighing? {
     recovered: work.flow.product.total,
     recovery: work.recovery,
     logged_at: work.weighing.logged_at,
-    entry: Entry { student_id, step: report.current, weighing: work.weighing },
+    entry: Entry {
+      student_id,
+      step: report.current,
+      run: step.current_run,
+      weighing: work.weighing,
+    },
   }
 }
 

@@ -7,23 +7,24 @@ import ./notebook { Notebook, Reason, Weighing }
 import ./state { State }
 
 // A weighing as staff saw it when they decided. If the student has changed it since, they're told.
-pub data Entry { student_id: Text, step: Size, weighing: Weighing }
+pub data Entry { student_id: Text, step: Size, run: Size, weighing: Weighing }
 
 export mutation confirm(user: User, edit db: State, edit tx: Tx, seen: Seen<Entry>) {
   spec entry = seen.value
   spec was = (old db).saved_notebook(seen.value.student_id)
   spec is_valid = access.may_decide(old db, user, entry.student_id)
     and ledger.may_confirm(was, entry.step)
+    and was.started[entry.step].earlier.size == entry.run
     and was.started[entry.step].latest == entry.weighing
   claim if access.is_caller(user, old tx) { succeeds == is_valid }
   claim if succeeds {
     ledger.is_confirmed(db.saved_notebook(entry.student_id), entry.step)
   }
 
-  Entry { student_id, step, weighing } = seen.value
+  Entry { student_id, step, run, weighing } = seen.value
   var book = notebook_as_seen(db, user, tx, seen)
   book.confirm(step)
-  db.save(tx, student_id, book, step, :confirmed(weighing.figures))
+  db.save(tx, student_id, book, step, run, :confirmed(weighing.figures))
 }
 
 export mutation send_back(
@@ -33,15 +34,21 @@ export mutation send_back(
   seen: Seen<Entry>,
   reason: Reason,
 ) {
-  Entry { student_id, step, .. } = seen.value
+  Entry { student_id, step, run, .. } = seen.value
   var book = notebook_as_seen(db, user, tx, seen)
   book.send_back(step, reason)
-  db.save(tx, student_id, book, step, :sent_back(reason))
+  db.save(tx, student_id, book, step, run, :sent_back(reason))
 }
 
 fn notebook_as_seen(db: State, user: User, tx: Tx, seen: Seen<Entry>) -> Notebook {
-  Entry { student_id, step, .. } = seen.value
+  Entry { student_id, step, run, .. } = seen.value
   book = access.notebook_to_review(db, user, tx, student_id)
-  seen.check_unchanged(Entry { student_id, step, weighing: book.weighing(step) })
+  seen.check_unchanged(Entry {
+    student_id,
+    step,
+    run,
+    weighing: book.weighing_to_change(step, run),
+  })
+
   book
 }

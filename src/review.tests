@@ -21,11 +21,11 @@ pub fn report_of(reader: TestClient, student_id: Str) -> Report {
   reader.send(Server.notebooks.of_student(student_id)).report
 }
 
-// The weighing of the step that has this number, as it's shown now.
+// The latest weighing of the step that has this number, as it's shown now.
 pub fn entry(reader: TestClient, student_id: Str, number: Int) -> Seen<Entry> {
-  work =
-    copy report_of(reader, student_id).steps[number - 1].runs.last() else panic("it isn't logged")
-  Seen.of(Entry { student_id, step: number - 1, weighing: work.weighing })
+  runs = copy report_of(reader, student_id).steps[number - 1].runs
+  work = runs.last() else panic("it isn't logged")
+  Seen.of(Entry { student_id, step: number - 1, run: runs.size - 1, weighing: work.weighing })
 }
 
 // Ann logs a step, and Tom confirms it.

@@ -246,10 +246,11 @@ pub fn State.save(
   student_id: Str,
   take book: Notebook,
   step: Size,
+  run: Size,
   take action: Action,
 ) {
   @put_notebook(student_id, book)
-  @add_event(student_id, Event { at: tx.now, user_id: tx.user_id, step, action })
+  @add_event(student_id, Event { at: tx.now, user_id: tx.user_id, step, run, action })
 }
 
 pub fn State.put_notebook(edit self, student_id: Str, take book: Notebook) {

@@ -85,7 +85,7 @@ fn broken_by(user_id: Str, role: Role, was: Notebook, make_edit: fn(edit Noteboo
   before.put_notebook("ann", was)
   var after = copy before, tx = saved_state.fake_tx(user_id, Moment.epoch(), role.rank())
   make_edit(edit book)
-  after.save(tx, "ann", book, 0, some_event.action)
+  after.save(tx, "ann", book, 0, 0, some_event.action)
   saved_state.run_rules(before, after, edit tx)
   tx.broken_rule.map(rule => "{rule.text()}") else ""
 }

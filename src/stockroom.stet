@@ -28,7 +28,7 @@ export mutation grant(user: User, edit db: State, edit tx: Tx, seen: Seen<Slip>)
     else fail calls.not_found("That step has been removed.")
   top_up = book.grant(step.details.targets.minimum, allowed: step.details.runs_allowed)
   seen.check_unchanged(Slip { student_id, top_up })
-  db.save(tx, student_id, book, top_up.step, :granted(top_up))
+  db.save(tx, student_id, book, top_up.step, top_up.run, :granted(top_up))
 }
 
 export mutation decline(user: User, edit db: State, edit tx: Tx, seen: Seen<Slip>, reason: Reason) {
@@ -36,7 +36,7 @@ export mutation decline(user: User, edit db: State, edit tx: Tx, seen: Seen<Slip
   var book = access.notebook_to_review(db, user, tx, student_id)
   top_up = book.close_request()
   seen.check_unchanged(Slip { student_id, top_up })
-  db.save(tx, student_id, book, top_up.step, :declined(reason))
+  db.save(tx, student_id, book, top_up.step, top_up.run, :declined(reason))
 }
 
 export mutation take_back(user: User, edit db: State, edit tx: Tx, seen: Seen<Slip>) {
@@ -44,5 +44,5 @@ export mutation take_back(user: User, edit db: State, edit tx: Tx, seen: Seen<Sl
   var book = access.notebook_to_review(db, user, tx, student_id)
   top_up = book.take_back()
   seen.check_unchanged(Slip { student_id, top_up })
-  db.save(tx, student_id, book, top_up.step, :took_back(top_up))
+  db.save(tx, student_id, book, top_up.step, top_up.run, :took_back(top_up))
 }

@@ -15,9 +15,11 @@ pub fn lab_with_ann_short() -> Lab {
   lab
 }
 
-pub fn ask(student: TestClient, number: Int, amount: Int) {
+pub fn ask(student: TestClient, number: Int, amount: Int, run: Size = 0) {
   link = copy chain(student)[number - 1]
-  student.send(Server.bench.ask_for_top_up(link.id, Seen.of(link.details.price), Wanted { amount }))
+  student.send(Server.bench.ask_for_top_up(link.id, run, Seen.of(link.details.price), Wanted {
+    amount,
+  }))
 }
 
 pub fn anns_slip(lab: Lab) -> Seen<Slip> {
@@ -26,8 +28,8 @@ pub fn anns_slip(lab: Lab) -> Seen<Slip> {
 }
 
 // Ann asks for a top-up, and Tom grants it.
-pub fn top_up(lab: Lab, number: Int, amount: Int) {
-  ask(lab.ann, number, amount)
+pub fn top_up(lab: Lab, number: Int, amount: Int, run: Size = 0) {
+  ask(lab.ann, number, amount, run: run)
   lab.tom.send(Server.stockroom.grant(anns_slip(lab)))
 }
 
@@ -66,7 +68,7 @@ test "a student pays the price that they were shown" with scenarios {
     expect report_of(lab.ann, lab.ann_id).marks_lost == 3
 
     at_old_price =
-      Server.bench.ask_for_top_up(link.id, Seen.of(link.details.price), Wanted { amount: 200 })
+      Server.bench.ask_for_top_up(link.id, 0, Seen.of(link.details.price), Wanted { amount: 200 })
     expect lab.ann.send(at_old_price) fails e and e.message.contains("The price has changed.")
   })
 }

@@ -40,7 +40,12 @@ view LatestWeighing(opened: Opened) {
       <p class="muted">"It can be sent back until a later step draws on it."</p>
       <ReviewButtons
         name={opened.name}
-        entry={Entry { student_id: opened.student_id, step: step.link.number - 1, weighing }}
+        entry={Entry {
+          student_id: opened.student_id,
+          step: step.link.number - 1,
+          run: step.runs.size - 1,
+          weighing,
+        }}
       />
     </div>
   }

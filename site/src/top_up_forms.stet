@@ -17,7 +17,7 @@ pub view TopUpForm(student_id: Str, link: Link, shortfall: Portion) {
     class="card"
     edits={edit @draft}
     key={link.id}
-    on.submit={await Server.bench.ask_for_top_up(link.id, @price.seen, form)}
+    on.submit={await Server.bench.ask_for_top_up(link.id, 0, @price.seen, form)}
   >
     <h3>"Ask the stockroom"</h3>
     if @lines?.last()?.action is some(:declined(reason)) {

@@ -34,7 +34,7 @@ pub view CorrectionForm(weighing: Weighing, step: StepReport, next: StepReport?)
     edits={edit @draft}
     key={step.link.id}
     on.submit={
-      await Server.bench.correct(step.link.id, form)
+      await Server.bench.correct(step.link.id, step.current_run, form)
       toasts.show("Your weighing is saved.", kind: :success)
     }
   >

@@ -1,0 +1,247 @@
+// Running a step again, from the first call to the last. Every step allows 2 runs here. A step is
+// given by its number and a run by its position, so `run: 1` is the one that screens call run 2.
+import calls { Edit, Seen }
+import server/scenarios
+import ../share/amounts { Milligrams }
+import ../share/plan { RunsAllowed, Settings }
+import ./bench { weigh }
+import ./course { chain, replan }
+import ./main { play }
+import ./notebook { Figures }
+import ./own_yield { Batch }
+import ./report { Report }
+import ./review { Lab, complete, entry, open_lab, report_of }
+import ./stockroom { anns_slip, ask, top_up }
+
+pub fn allow_runs(lab: Lab, number: Int, runs: RunsAllowed) {
+  replan(lab.instructor, number, details => { details.runs_allowed = runs })
+}
+
+// Ann has had her first run of step 1 confirmed.
+pub fn lab_after_one_run(used: Int, recovered: Int) -> Lab {
+  lab = open_lab()
+  for number in 1..=3 { allow_runs(lab, number, 2) }
+  complete(lab, 1, used, recovered)
+  lab
+}
+
+pub fn weigh_again(lab: Lab, number: Int, used: Int, recovered: Milligrams?, run: Size = 1) {
+  step_id = copy chain(lab.ann)[number - 1].id
+  lab.ann.send(Server.bench.run_again(step_id, run, Figures { used, recovered }))
+}
+
+pub fn confirm_latest(lab: Lab, number: Int) {
+  lab.tom.send(Server.review.confirm(entry(lab.tom, lab.ann_id, number)))
+}
+
+pub fn complete_again(lab: Lab, number: Int, used: Int, recovered: Int) {
+  weigh_again(lab, number, used, recovered)
+  confirm_latest(lab, number)
+}
+
+pub fn send_back_latest(lab: Lab, number: Int) {
+  lab.tom.send(Server.review.send_back(entry(lab.tom, lab.ann_id, number), "Still damp."))
+}
+
+// Ann changes the figures of the latest run of step 1, in a call that names this run.
+pub fn correct_run(lab: Lab, run: Size, used: Int, recovered: Int) {
+  saved = entry(lab.ann, lab.ann_id, 1).value.weighing.figures
+  change = Edit.of(saved, Figures { used, recovered })
+  _ = lab.ann.send(Server.bench.correct(chain(lab.ann)[0].id, run, change))
+}
+
+fn anns_report(lab: Lab) -> Report { report_of(lab.ann, lab.ann_id) }
+
+// The own material that went into a run, and its own yield.
+fn own_in(lab: Lab, number: Int, run: Size) -> (Int, Int) {
+  flow = anns_report(lab).steps[number - 1].runs[run].flow
+  (flow.used.own, flow.product.own)
+}
+
+test "a student with enough left runs a step again, for nothing" with scenarios {
+  play(() => {
+    lab = lab_after_one_run(1_000, 600)
+    first_run = entry(lab.tom, lab.ann_id, 1)
+    expect weigh_again(lab, 1, 999, 700) fails e and e.message.contains("at least 1,000 mg")
+    expect weigh_again(lab, 1, 1_001, 700) fails e and e.message.contains("only have 1,000 mg")
+    expect weigh_again(lab, 1, 1_000, 1_201) fails e and e.message.contains("at most 1,200 mg")
+    weigh_again(lab, 1, 1_000, 700)
+
+    expect lab.tom.send(Server.review.send_back(first_run, "Still damp.")) fails e
+      and e.message == "Run 2 has been started, so this weighing can't change."
+    expect weigh(lab.ann, 2, 800, none) fails e and e.message == "Step 1 has to be confirmed first."
+    expect ask(lab.ann, 2, 200) fails e and e.message == "Step 1 has to be confirmed first."
+
+    confirm_latest(lab, 1)
+    report = anns_report(lab)
+    expect report.product == Batch { total: 1_300, own: 1_300 }
+    expect report.stage is :ready and report.marks_lost == 0
+    expect weigh_again(lab, 1, 1_000, 700, run: 2) fails e
+      and e.message == "This step allows 2 runs."
+  })
+}
+
+test "a student who lost everything buys what a second run lacks" with scenarios {
+  play(() => {
+    lab = lab_after_one_run(1_500, 0)
+    expect ask(lab.ann, 1, each(499, 1_001), run: 1) fails e
+      and e.message == "Ask for at least 500 mg and at most 1,000 mg."
+    top_up(lab, 1, 500, run: 1)
+    complete_again(lab, 1, 1_000, 901)
+    expect anns_report(lab).product == Batch { total: 901, own: 450 }
+    complete(lab, 2, 800, 500)
+    expect anns_report(lab).product == Batch { total: 500, own: 249 }
+    expect anns_report(lab).marks_lost == 5
+  })
+}
+
+// Ann has run each of the first two steps twice, with a top-up for each second run.
+pub fn lab_with_two_pools() -> Lab {
+  lab = lab_after_one_run(1_500, 1_000)
+  top_up(lab, 1, 500, run: 1)
+  complete_again(lab, 1, 1_000, 900)
+  expect anns_report(lab).product == Batch { total: 1_900, own: 1_450 }
+  complete(lab, 2, 1_200, 200)
+  expect anns_report(lab).steps[1].available == 700
+  top_up(lab, 2, 100, run: 1)
+  complete_again(lab, 2, 800, 560)
+  lab
+}
+
+test "own yield is followed through two pools" with scenarios {
+  play(() => {
+    lab = lab_with_two_pools()
+    expect own_in(lab, 2, 0) == (915, 152) and own_in(lab, 2, 1) == (534, 373)
+    report = anns_report(lab)
+    expect report.product == Batch { total: 760, own: 525 } and report.steps[2].available == 760
+    expect report.marks_lost == 6.5
+  })
+}
+
+test "a step isn't run again while the next has a request or a top-up" with scenarios {
+  play(() => {
+    lab = lab_after_one_run(1_000, 600)
+    ask(lab.ann, 2, 200)
+    expect weigh_again(lab, 1, 1_000, 700) fails e and e.message.contains("Withdraw your top-up")
+    slip = anns_slip(lab)
+    lab.tom.send(Server.stockroom.grant(slip))
+    expect weigh_again(lab, 1, 1_000, 700) fails e and e.message.contains("Step 2 has a top-up")
+    lab.tom.send(Server.stockroom.take_back(slip))
+    expect anns_report(lab).marks_lost == 0
+    weigh_again(lab, 1, 1_000, 700)
+  })
+}
+
+test "a student who goes on without using a run's top-up still pays for it" with scenarios {
+  play(() => {
+    lab = lab_after_one_run(1_500, 900)
+    ask(lab.ann, 1, 500, run: 1)
+    expect weigh(lab.ann, 2, 900, none) fails e and e.message.contains("Withdraw your top-up")
+    expect send_back_latest(lab, 1) fails e and e.message.contains("Decline that first.")
+    slip = anns_slip(lab)
+    lab.tom.send(Server.stockroom.grant(slip))
+    expect send_back_latest(lab, 1) fails e and e.message.contains("Take that back first.")
+
+    expect weigh(lab.ann, 2, 901, none) fails e and e.message == "You only have 900 mg to use."
+    weigh(lab.ann, 2, 900, none)
+    expect lab.tom.send(Server.stockroom.take_back(slip)) fails e and e.kind is :invalid
+    expect weigh_again(lab, 1, 1_000, none) fails e
+      and e.message.contains("Step 2 has been started")
+    expect anns_report(lab).marks_lost == 5
+  })
+}
+
+test "lowering the setting leaves a run that was started or paid for" with scenarios {
+  play(() => {
+    is_started = each(true, false)
+    lab = lab_after_one_run(if is_started { 1_000 } else { 1_500 }, 600)
+    if is_started { weigh_again(lab, 1, 1_000, none) } else { top_up(lab, 1, 500, run: 1) }
+    allow_runs(lab, 1, 1)
+    if is_started { correct_run(lab, 1, 1_000, 700) } else { weigh_again(lab, 1, 1_000, 700) }
+    confirm_latest(lab, 1)
+    expect anns_report(lab).product?.total == 1_300
+  })
+}
+
+test "lowering the setting stops a request from being granted, but not from being closed"
+    with scenarios {
+  play(() => {
+    lab = lab_after_one_run(1_500, 600)
+    ask(lab.ann, 1, 500, run: 1)
+    allow_runs(lab, 1, 1)
+    slip = anns_slip(lab)
+    expect lab.tom.send(Server.stockroom.grant(slip)) fails e
+      and e.message.contains("no longer allows")
+    if each(true, false) {
+      lab.tom.send(Server.stockroom.decline(slip, "No."))
+    } else {
+      lab.ann.send(Server.bench.withdraw_request(Seen.of(slip.value.top_up)))
+    }
+
+    expect anns_report(lab).request is none and anns_report(lab).marks_lost == 0
+    expect ask(lab.ann, 1, 500, run: 1) fails e and e.message == "This step allows 1 run."
+  })
+}
+
+test "a second run is corrected and sent back like a first, but gets no raised issue"
+    with scenarios {
+  play(() => {
+    lab = lab_after_one_run(1_000, 600)
+    weigh_again(lab, 1, 1_000, none)
+    settings = lab.instructor.send(Server.course.outline()).settings
+    raising = Edit.of(settings, Settings { ..settings, issued: 3_000 })
+    _ = lab.instructor.send(Server.course.set_settings(raising))
+    expect correct_run(lab, 1, 1_001, 500) fails e and e.message == "You only have 1,000 mg to use."
+
+    correct_run(lab, 1, 1_000, 500)
+    confirm_latest(lab, 1)
+    send_back_latest(lab, 1)
+    report = anns_report(lab)
+    expect report.current == 0 and report.stage is :sent_back and report.product?.total == 600
+    correct_run(lab, 1, 1_000, 450)
+    confirm_latest(lab, 1)
+    expect anns_report(lab).product?.total == 1_050
+  })
+}
+
+// Ann has finished, and has 500 mg left for the last step.
+pub fn lab_with_ann_finished() -> Lab {
+  lab = lab_after_one_run(2_000, 2_400)
+  complete(lab, 2, 1_600, 1_000)
+  complete(lab, 3, 500, 400)
+  lab
+}
+
+test "a student who runs the last step again hasn't finished until that's confirmed"
+    with scenarios {
+  play(() => {
+    lab = lab_with_ann_finished()
+    expect anns_report(lab).stage is :finished
+    weigh_again(lab, 3, 500, 450)
+    expect anns_report(lab).stage is :awaiting_confirmation and anns_report(lab).current == 2
+    confirm_latest(lab, 3)
+    expect anns_report(lab).stage is :finished
+    expect anns_report(lab).product == Batch { total: 850, own: 850 }
+  })
+}
+
+test "a call that was meant for one run doesn't fall on the next" with scenarios {
+  play(() => {
+    lab = lab_after_one_run(2_000, 2_400)
+    allow_runs(lab, 2, 3)
+    complete(lab, 2, 800, 100)
+    expect weigh(lab.ann, 2, 800, 100) fails e and e.message.contains("already logged")
+    expect ask(lab.ann, 2, 800) fails e and e.message.contains("has been confirmed")
+    complete_again(lab, 2, 900, 100)
+    expect weigh_again(lab, 2, 800, 100) fails e and e.message.contains("already logged")
+    expect ask(lab.ann, 2, 100, run: 1) fails e and e.message.contains("already logged")
+
+    top_up(lab, 2, 200, run: 2)
+    weigh_again(lab, 2, 900, 100, run: 2)
+    change = Edit.of(Figures { used: 900, recovered: 100 }, Figures { used: 900, recovered: 600 })
+    expect lab.ann.send(Server.bench.correct(chain(lab.ann)[1].id, 1, change)) fails e
+      and e.message == "Run 3 has been started, so this weighing can't change."
+    expect lab.ann.send(Server.bench.correct(chain(lab.ann)[1].id, 3, change)) fails e
+      and e.kind is :not_found
+  })
+}
