@@ -2,6 +2,7 @@
 import fields
 import server/backend { User }
 import ../share/amounts { Marks }
+import ../share/plan { for_later_run, run_suffix }
 import ./notebooks { Opened }
 import ./review { Entry }
 import ./state { State }
@@ -55,7 +56,7 @@ fn waiting_weighing(opened: Opened) -> WaitingWeighing? {
   work = try step.runs.last()
   WaitingWeighing {
     name,
-    step: step.link.label(),
+    step: step.link.label() + run_suffix(step.current_run),
     used: work.flow.used.total,
     recovered: work.flow.product.total,
     recovery: work.recovery,
@@ -72,10 +73,11 @@ fn waiting_weighing(opened: Opened) -> WaitingWeighing? {
 fn waiting_request(opened: Opened) -> WaitingRequest? {
   Opened { student_id, name, report, .. } = opened
   top_up = try report.request
+  step = report.steps[top_up.step]
   WaitingRequest {
     name,
-    material: report.steps[top_up.step].link.material,
-    shortfall: report.shortfall,
+    material: step.link.material + for_later_run(top_up.step, top_up.run),
+    shortfall: step.shortfall,
     amount: top_up.amount,
     cost: top_up.cost,
     asked_at: top_up.asked_at,

@@ -1,6 +1,7 @@
 // Running a step again, from the first call to the last. Every step allows 2 runs here. A step is
 // given by its number and a run by its position, so `run: 1` is the one that screens call run 2.
 import calls { Edit, Seen }
+import test_tabs { css }
 import server/scenarios
 import ../share/amounts { Milligrams }
 import ../share/plan { RunsAllowed, Settings }
@@ -243,5 +244,75 @@ test "a call that was meant for one run doesn't fall on the next" with scenarios
       and e.message == "Run 3 has been started, so this weighing can't change."
     expect lab.ann.send(Server.bench.correct(chain(lab.ann)[1].id, 3, change)) fails e
       and e.kind is :not_found
+  })
+}
+
+// ## What staff see
+
+test "the queue, the dialogs and the history name a second run's weighing"
+    with scenarios, test_tabs {
+  play(() => {
+    lab = lab_after_one_run(1_000, 600)
+    weigh_again(lab, 1, 1_000, 700)
+    tab = lab.tom.open_tab("/")
+    cells = tab.texts(css(".weighings td"))
+    expect cells[1] == "1. Acetylation, run 2" and cells[3..6] == ["1,000 mg", "700 mg", "58%"]
+    tab.click("Confirm ann")
+    expect tab.is_visible("It was made from 1,000 mg, in step 1, run 2.")
+    tab.click("Confirm weighing")
+
+    tab.visit("/students/{lab.ann_id}")
+    expect tab.texts(css(".decisions h3, .decisions dd"))
+      == ["Step 1's weighing, run 2", "1,000 mg", "700 mg"]
+    tab.click("Send back to ann")
+    expect tab.is_visible("In step 1, run 2, 1,000 mg gave 700 mg.")
+    tab.type("Reason", "Still damp.")
+    tab.click("Send it back")
+    expect tab.texts(css(".history div")) == [
+      "tom sent step 1, run 2 back: “Still damp.”",
+      "tom confirmed 700 mg in step 1, run 2.",
+      "ann logged 700 mg from 1,000 mg in step 1, run 2.",
+      "tom confirmed 600 mg in step 1.",
+      "ann logged 600 mg from 1,000 mg in step 1.",
+    ]
+  })
+}
+
+test "they name a second run's top-up too, with that run's shortfall" with scenarios, test_tabs {
+  play(() => {
+    lab = lab_after_one_run(1_500, 600)
+    ask(lab.ann, 1, 500, run: 1)
+    lab.ann.send(Server.bench.withdraw_request(Seen.of(anns_slip(lab).value.top_up)))
+    ask(lab.ann, 1, 550, run: 1)
+    tab = lab.tom.open_tab("/")
+    cells = tab.texts(css(".requests td"))
+    expect cells[1] == "starting material for step 1, run 2"
+    expect cells[3..6] == ["500 mg", "550 mg", "5.50"]
+    tab.click("Decline ann")
+    expect tab.is_visible("It's for 550 mg, in step 1, run 2.")
+    tab.type("Reason", "Ask for less.")
+    tab.click("Decline request")
+
+    ask(lab.ann, 1, 500, run: 1)
+    tab.visit("/students/{lab.ann_id}")
+    expect tab.is_visible("500 mg for step 1, run 2, at 5.00 marks.")
+    tab.click("Grant ann")
+    expect tab.is_visible("Grant 500 mg to ann for step 1, run 2?")
+    tab.click("Grant top-up")
+    expect tab.texts(css(".decisions button")) == ["Take back"]
+    tab.click("Take back")
+    expect tab.is_visible("Take back 500 mg for step 1, run 2, and refund 5.00 marks?")
+    tab.click("Take it back")
+    expect tab.is_visible(
+      "It can be sent back until a later step draws on it, or another run is started."
+    )
+    expect tab.texts(css(".history div")) == [
+      "tom took back 500 mg for step 1, run 2, and refunded 5.00 marks.",
+      "tom granted 500 mg for step 1, run 2, at 5.00 marks.",
+      "ann asked for 500 mg for step 1, run 2, at 5.00 marks.",
+      "tom declined the request for step 1, run 2: “Ask for less.”",
+      "ann asked for 550 mg for step 1, run 2, at 5.50 marks.",
+      "ann withdrew the request for step 1, run 2.",
+    ]
   })
 }

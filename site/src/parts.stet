@@ -1,5 +1,7 @@
 // Small things that several screens draw.
 import avatar { Avatar }
+import ../../share/plan { for_later_run }
+import ../../src/notebook { TopUp }
 import ../../src/report { Stage }
 
 pub view StudentLink(id: Str, name: Str) {
@@ -12,6 +14,8 @@ pub view WithNote(text: Str, note: Str) {
     if not note.is_blank() { <small class="note">"“{note}”"</small> }
   </div>
 }
+
+pub fn purpose_of(top_up: TopUp) -> Text { for_later_run(top_up.step, top_up.run) }
 
 pub table tone_of(stage: Stage) -> Literal {
   :short or :sent_back                => "danger"

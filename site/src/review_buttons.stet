@@ -3,6 +3,7 @@ import calls
 import icons { Icon }
 import widgets/dialog
 import ../../share/amounts { mg }
+import ../../share/plan { run_name }
 import ../../src/review { Entry }
 import ./forms { ReasonDialog }
 
@@ -13,7 +14,7 @@ pub view ReviewButtons(name: Str, entry: Entry) {
   // Rows move up as other assistants work, so this asks in case the press landed on the wrong one.
   fn confirm(recovered: Int) {
     question: Text = "Confirm {mg(recovered)} for {name}?"
-    detail: Text = "It was made from {mg(entry.weighing.figures.used)}, in step {entry.step + 1}."
+    detail: Text = "It was made from {mg(entry.weighing.figures.used)}, in {run_name(entry.step, entry.run)}."
     if await dialog.confirm(question, detail: detail, accept: "Confirm weighing") {
       await Server.review.confirm(@decision.seen)
     }
@@ -46,5 +47,5 @@ pub view ReviewButtons(name: Str, entry: Entry) {
 fn describe(entry: Entry) -> Text {
   figures = entry.weighing.figures
   outcome: Text = figures.recovered.map(it => "gave {mg(it)}") else "has gone in"
-  "In step {entry.step + 1}, {mg(figures.used)} {outcome}."
+  "In {run_name(entry.step, entry.run)}, {mg(figures.used)} {outcome}."
 }

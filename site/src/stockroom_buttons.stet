@@ -3,15 +3,17 @@ import calls
 import icons { Icon }
 import widgets/dialog
 import ../../share/amounts { marks, mg }
+import ../../share/plan { run_name }
 import ../../src/stockroom { Slip }
 import ./forms { ReasonDialog }
+import ./parts { purpose_of }
 
 pub view RequestButtons(name: Str, slip: Slip) {
   live decision = calls.deciding_on(slip)
   var is_declining = false
 
   fn grant() {
-    question: Text = "Grant {mg(slip.top_up.amount)} to {name}?"
+    question: Text = "Grant {mg(slip.top_up.amount)} to {name}{purpose_of(slip.top_up)}?"
     detail: Text = "It costs them {marks(slip.top_up.cost)}."
     if await dialog.confirm(question, detail: detail, accept: "Grant top-up") {
       await Server.stockroom.grant(@decision.seen)
@@ -29,7 +31,7 @@ pub view RequestButtons(name: Str, slip: Slip) {
   if @is_declining {
     <ReasonDialog
       title="Decline {name}'s request"
-      detail="It's for {mg(slip.top_up.amount)}, in step {slip.top_up.step + 1}."
+      detail="It's for {mg(slip.top_up.amount)}, in {run_name(slip.top_up.step, slip.top_up.run)}."
       accept="Decline request"
       on.close={@is_declining = false}
       on.give={await Server.stockroom.decline(@decision.seen, value)}
@@ -41,7 +43,8 @@ pub view TakeBackButton(slip: Slip) {
   live decision = calls.deciding_on(slip)
 
   fn take_back() {
-    question: Text = "Take back {mg(slip.top_up.amount)}, and refund {marks(slip.top_up.cost)}?"
+    top_up = slip.top_up
+    question: Text = "Take back {mg(top_up.amount)}{purpose_of(top_up)}, and refund {marks(top_up.cost)}?"
     if await dialog.confirm(question, accept: "Take it back") {
       await Server.stockroom.take_back(@decision.seen)
     }

@@ -1,11 +1,13 @@
 // A student's notebook as staff see it.
 import ../../share/amounts { marks, mg }
+import ../../share/plan { run_suffix }
 import ../../src/account
 import ../../src/notebooks { Opened }
 import ../../src/review { Entry }
 import ../../src/stockroom { Slip }
 import ./layout { Shell }
 import ./notebook_view { NotebookView }
+import ./parts { purpose_of }
 import ./review_buttons { ReviewButtons }
 import ./stockroom_buttons { RequestButtons, TakeBackButton }
 
@@ -28,22 +30,27 @@ view StudentScreen(id: Text) at "/students/{id}" in Shell {
 view LatestWeighing(opened: Opened) {
   step = opened.report.steps.last_where(it => not it.runs.is_empty()) else return
   weighing = step.runs.last()?.weighing else return
+  run = step.runs.size - 1
   is_held = opened.report.request is not none or opened.report.unused_top_up is not none
 
   if weighing.review is not :sent_back(_) and not is_held {
     <div class="card stack">
-      <h3>"Step {step.link.number}'s weighing"</h3>
+      <h3>"Step {step.link.number}'s weighing{run_suffix(run)}"</h3>
       <dl class="figures">
         <div><dt>"Used"</dt><dd>{mg(weighing.figures.used)}</dd></div>
         <div><dt>"Recovered"</dt><dd>{weighing.figures.recovered.map(mg) else "Not yet"}</dd></div>
       </dl>
-      <p class="muted">"It can be sent back until a later step draws on it."</p>
+      <p class="muted">
+        "It can be sent back until a later step draws on it"
+        if run + 1 < step.link.details.runs_allowed { ", or another run is started" }
+        "."
+      </p>
       <ReviewButtons
         name={opened.name}
         entry={Entry {
           student_id: opened.student_id,
           step: step.link.number - 1,
-          run: step.runs.size - 1,
+          run,
           weighing,
         }}
       />
@@ -57,14 +64,14 @@ view LatestTopUp(opened: Opened) {
   if opened.report.request is some(top_up) {
     <div class="card stack">
       <h3>"Top-up request"</h3>
-      <p>"{mg(top_up.amount)}, at {marks(top_up.cost)}."</p>
+      <p>"{mg(top_up.amount)}{purpose_of(top_up)}, at {marks(top_up.cost)}."</p>
       if not top_up.note.is_blank() { <p class="note">"“{top_up.note}”"</p> }
       <RequestButtons name={opened.name} slip={Slip { student_id, top_up }}/>
     </div>
   } else if opened.report.unused_top_up is some(top_up) {
     <div class="card stack">
       <h3>"Unused top-up"</h3>
-      <p>"{mg(top_up.amount)}, at {marks(top_up.cost)}."</p>
+      <p>"{mg(top_up.amount)}{purpose_of(top_up)}, at {marks(top_up.cost)}."</p>
       <p class="muted">"The weighing before it can't be sent back while it's out."</p>
       <TakeBackButton slip={Slip { student_id, top_up }}/>
     </div>
