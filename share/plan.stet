@@ -39,7 +39,8 @@ pub data Link { key id: Text, number: Int, material: Text, details: Details }
 
 pub fn Link.label(self) -> Text { "{@number}. {@details.title}" }
 
-// What follows a step's name to say which of its runs is meant. The first, at position 0, needs none.
+// What follows a step's name to say which of its runs is meant. The first, at position 0, needs
+// none.
 pub fn run_suffix(run: Int) -> Text {
   if run == 0 { "" } else { ", run {run + 1}" }
 }

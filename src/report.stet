@@ -42,13 +42,15 @@ pub data StepReport {
 pub fn StepReport.confirmed_runs(self) -> [Work] { @runs[..@current_run] }
 
 // `current` is the position of the first step that isn't confirmed, and `product` is the pool of
-// the last step that has a confirmed run.
+// the last step that has a confirmed run. `rerun` is the position of a step that the student could
+// run again, given enough material.
 pub data Report {
   stage: Stage,
   current: Int,
   shortfall: Int,
   product: Batch?,
   steps: List<StepReport>,
+  rerun: Size?,
   request: TopUp?,
   unused_top_up: TopUp?,
   marks_lost: Marks,
@@ -114,6 +116,11 @@ pub fn report_on(book: Notebook, chain: [Link]) -> Report {
       and product.own == own_yield.own_made(confirmed)
   }
 
+  // Another run is offered just when it's allowed.
+  claim every step in 0..chain.size {
+    (result.rerun == step) == ledger.may_run_again(book, step, chain[step].details.runs_allowed)
+  }
+
   // Only a top-up that has been granted costs anything.
   claim result.marks_lost == book.top_ups.sum(top_up => top_up.cost)
 
@@ -125,6 +132,7 @@ pub fn report_on(book: Notebook, chain: [Link]) -> Report {
     shortfall,
     product: last_product(book, flows),
     steps: List.filled_by(chain.size, step => step_report(book, step, chain[step], flows)),
+    rerun: rerun_of(book, chain),
     request: book.request,
     unused_top_up: book.unused_top_up(),
     marks_lost: book.marks_lost(),
@@ -151,6 +159,12 @@ fn last_product(book: Notebook, flows: [List<Flow>]) -> Batch? {
   step = if book.current_run(current) > 0 { current } else { current - 1 }
   runs = try flows.get(step)
   own_yield.pool(runs[..book.current_run(step)])
+}
+
+fn rerun_of(book: Notebook, chain: [Link]) -> Size? {
+  step = try Size.of(book.started.size - 1)
+  link = try chain.get(step)
+  if book.bar_to_another_run(step, link.details.runs_allowed) is none { step } else { none }
 }
 
 // Only a step that's waiting to be started can be short.

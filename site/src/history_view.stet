@@ -45,6 +45,7 @@ fn describe(line: Line) -> Text {
     :withdrew => "withdrew the request for {step}."
     :granted(top_up) => "granted {mg(top_up.amount)} for {step}, at {marks(top_up.cost)}."
     :declined(reason) => "declined the request for {step}: “{reason}”"
-    :took_back(top_up) => "took back {mg(top_up.amount)}{purpose_of(top_up)}, and refunded {marks(top_up.cost)}."
+    :took_back(top_up) =>
+      "took back {mg(top_up.amount)}{purpose_of(top_up)}, and refunded {marks(top_up.cost)}."
   }
 }

@@ -14,16 +14,39 @@ pub view MyNotebook(opened: Opened) {
 }
 
 view NextTask(student_id: Str, report: Report) {
-  step = report.steps.get(report.current) else return
-  next = report.steps.get(report.current + 1)
-
-  if step.runs.last() is some(work) {
-    <CorrectionForm weighing={work.weighing} step={step} next={next}/>
+  if report.steps.get(report.current) is some(step) and step.runs.last() is some(work) {
+    <CorrectionForm
+      weighing={work.weighing}
+      step={step}
+      next={report.steps.get(report.current + 1)}
+    />
   } else if report.request is some(request) {
     <WaitingRequest request={request}/>
-  } else if report.shortfall > 0 {
-    <TopUpForm student_id={student_id} link={step.link} shortfall={report.shortfall}/>
   } else {
-    <StartForm step={step} next={next}/>
+    <WayOn student_id={student_id} report={report} at={report.current}/>
+    if report.rerun is some(at) {
+      <WayOn student_id={student_id} report={report} at={at}/>
+    }
+  }
+}
+
+// The form that starts a step's next run, or else asks for what that lacks.
+view WayOn(student_id: Str, report: Report, at: Int) {
+  step = report.steps.get(at) else return
+  forgoes_run = report.rerun == at - 1
+
+  if step.shortfall > 0 {
+    <TopUpForm student_id={student_id} step={step} forgoes_run={forgoes_run}/>
+  } else {
+    <StartForm step={step} next={report.steps.get(at + 1)}>
+      if step.current_run > 0 {
+        "This locks run {step.current_run}'s weighing for good."
+      } else if forgoes_run {
+        "This locks step {at}'s weighing for good, and that step can't then be run again."
+        if report.unused_top_up?.step == at - 1 { " Its top-up stays paid for." }
+      } else {
+        "This locks step {at}'s weighing for good."
+      }
+    </StartForm>
   }
 }

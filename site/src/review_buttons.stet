@@ -14,7 +14,8 @@ pub view ReviewButtons(name: Str, entry: Entry) {
   // Rows move up as other assistants work, so this asks in case the press landed on the wrong one.
   fn confirm(recovered: Int) {
     question: Text = "Confirm {mg(recovered)} for {name}?"
-    detail: Text = "It was made from {mg(entry.weighing.figures.used)}, in {run_name(entry.step, entry.run)}."
+    detail: Text =
+      "It was made from {mg(entry.weighing.figures.used)}, in {run_name(entry.step, entry.run)}."
     if await dialog.confirm(question, detail: detail, accept: "Confirm weighing") {
       await Server.review.confirm(@decision.seen)
     }

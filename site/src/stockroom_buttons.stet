@@ -44,7 +44,8 @@ pub view TakeBackButton(slip: Slip) {
 
   fn take_back() {
     top_up = slip.top_up
-    question: Text = "Take back {mg(top_up.amount)}{purpose_of(top_up)}, and refund {marks(top_up.cost)}?"
+    question: Text =
+      "Take back {mg(top_up.amount)}{purpose_of(top_up)}, and refund {marks(top_up.cost)}?"
     if await dialog.confirm(question, accept: "Take it back") {
       await Server.stockroom.take_back(@decision.seen)
     }

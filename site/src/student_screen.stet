@@ -47,12 +47,7 @@ view LatestWeighing(opened: Opened) {
       </p>
       <ReviewButtons
         name={opened.name}
-        entry={Entry {
-          student_id: opened.student_id,
-          step: step.link.number - 1,
-          run,
-          weighing,
-        }}
+        entry={Entry { student_id: opened.student_id, step: step.link.number - 1, run, weighing }}
       />
     </div>
   }

@@ -2,27 +2,37 @@
 import editing { Draft }
 import widgets/toasts
 import ../../share/amounts { mg, percent }
+import ../../share/plan { run_name }
 import ../../src/bench
 import ../../src/notebook { Figures, Weighing }
 import ../../src/report { StepReport }
 import ./forms { Field, MassField }
 import ./verdict { forecast }
 
-pub view StartForm(step: StepReport, next: StepReport?) {
+// `children` says what starting rules out.
+pub view StartForm(step: StepReport, next: StepReport?, children: view()) {
+  live title: Text = "Log {run_name(step.link.number - 1, step.current_run)}"
   var draft = Draft<Figures>.blank()
 
   <form
     class="card"
+    aria-label={@title}
     edits={edit @draft}
-    key={step.link.id}
-    on.submit={await Server.bench.start_step(step.link.id, form)}
-  >
-    <h3>"Log step {step.link.number}"</h3>
-    <FigureFields figures={edit @draft} step={step} next={next}/>
-    if step.link.number > 1 {
-      <small class="muted">"This locks step {step.link.number - 1}'s weighing for good."</small>
+    key={(step.link.id, step.current_run)}
+    on.submit={
+      if step.current_run == 0 {
+        await Server.bench.start_step(step.link.id, form)
+      } else {
+        await Server.bench.run_again(step.link.id, step.current_run, form)
+      }
     }
-    <button class="primary">"Log weighing"</button>
+  >
+    <h3>{@title}</h3>
+    <FigureFields figures={edit @draft} step={step} next={next}/>
+    if step.link.number > 1 or step.current_run > 0 { <small class="muted">children()</small> }
+    <button class="primary">
+      if step.current_run == 0 { "Log weighing" } else { "Log run {step.current_run + 1}" }
+    </button>
   </form>
 }
 
@@ -32,7 +42,7 @@ pub view CorrectionForm(weighing: Weighing, step: StepReport, next: StepReport?)
   <form
     class="card"
     edits={edit @draft}
-    key={step.link.id}
+    key={(step.link.id, step.current_run)}
     on.submit={
       await Server.bench.correct(step.link.id, step.current_run, form)
       toasts.show("Your weighing is saved.", kind: :success)
