@@ -4,6 +4,7 @@ import ./bench { weigh }
 import ./main { play }
 import ./people { invited }
 import ./review { Lab, entry }
+import ./runs { confirm_latest, lab_after_one_run, weigh_again }
 import ./stockroom { ask, lab_with_ann_short, lab_with_two_top_ups }
 import ./marks_sheet
 
@@ -75,5 +76,31 @@ test "only staff see the class, and a disabled student leaves it until they retu
     expect lab.tom.send(Server.class.overview()).students.is_empty()
     lab.tom.send(Server.people.set_disabled(lab.ann_id, false))
     expect lab.tom.send(Server.class.overview()).students[0].marks_lost == 5.75
+  })
+}
+
+test "the class's recovery counts each run once it's confirmed" with scenarios, test_tabs {
+  play(() => {
+    lab = lab_after_one_run(1_000, 600)
+    weigh_again(lab, 1, 1_000, 700)
+    tab = lab.tom.open_tab("/class")
+    expect rows(tab, ".students") == ["To be confirmed |  | – | 600 mg | 600 mg | 0.00"]
+    expect rows(tab, ".steps")[..2]
+      == ["starting material | 0 | 50% | – | 0 | –", "amide | 0 | – | – | 0 | –"]
+    expect tab.count(css(".pips .started")) == 1
+
+    confirm_latest(lab, 1)
+    tab.reload()
+    expect rows(tab, ".students") == ["Has enough |  | – | 1,300 mg | 1,300 mg | 0.00"]
+    expect rows(tab, ".steps")[0] == "starting material | 1 | 54% | – | 0 | –"
+  })
+}
+
+test "the stockroom's forecast leaves out what another run would need" with scenarios, test_tabs {
+  play(() => {
+    lab = lab_after_one_run(1_500, 600)
+    if each(true, false) { ask(lab.ann, 1, 500, run: 1) }
+    expect rows(lab.tom.open_tab("/class"), ".steps")[..2]
+      == ["starting material | 1 | 33% | – | 0 | –", "amide | 0 | – | – | 1 | 200 mg"]
   })
 }

@@ -1,4 +1,4 @@
-// The class's results as a spreadsheet, for the grade book. Only confirmed weighings are in it.
+// The class's results as a spreadsheet, for the grade book. Only confirmed runs are in it.
 import csv
 import server/backend { User }
 import ./notebooks
@@ -14,6 +14,7 @@ export query as_csv(user: User) -> Text {
   for heading in ["Student", "Email", "Marks spent"] { sheet.write_cell(heading) }
   for link in db.course.chain() {
     for heading in step_headings { sheet.write_cell("Step {link.number} {heading} (mg)") }
+    sheet.write_cell("Step {link.number} runs")
   }
 
   sheet.end_row()
@@ -29,7 +30,7 @@ export query as_csv(user: User) -> Text {
 
 fn step_cells(step: StepReport) -> List<Text> {
   flows = step.confirmed_runs().map(work => work.flow)
-  if flows.is_empty() { return ["{step.granted}", "", "", ""] }
+  if flows.is_empty() { return ["{step.granted}", "", "", "", "0"] }
   (used, product) = (flows.sum(flow => Int(flow.used.total)), own_yield.pool(flows))
-  ["{step.granted}", "{used}", "{product.total}", "{product.own}"]
+  ["{step.granted}", "{used}", "{product.total}", "{product.own}", "{flows.size}"]
 }

@@ -3,7 +3,10 @@ import test_tabs { BrowserTab, css }
 import server/scenarios { becomes_true }
 import ./main { play }
 import ./review { report_of }
-import ./runs { allow_runs, confirm_latest, lab_after_one_run, lab_with_ann_finished, weigh_again }
+import ./runs {
+  allow_runs, confirm_latest, lab_after_one_run, lab_with_ann_finished, lab_with_two_pools,
+  weigh_again,
+}
 import ./stockroom { anns_slip, top_up }
 
 // Two forms can have fields with the same label.
@@ -139,5 +142,49 @@ test "a student who has finished can run the last step again, or ask for it"
     expect lab.tom.open_tab("/").texts(css(".requests td"))[3] == "300 mg"
     tab.click("Withdraw request")
     expect report_of(lab.ann, lab.ann_id).request is none
+  })
+}
+
+// ## The table and the chart
+
+test "the table has a row for each run, and the chart has each step's totals"
+    with scenarios, test_tabs {
+  play(() => {
+    tab = lab_with_two_pools().ann.open_tab("/")
+    expect tab.texts(css(".steps td")).chunks(8).map(row => row.join(" | ")) == [
+      "1. Acetylation | – | – | 1,500 mg | 1,000 mg | 56% | 1,000 mg | Locked",
+      "1. Acetylation, run 2 | 500 mg | 5.00 | 1,000 mg | 900 mg | 75% | 450 mg | Locked",
+      "2. Oxidation | – | – | 1,200 mg | 200 mg | 22% | 152 mg | Locked",
+      "2. Oxidation, run 2 | 100 mg | 1.50 | 800 mg | 560 mg | 93% | 373 mg | Confirmed",
+    ]
+    expect tab.count(css(".badge[data-tip^='A later run']")) == 2
+    expect tab.count(css(".badge[data-tip^='A later step']")) == 1
+
+    for bar in [
+      "Step 1 used 2,500 mg: 2,000 mg own, 500 mg from top-ups",
+      "Step 1 gave 1,900 mg: 1,450 mg own, 450 mg from top-ups",
+      "Step 2 used 2,000 mg: 1,449 mg own, 551 mg from top-ups",
+      "Step 2 gave 760 mg: 525 mg own, 235 mg from top-ups",
+      "Step 3 can draw on 760 mg: 525 mg own, 235 mg from top-ups",
+    ] {
+      expect tab.count(css(".bar[aria-label='{bar}']")) == 1
+    }
+
+    // The 3,200 mg of the axis take 240 pixels, so these are step 2's fresh top-up of 100 mg.
+    expect tab.attribute(css(".bar[aria-label^='Step 2 used'] .fill-top-up"), "height") == "8"
+    expect ["3,000", "1,500"].all(
+      best => tab.count(css(".best[data-tip='At best {best} mg']")) == 1
+    )
+  })
+}
+
+test "the chart fades a step's product while it has an unconfirmed run in it"
+    with scenarios, test_tabs {
+  play(() => {
+    (lab, is_weighed) = (lab_after_one_run(1_000, 600), each(true, false))
+    weigh_again(lab, 1, 1_000, if is_weighed { 700 } else { none })
+    tab = lab.ann.open_tab("/")
+    expect tab.texts(css(".chart .amount")) == ["2,000", if is_weighed { "1,300" } else { "600" }]
+    expect tab.count(css(".bar.unsettled")) == if is_weighed { 1 } else { 0 }
   })
 }

@@ -1,8 +1,9 @@
-// The figures of each step that a student has started.
+// The figures of each run that a student has started.
 import fields
 import icons { Icon }
 import extra/data_table
 import ../../share/amounts { Marks, mg }
+import ../../share/plan { run_suffix }
 import ../../src/report { StepReport, Work }
 import ./parts { WithNote }
 
@@ -24,14 +25,19 @@ data Row {
   recovery: Int,
   own: Int,
   status: Status,
+  has_later_run: Bool,
 }
 
 Row is fields.Fields
 
-fn row_for(step: StepReport) -> Row? {
-  work = try step.runs.last()
+fn rows_for(step: StepReport) -> List<Row> {
+  List.filled_by(step.runs.size, run => row_for(step, run))
+}
+
+fn row_for(step: StepReport, run: Size) -> Row {
+  work = step.runs[run]
   Row {
-    step: step.link.label(),
+    step: step.link.label() + run_suffix(run),
     note: work.weighing.figures.note,
     granted: work.granted,
     cost: work.cost,
@@ -40,6 +46,7 @@ fn row_for(step: StepReport) -> Row? {
     recovery: work.recovery,
     own: work.flow.product.own,
     status: status_of(work),
+    has_later_run: run + 1 < step.runs.size,
   }
 }
 
@@ -62,7 +69,7 @@ pub view StepTable(steps: [StepReport]) {
     data_table.column("own", "Own yield", sortable: false),
     data_table.column("status", "Status", sortable: false, cell_class: "card-top"),
   ]
-  live table = data_table.table(steps.filter_map(row_for), row => row.step, @columns)
+  live table = data_table.table(steps.flat_map(rows_for), row => row.step, @columns)
 
   <data_table.Table
     table={@table}
@@ -81,17 +88,20 @@ pub view StepTable(steps: [StepReport]) {
         "recovered" => "{mg(row.recovered else 0)}"
         "recovery" => "{row.recovery}%"
         "own" => <strong>{mg(row.own)}</strong>
-        else => <StatusBadge status={row.status}/>
+        else => <StatusBadge status={row.status} has_later_run={row.has_later_run}/>
       }
     }
   </data_table.Table>
 }
 
-view StatusBadge(status: Status) {
+view StatusBadge(status: Status, has_later_run: Bool) {
+  live cause =
+    if has_later_run { "A later run has locked this" } else { "A later step has drawn on this" }
+
   <span
     class="badge {status.tone}"
     tabindex={if status is :locked { 0 }}
-    data-tip={if status is :locked { "A later step has drawn on this, so it can't change." }}
+    data-tip={if status is :locked { "{@cause}, so it can't change." }}
   >
     if status is :locked { <Icon name={icons.lock}/> }
     {status.label}
