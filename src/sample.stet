@@ -67,6 +67,7 @@ fn sample_course(edit tx: Tx) -> Course {
       day: time.date(tx.now).plus_days(7 * (week - this_week)),
       targets: Targets { minimum: experiment.minimum, best_yield: experiment.best_yield },
       price: experiment.price,
+      runs_allowed: experiment.runs_allowed,
     }
 
     course.steps.push(Step { id: tx.new_id(), details })

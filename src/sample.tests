@@ -28,6 +28,23 @@ test "an instructor loads the sample class, works its queue, and removes just it
   })
 }
 
+test "the sample class shows a second run" with scenarios, test_tabs {
+  play(() => {
+    tab = signed_in("admin").open_tab("/course")
+    tab.click("Load a sample class")
+    tab.click("Class")
+    tab.click("Mei Lin")
+    expect tab.texts(css(".steps td:first-child"))[2..]
+      == ["3. Chlorination", "3. Chlorination, run 2"]
+    expect tab.texts(css(".history div"))[..4] == [
+      "Instructor confirmed 983 mg in step 3, run 2.",
+      "Mei Lin logged 983 mg from 1,100 mg in step 3, run 2.",
+      "Instructor granted 1,075 mg for step 3, run 2, at 8.07 marks.",
+      "Mei Lin asked for 1,075 mg for step 3, run 2, at 8.07 marks.",
+    ]
+  })
+}
+
 test "only an instructor loads or removes the sample, and it's loaded once" with scenarios {
   play(() => {
     (instructor, (tom, _)) = (signed_in("admin"), invited("tom", :assistant))

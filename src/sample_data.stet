@@ -1,6 +1,6 @@
 // A made-up class in its fourth week, working through a well-known teaching synthesis.
 import ../share/amounts { Portion, Price }
-import ../share/plan { Settings }
+import ../share/plan { RunsAllowed, Settings }
 import ./report { Stage }
 
 pub const settings = Settings {
@@ -14,17 +14,18 @@ pub const this_week = 3
 
 // The best yields come from the compounds' molar masses.
 pub table Experiment | title: Str | product: Str | minimum: Portion | best_yield: Portion
-    | price: Price {
-  first  | "Acetylation"  | "acetanilide"                    | 1_000 | 1_451 | 0.5
-  second | "Bromination"  | "4-bromoacetanilide"             | 1_000 | 1_584 | 0.5
-  third  | "Chlorination" | "4-bromo-2-chloroacetanilide"    | 1_100 | 1_277 | 0.75
-  fourth | "Hydrolysis"   | "4-bromo-2-chloroaniline"        | 900   | 748   | 1
-  fifth  | "Iodination"   | "4-bromo-2-chloro-6-iodoaniline" | 500   | 805   | 1.5
-  sixth  | "Deamination"  | "1-bromo-3-chloro-5-iodobenzene" | 450   | 430   | 2
+    | price: Price | runs_allowed: RunsAllowed {
+  first  | "Acetylation"  | "acetanilide"                    | 1_000 | 1_451 | 0.5 | 2
+  second | "Bromination"  | "4-bromoacetanilide"             | 1_000 | 1_584 | 0.5 | 2
+  third  | "Chlorination" | "4-bromo-2-chloroacetanilide"    | 1_100 | 1_277 | 0.75 | 2
+  fourth | "Hydrolysis"   | "4-bromo-2-chloroaniline"        | 900   | 748   | 1 | 1
+  fifth  | "Iodination"   | "4-bromo-2-chloro-6-iodoaniline" | 500   | 805   | 1.5 | 1
+  sixth  | "Deamination"  | "1-bromo-3-chloro-5-iodobenzene" | 450   | 430   | 2 | 1
 }
 
 // `recoveries` has a percentage for each confirmed step, and `stage` is where the next one stands.
-pub data Story { name: Text, recoveries: List<Int>, stage: Stage, note: Text }
+// `second_run` is the percentage from running the last of those steps again.
+pub data Story { name: Text, recoveries: List<Int>, second_run: Int? = none, stage: Stage, note: Text }
 
 fn story(name: Str, recoveries: List<Int>, stage: Stage, note: Str = "") -> Story {
   Story { name, recoveries, stage, note }
@@ -48,4 +49,5 @@ pub const stories: List<Story> = [
   story("Jonas Weber", [66, 52], :short),
   story("Katya Morozova", [79, 74, 78, 80], :ready),
   story("Luis Ferreira", [73, 77, 79], :ready),
+  Story { ..story("Mei Lin", [82, 78, 24], :ready), second_run: 77 },
 ]

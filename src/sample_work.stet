@@ -23,63 +23,71 @@ pub fn act_out(
   var term = Term { student_id, staff_id, now: today, book: Notebook { issued: course.issue() } }
   for step, recovery in story.recoveries {
     term.now = today - 168h * (this_week - step)
-    term.complete(course.steps[step].details, recovery)
+    term.complete(step, course.steps[step].details, recovery)
+  }
+
+  next = story.recoveries.size
+  if story.second_run is some(recovery) {
+    term.complete(next - 1, course.steps[next - 1].details, recovery)
   }
 
   term.now = max(term.now, today)
-  term.reach_stage(course.steps[story.recoveries.size].details, story)
+  term.reach_stage(next, course.steps[next].details, story)
   term
 }
 
-fn Term.complete(edit self, details: Details, recovery: Int) {
-  step = @book.current_step()
-  @log(details, recovery, "")
+fn Term.complete(edit self, step: Size, details: Details, recovery: Int) {
+  run = @book.current_run(step)
+  @log(step, details, recovery, "")
   @book.confirm(step)
-  @record(@staff_id, step, :confirmed(@book.started[step].latest.figures))
+  @record(@staff_id, step, run, :confirmed(@book.started[step].latest.figures))
 }
 
-fn Term.reach_stage(edit self, details: Details, story: Story) {
-  (step, recovery) = (@book.current_step(), story.recoveries[0])
+fn Term.reach_stage(edit self, step: Size, details: Details, story: Story) {
   match story.stage {
-    :top_up_asked => @ask(details, story.note)
-    :at_bench => @log(details, none, story.note)
-    :awaiting_confirmation => @log(details, recovery, story.note)
+    :top_up_asked => @ask(step, details, story.note)
+    :at_bench => @log(step, details, none, story.note)
+    :awaiting_confirmation => @log(step, details, story.recoveries[0], story.note)
     :sent_back => {
       reason = "Still damp. Give it 20 minutes in the oven."
-      @log(details, 98, story.note)
+      @log(step, details, 98, story.note)
       @book.send_back(step, reason)
-      @record(@staff_id, step, :sent_back(reason))
+      @record(@staff_id, step, 0, :sent_back(reason))
     }
     :ready | :short | :finished => {}
   }
 }
 
-// Gets a top-up first if that's needed.
-fn Term.log(edit self, details: Details, recovery: Int?, note: Str) {
-  (step, targets) = (@book.current_step(), details.targets)
+// Starts a step's next run, and gets a top-up first if that's needed.
+fn Term.log(edit self, step: Size, details: Details, recovery: Int?, note: Str) {
+  (run, targets) = (@book.current_run(step), details.targets)
   if @book.shortfall(step, targets.minimum) > 0 {
-    @ask(details, "")
-    top_up = @book.grant(targets.minimum)
-    @record(@staff_id, step, :granted(top_up))
+    @ask(step, details, "")
+    top_up = @book.grant(targets.minimum, allowed: details.runs_allowed)
+    @record(@staff_id, step, run, :granted(top_up))
   }
 
   // A little is kept back for a melting point.
   used = max(targets.minimum, @book.available_for(step) - 25)
   recovered = recovery.map(percent => targets.best_from(used) * percent / 100)
   figures = Figures { used, recovered, note }
-  @book.log(step, figures, targets, @now)
-  @record(@student_id, step, :logged(figures))
+  if run == 0 {
+    @book.log(step, figures, targets, @now)
+  } else {
+    @book.run_again(step, run, figures, targets, details.runs_allowed, @now)
+  }
+
+  @record(@student_id, step, run, :logged(figures))
 }
 
-fn Term.ask(edit self, details: Details, note: Str) {
-  step = @book.current_step()
-  amount = @book.shortfall(step, details.targets.minimum)
-  request = TopUp { step, amount, cost: cost_of(amount, details.price), note, asked_at: @now }
-  @book.ask(request, details.targets.minimum)
-  @record(@student_id, step, :asked(request))
+fn Term.ask(edit self, step: Size, details: Details, note: Str) {
+  (run, amount) = (@book.current_run(step), @book.shortfall(step, details.targets.minimum))
+  request = TopUp { step, run, amount, cost: cost_of(amount, details.price), note, asked_at: @now }
+  @book.ask(request, details.targets.minimum, allowed: details.runs_allowed)
+  @record(@student_id, step, run, :asked(request))
 }
 
-fn Term.record(edit self, take user_id: Text, step: Size, take action: Action) {
-  @events.push(Event { at: @now, user_id, step, action })
+fn Term.record(edit self, take user_id: Text, step: Size, run: Size, take action: Action) {
+  @events.push(Event { at: @now, user_id, step, run, action })
   @now = @now + 2m
 }
