@@ -68,7 +68,8 @@ td dialog { white-space: normal; text-align: start }
 .now > .verdict { flex-grow: 5; border-color: color-mix(in oklab, var(--verdict) 35%, var(--card)); background: color-mix(in oklab, var(--verdict) 6%, var(--card)); justify-content: center; padding: clamp(1rem, 3vw, 2rem) }
 /* Two ways on go side by side, under the verdict. */
 .now:has(> form + form) > .verdict { flex-basis: 100% }
-.another-run { padding-top: 1rem; border-top: 1px solid var(--border) }
+.now:has(> form + form) > form { align-content: start }
+.another-run { max-width: none; padding-top: 1rem; border-top: 1px solid var(--border) }
 .verdict p:not(.eyebrow) { font-size: 1.05rem }
 .verdict h2 { font-family: var(--font-heading); font-size: 2.1rem; line-height: 1.1; color: var(--verdict) }
 .verdict strong { white-space: nowrap }
