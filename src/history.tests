@@ -9,6 +9,7 @@ import ./notebook { Figures, Review, TopUp }
 import ./people { invited }
 import ./report { Report }
 import ./review { Lab, complete, entry, open_lab, report_of }
+import ./runs { allow_runs, weigh_again }
 import ./stockroom { Slip, anns_slip, ask, lab_with_ann_short, top_up }
 
 test "the history says who did what, and keeps a figure that was corrected"
@@ -107,22 +108,41 @@ test "a student can copy in the longest course in one day, with a mishap at ever
 
 // ## The history tells the whole story
 
-type Move = log | confirm | send_back | ask | withdraw | grant | decline | take_back | set_minimum
+type Move =
+  | log
+  | confirm
+  | send_back
+  | ask
+  | withdraw
+  | grant
+  | decline
+  | take_back
+  | set_minimum
+  | run_again
+  | ask_for_run
+  | set_runs
 
 // Makes the move through the server, if there's anything to make it on. It may be refused.
 fn make(lab: Lab, move: Move, amount: Int) {
   report = report_of(lab.tom, lab.ann_id)
-  current = report.steps.get(report.current) else return
+  current = report.steps.get(report.current) else report.steps[2]
   (link, started) = (current.link, report.steps.count(it => not it.runs.is_empty()))
   slip = (if report.request is none { report.unused_top_up } else { report.request }).map(
     it => Seen.of(Slip { student_id: lab.ann_id, top_up: it })
   )
+  last = report.steps[started - 1]
   match move {
     :log => {
-      used = max(1, current.carried + current.granted)
+      used = max(1, if amount % 2 == 0 { current.available } else { current.limits.least })
       figures = Figures { used, recovered: if amount < 50 { none } else { amount } }
       if current.runs.last() is some(work) {
-        _ = lab.ann.send(Server.bench.correct(link.id, 0, Edit.of(work.weighing.figures, figures)))
+        _ = lab.ann.send(
+          Server.bench.correct(
+            link.id,
+            current.runs.size - 1,
+            Edit.of(work.weighing.figures, figures),
+          )
+        )
       } else {
         lab.ann.send(Server.bench.start_step(link.id, figures))
       }
@@ -134,6 +154,9 @@ fn make(lab: Lab, move: Move, amount: Int) {
     :grant => lab.tom.send(Server.stockroom.grant(slip else return))
     :decline => lab.tom.send(Server.stockroom.decline(slip else return, "No."))
     :take_back => lab.tom.send(Server.stockroom.take_back(slip else return))
+    :run_again => weigh_again(lab, started, last.limits.least, amount, run: last.current_run)
+    :ask_for_run => ask(lab.ann, started, max(1, last.shortfall), run: last.current_run)
+    :set_runs => allow_runs(lab, started, 1 + amount % 3)
     :set_minimum => replan(lab.instructor, link.number, details => {
       details.targets.minimum = if amount < 128 { 50 } else { 900 }
     })
@@ -142,14 +165,20 @@ fn make(lab: Lab, move: Move, amount: Int) {
 
 // Works a notebook out from its history alone, and compares it with the report.
 fn check_story(lines: [Line], report: Report) {
-  var weighings = Map<Int, (Figures, Review)>(), top_ups = List<TopUp>(), request: TopUp? = none
-  for Line { step_number, action, .. } in lines {
+  var weighings = Map<(Int, Int), (Figures, Review)>()
+  var top_ups = List<TopUp>()
+  var request: TopUp? = none
+  for Line { step_number, run, action, .. } in lines {
     match action {
-      :logged(figures) => weighings[step_number] = (figures, :unconfirmed)
-      :confirmed(figures) => weighings[step_number] = (figures, :confirmed)
-      :sent_back(reason) => weighings[step_number].1 = :sent_back(reason)
+      :logged(figures) => weighings[(step_number, run)] = (figures, :unconfirmed)
+      :confirmed(figures) => weighings[(step_number, run)] = (figures, :confirmed)
+      :sent_back(reason) => weighings[(step_number, run)].1 = :sent_back(reason)
       :asked(asked) => request = asked
-      :withdrew | :declined(_) => { expect request.take()?.step == step_number - 1 }
+      :withdrew | :declined(_) => {
+        expect request.take() is some(closed)
+          and closed.step == step_number - 1
+          and closed.run == run
+      }
       :granted(granted) => {
         expect request.take() == granted
         top_ups.push(granted)
@@ -161,8 +190,10 @@ fn check_story(lines: [Line], report: Report) {
   expect report.request == request and report.marks_lost == top_ups.sum(it => it.cost)
   for at, shown in report.steps {
     expect shown.granted == top_ups.filter(it => it.step == at).sum(it => it.amount)
-    expect shown.runs.last().map(it => (it.weighing.figures, it.weighing.review))
-      == weighings.get(at + 1)
+    for run in 0..=3 {
+      expect shown.runs.get(run).map(it => (it.weighing.figures, it.weighing.review))
+        == weighings.get((at + 1, run))
+    }
   }
 }
 
@@ -170,8 +201,13 @@ test "after any calls, the notebook is just what its history says" with scenario
   set_time_limit(5m)
   play(() => {
     lab = lab_with_ann_short()
-    var rng = random.new(each(0..16))
-    for _ in 0..80 {
+    seed = each(0..24)
+    if seed % 3 > 0 {
+      for number in 1..=3 { allow_runs(lab, number, 3) }
+    }
+
+    var rng = random.new(seed)
+    for _ in 0..110 {
       make(lab, Move.all[rng.below(Move.all.size)], rng.below(256)) catch refusal {
         expect 400 <= (refusal.status else 0) < 500
       }

@@ -12,6 +12,7 @@ import ./home
 import ./notebook { Figures }
 import ./people { invited }
 import ./review { Lab, complete, entry, open_lab, report_of }
+import ./runs { lab_after_one_run, lab_with_two_pools }
 import ./stockroom { anns_slip, ask, lab_with_ann_short, lab_with_two_top_ups }
 
 // Starts the server and runs a scene.
@@ -83,6 +84,32 @@ test "of taking a top-up back and using it at once, just one happens" with scena
     } else {
       expect report.stage is :at_bench and report.marks_lost == 3
     }
+  })
+}
+
+test "of running a step again and anything that rules that out, just one happens" with scenarios {
+  play(() => {
+    lab = lab_after_one_run(1_000, 900)
+    links = chain(lab.ann)
+    rerunning = Server.bench.run_again(links[0].id, 1, Figures { used: 1_000, recovered: none })
+    going_on = Server.bench.start_step(links[1].id, Figures { used: 900, recovered: none })
+    sending_back = Server.review.send_back(entry(lab.tom, lab.ann_id, 1), "Still damp.")
+    first = each(0, 1, 2, 3)
+    replies = simulate(only: [], () => tasks.map_index(4, turn => match (turn + first) % 4 {
+      0 | 1 => lab.ann.post_call(rerunning)
+      2 => lab.ann.post_call(going_on)
+      else => lab.tom.post_call(sending_back)
+    }))
+
+    expect replies.count(reply => reply.status() == 200) == 1
+    expect replies.count(reply => reply.status() == 400 or reply.status() == 409) == 3
+    winner = replies.find_where(reply => reply.status() == 200) else panic("one was accepted")
+    expect report_of(lab.ann, lab.ann_id).steps.map(it => it.runs.size)
+      == match (winner + first) % 4 {
+        0 | 1 => [2, 0, 0]
+        2 => [1, 1, 0]
+        else => [1, 0, 0]
+      }
   })
 }
 
@@ -196,7 +223,7 @@ test "a grant is saved once, even if the server crashes or its disk fails" with 
 
 test "a notebook is the same after a restart" with scenarios {
   play(() => {
-    lab = lab_with_two_top_ups()
+    lab = if each(true, false) { lab_with_two_top_ups() } else { lab_with_two_pools() }
     before = report_of(lab.ann, lab.ann_id)
     kill()
     start([])
