@@ -1,7 +1,7 @@
 // Tells a student's own material from the stockroom's. Once the two are mixed in a flask, every
 // later product has them in the same proportion, so a top-up never turns into own yield.
 import ../share/amounts { Milligrams, Portion }
-import ./notebook { Notebook, Weighing }
+import ./notebook { Figures, Notebook, Weighing }
 
 // An amount of one compound, and how much of it goes back to the student's first issue. A pool
 // can hold more than one weighing could.
@@ -60,17 +60,34 @@ pub fn pool(flows: [Flow]) -> Batch {
   }
 }
 
-// Whether these are the flows of a step's runs, which drew on `total`, of which `own` was their
-// student's. Each run's totals are its weighing's, and its own amounts are exact shares.
+// Whether this is a run's flow, in a step that drew on `total`, of which `own` was its student's
+// and earlier runs had used `spent`. Its totals are its weighing's, and its own amounts are exact
+// shares.
+spec fn is_flow_of(flow: Flow, figures: Figures, own: Int, total: Int, spent: Int) -> Bool {
+  flow.used.total == figures.used
+    and flow.product.total == (figures.recovered else 0)
+    and flow.topped_up == max(0, figures.used - max(0, total - spent))
+    and is_share(flow.used.own, figures.used - flow.topped_up, own, total)
+    and is_share(flow.product.own, flow.product.total, flow.used.own, figures.used)
+}
+
+spec fn used_by(runs: [Weighing]) -> Int { runs.sum(weighing => Int(weighing.figures.used)) }
+spec fn own_used(flows: [Flow]) -> Int { flows.sum(flow => Int(flow.used.own)) }
+
 spec fn follows(flows: [Flow], runs: [Weighing], own: Int, total: Int) -> Bool {
+  opaque
   flows.size == runs.size and every run in 0..runs.size {
-    (flow, figures) = (flows[run], runs[run].figures)
-    left = max(0, total - runs[..run].sum(weighing => Int(weighing.figures.used)))
-    flow.used.total == figures.used
-      and flow.product.total == (figures.recovered else 0)
-      and flow.topped_up == max(0, figures.used - left)
-      and is_share(flow.used.own, figures.used - flow.topped_up, own, total)
-      and is_share(flow.product.own, flow.product.total, flow.used.own, figures.used)
+    is_flow_of(flows[run], runs[run].figures, own, total, used_by(runs[..run]))
+  }
+}
+
+// No run's own yield is a larger share of what was recovered than own material was of what was
+// used, and no top-up is among that. Together, the runs use no more own material than there was.
+spec fn credits_no_top_up(flows: [Flow], own: Int) -> Bool {
+  opaque
+  own_used(flows) <= own and every flow in flows {
+    flow.product.own * flow.used.total <= flow.product.total * flow.used.own
+      and flow.used.own + flow.topped_up <= flow.used.total
   }
 }
 
@@ -85,14 +102,44 @@ spec fn is_mixed(flows: [Flow]) -> Bool {
   }
 }
 
-fn run_step(carried: Batch, runs: [Weighing]) -> List<Flow> {
-  claim follows(result, runs, carried.own, carried.total)
+spec fn lacks_credit(own: Int, total: Int) -> Bool { own < total or total == 0 }
 
-  // However a pool is split between runs, none of its own material is counted twice.
-  claim result.sum(flow => Int(flow.used.own)) <= carried.own
+fn run_step(carried: Batch, runs: [Weighing]) -> List<Flow> {
+  claim result.size == runs.size
+  claim follows(result, runs, carried.own, carried.total)
+  claim credits_no_top_up(result, carried.own)
+  claim if carried.own == carried.total and is_unaided(result) {
+    own_made(result) == total_made(result)
+  }
+
+  claim if lacks_credit(carried.own, carried.total) or is_mixed(result) {
+    lacks_credit(own_made(result), total_made(result))
+  }
 
   var found = List<Flow>(), spent = 0
-  for weighing in runs {
+  for at, weighing in runs {
+    invariant found.size == at and spent == used_by(runs[..at])
+    invariant every run in 0..at {
+      is_flow_of(found[run], runs[run].figures, carried.own, carried.total, used_by(runs[..run]))
+    }
+
+    invariant every flow in found {
+      flow.product.own * flow.used.total <= flow.product.total * flow.used.own
+        and flow.used.own + flow.topped_up <= flow.used.total
+    }
+
+    invariant own_used(found) * carried.total <= carried.own * min(spent, carried.total)
+    invariant own_used(found) <= carried.own
+    invariant 0 <= own_made(found) <= total_made(found)
+    invariant if carried.own == carried.total and is_unaided(found) {
+      own_made(found) == total_made(found)
+    }
+
+    invariant if at > 0 and found[0].topped_up > 0 { spent > carried.total }
+    invariant if lacks_credit(carried.own, carried.total) or is_mixed(found) {
+      lacks_credit(own_made(found), total_made(found))
+    }
+
     found.push(react(carried, spent, weighing.figures.used, weighing.figures.recovered else 0))
     spent += weighing.figures.used
   }
@@ -100,44 +147,82 @@ fn run_step(carried: Batch, runs: [Weighing]) -> List<Flow> {
   found
 }
 
+// What a step draws on: the issue, or else the pool of all the runs of the step before.
+spec fn total_into(flows: [List<Flow>], step: Int, issued: Int) -> Int {
+  if step == 0 { issued } else { total_made(flows[step - 1]) }
+}
+
+spec fn own_into(flows: [List<Flow>], step: Int, issued: Int) -> Int {
+  if step == 0 { issued } else { own_made(flows[step - 1]) }
+}
+
 // For each step that has been started, the flow of each of its runs.
 pub fn flows(book: Notebook) -> List<List<Flow>> {
   claim result.size == book.started.size
-
-  // Each step draws on the issue, or else on the pool of all the runs of the step before.
+  claim every step in 0..result.size { result[step].size == book.started[step].earlier.size + 1 }
   claim every step in 0..result.size {
-    total = if step == 0 { book.issued } else { total_made(result[step - 1]) }
-    own = if step == 0 { book.issued } else { own_made(result[step - 1]) }
-    follows(result[step], book.started[step].earlier + [book.started[step].latest], own, total)
+    runs = book.started[step].earlier + [book.started[step].latest]
+    follows(
+      result[step],
+      runs,
+      own_into(result, step, book.issued),
+      total_into(result, step, book.issued),
+    )
   }
 
-  // No step's runs together begin with more own material than the step before it made.
+  // However runs are pooled, no top-up is taken for own material, and none of that counts twice.
   claim every step in 0..result.size {
-    own = if step == 0 { book.issued } else { own_made(result[step - 1]) }
-    result[step].sum(flow => Int(flow.used.own)) <= own
+    credits_no_top_up(result[step], own_into(result, step, book.issued))
   }
 
   // A student gets credit for everything until a top-up goes in, and never again after that.
   claim every step in 0..result.size {
-    (own, total) = (own_made(result[step]), total_made(result[step]))
-    (if every earlier in 0..=step { is_unaided(result[earlier]) } { own == total })
-      and (if any earlier in 0..=step { is_mixed(result[earlier]) } { own < total or total == 0 })
+    if every earlier in 0..=step { is_unaided(result[earlier]) } {
+      own_made(result[step]) == total_made(result[step])
+    }
   }
 
-  // No run's own yield is a larger share of what was recovered than own material was of what was
-  // used, and no top-up is among that.
-  claim every step in result {
-    every flow in step {
-      flow.product.own * flow.used.total <= flow.product.total * flow.used.own
-        and flow.used.own + flow.topped_up <= flow.used.total
+  claim every step in 0..result.size {
+    if any earlier in 0..=step { is_mixed(result[earlier]) } {
+      lacks_credit(own_made(result[step]), total_made(result[step]))
     }
   }
 
   var found = List<List<Flow>>(), carried = Batch { total: book.issued, own: book.issued }
-  for runs in book.started {
-    step = run_step(carried, runs.all())
-    carried = pool(step)
-    found.push(step)
+  for at, runs in book.started {
+    invariant found.size == at
+    invariant carried.own == own_into(found, at, book.issued)
+      and carried.total == total_into(found, at, book.issued)
+    invariant every step in 0..at { found[step].size == book.started[step].earlier.size + 1 }
+    invariant every step in 0..at {
+      all = book.started[step].earlier + [book.started[step].latest]
+      follows(
+        found[step],
+        all,
+        own_into(found, step, book.issued),
+        total_into(found, step, book.issued),
+      )
+    }
+
+    invariant every step in 0..at {
+      credits_no_top_up(found[step], own_into(found, step, book.issued))
+    }
+
+    invariant every step in 0..at {
+      if every earlier in 0..=step { is_unaided(found[earlier]) } {
+        own_made(found[step]) == total_made(found[step])
+      }
+    }
+
+    invariant every step in 0..at {
+      if any earlier in 0..=step { is_mixed(found[earlier]) } {
+        lacks_credit(own_made(found[step]), total_made(found[step]))
+      }
+    }
+
+    next = run_step(carried, runs.all())
+    carried = pool(next)
+    found.push(next)
   }
 
   found

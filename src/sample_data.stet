@@ -15,17 +15,23 @@ pub const this_week = 3
 // The best yields come from the compounds' molar masses.
 pub table Experiment | title: Str | product: Str | minimum: Portion | best_yield: Portion
     | price: Price | runs_allowed: RunsAllowed {
-  first  | "Acetylation"  | "acetanilide"                    | 1_000 | 1_451 | 0.5 | 2
-  second | "Bromination"  | "4-bromoacetanilide"             | 1_000 | 1_584 | 0.5 | 2
+  first  | "Acetylation"  | "acetanilide"                    | 1_000 | 1_451 | 0.5  | 2
+  second | "Bromination"  | "4-bromoacetanilide"             | 1_000 | 1_584 | 0.5  | 2
   third  | "Chlorination" | "4-bromo-2-chloroacetanilide"    | 1_100 | 1_277 | 0.75 | 2
-  fourth | "Hydrolysis"   | "4-bromo-2-chloroaniline"        | 900   | 748   | 1 | 1
-  fifth  | "Iodination"   | "4-bromo-2-chloro-6-iodoaniline" | 500   | 805   | 1.5 | 1
-  sixth  | "Deamination"  | "1-bromo-3-chloro-5-iodobenzene" | 450   | 430   | 2 | 1
+  fourth | "Hydrolysis"   | "4-bromo-2-chloroaniline"        | 900   | 748   | 1    | 1
+  fifth  | "Iodination"   | "4-bromo-2-chloro-6-iodoaniline" | 500   | 805   | 1.5  | 1
+  sixth  | "Deamination"  | "1-bromo-3-chloro-5-iodobenzene" | 450   | 430   | 2    | 1
 }
 
 // `recoveries` has a percentage for each confirmed step, and `stage` is where the next one stands.
 // `second_run` is the percentage from running the last of those steps again.
-pub data Story { name: Text, recoveries: List<Int>, second_run: Int? = none, stage: Stage, note: Text }
+pub data Story {
+  name: Text,
+  recoveries: List<Int>,
+  second_run: Int? = none,
+  stage: Stage,
+  note: Text,
+}
 
 fn story(name: Str, recoveries: List<Int>, stage: Stage, note: Str = "") -> Story {
   Story { name, recoveries, stage, note }

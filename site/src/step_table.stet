@@ -95,8 +95,11 @@ pub view StepTable(steps: [StepReport]) {
 }
 
 view StatusBadge(status: Status, has_later_run: Bool) {
-  live cause =
-    if has_later_run { "A later run has locked this" } else { "A later step has drawn on this" }
+  live cause = if has_later_run {
+    "A later run has locked this"
+  } else {
+    "A later step has drawn on this"
+  }
 
   <span
     class="badge {status.tone}"
