@@ -67,7 +67,7 @@ view SmallestTopUp(step: StepReport) {
   <strong>{marks(cost_of(step.shortfall, step.link.details.price))}</strong> "."
 }
 
-view InProgress(work: Work, next: StepReport?) {
+view InProgress(work: Work, next: read StepReport?) {
   live used = mg(work.weighing.figures.used)
 
   if work.weighing.review is :sent_back(reason) {

@@ -10,7 +10,7 @@ import ./forms { Field, MassField }
 import ./verdict { forecast }
 
 // `children` says what starting rules out.
-pub view StartForm(step: StepReport, next: StepReport?, children: view()) {
+pub view StartForm(step: StepReport, next: read StepReport?, children: view()) {
   live title: Text = "Log {run_name(step.link.number - 1, step.current_run)}"
   var draft = Draft<Figures>.blank()
 
@@ -36,7 +36,7 @@ pub view StartForm(step: StepReport, next: StepReport?, children: view()) {
   </form>
 }
 
-pub view CorrectionForm(weighing: Weighing, step: StepReport, next: StepReport?) {
+pub view CorrectionForm(weighing: Weighing, step: StepReport, next: read StepReport?) {
   var draft = Draft.of(weighing.figures)
 
   <form
@@ -56,7 +56,7 @@ pub view CorrectionForm(weighing: Weighing, step: StepReport, next: StepReport?)
   </form>
 }
 
-view FigureFields(edit figures: Draft<Figures>, step: StepReport, next: StepReport?) {
+view FigureFields(edit figures: Draft<Figures>, step: StepReport, next: read StepReport?) {
   live minimum = step.limits.least
   live available = step.available
 
@@ -90,7 +90,7 @@ view FigureFields(edit figures: Draft<Figures>, step: StepReport, next: StepRepo
   />
 }
 
-view Preview(figures: Figures, step: StepReport, next: StepReport?) {
+view Preview(figures: Figures, step: StepReport, next: read StepReport?) {
   best = step.limits.targets.best_from(figures.used)
 
   <p class="preview">
