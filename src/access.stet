@@ -41,7 +41,7 @@ pub fn reader_for(db: State, user: User, student_id: Str) -> Reader {
 }
 
 pub fn read_notebook(db: State, user: User, student_id: Str) -> Notebook {
-  claim if succeeds { result == db.current_notebook(student_id) }
+  claim if succeeds { identical(result, db.current_notebook(student_id)) }
 
   reader = reader_for(db, user, student_id)
   var book = Notebook {}
@@ -63,6 +63,9 @@ pub fn read_history(db: State, user: User, student_id: Str) -> List<Event> {
 
 // The notebook that the user may write in.
 pub fn own_notebook(db: State, user: User, tx: Tx) -> Notebook {
+  claim if succeeds { identical(result, db.current_notebook(user.id)) }
+  claim if user.id == tx.user_id { succeeds == db.may_write(user.id, tx.now) }
+
   if not db.students.has(user.id) {
     fail calls.forbidden("Only an enrolled student can do that.")
   }

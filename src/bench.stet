@@ -23,6 +23,7 @@ export mutation start_step(
     and ledger.is_next(was, at)
     and ledger.may_log(was, at, figures, steps[at].details.targets)
   claim if access.is_caller(user, old tx) { succeeds == is_valid }
+  claim if succeeds and user.id == (old tx).user_id { db.is_lawful_save(old db, old tx, user.id) }
   claim if succeeds {
     db.saved_notebook(tx.user_id).started.last()?.latest.figures == figures
   }
@@ -57,6 +58,7 @@ export mutation run_again(
       steps[at].details.runs_allowed,
     )
   claim if access.is_caller(user, old tx) { succeeds == is_valid }
+  claim if succeeds and user.id == (old tx).user_id { db.is_lawful_save(old db, old tx, user.id) }
   claim if succeeds {
     db.saved_notebook(tx.user_id).started.last() is some(runs)
       and runs.earlier.size == run
@@ -78,6 +80,8 @@ export mutation correct(
   run: Size,
   change: Edit<Figures>,
 ) -> Figures {
+  claim if succeeds and user.id == (old tx).user_id { db.is_lawful_save(old db, old tx, user.id) }
+
   book = access.own_notebook(db, user, tx)
   step = course.position_of(db, step_id)
   figures = change.over(book.weighing_to_change(step, run).figures)
@@ -116,6 +120,7 @@ export mutation ask_for_top_up(
       steps[at].details.runs_allowed,
     )
   claim if access.is_caller(user, old tx) { succeeds == is_valid }
+  claim if succeeds and user.id == (old tx).user_id { db.is_lawful_save(old db, old tx, user.id) }
   claim if succeeds {
     db.saved_notebook(tx.user_id).request is some(saved)
       and saved.amount == wanted.amount

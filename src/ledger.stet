@@ -45,11 +45,23 @@ pub spec fn granted(book: Notebook, step: Int) -> Int {
 // All that the student may use in a step.
 pub spec fn supply(book: Notebook, step: Int) -> Int { carried(book, step) + granted(book, step) }
 
-// What the step's first unconfirmed run may use of that. It can't have a later run's top-up.
+// What was granted for this run of a step and those before it.
+pub spec fn granted_through(book: Notebook, step: Int, run: Int) -> Int {
+  book.top_ups.sum(it => if it.step == step and it.run <= run { it.amount } else { 0 })
+}
+
+// What the step's first unconfirmed run may use of its supply. It can't have a later run's top-up.
 pub spec fn left(book: Notebook, step: Int) -> Int {
-  run = runs_confirmed(book, step)
-  topped_up = book.top_ups.sum(it => if it.step == step and it.run <= run { it.amount } else { 0 })
-  carried(book, step) + topped_up - spent(book, step)
+  carried(book, step) + granted_through(book, step, runs_confirmed(book, step)) - spent(book, step)
+}
+
+// Whether each step's runs together use no more than was carried into it and granted for them.
+pub spec fn uses_nothing_twice(book: Notebook) -> Bool {
+  every step in 0..book.started.size {
+    runs = book.started[step]
+    runs.earlier.sum(weighing => Int(weighing.figures.used)) + runs.latest.figures.used
+      <= carried(book, step) + granted_through(book, step, runs.earlier.size)
+  }
 }
 
 // What the step's confirmed runs have used.

@@ -79,16 +79,18 @@ pub fn Notebook.current_step(self) -> Size {
   if is_open { @started.size - 1 } else { @started.size }
 }
 
-pub fn Notebook.confirmed_runs(self, step: Size) -> List<Weighing> {
-  runs = @started.get(step) else return []
-  if runs.latest.review is :confirmed { runs.all() } else { runs.earlier }
+// Adds up an amount over a step's confirmed runs.
+fn Notebook.sum_confirmed(self, step: Size, amount: fn(Weighing) -> Int) -> Int {
+  runs = @started.get(step) else return 0
+  runs.earlier.sum(amount) + if runs.latest.review is :confirmed { amount(runs.latest) } else { 0 }
 }
 
 // A step's first run that isn't confirmed, which may not have been started.
 pub fn Notebook.current_run(self, step: Size) -> Size {
   claim result == ledger.runs_confirmed(self, step)
 
-  @confirmed_runs(step).size
+  runs = @started.get(step) else return 0
+  runs.earlier.size + if runs.latest.review is :confirmed { 1 } else { 0 }
 }
 
 // What the student brings to a step: the pool of the confirmed products of the step before.
@@ -96,7 +98,7 @@ pub fn Notebook.carried_into(self, step: Size) -> Int {
   claim result == ledger.carried(self, step)
 
   if step == 0 { return @issued }
-  @confirmed_runs(step - 1).sum(weighing => weighing.figures.recovered else 0)
+  @sum_confirmed(step - 1, weighing => weighing.figures.recovered else 0)
 }
 
 pub fn Notebook.granted_for(self, step: Size) -> Int {
@@ -107,7 +109,7 @@ pub fn Notebook.granted_for(self, step: Size) -> Int {
 pub fn Notebook.available_for(self, step: Size) -> Int {
   claim result == ledger.left(self, step)
 
-  spent = @confirmed_runs(step).sum(weighing => Int(weighing.figures.used))
+  spent = @sum_confirmed(step, weighing => Int(weighing.figures.used))
   run = @current_run(step)
   granted = @top_ups.sum(it => if it.step == step and it.run <= run { it.amount } else { 0 })
   @carried_into(step) + granted - spent
@@ -146,6 +148,7 @@ pub fn Notebook.limits_for(self, step: Size, planned: Targets) -> Limits {
 // Starts the current step, or corrects its latest run. `planned` is what the course asks now.
 pub fn Notebook.log(edit self, step: Size, figures: Figures, planned: Targets, now: Moment) {
   claim succeeds == ledger.may_log(old self, step, figures, planned)
+  claim if succeeds and ledger.uses_nothing_twice(old self) { ledger.uses_nothing_twice(self) }
   claim if succeeds {
     targets = @started[step].latest.targets
     @started[step].latest == Weighing { figures, targets, logged_at: now, review: :unconfirmed }
@@ -215,6 +218,7 @@ pub fn Notebook.run_again(
   now: Moment,
 ) {
   claim succeeds == ledger.may_start_run(old self, step, run, figures, planned, allowed)
+  claim if succeeds and ledger.uses_nothing_twice(old self) { ledger.uses_nothing_twice(self) }
   claim if succeeds {
     was = (old self).started[step]
     @started[step].earlier == was.earlier + [was.latest]
@@ -232,11 +236,14 @@ pub fn Notebook.run_again(
   @check_amount_used(step, figures.used, planned.minimum)
   check_amount_recovered(figures, planned)
   latest = Weighing { figures, targets: planned, logged_at: now, review: :unconfirmed }
+
+  // allow(slow-guard): a step has at most three runs.
   @started[step] = Runs { earlier: @started[step].all(), latest }
 }
 
 pub fn Notebook.confirm(edit self, step: Size) {
   claim succeeds == ledger.may_confirm(old self, step)
+  claim if succeeds and ledger.uses_nothing_twice(old self) { ledger.uses_nothing_twice(self) }
 
   // The next step's pool grows by just what was weighed.
   claim if succeeds {
@@ -263,6 +270,7 @@ pub fn Notebook.confirm(edit self, step: Size) {
 
 pub fn Notebook.send_back(edit self, step: Size, reason: Reason) {
   claim succeeds == ledger.may_send_back(old self, step)
+  claim if succeeds and ledger.uses_nothing_twice(old self) { ledger.uses_nothing_twice(self) }
   claim if succeeds { @started[step].latest.review == :sent_back(reason) }
 
   if @weighing(step).review is :sent_back(_) {

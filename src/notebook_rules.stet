@@ -1,10 +1,13 @@
 // What `State.rules` asks of every change to a notebook. These don't use the notebook's own
 // methods, so that a mistake in one of those can't get into the rule that's meant to catch it.
 import ../share/plan { Step }
+import ./ledger
 import ./notebook { Notebook, Runs, TopUp, Weighing }
 
 // A step's runs together use no more than its product and the top-ups that were granted for them.
 pub fn is_within_supply(book: Notebook) -> Bool {
+  claim result == ledger.uses_nothing_twice(book)
+
   every step in 0..book.started.size {
     product = if step == 0 { book.issued } else { confirmed_product(book.started[step - 1]) }
     Runs { earlier, latest } = book.started[step]

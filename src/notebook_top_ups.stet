@@ -55,6 +55,7 @@ pub fn Notebook.close_request(edit self) -> TopUp {
 
 pub fn Notebook.grant(edit self, minimum: Portion, allowed: RunsAllowed = 1) -> TopUp {
   claim succeeds == ledger.may_grant(old self, minimum, allowed)
+  claim if succeeds and ledger.uses_nothing_twice(old self) { ledger.uses_nothing_twice(self) }
   claim if succeeds {
     every step: Int {
       added = if step == result.step { result.amount } else { 0 }
@@ -91,6 +92,7 @@ pub fn Notebook.unused_top_up(self) -> TopUp? {
 
 pub fn Notebook.take_back(edit self) -> TopUp {
   claim succeeds == ledger.may_take_back(old self)
+  claim if succeeds and ledger.uses_nothing_twice(old self) { ledger.uses_nothing_twice(self) }
   claim if succeeds { @marks_lost() == old @marks_lost() - result.cost }
 
   top_up =

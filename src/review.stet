@@ -4,6 +4,7 @@ import server/backend { Tx, User }
 import ./access
 import ./ledger
 import ./notebook { Notebook, Reason, Weighing }
+import ./roles
 import ./state { State }
 
 // A weighing as staff saw it when they decided. If the student has changed it since, they're told.
@@ -17,6 +18,7 @@ export mutation confirm(user: User, edit db: State, edit tx: Tx, seen: Seen<Entr
     and was.started[entry.step].earlier.size == entry.run
     and was.started[entry.step].latest == entry.weighing
   claim if access.is_caller(user, old tx) { succeeds == is_valid }
+  claim if succeeds { db.is_lawful_save(old db, old tx, entry.student_id) }
   claim if succeeds {
     ledger.is_confirmed(db.saved_notebook(entry.student_id), entry.step)
   }
@@ -41,6 +43,14 @@ export mutation send_back(
 }
 
 fn notebook_as_seen(db: State, user: User, tx: Tx, seen: Seen<Entry>) -> Notebook {
+  claim if succeeds {
+    identical(result, db.current_notebook(seen.value.student_id))
+  }
+
+  claim if succeeds {
+    roles.is_staff(tx.role) and seen.value.student_id != tx.user_id
+  }
+
   Entry { student_id, step, run, .. } = seen.value
   book = access.notebook_to_review(db, user, tx, student_id)
   seen.check_unchanged(Entry {

@@ -239,6 +239,46 @@ pub spec fn State.may_write(self, id: Text, now: Moment) -> Bool {
   @students.has(id) and not is_too_soon
 }
 
+// Whether all that has changed since `before` is this student's notebook, and one new line in its
+// history, which is signed and dated.
+spec fn State.only_saves(self, before: State, tx: saved_state.Tx, id: Text) -> Bool {
+  line = (id, before.history.count_under(id))
+  identical(self, State { ..before, notebooks: @notebooks, history: @history })
+    and @notebooks.differs_only_at(before.notebooks, id)
+    and @history.differs_only_at(before.history, line)
+    and before.history.row(line) is none
+    and @history.count_in(:under(id)) == before.history.count_in(:under(id)) + 1
+    and @history.row(line)?.read(private_rows.read_as(id)) is some(event)
+    and event.user_id == tx.user_id
+    and event.at == tx.now
+}
+
+// Whether the rules on notebooks let this transaction save `now` as this student's.
+pub spec fn State.may_save(self, tx: saved_state.Tx, id: Text, now: Notebook) -> Bool {
+  (was, steps) = (@saved_notebook(id), @course.steps)
+  (id != tx.user_id or @may_write(id, tx.now))
+    and (ledger.uses_nothing_twice(now) or not ledger.uses_nothing_twice(was))
+    and (is_in_order(now) or not is_in_order(was))
+    and logs_within_targets(was, now, steps)
+    and keeps_its_best_yields(was, now)
+    and now.issued <= max(was.issued, @course.issue())
+    and keeps_what_was_drawn_on(was, now)
+    and reruns_as_allowed(was, now, steps)
+    and keeps_what_was_topped_up(was, now)
+    and keeps_the_run_before_a_top_up(was, now)
+    and ((roles.is_staff(tx.role) and id != tx.user_id) or decides_nothing(was, now))
+    and (id == tx.user_id or writes_nothing(was, now))
+    and charges_as_agreed(was, now)
+    and asks_at_the_price(was, now, steps)
+    and keeps_started_top_ups(was, now)
+    and keeps_its_issue(was, now)
+}
+
+// A mutation that claims this gives the proof of `rules` all that it needs.
+pub spec fn State.is_lawful_save(self, before: State, tx: saved_state.Tx, id: Text) -> Bool {
+  @only_saves(before, tx, id) and before.may_save(tx, id, @saved_notebook(id))
+}
+
 // Saves a notebook, and adds what was done to its history.
 pub fn State.save(
   edit self,
@@ -249,6 +289,10 @@ pub fn State.save(
   run: Size,
   take action: Action,
 ) {
+  claim if succeeds {
+    @only_saves(old self, tx, student_id) and identical(@saved_notebook(student_id), old book)
+  }
+
   @put_notebook(student_id, book)
   @add_event(student_id, Event { at: tx.now, user_id: tx.user_id, step, run, action })
 }

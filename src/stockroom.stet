@@ -18,6 +18,7 @@ export mutation grant(user: User, edit db: State, edit tx: Tx, seen: Seen<Slip>)
     and (old db).course.steps.get(slip.top_up.step) is some(planned)
     and ledger.may_grant(was, planned.details.targets.minimum, planned.details.runs_allowed)
   claim if access.is_caller(user, old tx) { succeeds == is_valid }
+  claim if succeeds { db.is_lawful_save(old db, old tx, slip.student_id) }
   claim if succeeds {
     db.saved_notebook(slip.student_id).top_ups.last() == slip.top_up
   }
