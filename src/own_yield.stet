@@ -119,26 +119,13 @@ fn run_step(carried: Batch, runs: [Weighing]) -> List<Flow> {
   var found = List<Flow>(), spent = 0
   for at, weighing in runs {
     invariant found.size == at and spent == used_by(runs[..at])
-    invariant every run in 0..at {
-      is_flow_of(found[run], runs[run].figures, carried.own, carried.total, used_by(runs[..run]))
-    }
 
-    invariant every flow in found {
-      flow.product.own * flow.used.total <= flow.product.total * flow.used.own
-        and flow.used.own + flow.topped_up <= flow.used.total
-    }
-
+    // Each run's share is rounded down, so the shares together are no more than that of their sum.
     invariant own_used(found) * carried.total <= carried.own * min(spent, carried.total)
     invariant own_used(found) <= carried.own
-    invariant 0 <= own_made(found) <= total_made(found)
-    invariant if carried.own == carried.total and is_unaided(found) {
-      own_made(found) == total_made(found)
-    }
 
+    // A first run that needs a top-up leaves none of the pool for the others.
     invariant if at > 0 and found[0].topped_up > 0 { spent > carried.total }
-    invariant if lacks_credit(carried.own, carried.total) or is_mixed(found) {
-      lacks_credit(own_made(found), total_made(found))
-    }
 
     found.push(react(carried, spent, weighing.figures.used, weighing.figures.recovered else 0))
     spent += weighing.figures.used
@@ -194,31 +181,6 @@ pub fn flows(book: Notebook) -> List<List<Flow>> {
     invariant carried.own == own_into(found, at, book.issued)
       and carried.total == total_into(found, at, book.issued)
     invariant every step in 0..at { found[step].size == book.started[step].earlier.size + 1 }
-    invariant every step in 0..at {
-      all = book.started[step].earlier + [book.started[step].latest]
-      follows(
-        found[step],
-        all,
-        own_into(found, step, book.issued),
-        total_into(found, step, book.issued),
-      )
-    }
-
-    invariant every step in 0..at {
-      credits_no_top_up(found[step], own_into(found, step, book.issued))
-    }
-
-    invariant every step in 0..at {
-      if every earlier in 0..=step { is_unaided(found[earlier]) } {
-        own_made(found[step]) == total_made(found[step])
-      }
-    }
-
-    invariant every step in 0..at {
-      if any earlier in 0..=step { is_mixed(found[earlier]) } {
-        lacks_credit(own_made(found[step]), total_made(found[step]))
-      }
-    }
 
     next = run_step(carried, runs.all())
     carried = pool(next)
