@@ -61,7 +61,7 @@ pub view EditStepDialog(link: Link, on.close) {
     >
       <StepFields step={edit @draft}/>
       <p class="muted">
-        "Students who have started this step keep its minimum and best yield, unless the new ones are easier to meet. Requests keep their price."
+        "Students who have started this step keep its minimum and best yield, unless the new ones are easier to meet. Requests keep their price. A further run starts under the new figures, and allowing fewer runs never removes one."
       </p>
       <FormButtons accept="Save" on.cancel={on.close()}/>
     </form>
