@@ -9,7 +9,7 @@ import ./notebook { Figures, Review, TopUp }
 import ./people { invited }
 import ./report { Report }
 import ./review { Lab, complete, entry, open_lab, report_of }
-import ./runs { allow_runs, weigh_again }
+import ./runs { allow_runs, complete_again, weigh_again }
 import ./stockroom { Slip, anns_slip, ask, lab_with_ann_short, top_up }
 
 test "the history says who did what, and keeps a figure that was corrected"
@@ -204,6 +204,13 @@ test "after any calls, the notebook is just what its history says" with scenario
     seed = each(0..24)
     if seed % 3 > 0 {
       for number in 1..=3 { allow_runs(lab, number, 3) }
+    }
+
+    // Random moves seldom get as far as a third run by themselves.
+    if seed % 3 == 2 {
+      top_up(lab, 1, 500, run: 1)
+      complete_again(lab, 1, 1_000, 100)
+      top_up(lab, 1, 1_000, run: 2)
     }
 
     var rng = random.new(seed)
