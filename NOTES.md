@@ -1,24 +1,25 @@
 # Notes
 
 ## Open questions
-- **What is the "last confirmed product" while a step is being run again?** We show what that step's confirmed runs have made so far, though the step doesn't count as confirmed.
-- **May a run be topped up twice after its step's runs were lowered?** Yes. A granted top-up keeps that run allowed for its student, so if a raised minimum leaves them short again, they may ask for the rest and be granted it.
+- **Does cancelling a run unlock the weighing before it?** Yes. The student is back where they stood, and nothing has drawn on that weighing any more, so staff can send it back again. Rule 4 counts only runs that haven't been cancelled.
 
 ## Rules that must always hold
 1. Nothing is used twice. A step's runs together never use more than the confirmed product of the step before, or the issue, plus that step's top-ups.
 2. However runs are pooled, top-up material never counts as a student's own yield. So a product can't be weighed again, or added to by another run, while a top-up for it is out.
 3. Only staff confirm a weighing or grant a top-up, and never their own.
-4. A run can't change once a later run or step has been started, whoever asks.
+4. A run can't change once a later run or step has been started, whoever asks. A cancelled run no longer counts as started, here or below.
 5. Only the student writes their figures, and they can't change confirmed ones.
 6. A student loses marks only for a top-up that they asked for and were granted, once, at the price that they were shown.
 7. A step that somebody has reached keeps its place in the chain.
 8. Every change to a notebook goes in its history, with who made it and when, and that's never rewritten.
 9. No student sees another's notebook.
+10. Only its own student can cancel a run, and never one that has been confirmed, even if it has been sent back or corrected since.
+11. Cancelling never changes a student's marks or their confirmed product.
 
 | Who | May see | May do |
 |-|-|-|
 | Someone who has only made an account | Their own name | Wait to be enrolled |
-| A student | The course, and their own notebook | Log and correct their weighings, run a step again, ask for a top-up, and withdraw the request |
+| A student | The course, and their own notebook | Log and correct their weighings, run a step again, cancel a run, ask for a top-up, and withdraw the request |
 | An assistant | The course, every notebook, and the list of accounts | Confirm or send back weighings, grant, decline or take back top-ups, and invite, enroll or disable students |
 | An instructor | The same | All that an assistant may, and also set the course, give roles, and load or remove the sample class |
 
@@ -33,6 +34,8 @@
 - An instructor may undo a raised issue, until a student's notebook next changes. So someone at the bench can be shown 3,000 mg and then 2,000 mg again.
 - Two students may have the same name, and the queue and the class list then can't tell them apart. Staff see the address when they enroll someone, and can rename either.
 - The spreadsheet has the class as it is now. That leaves out a student who has been disabled or made staff, and includes any sample students.
+- While a step is being run again, the "last confirmed product" is what its confirmed runs have made so far, though the step doesn't count as confirmed.
+- A granted top-up keeps its run allowed for that student after the step's runs are lowered. So if a raised minimum leaves them short again, they may ask for the rest and be granted it.
 
 ### Running a step again
 - The instructor sets each step's "Runs allowed", from 1 to 3. It starts at 1. A run is one weighing, with its own minimum and best possible yield, and starts under the course's targets as they are then.
@@ -49,13 +52,22 @@
 - The class's recovery counts every confirmed run, while "Confirmed" counts the students who are past the step. The stockroom's forecast counts only what students lack for their next step.
 - In the spreadsheet, used, recovered and own yield are sums over confirmed runs, and "Step N runs" is how many those are.
 
+### Cancelling a run
+- A student may cancel any run that has never been confirmed, a step's first included, whether it's at the bench, waiting or sent back. "Cancel this run" is beside the form that corrects it, for just those runs, and asks first.
+- Its material is theirs to use again, and it doesn't count against the runs allowed. It leaves the queue, the weighings table and the chart.
+- They have the ways on that they had before it, under the course as it is now. So they may run the step before again if they otherwise could, but they lose the run's own targets, and a run that the setting no longer allows, unless it has a top-up.
+- Their top-ups stay granted and paid for. Staff can take back one that's unused again.
+- The history keeps the run's lines and gains one, which counts toward the daily limit.
+- A cancel is refused if the run has changed since the student saw it, as by being sent back. Staff who confirm or send back a run that has since been cancelled are told so, even if it has been started again.
+- A step whose only runs were cancelled, and that has no top-up or request, can be moved or removed again. The history keeps the number that it had.
+
 ### The rest
 - Amounts are whole milligrams, up to 1,000,000. A course has up to 20 steps.
 - Steps are done in order. A step can't be started until the one before it is confirmed, or with less than its minimum.
 - The first step's issue is never less than that step's minimum. Raising it reaches everyone whose first run isn't confirmed, and lowering it never leaves them less than they had when their notebook last changed.
 - A student may log what they used first, and what they recovered later. The first of those locks the step before. Only a weighing with both figures can be confirmed.
 - Recovering nothing is allowed. Recovering more than the best possible yield is refused.
-- A weighing is corrected, and never deleted. Staff can send one back with a reason, even a confirmed one, until it's locked. If the next step or the next run has a top-up, they take that back first.
+- A weighing is corrected, and is only removed by cancelling its run. Staff can send one back with a reason, even a confirmed one, until it's locked. If the next step or the next run has a top-up, they take that back first.
 - A student's product is used before their top-up. What's left over of either can go into another run, but not into the next step, which needs a different compound.
 - Own yield and the best possible yield are rounded down to a milligram, and a top-up's cost is rounded up to a hundredth of a mark.
 - Only a student who is short can ask for a top-up, one request at a time, for anything from the shortfall up to the step's minimum.
