@@ -86,6 +86,24 @@ pub spec fn was_promised(book: Notebook, step: Int, figures: Figures) -> Bool {
     and is_within_best_yield(figures, book.started[step].latest.targets)
 }
 
+// Whether `book` is `other` without the last run that was started.
+pub spec fn lacks_only_last_run(book: Notebook, other: Notebook) -> Bool {
+  last = other.started.last() else return false
+  step = other.started.size - 1
+  has_the_rest = if last.earlier.is_empty() {
+    book.started.size == step
+  } else {
+    book.started.size == step + 1
+      and book.started[step].earlier + [book.started[step].latest] == last.earlier
+  }
+
+  has_the_rest
+    and (every before in 0..step { book.started[before] == other.started[before] })
+    and book.issued == other.issued
+    and book.top_ups == other.top_ups
+    and book.request == other.request
+}
+
 // ## When each change is allowed
 
 // A step starts under the course's targets. After that, it's enough to meet either those or the

@@ -241,6 +241,35 @@ pub fn Notebook.run_again(
   @started[step] = Runs { earlier: @started[step].all(), latest }
 }
 
+// Removes a step's open run. A notebook doesn't know whether that was confirmed and then sent back,
+// so the caller has to ask its history.
+pub fn Notebook.cancel(edit self, step: Size) {
+  claim succeeds == ledger.is_open(old self, step)
+  claim if succeeds and ledger.uses_nothing_twice(old self) { ledger.uses_nothing_twice(self) }
+  claim if succeeds { ledger.lacks_only_last_run(self, old self) }
+
+  // It neither costs nor refunds any marks, and no confirmed product comes or goes.
+  claim @top_ups == old @top_ups
+  claim every other: Int {
+    ledger.carried(self, other) == ledger.carried(old self, other)
+  }
+
+  // All that the run had taken is there to use again.
+  claim if succeeds { ledger.left(self, step) == ledger.left(old self, step) }
+
+  @check_is_unlocked(step)
+  if @weighing(step).review is :confirmed {
+    fail calls.invalid("A run that has been confirmed can't be cancelled.")
+  }
+
+  var earlier = @started[step].earlier
+  if earlier.pop() is some(latest) {
+    @started[step] = Runs { earlier, latest }
+  } else {
+    _ = @started.pop()
+  }
+}
+
 pub fn Notebook.confirm(edit self, step: Size) {
   claim succeeds == ledger.may_confirm(old self, step)
   claim if succeeds and ledger.uses_nothing_twice(old self) { ledger.uses_nothing_twice(self) }

@@ -288,3 +288,34 @@ test "a run that's no longer allowed isn't topped up, unless it already has been
   expect book.ask(top_up_for_run(0, 2, 1_000), 1_000) fails e
     and e.message == "This step allows 1 run."
 }
+
+// ## Cancelling a run
+
+test "cancelling leaves the notebook as it was before the run, however far that got" {
+  topped_up = Notebook { ..with_product(700), top_ups: [top_up(1, 100)] }
+  var twice = Notebook { ..with_enough_left(), issued: 3_000 }
+  rerun(edit twice, 0, 1_000, 700, first)
+  twice.confirm(0)
+  (before, step) =
+    each((Notebook { issued: 2_000 }, 0), (topped_up, 1), (with_enough_left(), 0), (twice, 0))
+
+  var book = copy before
+  (used, recovered) = (book.available_for(step), each(none, some(500)))
+  if book.current_run(step) == 0 {
+    write(edit book, step, used, recovered, second)
+  } else {
+    rerun(edit book, step, used, recovered, second, allowed: 3)
+  }
+
+  if each(true, false) { book.send_back(step, "Wrong form.") }
+  book.cancel(step)
+  expect book == before
+}
+
+test "only the run that's open can be cancelled" {
+  var book = with_product(900)
+  expect book.cancel(0) fails e and e.message == "A run that has been confirmed can't be cancelled."
+  expect book.cancel(1) fails e and e.message == "Nothing has been logged for that step."
+  write(edit book, 1, 800, none, second)
+  expect book.cancel(0) fails e and e.message.contains("Step 2 has drawn on")
+}

@@ -18,6 +18,7 @@ type Move =
   | top_up(extra: Share)
   | decline
   | take_back
+  | cancel
 
 const targets = Targets { minimum: 1_000, best_yield: 1_200 }
 
@@ -50,6 +51,7 @@ fn make(edit book: Notebook, move: Move) {
     :grant => { _ = book.grant(1_000, allowed: 3) }
     :decline => { _ = book.close_request() }
     :take_back => { _ = book.take_back() }
+    :cancel => book.cancel(last)
   }
 }
 
@@ -86,6 +88,11 @@ test "after any moves, the report says truly whether the next step or run can st
   for move in moves {
     var changed = copy book
     make(edit changed, move) catch _ { continue }
+    if move is :cancel {
+      (was, now) = (report_on(book, chain), report_on(changed, chain))
+      expect now.product == was.product and now.marks_lost == was.marks_lost
+    }
+
     book = changed
 
     // Only a request for another run can hold up a student who has enough.
