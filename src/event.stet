@@ -16,3 +16,7 @@ pub type Action =
   | took_back(TopUp)
 
 pub data Event { at: Moment, user_id: Text, step: Size, run: Size = 0, action: Action }
+
+pub fn Event.confirms(self, step: Int, run: Int) -> Bool {
+  @step == step and @run == run and @action is :confirmed(_)
+}

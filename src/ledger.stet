@@ -55,12 +55,17 @@ pub spec fn left(book: Notebook, step: Int) -> Int {
   carried(book, step) + granted_through(book, step, runs_confirmed(book, step)) - spent(book, step)
 }
 
-// Whether each step's runs together use no more than was carried into it and granted for them.
+// Whether each step's runs together use no more than was carried into it and granted for them,
+// and did so at each earlier run too.
 pub spec fn uses_nothing_twice(book: Notebook) -> Bool {
   every step in 0..book.started.size {
     runs = book.started[step]
     runs.earlier.sum(weighing => Int(weighing.figures.used)) + runs.latest.figures.used
       <= carried(book, step) + granted_through(book, step, runs.earlier.size)
+      and every run in 0..runs.earlier.size {
+        runs.earlier[..run + 1].sum(weighing => Int(weighing.figures.used))
+          <= carried(book, step) + granted_through(book, step, run)
+      }
   }
 }
 

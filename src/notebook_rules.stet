@@ -5,16 +5,24 @@ import ./ledger
 import ./notebook { Notebook, Runs, TopUp, Weighing }
 
 // A step's runs together use no more than its product and the top-ups that were granted for them.
+// That holds up to each earlier run too, since cancelling makes one of those the latest again.
 pub fn is_within_supply(book: Notebook) -> Bool {
   claim result == ledger.uses_nothing_twice(book)
 
   every step in 0..book.started.size {
     product = if step == 0 { book.issued } else { confirmed_product(book.started[step - 1]) }
     Runs { earlier, latest } = book.started[step]
-    granted =
-      book.top_ups.sum(it => if it.step == step and it.run <= earlier.size { it.amount } else { 0 })
-    earlier.sum(weighing => Int(weighing.figures.used)) + latest.figures.used <= product + granted
+    earlier.sum(weighing => Int(weighing.figures.used)) + latest.figures.used
+      <= product + granted_through(book, step, earlier.size)
+      and every run in 0..earlier.size {
+        earlier[..run + 1].sum(weighing => Int(weighing.figures.used))
+          <= product + granted_through(book, step, run)
+      }
   }
+}
+
+fn granted_through(book: Notebook, step: Int, run: Int) -> Int {
+  book.top_ups.sum(it => if it.step == step and it.run <= run { it.amount } else { 0 })
 }
 
 fn confirmed_product(runs: Runs) -> Int {
@@ -35,8 +43,9 @@ fn same_run(other: Notebook, book: Notebook, step: Int) -> Weighing? {
 // No step is started until the one before it is confirmed, which takes both of its figures.
 pub fn is_in_order(book: Notebook) -> Bool {
   every step in 0..book.started.size {
-    if book.started[step].latest.review is :confirmed {
-      book.started[step].latest.figures.recovered is not none
+    Runs { earlier, latest } = book.started[step]
+    earlier.all(weighing => weighing.figures.recovered is not none) and if latest.review is :confirmed {
+      latest.figures.recovered is not none
     } else {
       step == book.started.size - 1
     }
@@ -67,9 +76,39 @@ pub fn keeps_its_best_yields(was: Notebook, now: Notebook) -> Bool {
   }
 }
 
-// Every run but the last is locked, just as it was. The last can't be removed, or it would unlock
-// one. So the other rules only have to look at each step's latest run.
+// The step and the position of the last run that was started, if a change has removed it.
+pub fn cancelled_run(was: Notebook, now: Notebook) -> (Int, Int)? {
+  (step, run) = (was.started.size - 1, (try was.started.last()).earlier.size)
+  if run_at(now, step, run) is none { (step, run) } else { none }
+}
+
+// A cancel neither costs nor refunds any marks, and no confirmed product comes or goes.
+pub fn cancels_for_nothing(was: Notebook, now: Notebook) -> Bool {
+  if cancelled_run(was, now) is none { return true }
+  now.top_ups == was.top_ups and every step in 0..was.started.size {
+    (now.started.get(step).map(runs => confirmed_product(runs)) else 0) == confirmed_product(was.started[step])
+  }
+}
+
+// Whether a change has confirmed this step's latest run.
+pub fn confirms(was: Notebook, now: Notebook, step: Int) -> Bool {
+  now.started[step].latest.review is :confirmed and same_run(was, now, step)?.review != :confirmed
+}
+
+// Every run but the last is locked, just as it was, and stays so in a change that removes the last.
+// So the other rules only have to look at each step's latest run.
 pub fn keeps_what_was_drawn_on(was: Notebook, now: Notebook) -> Bool {
+  if cancelled_run(was, now) is some((last, run)) {
+    has_earlier_runs = if run == 0 {
+      now.started.size == last
+    } else {
+      now.started.size == last + 1
+        and now.started[last].earlier + [now.started[last].latest] == was.started[last].earlier
+    }
+
+    return has_earlier_runs and every step in 0..last { now.started[step] == was.started[step] }
+  }
+
   now.started.size >= was.started.size and every step in 0..now.started.size {
     runs = now.started[step]
     if was.started.get(step) is not some(before) {
@@ -86,7 +125,7 @@ pub fn keeps_what_was_drawn_on(was: Notebook, now: Notebook) -> Bool {
 pub fn reruns_as_allowed(was: Notebook, now: Notebook, steps: [Step]) -> Bool {
   starts = every step in 0..min(was.started.size, now.started.size) {
     run = now.started[step].earlier.size
-    run == was.started[step].earlier.size
+    run <= was.started[step].earlier.size
       or (was.request is none and is_allowed(was, step, run, steps))
   }
 

@@ -9,10 +9,10 @@ import ./event { Action, Event, daily_lines }
 import ./ledger
 import ./notebook { Notebook }
 import ./notebook_rules {
-  asks_at_the_price, charges_as_agreed, decides_nothing, is_in_order, is_within_supply,
-  keeps_its_best_yields, keeps_its_issue, keeps_its_steps, keeps_started_top_ups,
-  keeps_the_run_before_a_top_up, keeps_what_was_drawn_on, keeps_what_was_topped_up,
-  logs_within_targets, reruns_as_allowed, writes_nothing,
+  asks_at_the_price, cancelled_run, cancels_for_nothing, charges_as_agreed, confirms,
+  decides_nothing, is_in_order, is_within_supply, keeps_its_best_yields, keeps_its_issue,
+  keeps_its_steps, keeps_started_top_ups, keeps_the_run_before_a_top_up, keeps_what_was_drawn_on,
+  keeps_what_was_topped_up, logs_within_targets, reruns_as_allowed, writes_nothing,
 }
 import ./roles { Role }
 
@@ -126,6 +126,18 @@ pub State is saved_state.Stored {
     kept_apart = tx.keeps_rule("a weighing that a top-up rests on doesn't change", stays_apart)
     proved require kept_apart
 
+    may_cancel = all_edits(before, after, (id, was, now) => {
+      cancels_as_allowed(before, tx.user_id, id, was, now)
+    })
+
+    kept_cancels =
+      tx.keeps_rule("only its student cancels a run, if it was never confirmed", may_cancel)
+    proved require kept_cancels
+
+    is_free = all_edits(before, after, (_, was, now) => cancels_for_nothing(was, now))
+    kept_free = tx.keeps_rule("cancelling changes no marks and no confirmed product", is_free)
+    proved require kept_free
+
     staff_decide = all_edits(before, after, (id, was, now) => {
       (roles.is_staff(tx.role) and id != tx.user_id) or decides_nothing(was, now)
     })
@@ -170,6 +182,14 @@ pub State is saved_state.Stored {
     kept_record = tx.keeps_rule("every change to a notebook goes in its history", is_recorded)
     proved require kept_record
 
+    // The rule on cancelling goes by these lines.
+    is_noted = all_edits(before, after, (id, was, now) => {
+      records_confirming(before, after, id, was, now)
+    })
+
+    kept_noted = tx.keeps_rule("the history says which run was confirmed", is_noted)
+    proved require kept_noted
+
     only_grows = history.all_changes(
       before.history,
       (key, was, _) => was is none or comes_or_goes(before, after, key.0),
@@ -202,6 +222,36 @@ fn all_edits(before: State, after: State, rule: fn(Str, Notebook, Notebook) -> B
   after.notebooks.all_changes(before.notebooks, (id, was, now) => {
     comes_or_goes(before, after, id) or rule(id, opened(was), opened(now))
   })
+}
+
+// A run that was sent back may have been confirmed before, which only its history shows.
+fn cancels_as_allowed(before: State, user_id: Str, id: Str, was: Notebook, now: Notebook) -> Bool {
+  (step, run) = cancelled_run(was, now) else return true
+  id == user_id
+    and was.started[step].latest.review is not :confirmed
+    and not has_confirmed(before, id, step, run)
+}
+
+fn records_confirming(before: State, after: State, id: Str, was: Notebook, now: Notebook) -> Bool {
+  every step in 0..now.started.size {
+    not confirms(was, now, step)
+      or line_confirms(
+        after,
+        id,
+        before.history.count_under(id),
+        step,
+        now.started[step].earlier.size,
+      )
+  }
+}
+
+fn has_confirmed(state: State, id: Str, step: Int, run: Int) -> Bool {
+  any line in 0..state.history.count_under(id) { line_confirms(state, id, line, step, run) }
+}
+
+fn line_confirms(state: State, id: Str, line: Int, step: Int, run: Int) -> Bool {
+  state.history.get((id, line))?.read(private_rows.read_as(id)) is some(event)
+    and event.confirms(step, run)
 }
 
 // A sample student arrives with weeks of work done, and takes it all away again.
@@ -266,6 +316,8 @@ pub spec fn State.may_save(self, tx: saved_state.Tx, id: Text, now: Notebook) ->
     and reruns_as_allowed(was, now, steps)
     and keeps_what_was_topped_up(was, now)
     and keeps_the_run_before_a_top_up(was, now)
+    and cancels_as_allowed(self, tx.user_id, id, was, now)
+    and cancels_for_nothing(was, now)
     and ((roles.is_staff(tx.role) and id != tx.user_id) or decides_nothing(was, now))
     and (id == tx.user_id or writes_nothing(was, now))
     and charges_as_agreed(was, now)
@@ -276,7 +328,9 @@ pub spec fn State.may_save(self, tx: saved_state.Tx, id: Text, now: Notebook) ->
 
 // A mutation that claims this gives the proof of `rules` all that it needs.
 pub spec fn State.is_lawful_save(self, before: State, tx: saved_state.Tx, id: Text) -> Bool {
-  @only_saves(before, tx, id) and before.may_save(tx, id, @saved_notebook(id))
+  @only_saves(before, tx, id)
+    and before.may_save(tx, id, @saved_notebook(id))
+    and records_confirming(before, self, id, before.saved_notebook(id), @saved_notebook(id))
 }
 
 // Saves a notebook, and adds what was done to its history.
@@ -291,6 +345,10 @@ pub fn State.save(
 ) {
   claim if succeeds {
     @only_saves(old self, tx, student_id) and identical(@saved_notebook(student_id), old book)
+  }
+
+  claim if succeeds and old action is :confirmed(_) {
+    line_confirms(self, student_id, (old self).history.count_under(student_id), step, run)
   }
 
   @put_notebook(student_id, book)

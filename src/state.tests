@@ -79,13 +79,26 @@ fn anns_notebook() -> Notebook {
   book
 }
 
-// Returns the rule that's broken if someone edits Ann's notebook in this way, or else "".
-fn broken_by(user_id: Str, role: Role, was: Notebook, make_edit: fn(edit Notebook)) -> Text {
+fn confirming(step: Size, run: Size) -> Event {
+  Event { ..some_event, step, run, action: :confirmed(Figures { used: 800, recovered: 500 }) }
+}
+
+// Returns the rule that's broken if someone edits Ann's notebook in this way, or else "". Her
+// history has the lines in `past`, and gains `line`.
+fn broken_by(
+  user_id: Str,
+  role: Role,
+  was: Notebook,
+  past: [Event] = [],
+  line: Event = confirming(1, 0),
+  make_edit: fn(edit Notebook),
+) -> Text {
   var before = State { course: three_steps() }, book = copy was
   before.put_notebook("ann", was)
+  for event in past { before.add_event("ann", event) }
   var after = copy before, tx = saved_state.fake_tx(user_id, Moment.epoch(), role.rank())
   make_edit(edit book)
-  after.save(tx, "ann", book, 0, 0, some_event.action)
+  after.save(tx, "ann", book, line.step, line.run, line.action)
   saved_state.run_rules(before, after, edit tx)
   tx.broken_rule.map(rule => "{rule.text()}") else ""
 }
@@ -147,7 +160,11 @@ test "a started step's best yield never falls, even to the course's" {
 test "a weighing that has been drawn on never changes" {
   expect broken_by_staff(book => { book.started[0].latest.figures.recovered = 900 })
     .contains("drawn on")
-  expect broken_by_ann(book => book.started.truncate(1)).contains("drawn on")
+  expect broken_by_ann(book => book.started.clear()).contains("drawn on")
+  expect broken_by_ann(book => {
+    book.started.truncate(1)
+    book.started[0].latest.figures.used = 1_000
+  }).contains("drawn on")
 }
 
 test "a weighing that a top-up rests on doesn't change" {
@@ -280,7 +297,12 @@ test "a run never changes once a later one has been started" {
     book.started[0].earlier[0].figures.recovered = 601
   }).contains("drawn on")
 
-  expect broken_by(user_id, role, in_second_run(), book => { book = with_enough_left() })
+  expect broken_by(user_id, role, in_second_run(), book => {
+    book = with_enough_left()
+    book.started[0].latest.figures.recovered = 601
+  }).contains("drawn on")
+
+  expect broken_by(user_id, role, in_second_run(), book => book.started.clear())
     .contains("drawn on")
   expect broken_by(user_id, role, with_enough_left(), book => {
     book.started[0].latest.figures.recovered = 601
@@ -347,6 +369,57 @@ test "a run's top-up stays once that run or the next step has started" {
 test "a second run doesn't reopen the issue" {
   var book = Notebook { ..in_second_run(), issued: 1_999, top_ups: [top_up(0, 1)] }
   expect broken_by("ann", :student, book, it => { it.issued = 2_000 }).contains("issue only grows")
+}
+
+// ## Cancelling
+
+const cancel_rule = "only its student cancels a run, if it was never confirmed"
+
+test "only its own student cancels a run" {
+  (user_id, role) = each(
+    ("ann", Role.student),
+    ("bo", Role.student),
+    ("tom", Role.assistant),
+    ("ida", Role.instructor),
+  )
+  (book, step) = each((anns_notebook(), 1), (in_second_run(), 0))
+  expect broken_by(user_id, role, book, it => it.cancel(step))
+    == if user_id == "ann" { "" } else { cancel_rule }
+}
+
+test "a run isn't cancelled if it's confirmed, or its history says that it ever was" {
+  expect broken_by("ann", :student, with_product(700), it => it.started.clear()) == cancel_rule
+
+  (step, run) = (each(0, 1), each(0, 1))
+  past = [some_event, confirming(step, run), some_event]
+  expect broken_by("ann", :student, in_second_run(), past: past, it => it.cancel(0))
+    == if (step, run) == (0, 1) { cancel_rule } else { "" }
+}
+
+test "cancelling changes no marks" {
+  expect broken_by_ann(book => {
+    book.cancel(1)
+    book.top_ups.clear()
+  }) == "cancelling changes no marks and no confirmed product"
+}
+
+test "the history says which run was confirmed" {
+  line = each(confirming(1, 0), confirming(0, 0), confirming(1, 1), Event { ..some_event, step: 1 })
+  expect broken_by("tom", :assistant, anns_notebook(), line: line, confirm_second)
+    == if line == confirming(1, 0) { "" } else { "the history says which run was confirmed" }
+}
+
+test "an earlier run stays within its own supply and weighed, since it may be the latest again" {
+  var book = Notebook { ..with_product(700), top_ups: [top_up_for_run(0, 1, 1_000)] }
+  rerun(edit book, 0, 1_000, none, first)
+  expect broken_by("ann", :student, book, it => {
+    it.started[0].earlier[0].figures.used = 2_001
+    it.started[0].latest.figures.used = 999
+  }).contains("uses more")
+
+  expect broken_by("ann", :student, book, it => {
+    it.started[0].earlier[0].figures.recovered = none
+  }).contains("in order")
 }
 
 // ## The course and the history
