@@ -74,6 +74,15 @@ pub fn own_notebook(db: State, user: User, tx: Tx) -> Notebook {
   read_notebook(db, user, user.id)
 }
 
+// The notebook in which the user may cancel a run of this student's.
+pub fn notebook_to_cancel_in(db: State, user: User, tx: Tx, student_id: Str) -> Notebook {
+  if student_id != user.id {
+    fail calls.forbidden("Only its own student can cancel a run.")
+  }
+
+  own_notebook(db, user, tx)
+}
+
 fn check_daily_limit(db: State, user: User, tx: Tx) {
   reader = reader_for(db, user, tx.user_id)
   earlier = db.history.get((tx.user_id, db.history.count_under(tx.user_id) - daily_lines))

@@ -92,6 +92,7 @@ fn pry(outsider: TestClient, student_id: Str) {
     outsider.post_call(Server.stockroom.take_back(slip)),
     outsider.post_call(Server.bench.withdraw_request(Seen.of(slip.value.top_up))),
     outsider.post_call(Server.bench.run_again(student_id, 1, weighing.value.weighing.figures)),
+    outsider.post_call(Server.bench.cancel_run(weighing)),
     outsider.post_call(Server.sample.load()),
     outsider.post_call(Server.course.remove_step(student_id, Seen.of(details))),
     outsider.post_call(Server.course.move_step(student_id, none)),
@@ -211,6 +212,8 @@ fn set_up_users(name: Str) -> Customer {
 // A leak is recognized by the student's name, so their notes have that.
 fn fill_notebook(name: Str, student: TestClient, id: Str, staff: TestClient) {
   figures = Figures { used: 1_000, recovered: 700, note: "{name}'s crystals" }
+  student.send(Server.bench.start_step(chain(student)[0].id, figures))
+  student.send(Server.bench.cancel_run(entry(student, id, 1)))
   student.send(Server.bench.start_step(chain(student)[0].id, figures))
   _ = student.send(Server.bench.correct(chain(student)[0].id, 0, Edit.of(figures, Figures {
     ..figures,

@@ -5,8 +5,10 @@ import ../share/amounts { Portion, Price, cost_of }
 import ../share/plan { Details }
 import ./access
 import ./course
+import ./history
 import ./ledger
 import ./notebook { Figures, Note, Notebook, TopUp }
+import ./review { Entry }
 import ./state { State }
 
 export mutation start_step(
@@ -92,6 +94,30 @@ export mutation correct(
 fn log(edit db: State, tx: Tx, take book: Notebook, step: Size, run: Size, figures: Figures) {
   book.log(step, figures, db.course.steps[step].details.targets, tx.now)
   db.save(tx, tx.user_id, book, step, run, :logged(figures))
+}
+
+export mutation cancel_run(user: User, edit db: State, edit tx: Tx, seen: Seen<Entry>) {
+  spec entry = seen.value
+  spec was = (old db).current_notebook(user.id)
+  spec is_valid = (old db).may_write(user.id, (old tx).now)
+    and entry.student_id == user.id
+    and ledger.is_open(was, entry.step)
+    and was.started[entry.step].earlier.size == entry.run
+    and was.started[entry.step].latest == entry.weighing
+    and not (old db).was_ever_confirmed(user.id, entry.step, entry.run)
+  claim if access.is_caller(user, old tx) { succeeds == is_valid }
+  claim if succeeds and user.id == (old tx).user_id { db.is_lawful_save(old db, old tx, user.id) }
+  claim if succeeds { ledger.lacks_only_last_run(db.saved_notebook(tx.user_id), was) }
+
+  Entry { student_id, step, run, .. } = seen.value
+  var book = access.notebook_to_cancel_in(db, user, tx, student_id)
+  review.check_is_as_seen(book, seen)
+  if history.was_ever_confirmed(db, user, seen.value) {
+    fail calls.invalid("A run that has been confirmed can't be cancelled.")
+  }
+
+  book.cancel(step)
+  db.save(tx, tx.user_id, book, step, run, :cancelled)
 }
 
 pub data Wanted { amount: Portion, note: Note = "" }

@@ -14,6 +14,7 @@ pub type Action =
   | granted(TopUp)
   | declined(Reason)
   | took_back(TopUp)
+  | cancelled
 
 pub data Event { at: Moment, user_id: Text, step: Size, run: Size = 0, action: Action }
 

@@ -3,6 +3,7 @@ import server/backend { User }
 import ./access
 import ./account
 import ./event { Action }
+import ./review { Entry }
 import ./state { State }
 
 pub data Line { at: Moment, name: Text, step_number: Int, run: Size, action: Action }
@@ -16,4 +17,14 @@ export query of_student(user: User, db: State, student_id: Text) -> List<Line> {
     run: event.run,
     action: event.action,
   })
+}
+
+// Sending a run back wipes its confirmation from the notebook, but not from here.
+pub fn was_ever_confirmed(db: State, user: User, entry: Entry) -> Bool {
+  claim if succeeds {
+    result == db.was_ever_confirmed(entry.student_id, entry.step, entry.run)
+  }
+
+  access.read_history(db, user, entry.student_id)
+    .any(event => event.confirms(entry.step, entry.run))
 }

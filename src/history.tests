@@ -3,6 +3,7 @@ import random
 import test_tabs { css }
 import server/scenarios
 import ./bench { weigh }
+import ./cancelling { cancel_latest }
 import ./course { chain, replan, step }
 import ./main { play }
 import ./notebook { Figures, Review, TopUp }
@@ -121,6 +122,7 @@ type Move =
   | run_again
   | ask_for_run
   | set_runs
+  | cancel
 
 // Makes the move through the server, if there's anything to make it on. It may be refused.
 fn make(lab: Lab, move: Move, amount: Int) {
@@ -156,6 +158,7 @@ fn make(lab: Lab, move: Move, amount: Int) {
     :take_back => lab.tom.send(Server.stockroom.take_back(slip else return))
     :run_again => weigh_again(lab, started, last.limits.least, amount, run: last.current_run)
     :ask_for_run => ask(lab.ann, started, max(1, last.shortfall), run: last.current_run)
+    :cancel => cancel_latest(lab, started)
     :set_runs => allow_runs(lab, started, 1 + amount % 3)
     :set_minimum => replan(lab.instructor, link.number, details => {
       details.targets.minimum = if amount < 128 { 50 } else { 900 }
@@ -166,12 +169,20 @@ fn make(lab: Lab, move: Move, amount: Int) {
 // Works a notebook out from its history alone, and compares it with the report.
 fn check_story(lines: [Line], report: Report) {
   var weighings = Map<(Int, Int), (Figures, Review)>()
+  var ever_confirmed = Set<(Int, Int)>()
   var top_ups = List<TopUp>()
   var request: TopUp? = none
   for Line { step_number, run, action, .. } in lines {
     match action {
       :logged(figures) => weighings[(step_number, run)] = (figures, :unconfirmed)
-      :confirmed(figures) => weighings[(step_number, run)] = (figures, :confirmed)
+      :confirmed(figures) => {
+        weighings[(step_number, run)] = (figures, :confirmed)
+        ever_confirmed.add((step_number, run))
+      }
+      :cancelled => {
+        expect weighings.swap_remove((step_number, run)) is not none
+        expect not ever_confirmed.has((step_number, run))
+      }
       :sent_back(reason) => weighings[(step_number, run)].1 = :sent_back(reason)
       :asked(asked) => request = asked
       :withdrew | :declined(_) => {

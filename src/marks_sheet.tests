@@ -28,7 +28,7 @@ test "staff download the marks and the confirmed weighings" with scenarios, test
   })
 }
 
-fn anns_cells(lab: Lab) -> Text {
+pub fn anns_cells(lab: Lab) -> Text {
   lab.tom.send(Server.marks_sheet.as_csv())
     .replace("\"", "")
     .lines()[1]

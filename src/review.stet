@@ -7,7 +7,7 @@ import ./notebook { Notebook, Reason, Weighing }
 import ./roles
 import ./state { State }
 
-// A weighing as staff saw it when they decided. If the student has changed it since, they're told.
+// A weighing as someone saw it when they decided. If it has changed since, they're told.
 pub data Entry { student_id: Text, step: Size, run: Size, weighing: Weighing }
 
 export mutation confirm(user: User, edit db: State, edit tx: Tx, seen: Seen<Entry>) {
@@ -51,14 +51,17 @@ fn notebook_as_seen(db: State, user: User, tx: Tx, seen: Seen<Entry>) -> Noteboo
     roles.is_staff(tx.role) and seen.value.student_id != tx.user_id
   }
 
+  book = access.notebook_to_review(db, user, tx, seen.value.student_id)
+  check_is_as_seen(book, seen)
+  book
+}
+
+pub fn check_is_as_seen(book: Notebook, seen: Seen<Entry>) {
   Entry { student_id, step, run, .. } = seen.value
-  book = access.notebook_to_review(db, user, tx, student_id)
   seen.check_unchanged(Entry {
     student_id,
     step,
     run,
     weighing: book.weighing_to_change(step, run),
   })
-
-  book
 }

@@ -51,7 +51,7 @@ pub fn correct_run(lab: Lab, run: Size, used: Int, recovered: Int) {
   _ = lab.ann.send(Server.bench.correct(chain(lab.ann)[0].id, run, change))
 }
 
-fn anns_report(lab: Lab) -> Report { report_of(lab.ann, lab.ann_id) }
+pub fn anns_report(lab: Lab) -> Report { report_of(lab.ann, lab.ann_id) }
 
 // The own material that went into a run, and its own yield.
 fn own_in(lab: Lab, number: Int, run: Size) -> (Int, Int) {

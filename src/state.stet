@@ -282,6 +282,11 @@ pub spec fn State.current_notebook(self, id: Text) -> Notebook {
   }
 }
 
+// Whether a student's history says that this run has been confirmed, even if it was then sent back.
+pub spec fn State.was_ever_confirmed(self, id: Text, step: Int, run: Int) -> Bool {
+  has_confirmed(self, id, step, run)
+}
+
 // Whether this is an enrolled student whose history has room for another line.
 pub spec fn State.may_write(self, id: Text, now: Moment) -> Bool {
   earlier = @history.row((id, @history.count_under(id) - daily_lines))

@@ -41,6 +41,7 @@ fn describe(line: Line) -> Text {
     }
     :confirmed(figures) => "confirmed {mg(figures.recovered else 0)} in {step}."
     :sent_back(reason) => "sent {step} back: “{reason}”"
+    :cancelled => "cancelled {step}."
     :asked(top_up) => "asked for {mg(top_up.amount)} for {step}, at {marks(top_up.cost)}."
     :withdrew => "withdrew the request for {step}."
     :granted(top_up) => "granted {mg(top_up.amount)} for {step}, at {marks(top_up.cost)}."

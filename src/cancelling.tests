@@ -1,0 +1,198 @@
+// Cancelling a run, by calls to the server. Every step allows 2 runs here, and the student is
+// always Ann. As in runs.tests, a step is given by its number and a run by its position.
+import calls { Seen }
+import server/scenarios { kill, start, wait }
+import ./bench { weigh }
+import ./course { replan }
+import ./main { play }
+import ./marks_sheet { anns_cells }
+import ./own_yield { Batch }
+import ./people { invited }
+import ./review { Lab, complete, entry, open_lab }
+import ./runs {
+  allow_runs, anns_report, complete_again, correct_run, lab_after_one_run, lab_with_ann_finished,
+  send_back_latest, weigh_again,
+}
+import ./stockroom { Slip, top_up }
+import ./history
+import ./home
+
+pub fn cancel_latest(lab: Lab, number: Int) {
+  lab.ann.send(Server.bench.cancel_run(entry(lab.ann, lab.ann_id, number)))
+}
+
+fn take_back(lab: Lab) {
+  unused = copy anns_report(lab).unused_top_up else panic("she has no unused top-up")
+  lab.tom.send(Server.stockroom.take_back(Seen.of(Slip { student_id: lab.ann_id, top_up: unused })))
+}
+
+const was_confirmed = "A run that has been confirmed can't be cancelled."
+
+test "a student who filled in the wrong form cancels it, and goes on" with scenarios {
+  play(() => {
+    lab = lab_after_one_run(1_000, 1_100)
+    before = anns_report(lab)
+    weigh_again(lab, 1, 1_000, none)
+    cancel_latest(lab, 1)
+
+    report = anns_report(lab)
+    expect report == before and report.stage is :ready and report.rerun == 0
+    expect report.steps.map(it => it.available) == [1_000, 1_100, 0]
+    expect lab.ann.send(Server.history.of_student(lab.ann_id)).size == 4
+    expect anns_cells(lab) == "0.00,0,1000,1100,1100,1,0,,,,0,0,,,,0"
+    weigh(lab.ann, 2, 1_000, none)
+  })
+}
+
+test "a student who cancels a step's first run may run the step before again" with scenarios {
+  play(() => {
+    lab = lab_after_one_run(1_000, 900)
+    weigh(lab.ann, 2, 800, 500)
+    older = entry(lab.tom, lab.ann_id, 2)
+    cancel_latest(lab, 2)
+    expect lab.tom.send(Server.home.screen()) is :staff(queue) and queue.weighings.is_empty()
+    expect lab.tom.send(Server.review.confirm(older)) fails _
+
+    complete_again(lab, 1, 1_000, 700)
+    expect anns_report(lab).product == Batch { total: 1_600, own: 1_600 }
+  })
+}
+
+test "a cancelled run's top-up stays paid for, until it's used or taken back" with scenarios {
+  play(() => {
+    lab = lab_after_one_run(1_500, 0)
+    top_up(lab, 1, 500, run: 1)
+    weigh_again(lab, 1, 1_000, none)
+    cancel_latest(lab, 1)
+    expect anns_report(lab).steps[0].available == 1_000 and anns_report(lab).marks_lost == 5
+
+    if each(true, false) {
+      complete_again(lab, 1, 1_000, 901)
+      expect anns_report(lab).product == Batch { total: 901, own: 450 }
+    } else {
+      take_back(lab)
+      expect anns_report(lab).steps[0].available == 500 and anns_report(lab).marks_lost == 0
+    }
+  })
+}
+
+test "a run that was sent back is cancelled only if it was never confirmed" with scenarios {
+  play(() => {
+    lab = open_lab()
+    for number in 1..=3 { allow_runs(lab, number, 2) }
+    blank = anns_report(lab)
+    weigh(lab.ann, 1, 2_000, 2_400)
+    send_back_latest(lab, 1)
+    cancel_latest(lab, 1)
+    expect anns_report(lab) == blank and blank.steps[0].available == 2_000
+
+    complete(lab, 1, 1_000, 600)
+    expect cancel_latest(lab, 1) fails e and e.message == was_confirmed
+    send_back_latest(lab, 1)
+    expect cancel_latest(lab, 1) fails e and e.message == was_confirmed
+    correct_run(lab, 0, 1_000, 550)
+    expect cancel_latest(lab, 1) fails e and e.message == was_confirmed
+    kill()
+    start([])
+    expect cancel_latest(lab, 1) fails e and e.message == was_confirmed
+  })
+}
+
+test "only its student cancels a run, as they saw it, and the course then applies as it is"
+    with scenarios {
+  play(() => {
+    lab = lab_after_one_run(1_000, 900)
+    weigh_again(lab, 1, 1_000, none)
+    cancelling = Server.bench.cancel_run(entry(lab.ann, lab.ann_id, 1))
+    for other in [invited("bo").0, copy lab.tom, copy lab.instructor] {
+      expect other.send(cancelling) fails e
+        and e.kind is :forbidden
+        and e.message == "Only its own student can cancel a run."
+    }
+
+    correct_run(lab, 1, 1_000, 700)
+    expect lab.ann.send(cancelling) fails e and e.code == "changed_elsewhere"
+    allow_runs(lab, 1, 1)
+    cancel_latest(lab, 1)
+    report = anns_report(lab)
+    expect report.current == 1 and report.steps[1].available == 900 and report.rerun is none
+    expect weigh_again(lab, 1, 1_000, none) fails e and e.message == "This step allows 1 run."
+  })
+}
+
+test "a student who cancels another run of the last step has finished again" with scenarios {
+  play(() => {
+    lab = lab_with_ann_finished()
+    weigh_again(lab, 3, 500, none)
+    cancel_latest(lab, 3)
+    report = anns_report(lab)
+    expect report.stage is :finished and report.product == Batch { total: 400, own: 400 }
+  })
+}
+
+test "a cancel is refused once the run has been sent back unseen" with scenarios {
+  play(() => {
+    lab = open_lab()
+    weigh(lab.ann, 1, 1_000, 900)
+    cancelling = Server.bench.cancel_run(entry(lab.ann, lab.ann_id, 1))
+    send_back_latest(lab, 1)
+    expect lab.ann.send(cancelling) fails e and e.code == "changed_elsewhere"
+  })
+}
+
+// Ann now holds 800 mg of amide, all of which the balance would take for her own.
+test "a cancelled step's top-up holds the product before it, until it's taken back" with scenarios {
+  play(() => {
+    lab = lab_after_one_run(1_000, 600)
+    top_up(lab, 2, 200)
+    weigh(lab.ann, 2, 800, none)
+    cancel_latest(lab, 2)
+    expect weigh_again(lab, 1, 1_000, 700) fails e and e.message.contains("Step 2 has a top-up")
+    expect send_back_latest(lab, 1) fails e and e.message.contains("Take that back first.")
+    take_back(lab)
+    if each(true, false) { weigh_again(lab, 1, 1_000, 700) } else { send_back_latest(lab, 1) }
+  })
+}
+
+test "a top-up that was left behind is unused again once the next step is cancelled"
+    with scenarios {
+  play(() => {
+    lab = lab_after_one_run(1_500, 900)
+    top_up(lab, 1, 500, run: 1)
+    weigh(lab.ann, 2, 900, none)
+    allow_runs(lab, 1, 1)
+    cancel_latest(lab, 2)
+    expect anns_report(lab).rerun == 0 and anns_report(lab).marks_lost == 5
+    take_back(lab)
+    expect anns_report(lab).rerun is none and anns_report(lab).marks_lost == 0
+  })
+}
+
+test "a cancelled run keeps neither its targets nor its step's place" with scenarios {
+  play(() => {
+    lab = lab_after_one_run(1_000, 900)
+    weigh(lab.ann, 2, 800, none)
+    replan(lab.instructor, 2, details => { details.targets.minimum = 950 })
+    expect lab.instructor.send(Server.course.outline()).fixed_steps == 2
+    cancel_latest(lab, 2)
+    expect anns_report(lab).stage is :short and anns_report(lab).shortfall == 50
+    expect lab.instructor.send(Server.course.outline()).fixed_steps == 1
+  })
+}
+
+test "a cancel counts toward the daily limit, and is held to it" with scenarios {
+  set_time_limit(2m)
+  play(() => {
+    lab = open_lab()
+    weigh(lab.ann, 1, 1_000, 900)
+    send_back_latest(lab, 1)
+    for _ in 0..99 {
+      cancel_latest(lab, 1)
+      weigh(lab.ann, 1, 1_000, none)
+    }
+
+    expect cancel_latest(lab, 1) fails e and e.message.contains("200 changes in a day")
+    wait(24h)
+    cancel_latest(lab, 1)
+  })
+}
