@@ -111,7 +111,7 @@ export mutation cancel_run(user: User, edit db: State, edit tx: Tx, seen: Seen<E
 
   Entry { student_id, step, run, .. } = seen.value
   var book = access.notebook_to_cancel_in(db, user, tx, student_id)
-  review.check_is_as_seen(book, seen)
+  review.check_is_as_seen(db, user, book, seen)
   if history.was_ever_confirmed(db, user, seen.value) {
     fail calls.invalid("A run that has been confirmed can't be cancelled.")
   }

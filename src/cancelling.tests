@@ -27,6 +27,7 @@ fn take_back(lab: Lab) {
 }
 
 const was_confirmed = "A run that has been confirmed can't be cancelled."
+const was_cancelled = "That run has since been cancelled."
 
 test "a student who filled in the wrong form cancels it, and goes on" with scenarios {
   play(() => {
@@ -51,7 +52,7 @@ test "a student who cancels a step's first run may run the step before again" wi
     older = entry(lab.tom, lab.ann_id, 2)
     cancel_latest(lab, 2)
     expect lab.tom.send(Server.home.screen()) is :staff(queue) and queue.weighings.is_empty()
-    expect lab.tom.send(Server.review.confirm(older)) fails _
+    expect lab.tom.send(Server.review.confirm(older)) fails e and e.message == was_cancelled
 
     complete_again(lab, 1, 1_000, 700)
     expect anns_report(lab).product == Batch { total: 1_600, own: 1_600 }
@@ -137,6 +138,44 @@ test "a cancel is refused once the run has been sent back unseen" with scenarios
     cancelling = Server.bench.cancel_run(entry(lab.ann, lab.ann_id, 1))
     send_back_latest(lab, 1)
     expect lab.ann.send(cancelling) fails e and e.code == "changed_elsewhere"
+  })
+}
+
+test "a decision on a cancelled run says so, and doesn't fall on one that took its place"
+    with scenarios {
+  play(() => {
+    (lab, number) = (lab_after_one_run(1_000, 900), each(1, 2))
+    start_run(lab, number)
+    older = entry(lab.tom, lab.ann_id, number)
+    if each(true, false) { send_back_latest(lab, number) }
+    cancel_latest(lab, number)
+    wait(1s)
+    if each(true, false) { start_run(lab, number) }
+
+    before = anns_report(lab)
+    expect lab.tom.send(Server.review.confirm(older)) fails e and e.message == was_cancelled
+    expect lab.tom.send(Server.review.send_back(older, "No.")) fails e
+      and e.message == was_cancelled
+    expect lab.ann.send(Server.bench.cancel_run(older)) fails e and e.message == was_cancelled
+    expect anns_report(lab) == before
+  })
+}
+
+// After one run of step 1, Ann logs its second, or else the first of step 2.
+pub fn start_run(lab: Lab, number: Int) {
+  if number == 1 { weigh_again(lab, 1, 1_000, 500) } else { weigh(lab.ann, 2, 800, 500) }
+}
+
+test "a run that was only corrected isn't said to be cancelled, though an earlier try was"
+    with scenarios {
+  play(() => {
+    lab = lab_after_one_run(1_000, 900)
+    start_run(lab, 1)
+    cancel_latest(lab, 1)
+    start_run(lab, 1)
+    older = entry(lab.tom, lab.ann_id, 1)
+    correct_run(lab, 1, 1_000, 550)
+    expect lab.tom.send(Server.review.confirm(older)) fails e and e.code == "changed_elsewhere"
   })
 }
 

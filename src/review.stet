@@ -2,6 +2,7 @@
 import calls { Seen }
 import server/backend { Tx, User }
 import ./access
+import ./history
 import ./ledger
 import ./notebook { Notebook, Reason, Weighing }
 import ./roles
@@ -52,12 +53,18 @@ fn notebook_as_seen(db: State, user: User, tx: Tx, seen: Seen<Entry>) -> Noteboo
   }
 
   book = access.notebook_to_review(db, user, tx, seen.value.student_id)
-  check_is_as_seen(book, seen)
+  check_is_as_seen(db, user, book, seen)
   book
 }
 
-pub fn check_is_as_seen(book: Notebook, seen: Seen<Entry>) {
-  Entry { student_id, step, run, .. } = seen.value
+pub fn check_is_as_seen(db: State, user: User, book: Notebook, seen: Seen<Entry>) {
+  Entry { student_id, step, run, weighing } = seen.value
+  is_latest =
+    book.started.get(step) is some(runs) and runs.earlier.size == run and runs.latest == weighing
+  if not is_latest and history.was_cancelled(db, user, seen.value) {
+    fail calls.invalid("That run has since been cancelled.")
+  }
+
   seen.check_unchanged(Entry {
     student_id,
     step,
