@@ -107,7 +107,9 @@ export mutation cancel_run(user: User, edit db: State, edit tx: Tx, seen: Seen<E
     and not (old db).was_ever_confirmed(user.id, entry.step, entry.run)
   claim if access.is_caller(user, old tx) { succeeds == is_valid }
   claim if succeeds and user.id == (old tx).user_id { db.is_lawful_save(old db, old tx, user.id) }
-  claim if succeeds { ledger.lacks_only_last_run(db.saved_notebook(tx.user_id), was) }
+  claim if succeeds {
+    ledger.lacks_only_last_run(db.saved_notebook(tx.user_id), was)
+  }
 
   Entry { student_id, step, run, .. } = seen.value
   var book = access.notebook_to_cancel_in(db, user, tx, student_id)

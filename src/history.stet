@@ -33,7 +33,8 @@ pub fn was_ever_confirmed(db: State, user: User, entry: Entry) -> Bool {
 pub fn was_cancelled(db: State, user: User, entry: Entry) -> Bool {
   Entry { student_id, step, run, weighing } = entry
   events = access.read_history(db, user, student_id).filter(it => it.step == step and it.run == run)
-  logged = events.find_last_where(it => it.at == weighing.logged_at and it.action == :logged(weighing.figures))
-    else return false
+  logged = events.find_last_where(
+    it => it.at == weighing.logged_at and it.action == :logged(weighing.figures)
+  ) else return false
   events[logged..].any(it => it.action is :cancelled)
 }

@@ -1,14 +1,26 @@
 // What each kind of person sees first.
 import server/backend { User }
 import ./access
+import ./history
 import ./notebooks { Opened }
 import ./queue { Queue }
+import ./review { Entry }
 import ./state { State }
 
-pub type Home = waiting | student(Opened) | staff(Queue)
+pub type Home = waiting | student(opened: Opened, cancellable: Entry?) | staff(Queue)
 
 export query screen(user: User, db: State) -> Home {
   if access.may_review(user) { return :staff(queue.gather(db, user)) }
   if access.is_waiting(db, user.id, user.role) { return :waiting }
-  :student(notebooks.open(db, user, user.id))
+  opened = notebooks.open(db, user, user.id)
+  :student(opened, cancellable_run(db, user, opened))
+}
+
+// The run that the student is working on, unless it has ever been confirmed.
+fn cancellable_run(db: State, user: User, opened: Opened) -> Entry? {
+  Opened { student_id, report, .. } = opened
+  step = try report.steps.get(report.current)
+  work = try step.runs.last()
+  entry = Entry { student_id, step: report.current, run: step.current_run, weighing: work.weighing }
+  if history.was_ever_confirmed(db, user, entry) { none } else { entry }
 }

@@ -61,7 +61,7 @@ pub spec fn uses_nothing_twice(book: Notebook) -> Bool {
   every step in 0..book.started.size {
     runs = book.started[step]
     runs.earlier.sum(weighing => Int(weighing.figures.used)) + runs.latest.figures.used
-      <= carried(book, step) + granted_through(book, step, runs.earlier.size)
+        <= carried(book, step) + granted_through(book, step, runs.earlier.size)
       and every run in 0..runs.earlier.size {
         runs.earlier[..run + 1].sum(weighing => Int(weighing.figures.used))
           <= carried(book, step) + granted_through(book, step, run)

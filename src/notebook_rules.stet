@@ -13,7 +13,7 @@ pub fn is_within_supply(book: Notebook) -> Bool {
     product = if step == 0 { book.issued } else { confirmed_product(book.started[step - 1]) }
     Runs { earlier, latest } = book.started[step]
     earlier.sum(weighing => Int(weighing.figures.used)) + latest.figures.used
-      <= product + granted_through(book, step, earlier.size)
+        <= product + granted_through(book, step, earlier.size)
       and every run in 0..earlier.size {
         earlier[..run + 1].sum(weighing => Int(weighing.figures.used))
           <= product + granted_through(book, step, run)
@@ -44,11 +44,12 @@ fn same_run(other: Notebook, book: Notebook, step: Int) -> Weighing? {
 pub fn is_in_order(book: Notebook) -> Bool {
   every step in 0..book.started.size {
     Runs { earlier, latest } = book.started[step]
-    earlier.all(weighing => weighing.figures.recovered is not none) and if latest.review is :confirmed {
-      latest.figures.recovered is not none
-    } else {
-      step == book.started.size - 1
-    }
+    earlier.all(weighing => weighing.figures.recovered is not none)
+      and if latest.review is :confirmed {
+        latest.figures.recovered is not none
+      } else {
+        step == book.started.size - 1
+      }
   }
 }
 
@@ -86,7 +87,8 @@ pub fn cancelled_run(was: Notebook, now: Notebook) -> (Int, Int)? {
 pub fn cancels_for_nothing(was: Notebook, now: Notebook) -> Bool {
   if cancelled_run(was, now) is none { return true }
   now.top_ups == was.top_ups and every step in 0..was.started.size {
-    (now.started.get(step).map(runs => confirmed_product(runs)) else 0) == confirmed_product(was.started[step])
+    (now.started.get(step).map(runs => confirmed_product(runs)) else 0)
+      == confirmed_product(was.started[step])
   }
 }
 

@@ -9,7 +9,7 @@ view HomeScreen() at "/" in Shell {
 
   match @screen {
     :waiting => <Waiting/>
-    :student(opened) => <MyNotebook opened={opened}/>
+    :student(opened, cancellable) => <MyNotebook opened={opened} cancellable={cancellable}/>
     :staff(queue) => <QueueView queue={queue}/>
   }
 }

@@ -1,25 +1,28 @@
 // A student's own notebook, with the form for whatever they have to do next.
 import ../../src/notebooks { Opened }
 import ../../src/report { Report }
+import ../../src/review { Entry }
 import ./notebook_view { NotebookView }
 import ./top_up_forms { TopUpForm, WaitingRequest }
-import ./weighing_forms { CorrectionForm, StartForm }
+import ./weighing_forms { CancelRunButton, CorrectionForm, StartForm }
 
-pub view MyNotebook(opened: Opened) {
+pub view MyNotebook(opened: Opened, cancellable: Entry?) {
   <title>"My notebook"</title>
   <header><hgroup><h1>"My notebook"</h1><p>{opened.course}</p></hgroup></header>
   <NotebookView student_id={opened.student_id} report={opened.report}>
-    <NextTask student_id={opened.student_id} report={opened.report}/>
+    <NextTask student_id={opened.student_id} report={opened.report} cancellable={cancellable}/>
   </NotebookView>
 }
 
-view NextTask(student_id: Str, report: Report) {
+view NextTask(student_id: Str, report: Report, cancellable: Entry?) {
   if report.steps.get(report.current) is some(step) and step.runs.last() is some(work) {
     <CorrectionForm
       weighing={work.weighing}
       step={step}
       next={report.steps.get(report.current + 1)}
-    />
+    >
+      if cancellable is some(entry) { <CancelRunButton entry={entry}/> }
+    </CorrectionForm>
   } else if report.request is some(request) {
     <WaitingRequest request={request}/>
   } else {
@@ -40,12 +43,12 @@ view WayOn(student_id: Str, report: Report, at: Int) {
   } else {
     <StartForm step={step} next={report.steps.get(at + 1)}>
       if step.current_run > 0 {
-        "This locks run {step.current_run}'s weighing for good."
+        "This locks run {step.current_run}'s weighing, unless you cancel this run."
       } else if forgoes_run {
-        "This locks step {at}'s weighing for good, and that step can't then be run again."
-        if report.unused_top_up?.step == at - 1 { " Its top-up stays paid for." }
+        "This locks step {at}'s weighing, and that step can't then be run again, unless you cancel this run."
+        if report.unused_top_up?.step == at - 1 { " Step {at}'s top-up stays paid for." }
       } else {
-        "This locks step {at}'s weighing for good."
+        "This locks step {at}'s weighing, unless you cancel this run."
       }
     </StartForm>
   }

@@ -1,11 +1,14 @@
 // The forms in which a student logs what they used and recovered.
+import calls
 import editing { Draft }
+import widgets/dialog
 import widgets/toasts
 import ../../share/amounts { mg, percent }
 import ../../share/plan { run_name }
 import ../../src/bench
 import ../../src/notebook { Figures, Weighing }
 import ../../src/report { StepReport }
+import ../../src/review { Entry }
 import ./forms { Field, MassField }
 import ./verdict { forecast }
 
@@ -36,7 +39,13 @@ pub view StartForm(step: StepReport, next: read StepReport?, children: view()) {
   </form>
 }
 
-pub view CorrectionForm(weighing: Weighing, step: StepReport, next: read StepReport?) {
+// `children` goes beside its button.
+pub view CorrectionForm(
+  weighing: Weighing,
+  step: StepReport,
+  next: read StepReport?,
+  children: view(),
+) {
   var draft = Draft.of(weighing.figures)
 
   <form
@@ -52,8 +61,31 @@ pub view CorrectionForm(weighing: Weighing, step: StepReport, next: read StepRep
       if weighing.figures.recovered is none { "Log your product" } else { "Correct your figures" }
     </h3>
     <FigureFields figures={edit @draft} step={step} next={next}/>
-    <button class="primary">"Save weighing"</button>
+    <div class="row buttons">
+      <button class="primary">"Save weighing"</button>
+      children()
+    </div>
   </form>
+}
+
+pub view CancelRunButton(entry: Entry) {
+  live decision = calls.deciding_on(entry)
+
+  fn cancel() {
+    question: Text = "Are you sure you want to cancel {run_name(entry.step, entry.run)}?"
+    detail: Text = "Its weighing is removed, and its {mg(entry.weighing.figures.used)} is yours to use again. Any top-up stays paid for."
+    if await dialog.confirm(
+      question,
+      detail: detail,
+      accept: "Cancel the run",
+      decline: "Keep it",
+      is_destructive: true,
+    ) {
+      await Server.bench.cancel_run(@decision.seen)
+    }
+  }
+
+  <button type="button" on.click={await cancel()}>"Cancel this run"</button>
 }
 
 view FigureFields(edit figures: Draft<Figures>, step: StepReport, next: read StepReport?) {
