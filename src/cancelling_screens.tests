@@ -2,6 +2,7 @@
 import test_tabs { BrowserTab, css }
 import server/scenarios { becomes_true, wait }
 import ./bench { weigh }
+import ./cancelling { cancel_latest, start_run }
 import ./main { play }
 import ./review { complete, open_lab }
 import ./runs {
@@ -145,5 +146,39 @@ test "staff have no button to cancel with, and can take back the top-up afterwar
     tom.click("Take it back")
     expect tom.has_text(css(".another-run"), "There's 500 mg left")
     expect tom.texts(css(".stats dd"))[3] == "0.00"
+  })
+}
+
+test "a cancelled run leaves the queue, and a confirmation that comes too late is told why"
+    with scenarios, test_tabs {
+  play(() => {
+    lab = lab_after_one_run(1_000, 900)
+    start_run(lab, 2)
+    tom = lab.tom.open_tab("/")
+    tom.click("Confirm ann")
+    tom.set_network(:late_request(2s))
+    tom.click("Confirm weighing")
+    cancel_latest(lab, 2)
+    expect becomes_true(10s, () => tom.has_text(css("body"), "That run has since been cancelled."))
+    expect tom.is_visible("Nobody is waiting at the balance.")
+  })
+}
+
+test "a reason for a cancelled run is never sent back with the run before"
+    with scenarios, test_tabs {
+  play(() => {
+    (lab, number) = (lab_after_one_run(1_000, 900), each(1, 2))
+    start_run(lab, number)
+    tom = lab.tom.open_tab("/students/{lab.ann_id}")
+    tom.click("Send back to ann")
+    tom.type("Reason", "Still damp.")
+    cancel_latest(lab, number)
+    wait(15s)
+
+    for _ in 0..2 {
+      tom.click("Send it back")
+      expect tom.has_text(css("dialog"), "That run has since been cancelled.")
+      expect tom.has_text(css("dialog"), "gave 500 mg.") and anns_report(lab).stage is :ready
+    }
   })
 }

@@ -1,5 +1,5 @@
 // The buttons with which staff confirm a weighing or send it back.
-import calls
+import calls { Seen }
 import icons { Icon }
 import widgets/dialog
 import ../../share/amounts { mg }
@@ -9,7 +9,7 @@ import ./forms { ReasonDialog }
 
 pub view ReviewButtons(name: Str, entry: Entry) {
   live decision = calls.deciding_on(entry)
-  var is_sending_back = false
+  var sending_back: Entry? = none  // as it was when the dialog opened
 
   // Rows move up as other assistants work, so this asks in case the press landed on the wrong one.
   fn confirm(recovered: Int) {
@@ -29,18 +29,21 @@ pub view ReviewButtons(name: Str, entry: Entry) {
       </button>
     }
     if entry.weighing.review is not :sent_back(_) {
-      <button class="small" aria-label="Send back to {name}" on.click={@is_sending_back = true}>
+      <button class="small" aria-label="Send back to {name}" on.click={@sending_back = entry}>
         "Send back"
       </button>
     }
   </div>
-  if @is_sending_back {
+  if @sending_back is some(opened) {
+    // A cancel brings up the run before, which the reason isn't meant for. So the dialog keeps to the
+    // cancelled one, and the server says why that can't be sent back.
+    is_cancelled = (entry.step, entry.run) < (opened.step, opened.run)
     <ReasonDialog
       title="Send {name}'s weighing back"
-      detail={describe(entry)}
+      detail={describe(if is_cancelled { opened } else { entry })}
       accept="Send it back"
-      on.close={@is_sending_back = false}
-      on.give={await Server.review.send_back(@decision.seen, value)}
+      on.close={@sending_back = none}
+      on.give={await Server.review.send_back(if is_cancelled { Seen.of(opened) } else { @decision.seen }, value)}
     />
   }
 }
