@@ -30,12 +30,12 @@ test "each route keeps users apart" with scenarios {
   ])
 }
 
-test "running a step again keeps users apart" with scenarios {
+test "running a step again, and cancelling that, keeps users apart" with scenarios {
   set_time_limit(5m)
   access_test.run(play_with_two_runs, set_up_second_run, [
     :shared("/_calls/course/outline"),
     :untested(
-      "/_calls/* except /_calls/bench/run_again /_calls/home/* /_calls/notebooks/* /_calls/history/*"
+      "/_calls/* except /_calls/bench/run_again /_calls/bench/cancel_run /_calls/home/* /_calls/notebooks/* /_calls/history/*"
     ),
   ])
 }
@@ -178,6 +178,8 @@ fn set_up_second_run(name: Str) -> Customer {
   weigh(user, 1, 1_000, 700)
   admin.send(Server.review.confirm(entry(admin, user_id, 1)))
   figures = Figures { used: 1_000, recovered: 700, note: "{name}'s crystals" }
+  user.send(Server.bench.run_again(chain(user)[0].id, 1, figures))
+  user.send(Server.bench.cancel_run(entry(user, user_id, 1)))
   user.send(Server.bench.run_again(chain(user)[0].id, 1, figures))
   Customer { people: [user], staff: [admin] }
 }

@@ -5,11 +5,12 @@ import server/scenarios
 import ./bench { weigh }
 import ./cancelling { cancel_latest }
 import ./course { chain, replan, step }
+import ./home
 import ./main { play }
 import ./notebook { Figures, Review, TopUp }
 import ./people { invited }
 import ./report { Report }
-import ./review { Lab, complete, entry, open_lab, report_of }
+import ./review { Entry, Lab, complete, entry, open_lab, report_of }
 import ./runs { allow_runs, complete_again, weigh_again }
 import ./stockroom { Slip, anns_slip, ask, lab_with_ann_short, top_up }
 
@@ -166,8 +167,9 @@ fn make(lab: Lab, move: Move, amount: Int) {
   }
 }
 
-// Works a notebook out from its history alone, and compares it with the report.
-fn check_story(lines: [Line], report: Report) {
+// Works a notebook out from its history alone, and compares it with the report, and with the run
+// that its student is offered to cancel.
+fn check_story(lines: [Line], report: Report, cancellable: Entry?) {
   var weighings = Map<(Int, Int), (Figures, Review)>()
   var ever_confirmed = Set<(Int, Int)>()
   var top_ups = List<TopUp>()
@@ -198,6 +200,8 @@ fn check_story(lines: [Line], report: Report) {
     }
   }
 
+  expect cancellable.map(it => (it.step + 1, it.run))
+    == weighings.keys().first_where(it => not ever_confirmed.has(it))
   expect report.request == request and report.marks_lost == top_ups.sum(it => it.cost)
   for at, shown in report.steps {
     expect shown.granted == top_ups.filter(it => it.step == at).sum(it => it.amount)
@@ -231,7 +235,8 @@ test "after any calls, the notebook is just what its history says" with scenario
       }
 
       lines = lab.tom.send(Server.history.of_student(lab.ann_id))
-      check_story(lines, report_of(lab.tom, lab.ann_id))
+      :student(_, cancellable) = lab.ann.send(Server.home.screen()) else panic("she's a student")
+      check_story(lines, report_of(lab.tom, lab.ann_id), cancellable)
     }
   })
 }

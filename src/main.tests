@@ -7,6 +7,7 @@ import time
 import server/scenarios { anonymous, becomes_true, kill, start, wait }
 import ../share/plan { Details }
 import ./bench { weigh }
+import ./cancelling { start_run }
 import ./course { chain }
 import ./home
 import ./notebook { Figures }
@@ -113,6 +114,33 @@ test "of running a step again and anything that rules that out, just one happens
   })
 }
 
+test "of cancelling a run and confirming, sending back or cancelling it at once, just one happens"
+    with scenarios {
+  play(() => {
+    lab = lab_after_one_run(1_000, 900)
+    start_run(lab, 1)
+    seen = entry(lab.tom, lab.ann_id, 1)
+    first = each(0, 1, 2, 3)
+    replies = simulate(only: [], () => tasks.map_index(4, turn => match (turn + first) % 4 {
+      0 | 1 => lab.ann.post_call(Server.bench.cancel_run(seen))
+      2 => lab.tom.post_call(Server.review.confirm(seen))
+      else => lab.instructor.post_call(Server.review.send_back(seen, "Still damp."))
+    }))
+
+    expect replies.count(reply => reply.status() == 200) == 1
+    winner = replies.find_where(reply => reply.status() == 200) else panic("one was accepted")
+    (reason, runs, product) = match (winner + first) % 4 {
+      0 | 1 => ("has since been cancelled", 1, 900)
+      2 => ("changed_elsewhere", 2, 1_400)
+      else => ("changed_elsewhere", 2, 900)
+    }
+
+    report = report_of(lab.ann, lab.ann_id)
+    expect replies.count(reply => reply.contains(reason)) == 3
+    expect report.steps[0].runs.size == runs and report.product?.total == product
+  })
+}
+
 test "two instructors disable each other at once, and one is left" with scenarios {
   play(() => {
     both = [invited("ida", :instructor), invited("jo", :instructor)]
@@ -205,6 +233,20 @@ test "a request is made once, whatever the network does" with scenarios, test_ta
     wait(45s)
     expect tab.is_visible("You asked for 181 mg, at 2.72 marks.")
     expect tab.count(css(".history li")) == 3 and not tab.has_text(css("body"), "already")
+  })
+}
+
+test "a run is cancelled once, whatever the network does" with scenarios, test_tabs {
+  play(() => {
+    lab = lab_after_one_run(1_000, 900)
+    start_run(lab, 1)
+    tab = lab.ann.open_tab("/")
+    tab.click("Cancel this run")
+    tab.set_network(each(:lost_request(1), :lost_reply(1), :repeat(5s)))
+    tab.click("Cancel the run")
+    wait(45s)
+    expect tab.texts(css(".now h3")) == ["Log step 2", "Log step 1, run 2"]
+    expect tab.count(css(".history li")) == 4 and not tab.has_text(css("body"), "since been")
   })
 }
 
