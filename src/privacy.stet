@@ -83,6 +83,15 @@ pub fn hides_history(
   if not is_outsider(user, student_id) { return proof_only(true) }
   before = reply_to(db, user, query)
   db.history.put((student_id, position), Private(student_id, other))
+
+  // The first screen reads the user's own history, to see whether they may cancel their run.
+  prove every step: Int {
+    every run: Int {
+      db.was_ever_confirmed(user.id, step, run) == (old db).was_ever_confirmed(user.id, step, run)
+    }
+  }
+
   after = reply_to(db, user, query)
+  prove if query is :home { identical(before, after) }
   proof_only(identical(before, after))
 }

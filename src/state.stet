@@ -284,7 +284,13 @@ pub spec fn State.current_notebook(self, id: Text) -> Notebook {
 
 // Whether a student's history says that this run has been confirmed, even if it was then sent back.
 pub spec fn State.was_ever_confirmed(self, id: Text, step: Int, run: Int) -> Bool {
-  has_confirmed(self, id, step, run)
+  any line: Size {
+    line < @history.count_in(:under(id))
+      and @history.row((id, line))?.read(private_rows.read_as(id)) is some(event)
+      and event.step == step
+      and event.run == run
+      and event.action is :confirmed(_)
+  }
 }
 
 // Whether this is an enrolled student whose history has room for another line.

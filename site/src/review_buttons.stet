@@ -35,15 +35,21 @@ pub view ReviewButtons(name: Str, entry: Entry) {
     }
   </div>
   if @sending_back is some(opened) {
-    // A cancel brings up the run before, which the reason isn't meant for. So the dialog keeps to the
-    // cancelled one, and the server says why that can't be sent back.
+    // A cancel brings up the run before, which the reason isn't meant for. So the dialog keeps to
+    // the cancelled one, and the server says why that can't be sent back.
     is_cancelled = (entry.step, entry.run) < (opened.step, opened.run)
     <ReasonDialog
       title="Send {name}'s weighing back"
       detail={describe(if is_cancelled { opened } else { entry })}
       accept="Send it back"
       on.close={@sending_back = none}
-      on.give={await Server.review.send_back(if is_cancelled { Seen.of(opened) } else { @decision.seen }, value)}
+      on.give={
+        // allow(unchecked-edit): `opened` is just what the dialog shows, and no refresh changes it.
+        await Server.review.send_back(
+          if is_cancelled { Seen.of(opened) } else { @decision.seen },
+          value,
+        )
+      }
     />
   }
 }
