@@ -58,7 +58,7 @@
 - They have the ways on that they had before it, under the course as it is now. So they may run the step before again if they otherwise could, but they lose the run's own targets, and a run that the setting no longer allows, unless it has a top-up.
 - Their top-ups stay granted and paid for. Staff can take back one that's unused again.
 - The history keeps the run's lines and gains one, which counts toward the daily limit.
-- A cancel is refused if the run has changed since the student saw it, as by being sent back. Staff who confirm or send back a run that has since been cancelled are told so, even if it has been started again.
+- A cancel is refused if the run has changed since the student saw it, as by being sent back. Staff who confirm or send back a run that has since been cancelled are told so, even if it has been started again. If their screen has already followed the cancel, the run's buttons are gone, and a dialog that goes with them says only that the page changed.
 - A step whose only runs were cancelled, and that has no top-up or request, can be moved or removed again. The history keeps the number that it had.
 
 ### The rest
