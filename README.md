@@ -15,32 +15,40 @@ A web app for a chemistry lab course in which each week's product is the next we
 Open http://127.0.0.1:8081 and sign in with those, as the instructor. Under Course, add your steps or load the sample class. Under People, invite students and assistants. `stet run` prints the mail that it would send. It needs Node 22.15 or later, and `stet test` needs Chromium too.
 
 ## What's proved, and what's tested
-**Proved for every mutation,** and checked again on each write (src/state.stet):
-- Nothing is used twice. A step's runs together never use more than the confirmed product of the step before, or the issue, plus the top-ups granted for those runs.
-- A step or a run isn't started until the one before it is confirmed, or with less than its minimum. Nobody logs more than the best possible yield, by the course's targets or by those saved with that run. A saved best yield never falls.
-- A run never changes once a later run or step has been started, unless that has first been cancelled. Nor does a confirmed one while the next run or step has a request or a top-up.
-- Another run is started or topped up only if the step's setting allows it, or it already has a top-up. It isn't started while a request waits, or while the next step has a top-up.
-- Only its own student cancels a run, and never one that's confirmed or that its history says ever was. Each confirmation gets a line there that names its run.
-- A cancel removes just the last run that was started. It changes no top-up, and so no marks, and no step's confirmed product.
-- A saved issue never falls, never rises past what the course gives, and doesn't change while step 1's first run is confirmed.
-- Only staff confirm a weighing, reopen one or grant a top-up, and never their own.
+All of this is about what's logged. It takes each confirmed weighing as true, each cancelled run as never having happened, and each top-up that's taken back as returned. It's for staff to see that they are. It also takes each account's role as given, since signing in and giving roles are only tested.
+
+**Proved of every change that the server saves,** and checked again on each write (src/state.stet):
+- Nothing is used twice. A step's runs together never use more than the confirmed product of the step before, plus the top-ups granted for those runs. Step 1 draws on the issue, which is the free material that a student starts with.
+- A step or a run isn't started until the one before it is confirmed, or with less than its minimum.
+- Nobody logs more than the best possible yield. If the instructor lowers that, a run that's under way keeps the higher one.
+- A run can't change while a later run or step stands. Cancelling the later one unlocks it. Nor can a confirmed run change while the next run or step has a request or a top-up.
+- Another run is started or topped up only if the step allows that many, or that run already has a top-up. It isn't started while a request waits, or while the next step has a top-up.
+- Only its own student cancels a run, and never one that has been confirmed. For a run that was sent back since, this goes by the history, which gets a line for each confirmation.
+- A cancel removes just the last run that was started. It changes no top-up, no marks and no confirmed product.
+- A student's issue is never raised past the course's, and doesn't change while their first run is confirmed. Once it's saved with their notebook it never falls, even if the course's does.
+- Only staff confirm a weighing, send back a confirmed one, or grant or take back a top-up, and never their own.
 - Only the student writes their figures and makes their requests.
-- A request is made at its step's price. A granted top-up is just the one that was asked for, cost included. Granting it uses up the request, and it can't be removed while its run or a later step is started.
-- Only an instructor sets the course, only staff enroll students, and a step keeps its place while somebody has a run, a request or a top-up for it.
-- Each change to a notebook adds a line to its history, which says who made it and when, and is never rewritten. Beyond naming a confirmed run, that the line describes the change rightly is only tested, by rebuilding notebooks from their histories.
+- A request is made at its step's price. It's granted at most once, for just that amount and cost. The top-up can't be taken back while its run or a later step stands.
+- Only an instructor sets the course, and only staff enroll students. A step keeps its place while somebody has a run, a request or a top-up for it.
+- Each change to a notebook adds a line to its history, which says who made it and when, and is never rewritten. A confirmation's line names its run. The rest of what a line says is only tested.
 - A student can't add to a history that has gained 200 lines in the last 24 hours.
 
-The rules on notebooks and histories leave out the change that adds or removes a sample student. They're about changes, so they don't vouch for rows that an older release saved. Converting a notebook from before there were runs is only tested.
+The rules on notebooks and histories leave out adding or removing a sample student. They don't vouch for what an older release saved, and converting a notebook from before there were runs is only tested.
 
-**Proved of starting a step or another run, cancelling one, asking for a top-up, confirming and granting:** the mutation accepts a call exactly when it's valid, as src/ledger.stet spells out, and within a student's daily limit. It saves what was asked for. A request is refused if the price that it names is out of date, and a cancel if the weighing that it names is. After a cancel, all that the run had taken is there to use again. For correcting, sending back, withdrawing, declining and taking back, it's proved just when the notebook accepts, and the mutation around that is only tested, including that it refuses a call that names an earlier run. The notebook accepts any correction that the weighing's saved targets allow, whatever the course has become.
+**Proved of what's accepted and refused.** src/ledger.stet spells out when each change is allowed.
+- Starting a step or another run, cancelling, asking for a top-up, confirming and granting are accepted exactly when they're allowed. So a student is refused who is past the daily limit, or who asks at an old price, and so is a cancel or a confirmation of a weighing that has since changed.
+- Those calls save the figures or the amount that was given. That a request is saved under the step that it named is only tested. After a cancel, all that the run had taken is there to use again.
+- For correcting, sending back, withdrawing, declining and taking back, only the notebook's own part is proved to accept exactly what's allowed. It accepts any correction that meets the run's own minimum and best yield with the material there is, whatever the course has become. The rest of those calls is only tested, including who may decline, and refusing a call that names an earlier run.
 
-**Proved of the functions that work them out.** Passing them the right course, and showing their answers, is only tested.
-- A report's "enough" and "short" are true of the confirmed product plus the granted top-ups, less what the step's earlier runs used, and its smallest top-up is just what's missing. It offers another run just when that's allowed, and its last product is the pool of confirmed runs alone. Its marks spent are the sum of the granted top-ups' costs.
-- Each run's own yield is the exact share of its weighed product that own material made, rounded down. The product goes in before any top-up, and a part of a pool is as mixed as the rest. A step's runs together never count more own material than the step before it made, and no top-up counts as own.
-- A student gets full credit until a top-up goes in, and never again after that, unless it went into a later run that gave nothing. All this takes each confirmed weighing as true, so it's for staff to see that a top-up which they take back is really returned.
-- A cost is the price's exact share, rounded up to a hundredth of a mark.
+**Proved of the sums.** Giving them the right course, and showing their answers, is only tested.
+- "Enough" and "short" are true of the confirmed product plus the granted top-ups, less what the step's earlier runs used. The smallest top-up is just what's missing.
+- Another run is offered just when it's allowed. The last confirmed product counts only confirmed runs.
+- A top-up's cost is its share of the price, rounded up to a hundredth of a mark. Marks spent are the sum of the granted top-ups' costs.
+- A run's own yield is the share of its product that the student's own material made, rounded down. Their product goes in before any top-up, and what's drawn from pooled runs is as mixed as the whole pool.
+- No top-up counts as own, and a step's runs together never count more own material than the step before made.
+- A step's whole product is the student's own until a top-up goes in. From then on it never is, unless the top-up went only into a second or third run that gave nothing.
 
-**Privacy.** It's proved that what's in a notebook or its history makes no difference to what a classmate or an unenrolled account gets from the six queries in src/privacy.stet, refusals included. That says nothing of timing. That the spreadsheet, the list of people and the mutations give nothing away is only tested.
+**Proved of privacy.** What's in a notebook or its history makes no difference to what a classmate or an unenrolled account is sent by the six queries in src/privacy.stet, refusals included. That says nothing of timing. That the spreadsheet, the list of people and the calls that make changes give nothing away is only tested.
 
 **Checked on each write, and tested:** only staff set someone else's name, and only an instructor adds or removes a sample student, who has no account.
 
