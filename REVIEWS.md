@@ -35,3 +35,41 @@ README.md or NOTES.md allows each of these, but it could hurt someone. Each was 
 - Lost and repeated calls around a cancel, a restart and a power loss, a stale correction, and a price or a minimum that changes under an open form.
 - Numbers such as "1.000", "0,500" and "1e3", formulas and line breaks in names, long titles with emoji, the largest amounts, and a phone's width.
 - Joining with an invited address, an assistant inviting staff again, and ADMIN_EMAIL set to a student's address.
+
+## 2027-01-08, at 780c8c3
+
+A second look, at what the review above left out: long notebooks, targets that change under a run, accounts, mail and the store's files. Two new bugs. Neither affects marks or loses data. The code hasn't changed since that review, so its two bugs are still open. The examples use the same course, unless they give another.
+
+### Bugs
+
+**1. The weighings table leaves out every run after the 25th, with no sign of it.**
+- **Input.** A course has 9 steps, each with a minimum and a best yield of 100 mg, and 3 runs allowed. In all 27 runs, Ann's 300 gives 300. Open her notebook.
+- **Right answer.** 27 rows, or a way to reach the rest. NOTES.md says that "the weighings table has a row for each run", and allows 20 steps of 3 runs.
+- **What it did.** It showed 25 rows, ending at the first run of step 9, with no pages, count or "Show all". So the newest runs are the ones that are missing. Step 9's one row has 300 mg, while the chart and "Last confirmed product" have 900 mg.
+- **Also seen** on the staff's page for a student, with 13 steps of 2 runs.
+
+**2. A student loses the minimum that they started under, once they save after it and the best yield have both been raised.**
+- **Input.** Ann starts step 1 with 1,500 mg used. The instructor changes its minimum and best yield from 1,000/1,200 to 1,800/2,400. Her form still says "From 1,000 mg to 2,000 mg". She saves 900 mg recovered, and then corrects what she used to 1,450 mg.
+- **Right answer.** It's accepted. NOTES.md says that a student who is correcting a step "gets the lower of the two minimums", and the step's dialog tells the instructor that students who have started it "keep its minimum". It's accepted if it's her first save after the change.
+- **What it did.** It refused with "This step needs at least 1,500 mg.", which was never the step's minimum. Her chart marks a minimum of 1,800 mg, above her bar, as if she had started with too little.
+- **Also seen** for a run that was confirmed and sent back, which she can't cancel either. There her true figure can't be logged unless the instructor lowers the minimum for everyone.
+
+### For the owner to decide
+
+README.md or NOTES.md allows each of these, or is silent, but it could hurt someone. Each was tried.
+- **A mistyped best yield stays with whoever logged under it.** The instructor typed 12,000 for 1,200, Ann started with 1,000 mg, and the instructor put it right. Her 1,100 mg then read 9% of best in the queue and the class's recovery, where 92% is right. She could also log 9,000 mg, which the queue showed as an ordinary 75%, and have it confirmed. Sending it back doesn't clear that.
+- **A charge at a mistyped price can't be put right once the run has been confirmed.** With 15 typed for 1.5, Ann's 181 mg cost 27.15 marks in place of 2.72. After the price was mended and the run sent back, the instructor had no way to refund her.
+- **The sample class can leave its mark on a real course.** One press of "Load a sample class" replaced the course's name and issue without asking, and an enrolled student was offered the sample's first step. Once her run of it was confirmed, that step could be edited but not removed, even with her account disabled.
+- **The history doesn't show a change to the observations.** Ann changed "Brown oil" to "White needles". Staff saw two identical lines, and "Brown oil" nowhere.
+- **On an upright tablet, 820 pixels wide, the queue's buttons are almost wholly out of view.** With the sample class, staff have to scroll each table sideways to confirm or grant. At 768 and 1,024 pixels they fit.
+
+### Tried, with nothing found
+- A shared computer: signing out in one of two tabs, and Back through an assistant's screens after a student has signed in.
+- Invitations that had expired, or were withdrawn, disabled or sent again. Inviting an address that has an account, also in capitals. Changing a sample student as if they had an account, and a restart with the first instructor disabled.
+- 300 invitations in a row, which were all mailed. One that was made while the mail relay was down for 30 hours was sent once, after a restart.
+- The built server with its log cut short, emptied or with one byte changed, its folder missing under DATA_THERE, and a second server on the same folder. Each refused to start and said why. Through a link to the folder, after a kill, the spreadsheet was the same.
+- Amounts in German and French browsers, prices with a comma, and lab days in Honolulu and Auckland and in the years 27 and 9999.
+- Two edits of one step at once, adding a step on a bad network, and a student typing while their weighing is confirmed or sent back.
+- A queue of 33, sorting the class by its amounts, dark mode, and a long link as a reason on a phone.
+
+**Not tried:** out/backup and the Dockerfile, since `stet deploy` needs a tool that wasn't installed. `stet release --verify` passed, but lacked the tool that verifies.
