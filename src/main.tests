@@ -17,7 +17,10 @@ import ./runs { lab_after_one_run, lab_with_two_pools }
 import ./stockroom { anns_slip, ask, lab_with_ann_short, lab_with_two_top_ups }
 
 // Starts the server and runs a scene.
-pub fn play(scene: fn()) {
+pub fn play(scene: fn()) { play_on([], scene) }
+
+// The same, on a disk that already has these files.
+pub fn play_on(files: [(Str, [u8])], scene: fn()) {
   settings: [Str] = [
     "ADMIN_EMAIL=admin@example.com",
     "ADMIN_PASSWORD=a-password",
@@ -26,7 +29,7 @@ pub fn play(scene: fn()) {
     "SITE_URL=https://app.example",
   ]
 
-  scenarios.run(main, settings: settings, scene)
+  scenarios.run(main, settings: settings, files: files, scene)
 }
 
 test "the server starts with no settings and no data" with scenarios {
