@@ -167,16 +167,27 @@ fn make(lab: Lab, move: Move, amount: Int) {
   }
 }
 
-// Works a notebook out from its history alone, and compares it with the report, and with the run
-// that its student is offered to cancel.
-fn check_story(lines: [Line], report: Report, cancellable: Entry?) {
+// Works a notebook out from its history alone, and compares it with the report, with the run that
+// its student is offered to cancel, and with how many steps the instructor can't move.
+fn check_story(lines: [Line], report: Report, cancellable: Entry?, fixed_steps: Int) {
   var weighings = Map<(Int, Int), (Figures, Review)>()
   var ever_confirmed = Set<(Int, Int)>()
+  var locked = Set<(Int, Int)>()
+  var steps_started = 0
   var top_ups = List<TopUp>()
   var request: TopUp? = none
   for Line { step_number, run, action, .. } in lines {
+    expect not locked.has((step_number, run))
     match action {
-      :logged(figures) => weighings[(step_number, run)] = (figures, :unconfirmed)
+      :logged(figures) => {
+        // Starting a run locks all the others, for good.
+        for other in weighings.keys() {
+          if other != (step_number, run) { locked.add(other) }
+        }
+
+        steps_started = max(steps_started, step_number)
+        weighings[(step_number, run)] = (figures, :unconfirmed)
+      }
       :confirmed(figures) => {
         weighings[(step_number, run)] = (figures, :confirmed)
         ever_confirmed.add((step_number, run))
@@ -203,11 +214,14 @@ fn check_story(lines: [Line], report: Report, cancellable: Entry?) {
   expect cancellable.map(it => (it.step + 1, it.run))
     == weighings.keys().first_where(it => not ever_confirmed.has(it))
   expect report.request == request and report.marks_lost == top_ups.sum(it => it.cost)
+  supplied = top_ups.map(it => it.step + 1).max() else 0
+  expect fixed_steps == max(steps_started, max(supplied, request.map(it => it.step + 1) else 0))
   for at, shown in report.steps {
     expect shown.granted == top_ups.filter(it => it.step == at).sum(it => it.amount)
     for run in 0..=3 {
       expect shown.runs.get(run).map(it => (it.weighing.figures, it.weighing.review))
         == weighings.get((at + 1, run))
+      expect (shown.runs.get(run)?.is_locked == true) == locked.has((at + 1, run))
     }
   }
 }
@@ -236,7 +250,8 @@ test "after any calls, the notebook is just what its history says" with scenario
 
       lines = lab.tom.send(Server.history.of_student(lab.ann_id))
       :student(_, cancellable) = lab.ann.send(Server.home.screen()) else panic("she's a student")
-      check_story(lines, report_of(lab.tom, lab.ann_id), cancellable)
+      fixed_steps = lab.instructor.send(Server.course.outline()).fixed_steps
+      check_story(lines, report_of(lab.tom, lab.ann_id), cancellable, fixed_steps)
     }
   })
 }

@@ -30,7 +30,7 @@ fn confirmed_product(runs: Runs) -> Int {
   runs.earlier.sum(weighing => weighing.figures.recovered else 0) + latest
 }
 
-fn run_at(book: Notebook, step: Int, run: Int) -> Weighing? {
+pub fn run_at(book: Notebook, step: Int, run: Int) -> Weighing? {
   runs = try book.started.get(step)
   if run == runs.earlier.size { runs.latest } else { runs.earlier.get(run) }
 }

@@ -4,15 +4,15 @@ import server/members
 import server/private_rows { Private }
 import server/saved_state
 import server/store
-import ../share/plan { Course }
+import ../share/plan { Course, Step }
 import ./event { Action, Event, daily_lines }
 import ./ledger
-import ./notebook { Notebook }
+import ./notebook { Notebook, Runs }
 import ./notebook_rules {
   asks_at_the_price, cancelled_run, cancels_for_nothing, charges_as_agreed, confirms,
   decides_nothing, is_in_order, is_within_supply, keeps_its_best_yields, keeps_its_issue,
   keeps_its_steps, keeps_started_top_ups, keeps_the_run_before_a_top_up, keeps_what_was_drawn_on,
-  keeps_what_was_topped_up, logs_within_targets, reruns_as_allowed, writes_nothing,
+  keeps_what_was_topped_up, logs_within_targets, reruns_as_allowed, run_at, writes_nothing,
 }
 import ./roles { Role }
 
@@ -114,6 +114,12 @@ pub State is saved_state.Stored {
     kept_locks = tx.keeps_rule("a weighing that has been drawn on never changes", stays_locked)
     proved require kept_locks
 
+    stays_drawn_on =
+      all_edits(before, after, (id, was, now) => keeps_what_a_cancel_locked(before, id, was, now))
+    kept_drawn_on =
+      tx.keeps_rule("a weighing stays locked when the run after it is cancelled", stays_drawn_on)
+    proved require kept_drawn_on
+
     as_allowed =
       all_edits(before, after, (_, was, now) => reruns_as_allowed(was, now, course.steps))
     kept_runs = tx.keeps_rule("a step is run again only as the course allows", as_allowed)
@@ -175,6 +181,12 @@ pub State is saved_state.Stored {
     kept_steps = tx.keeps_rule("a step that somebody has reached keeps its place", steps_stay)
     proved require kept_steps
 
+    cancelled_stay = course.steps == before.course.steps
+      or notebooks.all().keys().all(id => { keeps_its_cancelled_steps(before, id, course.steps) })
+
+    kept_cancelled = tx.keeps_rule("a step keeps its place when a run is cancelled", cancelled_stay)
+    proved require kept_cancelled
+
     is_recorded = notebooks.all_changes(before.notebooks, (id, _, _) => {
       history.count_under(id) > before.history.count_under(id) or comes_or_goes(before, after, id)
     })
@@ -189,6 +201,14 @@ pub State is saved_state.Stored {
 
     kept_noted = tx.keeps_rule("the history says which run was confirmed", is_noted)
     proved require kept_noted
+
+    // The rules on what a cancelled run leaves locked go by these, and by those above.
+    is_named = all_edits(before, after, (id, was, now) => {
+      records_cancelling(before, after, id, was, now)
+    })
+
+    kept_named = tx.keeps_rule("the history says which run was cancelled", is_named)
+    proved require kept_named
 
     only_grows = history.all_changes(
       before.history,
@@ -243,6 +263,46 @@ fn records_confirming(before: State, after: State, id: Str, was: Notebook, now: 
         now.started[step].earlier.size,
       )
   }
+}
+
+fn records_cancelling(before: State, after: State, id: Str, was: Notebook, now: Notebook) -> Bool {
+  (step, run) = cancelled_run(was, now) else return true
+  cancelled_by(after, id, before.history.count_under(id)) == (step, run)
+}
+
+// The runs before the last are locked by the last. An older release may have sent this one back
+// after a cancel, so it's only held while it's confirmed.
+fn keeps_what_a_cancel_locked(before: State, id: Str, was: Notebook, now: Notebook) -> Bool {
+  Runs { earlier, latest } = was.started.last() else return true
+  (step, run) = (was.started.size - 1, earlier.size)
+  latest.review is not :confirmed
+    or run_at(now, step, run) == latest
+    or not has_cancelled_after(before, id, step, run)
+}
+
+// A history knows its steps by position too.
+fn keeps_its_cancelled_steps(before: State, id: Str, steps: [Step]) -> Bool {
+  every step in 0..before.course.steps.size {
+    steps.get(step)?.id == before.course.steps[step].id
+      or every line in 0..before.history.count_under(id) {
+        cancelled_by(before, id, line)?.0 != step
+      }
+  }
+}
+
+// A run that was only made after the cancel wasn't drawn on, wherever it is in the chain.
+fn has_cancelled_after(state: State, id: Str, step: Int, run: Int) -> Bool {
+  any line in 0..state.history.count_under(id) {
+    cancelled_by(state, id, line) is some(cancelled)
+      and cancelled > (step, run)
+      and any earlier in 0..line { line_confirms(state, id, earlier, step, run) }
+  }
+}
+
+// The step and the position of the run that this line cancels.
+fn cancelled_by(state: State, id: Str, line: Int) -> (Int, Int)? {
+  event = try state.history.get((id, line))?.read(private_rows.read_as(id))
+  if event.action is :cancelled { (event.step, event.run) } else { none }
 }
 
 fn has_confirmed(state: State, id: Str, step: Int, run: Int) -> Bool {
@@ -324,6 +384,7 @@ pub spec fn State.may_save(self, tx: saved_state.Tx, id: Text, now: Notebook) ->
     and keeps_its_best_yields(was, now)
     and now.issued <= max(was.issued, @course.issue())
     and keeps_what_was_drawn_on(was, now)
+    and keeps_what_a_cancel_locked(self, id, was, now)
     and reruns_as_allowed(was, now, steps)
     and keeps_what_was_topped_up(was, now)
     and keeps_the_run_before_a_top_up(was, now)
@@ -342,6 +403,7 @@ pub spec fn State.is_lawful_save(self, before: State, tx: saved_state.Tx, id: Te
   @only_saves(before, tx, id)
     and before.may_save(tx, id, @saved_notebook(id))
     and records_confirming(before, self, id, before.saved_notebook(id), @saved_notebook(id))
+    and records_cancelling(before, self, id, before.saved_notebook(id), @saved_notebook(id))
 }
 
 // Saves a notebook, and adds what was done to its history.
@@ -360,6 +422,10 @@ pub fn State.save(
 
   claim if succeeds and old action is :confirmed(_) {
     line_confirms(self, student_id, (old self).history.count_under(student_id), step, run)
+  }
+
+  claim if succeeds and old action is :cancelled {
+    cancelled_by(self, student_id, (old self).history.count_under(student_id)) == (step, run)
   }
 
   @put_notebook(student_id, book)

@@ -83,6 +83,10 @@ fn confirming(step: Size, run: Size) -> Event {
   Event { ..some_event, step, run, action: :confirmed(Figures { used: 800, recovered: 500 }) }
 }
 
+fn cancelling(step: Size, run: Size) -> Event {
+  Event { ..some_event, step, run, action: :cancelled }
+}
+
 // Returns the rule that's broken if someone edits Ann's notebook in this way, or else "". Her
 // history has the lines in `past`, and gains `line`.
 fn broken_by(
@@ -382,8 +386,8 @@ test "only its own student cancels a run" {
     ("tom", Role.assistant),
     ("ida", Role.instructor),
   )
-  (book, step) = each((anns_notebook(), 1), (in_second_run(), 0))
-  expect broken_by(user_id, role, book, it => it.cancel(step))
+  (book, line) = each((anns_notebook(), cancelling(1, 0)), (in_second_run(), cancelling(0, 1)))
+  expect broken_by(user_id, role, book, line: line, it => it.cancel(line.step))
     == if user_id == "ann" { "" } else { cancel_rule }
 }
 
@@ -391,8 +395,8 @@ test "a run isn't cancelled if it's confirmed, or its history says that it ever 
   expect broken_by("ann", :student, with_product(700), it => it.started.clear()) == cancel_rule
 
   (step, run) = (each(0, 1), each(0, 1))
-  past = [some_event, confirming(step, run), some_event]
-  expect broken_by("ann", :student, in_second_run(), past: past, it => it.cancel(0))
+  (past, line) = ([some_event, confirming(step, run), some_event], cancelling(0, 1))
+  expect broken_by("ann", :student, in_second_run(), past: past, line: line, it => it.cancel(0))
     == if (step, run) == (0, 1) { cancel_rule } else { "" }
 }
 
@@ -407,6 +411,29 @@ test "the history says which run was confirmed" {
   line = each(confirming(1, 0), confirming(0, 0), confirming(1, 1), Event { ..some_event, step: 1 })
   expect broken_by("tom", :assistant, anns_notebook(), line: line, confirm_second)
     == if line == confirming(1, 0) { "" } else { "the history says which run was confirmed" }
+}
+
+test "the history says which run was cancelled" {
+  line = each(cancelling(1, 0), cancelling(0, 0), cancelling(1, 1), confirming(1, 0))
+  expect broken_by("ann", :student, anns_notebook(), line: line, it => it.cancel(1))
+    == if line == cancelling(1, 0) { "" } else { "the history says which run was cancelled" }
+}
+
+test "a weighing stays locked when the run after it is cancelled" {
+  var book = in_second_run()
+  book.confirm(0)
+  (past, is_locked): ([Event], Bool) = each(
+    ([confirming(0, 1), cancelling(1, 0)], true),
+    ([confirming(0, 1), cancelling(0, 2), some_event], true),
+    ([confirming(0, 1), cancelling(1, 0), confirming(0, 1)], true),
+    ([confirming(0, 0), cancelling(1, 0), confirming(0, 1)], false),
+    ([confirming(0, 0), cancelling(0, 1), confirming(0, 1)], false),
+    ([confirming(0, 1), Event { ..some_event, step: 1, action: :withdrew }], false),
+  )
+
+  broken = broken_by("tom", :instructor, book, past: past, it => it.send_back(0, "Damp."))
+  expect broken
+    == if is_locked { "a weighing stays locked when the run after it is cancelled" } else { "" }
 }
 
 test "an earlier run stays within its own supply and weighed, since it may be the latest again" {
@@ -437,6 +464,17 @@ test "a step that somebody has reached keeps its place" {
 
   var after = copy before, tx = saved_state.fake_tx("tom", Moment.epoch(), Role.instructor.rank())
   removed = each(0, 1, 2)
+  _ = after.course.steps.remove(removed)
+  saved_state.run_rules(before, after, edit tx)
+  expect (tx.broken_rule is none) == (removed == 2)
+}
+
+test "a step keeps its place when a run is cancelled" {
+  var before = State { course: three_steps() }
+  before.put_notebook("ann", with_product(900))
+  before.add_event("ann", cancelling(1, 0))
+  var after = copy before, tx = saved_state.fake_tx("tom", Moment.epoch(), Role.instructor.rank())
+  removed = each(1, 2)
   _ = after.course.steps.remove(removed)
   saved_state.run_rules(before, after, edit tx)
   expect (tx.broken_rule is none) == (removed == 2)
