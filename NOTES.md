@@ -1,16 +1,17 @@
 # Notes
 
 ## Open questions
-- **Does cancelling a run unlock the weighing before it?** Yes. The student is back where they stood, and nothing has drawn on that weighing any more, so staff can send it back again. Rule 4 counts only runs that haven't been cancelled.
+- **Is a weighing that an older release sent back after a cancel locked once it's confirmed again?** Taken as yes, since a later run was started on it. Until then it can be corrected, and sent back again.
+- **Should a step keep its place for a request that was withdrawn or declined, or a top-up that was taken back?** It doesn't, so those lines of a history can come to name another experiment.
 
 ## Rules that must always hold
 1. Nothing is used twice. A step's runs together never use more than the confirmed product of the step before, or the issue, plus that step's top-ups.
 2. However runs are pooled, top-up material never counts as a student's own yield. So a product can't be weighed again, or added to by another run, while a top-up for it is out.
 3. Only staff confirm a weighing or grant a top-up, and never their own.
-4. A run can't change once a later run or step has been started, whoever asks. A cancelled run no longer counts as started, here or below.
+4. A run can't change once a later run or step has been started, even one that was cancelled, whoever asks. The one exception is a weighing that an older release has already sent back.
 5. Only the student writes their figures, and they can't change confirmed ones.
 6. A student loses marks only for a top-up that they asked for and were granted, once, at the price that they were shown.
-7. A step that somebody has reached keeps its place in the chain.
+7. A step that somebody has reached keeps its place in the chain, even if they cancelled their run of it.
 8. Every change to a notebook goes in its history, with who made it and when, and that's never rewritten.
 9. No student sees another's notebook.
 10. Only its own student can cancel a run, and never one that has been confirmed, even if it has been sent back or corrected since.
@@ -56,10 +57,11 @@
 - A student may cancel any run that has never been confirmed, a step's first included, whether it's at the bench, waiting or sent back. "Cancel this run" is beside the form that corrects it, for just those runs, and asks first.
 - Its material is theirs to use again, and it doesn't count against the runs allowed. It leaves the queue, the weighings table and the chart.
 - They have the ways on that they had before it, under the course as it is now. So they may run the step before again if they otherwise could, but they lose the run's own targets, and a run that the setting no longer allows, unless it has a top-up.
+- The run before it stays locked. A run that they make afterwards isn't locked by that cancel, even if it's of an earlier step.
 - Their top-ups stay granted and paid for. Staff can take back one that's unused again.
 - The history keeps the run's lines and gains one, which counts toward the daily limit.
 - A cancel is refused if the run has changed since the student saw it, as by being sent back. Staff who confirm or send back a run that has since been cancelled are told so, even if it has been started again. If their screen has already followed the cancel, the run's buttons are gone, and a dialog that goes with them says only that the page changed.
-- A step whose only runs were cancelled, and that has no top-up or request, can be moved or removed again. The history keeps the number that it had.
+- A history knows a step only by its number. So if an older release moved or removed a step after a cancel, it's the step that now has that number that keeps its place.
 
 ### The rest
 - Amounts are whole milligrams, up to 1,000,000. A course has up to 20 steps.

@@ -15,13 +15,13 @@ A web app for a chemistry lab course in which each week's product is the next we
 Open http://127.0.0.1:8081 and sign in with those, as the instructor. Under Course, add your steps or load the sample class. Under People, invite students and assistants. `stet run` prints the mail that it would send. It needs Node 22.15 or later, and `stet test` needs Chromium too.
 
 ## What's proved, and what's tested
-All of this is about what's logged. It takes each confirmed weighing as true, each cancelled run as never having happened, and each top-up that's taken back as returned. It's for staff to see that they are. It also takes each account's role as given, since signing in and giving roles are only tested.
+All of this is about what's logged. It takes each confirmed weighing as true, each cancelled run's material as unused, and each top-up that's taken back as returned. It's for staff to see that they are. It also takes each account's role as given, since signing in and giving roles are only tested.
 
 **Proved of every change that the server saves,** and checked again on each write (src/state.stet):
 - Nothing is used twice. A step's runs together never use more than the confirmed product of the step before, plus the top-ups granted for those runs. Step 1 draws on the issue, which is the free material that a student starts with.
 - A step or a run isn't started until the one before it is confirmed, or with less than its minimum.
 - Nobody logs more than the best possible yield. If the instructor lowers that, a run that's under way keeps the higher one.
-- A run can't change while a later run or step stands. Cancelling the later one unlocks it. Nor can a confirmed run change while the next run or step has a request or a top-up.
+- A run can't change once a later run or step has been started, even one that was cancelled. After a cancel this goes by the history's lines for the confirmation and the cancel, and holds while the run is confirmed, so that one which an older release sent back can be finished. Nor can a confirmed run change while the next run or step has a request or a top-up.
 - Another run is started or topped up only if the step allows that many, or that run already has a top-up. It isn't started while a request waits, or while the next step has a top-up.
 - Only its own student cancels a run, and never one that has been confirmed. For a run that was sent back since, this goes by the history, which gets a line for each confirmation.
 - A cancel removes just the last run that was started. It changes no top-up, no marks and no confirmed product.
@@ -29,8 +29,8 @@ All of this is about what's logged. It takes each confirmed weighing as true, ea
 - Only staff confirm a weighing, send back a confirmed one, or grant or take back a top-up, and never their own.
 - Only the student writes their figures and makes their requests.
 - A request is made at its step's price. It's granted at most once, for just that amount and cost. The top-up can't be taken back while its run or a later step stands.
-- Only an instructor sets the course, and only staff enroll students. A step keeps its place while somebody has a run, a request or a top-up for it.
-- Each change to a notebook adds a line to its history, which says who made it and when, and is never rewritten. A confirmation's line names its run. The rest of what a line says is only tested.
+- Only an instructor sets the course, and only staff enroll students. A step keeps its place once somebody has started it, even if they cancelled, and while anyone has a request or a top-up for it.
+- Each change to a notebook adds a line to its history, which says who made it and when, and is never rewritten. The line for a confirmation or a cancel names its run. The rest of what a line says is only tested.
 - A student can't add to a history that has gained 200 lines in the last 24 hours.
 
 The rules on notebooks and histories leave out adding or removing a sample student. They don't vouch for what an older release saved, and converting a notebook from before there were runs is only tested.
@@ -66,6 +66,6 @@ For a hosting service, run `stet release --verify --target x86_64-linux-gnu` and
 - HOST=0.0.0.0 serves other machines, and PORT is 8080 by default. HOSTS lists the names that people call it by, separated by commas, such as notes.example.com or a router's nas.lan or nas.fritz.box. The server refuses any other, apart from an address or a local name such as localhost.
 - STET_BEHIND_PROXY=https says that a proxy in front of it handles TLS. With no proxy, as on a local network, set it to `none`. Passwords and cookies then travel unencrypted.
 - DATA is the folder that it saves in, which has to be on a disk that lasts. After the first start, set DATA_THERE=1, so that it won't start empty if that disk is missing. Back it up with `out/backup --from FOLDER --to NEW_FOLDER`, and never with cp.
-- Data from before there were runs opens as it is, with one run allowed for each step. So does data from before runs could be cancelled, whose history already says which were confirmed. Earlier releases may not read what this one saves, so back up before you upgrade.
+- Data from before there were runs opens as it is, with one run allowed for each step. So does data from before runs could be cancelled, whose history already says which were confirmed. Cancels that were saved earlier lock what they drew on too. Earlier releases may not read what this one saves, so back up before you upgrade.
 - ADMIN_EMAIL and ADMIN_PASSWORD add an instructor. Use an address that's yours, since its mail can reset the password. If no instructor can sign in, a new address adds another.
 - SMTP is the mail relay's HOST:PORT, and SMTP_LOGIN is user:password@HOST if it needs a login. MAIL_FROM is the sender's address, and SITE_URL is where a mail's links lead.

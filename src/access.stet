@@ -125,8 +125,24 @@ pub fn steps_reached(db: State, user: User) -> Int {
     every id: Text { ledger.stays_within(db.saved_notebook(id), result) }
   }
 
+  claim if succeeds {
+    every id: Text {
+      db.notebooks.row(id) is none or db.cancels_within(id, result)
+    }
+  }
+
   check_may_plan(user)
-  db.notebooks.all().keys().map(id => read_notebook(db, user, id).steps_reached()).max() else 0
+  db.notebooks.all().keys().map(id => steps_reached_by(db, user, id)).max() else 0
+}
+
+// A cancelled run counts, though only the history has it.
+fn steps_reached_by(db: State, user: User, student_id: Str) -> Int {
+  claim if succeeds { ledger.stays_within(db.saved_notebook(student_id), result) }
+  claim if succeeds { db.cancels_within(student_id, result) }
+
+  cancelled = read_history(db, user, student_id)
+    .map(event => if event.action is :cancelled { event.step + 1 } else { 0 })
+  max(read_notebook(db, user, student_id).steps_reached(), cancelled.max() else 0)
 }
 
 // ## People

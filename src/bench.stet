@@ -111,6 +111,15 @@ export mutation cancel_run(user: User, edit db: State, edit tx: Tx, seen: Seen<E
     ledger.lacks_only_last_run(db.saved_notebook(tx.user_id), was)
   }
 
+  // The run before it stays locked.
+  claim if succeeds and user.id == (old tx).user_id {
+    now = db.saved_notebook(user.id)
+    last = now.started.size - 1
+    db.is_locked_by_cancel(user.id, now)
+      or not ledger.is_confirmed(now, last)
+      or not (old db).was_ever_confirmed(user.id, last, now.started[last].earlier.size)
+  }
+
   Entry { student_id, step, run, .. } = seen.value
   var book = access.notebook_to_cancel_in(db, user, tx, student_id)
   review.check_is_as_seen(db, user, book, seen)

@@ -116,7 +116,7 @@ test "the form names the step that it locks, and forecasts the one after"
     complete(lab, 1, 1_500, 800)
     tab = lab.ann.open_tab("/")
     expect tab.is_visible("Log step 2") and tab.is_visible("You have 800 mg.")
-    expect tab.is_visible("This locks step 1's weighing, unless you cancel this run.")
+    expect tab.is_visible("This locks step 1's weighing for good.")
     tab.type("Used", "800")
     for (recovered, preview) in [
       ("299", "50% of a possible 600 mg. Once confirmed, that's 1 mg short for step 3."),

@@ -4,6 +4,7 @@ import calls { Seen }
 import server/scenarios { kill, start, wait }
 import ./bench { weigh }
 import ./course { replan }
+import ./locking { drawn_on }
 import ./main { play }
 import ./marks_sheet { anns_cells }
 import ./own_yield { Batch }
@@ -32,12 +33,14 @@ const was_cancelled = "That run has since been cancelled."
 test "a student who filled in the wrong form cancels it, and goes on" with scenarios {
   play(() => {
     lab = lab_after_one_run(1_000, 1_100)
-    before = anns_report(lab)
+    var expected = anns_report(lab)
+    edit first_run = expected.steps[0].runs[0]
+    (first_run.is_locked, first_run.has_later_run) = (true, true)
     weigh_again(lab, 1, 1_000, none)
     cancel_latest(lab, 1)
 
     report = anns_report(lab)
-    expect report == before and report.stage is :ready and report.rerun == 0
+    expect report == expected and report.stage is :ready and report.rerun == 0
     expect report.steps.map(it => it.available) == [1_000, 1_100, 0]
     expect lab.ann.send(Server.history.of_student(lab.ann_id)).size == 4
     expect anns_cells(lab) == "0.00,0,1000,1100,1100,1,0,,,,0,0,,,,0"
@@ -180,16 +183,19 @@ test "a run that was only corrected isn't said to be cancelled, though an earlie
 }
 
 // Ann now holds 800 mg of amide, all of which the balance would take for her own.
-test "a cancelled step's top-up holds the product before it, until it's taken back" with scenarios {
+test "a cancelled step's top-up holds up another run, until it's taken back" with scenarios {
   play(() => {
     lab = lab_after_one_run(1_000, 600)
     top_up(lab, 2, 200)
     weigh(lab.ann, 2, 800, none)
     cancel_latest(lab, 2)
     expect weigh_again(lab, 1, 1_000, 700) fails e and e.message.contains("Step 2 has a top-up")
-    expect send_back_latest(lab, 1) fails e and e.message.contains("Take that back first.")
+
+    // Taking it back wouldn't unlock the weighing, so staff aren't told to.
+    expect send_back_latest(lab, 1) fails e and e.message == drawn_on
     take_back(lab)
-    if each(true, false) { weigh_again(lab, 1, 1_000, 700) } else { send_back_latest(lab, 1) }
+    expect send_back_latest(lab, 1) fails e and e.message == drawn_on
+    weigh_again(lab, 1, 1_000, 700)
   })
 }
 
@@ -207,7 +213,7 @@ test "a top-up that was left behind is unused again once the next step is cancel
   })
 }
 
-test "a cancelled run keeps neither its targets nor its step's place" with scenarios {
+test "a cancelled run loses its targets, but keeps its step's place" with scenarios {
   play(() => {
     lab = lab_after_one_run(1_000, 900)
     weigh(lab.ann, 2, 800, none)
@@ -215,7 +221,7 @@ test "a cancelled run keeps neither its targets nor its step's place" with scena
     expect lab.instructor.send(Server.course.outline()).fixed_steps == 2
     cancel_latest(lab, 2)
     expect anns_report(lab).stage is :short and anns_report(lab).shortfall == 50
-    expect lab.instructor.send(Server.course.outline()).fixed_steps == 1
+    expect lab.instructor.send(Server.course.outline()).fixed_steps == 2
   })
 }
 

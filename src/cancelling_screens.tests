@@ -46,7 +46,7 @@ test "a student fills in the wrong form, cancels it, and has both ways on again"
     expect tab.value(css("form[aria-label='Log step 1, run 2'] input[aria-label='Used']")) == ""
     expect not tab.screen().contains("555")
     expect tab.texts(css(".steps td")).join(" | ")
-      == "1. Acetylation | – | – | 1,000 mg | 1,100 mg | 92% | 1,100 mg | Confirmed"
+      == "1. Acetylation | – | – | 1,000 mg | 1,100 mg | 92% | 1,100 mg | Locked"
     expect tab.texts(css(".chart .amount")) == ["1,000", "1,100", "1,100"]
     expect tab.texts(css(".history div")) == [
       "ann cancelled step 1, run 2.",
@@ -142,6 +142,7 @@ test "staff have no button to cancel with, and can take back the top-up afterwar
     expect ann.is_visible("Step 1 can be run again from the 1,000 mg left, for nothing more.")
     expect ann.texts(css(".stats dd")) == ["1 of 3", "0 mg", "0 mg", "5.00"]
     expect becomes_true(15s, () => tom.texts(css(".now button")) == ["Take back"])
+    expect not tom.has_text(css(".decisions"), "sent back")
     tom.click("Take back")
     tom.click("Take it back")
     expect tom.has_text(css(".another-run"), "There's 500 mg left")

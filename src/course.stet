@@ -18,13 +18,15 @@ pub data Outline {
 export query outline(user: User, db: State) -> Outline {
   course = access.course(db, user)
   may_edit = access.may_plan(user)
+  reached = if may_edit { access.steps_reached(db, user) } else { course.steps.size }
   Outline {
     settings: course.settings,
     issue: course.issue(),
     chain: course.chain(),
     may_edit,
     has_sample: may_edit and db.students.all().values().any(student => student.is_sample),
-    fixed_steps: if may_edit { access.steps_reached(db, user) } else { course.steps.size },
+    // An older release may have removed a step in which a run was cancelled.
+    fixed_steps: min(reached, course.steps.size),
   }
 }
 

@@ -21,3 +21,7 @@ pub data Event { at: Moment, user_id: Text, step: Size, run: Size = 0, action: A
 pub fn Event.confirms(self, step: Int, run: Int) -> Bool {
   @step == step and @run == run and @action is :confirmed(_)
 }
+
+pub fn Event.cancels_later_than(self, step: Int, run: Int) -> Bool {
+  @action is :cancelled and (@step > step or (@step == step and @run > run))
+}

@@ -6,7 +6,7 @@ import server/scenarios { kill, start, wait }
 import ./account { signed_in }
 import ./bench { weigh }
 import ./cancelling { cancel_latest }
-import ./course { chain }
+import ./course { chain, step }
 import ./main { play, play_on }
 import ./people { id_of }
 import ./review { Lab, entry }
@@ -86,24 +86,29 @@ test "a cancelled run locks the run before it, and a cancelled step keeps its pl
 
 // ## What was saved while a cancel still undid its locks
 
+// That release saved these files in two scenes, which differ only in the log and its end.
 const old_marker: [u8] = embed "../test/old_store/state.0"
-const old_log: [u8] = embed "../test/old_store/state.1"
-const old_end: [u8] = embed "../test/old_store/state.end"
 const old_repeats: [u8] = embed "../test/old_store/state.repeats"
 
-// That release saved these files in a scene. Cy's and Di's 1,000 mg each gave 900 mg, and each
-// started step 2 with 800 mg and cancelled it. Tom then sent Di's step 1 back. Gus has started
-// step 1 with 1,500 mg.
-pub fn play_on_old_store(scene: fn()) {
+// Cy's and Di's 1,000 mg each gave 900 mg, and each started step 2 with 800 mg and cancelled it.
+// Tom then sent Di's step 1 back. Gus has started step 1 with 1,500 mg.
+pub const old_log: [u8] = embed "../test/old_store/state.1"
+pub const old_end: [u8] = embed "../test/old_store/state.end"
+
+// Cy finished two steps and cancelled the third, which the instructor then removed.
+const removed_step_log: [u8] = embed "../test/old_store/removed_step.1"
+const removed_step_end: [u8] = embed "../test/old_store/removed_step.end"
+
+pub fn play_on_old_store(log: [u8], end: [u8], scene: fn()) {
   files: [(Str, [u8])] = [
     ("data/state.0", old_marker),
-    ("data/state.1", old_log),
-    ("data/state.end", old_end),
+    ("data/state.1", log),
+    ("data/state.end", end),
     ("data/state.repeats", old_repeats),
   ]
 
   play_on(files, () => {
-    wait(168h)  // Scenes all use the same idempotency keys, so that one's have to expire.
+    wait(168h)  // Every scene uses the same idempotency keys, so the saved ones have to expire.
     scene()
   })
 }
@@ -115,7 +120,7 @@ pub fn old_lab_of(name: Str) -> Lab {
 }
 
 test "a saved cancel locks too, but lets a weighing that was sent back be finished" with scenarios {
-  play_on_old_store(() => {
+  play_on_old_store(old_log, old_end, () => {
     (cy, di) = (old_lab_of("cy"), old_lab_of("di"))
     expect send_back_latest(cy, 1) fails e and e.message == drawn_on
     expect remove_step(cy, 2) fails e and e.message == reached
@@ -127,5 +132,17 @@ test "a saved cancel locks too, but lets a weighing that was sent back be finish
     confirm_latest(di, 1)
     expect anns_report(di).steps[1].available == 500
     expect send_back_latest(di, 1) fails e and e.message == drawn_on
+  })
+}
+
+test "a course still opens whose cancelled step has already been removed"
+    with scenarios, test_tabs {
+  play_on_old_store(removed_step_log, removed_step_end, () => {
+    cy = old_lab_of("cy")
+    tab = cy.instructor.open_tab("/course")
+    expect tab.texts(css(".step h3")) == ["Acetylation", "Oxidation"]
+    expect tab.count(css("[aria-label^='Remove']")) == 0 and anns_report(cy).stage is :finished
+    cy.instructor.send(Server.course.add_step(step("Hydrolysis", "acid", 300, 360, 2)))
+    weigh(cy.ann, 3, 300, none)
   })
 }

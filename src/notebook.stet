@@ -28,6 +28,16 @@ pub data Runs { earlier: List<Weighing> = [], latest: Weighing }
 
 pub fn Runs.all(self) -> List<Weighing> { @earlier + [@latest] }
 
+// What was started after a weighing, and so keeps it from changing. Each has that one's position.
+pub type Lock = later_run(Int) | later_step(Int)
+
+pub fn Lock.refusal(self) -> calls.CallError {
+  calls.invalid(match self {
+    :later_run(run) => "Run {run + 1} has been started, so this weighing can't change."
+    :later_step(step) => "Step {step + 1} has drawn on this weighing, so it can't change."
+  })
+}
+
 // The least that a student may use in a step, and the targets that their yield is judged by.
 pub data Limits { least: Portion, targets: Targets }
 
@@ -297,6 +307,7 @@ pub fn Notebook.confirm(edit self, step: Size) {
   @started[step].latest.review = :confirmed
 }
 
+// A notebook doesn't know what a cancelled run has locked, so the caller has to ask its history.
 pub fn Notebook.send_back(edit self, step: Size, reason: Reason) {
   claim succeeds == ledger.may_send_back(old self, step)
   claim if succeeds and ledger.uses_nothing_twice(old self) { ledger.uses_nothing_twice(self) }
@@ -323,9 +334,7 @@ pub fn Notebook.send_back(edit self, step: Size, reason: Reason) {
 pub fn Notebook.weighing_to_change(self, step: Size, run: Size) -> Weighing {
   weighing = @weighing(step)
   latest = @started[step].earlier.size
-  if run < latest {
-    fail calls.invalid("Run {run + 2} has been started, so this weighing can't change.")
-  }
+  if run < latest { fail Lock.later_run(run + 1).refusal() }
 
   if run > latest {
     fail calls.not_found("Nothing has been logged for that run.")
@@ -339,9 +348,7 @@ fn Notebook.weighing(self, step: Size) -> Weighing {
 }
 
 fn Notebook.check_is_unlocked(self, step: Size) {
-  if @is_locked(step) {
-    fail calls.invalid("Step {step + 2} has drawn on this weighing, so it can't change.")
-  }
+  if @is_locked(step) { fail Lock.later_step(step + 1).refusal() }
 }
 
 fn Notebook.check_is_current(self, step: Size) {

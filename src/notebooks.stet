@@ -2,6 +2,8 @@
 import server/backend { User }
 import ./access
 import ./account
+import ./history
+import ./notebook { Lock, Notebook }
 import ./report { Report, report_on }
 import ./state { State }
 
@@ -13,15 +15,22 @@ export query of_student(user: User, db: State, student_id: Text) -> Opened {
 
 pub fn open(db: State, user: User, student_id: Str) -> Opened {
   book = access.read_notebook(db, user, student_id)
+  present(db, user, student_id, book, history.lock_left_by_cancel(db, user, student_id, book))
+}
+
+// These don't show the lock that a cancel leaves on a last run. No list of the class needs it, and
+// reading every history would take three times as long.
+pub fn open_all(db: State, user: User) -> List<Opened> {
+  access.class_list(db, user)
+    .map(id => present(db, user, id, access.read_notebook(db, user, id), none))
+}
+
+fn present(db: State, user: User, student_id: Str, book: Notebook, last_lock: Lock?) -> Opened {
   course = access.course(db, user)
   Opened {
     student_id,
     name: account.name_of(db, student_id),
     course: course.settings.title,
-    report: report_on(book, course.chain()),
+    report: report_on(book, course.chain(), last_lock: last_lock),
   }
-}
-
-pub fn open_all(db: State, user: User) -> List<Opened> {
-  access.class_list(db, user).map(id => open(db, user, id))
 }

@@ -4,6 +4,7 @@ import calls { CallError }
 import error
 import server/backend { User }
 import server/private_rows { Private }
+import ./access
 import ./account { Me }
 import ./class { Overview }
 import ./course { Outline }
@@ -49,6 +50,10 @@ fn reply_to(db: State, user: User, query: Query) -> Reply fails nothing {
   }
 }
 
+fn history_of(db: State, user: User) -> List<Event> fails nothing {
+  access.read_history(db, user, user.id) catch _ { [] }
+}
+
 // This doesn't ask access.stet, or a mistake there would change the rule along with the code.
 fn is_outsider(user: User, student_id: Str) -> Bool {
   user.id != student_id and user.role <= Role.student.rank()
@@ -82,9 +87,12 @@ pub fn hides_history(
 
   if not is_outsider(user, student_id) { return proof_only(true) }
   before = reply_to(db, user, query)
+  own_history = history_of(db, user)
   db.history.put((student_id, position), Private(student_id, other))
 
-  // The first screen reads the user's own history, to see whether they may cancel their run.
+  // A notebook's screens read the user's own history, for what they may cancel and what's locked.
+  own_history_after = history_of(db, user)
+  prove identical(own_history, own_history_after)
   prove every step: Int {
     every run: Int {
       db.was_ever_confirmed(user.id, step, run) == (old db).was_ever_confirmed(user.id, step, run)

@@ -39,6 +39,7 @@ export mutation send_back(
 ) {
   Entry { student_id, step, run, .. } = seen.value
   var book = notebook_as_seen(db, user, tx, seen)
+  if history.lock_left_by_cancel(db, user, student_id, book) is some(lock) { fail lock.refusal() }
   book.send_back(step, reason)
   db.save(tx, student_id, book, step, run, :sent_back(reason))
 }

@@ -27,7 +27,7 @@ test "a student who is short sees both ways on, and runs the step again" with sc
     expect tab.texts(css(".now h3")) == ["Ask the stockroom for step 2", "Log step 1, run 2"]
     expect tab.is_visible("Step 1 can't be run again while this is waiting or granted.")
     expect tab.is_visible("You have 1,000 mg.")
-      and tab.is_visible("This locks run 1's weighing, unless you cancel this run.")
+      and tab.is_visible("This locks run 1's weighing for good.")
     tab.type("Used", "1001")
     tab.click("Log run 2")
     expect tab.is_visible("You only have 1,000 mg to use.") and tab.is_focused("Used")
@@ -100,7 +100,7 @@ test "a student who has enough both ways is told what going on gives up" with sc
     tab.reload()
     expect tab.is_visible("From 800 mg to 900 mg.") and tab.is_visible("From 1,000 mg to 1,050 mg.")
     expect tab.is_visible(
-      "This locks step 1's weighing, and that step can't then be run again, unless you cancel this run. Step 1's top-up stays paid for."
+      "This locks step 1's weighing for good. That step can then be run again only if this run is cancelled. Step 1's top-up stays paid for."
     )
     type_in(tab, "Log step 1, run 2", "Used", "1050")
     type_in(tab, "Log step 2", "Used", "900")

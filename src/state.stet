@@ -4,7 +4,7 @@ import server/members
 import server/private_rows { Private }
 import server/saved_state
 import server/store
-import ../share/plan { Course, Step }
+import ../share/plan { Course }
 import ./event { Action, Event, daily_lines }
 import ./ledger
 import ./notebook { Notebook, Runs }
@@ -181,8 +181,11 @@ pub State is saved_state.Stored {
     kept_steps = tx.keeps_rule("a step that somebody has reached keeps its place", steps_stay)
     proved require kept_steps
 
-    cancelled_stay = course.steps == before.course.steps
-      or notebooks.all().keys().all(id => { keeps_its_cancelled_steps(before, id, course.steps) })
+    // A history knows its steps by position too.
+    cancelled_stay = every step in 0..before.course.steps.size {
+      course.steps.get(step)?.id == before.course.steps[step].id
+        or not has_cancelled_in(before, step)
+    }
 
     kept_cancelled = tx.keeps_rule("a step keeps its place when a run is cancelled", cancelled_stay)
     proved require kept_cancelled
@@ -280,14 +283,17 @@ fn keeps_what_a_cancel_locked(before: State, id: Str, was: Notebook, now: Notebo
     or not has_cancelled_after(before, id, step, run)
 }
 
-// A history knows its steps by position too.
-fn keeps_its_cancelled_steps(before: State, id: Str, steps: [Step]) -> Bool {
-  every step in 0..before.course.steps.size {
-    steps.get(step)?.id == before.course.steps[step].id
-      or every line in 0..before.history.count_under(id) {
-        cancelled_by(before, id, line)?.0 != step
-      }
+// Whether anybody has cancelled a run of this step.
+fn has_cancelled_in(state: State, step: Int) -> Bool {
+  claim if result {
+    any id: Text {
+      state.notebooks.row(id) is not none and not state.cancels_within(id, step)
+    }
   }
+
+  state.notebooks.all().keys().any(id => {
+    any line in 0..state.history.count_under(id) { cancelled_by(state, id, line)?.0 == step }
+  })
 }
 
 // A run that was only made after the cancel wasn't drawn on, wherever it is in the chain.
@@ -351,6 +357,27 @@ pub spec fn State.was_ever_confirmed(self, id: Text, step: Int, run: Int) -> Boo
       and event.run == run
       and event.action is :confirmed(_)
   }
+}
+
+// Whether this notebook's last run is confirmed, and was so before a later one was cancelled.
+pub spec fn State.is_locked_by_cancel(self, id: Text, book: Notebook) -> Bool {
+  book.started.last() is some(runs)
+    and runs.latest.review is :confirmed
+    and @has_outlasted_a_cancel(id, book.started.size - 1, runs.earlier.size)
+}
+
+// Whether the history confirms this run, and further on cancels a later one.
+spec fn State.has_outlasted_a_cancel(self, id: Text, step: Int, run: Int) -> Bool {
+  any line in 0..@history.count_in(:under(id)) {
+    cancelled_by(self, id, line) is some(cancelled)
+      and cancelled > (step, run)
+      and any earlier in 0..line { line_confirms(self, id, earlier, step, run) }
+  }
+}
+
+// Whether this student has cancelled no run of a step past the first `count`.
+pub spec fn State.cancels_within(self, id: Text, count: Int) -> Bool {
+  every line in 0..@history.count_under(id) { (cancelled_by(self, id, line)?.0 else -1) < count }
 }
 
 // Whether this is an enrolled student whose history has room for another line.
@@ -428,8 +455,31 @@ pub fn State.save(
     cancelled_by(self, student_id, (old self).history.count_under(student_id)) == (step, run)
   }
 
+  // A cancel locks each run before it that has been confirmed.
+  claim if succeeds and old action is :cancelled {
+    every at: Int {
+      every earlier: Int {
+        if (at, earlier) < (step, run) and (old self).was_ever_confirmed(student_id, at, earlier) {
+          @has_outlasted_a_cancel(student_id, at, earlier)
+        }
+      }
+    }
+  }
+
   @put_notebook(student_id, book)
   @add_event(student_id, Event { at: tx.now, user_id: tx.user_id, step, run, action })
+
+  // The new line comes after every confirmation, and leaves those as they were.
+  spec added = (old self).history.count_in(:under(student_id))
+  prove added < @history.count_in(:under(student_id))
+  prove if old action is :cancelled { cancelled_by(self, student_id, added) == (step, run) }
+  prove every at: Int {
+    every earlier: Int {
+      if (old self).was_ever_confirmed(student_id, at, earlier) {
+        any line in 0..added { line_confirms(self, student_id, line, at, earlier) }
+      }
+    }
+  }
 }
 
 pub fn State.put_notebook(edit self, student_id: Str, take book: Notebook) {

@@ -43,12 +43,12 @@ view WayOn(student_id: Str, report: Report, at: Int) {
   } else {
     <StartForm step={step} next={report.steps.get(at + 1)}>
       if step.current_run > 0 {
-        "This locks run {step.current_run}'s weighing, unless you cancel this run."
+        "This locks run {step.current_run}'s weighing for good."
       } else if forgoes_run {
-        "This locks step {at}'s weighing, and that step can't then be run again, unless you cancel this run."
+        "This locks step {at}'s weighing for good. That step can then be run again only if this run is cancelled."
         if report.unused_top_up?.step == at - 1 { " Step {at}'s top-up stays paid for." }
       } else {
-        "This locks step {at}'s weighing, unless you cancel this run."
+        "This locks step {at}'s weighing for good."
       }
     </StartForm>
   }

@@ -7,7 +7,7 @@ import ../../share/plan { run_name }
 import ../../src/review { Entry }
 import ./forms { ReasonDialog }
 
-pub view ReviewButtons(name: Str, entry: Entry) {
+pub view ReviewButtons(name: Str, entry: Entry, is_locked: Bool = false) {
   live decision = calls.deciding_on(entry)
   var sending_back: Entry? = none  // as it was when the dialog opened
 
@@ -28,7 +28,7 @@ pub view ReviewButtons(name: Str, entry: Entry) {
         <Icon name={icons.check}/>"Confirm"
       </button>
     }
-    if entry.weighing.review is not :sent_back(_) {
+    if entry.weighing.review is not :sent_back(_) and not is_locked {
       <button class="small" aria-label="Send back to {name}" on.click={@sending_back = entry}>
         "Send back"
       </button>

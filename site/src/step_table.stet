@@ -46,7 +46,7 @@ fn row_for(step: StepReport, run: Size) -> Row {
     recovery: work.recovery,
     own: work.flow.product.own,
     status: status_of(work),
-    has_later_run: run + 1 < step.runs.size,
+    has_later_run: work.has_later_run,
   }
 }
 

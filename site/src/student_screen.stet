@@ -29,8 +29,8 @@ view StudentScreen(id: Text) at "/students/{id}" in Shell {
 // Every earlier weighing is locked, so this is the only one to decide on.
 view LatestWeighing(opened: Opened) {
   step = opened.report.steps.last_where(it => not it.runs.is_empty()) else return
-  weighing = step.runs.last()?.weighing else return
-  run = step.runs.size - 1
+  work = step.runs.last() else return
+  (weighing, run) = (work.weighing, step.runs.size - 1)
   is_held = opened.report.request is not none or opened.report.unused_top_up is not none
 
   if weighing.review is not :sent_back(_) and not is_held {
@@ -41,13 +41,18 @@ view LatestWeighing(opened: Opened) {
         <div><dt>"Recovered"</dt><dd>{weighing.figures.recovered.map(mg) else "Not yet"}</dd></div>
       </dl>
       <p class="muted">
-        "It can be sent back until a later step draws on it"
-        if run + 1 < step.link.details.runs_allowed { ", or another run is started" }
-        "."
+        if work.is_locked {
+          "It's locked, since a later run or step was started and then cancelled."
+        } else {
+          "It can be sent back until a later step draws on it"
+          if run + 1 < step.link.details.runs_allowed { ", or another run is started" }
+          "."
+        }
       </p>
       <ReviewButtons
         name={opened.name}
         entry={Entry { student_id: opened.student_id, step: step.link.number - 1, run, weighing }}
+        is_locked={work.is_locked}
       />
     </div>
   }
@@ -67,7 +72,9 @@ view LatestTopUp(opened: Opened) {
     <div class="card stack">
       <h3>"Unused top-up"</h3>
       <p>"{mg(top_up.amount)}{purpose_of(top_up)}, at {marks(top_up.cost)}."</p>
-      <p class="muted">"The weighing before it can't be sent back while it's out."</p>
+      if opened.report.steps.any(step => step.runs.any(work => not work.is_locked)) {
+        <p class="muted">"The weighing before it can't be sent back while it's out."</p>
+      }
       <TakeBackButton slip={Slip { student_id, top_up }}/>
     </div>
   }

@@ -1,0 +1,2 @@
+
+1424178683 20908 32 2 5287
