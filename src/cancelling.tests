@@ -28,7 +28,7 @@ fn take_back(lab: Lab) {
 }
 
 const was_confirmed = "A run that has been confirmed can't be cancelled."
-const was_cancelled = "That run has since been cancelled."
+pub const was_cancelled = "That run has since been cancelled."
 
 test "a student who filled in the wrong form cancels it, and goes on" with scenarios {
   play(() => {
