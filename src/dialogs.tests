@@ -1,13 +1,16 @@
 // What becomes of an open dialog while its student goes on working. Every step allows 2 runs here.
+import calls { Seen }
+import random
 import test_tabs { BrowserTab, css }
 import server/scenarios { wait }
 import ./bench { weigh }
 import ./cancelling { cancel_latest, was_cancelled }
+import ./history { Move, make }
 import ./locking { drawn_on }
 import ./main { play }
 import ./review { Lab, entry }
 import ./runs { anns_report, lab_after_one_run, weigh_again }
-import ./history
+import ./stockroom { anns_slip, ask }
 
 fn begin_sending_back(lab: Lab) -> BrowserTab {
   tom = lab.tom.open_tab("/students/{lab.ann_id}")
@@ -61,5 +64,80 @@ test "a reason for a run that has since been locked isn't sent back with the nex
 
     expect anns_report(lab).stage is :awaiting_confirmation
     expect lab.tom.send(Server.history.of_student(lab.ann_id)).size == 3
+  })
+}
+
+// ## Any dialog, whatever happens behind it
+
+// Makes up to four moves, by Ann or by Tom on another device. The page may see each or only the
+// last.
+fn work_behind_dialog(lab: Lab, seed: Int) {
+  moves: [Move] = [:cancel, :cancel, :run_again, :run_again, :log, :log, :confirm, :send_back]
+  var rng = random.new(seed), left = 1 + seed % 4
+  while left > 0 {
+    make(lab, moves[rng.below(moves.size)], 500 + rng.below(2)) catch _ { continue }
+    left -= 1
+    if rng.below(4) == 0 { wait(15s) }
+  }
+
+  wait(15s)
+}
+
+test "a decision only ever lands on the run that its dialog was opened for"
+    with scenarios, test_tabs {
+  set_time_limit(5m)
+  (is_on_her_page, opener, accept) = each(
+    (true, "Send back to ann", "Send it back"),
+    (false, "Send back to ann", "Send it back"),
+    (true, "Confirm ann", "Confirm weighing"),
+    (false, "Confirm ann", "Confirm weighing"),
+    (false, "Cancel this run", "Cancel the run"),
+  )
+
+  play(() => {
+    lab = lab_after_one_run(1_000, 1_100)
+    weigh_again(lab, 1, 1_000, 500)
+    person = if opener == "Cancel this run" { copy lab.ann } else { copy lab.instructor }
+    tab = person.open_tab(if is_on_her_page { "/students/{lab.ann_id}" } else { "/" })
+    tab.click(opener)
+    if accept == "Send it back" { tab.type("Reason", "Wrong form.") }
+    work_behind_dialog(lab, each(0..16))
+
+    lines = lab.tom.send(Server.history.of_student(lab.ann_id))
+    is_cancelled = lines.any(it => it.step_number == 1 and it.run == 1 and it.action is :cancelled)
+    for _ in 0..3 {
+      if not tab.is_visible(accept) { break }
+      tab.click(accept)
+      if is_cancelled { expect tab.has_text(css("body"), was_cancelled) }
+    }
+
+    added = lab.tom.send(Server.history.of_student(lab.ann_id))[lines.size..]
+    expect added.size <= if is_cancelled { 0 } else { 1 }
+    expect added.all(it => it.step_number == 1 and it.run == 1)
+  })
+}
+
+test "an answer only ever lands on a request for the run that its dialog was opened for"
+    with scenarios, test_tabs {
+  (opener, accept) = each(("Decline ann", "Decline request"), ("Grant ann", "Grant top-up"))
+  play(() => {
+    lab = lab_after_one_run(1_500, 600)
+    ask(lab.ann, 2, 200)
+    tom = lab.tom.open_tab(if each(true, false) { "/students/{lab.ann_id}" } else { "/" })
+    tom.click(opener)
+    if opener == "Decline ann" { tom.type("Reason", "Run step 1 again.") }
+
+    // His page never sees her without a request.
+    tom.set_network(:offline)
+    lab.ann.send(Server.bench.withdraw_request(Seen.of(anns_slip(lab).value.top_up)))
+    ask(lab.ann, 1, 500, run: 1)
+    tom.set_network(:ok)
+    wait(1m)
+    expect tom.has_text(css("main"), "step 1, run 2")
+    for _ in 0..3 {
+      if tom.is_visible(accept) { tom.click(accept) }
+    }
+
+    expect anns_report(lab).request?.run == 1
   })
 }

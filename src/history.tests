@@ -110,7 +110,7 @@ test "a student can copy in the longest course in one day, with a mishap at ever
 
 // ## The history tells the whole story
 
-type Move =
+pub type Move =
   | log
   | confirm
   | send_back
@@ -126,7 +126,7 @@ type Move =
   | cancel
 
 // Makes the move through the server, if there's anything to make it on. It may be refused.
-fn make(lab: Lab, move: Move, amount: Int) {
+pub fn make(lab: Lab, move: Move, amount: Int) {
   report = report_of(lab.tom, lab.ann_id)
   current = report.steps.get(report.current) else report.steps[2]
   (link, started) = (current.link, report.steps.count(it => not it.runs.is_empty()))
