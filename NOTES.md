@@ -16,6 +16,7 @@
 9. No student sees another's notebook.
 10. Only its own student can cancel a run, and never one that has been confirmed, even if it has been sent back or corrected since.
 11. Cancelling never changes a student's marks or their confirmed product.
+12. A decision only ever lands on the run that its dialog was opened for.
 
 | Who | May see | May do |
 |-|-|-|
@@ -60,7 +61,8 @@
 - The run before it stays locked. A run that they make afterwards isn't locked by that cancel, even if it's of an earlier step.
 - Their top-ups stay granted and paid for. Staff can take back one that's unused again.
 - The history keeps the run's lines and gains one, which counts toward the daily limit.
-- A cancel is refused if the run has changed since the student saw it, as by being sent back. Staff who confirm or send back a run that has since been cancelled are told so, even if it has been started again. If their screen has already followed the cancel, the run's buttons are gone, and a dialog that goes with them says only that the page changed.
+- A cancel is refused if the run has changed since the student saw it, as by being sent back. Staff who confirm or send back a run that has since been cancelled are told so, even if it has been started again. If their screen has already followed the cancel, an open "Confirm" says only that something changed, and a dialog whose row has left the screen closes.
+- An open "Send back" dialog keeps to its run, and each press says if that has been cancelled or locked. It follows a correction of that run, and the first press says so. An open "Decline" dialog follows a new request only if that's for the same run.
 - A history knows a step only by its number. So if an older release moved or removed a step after a cancel, it's the step that now has that number that keeps its place.
 
 ### The rest

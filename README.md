@@ -52,7 +52,7 @@ The rules on notebooks and histories leave out adding or removing a sample stude
 
 **Checked on each write, and tested:** only staff set someone else's name, and only an instructor adds or removes a sample student, who has no account.
 
-**Only tested:** every screen, the chart, the forecasts, the limits that a form shows, when the button to cancel is offered, that a refusal says when a run was cancelled, each run's percentage and cost, the class's totals, the spreadsheet, accounts, and what happens with stale screens, simultaneous calls, lost replies and crashes. The access test notes that it can't try a leaver's ids, so a scene beside it does that.
+**Only tested:** every screen, the chart, the forecasts, the limits that a form shows, when the button to cancel is offered, that a dialog keeps to its run, that a refusal says when a run was cancelled, each run's percentage and cost, the class's totals, the spreadsheet, accounts, and what happens with stale screens, simultaneous calls, lost replies and crashes. The access test notes that it can't try a leaver's ids, so a scene beside it does that.
 
 ## Reading the code
 Start with src/notebook.stet and src/own_yield.stet, which are the lab's bookkeeping. src/ledger.stet has the words that their claims use. src/state.stet and src/notebook_rules.stet hold every change to the rules, and src/access.stet says who may see and do what. Most other files in src/ export what the screens in site/src/ call. share/ has what both sides use.

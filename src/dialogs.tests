@@ -9,7 +9,7 @@ import ./history { Move, make }
 import ./locking { drawn_on }
 import ./main { play }
 import ./review { Lab, entry }
-import ./runs { anns_report, lab_after_one_run, weigh_again }
+import ./runs { anns_report, confirm_latest, correct_run, lab_after_one_run, weigh_again }
 import ./stockroom { anns_slip, ask }
 
 fn begin_sending_back(lab: Lab) -> BrowserTab {
@@ -67,6 +67,42 @@ test "a reason for a run that has since been locked isn't sent back with the nex
   })
 }
 
+test "a dialog names the lock, whatever else has happened to its run" with scenarios, test_tabs {
+  play(() => {
+    lab = lab_after_one_run(1_000, 900)
+    weigh_again(lab, 1, 1_000, 500)
+    is_confirmed_first = each(true, false)
+    if is_confirmed_first { confirm_latest(lab, 1) }
+    tom = begin_sending_back(lab)
+    if not is_confirmed_first { confirm_latest(lab, 1) }
+    weigh(lab.ann, 2, 800, 500)
+    if each(true, false) { wait(15s) }
+    if each(true, false) { cancel_latest(lab, 2) }
+    wait(15s)
+    for _ in 0..2 {
+      tom.click("Send it back")
+      expect tom.has_text(css("dialog"), drawn_on)
+    }
+  })
+}
+
+test "a dialog follows a correction of its own run, and says so first" with scenarios, test_tabs {
+  play(() => {
+    lab = lab_after_one_run(1_000, 900)
+    weigh_again(lab, 1, 1_000, none)
+    cancel_latest(lab, 1)
+    weigh_again(lab, 1, 1_000, 500)
+    tom = begin_sending_back(lab)
+    correct_run(lab, 1, 1_000, 550)
+    wait(15s)
+    tom.click("Send it back")
+    expect tom.has_text(css("dialog"), "changed since")
+    expect tom.has_text(css("dialog"), "In step 1, run 2, 1,000 mg gave 550 mg.")
+    tom.click("Send it back")
+    expect anns_report(lab).stage is :sent_back
+  })
+}
+
 // ## Any dialog, whatever happens behind it
 
 // Makes up to four moves, by Ann or by Tom on another device. The page may see each or only the
@@ -108,7 +144,14 @@ test "a decision only ever lands on the run that its dialog was opened for"
     for _ in 0..3 {
       if not tab.is_visible(accept) { break }
       tab.click(accept)
-      if is_cancelled { expect tab.has_text(css("body"), was_cancelled) }
+
+      // A question closes when it's answered, so it needs only to say that things have changed.
+      if is_cancelled and accept == "Send it back" {
+        expect tab.has_text(css("dialog"), was_cancelled)
+      } else if is_cancelled {
+        expect tab.has_text(css("[role='alert']"), "has changed since")
+        expect not tab.is_visible(accept)
+      }
     }
 
     added = lab.tom.send(Server.history.of_student(lab.ann_id))[lines.size..]

@@ -20,7 +20,15 @@ pub data Figures { used: Portion, recovered: Milligrams?, note: Note = "" }
 pub type Review = unconfirmed | confirmed | sent_back(reason: Reason)
 
 // `targets` are the step's at the time, since the instructor may change them later.
-pub data Weighing { figures: Figures, targets: Targets, logged_at: Moment, review: Review }
+// `cancels_before` is the notebook's count when the run was started, which tells it from any
+// cancelled run whose place it took.
+pub data Weighing {
+  figures: Figures,
+  targets: Targets,
+  logged_at: Moment,
+  review: Review,
+  cancels_before: Size = 0,
+}
 
 // A step's weighings, one for each time that it has been run. Only the latest can still change.
 pub data Runs { earlier: List<Weighing> = [], latest: Weighing }
@@ -56,6 +64,7 @@ pub data Notebook {
   started: List<Runs> = [],   // one for each step that has been started
   top_ups: List<TopUp> = [],  // those that have been granted
   request: TopUp? = none,
+  cancels: Size = 0,  // This leaves out any that an older release saved.
 }
 
 pub Notebook is store.Row {
@@ -160,9 +169,11 @@ pub fn Notebook.log(edit self, step: Size, figures: Figures, planned: Targets, n
   claim succeeds == ledger.may_log(old self, step, figures, planned)
   claim if succeeds and ledger.uses_nothing_twice(old self) { ledger.uses_nothing_twice(self) }
   claim if succeeds {
-    targets = @started[step].latest.targets
-    @started[step].latest == Weighing { figures, targets, logged_at: now, review: :unconfirmed }
-      and (targets == planned or (old self).started.get(step)?.latest.targets == targets)
+    (was, targets) = ((old self).started.get(step)?.latest, @started[step].latest.targets)
+    cancels_before = was?.cancels_before else @cancels
+    @started[step].latest
+        == Weighing { figures, targets, logged_at: now, review: :unconfirmed, cancels_before }
+      and (targets == planned or was?.targets == targets)
   }
 
   // Nobody starts with less than the minimum, or recovers more than the chemistry allows.
@@ -182,7 +193,8 @@ pub fn Notebook.log(edit self, step: Size, figures: Figures, planned: Targets, n
     fail calls.invalid("Withdraw your top-up request first.")
   }
 
-  weighing = Weighing { figures, targets, logged_at: now, review: :unconfirmed }
+  cancels_before = @started.get(step)?.latest.cancels_before else @cancels
+  weighing = Weighing { figures, targets, logged_at: now, review: :unconfirmed, cancels_before }
   if step < @started.size {
     @started[step].latest = weighing
   } else {
@@ -232,8 +244,13 @@ pub fn Notebook.run_again(
   claim if succeeds {
     was = (old self).started[step]
     @started[step].earlier == was.earlier + [was.latest]
-      and @started[step].latest
-        == Weighing { figures, targets: planned, logged_at: now, review: :unconfirmed }
+      and @started[step].latest == Weighing {
+        figures,
+        targets: planned,
+        logged_at: now,
+        review: :unconfirmed,
+        cancels_before: @cancels,
+      }
   }
 
   // It takes nothing from the pool that the student has, but the step is theirs to finish again.
@@ -245,7 +262,13 @@ pub fn Notebook.run_again(
   @check_may_start(step, run, allowed)
   @check_amount_used(step, figures.used, planned.minimum)
   check_amount_recovered(figures, planned)
-  latest = Weighing { figures, targets: planned, logged_at: now, review: :unconfirmed }
+  latest = Weighing {
+    figures,
+    targets: planned,
+    logged_at: now,
+    review: :unconfirmed,
+    cancels_before: @cancels,
+  }
 
   // allow(slow-guard): a step has at most three runs.
   @started[step] = Runs { earlier: @started[step].all(), latest }
@@ -257,6 +280,7 @@ pub fn Notebook.cancel(edit self, step: Size) {
   claim succeeds == ledger.is_open(old self, step)
   claim if succeeds and ledger.uses_nothing_twice(old self) { ledger.uses_nothing_twice(self) }
   claim if succeeds { ledger.lacks_only_last_run(self, old self) }
+  claim if succeeds { @cancels == old @cancels + 1 }
 
   // It neither costs nor refunds any marks, and no confirmed product comes or goes.
   claim @top_ups == old @top_ups
@@ -272,6 +296,7 @@ pub fn Notebook.cancel(edit self, step: Size) {
     fail calls.invalid("A run that has been confirmed can't be cancelled.")
   }
 
+  @cancels += 1
   var earlier = @started[step].earlier
   if earlier.pop() is some(latest) {
     @started[step] = Runs { earlier, latest }
@@ -347,7 +372,7 @@ fn Notebook.weighing(self, step: Size) -> Weighing {
   @started.get(step)?.latest else fail calls.not_found("Nothing has been logged for that step.")
 }
 
-fn Notebook.check_is_unlocked(self, step: Size) {
+pub fn Notebook.check_is_unlocked(self, step: Size) {
   if @is_locked(step) { fail Lock.later_step(step + 1).refusal() }
 }
 

@@ -309,7 +309,7 @@ test "cancelling leaves the notebook as it was before the run, however far that 
 
   if each(true, false) { book.send_back(step, "Wrong form.") }
   book.cancel(step)
-  expect book == before
+  expect book == Notebook { ..before, cancels: 1 }
 }
 
 test "only the run that's open can be cancelled" {

@@ -39,7 +39,6 @@ export mutation send_back(
 ) {
   Entry { student_id, step, run, .. } = seen.value
   var book = notebook_as_seen(db, user, tx, seen)
-  if history.lock_left_by_cancel(db, user, student_id, book) is some(lock) { fail lock.refusal() }
   book.send_back(step, reason)
   db.save(tx, student_id, book, step, run, :sent_back(reason))
 }
@@ -58,6 +57,7 @@ fn notebook_as_seen(db: State, user: User, tx: Tx, seen: Seen<Entry>) -> Noteboo
   book
 }
 
+// Refuses a decision on a run that has been cancelled, locked or changed.
 pub fn check_is_as_seen(db: State, user: User, book: Notebook, seen: Seen<Entry>) {
   Entry { student_id, step, run, weighing } = seen.value
   is_latest =
@@ -66,10 +66,9 @@ pub fn check_is_as_seen(db: State, user: User, book: Notebook, seen: Seen<Entry>
     fail calls.invalid("That run has since been cancelled.")
   }
 
-  seen.check_unchanged(Entry {
-    student_id,
-    step,
-    run,
-    weighing: book.weighing_to_change(step, run),
-  })
+  // Being told only that it has changed would have them try again, so a lock is named first.
+  current = book.weighing_to_change(step, run)
+  book.check_is_unlocked(step)
+  if history.lock_left_by_cancel(db, user, student_id, book) is some(lock) { fail lock.refusal() }
+  seen.check_unchanged(Entry { student_id, step, run, weighing: current })
 }

@@ -117,7 +117,7 @@ test "a reason for one step isn't sent back with the next unawares" with scenari
     wait(15s)
     tab.click("Send it back")
     expect report_of(lab.ann, lab.ann_id).stage is :at_bench
-    expect tab.has_text(css("dialog"), "changed since")
-    expect tab.has_text(css("dialog"), "In step 2, 840 mg has gone in.")
+    expect tab.has_text(css("dialog"), "Step 2 has drawn on this weighing")
+    expect tab.has_text(css("dialog"), "In step 1, 1,500 mg gave 900 mg.")
   })
 }

@@ -35,23 +35,28 @@ pub view ReviewButtons(name: Str, entry: Entry, is_locked: Bool = false) {
     }
   </div>
   if @sending_back is some(opened) {
-    // A cancel brings up the run before, which the reason isn't meant for. So the dialog keeps to
-    // the cancelled one, and the server says why that can't be sent back.
-    is_cancelled = (entry.step, entry.run) < (opened.step, opened.run)
+    // The row may move on to another run, which the reason isn't meant for. The dialog then keeps
+    // to its own, and the server says why that can't be sent back, as it does for a locked one.
+    is_too_late = is_locked or run_of(entry) != run_of(opened)
     <ReasonDialog
       title="Send {name}'s weighing back"
-      detail={describe(if is_cancelled { opened } else { entry })}
+      detail={describe(if is_too_late { opened } else { entry })}
       accept="Send it back"
       on.close={@sending_back = none}
       on.give={
         // allow(unchecked-edit): `opened` is just what the dialog shows, and no refresh changes it.
         await Server.review.send_back(
-          if is_cancelled { Seen.of(opened) } else { @decision.seen },
+          if is_too_late { Seen.of(opened) } else { @decision.seen },
           value,
         )
       }
     />
   }
+}
+
+// A run that's started after a cancel can have the cancelled one's place.
+fn run_of(entry: Entry) -> (Size, Size, Size) {
+  (entry.step, entry.run, entry.weighing.cancels_before)
 }
 
 fn describe(entry: Entry) -> Text {

@@ -1,5 +1,5 @@
 // The buttons with which staff answer a request, or undo a grant.
-import calls
+import calls { Seen }
 import icons { Icon }
 import widgets/dialog
 import ../../share/amounts { marks, mg }
@@ -10,7 +10,7 @@ import ./parts { purpose_of }
 
 pub view RequestButtons(name: Str, slip: Slip) {
   live decision = calls.deciding_on(slip)
-  var is_declining = false
+  var declining: Slip? = none  // as it was when the dialog opened
 
   fn grant() {
     question: Text = "Grant {mg(slip.top_up.amount)} to {name}{purpose_of(slip.top_up)}?"
@@ -24,17 +24,23 @@ pub view RequestButtons(name: Str, slip: Slip) {
     <button class="primary small" aria-label="Grant {name}" on.click={await grant()}>
       <Icon name={icons.check}/>"Grant"
     </button>
-    <button class="small" aria-label="Decline {name}" on.click={@is_declining = true}>
+    <button class="small" aria-label="Decline {name}" on.click={@declining = slip}>
       "Decline"
     </button>
   </div>
-  if @is_declining {
+  if @declining is some(opened) {
+    // The reason isn't meant for a newer request for another run. The server refuses the older one.
+    is_too_late = (slip.top_up.step, slip.top_up.run) != (opened.top_up.step, opened.top_up.run)
+    top_up = if is_too_late { opened.top_up } else { slip.top_up }
     <ReasonDialog
       title="Decline {name}'s request"
-      detail="It's for {mg(slip.top_up.amount)}, in {run_name(slip.top_up.step, slip.top_up.run)}."
+      detail="It's for {mg(top_up.amount)}, in {run_name(top_up.step, top_up.run)}."
       accept="Decline request"
-      on.close={@is_declining = false}
-      on.give={await Server.stockroom.decline(@decision.seen, value)}
+      on.close={@declining = none}
+      on.give={
+        // allow(unchecked-edit): `opened` is just what the dialog shows, and no refresh changes it.
+        await Server.stockroom.decline(if is_too_late { Seen.of(opened) } else { @decision.seen }, value)
+      }
     />
   }
 }
