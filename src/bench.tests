@@ -3,10 +3,12 @@ import server/scenarios { TestClient, becomes_true }
 import ../share/amounts { Milligrams, Targets }
 import ./account { joined }
 import ./course { chain, replan, set_course }
+import ./locking { old_end, old_lab_of, old_log, play_on_old_store }
 import ./main { play }
 import ./notebooks
 import ./people { invited }
 import ./review { complete, entry, open_lab }
+import ./runs { confirm_latest, correct_run, send_back_latest }
 
 // Starts the step that has this number.
 pub fn weigh(student: TestClient, number: Int, used: Int, recovered: Milligrams?) {
@@ -185,5 +187,48 @@ test "a best yield that was set too low can be raised for a student who has star
     tab.type("Recovered", "756")
     tab.click("Save weighing")
     expect tab.is_visible("840 mg gave 756 mg, which is 90% of the best possible.")
+  })
+}
+
+test "a student keeps the minimum that they started under, however often they save"
+    with scenarios, test_tabs {
+  play(() => {
+    lab = open_lab()
+    weigh(lab.ann, 1, 1_500, none)
+    replan(lab.instructor, 1, details => {
+      details.targets = Targets { minimum: 1_800, best_yield: 2_400 }
+    })
+
+    tab = lab.ann.open_tab("/")
+    tab.type("Recovered", "900")
+    tab.click("Save weighing")
+    expect tab.is_visible("1,500 mg gave 900 mg, which is 45% of the best possible.")
+    expect tab.is_visible("From 1,000 mg to 2,000 mg.")
+    expect tab.count(css(".minimum[aria-label='Step 1 needs at least 1,000 mg']")) == 1
+
+    expect correct_run(lab, 0, 1_450, 1_934) fails e and e.message.contains("at most 1,933 mg")
+    correct_run(lab, 0, 1_450, 1_933)
+    confirm_latest(lab, 1)
+    tab.reload()
+    expect tab.count(css(".minimum[aria-label='Step 1 needs at least 1,000 mg']")) == 1
+
+    send_back_latest(lab, 1)
+    expect correct_run(lab, 0, 999, 900) fails e
+      and e.message == "This step needs at least 1,000 mg."
+    correct_run(lab, 0, 1_000, 900)
+    expect weigh(invited("hal").0, 1, 1_799, none) fails e
+      and e.message == "This step needs at least 1,800 mg."
+  })
+}
+
+test "so does one whose run an older release saved" with scenarios {
+  play_on_old_store(old_log, old_end, () => {
+    gus = old_lab_of("gus")
+    replan(gus.instructor, 1, details => {
+      details.targets = Targets { minimum: 1_800, best_yield: 2_400 }
+    })
+
+    correct_run(gus, 0, 1_500, 900)
+    correct_run(gus, 0, 1_000, 1_333)
   })
 }
