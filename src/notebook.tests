@@ -70,6 +70,30 @@ test "a step that has been started can be finished after its minimum is raised" 
   write(edit book, 1, each(800, 850), 500, raised)
 }
 
+type Hundreds = Int where 1 <= it <= 20
+type Save { minimum: Hundreds, best_yield: Hundreds, used: Hundreds, is_sent_back: Bool }
+
+test "whatever the course becomes between saves, a run can go back to the minimum it started under" (
+  saves: List<Save>,
+) {
+  var book = Notebook { issued: 2_000 }
+  write(edit book, 0, 1_500, none, first)
+  for save in saves {
+    planned = Targets { minimum: save.minimum * 100, best_yield: save.best_yield * 100 }
+    write(edit book, 0, save.used * 100, 0, planned) catch _ {
+      expect save.used * 100 < min(1_000, planned.minimum)
+      continue
+    }
+
+    if save.is_sent_back {
+      book.confirm(0)
+      book.send_back(0, "Still damp.")
+    }
+
+    expect book.limits_for(0, planned).least <= 1_000
+  }
+}
+
 test "an issue only grows, and only until the first step is confirmed" {
   var book = Notebook { issued: 2_000 }
   book.receive_issue(2_500)

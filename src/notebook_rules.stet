@@ -77,6 +77,21 @@ pub fn keeps_its_best_yields(was: Notebook, now: Notebook) -> Bool {
   }
 }
 
+// However often a run is saved, it never needs more than it did. It starts with the minimum of its
+// targets, and can get a lower one only from those.
+pub fn keeps_its_minimums(was: Notebook, now: Notebook) -> Bool {
+  every step in 0..now.started.size {
+    later = now.started[step].latest
+    match same_run(was, now, step) {
+      some(earlier) => minimum_of(later) == minimum_of(earlier)
+        or minimum_of(later) == min(minimum_of(earlier), later.targets.minimum)
+      none => minimum_of(later) == later.targets.minimum
+    }
+  }
+}
+
+fn minimum_of(weighing: Weighing) -> Int { weighing.targets.minimum }
+
 // The step and the position of the last run that was started, if a change has removed it.
 pub fn cancelled_run(was: Notebook, now: Notebook) -> (Int, Int)? {
   (step, run) = (was.started.size - 1, (try was.started.last()).earlier.size)

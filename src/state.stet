@@ -11,8 +11,9 @@ import ./notebook { Notebook, Runs }
 import ./notebook_rules {
   asks_at_the_price, cancelled_run, cancels_for_nothing, charges_as_agreed, confirms,
   decides_nothing, is_in_order, is_within_supply, keeps_its_best_yields, keeps_its_issue,
-  keeps_its_steps, keeps_started_top_ups, keeps_the_run_before_a_top_up, keeps_what_was_drawn_on,
-  keeps_what_was_topped_up, logs_within_targets, reruns_as_allowed, run_at, writes_nothing,
+  keeps_its_minimums, keeps_its_steps, keeps_started_top_ups, keeps_the_run_before_a_top_up,
+  keeps_what_was_drawn_on, keeps_what_was_topped_up, logs_within_targets, reruns_as_allowed, run_at,
+  writes_nothing,
 }
 import ./roles { Role }
 
@@ -104,6 +105,10 @@ pub State is saved_state.Stored {
     as_promised = all_edits(before, after, (_, was, now) => keeps_its_best_yields(was, now))
     kept_promise = tx.keeps_rule("a started step's best yield never falls", as_promised)
     proved require kept_promise
+
+    as_started = all_edits(before, after, (_, was, now) => keeps_its_minimums(was, now))
+    kept_minimum = tx.keeps_rule("a started run's minimum never rises", as_started)
+    proved require kept_minimum
 
     as_issued =
       all_edits(before, after, (_, was, now) => now.issued <= max(was.issued, course.issue()))
@@ -409,6 +414,7 @@ pub spec fn State.may_save(self, tx: saved_state.Tx, id: Text, now: Notebook) ->
     and (is_in_order(now) or not is_in_order(was))
     and logs_within_targets(was, now, steps)
     and keeps_its_best_yields(was, now)
+    and keeps_its_minimums(was, now)
     and now.issued <= max(was.issued, @course.issue())
     and keeps_what_was_drawn_on(was, now)
     and keeps_what_a_cancel_locked(self, id, was, now)

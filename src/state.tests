@@ -161,6 +161,14 @@ test "a started step's best yield never falls, even to the course's" {
     == if best_yield < 600 { "" } else { "a started step's best yield never falls" }
 }
 
+test "a started run's minimum never rises, even to the course's" {
+  var book = anns_notebook()
+  minimum = each(799, 801)
+  book.started[1].latest.targets = Targets { minimum, best_yield: 500 }
+  expect broken_by("ann", :student, book, it => { it.started[1].latest.targets = second })
+    == if minimum > 800 { "" } else { "a started run's minimum never rises" }
+}
+
 test "a weighing that has been drawn on never changes" {
   expect broken_by_staff(book => { book.started[0].latest.figures.recovered = 900 })
     .contains("drawn on")
