@@ -17,6 +17,7 @@
 10. Only its own student can cancel a run, and never one that has been confirmed, even if it has been sent back or corrected since.
 11. Cancelling never changes a student's marks or their confirmed product.
 12. A decision only ever lands on the run that its dialog was opened for.
+13. A run's minimum never rises above the one that it started under. One that an older release has already raised stays as it is.
 
 | Who | May see | May do |
 |-|-|-|
@@ -77,7 +78,7 @@
 - Only a student who is short can ask for a top-up, one request at a time, for anything from the shortfall up to the step's minimum.
 - A request can't be granted if the student is no longer short. While it waits, the weighing before it can't be sent back, and the step can't be started.
 - Staff can take back the latest top-up, which refunds its marks, until its step has been started.
-- A weighing keeps the minimum and the best yield that it was last logged under, and a request keeps its price, if the instructor changes them later. A student who is finishing or correcting a step gets the lower of the two minimums, and the higher of the two best yields.
+- A run keeps its minimum and its best yield, and a request keeps its price, if the instructor changes them later. A student who is finishing or correcting a run gets the lower of its minimum and the course's, and the higher of the two best yields, however often they save. A lowered minimum becomes the run's own only if it's saved along with a higher best yield for each milligram, and otherwise they may just keep to what they used.
 - Once a notebook has had 200 changes within 24 hours, its student has to wait to make another. Staff never do.
 - A step's lab day is only a guide. Late work is accepted.
 - A student is enrolled at once when staff invite them, enable their account or give them that role. A student whose account is disabled, or who is made staff, leaves the class list and the queue. Their notebook is kept, and staff can open it from People.

@@ -229,6 +229,6 @@ test "so does one whose run an older release saved" with scenarios {
     })
 
     correct_run(gus, 0, 1_500, 900)
-    correct_run(gus, 0, 1_000, 1_333)
+    expect correct_run(gus, 0, 1_000, 1_333) succeeds
   })
 }

@@ -1,7 +1,7 @@
 // The words that the claims about a notebook are written in. They come from NOTES.md, and call none
 // of the notebook's methods, so that a mistake in one of those can't get into its own claim.
 import ../share/amounts { Targets }
-import ./notebook { Figures, Notebook }
+import ./notebook { Figures, Notebook, Weighing }
 
 // Whether this step's latest run is confirmed.
 pub spec fn is_confirmed(book: Notebook, step: Int) -> Bool {
@@ -84,10 +84,15 @@ pub spec fn is_within_best_yield(figures: Figures, targets: Targets) -> Bool {
   (figures.recovered else 0) * targets.minimum <= figures.used * targets.best_yield
 }
 
+pub spec fn own_minimum(weighing: Weighing) -> Int {
+  kept = weighing.kept_minimum else return weighing.targets.minimum
+  min(kept, weighing.targets.minimum)
+}
+
 // Whether a run that's under way allowed these figures when it was last logged.
 pub spec fn was_promised(book: Notebook, step: Int, figures: Figures) -> Bool {
   is_open(book, step)
-    and book.started[step].latest.targets.minimum <= figures.used <= left(book, step)
+    and own_minimum(book.started[step].latest) <= figures.used <= left(book, step)
     and is_within_best_yield(figures, book.started[step].latest.targets)
 }
 
@@ -122,7 +127,7 @@ pub spec fn may_log(book: Notebook, step: Int, figures: Figures, planned: Target
   }
 
   earlier = book.started[step].latest
-  (is_enough or figures.used >= earlier.targets.minimum or figures.used >= earlier.figures.used)
+  (is_enough or figures.used >= own_minimum(earlier) or figures.used >= earlier.figures.used)
     and (is_possible or is_within_best_yield(figures, earlier.targets))
 }
 

@@ -21,13 +21,22 @@ pub type Review = unconfirmed | confirmed | sent_back(reason: Reason)
 
 // `targets` are the step's at the time, since the instructor may change them later.
 // `cancels_before` is the notebook's count when the run was started, which tells it from any
-// cancelled run whose place it took.
+// cancelled run whose place it took. `kept_minimum` is the run's minimum before its last
+// correction, which may have taken on a higher one for the sake of a higher best yield.
 pub data Weighing {
   figures: Figures,
   targets: Targets,
   logged_at: Moment,
   review: Review,
   cancels_before: Size = 0,
+  kept_minimum: Portion? = none,
+}
+
+// The lowest minimum of any targets that the run has had.
+pub fn Weighing.minimum(self) -> Portion {
+  claim result == ledger.own_minimum(self)
+
+  min(@targets.minimum, @kept_minimum else @targets.minimum)
 }
 
 // A step's weighings, one for each time that it has been run. Only the latest can still change.
@@ -159,7 +168,7 @@ pub fn Notebook.limits_for(self, step: Size, planned: Targets) -> Limits {
   kept = weighing.targets
   gives_more = planned.best_yield * kept.minimum > kept.best_yield * planned.minimum
   Limits {
-    least: min(planned.minimum, min(kept.minimum, weighing.figures.used)),
+    least: min(planned.minimum, min(weighing.minimum(), weighing.figures.used)),
     targets: if gives_more { planned } else { kept },
   }
 }
@@ -170,10 +179,22 @@ pub fn Notebook.log(edit self, step: Size, figures: Figures, planned: Targets, n
   claim if succeeds and ledger.uses_nothing_twice(old self) { ledger.uses_nothing_twice(self) }
   claim if succeeds {
     (was, targets) = ((old self).started.get(step)?.latest, @started[step].latest.targets)
-    cancels_before = was?.cancels_before else @cancels
-    @started[step].latest
-        == Weighing { figures, targets, logged_at: now, review: :unconfirmed, cancels_before }
+    Weighing { logged_at, review, cancels_before, .. } = @started[step].latest
+    @started[step].latest.figures == figures
+      and logged_at == now
+      and review is :unconfirmed
+      and cancels_before == (was?.cancels_before else @cancels)
       and (targets == planned or was?.targets == targets)
+  }
+
+  // A run starts under the course's minimum, and its own never rises.
+  claim if succeeds {
+    minimum = ledger.own_minimum(@started[step].latest)
+    if (old self).started.get(step)?.latest is some(was) {
+      minimum == min(ledger.own_minimum(was), @started[step].latest.targets.minimum)
+    } else {
+      minimum == planned.minimum
+    }
   }
 
   // Nobody starts with less than the minimum, or recovers more than the chemistry allows.
@@ -193,10 +214,21 @@ pub fn Notebook.log(edit self, step: Size, figures: Figures, planned: Targets, n
     fail calls.invalid("Withdraw your top-up request first.")
   }
 
-  cancels_before = @started.get(step)?.latest.cancels_before else @cancels
-  weighing = Weighing { figures, targets, logged_at: now, review: :unconfirmed, cancels_before }
+  weighing = Weighing {
+    figures,
+    targets,
+    logged_at: now,
+    review: :unconfirmed,
+    cancels_before: @cancels,
+  }
+
   if step < @started.size {
-    @started[step].latest = weighing
+    edit latest = @started[step].latest
+    latest = Weighing {
+      ..weighing,
+      cancels_before: latest.cancels_before,
+      kept_minimum: latest.minimum(),
+    }
   } else {
     @started.push(Runs { latest: weighing })
   }

@@ -60,7 +60,7 @@ pub fn logs_within_targets(was: Notebook, now: Notebook, steps: [Step]) -> Bool 
     Weighing { figures, targets, .. } = now.started[step].latest
     (earlier, planned) = (same_run(was, now, step), steps.get(step)?.details.targets)
     is_enough = (planned is some(asked) and figures.used >= asked.minimum)
-      or (earlier is some(kept) and figures.used >= min(kept.targets.minimum, kept.figures.used))
+      or (earlier is some(kept) and figures.used >= min(minimum_of(kept), kept.figures.used))
     is_valid = (planned == targets or earlier?.targets == targets)
       and is_enough
       and (figures.recovered else 0) * targets.minimum <= figures.used * targets.best_yield
@@ -83,14 +83,15 @@ pub fn keeps_its_minimums(was: Notebook, now: Notebook) -> Bool {
   every step in 0..now.started.size {
     later = now.started[step].latest
     match same_run(was, now, step) {
-      some(earlier) => minimum_of(later) == minimum_of(earlier)
-        or minimum_of(later) == min(minimum_of(earlier), later.targets.minimum)
+      some(earlier) => minimum_of(later) == min(minimum_of(earlier), later.targets.minimum)
       none => minimum_of(later) == later.targets.minimum
     }
   }
 }
 
-fn minimum_of(weighing: Weighing) -> Int { weighing.targets.minimum }
+fn minimum_of(weighing: Weighing) -> Int {
+  min(weighing.targets.minimum, weighing.kept_minimum else weighing.targets.minimum)
+}
 
 // The step and the position of the last run that was started, if a change has removed it.
 pub fn cancelled_run(was: Notebook, now: Notebook) -> (Int, Int)? {

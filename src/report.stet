@@ -19,6 +19,7 @@ pub type Stage =
 pub data Work {
   weighing: Weighing,
   flow: Flow,
+  minimum: Int,
   best: Int,
   recovery: Int,
   is_locked: Bool,
@@ -227,6 +228,7 @@ fn work_on(
   Work {
     weighing,
     flow,
+    minimum: weighing.minimum(),
     best,
     recovery: percent(flow.product.total, best),
     is_locked: lock is not none,

@@ -167,6 +167,14 @@ test "a started run's minimum never rises, even to the course's" {
   book.started[1].latest.targets = Targets { minimum, best_yield: 500 }
   expect broken_by("ann", :student, book, it => { it.started[1].latest.targets = second })
     == if minimum > 800 { "" } else { "a started run's minimum never rises" }
+
+  // It may take the course's best yield and keep its own minimum, but not make one up.
+  kept_minimum = each(798, 799)
+  broken = broken_by("ann", :student, book, it => {
+    it.started[1].latest = Weighing { ..it.started[1].latest, targets: second, kept_minimum }
+  })
+
+  expect (broken == "") == (kept_minimum == minimum)
 }
 
 test "a weighing that has been drawn on never changes" {

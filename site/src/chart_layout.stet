@@ -68,12 +68,12 @@ pub fn lay_out(report: Report, width: Int) -> Chart {
 
 fn column_for(step: StepReport, width: Int, bar_width: Int) -> Column {
   middle = left + (step.link.number - 1) * width + width / 2
-  targets = step.runs.first()?.weighing.targets else step.link.details.targets
+  targets = step.link.details.targets
   Column {
     link: step.link,
     in_x: middle - bar_width / 4 - bar_width,
     out_x: middle + bar_width / 4,
-    minimum: targets.minimum,
+    minimum: step.runs.first()?.minimum else targets.minimum,
     best: if step.runs.is_empty() { targets.best_yield } else { step.runs.sum(work => work.best) },
   }
 }

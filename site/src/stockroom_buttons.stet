@@ -39,7 +39,10 @@ pub view RequestButtons(name: Str, slip: Slip) {
       on.close={@declining = none}
       on.give={
         // allow(unchecked-edit): `opened` is just what the dialog shows, and no refresh changes it.
-        await Server.stockroom.decline(if is_too_late { Seen.of(opened) } else { @decision.seen }, value)
+        await Server.stockroom.decline(
+          if is_too_late { Seen.of(opened) } else { @decision.seen },
+          value,
+        )
       }
     />
   }
