@@ -1,8 +1,15 @@
 // Whether the queue fits its window. These need a layout, so they run in Chromium.
+import calls { Edit, Seen }
 import test_tabs { BrowserTab, css }
-import server/scenarios
+import server/scenarios { wait }
+import ../share/plan { Details }
 import ./account { signed_in }
+import ./bench { Wanted }
+import ./course { chain, replan, step }
 import ./main { play }
+import ./notebook { Figures }
+import ./people { invited }
+import ./review { Lab, complete, open_lab }
 import ./sample
 
 // The widths at which a button is past the edge of the window, or anything scrolls sideways.
@@ -21,5 +28,40 @@ test "the sample class's buttons are in view on a phone and a tablet" with scena
     tab = instructor.open_tab("/")
     expect tab.count(css("td button")) == 10
     expect widths_that_hide_a_button(tab, [360, 768, 820, 900, 1_024]) == []
+  })
+}
+
+// Its names, titles and notes are as long as they can be, and its amounts as large.
+fn lab_with_widest_rows(word: Str) -> Lab {
+  lab = open_lab()
+  (title, most) = (word.repeat(60).first_bytes(60), 1_000_000)
+  for number in 1..=2 {
+    replan(lab.instructor, number, details => {
+      details = Details { ..step(title, title, most, most, 100), runs_allowed: 2 }
+    })
+  }
+
+  (name, note) = (word.repeat(100).first_bytes(100), word.repeat(300).first_bytes(300))
+  (bo, bo_id) = invited("bo")
+  links = chain(bo)
+  bo.send(Server.bench.start_step(links[0].id, Figures { used: most, recovered: most, note }))
+  complete(lab, 1, most, 0)
+  wanted = Wanted { amount: most, note }
+  lab.ann.send(Server.bench.ask_for_top_up(links[0].id, 1, Seen.of(links[0].details.price), wanted))
+  _ = lab.tom.send(Server.people.rename(bo_id, Edit.of("bo", name)))
+  _ = lab.tom.send(Server.people.rename(lab.ann_id, Edit.of("ann", name)))
+  wait(55m)
+  lab
+}
+
+test "every button is in view at any width, whatever is in the rows" with scenarios, test_tabs {
+  set_time_limit(5m)
+  play(() => {
+    tab = lab_with_widest_rows(each("W", "Wide words ")).tom.open_tab("/")
+    expect tab.count(css("td button")) == 4
+
+    // A table is at its tightest just past a width at which the layout changes.
+    widths = List.filled_by(32, at => 369 + at * 32) + [360, 769, 1_025, 1_920]
+    expect widths_that_hide_a_button(tab, widths) == []
   })
 }
