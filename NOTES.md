@@ -80,6 +80,7 @@
 - Staff can take back the latest top-up, which refunds its marks, until its step has been started.
 - A run keeps its minimum and its best yield, and a request keeps its price, if the instructor changes them later. A student who is finishing or correcting a run gets the lower of its minimum and the course's, and the higher of the two best yields, however often they save. A lowered minimum becomes the run's own only if it's saved along with a higher best yield for each milligram, and otherwise they may just keep to what they used.
 - Once a notebook has had 200 changes within 24 hours, its student has to wait to make another. Staff never do.
+- Every button in the queue is in view without scrolling sideways, at any width from 360 pixels.
 - A step's lab day is only a guide. Late work is accepted.
 - A student is enrolled at once when staff invite them, enable their account or give them that role. A student whose account is disabled, or who is made staff, leaves the class list and the queue. Their notebook is kept, and staff can open it from People.
 - Staff can correct a name. Students can't change their own.

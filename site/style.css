@@ -60,6 +60,16 @@ fieldset[name=code] { display: contents }
 .buttons { --gap: 0.5rem }
 td.decision { width: 1% }
 td.decision .buttons { flex-wrap: nowrap }
+/* The queue's words give way, so that its buttons stay in view. Up to 48rem its rows are cards. */
+.queue td.wrap { overflow-wrap: anywhere }
+@media (48rem < width < 64rem) {
+  .queue :is(th, td) + :is(th, td) { padding-inline: 0.5rem 0 }
+  .queue tr > :is(th, td):last-child { padding-inline-start: 1rem }
+  .queue td.wrap { min-width: 6rem }
+  .queue .avatar { display: none }
+  .queue time { white-space: normal }
+  .queue td.decision .buttons { flex-direction: column; align-items: stretch; padding-block: 0.25rem }
+}
 td dialog { white-space: normal; text-align: start }
 
 /* Where a student stands, beside what they can do next */

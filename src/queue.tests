@@ -61,7 +61,7 @@ test "every button is in view at any width, whatever is in the rows" with scenar
     expect tab.count(css("td button")) == 4
 
     // A table is at its tightest just past a width at which the layout changes.
-    widths = List.filled_by(32, at => 369 + at * 32) + [360, 769, 1_025, 1_920]
+    widths = List.filled_by(32, at => 369 + at * 32) + [360, 769, 1_024, 1_920]
     expect widths_that_hide_a_button(tab, widths) == []
   })
 }

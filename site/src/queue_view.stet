@@ -53,7 +53,7 @@ view Newcomers() {
 view Weighings(rows: List<WaitingWeighing>) {
   var query = Query {}
   live columns = [
-    data_table.column("name", "Student"),
+    data_table.column("name", "Student", cell_class: "wrap"),
     data_table.column("step", "Step", cell_class: "wrap"),
     data_table.column("logged_at", "Logged"),
     data_table.column("used", "Used"),
@@ -69,7 +69,7 @@ view Weighings(rows: List<WaitingWeighing>) {
     on.query: @query = value,
   )
 
-  <data_table.Table table={@table} label="Weighings to confirm" class="weighings">
+  <data_table.Table table={@table} label="Weighings to confirm" class="queue weighings">
     view cell(row, field) {
       match field {
         "name" => <StudentLink id={row.entry.student_id} name={row.name}/>
@@ -87,7 +87,7 @@ view Weighings(rows: List<WaitingWeighing>) {
 view Requests(rows: List<WaitingRequest>) {
   var query = Query {}
   live columns = [
-    data_table.column("name", "Student"),
+    data_table.column("name", "Student", cell_class: "wrap"),
     data_table.column("material", "Material", cell_class: "wrap"),
     data_table.column("asked_at", "Asked"),
     data_table.column("shortfall", "Short by"),
@@ -103,7 +103,7 @@ view Requests(rows: List<WaitingRequest>) {
     on.query: @query = value,
   )
 
-  <data_table.Table table={@table} label="Top-up requests" class="requests">
+  <data_table.Table table={@table} label="Top-up requests" class="queue requests">
     view cell(row, field) {
       match field {
         "name" => <StudentLink id={row.slip.student_id} name={row.name}/>
