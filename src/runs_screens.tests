@@ -1,8 +1,12 @@
 // What a student sees of running a step again, read back against figures worked out by hand.
 import test_tabs { BrowserTab, css }
 import server/scenarios { becomes_true }
+import ../share/plan { Details, max_steps }
+import ./account { signed_in }
+import ./course { step }
 import ./main { play }
-import ./review { report_of }
+import ./people { invited }
+import ./review { Lab, complete, report_of }
 import ./runs {
   allow_runs, confirm_latest, lab_after_one_run, lab_with_ann_finished, lab_with_two_pools,
   weigh_again,
@@ -186,5 +190,33 @@ test "the chart fades a step's product while it has an unconfirmed run in it"
     tab = lab.ann.open_tab("/")
     expect tab.texts(css(".chart .amount")) == ["2,000", if is_weighed { "1,300" } else { "600" }]
     expect tab.count(css(".bar.unsettled")) == if is_weighed { 1 } else { 0 }
+  })
+}
+
+// The course has as many steps and runs as it can. In all of them, Ann's 300 mg has given 300 mg.
+fn lab_after_every_run() -> Lab {
+  (instructor, (ann, ann_id)) = (signed_in("admin"), invited("ann"))
+  lab = Lab { instructor, tom: invited("tom", :assistant).0, ann, ann_id }
+  details = Details { ..step("Coupling", "amide", 100, 100, 1), runs_allowed: 3 }
+  for number in 1..=max_steps {
+    lab.instructor.send(Server.course.add_step(details))
+    complete(lab, number, 300, 300)
+    for run in 1..3 {
+      weigh_again(lab, number, 300, 300, run: run)
+      confirm_latest(lab, number)
+    }
+  }
+
+  lab
+}
+
+test "the table has all 60 runs of the longest course" with scenarios, test_tabs {
+  set_time_limit(5m)
+  play(() => {
+    lab = lab_after_every_run()
+    for tab in [lab.ann.open_tab("/"), lab.tom.open_tab("/students/{lab.ann_id}")] {
+      rows = tab.texts(css(".steps td:first-child"))
+      expect rows.size == 60 and rows.last() == "20. Coupling, run 3"
+    }
   })
 }
