@@ -210,7 +210,7 @@ fn lab_after_every_run() -> Lab {
   lab
 }
 
-test "the table has all 60 runs of the longest course" with scenarios, test_tabs {
+test "the tables have every run and step of the longest course" with scenarios, test_tabs {
   set_time_limit(5m)
   play(() => {
     lab = lab_after_every_run()
@@ -218,5 +218,8 @@ test "the table has all 60 runs of the longest course" with scenarios, test_tabs
       rows = tab.texts(css(".steps td:first-child"))
       expect rows.size == 60 and rows.last() == "20. Coupling, run 3"
     }
+
+    // The class's table of steps has no footer either, so it has to fit on its first page.
+    expect lab.tom.open_tab("/class").count(css(".steps td:first-child")) == max_steps
   })
 }

@@ -1,5 +1,6 @@
 // Small things that several screens draw.
 import avatar { Avatar }
+import extra/data_table { Query }
 import ../../share/plan { for_later_run }
 import ../../src/notebook { TopUp }
 import ../../src/report { Stage }
@@ -13,6 +14,11 @@ pub view WithNote(text: Str, note: Str) {
     {text}
     if not note.is_blank() { <small class="note">"“{note}”"</small> }
   </div>
+}
+
+// A table otherwise has pages of 25 rows, even if it has no footer to turn them with.
+pub fn on_one_page(query: Query, row_count: Int) -> Query {
+  query.with_page_size(max(1, row_count))
 }
 
 pub fn purpose_of(top_up: TopUp) -> Text { for_later_run(top_up.step, top_up.run) }

@@ -4,7 +4,7 @@ import widgets/relative_time { RelativeTime }
 import ../../share/amounts { mg }
 import ../../src/people
 import ../../src/queue { Queue, WaitingRequest, WaitingWeighing }
-import ./parts { StudentLink, WithNote }
+import ./parts { StudentLink, WithNote, on_one_page }
 import ./review_buttons { ReviewButtons }
 import ./stockroom_buttons { RequestButtons }
 
@@ -50,6 +50,7 @@ view Newcomers() {
   }
 }
 
+// Each table has one page, since a row that moved to another would take its open dialog with it.
 view Weighings(rows: List<WaitingWeighing>) {
   var query = Query {}
   live columns = [
@@ -117,6 +118,3 @@ view Requests(rows: List<WaitingRequest>) {
     }
   </data_table.Table>
 }
-
-// A row that moved to another page would take its open dialog with it.
-fn on_one_page(query: Query, row_count: Int) -> Query { query.with_page_size(max(1, row_count)) }

@@ -1,11 +1,11 @@
 // The figures of each run that a student has started.
 import fields
 import icons { Icon }
-import extra/data_table
+import extra/data_table { Query }
 import ../../share/amounts { Marks, mg }
 import ../../share/plan { run_suffix }
 import ../../src/report { StepReport, Work }
-import ./parts { WithNote }
+import ./parts { WithNote, on_one_page }
 
 table Status  | label: Str     | tone: Literal {
   at_bench    | "At the bench" | "primary"
@@ -69,7 +69,9 @@ pub view StepTable(steps: [StepReport]) {
     data_table.column("own", "Own yield", sortable: false),
     data_table.column("status", "Status", sortable: false, cell_class: "card-top"),
   ]
-  live table = data_table.table(steps.flat_map(rows_for), row => row.step, @columns)
+  live rows = steps.flat_map(rows_for)
+  live table =
+    data_table.table(@rows, row => row.step, @columns, query: on_one_page(Query {}, @rows.size))
 
   <data_table.Table
     table={@table}
