@@ -20,7 +20,7 @@ All of this is about what's logged. It takes each confirmed weighing as true, ea
 **Proved of every change that the server saves,** and checked again on each write (src/state.stet):
 - Nothing is used twice. A step's runs together never use more than the confirmed product of the step before, plus the top-ups granted for those runs. Step 1 draws on the issue, which is the free material that a student starts with.
 - A step or a run isn't started until the one before it is confirmed, or with less than its minimum.
-- A run's minimum never rises above the one that it started under, however often it's saved.
+- A run starts with its step's minimum, and that never rises, however often it's saved.
 - Nobody logs more than the best possible yield. If the instructor lowers that, a run that's under way keeps the higher one.
 - A run can't change once a later run or step has been started, even one that was cancelled. After a cancel this goes by the history's lines for the confirmation and the cancel, and holds while the run is confirmed, so that one which an older release sent back can be finished. Nor can a confirmed run change while the next run or step has a request or a top-up.
 - Another run is started or topped up only if the step allows that many, or that run already has a top-up. It isn't started while a request waits, or while the next step has a top-up.
@@ -53,7 +53,7 @@ The rules on notebooks and histories leave out adding or removing a sample stude
 
 **Checked on each write, and tested:** only staff set someone else's name, and only an instructor adds or removes a sample student, who has no account.
 
-**Only tested:** every screen, the chart, the forecasts, the limits that a form shows, when the button to cancel is offered, that a dialog keeps to its run, that a refusal says when a run was cancelled, each run's percentage and cost, the class's totals, the spreadsheet, accounts, and what happens with stale screens, simultaneous calls, lost replies and crashes. The access test notes that it can't try a leaver's ids, so a scene beside it does that.
+**Only tested:** every screen, the chart, the forecasts, the limits that a form shows, which weighings are shown as locked, when the button to cancel is offered, that a dialog keeps to its run, that a refusal says when a run was cancelled, each run's percentage and cost, the class's totals, the spreadsheet, accounts, and what happens with stale screens, simultaneous calls, lost replies and crashes. The access test notes that it can't try a leaver's ids, so a scene beside it does that.
 
 ## Reading the code
 Start with src/notebook.stet and src/own_yield.stet, which are the lab's bookkeeping. src/ledger.stet has the words that their claims use. src/state.stet and src/notebook_rules.stet hold every change to the rules, and src/access.stet says who may see and do what. Most other files in src/ export what the screens in site/src/ call. share/ has what both sides use.

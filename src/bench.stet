@@ -87,6 +87,7 @@ export mutation correct(
   book = access.own_notebook(db, user, tx)
   step = course.position_of(db, step_id)
   figures = change.over(book.weighing_to_change(step, run).figures)
+  review.check_is_unlocked(db, user, user.id, book, step)
   log(edit db, tx, book, step, run, figures)
   figures
 }

@@ -63,6 +63,8 @@ test "a cancelled run locks the run before it, and a cancelled step keeps its pl
     weigh_again(lab, 1, 1_000, none)
     cancel_latest(lab, 1)
     expect send_back_latest(lab, 1) fails e and e.message == run_again
+    expect correct_run(lab, 0, 1_000, 500) fails e and e.message == run_again
+    expect cancel_latest(lab, 1) fails e and e.message.contains("has been confirmed")
     expect lab.ann.open_tab("/").count(css(".badge[data-tip^='A later run']")) == 1
 
     weigh(lab.ann, 2, 900, none)

@@ -38,7 +38,13 @@ export mutation send_back(
   reason: Reason,
 ) {
   Entry { student_id, step, run, .. } = seen.value
-  var book = notebook_as_seen(db, user, tx, seen)
+  var book = access.notebook_to_review(db, user, tx, student_id)
+  check_is_not_cancelled(db, user, book, seen.value)
+  weighing = book.weighing_to_change(step, run)
+
+  // Being told only that it has changed would have them try again, so a lock is named first.
+  check_is_unlocked(db, user, student_id, book, step)
+  seen.check_unchanged(Entry { student_id, step, run, weighing })
   book.send_back(step, reason)
   db.save(tx, student_id, book, step, run, :sent_back(reason))
 }
@@ -57,18 +63,28 @@ fn notebook_as_seen(db: State, user: User, tx: Tx, seen: Seen<Entry>) -> Noteboo
   book
 }
 
-// Refuses a decision on a run that has been cancelled, locked or changed.
 pub fn check_is_as_seen(db: State, user: User, book: Notebook, seen: Seen<Entry>) {
-  Entry { student_id, step, run, weighing } = seen.value
+  Entry { student_id, step, run, .. } = seen.value
+  check_is_not_cancelled(db, user, book, seen.value)
+  seen.check_unchanged(Entry {
+    student_id,
+    step,
+    run,
+    weighing: book.weighing_to_change(step, run),
+  })
+}
+
+fn check_is_not_cancelled(db: State, user: User, book: Notebook, entry: Entry) {
+  Entry { step, run, weighing, .. } = entry
   is_latest =
     book.started.get(step) is some(runs) and runs.earlier.size == run and runs.latest == weighing
-  if not is_latest and history.was_cancelled(db, user, seen.value) {
+  if not is_latest and history.was_cancelled(db, user, entry) {
     fail calls.invalid("That run has since been cancelled.")
   }
+}
 
-  // Being told only that it has changed would have them try again, so a lock is named first.
-  current = book.weighing_to_change(step, run)
+// Refuses a change to a step's latest run if a later one was started, even one that was cancelled.
+pub fn check_is_unlocked(db: State, user: User, student_id: Str, book: Notebook, step: Size) {
   book.check_is_unlocked(step)
   if history.lock_left_by_cancel(db, user, student_id, book) is some(lock) { fail lock.refusal() }
-  seen.check_unchanged(Entry { student_id, step, run, weighing: current })
 }
