@@ -7,8 +7,9 @@ import ./locking { old_end, old_lab_of, old_log, play_on_old_store }
 import ./main { play }
 import ./notebooks
 import ./people { invited }
-import ./review { complete, entry, open_lab }
-import ./runs { confirm_latest, correct_run, send_back_latest }
+import ./review { Lab, complete, entry, open_lab }
+import ./runs { confirm_latest, correct_run, send_back_latest, set_issue }
+import ./cancelling { cancel_latest }
 
 // Starts the step that has this number.
 pub fn weigh(student: TestClient, number: Int, used: Int, recovered: Milligrams?) {
@@ -230,5 +231,62 @@ test "so does one whose run an older release saved" with scenarios {
 
     correct_run(gus, 0, 1_500, 900)
     expect correct_run(gus, 0, 1_000, 1_333) succeeds
+  })
+}
+
+// Ann starts step 1 with 1,500 mg. She corrects that to 700 mg while the step has these targets,
+// and it then gets its own back.
+fn lab_after_saving_under(targets: Targets) -> Lab {
+  lab = open_lab()
+  weigh(lab.ann, 1, 1_500, none)
+  replan(lab.instructor, 1, details => { details.targets = targets })
+  correct_run(lab, 0, 700, none)
+  replan(lab.instructor, 1, details => {
+    details.targets = Targets { minimum: 1_000, best_yield: 1_200 }
+  })
+
+  lab
+}
+
+test "a minimum that was lowered for a while lets a student keep just to what they used"
+    with scenarios, test_tabs {
+  play(() => {
+    lab = lab_after_saving_under(Targets { minimum: 600, best_yield: 600 })
+    tab = lab.ann.open_tab("/")
+    expect tab.is_visible("From 700 mg to 2,000 mg.")
+    expect tab.count(css(".minimum[aria-label='Step 1 needs at least 1,000 mg']")) == 1
+    expect correct_run(lab, 0, 699, none) fails e
+      and e.message == "This step needs at least 700 mg."
+    expect correct_run(lab, 0, 700, 841) fails e and e.message.contains("at most 840 mg")
+    correct_run(lab, 0, 700, 840)
+  })
+}
+
+test "a lowered minimum becomes a run's own if it's saved with a higher best yield"
+    with scenarios, test_tabs {
+  play(() => {
+    lab = lab_after_saving_under(Targets { minimum: 600, best_yield: 900 })
+    tab = lab.ann.open_tab("/")
+    expect tab.is_visible("From 600 mg to 2,000 mg.")
+    expect tab.count(css(".minimum[aria-label='Step 1 needs at least 600 mg']")) == 1
+    expect correct_run(lab, 0, 599, none) fails e
+      and e.message == "This step needs at least 600 mg."
+    expect correct_run(lab, 0, 600, 901) fails e and e.message.contains("at most 900 mg")
+    correct_run(lab, 0, 600, 900)
+  })
+}
+
+test "an issue that's lowered again stays raised only for a notebook that changed meanwhile"
+    with scenarios, test_tabs {
+  play(() => {
+    (lab, (hal, _)) = (open_lab(), invited("hal"))
+    set_issue(lab, 3_000)
+    expect hal.open_tab("/").is_visible("From 1,000 mg to 3,000 mg.")
+    weigh(lab.ann, 1, 1_000, none)
+    cancel_latest(lab, 1)
+
+    set_issue(lab, 2_000)
+    expect weigh(hal, 1, 2_001, none) fails e and e.message == "You only have 2,000 mg to use."
+    weigh(lab.ann, 1, 3_000, none)
   })
 }

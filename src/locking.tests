@@ -9,18 +9,19 @@ import ./cancelling { cancel_latest }
 import ./course { chain, step }
 import ./main { play, play_on }
 import ./people { id_of }
-import ./review { Lab, entry }
+import ./review { Lab, complete, entry, open_lab }
 import ./runs {
-  anns_report, complete_again, confirm_latest, correct_run, lab_after_one_run, send_back_latest,
-  weigh_again,
+  allow_runs, set_issue, anns_report, complete_again, confirm_latest, correct_run,
+  lab_after_one_run, send_back_latest, weigh_again,
 }
+import ./class
 
 pub const drawn_on = "Step 2 has drawn on this weighing, so it can't change."
 pub const run_again = "Run 2 has been started, so this weighing can't change."
 const reached = "Students have reached step 2, so it has to stay where it is."
 
 pub fn remove_step(lab: Lab, number: Int) {
-  link = copy chain(lab.ann)[number - 1]
+  link = copy chain(lab.instructor)[number - 1]
   lab.instructor.send(Server.course.remove_step(link.id, Seen.of(link.details)))
 }
 
@@ -146,5 +147,53 @@ test "a course still opens whose cancelled step has already been removed"
     expect tab.count(css("[aria-label^='Remove']")) == 0 and anns_report(cy).stage is :finished
     cy.instructor.send(Server.course.add_step(step("Hydrolysis", "acid", 300, 360, 2)))
     weigh(cy.ann, 3, 300, none)
+  })
+}
+
+test "the first cancel after a run names its lock" with scenarios, test_tabs {
+  play(() => {
+    lab = lab_after_one_run(1_000, 900)
+    weigh_again(lab, 1, 1_000, none)
+    cancel_latest(lab, 1)
+    weigh(lab.ann, 2, 800, none)
+    cancel_latest(lab, 2)
+    expect send_back_latest(lab, 1) fails e and e.message == run_again
+
+    tom = lab.tom.open_tab("/students/{lab.ann_id}")
+    expect tom.texts(css(".decisions p"))
+      == ["It's locked, since a later run or step was started and then cancelled."]
+    expect tom.attribute(css(".steps .badge"), "data-tip")
+      == "A later run has locked this, so it can't change."
+  })
+}
+
+test "a cancelled third run locks the second, but not the one that takes its place" with scenarios {
+  play(() => {
+    lab = open_lab()
+    set_issue(lab, 3_000)
+    allow_runs(lab, 1, 3)
+    complete(lab, 1, 1_000, 500)
+    complete_again(lab, 1, 1_000, 400)
+    weigh_again(lab, 1, 1_000, none, run: 2)
+    cancel_latest(lab, 1)
+    expect send_back_latest(lab, 1) fails e
+      and e.message == "Run 3 has been started, so this weighing can't change."
+
+    weigh_again(lab, 1, 1_000, 300, run: 2)
+    confirm_latest(lab, 1)
+    expect anns_report(lab).steps[1].available == 1_200
+    send_back_latest(lab, 1)
+    expect anns_report(lab).product?.total == 900
+  })
+}
+
+test "a cancelled step keeps its place after its student has left the class" with scenarios {
+  play(() => {
+    lab = lab_after_one_run(1_000, 900)
+    weigh(lab.ann, 2, 800, none)
+    cancel_latest(lab, 2)
+    lab.tom.send(Server.people.set_disabled(lab.ann_id, true))
+    expect lab.tom.send(Server.class.overview()).students.is_empty()
+    expect remove_step(lab, 2) fails e and e.message == reached
   })
 }

@@ -7,7 +7,8 @@ import ./notebook { Figures }
 import ./notebooks
 import ./people { invited }
 import ./report { Report }
-import ./stockroom { lab_with_ann_short, top_up }
+import ./runs { confirm_latest, correct_run, send_back_latest }
+import ./stockroom { ask, lab_with_ann_short, top_up }
 
 // The people in most scenes. Ann is a student, and Tom is an assistant.
 pub data Lab { instructor: TestClient, tom: TestClient, ann: TestClient, ann_id: Text }
@@ -119,5 +120,23 @@ test "a reason for one step isn't sent back with the next unawares" with scenari
     expect report_of(lab.ann, lab.ann_id).stage is :at_bench
     expect tab.has_text(css("dialog"), "Step 2 has drawn on this weighing")
     expect tab.has_text(css("dialog"), "In step 1, 1,500 mg gave 900 mg.")
+  })
+}
+
+test "a decision that has been made already is refused, and adds nothing to the history"
+    with scenarios {
+  play(() => {
+    lab = open_lab()
+    weigh(lab.ann, 1, 1_000, 900)
+    send_back_latest(lab, 1)
+    expect send_back_latest(lab, 1) fails e
+      and e.message == "That weighing has already been sent back."
+    expect ask(lab.ann, 1, 100) fails e and e.message == "You've already started this step."
+
+    correct_run(lab, 0, 1_000, 850)
+    confirm_latest(lab, 1)
+    expect confirm_latest(lab, 1) fails e
+      and e.message == "That weighing has already been confirmed."
+    expect lab.tom.send(Server.history.of_student(lab.ann_id)).size == 4
   })
 }

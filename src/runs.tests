@@ -18,6 +18,14 @@ pub fn allow_runs(lab: Lab, number: Int, runs: RunsAllowed) {
   replan(lab.instructor, number, details => { details.runs_allowed = runs })
 }
 
+pub fn set_issue(lab: Lab, issued: Int) {
+  settings = lab.instructor.send(Server.course.outline()).settings
+  _ = lab.instructor.send(Server.course.set_settings(Edit.of(settings, Settings {
+    ..settings,
+    issued,
+  })))
+}
+
 // Ann has had her first run of step 1 confirmed.
 pub fn lab_after_one_run(used: Int, recovered: Int) -> Lab {
   lab = open_lab()
@@ -45,7 +53,7 @@ pub fn send_back_latest(lab: Lab, number: Int) {
 }
 
 // Ann changes the figures of the latest run of step 1, in a call that names this run.
-pub fn correct_run(lab: Lab, run: Size, used: Int, recovered: Int) {
+pub fn correct_run(lab: Lab, run: Size, used: Int, recovered: Milligrams?) {
   saved = entry(lab.ann, lab.ann_id, 1).value.weighing.figures
   change = Edit.of(saved, Figures { used, recovered })
   _ = lab.ann.send(Server.bench.correct(chain(lab.ann)[0].id, run, change))
@@ -189,9 +197,7 @@ test "a second run is corrected and sent back like a first, but gets no raised i
   play(() => {
     lab = lab_after_one_run(1_000, 600)
     weigh_again(lab, 1, 1_000, none)
-    settings = lab.instructor.send(Server.course.outline()).settings
-    raising = Edit.of(settings, Settings { ..settings, issued: 3_000 })
-    _ = lab.instructor.send(Server.course.set_settings(raising))
+    set_issue(lab, 3_000)
     expect correct_run(lab, 1, 1_001, 500) fails e and e.message == "You only have 1,000 mg to use."
 
     correct_run(lab, 1, 1_000, 500)

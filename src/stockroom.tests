@@ -4,6 +4,8 @@ import server/scenarios { TestClient, becomes_true }
 import ../share/plan { Details }
 import ./bench { Wanted, weigh }
 import ./course { chain, replan }
+import ./locking { remove_step }
+import ./runs { anns_report, lab_after_one_run }
 import ./main { play }
 import ./people { invited }
 import ./review { Lab, complete, entry, open_lab, report_of }
@@ -225,5 +227,29 @@ test "the request that has waited longest is first" with scenarios, test_tabs {
     tab = lab.tom.open_tab("/")
     expect tab.texts(css(".requests td a")) == ["bo", "ann"]
     expect tab.texts(css(".requests td:nth-child(3)"))[0] == "1 minute ago"
+  })
+}
+
+test "a top-up comes back only after a newer request is answered, and its step can then go"
+    with scenarios, test_tabs {
+  play(() => {
+    lab = lab_after_one_run(1_000, 600)
+    ask(lab.ann, 2, 200)
+    slip = anns_slip(lab)
+    lab.tom.send(Server.stockroom.grant(slip))
+    expect lab.tom.open_tab("/students/{lab.ann_id}")
+      .is_visible("The weighing before it can't be sent back while it's out.")
+
+    replan(lab.instructor, 2, details => { details.targets.minimum = 900 })
+    ask(lab.ann, 2, 100)
+    expect lab.tom.send(Server.stockroom.take_back(slip)) fails e
+      and e.message == "Answer their newer request first."
+    lab.tom.send(Server.stockroom.decline(anns_slip(lab), "No."))
+    expect anns_report(lab).marks_lost == 3
+
+    lab.tom.send(Server.stockroom.take_back(slip))
+    expect anns_report(lab).marks_lost == 0 and anns_report(lab).shortfall == 300
+    remove_step(lab, 2)
+    expect chain(lab.ann).map(link => link.details.title) == ["Acetylation", "Esterification"]
   })
 }
