@@ -8,7 +8,8 @@ import ./course { chain, replan, set_course, step }
 import ./notebook { Figures, with_product }
 import ./main { play }
 import ./people { id_of, invited }
-import ./review { Entry, complete, entry, open_lab }
+import ./entries { Entry }
+import ./review { complete, entry, open_lab }
 import ./stockroom { Slip, anns_slip, ask, lab_with_ann_short, top_up }
 import ./notebooks
 import ./sample

@@ -5,10 +5,11 @@ import ../share/amounts { Portion, Price, cost_of }
 import ../share/plan { Details }
 import ./access
 import ./course
+import ./entries { Entry }
 import ./history
 import ./ledger
 import ./notebook { Figures, Note, Notebook, TopUp }
-import ./review { Entry }
+import ./review
 import ./state { State }
 
 export mutation start_step(
@@ -123,7 +124,7 @@ export mutation cancel_run(user: User, edit db: State, edit tx: Tx, seen: Seen<E
 
   Entry { student_id, step, run, .. } = seen.value
   var book = access.notebook_to_cancel_in(db, user, tx, student_id)
-  review.check_is_as_seen(db, user, book, seen)
+  seen.check_unchanged(entries.as_it_stands(db, user, book, seen.value))
   if history.was_ever_confirmed(db, user, seen.value) {
     fail calls.invalid("A run that has been confirmed can't be cancelled.")
   }

@@ -2,9 +2,9 @@
 import server/backend { User }
 import ./access
 import ./account
+import ./entries { Entry }
 import ./event { Action }
 import ./notebook { Lock, Notebook }
-import ./review { Entry }
 import ./state { State }
 
 pub data Line { at: Moment, name: Text, step_number: Int, run: Size, action: Action }
@@ -46,14 +46,4 @@ pub fn lock_left_by_cancel(db: State, user: User, student_id: Str, book: Noteboo
   confirmed = try events.find_where(it => it.confirms(step, run))
   cancel = try events[confirmed..].first_where(it => it.cancels_later_than(step, run))
   if cancel.step == step { :later_run(cancel.run) } else { :later_step(cancel.step) }
-}
-
-// Whether the run was cancelled after this weighing was logged. Another may have its place by now.
-pub fn was_cancelled(db: State, user: User, entry: Entry) -> Bool {
-  Entry { student_id, step, run, weighing } = entry
-  events = access.read_history(db, user, student_id).filter(it => it.step == step and it.run == run)
-  logged = events.find_last_where(
-    it => it.at == weighing.logged_at and it.action == :logged(weighing.figures)
-  ) else return false
-  events[logged..].any(it => it.action is :cancelled)
 }

@@ -10,7 +10,8 @@ import ./main { play }
 import ./notebook { Figures, Review, TopUp }
 import ./people { invited }
 import ./report { Report }
-import ./review { Entry, Lab, complete, entry, open_lab, report_of }
+import ./entries { Entry }
+import ./review { Lab, complete, entry, open_lab, report_of }
 import ./runs { allow_runs, complete_again, weigh_again }
 import ./stockroom { Slip, anns_slip, ask, lab_with_ann_short, top_up }
 

@@ -1,10 +1,10 @@
 // What each kind of person sees first.
 import server/backend { User }
 import ./access
+import ./entries { Entry }
 import ./history
 import ./notebooks { Opened }
 import ./queue { Queue }
-import ./review { Entry }
 import ./state { State }
 
 pub type Home = waiting | student(opened: Opened, cancellable: Entry?) | staff(Queue)
@@ -18,9 +18,7 @@ export query screen(user: User, db: State) -> Home {
 
 // The run that the student is working on, unless it has ever been confirmed.
 fn cancellable_run(db: State, user: User, opened: Opened) -> Entry? {
-  Opened { student_id, report, .. } = opened
-  step = try report.steps.get(report.current)
-  work = try step.runs.last()
-  entry = Entry { student_id, step: report.current, run: step.current_run, weighing: work.weighing }
+  entry = try opened.latest
+  if entry.weighing.review is :confirmed { return none }
   if history.was_ever_confirmed(db, user, entry) { none } else { entry }
 }

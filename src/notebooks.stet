@@ -2,12 +2,14 @@
 import server/backend { User }
 import ./access
 import ./account
+import ./entries { Entry }
 import ./history
 import ./notebook { Lock, Notebook }
 import ./report { Report, report_on }
 import ./state { State }
 
-pub data Opened { student_id: Text, name: Text, course: Text, report: Report }
+// `latest` is the last run that was started.
+pub data Opened { student_id: Text, name: Text, course: Text, report: Report, latest: Entry? }
 
 export query of_student(user: User, db: State, student_id: Text) -> Opened {
   open(db, user, student_id)
@@ -27,10 +29,12 @@ pub fn open_all(db: State, user: User) -> List<Opened> {
 
 fn present(db: State, user: User, student_id: Str, book: Notebook, last_lock: Lock?) -> Opened {
   course = access.course(db, user)
+  report = report_on(book, course.chain(), last_lock: last_lock)
   Opened {
     student_id,
     name: account.name_of(db, student_id),
     course: course.settings.title,
-    report: report_on(book, course.chain(), last_lock: last_lock),
+    latest: entries.latest(student_id, report),
+    report,
   }
 }

@@ -3,8 +3,8 @@ import fields
 import server/backend { User }
 import ../share/amounts { Marks }
 import ../share/plan { for_later_run, run_suffix }
+import ./entries { Entry }
 import ./notebooks { Opened }
-import ./review { Entry }
 import ./state { State }
 import ./stockroom { Slip }
 
@@ -52,21 +52,17 @@ pub fn gather(db: State, user: User) -> Queue {
 fn waiting_weighing(opened: Opened) -> WaitingWeighing? {
   Opened { student_id, name, report, .. } = opened
   if report.stage is not :awaiting_confirmation { return none }
-  step = report.steps[report.current]
-  work = try step.runs.last()
+  entry = try entries.latest(student_id, report)
+  step = report.steps[entry.step]
+  work = step.runs[entry.run]
   WaitingWeighing {
     name,
-    step: step.link.label() + run_suffix(step.current_run),
+    step: step.link.label() + run_suffix(entry.run),
     used: work.flow.used.total,
     recovered: work.flow.product.total,
     recovery: work.recovery,
     logged_at: work.weighing.logged_at,
-    entry: Entry {
-      student_id,
-      step: report.current,
-      run: step.current_run,
-      weighing: work.weighing,
-    },
+    entry,
   }
 }
 

@@ -2,14 +2,12 @@
 import calls { Seen }
 import server/backend { Tx, User }
 import ./access
+import ./entries { Entry }
 import ./history
 import ./ledger
 import ./notebook { Notebook, Reason, Weighing }
 import ./roles
 import ./state { State }
-
-// A weighing as someone saw it when they decided. If it has changed since, they're told.
-pub data Entry { student_id: Text, step: Size, run: Size, weighing: Weighing }
 
 export mutation confirm(user: User, edit db: State, edit tx: Tx, seen: Seen<Entry>) {
   spec entry = seen.value
@@ -39,12 +37,11 @@ export mutation send_back(
 ) {
   Entry { student_id, step, run, .. } = seen.value
   var book = access.notebook_to_review(db, user, tx, student_id)
-  check_is_not_cancelled(db, user, book, seen.value)
-  weighing = book.weighing_to_change(step, run)
+  standing = entries.as_it_stands(db, user, book, seen.value)
 
   // Being told only that it has changed would have them try again, so a lock is named first.
   check_is_unlocked(db, user, student_id, book, step)
-  seen.check_unchanged(Entry { student_id, step, run, weighing })
+  seen.check_unchanged(standing)
   book.send_back(step, reason)
   db.save(tx, student_id, book, step, run, :sent_back(reason))
 }
@@ -59,28 +56,8 @@ fn notebook_as_seen(db: State, user: User, tx: Tx, seen: Seen<Entry>) -> Noteboo
   }
 
   book = access.notebook_to_review(db, user, tx, seen.value.student_id)
-  check_is_as_seen(db, user, book, seen)
+  seen.check_unchanged(entries.as_it_stands(db, user, book, seen.value))
   book
-}
-
-pub fn check_is_as_seen(db: State, user: User, book: Notebook, seen: Seen<Entry>) {
-  Entry { student_id, step, run, .. } = seen.value
-  check_is_not_cancelled(db, user, book, seen.value)
-  seen.check_unchanged(Entry {
-    student_id,
-    step,
-    run,
-    weighing: book.weighing_to_change(step, run),
-  })
-}
-
-fn check_is_not_cancelled(db: State, user: User, book: Notebook, entry: Entry) {
-  Entry { step, run, weighing, .. } = entry
-  is_latest =
-    book.started.get(step) is some(runs) and runs.earlier.size == run and runs.latest == weighing
-  if not is_latest and history.was_cancelled(db, user, entry) {
-    fail calls.invalid("That run has since been cancelled.")
-  }
 }
 
 // Refuses a change to a step's latest run if a later one was started, even one that was cancelled.

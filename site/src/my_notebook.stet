@@ -1,7 +1,7 @@
 // A student's own notebook, with the form for whatever they have to do next.
 import ../../src/notebooks { Opened }
 import ../../src/report { Report }
-import ../../src/review { Entry }
+import ../../src/entries { Entry }
 import ./notebook_view { NotebookView }
 import ./top_up_forms { TopUpForm, WaitingRequest }
 import ./weighing_forms { CancelRunButton, CorrectionForm, StartForm }

@@ -4,7 +4,8 @@ import icons { Icon }
 import widgets/dialog
 import ../../share/amounts { mg }
 import ../../share/plan { run_name }
-import ../../src/review { Entry }
+import ../../src/entries { Entry }
+import ../../src/review
 import ./forms { ReasonDialog }
 
 pub view ReviewButtons(name: Str, entry: Entry, is_locked: Bool = false) {

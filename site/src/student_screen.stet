@@ -3,7 +3,6 @@ import ../../share/amounts { marks, mg }
 import ../../share/plan { run_suffix }
 import ../../src/account
 import ../../src/notebooks { Opened }
-import ../../src/review { Entry }
 import ../../src/stockroom { Slip }
 import ./layout { Shell }
 import ./notebook_view { NotebookView }
@@ -26,11 +25,10 @@ view StudentScreen(id: Text) at "/students/{id}" in Shell {
   </NotebookView>
 }
 
-// Every earlier weighing is locked, so this is the only one to decide on.
 view LatestWeighing(opened: Opened) {
-  step = opened.report.steps.last_where(it => not it.runs.is_empty()) else return
-  work = step.runs.last() else return
-  (weighing, run) = (work.weighing, step.runs.size - 1)
+  entry = opened.latest else return
+  step = opened.report.steps[entry.step]
+  (weighing, run, work) = (entry.weighing, entry.run, step.runs[entry.run])
   is_held = opened.report.request is not none or opened.report.unused_top_up is not none
 
   if weighing.review is not :sent_back(_) and not is_held {
@@ -49,11 +47,7 @@ view LatestWeighing(opened: Opened) {
           "."
         }
       </p>
-      <ReviewButtons
-        name={opened.name}
-        entry={Entry { student_id: opened.student_id, step: step.link.number - 1, run, weighing }}
-        is_locked={work.is_locked}
-      />
+      <ReviewButtons name={opened.name} entry={entry} is_locked={work.is_locked}/>
     </div>
   }
 }

@@ -8,7 +8,7 @@ import ../../share/plan { run_name }
 import ../../src/bench
 import ../../src/notebook { Figures, Weighing }
 import ../../src/report { StepReport }
-import ../../src/review { Entry }
+import ../../src/entries { Entry }
 import ./forms { Field, MassField }
 import ./verdict { forecast }
 
