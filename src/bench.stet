@@ -8,8 +8,8 @@ import ./course
 import ./entries { Entry }
 import ./history
 import ./ledger
+import ./locks
 import ./notebook { Figures, Note, Notebook, TopUp }
-import ./review
 import ./state { State }
 
 export mutation start_step(
@@ -88,7 +88,7 @@ export mutation correct(
   book = access.own_notebook(db, user, tx)
   step = course.position_of(db, step_id)
   figures = change.over(book.weighing_to_change(step, run).figures)
-  review.check_is_unlocked(db, user, user.id, book, step)
+  locks.check_is_unlocked(db, user, user.id, book, step, run)
   log(edit db, tx, book, step, run, figures)
   figures
 }

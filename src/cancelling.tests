@@ -9,7 +9,7 @@ import ./main { play }
 import ./marks_sheet { anns_cells }
 import ./own_yield { Batch }
 import ./people { invited }
-import ./review { Lab, complete, entry, open_lab }
+import ./review { Lab, anns_locks, complete, entry, open_lab }
 import ./runs {
   allow_runs, anns_report, complete_again, correct_run, lab_after_one_run, lab_with_ann_finished,
   send_back_latest, weigh_again,
@@ -33,14 +33,13 @@ pub const was_cancelled = "That run has since been cancelled."
 test "a student who filled in the wrong form cancels it, and goes on" with scenarios {
   play(() => {
     lab = lab_after_one_run(1_000, 1_100)
-    var expected = anns_report(lab)
-    edit first_run = expected.steps[0].runs[0]
-    (first_run.is_locked, first_run.has_later_run) = (true, true)
+    expected = anns_report(lab)
     weigh_again(lab, 1, 1_000, none)
     cancel_latest(lab, 1)
 
     report = anns_report(lab)
     expect report == expected and report.stage is :ready and report.rerun == 0
+    expect anns_locks(lab) == [[some(:later_run(1))]]
     expect report.steps.map(it => it.available) == [1_000, 1_100, 0]
     expect lab.ann.send(Server.history.of_student(lab.ann_id)).size == 4
     expect anns_cells(lab) == "0.00,0,1000,1100,1100,1,0,,,,0,0,,,,0"
@@ -155,12 +154,12 @@ test "a decision on a cancelled run says so, and doesn't fall on one that took i
     wait(1s)
     if each(true, false) { start_run(lab, number) }
 
-    before = anns_report(lab)
+    before = (anns_report(lab), anns_locks(lab))
     expect lab.tom.send(Server.review.confirm(older)) fails e and e.message == was_cancelled
     expect lab.tom.send(Server.review.send_back(older, "No.")) fails e
       and e.message == was_cancelled
     expect lab.ann.send(Server.bench.cancel_run(older)) fails e and e.message == was_cancelled
-    expect anns_report(lab) == before
+    expect (anns_report(lab), anns_locks(lab)) == before
   })
 }
 

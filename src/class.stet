@@ -3,7 +3,7 @@ import fields
 import server/backend { User }
 import ../share/amounts { Marks, percent }
 import ../share/plan { Link }
-import ./notebooks { Opened }
+import ./notebooks { Listed }
 import ./report { Report, Stage, StepReport }
 import ./state { State }
 
@@ -42,8 +42,8 @@ pub StepRow is fields.Fields
 pub data Overview { course: Text, students: List<StudentRow>, steps: List<StepRow> }
 
 export query overview(user: User, db: State) -> Overview {
-  class = notebooks.open_all(db, user)
-  reports = class.map(opened => opened.report)
+  class = notebooks.list_class(db, user)
+  reports = class.map(listed => listed.report)
   Overview {
     course: db.course.settings.title,
     students: class.map(student_row),
@@ -51,11 +51,11 @@ export query overview(user: User, db: State) -> Overview {
   }
 }
 
-fn student_row(opened: Opened) -> StudentRow {
-  report = opened.report
+fn student_row(listed: Listed) -> StudentRow {
+  report = listed.report
   StudentRow {
-    id: opened.student_id,
-    name: opened.name,
+    id: listed.student_id,
+    name: listed.name,
     steps_confirmed: report.current,
     progress: report.steps.map(progress_of),
     stage: report.stage,

@@ -8,8 +8,8 @@ import ./course { chain, replan, step }
 import ./home
 import ./main { play }
 import ./notebook { Figures, Review, TopUp }
+import ./notebooks { Opened }
 import ./people { invited }
-import ./report { Report }
 import ./entries { Entry }
 import ./review { Lab, complete, entry, open_lab, report_of }
 import ./runs { allow_runs, complete_again, weigh_again }
@@ -168,9 +168,10 @@ pub fn make(lab: Lab, move: Move, amount: Int) {
   }
 }
 
-// Works a notebook out from its history alone, and compares it with the report, with the run that
-// its student is offered to cancel, and with how many steps the instructor can't move.
-fn check_story(lines: [Line], report: Report, cancellable: Entry?, fixed_steps: Int) {
+// Works a notebook out from its history alone, and compares it with the one that's shown, with the
+// run that its student is offered to cancel, and with how many steps the instructor can't move.
+fn check_story(lines: [Line], opened: Opened, cancellable: Entry?, fixed_steps: Int) {
+  Opened { report, locks, .. } = opened
   var weighings = Map<(Int, Int), (Figures, Review)>()
   var ever_confirmed = Set<(Int, Int)>()
   var locked = Set<(Int, Int)>()
@@ -222,7 +223,7 @@ fn check_story(lines: [Line], report: Report, cancellable: Entry?, fixed_steps: 
     for run in 0..=3 {
       expect shown.runs.get(run).map(it => (it.weighing.figures, it.weighing.review))
         == weighings.get((at + 1, run))
-      expect (shown.runs.get(run)?.is_locked == true) == locked.has((at + 1, run))
+      expect (run < shown.runs.size and locks[at][run] is not none) == locked.has((at + 1, run))
     }
   }
 }
@@ -252,7 +253,8 @@ test "after any calls, the notebook is just what its history says" with scenario
       lines = lab.tom.send(Server.history.of_student(lab.ann_id))
       :student(_, cancellable) = lab.ann.send(Server.home.screen()) else panic("she's a student")
       fixed_steps = lab.instructor.send(Server.course.outline()).fixed_steps
-      check_story(lines, report_of(lab.tom, lab.ann_id), cancellable, fixed_steps)
+      opened = lab.tom.send(Server.notebooks.of_student(lab.ann_id))
+      check_story(lines, opened, cancellable, fixed_steps)
     }
   })
 }

@@ -9,7 +9,7 @@ import ./cancelling { cancel_latest }
 import ./course { chain, step }
 import ./main { play, play_on }
 import ./people { id_of }
-import ./review { Lab, complete, entry, open_lab }
+import ./review { Lab, anns_locks, complete, entry, open_lab }
 import ./runs {
   allow_runs, set_issue, anns_report, complete_again, confirm_latest, correct_run,
   lab_after_one_run, send_back_latest, weigh_again,
@@ -129,7 +129,7 @@ test "a saved cancel locks too, but lets a weighing that was sent back be finish
     expect remove_step(cy, 2) fails e and e.message == reached
 
     correct_run(di, 0, 1_000, 550)
-    expect not anns_report(di).steps[0].runs[0].is_locked
+    expect anns_locks(di)[0][0] is none
     send_back_latest(di, 1)
     correct_run(di, 0, 1_000, 500)
     confirm_latest(di, 1)

@@ -15,6 +15,7 @@ import ./people { invited }
 import ./review { Lab, complete, entry, open_lab, report_of }
 import ./runs { lab_after_one_run, lab_with_two_pools }
 import ./stockroom { anns_slip, ask, lab_with_ann_short, lab_with_two_top_ups }
+import ./notebooks
 
 // Starts the server and runs a scene.
 pub fn play(scene: fn()) { play_on([], scene) }
@@ -269,10 +270,11 @@ test "a grant is saved once, even if the server crashes or its disk fails" with 
 test "a notebook is the same after a restart" with scenarios {
   play(() => {
     lab = if each(true, false) { lab_with_two_top_ups() } else { lab_with_two_pools() }
-    before = report_of(lab.ann, lab.ann_id)
+    reading = Server.notebooks.of_student(lab.ann_id)
+    before = lab.ann.send(reading)
     kill()
     start([])
-    expect report_of(lab.ann, lab.ann_id) == before
+    expect lab.ann.send(reading) == before
   })
 }
 

@@ -18,10 +18,10 @@ export query as_csv(user: User) -> Text {
   }
 
   sheet.end_row()
-  for opened in notebooks.open_all(db, user).sorted_by(it => it.name) {
-    email = database.members().get(opened.student_id)?.name else ""
-    student: List<Text> = [opened.name, email, "{opened.report.marks_lost}"]
-    sheet.write_row(student + opened.report.steps.flat_map(step_cells))
+  for listed in notebooks.list_class(db, user).sorted_by(it => it.name) {
+    email = database.members().get(listed.student_id)?.name else ""
+    student: List<Text> = [listed.name, email, "{listed.report.marks_lost}"]
+    sheet.write_row(student + listed.report.steps.flat_map(step_cells))
   }
 
   // Excel needs this mark to show accents.

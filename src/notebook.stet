@@ -45,7 +45,8 @@ pub data Runs { earlier: List<Weighing> = [], latest: Weighing }
 
 pub fn Runs.all(self) -> List<Weighing> { @earlier + [@latest] }
 
-// What was started after a weighing, and so keeps it from changing. Each has that one's position.
+// What was started after a run, and so keeps it from changing. Each has that one's position. A
+// notebook doesn't know of a run that was cancelled, so only locks.stet can say that there's none.
 pub type Lock = later_run(Int) | later_step(Int)
 
 pub fn Lock.refusal(self) -> calls.CallError {
@@ -143,7 +144,16 @@ pub fn Notebook.available_for(self, step: Size) -> Int {
   @carried_into(step) + granted - spent
 }
 
-pub fn Notebook.is_locked(self, step: Size) -> Bool { step + 1 < @started.size }
+fn Notebook.has_later_step(self, step: Size) -> Bool { step + 1 < @started.size }
+
+pub fn Notebook.lock_by_later_step(self, step: Size) -> Lock? {
+  if @has_later_step(step) { :later_step(step + 1) } else { none }
+}
+
+pub fn Notebook.lock_by_later_run(self, step: Size, run: Size) -> Lock? {
+  runs = try @started.get(step)
+  if run < runs.earlier.size { :later_run(run + 1) } else { none }
+}
 
 // How many steps have a weighing, a top-up or a request.
 pub fn Notebook.steps_reached(self) -> Int {
@@ -244,7 +254,7 @@ pub fn Notebook.bar_to_another_run(self, step: Size, allowed: RunsAllowed) -> Te
   claim (result is none) == ledger.may_run_again(self, step, allowed)
 
   runs = @started.get(step) else return "That step hasn't been started."
-  if @is_locked(step) {
+  if @has_later_step(step) {
     return "Step {step + 2} has been started, so this can't be run again."
   }
 
@@ -323,7 +333,7 @@ pub fn Notebook.cancel(edit self, step: Size) {
   // All that the run had taken is there to use again.
   claim if succeeds { ledger.left(self, step) == ledger.left(old self, step) }
 
-  @check_is_unlocked(step)
+  @check_has_no_later_step(step)
   if @weighing(step).review is :confirmed {
     fail calls.invalid("A run that has been confirmed can't be cancelled.")
   }
@@ -347,7 +357,7 @@ pub fn Notebook.confirm(edit self, step: Size) {
       == ledger.carried(self, step + 1) - ledger.carried(old self, step + 1)
   }
 
-  @check_is_unlocked(step)
+  @check_has_no_later_step(step)
   weighing = @weighing(step)
   if weighing.review is :confirmed {
     fail calls.invalid("That weighing has already been confirmed.")
@@ -364,7 +374,7 @@ pub fn Notebook.confirm(edit self, step: Size) {
   @started[step].latest.review = :confirmed
 }
 
-// A notebook doesn't know what a cancelled run has locked, so the caller has to ask its history.
+// A notebook doesn't know what a cancelled run has locked, so the caller has to ask locks.stet.
 pub fn Notebook.send_back(edit self, step: Size, reason: Reason) {
   claim succeeds == ledger.may_send_back(old self, step)
   claim if succeeds and ledger.uses_nothing_twice(old self) { ledger.uses_nothing_twice(self) }
@@ -374,7 +384,7 @@ pub fn Notebook.send_back(edit self, step: Size, reason: Reason) {
     fail calls.invalid("That weighing has already been sent back.")
   }
 
-  @check_is_unlocked(step)
+  @check_has_no_later_step(step)
   if @request is not none {
     fail calls.invalid("A top-up request rests on this weighing. Decline that first.")
   }
@@ -390,10 +400,8 @@ pub fn Notebook.send_back(edit self, step: Size, reason: Reason) {
 // The weighing that a caller means to change, which has to be its step's latest.
 pub fn Notebook.weighing_to_change(self, step: Size, run: Size) -> Weighing {
   weighing = @weighing(step)
-  latest = @started[step].earlier.size
-  if run < latest { fail Lock.later_run(run + 1).refusal() }
-
-  if run > latest {
+  if @lock_by_later_run(step, run) is some(lock) { fail lock.refusal() }
+  if run > @started[step].earlier.size {
     fail calls.not_found("Nothing has been logged for that run.")
   }
 
@@ -404,12 +412,12 @@ fn Notebook.weighing(self, step: Size) -> Weighing {
   @started.get(step)?.latest else fail calls.not_found("Nothing has been logged for that step.")
 }
 
-pub fn Notebook.check_is_unlocked(self, step: Size) {
-  if @is_locked(step) { fail Lock.later_step(step + 1).refusal() }
+fn Notebook.check_has_no_later_step(self, step: Size) {
+  if @lock_by_later_step(step) is some(lock) { fail lock.refusal() }
 }
 
 fn Notebook.check_is_current(self, step: Size) {
-  @check_is_unlocked(step)
+  @check_has_no_later_step(step)
   current = @current_step()
   if step < current {
     fail calls.invalid(

@@ -87,7 +87,7 @@ pub fn Notebook.grant(edit self, minimum: Portion, allowed: RunsAllowed = 1) -> 
 pub fn Notebook.unused_top_up(self) -> TopUp? {
   latest = try @top_ups.last()
   runs = @started.get(latest.step) else return latest
-  if latest.run > runs.earlier.size and not @is_locked(latest.step) { latest } else { none }
+  if latest.run > runs.earlier.size and not @has_later_step(latest.step) { latest } else { none }
 }
 
 pub fn Notebook.take_back(edit self) -> TopUp {

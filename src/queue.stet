@@ -4,7 +4,7 @@ import server/backend { User }
 import ../share/amounts { Marks }
 import ../share/plan { for_later_run, run_suffix }
 import ./entries { Entry }
-import ./notebooks { Opened }
+import ./notebooks { Listed }
 import ./state { State }
 import ./stockroom { Slip }
 
@@ -40,7 +40,7 @@ pub data Queue {
 }
 
 pub fn gather(db: State, user: User) -> Queue {
-  class = notebooks.open_all(db, user)
+  class = notebooks.list_class(db, user)
   Queue {
     course: db.course.settings.title,
     has_steps: not db.course.steps.is_empty(),
@@ -49,8 +49,8 @@ pub fn gather(db: State, user: User) -> Queue {
   }
 }
 
-fn waiting_weighing(opened: Opened) -> WaitingWeighing? {
-  Opened { student_id, name, report, .. } = opened
+fn waiting_weighing(listed: Listed) -> WaitingWeighing? {
+  Listed { student_id, name, report, .. } = listed
   if report.stage is not :awaiting_confirmation { return none }
   entry = try entries.latest(student_id, report)
   step = report.steps[entry.step]
@@ -66,8 +66,8 @@ fn waiting_weighing(opened: Opened) -> WaitingWeighing? {
   }
 }
 
-fn waiting_request(opened: Opened) -> WaitingRequest? {
-  Opened { student_id, name, report, .. } = opened
+fn waiting_request(listed: Listed) -> WaitingRequest? {
+  Listed { student_id, name, report, .. } = listed
   top_up = try report.request
   step = report.steps[top_up.step]
   WaitingRequest {

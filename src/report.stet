@@ -1,8 +1,9 @@
-// A notebook read against the course: where its student stands, and the figures for each step.
+// A notebook read against the course: where its student stands, and the figures for each step. A
+// report doesn't say which runs are locked, since that takes the history too.
 import ../share/amounts { Marks, Targets, percent }
 import ../share/plan { Link }
 import ./ledger
-import ./notebook { Limits, Lock, Notebook, TopUp, Weighing }
+import ./notebook { Limits, Notebook, TopUp, Weighing }
 import ./own_yield { Batch, Flow }
 
 pub type Stage =
@@ -15,15 +16,13 @@ pub type Stage =
   | finished
 
 // One run. `recovery` is the product as a percentage of `best`. `granted` is the top-ups that were
-// for this run, and `cost` is what they cost. `has_later_run` counts one that was cancelled.
+// for this run, and `cost` is what they cost.
 pub data Work {
   weighing: Weighing,
   flow: Flow,
   minimum: Int,
   best: Int,
   recovery: Int,
-  is_locked: Bool,
-  has_later_run: Bool,
   granted: Int,
   cost: Marks,
 }
@@ -58,8 +57,7 @@ pub data Report {
   marks_lost: Marks,
 }
 
-// `last_lock` is what a cancel has left on the notebook's last run.
-pub fn report_on(book: Notebook, chain: [Link], last_lock: Lock? = none) -> Report {
+pub fn report_on(book: Notebook, chain: [Link]) -> Report {
   claim ledger.is_next(book, result.current) or ledger.is_open(book, result.current)
   claim (result.stage is :finished) == (result.current >= chain.size)
 
@@ -134,10 +132,7 @@ pub fn report_on(book: Notebook, chain: [Link], last_lock: Lock? = none) -> Repo
     current: book.current_step(),
     shortfall,
     product: last_product(book, flows),
-    steps: List.filled_by(
-      chain.size,
-      step => step_report(book, step, chain[step], flows, last_lock),
-    ),
+    steps: List.filled_by(chain.size, step => step_report(book, step, chain[step], flows)),
     rerun: rerun_of(book, chain),
     request: book.request,
     unused_top_up: book.unused_top_up(),
@@ -145,23 +140,14 @@ pub fn report_on(book: Notebook, chain: [Link], last_lock: Lock? = none) -> Repo
   }
 }
 
-fn step_report(
-  book: Notebook,
-  step: Size,
-  link: Link,
-  flows: [List<Flow>],
-  last_lock: Lock?,
-) -> StepReport {
+fn step_report(book: Notebook, step: Size, link: Link, flows: [List<Flow>]) -> StepReport {
   planned = link.details.targets
   run_count = flows.get(step)?.size else 0
   StepReport {
     link,
     carried: book.carried_into(step),
     granted: book.granted_for(step),
-    runs: List.filled_by(
-      run_count,
-      run => work_on(book, step, run, planned, flows[step][run], last_lock),
-    ),
+    runs: List.filled_by(run_count, run => work_on(book, step, run, planned, flows[step][run])),
     current_run: book.current_run(step),
     limits: book.limits_for(step, planned),
     available: book.available_for(step),
@@ -201,14 +187,7 @@ fn stage_of(book: Notebook, step_count: Int, shortfall: Int) -> Stage {
   if shortfall > 0 { :short } else { :ready }
 }
 
-fn work_on(
-  book: Notebook,
-  step: Size,
-  run: Size,
-  planned: Targets,
-  flow: Flow,
-  last_lock: Lock?,
-) -> Work {
+fn work_on(book: Notebook, step: Size, run: Size, planned: Targets, flow: Flow) -> Work {
   runs = book.started[step]
   weighing = runs.earlier.get(run) else runs.latest
   top_ups = book.top_ups.filter(top_up => top_up.step == step and top_up.run == run)
@@ -217,22 +196,12 @@ fn work_on(
   is_weighed = weighing.figures.recovered is not none
   targets = if is_weighed { weighing.targets } else { book.limits_for(step, planned).targets }
   best = targets.best_from(weighing.figures.used)
-  lock: Lock? = if run < runs.earlier.size {
-    :later_run(run + 1)
-  } else if book.is_locked(step) {
-    :later_step(step + 1)
-  } else {
-    last_lock
-  }
-
   Work {
     weighing,
     flow,
     minimum: weighing.minimum(),
     best,
     recovery: percent(flow.product.total, best),
-    is_locked: lock is not none,
-    has_later_run: lock is some(:later_run(_)),
     granted: top_ups.sum(top_up => Int(top_up.amount)),
     cost: top_ups.sum(top_up => top_up.cost),
   }

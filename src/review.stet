@@ -3,9 +3,9 @@ import calls { Seen }
 import server/backend { Tx, User }
 import ./access
 import ./entries { Entry }
-import ./history
 import ./ledger
-import ./notebook { Notebook, Reason, Weighing }
+import ./locks
+import ./notebook { Notebook, Reason }
 import ./roles
 import ./state { State }
 
@@ -40,7 +40,7 @@ export mutation send_back(
   standing = entries.as_it_stands(db, user, book, seen.value)
 
   // Being told only that it has changed would have them try again, so a lock is named first.
-  check_is_unlocked(db, user, student_id, book, step)
+  locks.check_is_unlocked(db, user, student_id, book, step, run)
   seen.check_unchanged(standing)
   book.send_back(step, reason)
   db.save(tx, student_id, book, step, run, :sent_back(reason))
@@ -58,10 +58,4 @@ fn notebook_as_seen(db: State, user: User, tx: Tx, seen: Seen<Entry>) -> Noteboo
   book = access.notebook_to_review(db, user, tx, seen.value.student_id)
   seen.check_unchanged(entries.as_it_stands(db, user, book, seen.value))
   book
-}
-
-// Refuses a change to a step's latest run if a later one was started, even one that was cancelled.
-pub fn check_is_unlocked(db: State, user: User, student_id: Str, book: Notebook, step: Size) {
-  book.check_is_unlocked(step)
-  if history.lock_left_by_cancel(db, user, student_id, book) is some(lock) { fail lock.refusal() }
 }

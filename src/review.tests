@@ -3,12 +3,13 @@ import server/scenarios { TestClient, becomes_true, wait }
 import ./bench { weigh }
 import ./course { chain, set_course }
 import ./main { play }
-import ./notebook { Figures }
+import ./notebook { Figures, Lock }
 import ./notebooks
 import ./people { invited }
 import ./report { Report }
 import ./runs { confirm_latest, correct_run, send_back_latest }
 import ./stockroom { ask, lab_with_ann_short, top_up }
+import ./history
 
 // The people in most scenes. Ann is a student, and Tom is an assistant.
 pub data Lab { instructor: TestClient, tom: TestClient, ann: TestClient, ann_id: Text }
@@ -20,6 +21,11 @@ pub fn open_lab() -> Lab {
 
 pub fn report_of(reader: TestClient, student_id: Str) -> Report {
   reader.send(Server.notebooks.of_student(student_id)).report
+}
+
+// The lock on each of Ann's runs, step by step.
+pub fn anns_locks(lab: Lab) -> List<List<Lock?>> {
+  lab.ann.send(Server.notebooks.of_student(lab.ann_id)).locks
 }
 
 // The latest weighing of the step that has this number, as it's shown now.

@@ -9,7 +9,7 @@ import ./weighing_forms { CancelRunButton, CorrectionForm, StartForm }
 pub view MyNotebook(opened: Opened, cancellable: Entry?) {
   <title>"My notebook"</title>
   <header><hgroup><h1>"My notebook"</h1><p>{opened.course}</p></hgroup></header>
-  <NotebookView student_id={opened.student_id} report={opened.report}>
+  <NotebookView opened={opened}>
     <NextTask student_id={opened.student_id} report={opened.report} cancellable={cancellable}/>
   </NotebookView>
 }

@@ -1,12 +1,15 @@
 // One student's notebook. They and staff see the same thing, each with their own buttons.
 import ../../share/amounts { mg }
+import ../../src/notebooks { Opened }
 import ../../src/report { Report }
 import ./chart { MaterialChart }
 import ./history_view { HistoryView }
 import ./step_table { StepTable }
 import ./verdict { Verdict }
 
-pub view NotebookView(student_id: Str, report: Report, children: view()) {
+pub view NotebookView(opened: Opened, children: view()) {
+  report = opened.report
+
   if report.steps.is_empty() {
     <p class="empty">"The instructor hasn't set the first step yet."</p>
   } else {
@@ -21,9 +24,9 @@ pub view NotebookView(student_id: Str, report: Report, children: view()) {
     </section>
     <section>
       <h2>"Weighings"</h2>
-      <StepTable steps={report.steps}/>
+      <StepTable steps={report.steps} locks={opened.locks}/>
     </section>
-    <HistoryView student_id={student_id}/>
+    <HistoryView student_id={opened.student_id}/>
   }
 }
 

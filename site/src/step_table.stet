@@ -4,7 +4,8 @@ import icons { Icon }
 import extra/data_table { Query }
 import ../../share/amounts { Marks, mg }
 import ../../share/plan { run_suffix }
-import ../../src/report { StepReport, Work }
+import ../../src/notebook { Lock, Weighing }
+import ../../src/report { StepReport }
 import ./parts { WithNote, on_one_page }
 
 table Status  | label: Str     | tone: Literal {
@@ -25,16 +26,21 @@ data Row {
   recovery: Int,
   own: Int,
   status: Status,
-  has_later_run: Bool,
+  lock: Lock?,
 }
 
 Row is fields.Fields
 
-fn rows_for(step: StepReport) -> List<Row> {
-  List.filled_by(step.runs.size, run => row_for(step, run))
+fn rows_for(steps: [StepReport], locks: [List<Lock?>]) -> List<Row> {
+  var rows = List<Row>()
+  for at, step in steps {
+    for run in 0..step.runs.size { rows.push(row_for(step, run, locks[at][run])) }
+  }
+
+  rows
 }
 
-fn row_for(step: StepReport, run: Size) -> Row {
+fn row_for(step: StepReport, run: Size, lock: Lock?) -> Row {
   work = step.runs[run]
   Row {
     step: step.link.label() + run_suffix(run),
@@ -45,20 +51,20 @@ fn row_for(step: StepReport, run: Size) -> Row {
     recovered: work.weighing.figures.recovered,
     recovery: work.recovery,
     own: work.flow.product.own,
-    status: status_of(work),
-    has_later_run: work.has_later_run,
+    status: status_of(work.weighing, lock),
+    lock,
   }
 }
 
-fn status_of(work: Work) -> Status {
-  match work.weighing.review {
-    :confirmed => if work.is_locked { :locked } else { :confirmed }
+fn status_of(weighing: Weighing, lock: Lock?) -> Status {
+  match weighing.review {
+    :confirmed => if lock is none { :confirmed } else { :locked }
     :sent_back(_) => :sent_back
-    :unconfirmed => if work.weighing.figures.recovered is none { :at_bench } else { :unconfirmed }
+    :unconfirmed => if weighing.figures.recovered is none { :at_bench } else { :unconfirmed }
   }
 }
 
-pub view StepTable(steps: [StepReport]) {
+pub view StepTable(steps: [StepReport], locks: [List<Lock?>]) {
   live columns = [
     data_table.column("step", "Step", sortable: false, cell_class: "wrap"),
     data_table.column("granted", "Top-up", sortable: false),
@@ -69,7 +75,7 @@ pub view StepTable(steps: [StepReport]) {
     data_table.column("own", "Own yield", sortable: false),
     data_table.column("status", "Status", sortable: false, cell_class: "card-top"),
   ]
-  live rows = steps.flat_map(rows_for)
+  live rows = rows_for(steps, locks)
   live table =
     data_table.table(@rows, row => row.step, @columns, query: on_one_page(Query {}, @rows.size))
 
@@ -90,14 +96,14 @@ pub view StepTable(steps: [StepReport]) {
         "recovered" => "{mg(row.recovered else 0)}"
         "recovery" => "{row.recovery}%"
         "own" => <strong>{mg(row.own)}</strong>
-        else => <StatusBadge status={row.status} has_later_run={row.has_later_run}/>
+        else => <StatusBadge status={row.status} lock={row.lock}/>
       }
     }
   </data_table.Table>
 }
 
-view StatusBadge(status: Status, has_later_run: Bool) {
-  live cause = if has_later_run {
+view StatusBadge(status: Status, lock: Lock?) {
+  live cause = if lock is some(:later_run(_)) {
     "A later run has locked this"
   } else {
     "A later step has drawn on this"

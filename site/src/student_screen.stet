@@ -16,7 +16,7 @@ view StudentScreen(id: Text) at "/students/{id}" in Shell {
 
   <title>{@opened.name}</title>
   <header><hgroup><h1>{@opened.name}</h1><p>{@opened.course}</p></hgroup></header>
-  <NotebookView student_id={id} report={@opened.report}>
+  <NotebookView opened={@opened}>
     if @me.role is not :student {
       <div class="stack decisions">
         <LatestTopUp opened={@opened}/><LatestWeighing opened={@opened}/>
@@ -28,7 +28,8 @@ view StudentScreen(id: Text) at "/students/{id}" in Shell {
 view LatestWeighing(opened: Opened) {
   entry = opened.latest else return
   step = opened.report.steps[entry.step]
-  (weighing, run, work) = (entry.weighing, entry.run, step.runs[entry.run])
+  (weighing, run) = (entry.weighing, entry.run)
+  is_locked = opened.locks[entry.step][run] is not none
   is_held = opened.report.request is not none or opened.report.unused_top_up is not none
 
   if weighing.review is not :sent_back(_) and not is_held {
@@ -39,7 +40,7 @@ view LatestWeighing(opened: Opened) {
         <div><dt>"Recovered"</dt><dd>{weighing.figures.recovered.map(mg) else "Not yet"}</dd></div>
       </dl>
       <p class="muted">
-        if work.is_locked {
+        if is_locked {
           "It's locked, since a later run or step was started and then cancelled."
         } else {
           "It can be sent back until a later step draws on it"
@@ -47,7 +48,7 @@ view LatestWeighing(opened: Opened) {
           "."
         }
       </p>
-      <ReviewButtons name={opened.name} entry={entry} is_locked={work.is_locked}/>
+      <ReviewButtons name={opened.name} entry={entry} is_locked={is_locked}/>
     </div>
   }
 }
@@ -66,7 +67,7 @@ view LatestTopUp(opened: Opened) {
     <div class="card stack">
       <h3>"Unused top-up"</h3>
       <p>"{mg(top_up.amount)}{purpose_of(top_up)}, at {marks(top_up.cost)}."</p>
-      if opened.report.steps.any(step => step.runs.any(work => not work.is_locked)) {
+      if opened.locks.any(runs => runs.any(lock => lock is none)) {
         <p class="muted">"The weighing before it can't be sent back while it's out."</p>
       }
       <TakeBackButton slip={Slip { student_id, top_up }}/>
