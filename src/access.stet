@@ -127,7 +127,7 @@ pub fn steps_reached(db: State, user: User) -> Int {
 
   claim if succeeds {
     every id: Text {
-      db.notebooks.row(id) is none or db.cancels_within(id, result)
+      db.notebooks.row(id) is none or db.has_no_cancel_from_step(id, result)
     }
   }
 
@@ -138,7 +138,7 @@ pub fn steps_reached(db: State, user: User) -> Int {
 // A cancelled run counts, though only the history has it.
 fn steps_reached_by(db: State, user: User, student_id: Str) -> Int {
   claim if succeeds { ledger.stays_within(db.saved_notebook(student_id), result) }
-  claim if succeeds { db.cancels_within(student_id, result) }
+  claim if succeeds { db.has_no_cancel_from_step(student_id, result) }
 
   cancelled = read_history(db, user, student_id)
     .map(event => if event.action is :cancelled { event.step + 1 } else { 0 })

@@ -106,7 +106,7 @@ export mutation cancel_run(user: User, edit db: State, edit tx: Tx, seen: Seen<E
     and ledger.is_open(was, entry.step)
     and was.started[entry.step].earlier.size == entry.run
     and was.started[entry.step].latest == entry.weighing
-    and not (old db).was_ever_confirmed(user.id, entry.step, entry.run)
+    and not (old db).has_confirmation(user.id, entry.step, entry.run)
   claim if access.is_caller(user, old tx) { succeeds == is_valid }
   claim if succeeds and user.id == (old tx).user_id { db.is_lawful_save(old db, old tx, user.id) }
   claim if succeeds {
@@ -119,7 +119,7 @@ export mutation cancel_run(user: User, edit db: State, edit tx: Tx, seen: Seen<E
     last = now.started.size - 1
     db.is_locked_by_cancel(user.id, now)
       or not ledger.is_confirmed(now, last)
-      or not (old db).was_ever_confirmed(user.id, last, now.started[last].earlier.size)
+      or not (old db).has_confirmation(user.id, last, now.started[last].earlier.size)
   }
 
   Entry { student_id, step, run, .. } = seen.value

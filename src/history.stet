@@ -22,7 +22,7 @@ export query of_student(user: User, db: State, student_id: Text) -> List<Line> {
 // Sending a run back wipes its confirmation from the notebook, but not from here.
 pub fn was_ever_confirmed(db: State, user: User, entry: Entry) -> Bool {
   claim if succeeds {
-    result == db.was_ever_confirmed(entry.student_id, entry.step, entry.run)
+    result == db.has_confirmation(entry.student_id, entry.step, entry.run)
   }
 
   claim if entry.student_id == user.id and db.has_notebook(user.id) { succeeds }

@@ -95,7 +95,7 @@ pub fn hides_history(
   prove identical(own_history, own_history_after)
   prove every step: Int {
     every run: Int {
-      db.was_ever_confirmed(user.id, step, run) == (old db).was_ever_confirmed(user.id, step, run)
+      db.has_confirmation(user.id, step, run) == (old db).has_confirmation(user.id, step, run)
     }
   }
 

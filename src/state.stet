@@ -1,5 +1,7 @@
 // What the server saves, and the rules that it follows. Rows are held in memory, and each change is
 // synced to a log on disk before the reply is sent.
+part state_saving, state_searches
+
 import server/members
 import server/private_rows { Private }
 import server/saved_state
@@ -189,7 +191,7 @@ pub State is saved_state.Stored {
     // A history knows its steps by position too.
     cancelled_stay = every step in 0..before.course.steps.size {
       course.steps.get(step)?.id == before.course.steps[step].id
-        or not has_cancelled_in(before, step)
+        or not finds_cancel_in_step(before, step)
     }
 
     kept_cancelled = tx.keeps_rule("a step keeps its place when a run is cancelled", cancelled_stay)
@@ -257,7 +259,7 @@ fn cancels_as_allowed(before: State, user_id: Str, id: Str, was: Notebook, now: 
   (step, run) = cancelled_run(was, now) else return true
   id == user_id
     and was.started[step].latest.review is not :confirmed
-    and not has_confirmed(before, id, step, run)
+    and not finds_confirmation(before, id, step, run)
 }
 
 fn records_confirming(before: State, after: State, id: Str, was: Notebook, now: Notebook) -> Bool {
@@ -275,7 +277,7 @@ fn records_confirming(before: State, after: State, id: Str, was: Notebook, now: 
 
 fn records_cancelling(before: State, after: State, id: Str, was: Notebook, now: Notebook) -> Bool {
   (step, run) = cancelled_run(was, now) else return true
-  cancelled_by(after, id, before.history.count_under(id)) == (step, run)
+  run_cancelled_on(after, id, before.history.count_under(id)) == (step, run)
 }
 
 // The runs before the last are locked by the last. An older release may have sent this one back
@@ -285,44 +287,7 @@ fn keeps_what_a_cancel_locked(before: State, id: Str, was: Notebook, now: Notebo
   (step, run) = (was.started.size - 1, earlier.size)
   latest.review is not :confirmed
     or run_at(now, step, run) == latest
-    or not has_cancelled_after(before, id, step, run)
-}
-
-// Whether anybody has cancelled a run of this step.
-fn has_cancelled_in(state: State, step: Int) -> Bool {
-  claim if result {
-    any id: Text {
-      state.notebooks.row(id) is not none and not state.cancels_within(id, step)
-    }
-  }
-
-  state.notebooks.all().keys().any(id => {
-    any line in 0..state.history.count_under(id) { cancelled_by(state, id, line)?.0 == step }
-  })
-}
-
-// A run that was only made after the cancel wasn't drawn on, wherever it is in the chain.
-fn has_cancelled_after(state: State, id: Str, step: Int, run: Int) -> Bool {
-  any line in 0..state.history.count_under(id) {
-    cancelled_by(state, id, line) is some(cancelled)
-      and cancelled > (step, run)
-      and any earlier in 0..line { line_confirms(state, id, earlier, step, run) }
-  }
-}
-
-// The step and the position of the run that this line cancels.
-fn cancelled_by(state: State, id: Str, line: Int) -> (Int, Int)? {
-  event = try state.history.get((id, line))?.read(private_rows.read_as(id))
-  if event.action is :cancelled { (event.step, event.run) } else { none }
-}
-
-fn has_confirmed(state: State, id: Str, step: Int, run: Int) -> Bool {
-  any line in 0..state.history.count_under(id) { line_confirms(state, id, line, step, run) }
-}
-
-fn line_confirms(state: State, id: Str, line: Int, step: Int, run: Int) -> Bool {
-  state.history.get((id, line))?.read(private_rows.read_as(id)) is some(event)
-    and event.confirms(step, run)
+    or not finds_later_cancel(before, id, step, run)
 }
 
 // A sample student arrives with weeks of work done, and takes it all away again.
@@ -337,161 +302,4 @@ pub fn State.is_sample(self, id: Str) -> Bool { @students.get(id)?.is_sample == 
 fn opened(stored: Private<Notebook>?) -> Notebook {
   row = stored else return Notebook {}
   row.read(private_rows.read_as(row.owner)) else panic("a row's owner can read it")
-}
-
-// For claims, which never run, and so can't give a notebook away.
-pub spec fn State.saved_notebook(self, id: Text) -> Notebook { opened(@notebooks.row(id)) }
-
-// The same, once it has the course's latest issue.
-pub spec fn State.current_notebook(self, id: Text) -> Notebook {
-  book = @saved_notebook(id)
-  is_at_first = book.started.size <= 1 and ledger.runs_confirmed(book, 0) == 0
-  if is_at_first {
-    Notebook { ..book, issued: max(book.issued, @course.issue()) }
-  } else {
-    book
-  }
-}
-
-// Whether a student's history says that this run has been confirmed, even if it was then sent back.
-pub spec fn State.was_ever_confirmed(self, id: Text, step: Int, run: Int) -> Bool {
-  any line: Size {
-    line < @history.count_in(:under(id))
-      and @history.row((id, line))?.read(private_rows.read_as(id)) is some(event)
-      and event.step == step
-      and event.run == run
-      and event.action is :confirmed(_)
-  }
-}
-
-// Whether this notebook's last run is confirmed, and was so before a later one was cancelled.
-pub spec fn State.is_locked_by_cancel(self, id: Text, book: Notebook) -> Bool {
-  book.started.last() is some(runs)
-    and runs.latest.review is :confirmed
-    and @has_outlasted_a_cancel(id, book.started.size - 1, runs.earlier.size)
-}
-
-// Whether the history confirms this run, and further on cancels a later one.
-spec fn State.has_outlasted_a_cancel(self, id: Text, step: Int, run: Int) -> Bool {
-  any line in 0..@history.count_in(:under(id)) {
-    cancelled_by(self, id, line) is some(cancelled)
-      and cancelled > (step, run)
-      and any earlier in 0..line { line_confirms(self, id, earlier, step, run) }
-  }
-}
-
-// Whether this student has cancelled no run of a step past the first `count`.
-pub spec fn State.cancels_within(self, id: Text, count: Int) -> Bool {
-  every line in 0..@history.count_under(id) { (cancelled_by(self, id, line)?.0 else -1) < count }
-}
-
-// Whether this is an enrolled student whose history has room for another line.
-pub spec fn State.may_write(self, id: Text, now: Moment) -> Bool {
-  earlier = @history.row((id, @history.count_under(id) - daily_lines))
-  is_too_soon = earlier?.read(private_rows.read_as(id)) is some(event) and now - event.at < 24h
-  @students.has(id) and not is_too_soon
-}
-
-// Whether all that has changed since `before` is this student's notebook, and one new line in its
-// history, which is signed and dated.
-spec fn State.only_saves(self, before: State, tx: saved_state.Tx, id: Text) -> Bool {
-  line = (id, before.history.count_under(id))
-  identical(self, State { ..before, notebooks: @notebooks, history: @history })
-    and @notebooks.differs_only_at(before.notebooks, id)
-    and @history.differs_only_at(before.history, line)
-    and before.history.row(line) is none
-    and @history.count_in(:under(id)) == before.history.count_in(:under(id)) + 1
-    and @history.row(line)?.read(private_rows.read_as(id)) is some(event)
-    and event.user_id == tx.user_id
-    and event.at == tx.now
-}
-
-// Whether the rules on notebooks let this transaction save `now` as this student's.
-pub spec fn State.may_save(self, tx: saved_state.Tx, id: Text, now: Notebook) -> Bool {
-  (was, steps) = (@saved_notebook(id), @course.steps)
-  (id != tx.user_id or @may_write(id, tx.now))
-    and (ledger.uses_nothing_twice(now) or not ledger.uses_nothing_twice(was))
-    and (is_in_order(now) or not is_in_order(was))
-    and logs_within_targets(was, now, steps)
-    and keeps_its_best_yields(was, now)
-    and keeps_its_minimums(was, now)
-    and now.issued <= max(was.issued, @course.issue())
-    and keeps_what_was_drawn_on(was, now)
-    and keeps_what_a_cancel_locked(self, id, was, now)
-    and reruns_as_allowed(was, now, steps)
-    and keeps_what_was_topped_up(was, now)
-    and keeps_the_run_before_a_top_up(was, now)
-    and cancels_as_allowed(self, tx.user_id, id, was, now)
-    and cancels_for_nothing(was, now)
-    and ((roles.is_staff(tx.role) and id != tx.user_id) or decides_nothing(was, now))
-    and (id == tx.user_id or writes_nothing(was, now))
-    and charges_as_agreed(was, now)
-    and asks_at_the_price(was, now, steps)
-    and keeps_started_top_ups(was, now)
-    and keeps_its_issue(was, now)
-}
-
-// A mutation that claims this gives the proof of `rules` all that it needs.
-pub spec fn State.is_lawful_save(self, before: State, tx: saved_state.Tx, id: Text) -> Bool {
-  @only_saves(before, tx, id)
-    and before.may_save(tx, id, @saved_notebook(id))
-    and records_confirming(before, self, id, before.saved_notebook(id), @saved_notebook(id))
-    and records_cancelling(before, self, id, before.saved_notebook(id), @saved_notebook(id))
-}
-
-// Saves a notebook, and adds what was done to its history.
-pub fn State.save(
-  edit self,
-  tx: saved_state.Tx,
-  student_id: Str,
-  take book: Notebook,
-  step: Size,
-  run: Size,
-  take action: Action,
-) {
-  claim if succeeds {
-    @only_saves(old self, tx, student_id) and identical(@saved_notebook(student_id), old book)
-  }
-
-  claim if succeeds and old action is :confirmed(_) {
-    line_confirms(self, student_id, (old self).history.count_under(student_id), step, run)
-  }
-
-  claim if succeeds and old action is :cancelled {
-    cancelled_by(self, student_id, (old self).history.count_under(student_id)) == (step, run)
-  }
-
-  // A cancel locks each run before it that has been confirmed.
-  claim if succeeds and old action is :cancelled {
-    every at: Int {
-      every earlier: Int {
-        if (at, earlier) < (step, run) and (old self).was_ever_confirmed(student_id, at, earlier) {
-          @has_outlasted_a_cancel(student_id, at, earlier)
-        }
-      }
-    }
-  }
-
-  @put_notebook(student_id, book)
-  @add_event(student_id, Event { at: tx.now, user_id: tx.user_id, step, run, action })
-
-  // The new line comes after every confirmation, and leaves those as they were.
-  spec added = (old self).history.count_in(:under(student_id))
-  prove added < @history.count_in(:under(student_id))
-  prove if old action is :cancelled { cancelled_by(self, student_id, added) == (step, run) }
-  prove every at: Int {
-    every earlier: Int {
-      if (old self).was_ever_confirmed(student_id, at, earlier) {
-        any line in 0..added { line_confirms(self, student_id, line, at, earlier) }
-      }
-    }
-  }
-}
-
-pub fn State.put_notebook(edit self, student_id: Str, take book: Notebook) {
-  @notebooks.put(student_id, Private(student_id, book))
-}
-
-pub fn State.add_event(edit self, student_id: Str, take event: Event) {
-  @history.insert((student_id, @history.count_under(student_id)), Private(student_id, event))
 }
