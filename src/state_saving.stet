@@ -75,13 +75,6 @@ pub spec fn State.current_notebook(self, id: Text) -> Notebook {
   }
 }
 
-// Whether this is an enrolled student whose history has room for another line.
-pub spec fn State.may_write(self, id: Text, now: Moment) -> Bool {
-  earlier = @history.row((id, @history.count_under(id) - daily_lines))
-  is_too_soon = earlier?.read(private_rows.read_as(id)) is some(event) and now - event.at < 24h
-  @students.has(id) and not is_too_soon
-}
-
 // Whether all that has changed since `before` is this student's notebook, and one new line in its
 // history, which is signed and dated.
 spec fn State.only_saves(self, before: State, tx: saved_state.Tx, id: Text) -> Bool {
@@ -96,35 +89,15 @@ spec fn State.only_saves(self, before: State, tx: saved_state.Tx, id: Text) -> B
     and event.at == tx.now
 }
 
-// Whether the rules on notebooks let this transaction save `now` as this student's.
-pub spec fn State.may_save(self, tx: saved_state.Tx, id: Text, now: Notebook) -> Bool {
-  (was, steps) = (@saved_notebook(id), @course.steps)
-  (id != tx.user_id or @may_write(id, tx.now))
-    and (ledger.uses_nothing_twice(now) or not ledger.uses_nothing_twice(was))
-    and (is_in_order(now) or not is_in_order(was))
-    and logs_within_targets(was, now, steps)
-    and keeps_its_best_yields(was, now)
-    and keeps_its_minimums(was, now)
-    and now.issued <= max(was.issued, @course.issue())
-    and keeps_what_was_drawn_on(was, now)
-    and keeps_what_a_cancel_locked(self, id, was, now)
-    and reruns_as_allowed(was, now, steps)
-    and keeps_what_was_topped_up(was, now)
-    and keeps_the_run_before_a_top_up(was, now)
-    and cancels_as_allowed(self, tx.user_id, id, was, now)
-    and cancels_for_nothing(was, now)
-    and ((roles.is_staff(tx.role) and id != tx.user_id) or decides_nothing(was, now))
-    and (id == tx.user_id or writes_nothing(was, now))
-    and charges_as_agreed(was, now)
-    and asks_at_the_price(was, now, steps)
-    and keeps_started_top_ups(was, now)
-    and keeps_its_issue(was, now)
-}
-
 // A mutation that claims this gives the proof of `rules` all that it needs.
 pub spec fn State.is_lawful_save(self, before: State, tx: saved_state.Tx, id: Text) -> Bool {
+  (was, now) = (before.saved_notebook(id), @saved_notebook(id))
   @only_saves(before, tx, id)
-    and before.may_save(tx, id, @saved_notebook(id))
-    and records_confirming(before, self, id, before.saved_notebook(id), @saved_notebook(id))
-    and records_cancelling(before, self, id, before.saved_notebook(id), @saved_notebook(id))
+    and meets_rules_on_supply(before, was, now)
+    and meets_rules_on_runs(before, was, now)
+    and meets_rules_on_locks(before, id, was, now)
+    and meets_rules_on_cancels(before, tx, id, was, now)
+    and meets_rules_on_authors(tx, id, was, now)
+    and meets_rules_on_top_ups(before, was, now)
+    and meets_rules_on_history(before, self, tx, id)
 }
