@@ -1,8 +1,41 @@
-// What `State.rules` asks of every change to a notebook. These don't use the notebook's own
-// methods, so that a mistake in one of those can't get into the rule that's meant to catch it.
+// What the rules in rules/ ask of every change to a notebook, under the same subjects. These don't
+// use the notebook's own methods, so that a mistake in one of those can't get into the rule that's
+// meant to catch it.
 import ../share/plan { Step }
 import ./ledger
 import ./notebook { Notebook, Runs, TopUp, Weighing }
+
+// ## Finding a run
+
+pub fn run_at(book: Notebook, step: Int, run: Int) -> Weighing? {
+  runs = try book.started.get(step)
+  if run == runs.earlier.size { runs.latest } else { runs.earlier.get(run) }
+}
+
+// What `other` has in the place of this step's latest run in `book`.
+fn same_run(other: Notebook, book: Notebook, step: Int) -> Weighing? {
+  run_at(other, step, book.started[step].earlier.size)
+}
+
+// The step and the position of the last run that was started, if a change has removed it.
+pub fn cancelled_run(was: Notebook, now: Notebook) -> (Int, Int)? {
+  (step, run) = (was.started.size - 1, (try was.started.last()).earlier.size)
+  if run_at(now, step, run) is none { (step, run) } else { none }
+}
+
+// ## The course
+
+// A notebook knows its steps by position, so those positions have to go on meaning the same steps.
+pub fn keeps_its_steps(book: Notebook, was: [Step], now: [Step]) -> Bool {
+  every step in 0..was.size {
+    is_reached = step < book.started.size
+      or book.request?.step == step
+      or book.top_ups.any(top_up => top_up.step == step)
+    not is_reached or now.get(step)?.id == was[step].id
+  }
+}
+
+// ## Supply
 
 // A step's runs together use no more than its product and the top-ups that were granted for them.
 // That holds up to each earlier run too, since cancelling makes one of those the latest again.
@@ -30,15 +63,13 @@ fn confirmed_product(runs: Runs) -> Int {
   runs.earlier.sum(weighing => weighing.figures.recovered else 0) + latest
 }
 
-pub fn run_at(book: Notebook, step: Int, run: Int) -> Weighing? {
-  runs = try book.started.get(step)
-  if run == runs.earlier.size { runs.latest } else { runs.earlier.get(run) }
+// The issue never falls, and is settled while the first run is confirmed or locked.
+pub fn keeps_its_issue(was: Notebook, now: Notebook) -> Bool {
+  is_settled = was.started.size > 1 or run_at(was, 0, 0)?.review == :confirmed
+  if is_settled { now.issued == was.issued } else { now.issued >= was.issued }
 }
 
-// What `other` has in the place of this step's latest run in `book`.
-fn same_run(other: Notebook, book: Notebook, step: Int) -> Weighing? {
-  run_at(other, step, book.started[step].earlier.size)
-}
+// ## Runs
 
 // No step is started until the one before it is confirmed, which takes both of its figures.
 pub fn is_in_order(book: Notebook) -> Bool {
@@ -51,6 +82,24 @@ pub fn is_in_order(book: Notebook) -> Bool {
         step == book.started.size - 1
       }
   }
+}
+
+// A run is started or topped up only if it's allowed, and isn't started while a request waits.
+pub fn reruns_as_allowed(was: Notebook, now: Notebook, steps: [Step]) -> Bool {
+  starts = every step in 0..min(was.started.size, now.started.size) {
+    run = now.started[step].earlier.size
+    run <= was.started[step].earlier.size
+      or (was.request is none and is_allowed(was, step, run, steps))
+  }
+
+  starts and every at in was.top_ups.size..now.top_ups.size {
+    is_allowed(was, now.top_ups[at].step, now.top_ups[at].run, steps)
+  }
+}
+
+fn is_allowed(book: Notebook, step: Int, run: Int, steps: [Step]) -> Bool {
+  run < (steps.get(step)?.details.runs_allowed else 1)
+    or book.top_ups.any(top_up => top_up.step == step and top_up.run == run)
 }
 
 // Figures are logged under the course's targets or those that they had, and meet them. Someone who
@@ -93,25 +142,7 @@ fn minimum_of(weighing: Weighing) -> Int {
   min(weighing.targets.minimum, weighing.kept_minimum else weighing.targets.minimum)
 }
 
-// The step and the position of the last run that was started, if a change has removed it.
-pub fn cancelled_run(was: Notebook, now: Notebook) -> (Int, Int)? {
-  (step, run) = (was.started.size - 1, (try was.started.last()).earlier.size)
-  if run_at(now, step, run) is none { (step, run) } else { none }
-}
-
-// A cancel neither costs nor refunds any marks, and no confirmed product comes or goes.
-pub fn cancels_for_nothing(was: Notebook, now: Notebook) -> Bool {
-  if cancelled_run(was, now) is none { return true }
-  now.top_ups == was.top_ups and every step in 0..was.started.size {
-    (now.started.get(step).map(runs => confirmed_product(runs)) else 0)
-      == confirmed_product(was.started[step])
-  }
-}
-
-// Whether a change has confirmed this step's latest run.
-pub fn confirms(was: Notebook, now: Notebook, step: Int) -> Bool {
-  now.started[step].latest.review is :confirmed and same_run(was, now, step)?.review != :confirmed
-}
+// ## Locks
 
 // Every run but the last is locked, just as it was, and stays so in a change that removes the last.
 // So the other rules only have to look at each step's latest run.
@@ -139,24 +170,6 @@ pub fn keeps_what_was_drawn_on(was: Notebook, now: Notebook) -> Bool {
   }
 }
 
-// A run is started or topped up only if it's allowed, and isn't started while a request waits.
-pub fn reruns_as_allowed(was: Notebook, now: Notebook, steps: [Step]) -> Bool {
-  starts = every step in 0..min(was.started.size, now.started.size) {
-    run = now.started[step].earlier.size
-    run <= was.started[step].earlier.size
-      or (was.request is none and is_allowed(was, step, run, steps))
-  }
-
-  starts and every at in was.top_ups.size..now.top_ups.size {
-    is_allowed(was, now.top_ups[at].step, now.top_ups[at].run, steps)
-  }
-}
-
-fn is_allowed(book: Notebook, step: Int, run: Int, steps: [Step]) -> Bool {
-  run < (steps.get(step)?.details.runs_allowed else 1)
-    or book.top_ups.any(top_up => top_up.step == step and top_up.run == run)
-}
-
 // A top-up is the same compound as the product that it makes up. If that were weighed again, or
 // pooled with another run's, the balance would take both for the student's own.
 pub fn keeps_what_was_topped_up(was: Notebook, now: Notebook) -> Bool {
@@ -181,6 +194,19 @@ pub fn keeps_the_run_before_a_top_up(was: Notebook, now: Notebook) -> Bool {
   }
 }
 
+// ## Cancels
+
+// A cancel neither costs nor refunds any marks, and no confirmed product comes or goes.
+pub fn cancels_for_nothing(was: Notebook, now: Notebook) -> Bool {
+  if cancelled_run(was, now) is none { return true }
+  now.top_ups == was.top_ups and every step in 0..was.started.size {
+    (now.started.get(step).map(runs => confirmed_product(runs)) else 0)
+      == confirmed_product(was.started[step])
+  }
+}
+
+// ## Authors
+
 // Whether a change leaves alone all that's for staff to decide.
 pub fn decides_nothing(was: Notebook, now: Notebook) -> Bool {
   now.top_ups == was.top_ups and has_confirmed_of(was, now) and has_confirmed_of(now, was)
@@ -202,6 +228,8 @@ pub fn writes_nothing(was: Notebook, now: Notebook) -> Bool {
         and now.started[step].latest.figures == was.started[step].latest.figures
     }
 }
+
+// ## Top-ups
 
 // The only top-up that may be added is the one that was asked for, which uses up the request.
 pub fn charges_as_agreed(was: Notebook, now: Notebook) -> Bool {
@@ -231,18 +259,9 @@ pub fn keeps_started_top_ups(was: Notebook, now: Notebook) -> Bool {
   }
 }
 
-// The issue never falls, and is settled while the first run is confirmed or locked.
-pub fn keeps_its_issue(was: Notebook, now: Notebook) -> Bool {
-  is_settled = was.started.size > 1 or run_at(was, 0, 0)?.review == :confirmed
-  if is_settled { now.issued == was.issued } else { now.issued >= was.issued }
-}
+// ## The history
 
-// A notebook knows its steps by position, so those positions have to go on meaning the same steps.
-pub fn keeps_its_steps(book: Notebook, was: [Step], now: [Step]) -> Bool {
-  every step in 0..was.size {
-    is_reached = step < book.started.size
-      or book.request?.step == step
-      or book.top_ups.any(top_up => top_up.step == step)
-    not is_reached or now.get(step)?.id == was[step].id
-  }
+// Whether a change has confirmed this step's latest run.
+pub fn confirms(was: Notebook, now: Notebook, step: Int) -> Bool {
+  now.started[step].latest.review is :confirmed and same_run(was, now, step)?.review != :confirmed
 }
