@@ -2,21 +2,25 @@ import calls { Edit, Seen }
 import server/access_test { Customer }
 import server/scenarios { Reply, TestClient, anonymous }
 import server/two_worlds
-import ./account { joined, signed_in }
-import ./bench { weigh }
-import ./course { chain, replan, set_course, step }
-import ./notebook { Figures, with_product }
-import ./main { play }
-import ./people { id_of, invited }
-import ./entries { Entry }
-import ./review { complete, entry, open_lab }
-import ./stockroom { Slip, anns_slip, ask, lab_with_ann_short, top_up }
-import ./notebooks
-import ./sample
-import ./home
-import ./history
+import ./bench
 import ./class
+import ./course
+import ./entries { Entry }
+import ./history
+import ./home
 import ./marks_sheet
+import ./notebook { Figures }
+import ./notebooks
+import ./people
+import ./review
+import ./sample
+import ./stockroom { Slip }
+import ./helpers/accounts { id_of, invited, joined, signed_in }
+import ./helpers/books { top_up_for_step, with_product }
+import ./helpers/courses { chain, replan, set_course, step }
+import ./helpers/lab { anns_slip, ask, complete, entry, open_lab, top_up, weigh }
+import ./helpers/openings { lab_with_ann_short }
+import ./helpers/server { play }
 
 // This fails if a user can see or change what's another's, or use what's only for staff. It finds
 // each export by itself.
@@ -83,7 +87,7 @@ test "no classmate or stranger can tell what's in a notebook" with scenarios {
 fn pry(outsider: TestClient, student_id: Str) {
   weighing =
     Seen.of(Entry { student_id, step: 0, run: 0, weighing: with_product(619).started[0].latest })
-  slip = Seen.of(Slip { student_id, top_up: notebook.top_up(1, 181) })
+  slip = Seen.of(Slip { student_id, top_up: top_up_for_step(1, 181) })
   details = step("A", "b", 1, 1, 0)
   replies = [
     outsider.post_call(Server.review.confirm(weighing)),

@@ -1,20 +1,15 @@
 import test_tabs { css }
-import server/scenarios { TestClient, becomes_true }
-import ../share/amounts { Milligrams, Targets }
-import ./account { joined }
-import ./course { chain, replan, set_course }
-import ./locking { old_end, old_lab_of, old_log, play_on_old_store }
-import ./main { play }
+import server/scenarios { becomes_true }
+import ../share/amounts { Targets }
 import ./notebooks
-import ./people { invited }
-import ./review { Lab, complete, entry, open_lab }
-import ./runs { confirm_latest, correct_run, send_back_latest, set_issue }
-import ./cancelling { cancel_latest }
-
-// Starts the step that has this number.
-pub fn weigh(student: TestClient, number: Int, used: Int, recovered: Milligrams?) {
-  student.send(Server.bench.start_step(chain(student)[number - 1].id, Figures { used, recovered }))
+import ./review
+import ./helpers/accounts { invited, joined }
+import ./helpers/courses { chain, replan, set_course }
+import ./helpers/lab {
+  Lab, cancel_latest, complete, confirm_latest, correct_run, entry, open_lab, send_back_latest,
+  set_issue, weigh,
 }
+import ./helpers/server { play }
 
 test "a student logs a step once, and only the one that they've reached" with scenarios {
   play(() => {
@@ -219,18 +214,6 @@ test "a student keeps the minimum that they started under, however often they sa
     correct_run(lab, 0, 1_000, 900)
     expect weigh(invited("hal").0, 1, 1_799, none) fails e
       and e.message == "This step needs at least 1,800 mg."
-  })
-}
-
-test "so does one whose run an older release saved" with scenarios {
-  play_on_old_store(old_log, old_end, () => {
-    gus = old_lab_of("gus")
-    replan(gus.instructor, 1, details => {
-      details.targets = Targets { minimum: 1_800, best_yield: 2_400 }
-    })
-
-    correct_run(gus, 0, 1_500, 900)
-    expect correct_run(gus, 0, 1_000, 1_333) succeeds
   })
 }
 

@@ -1,34 +1,23 @@
 // Cancelling a run, by calls to the server. Every step allows 2 runs here, and the student is
 // always Ann. As in runs.tests, a step is given by its number and a run by its position.
-import calls { Seen }
 import server/scenarios { kill, start, wait }
-import ./bench { weigh }
-import ./course { replan }
-import ./locking { drawn_on }
-import ./main { play }
-import ./marks_sheet { anns_cells }
-import ./own_yield { Batch }
-import ./people { invited }
-import ./review { Lab, anns_locks, complete, entry, open_lab }
-import ./runs {
-  allow_runs, anns_report, complete_again, correct_run, lab_after_one_run, lab_with_ann_finished,
-  send_back_latest, weigh_again,
-}
-import ./stockroom { Slip, top_up }
+import ./bench
+import ./course
 import ./history
 import ./home
-
-pub fn cancel_latest(lab: Lab, number: Int) {
-  lab.ann.send(Server.bench.cancel_run(entry(lab.ann, lab.ann_id, number)))
+import ./own_yield { Batch }
+import ./review
+import ./helpers/accounts { invited }
+import ./helpers/courses { replan }
+import ./helpers/lab {
+  allow_runs, anns_cells, anns_locks, anns_report, cancel_latest, complete, complete_again,
+  correct_run, entry, open_lab, send_back_latest, start_run, take_back, top_up, weigh, weigh_again,
 }
-
-fn take_back(lab: Lab) {
-  unused = copy anns_report(lab).unused_top_up else panic("she has no unused top-up")
-  lab.tom.send(Server.stockroom.take_back(Seen.of(Slip { student_id: lab.ann_id, top_up: unused })))
-}
+import ./helpers/openings { lab_after_one_run, lab_with_ann_finished }
+import ./helpers/refusals { locked_by_step_2, was_cancelled }
+import ./helpers/server { play }
 
 const was_confirmed = "A run that has been confirmed can't be cancelled."
-pub const was_cancelled = "That run has since been cancelled."
 
 test "a student who filled in the wrong form cancels it, and goes on" with scenarios {
   play(() => {
@@ -163,11 +152,6 @@ test "a decision on a cancelled run says so, and doesn't fall on one that took i
   })
 }
 
-// After one run of step 1, Ann logs its second, or else the first of step 2.
-pub fn start_run(lab: Lab, number: Int) {
-  if number == 1 { weigh_again(lab, 1, 1_000, 500) } else { weigh(lab.ann, 2, 800, 500) }
-}
-
 test "a run that was only corrected isn't said to be cancelled, though an earlier try was"
     with scenarios {
   play(() => {
@@ -191,9 +175,9 @@ test "a cancelled step's top-up holds up another run, until it's taken back" wit
     expect weigh_again(lab, 1, 1_000, 700) fails e and e.message.contains("Step 2 has a top-up")
 
     // Taking it back wouldn't unlock the weighing, so staff aren't told to.
-    expect send_back_latest(lab, 1) fails e and e.message == drawn_on
+    expect send_back_latest(lab, 1) fails e and e.message == locked_by_step_2
     take_back(lab)
-    expect send_back_latest(lab, 1) fails e and e.message == drawn_on
+    expect send_back_latest(lab, 1) fails e and e.message == locked_by_step_2
     weigh_again(lab, 1, 1_000, 700)
   })
 }

@@ -1,16 +1,12 @@
 // What people see of cancelling a run, read back against figures worked out by hand.
 import test_tabs { BrowserTab, css }
 import server/scenarios { becomes_true, wait }
-import ./bench { weigh }
-import ./cancelling { cancel_latest, start_run }
-import ./main { play }
-import ./review { complete, open_lab }
-import ./runs {
-  allow_runs, anns_report, correct_run, lab_after_one_run, lab_with_ann_finished, send_back_latest,
-  weigh_again,
+import ./helpers/lab {
+  allow_runs, anns_report, cancel_latest, complete, correct_run, open_lab, send_back_latest,
+  start_run, top_up, type_in, weigh, weigh_again,
 }
-import ./runs_screens { type_in }
-import ./stockroom { top_up }
+import ./helpers/openings { lab_after_one_run, lab_with_ann_finished }
+import ./helpers/server { play }
 
 fn cancel_in(tab: BrowserTab) {
   tab.click("Cancel this run")

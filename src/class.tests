@@ -1,25 +1,14 @@
 import test_tabs { BrowserTab, css }
 import server/scenarios
-import ./bench { weigh }
-import ./main { play }
-import ./people { invited }
-import ./review { Lab, entry }
-import ./runs { confirm_latest, lab_after_one_run, weigh_again }
-import ./stockroom { ask, lab_with_ann_short, lab_with_two_top_ups }
 import ./marks_sheet
-
-// Ann has finished, Bo and Cy are short for the second step, and Di's first isn't confirmed.
-pub fn lab_of_four() -> Lab {
-  lab = lab_with_two_top_ups()
-  for (name, recovered) in [("bo", 700), ("cy", 750)] {
-    (student, id) = invited(name)
-    weigh(student, 1, 1_000, recovered)
-    lab.tom.send(Server.review.confirm(entry(lab.tom, id, 1)))
-  }
-
-  weigh(invited("di").0, 1, 1_000, 1_200)
-  lab
+import ./people
+import ./review
+import ./helpers/accounts { invited }
+import ./helpers/lab { ask, confirm_latest, entry, weigh, weigh_again }
+import ./helpers/openings {
+  lab_after_one_run, lab_of_four, lab_with_ann_short, lab_with_two_top_ups,
 }
+import ./helpers/server { play }
 
 // Both tables have six cells after the one that names the row.
 fn rows(tab: BrowserTab, table: Str) -> List<Text> {

@@ -3,14 +3,17 @@ import calls { Seen }
 import random
 import test_tabs { BrowserTab, css }
 import server/scenarios { wait }
-import ./bench { weigh }
-import ./cancelling { cancel_latest, was_cancelled }
-import ./history { Move, make }
-import ./locking { drawn_on }
-import ./main { play }
-import ./review { Lab, entry }
-import ./runs { anns_report, confirm_latest, correct_run, lab_after_one_run, weigh_again }
-import ./stockroom { anns_slip, ask }
+import ./bench
+import ./history
+import ./review
+import ./helpers/lab {
+  Lab, anns_report, anns_slip, ask, cancel_latest, confirm_latest, correct_run, entry, weigh,
+  weigh_again,
+}
+import ./helpers/moves { Move, make }
+import ./helpers/openings { lab_after_one_run }
+import ./helpers/refusals { locked_by_step_2, was_cancelled }
+import ./helpers/server { play }
 
 fn begin_sending_back(lab: Lab) -> BrowserTab {
   tom = lab.tom.open_tab("/students/{lab.ann_id}")
@@ -58,7 +61,7 @@ test "a reason for a run that has since been locked isn't sent back with the nex
     wait(15s)
     for _ in 0..2 {
       tom.click("Send it back")
-      expect tom.has_text(css("dialog"), drawn_on)
+      expect tom.has_text(css("dialog"), locked_by_step_2)
       expect tom.has_text(css("dialog"), "In step 1, 1,000 mg gave 900 mg.")
     }
 
@@ -81,7 +84,7 @@ test "a dialog names the lock, whatever else has happened to its run" with scena
     wait(15s)
     for _ in 0..2 {
       tom.click("Send it back")
-      expect tom.has_text(css("dialog"), drawn_on)
+      expect tom.has_text(css("dialog"), locked_by_step_2)
     }
   })
 }

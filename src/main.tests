@@ -6,32 +6,20 @@ import test_tabs { css }
 import time
 import server/scenarios { anonymous, becomes_true, kill, start, wait }
 import ../share/plan { Details }
-import ./bench { weigh }
-import ./cancelling { start_run }
-import ./course { chain }
+import ./bench
+import ./course
 import ./home
 import ./notebook { Figures }
-import ./people { invited }
-import ./review { Lab, complete, entry, open_lab, report_of }
-import ./runs { lab_after_one_run, lab_with_two_pools }
-import ./stockroom { anns_slip, ask, lab_with_ann_short, lab_with_two_top_ups }
 import ./notebooks
-
-// Starts the server and runs a scene.
-pub fn play(scene: fn()) { play_on([], scene) }
-
-// The same, on a disk that already has these files.
-pub fn play_on(files: [(Str, [u8])], scene: fn()) {
-  settings: [Str] = [
-    "ADMIN_EMAIL=admin@example.com",
-    "ADMIN_PASSWORD=a-password",
-    "SMTP={scenarios.mail_relay_address("smtp")}",
-    "MAIL_FROM=app@example.com",
-    "SITE_URL=https://app.example",
-  ]
-
-  scenarios.run(main, settings: settings, files: files, scene)
+import ./review
+import ./stockroom
+import ./helpers/accounts { invited }
+import ./helpers/courses { chain }
+import ./helpers/lab { Lab, anns_slip, ask, complete, entry, open_lab, report_of, start_run, weigh }
+import ./helpers/openings {
+  lab_after_one_run, lab_with_ann_short, lab_with_two_pools, lab_with_two_top_ups,
 }
+import ./helpers/server { play }
 
 test "the server starts with no settings and no data" with scenarios {
   scenarios.run(main, () => {

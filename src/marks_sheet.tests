@@ -1,9 +1,8 @@
 import test_tabs
 import server/scenarios
-import ./class { lab_of_four }
-import ./main { play }
-import ./review { Lab }
-import ./runs { complete_again, lab_after_one_run, lab_with_two_pools, send_back_latest }
+import ./helpers/lab { anns_cells, complete_again, send_back_latest }
+import ./helpers/openings { lab_after_one_run, lab_of_four, lab_with_two_pools }
+import ./helpers/server { play }
 
 test "staff download the marks and the confirmed weighings" with scenarios, test_tabs {
   play(() => {
@@ -26,13 +25,6 @@ test "staff download the marks and the confirmed weighings" with scenarios, test
       "di,di@example.com,0.00,0,,,,0,0,,,,0,0,,,,0",
     ]
   })
-}
-
-pub fn anns_cells(lab: Lab) -> Text {
-  lab.tom.send(Server.marks_sheet.as_csv())
-    .replace("\"", "")
-    .lines()[1]
-    .replace("ann,ann@example.com,", "")
 }
 
 test "a step's cells add up its confirmed runs, and count them" with scenarios {

@@ -1,16 +1,5 @@
-pub const first = Targets { minimum: 1_000, best_yield: 1_200 }
-pub const second = Targets { minimum: 800, best_yield: 600 }
-
-pub fn write(edit book: Notebook, step: Size, used: Int, recovered: Milligrams?, targets: Targets) {
-  book.log(step, Figures { used, recovered }, targets, Moment.epoch())
-}
-
-// A notebook whose first step is confirmed.
-pub fn with_product(recovered: Milligrams) -> Notebook {
-  var book = Notebook { issued: 2_000 }
-  write(edit book, 0, 1_500, recovered, first)
-  book.confirm(0)
-  book
+import ./helpers/books {
+  first, rerun, second, top_up_for_run, top_up_for_step, with_enough_left, with_product, write,
 }
 
 test "the first step draws on the issue, and needs its minimum" {
@@ -105,36 +94,16 @@ test "an issue only grows, and only until the first step is confirmed" {
 }
 
 test "a notebook that was saved before there were runs has one for each of its steps" {
-  var book = Notebook { ..with_product(700), top_ups: [top_up(1, 100)] }
+  var book = Notebook { ..with_product(700), top_ups: [top_up_for_step(1, 100)] }
   write(edit book, 1, 800, 250, second)
   book.confirm(1)
-  book.request = top_up(2, 50)
+  book.request = top_up_for_step(2, 50)
   weighings = book.started.map(runs => runs.latest)
   saved = NotebookV1 { issued: 2_000, weighings, top_ups: book.top_ups, request: book.request }
   expect Notebook.upgrade(saved) == book
 }
 
 // ## Running a step again
-
-pub fn rerun(
-  edit book: Notebook,
-  step: Size,
-  used: Int,
-  recovered: Milligrams?,
-  targets: Targets,
-  allowed: RunsAllowed = 2,
-) {
-  run = book.current_run(step)
-  book.run_again(step, run, Figures { used, recovered }, targets, allowed, Moment.epoch())
-}
-
-// The first run has made 600 mg, and left 1,000 mg of the issue.
-pub fn with_enough_left() -> Notebook {
-  var book = Notebook { issued: 2_000 }
-  write(edit book, 0, 1_000, 600, first)
-  book.confirm(0)
-  book
-}
 
 test "another run draws on what's left, and has its own minimum and best yield" {
   var book = with_enough_left()
@@ -197,14 +166,10 @@ test "a raised issue doesn't reach a second run, even one that's sent back" {
 
 // ## Top-ups
 
-pub fn top_up(step: Size, amount: Portion) -> TopUp {
-  TopUp { step, amount, cost: amounts.cost_of(amount, 1.5), note: "", asked_at: Moment.epoch() }
-}
-
 test "the smallest top-up is just enough, and can be used only once it's granted" {
   var book = with_product(619)
   expect book.shortfall(1, 800) == 181
-  book.ask(top_up(1, 181), 800)
+  book.ask(top_up_for_step(1, 181), 800)
   expect write(edit book, 1, 800, 500, second) fails e
     and e.message == "You only have 619 mg to use."
   expect book.marks_lost() == 0
@@ -216,24 +181,25 @@ test "the smallest top-up is just enough, and can be used only once it's granted
 
 test "only a student who is short can ask, once, for an amount that would do" {
   var enough = with_product(800), short = with_product(700)
-  expect enough.ask(top_up(1, 50), 800) fails e and e.message.contains("You have enough")
-  expect short.ask(top_up(1, each(99, 801)), 800) fails e
+  expect enough.ask(top_up_for_step(1, 50), 800) fails e and e.message.contains("You have enough")
+  expect short.ask(top_up_for_step(1, each(99, 801)), 800) fails e
     and e.message == "Ask for at least 100 mg and at most 800 mg."
-  expect short.ask(top_up(2, 300), 300) fails e and e.message == "Step 2 has to be confirmed first."
-  short.ask(top_up(1, 800), 800)
-  expect short.ask(top_up(1, 100), 800) fails e and e.message.contains("already waiting")
+  expect short.ask(top_up_for_step(2, 300), 300) fails e
+    and e.message == "Step 2 has to be confirmed first."
+  short.ask(top_up_for_step(1, 800), 800)
+  expect short.ask(top_up_for_step(1, 100), 800) fails e and e.message.contains("already waiting")
 }
 
 test "a request holds the weighing before it, and isn't granted once it's needless" {
   var book = with_product(700)
-  book.ask(top_up(1, 100), 800)
+  book.ask(top_up_for_step(1, 100), 800)
   expect book.send_back(0, "Still damp.") fails e and e.message.contains("Decline that first.")
   expect book.grant(700) fails e and e.message.contains("They have enough now")
 }
 
 test "a top-up can be taken back until it's used, and its leftovers don't carry on" {
   var book = with_product(700)
-  book.ask(top_up(1, 400), 800)
+  book.ask(top_up_for_step(1, 400), 800)
   _ = book.grant(800)
   var refunded = copy book
   _ = refunded.take_back()
@@ -246,10 +212,6 @@ test "a top-up can be taken back until it's used, and its leftovers don't carry 
 }
 
 // ## Top-ups for another run
-
-pub fn top_up_for_run(step: Size, run: Size, amount: Portion) -> TopUp {
-  TopUp { ..top_up(step, amount), run }
-}
 
 // The first run has left 500 mg, and a request for as much again is waiting.
 fn asking_to_run_again(recovered: Milligrams) -> Notebook {
@@ -271,7 +233,7 @@ test "a top-up for another run is for the next one, if that's allowed and short"
   expect short.ask(top_up_for_run(1, 1, 800), 800, allowed: 3) fails e
     and e.message == "That step hasn't been started."
   short.ask(top_up_for_run(0, 1, 1_000), 1_000, allowed: 2)
-  expect short.ask(top_up(1, 800), 800) fails e and e.message.contains("already waiting")
+  expect short.ask(top_up_for_step(1, 800), 800) fails e and e.message.contains("already waiting")
 }
 
 test "a run's top-up can be taken back until that run starts, and a later run has what's left" {
@@ -293,7 +255,7 @@ test "a run's top-up can be taken back until that run starts, and a later run ha
 test "a top-up for the next step holds up a run that has its own, until it's taken back" {
   var book = asking_to_run_again(600)
   _ = book.grant(1_000, allowed: 2)
-  book.ask(top_up(1, 200), 800)
+  book.ask(top_up_for_step(1, 200), 800)
   _ = book.grant(800)
   expect rerun(edit book, 0, 1_000, none, first) fails e
     and e.message.contains("Step 2 has a top-up")
@@ -316,7 +278,7 @@ test "a run that's no longer allowed isn't topped up, unless it already has been
 // ## Cancelling a run
 
 test "cancelling leaves the notebook as it was before the run, however far that got" {
-  topped_up = Notebook { ..with_product(700), top_ups: [top_up(1, 100)] }
+  topped_up = Notebook { ..with_product(700), top_ups: [top_up_for_step(1, 100)] }
   var twice = Notebook { ..with_enough_left(), issued: 3_000 }
   rerun(edit twice, 0, 1_000, 700, first)
   twice.confirm(0)

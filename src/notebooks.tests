@@ -2,12 +2,12 @@
 import test_tabs { BrowserTab, css }
 import time
 import server/scenarios
-import ./bench { weigh }
-import ./course { replan }
-import ./main { play }
-import ./people { invited }
-import ./review { complete, entry, open_lab }
-import ./stockroom { lab_with_ann_short, lab_with_two_top_ups, top_up }
+import ./review
+import ./helpers/accounts { invited }
+import ./helpers/courses { replan }
+import ./helpers/lab { complete, entry, open_lab, top_up, weigh }
+import ./helpers/openings { lab_with_ann_short, lab_with_two_top_ups }
+import ./helpers/server { play }
 
 test "a notebook is empty until the course has a step" with scenarios, test_tabs {
   play(() => {

@@ -1,9 +1,11 @@
 import ../share/amounts { Targets }
-import ./notebook { first, rerun, second, top_up, top_up_for_run, with_product, write }
+import ./helpers/books {
+  first, rerun, second, top_up_for_run, top_up_for_step, with_product, write,
+}
 
 fn topped_up(recovered: Milligrams, amount: Portion) -> Notebook {
   var book = with_product(recovered)
-  book.ask(top_up(1, amount), 800)
+  book.ask(top_up_for_step(1, amount), 800)
   _ = book.grant(800)
   book
 }

@@ -1,24 +1,9 @@
-import test_tabs { open_tab }
-import server/scenarios { TestClient, anonymous, becomes_true, checkpoint }
-import ./account { joined, mailed_code, signed_in }
-import ./main { play }
-import ./people
-import ./reset
-import ./roles { Role }
+import test_tabs
+import server/scenarios { anonymous, becomes_true, checkpoint }
 import ./course
-
-// Returns someone whom the admin has invited, and their account's id.
-pub fn invited(name: Str, role: Role = :student) -> (TestClient, Text) {
-  (admin, since) = (signed_in("admin"), checkpoint())
-  admin.send(Server.people.invite(name, "{name}@example.com", role))
-  anonymous().send(Server.reset.set_password(mailed_code(name, since), "a-password"))
-  (signed_in(name), id_of(admin, name))
-}
-
-pub fn id_of(staff: TestClient, name: Str) -> Text {
-  everyone = staff.send(Server.people.list())
-  copy (everyone.first_where(it => it.email == "{name}@example.com") else panic("not listed")).id
-}
+import ./reset
+import ./helpers/accounts { id_of, invited, joined, mailed_code, signed_in }
+import ./helpers/server { play }
 
 test "an instructor invites an assistant, renames them, demotes them, and disables them"
     with scenarios, test_tabs {

@@ -3,14 +3,14 @@ import calls { Edit, Seen }
 import test_tabs { BrowserTab, css }
 import server/scenarios { wait }
 import ../share/plan { Details }
-import ./account { signed_in }
 import ./bench { Wanted }
-import ./course { chain, replan, step }
-import ./main { play }
 import ./notebook { Figures }
-import ./people { invited }
-import ./review { Lab, complete, open_lab }
+import ./people
 import ./sample
+import ./helpers/accounts { invited, signed_in }
+import ./helpers/courses { chain, replan, step }
+import ./helpers/lab { Lab, complete, open_lab }
+import ./helpers/server { play }
 
 // The widths at which a button is past the edge of the window, or anything scrolls sideways.
 fn widths_that_hide_a_button(tab: BrowserTab, widths: [Int]) -> List<Int> {

@@ -1,7 +1,6 @@
-import ../share/amounts { Targets }
 import ../share/plan { Course, Details, Step }
-import ./course { step }
-import ./notebook { rerun, top_up_for_run, write }
+import ./helpers/books { rerun, top_up_for_run, top_up_for_step, write }
+import ./helpers/courses { step }
 
 type Share = Int where 0 <= it <= 100
 
@@ -32,7 +31,7 @@ fn make(edit book: Notebook, move: Move) {
       if move is :complete(_, _) { book.confirm(at) }
     }
     :ask(extra) | :top_up(extra) => {
-      book.ask(notebook.top_up(at, max(1, book.shortfall(at, 1_000) + extra)), 1_000)
+      book.ask(top_up_for_step(at, max(1, book.shortfall(at, 1_000) + extra)), 1_000)
       if move is :top_up(_) { _ = book.grant(1_000) }
     }
     :run_again(used, recovered) => {

@@ -1,45 +1,17 @@
 import test_tabs { css }
-import server/scenarios { TestClient, becomes_true, wait }
-import ./bench { weigh }
-import ./course { chain, set_course }
-import ./main { play }
-import ./notebook { Figures, Lock }
-import ./notebooks
-import ./people { invited }
-import ./report { Report }
-import ./runs { confirm_latest, correct_run, send_back_latest }
-import ./stockroom { ask, lab_with_ann_short, top_up }
+import server/scenarios { becomes_true, wait }
+import ./bench
 import ./history
-
-// The people in most scenes. Ann is a student, and Tom is an assistant.
-pub data Lab { instructor: TestClient, tom: TestClient, ann: TestClient, ann_id: Text }
-
-pub fn open_lab() -> Lab {
-  (instructor, (ann, ann_id)) = (set_course(), invited("ann"))
-  Lab { instructor, tom: invited("tom", :assistant).0, ann, ann_id }
+import ./notebook { Figures }
+import ./people
+import ./helpers/accounts { invited }
+import ./helpers/courses { chain }
+import ./helpers/lab {
+  ask, complete, confirm_latest, correct_run, entry, open_lab, report_of, send_back_latest, top_up,
+  weigh,
 }
-
-pub fn report_of(reader: TestClient, student_id: Str) -> Report {
-  reader.send(Server.notebooks.of_student(student_id)).report
-}
-
-// The lock on each of Ann's runs, step by step.
-pub fn anns_locks(lab: Lab) -> List<List<Lock?>> {
-  lab.ann.send(Server.notebooks.of_student(lab.ann_id)).locks
-}
-
-// The latest weighing of the step that has this number, as it's shown now.
-pub fn entry(reader: TestClient, student_id: Str, number: Int) -> Seen<Entry> {
-  runs = copy report_of(reader, student_id).steps[number - 1].runs
-  work = runs.last() else panic("it isn't logged")
-  Seen.of(Entry { student_id, step: number - 1, run: runs.size - 1, weighing: work.weighing })
-}
-
-// Ann logs a step, and Tom confirms it.
-pub fn complete(lab: Lab, number: Int, used: Int, recovered: Int) {
-  weigh(lab.ann, number, used, recovered)
-  lab.tom.send(Server.review.confirm(entry(lab.tom, lab.ann_id, number)))
-}
+import ./helpers/openings { lab_with_ann_short }
+import ./helpers/server { play }
 
 test "the queue follows the lab, and has each weighed product, oldest first"
     with scenarios, test_tabs {

@@ -3,63 +3,19 @@
 import calls { Edit, Seen }
 import test_tabs { css }
 import server/scenarios
-import ../share/amounts { Milligrams }
-import ../share/plan { RunsAllowed, Settings }
-import ./bench { weigh }
-import ./course { chain, replan }
-import ./main { play }
+import ./bench
 import ./notebook { Figures }
 import ./own_yield { Batch }
-import ./report { Report }
-import ./review { Lab, complete, entry, open_lab, report_of }
-import ./stockroom { anns_slip, ask, top_up }
-
-pub fn allow_runs(lab: Lab, number: Int, runs: RunsAllowed) {
-  replan(lab.instructor, number, details => { details.runs_allowed = runs })
+import ./review
+import ./stockroom
+import ./helpers/courses { chain }
+import ./helpers/lab {
+  Lab, allow_runs, anns_report, anns_slip, ask, complete, complete_again, confirm_latest,
+  correct_run, entry, send_back_latest, set_issue, top_up, weigh, weigh_again,
 }
-
-pub fn set_issue(lab: Lab, issued: Int) {
-  settings = lab.instructor.send(Server.course.outline()).settings
-  _ = lab.instructor.send(Server.course.set_settings(Edit.of(settings, Settings {
-    ..settings,
-    issued,
-  })))
-}
-
-// Ann has had her first run of step 1 confirmed.
-pub fn lab_after_one_run(used: Int, recovered: Int) -> Lab {
-  lab = open_lab()
-  for number in 1..=3 { allow_runs(lab, number, 2) }
-  complete(lab, 1, used, recovered)
-  lab
-}
-
-pub fn weigh_again(lab: Lab, number: Int, used: Int, recovered: Milligrams?, run: Size = 1) {
-  step_id = copy chain(lab.ann)[number - 1].id
-  lab.ann.send(Server.bench.run_again(step_id, run, Figures { used, recovered }))
-}
-
-pub fn confirm_latest(lab: Lab, number: Int) {
-  lab.tom.send(Server.review.confirm(entry(lab.tom, lab.ann_id, number)))
-}
-
-pub fn complete_again(lab: Lab, number: Int, used: Int, recovered: Int) {
-  weigh_again(lab, number, used, recovered)
-  confirm_latest(lab, number)
-}
-
-pub fn send_back_latest(lab: Lab, number: Int) {
-  lab.tom.send(Server.review.send_back(entry(lab.tom, lab.ann_id, number), "Still damp."))
-}
-
-// Ann changes the figures of the latest run of step 1, in a call that names this run.
-pub fn correct_run(lab: Lab, run: Size, used: Int, recovered: Milligrams?) {
-  saved = entry(lab.ann, lab.ann_id, 1).value.weighing.figures
-  change = Edit.of(saved, Figures { used, recovered })
-  _ = lab.ann.send(Server.bench.correct(chain(lab.ann)[0].id, run, change))
-}
-
-pub fn anns_report(lab: Lab) -> Report { report_of(lab.ann, lab.ann_id) }
+import ./helpers/openings { lab_after_one_run, lab_with_ann_finished, lab_with_two_pools }
+import ./helpers/refusals { locked_by_run_2 }
+import ./helpers/server { play }
 
 // The own material that went into a run, and its own yield.
 fn own_in(lab: Lab, number: Int, run: Size) -> (Int, Int) {
@@ -77,7 +33,7 @@ test "a student with enough left runs a step again, for nothing" with scenarios 
     weigh_again(lab, 1, 1_000, 700)
 
     expect lab.tom.send(Server.review.send_back(first_run, "Still damp.")) fails e
-      and e.message == "Run 2 has been started, so this weighing can't change."
+      and e.message == locked_by_run_2
     expect weigh(lab.ann, 2, 800, none) fails e and e.message == "Step 1 has to be confirmed first."
     expect ask(lab.ann, 2, 200) fails e and e.message == "Step 1 has to be confirmed first."
 
@@ -102,19 +58,6 @@ test "a student who lost everything buys what a second run lacks" with scenarios
     expect anns_report(lab).product == Batch { total: 500, own: 249 }
     expect anns_report(lab).marks_lost == 5
   })
-}
-
-// Ann has run each of the first two steps twice, with a top-up for each second run.
-pub fn lab_with_two_pools() -> Lab {
-  lab = lab_after_one_run(1_500, 1_000)
-  top_up(lab, 1, 500, run: 1)
-  complete_again(lab, 1, 1_000, 900)
-  expect anns_report(lab).product == Batch { total: 1_900, own: 1_450 }
-  complete(lab, 2, 1_200, 200)
-  expect anns_report(lab).steps[1].available == 700
-  top_up(lab, 2, 100, run: 1)
-  complete_again(lab, 2, 800, 560)
-  lab
 }
 
 test "own yield is followed through two pools" with scenarios {
@@ -209,14 +152,6 @@ test "a second run is corrected and sent back like a first, but gets no raised i
     confirm_latest(lab, 1)
     expect anns_report(lab).product?.total == 1_050
   })
-}
-
-// Ann has finished, and has 500 mg left for the last step.
-pub fn lab_with_ann_finished() -> Lab {
-  lab = lab_after_one_run(2_000, 2_400)
-  complete(lab, 2, 1_600, 1_000)
-  complete(lab, 3, 500, 400)
-  lab
 }
 
 test "a student who runs the last step again hasn't finished until that's confirmed"

@@ -1,22 +1,16 @@
 // What a student sees of running a step again, read back against figures worked out by hand.
-import test_tabs { BrowserTab, css }
+import test_tabs { css }
 import server/scenarios { becomes_true }
 import ../share/plan { Details, max_steps }
-import ./account { signed_in }
-import ./course { step }
-import ./main { play }
-import ./people { invited }
-import ./review { Lab, complete, report_of }
-import ./runs {
-  allow_runs, confirm_latest, lab_after_one_run, lab_with_ann_finished, lab_with_two_pools,
-  weigh_again,
+import ./course
+import ./stockroom
+import ./helpers/accounts { invited, signed_in }
+import ./helpers/courses { step }
+import ./helpers/lab {
+  Lab, allow_runs, anns_slip, complete, confirm_latest, report_of, top_up, type_in, weigh_again,
 }
-import ./stockroom { anns_slip, top_up }
-
-// Two forms can have fields with the same label.
-pub fn type_in(tab: BrowserTab, form: Str, field: Str, text: Str) {
-  tab.type(css("form[aria-label='{form}'] input[aria-label='{field}']"), text)
-}
+import ./helpers/openings { lab_after_one_run, lab_with_ann_finished, lab_with_two_pools }
+import ./helpers/server { play }
 
 test "a student who is short sees both ways on, and runs the step again" with scenarios, test_tabs {
   play(() => {

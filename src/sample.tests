@@ -1,10 +1,8 @@
 import test_tabs { css }
 import server/scenarios
-import ./account { signed_in }
-import ./bench { weigh }
-import ./main { play }
-import ./people { invited }
-import ./review { report_of }
+import ./helpers/accounts { invited, signed_in }
+import ./helpers/lab { report_of, weigh }
+import ./helpers/server { play }
 
 test "an instructor loads the sample class, works its queue, and removes just its students"
     with scenarios, test_tabs {

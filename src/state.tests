@@ -2,11 +2,11 @@
 // would notice if a rule were weakened or removed.
 import ../share/amounts { Marks, Targets }
 import ../share/plan { Details, Step }
-import ./course { step }
-import ./notebook {
-  Figures, Runs, TopUp, Weighing, first, rerun, second, top_up, top_up_for_run, with_enough_left,
-  with_product, write,
+import ./notebook { Figures, TopUp, Weighing }
+import ./helpers/books {
+  first, rerun, second, top_up_for_run, top_up_for_step, with_enough_left, with_product, write,
 }
+import ./helpers/courses { step }
 
 // Returns whether the rules let `user_id` make this edit.
 fn is_allowed(user_id: Str, role: Int = 0, make_edit: fn(edit State)) -> Bool {
@@ -74,7 +74,7 @@ fn three_steps() -> Course {
 // Ann has made 700 mg, been granted 100 more, and logged her second step.
 fn anns_notebook() -> Notebook {
   var book = with_product(700)
-  book.top_ups.push(top_up(1, 100))
+  book.top_ups.push(top_up_for_step(1, 100))
   write(edit book, 1, 800, 500, second)
   book
 }
@@ -128,7 +128,7 @@ test "nobody uses more than their confirmed product and granted top-ups" {
 }
 
 test "steps are weighed and confirmed in order, even if a top-up would cover the next" {
-  var covered = Notebook { ..with_product(0), top_ups: [top_up(1, 800)] }
+  var covered = Notebook { ..with_product(0), top_ups: [top_up_for_step(1, 800)] }
   started = copy anns_notebook().started[1]
   expect broken_by("ann", :student, covered, book => book.started.push(started)) == ""
   covered.started[0].latest.review = :sent_back("Damp.")
@@ -189,8 +189,8 @@ test "a weighing that has been drawn on never changes" {
 
 test "a weighing that a top-up rests on doesn't change" {
   book = each(
-    Notebook { ..with_product(700), request: top_up(1, 100) },
-    Notebook { ..with_product(700), top_ups: [top_up(1, 100)] },
+    Notebook { ..with_product(700), request: top_up_for_step(1, 100) },
+    Notebook { ..with_product(700), top_ups: [top_up_for_step(1, 100)] },
   )
 
   expect broken_by("tom", :instructor, book, it => {
@@ -203,7 +203,7 @@ test "only staff confirm or grant, and not for themselves" {
   expect broken_by_staff(confirm_second) == ""
   expect broken_by("ann", role, anns_notebook(), confirm_second).contains("only staff")
   expect broken_by("bo", :student, anns_notebook(), confirm_second).contains("only staff")
-  expect broken_by_ann(book => book.top_ups.push(top_up(2, 50))).contains("only staff")
+  expect broken_by_ann(book => book.top_ups.push(top_up_for_step(2, 50))).contains("only staff")
   expect broken_by("ann", role, with_product(700), book => {
     book.started[0].latest.review = :unconfirmed
   }).contains("only staff")
@@ -212,16 +212,17 @@ test "only staff confirm or grant, and not for themselves" {
 test "only the student writes their figures and requests" {
   expect broken_by_staff(book => { book.started[1].latest.figures.recovered = 1 })
     .contains("only the student")
-  expect broken_by_staff(book => { book.request = top_up(2, 50) }).contains("only the student")
+  expect broken_by_staff(book => { book.request = top_up_for_step(2, 50) })
+    .contains("only the student")
 }
 
 test "a student is charged once, for what they asked for" {
-  asking = Notebook { ..with_product(700), request: top_up(1, 100) }
-  granted = Notebook { ..with_product(700), top_ups: [top_up(1, 100)] }
+  asking = Notebook { ..with_product(700), request: top_up_for_step(1, 100) }
+  granted = Notebook { ..with_product(700), top_ups: [top_up_for_step(1, 100)] }
   expect broken_by("tom", :assistant, asking, book => { book = granted }) == ""
-  expect broken_by("tom", :assistant, asking, book => book.top_ups.push(top_up(1, 100)))
+  expect broken_by("tom", :assistant, asking, book => book.top_ups.push(top_up_for_step(1, 100)))
     .contains("charged once")
-  expect broken_by_staff(book => book.top_ups.push(top_up(2, 50))).contains("charged once")
+  expect broken_by_staff(book => book.top_ups.push(top_up_for_step(2, 50))).contains("charged once")
   expect broken_by_staff(book => { book.top_ups[0].cost = 9 }).contains("charged once")
 }
 
@@ -233,20 +234,24 @@ test "a request is made at its step's price" {
   // 101 mg at 1.50 marks comes to 1.515, and the steps on either side would give 1.01 and 2.02.
   cost: Marks = each(0, 1.01, 1.51, 1.52, 1.53, 2.02)
   broken = broken_by("ann", :student, with_product(700), book => {
-    book.request = TopUp { ..top_up(1, 101), cost }
+    book.request = TopUp { ..top_up_for_step(1, 101), cost }
   })
 
   expect broken == if cost == 1.52 { "" } else { "a request is made at its step's price" }
 }
 
 test "a request can't grow at its old cost, or be for a step that isn't there" {
-  asking = Notebook { ..with_product(700), request: top_up(1, 100) }
-  request = each(TopUp { ..top_up(1, 100), amount: 800 }, top_up(3, 100))
+  asking = Notebook { ..with_product(700), request: top_up_for_step(1, 100) }
+  request = each(TopUp { ..top_up_for_step(1, 100), amount: 800 }, top_up_for_step(3, 100))
   expect broken_by("ann", :student, asking, book => { book.request = request }).contains("price")
 }
 
 test "a top-up stays once its step has started, even if it wasn't needed" {
-  var book = Notebook { ..with_product(700), top_ups: [top_up(1, 100), top_up(1, 50)] }
+  var book = Notebook {
+    ..with_product(700),
+    top_ups: [top_up_for_step(1, 100), top_up_for_step(1, 50)],
+  }
+
   expect broken_by("tom", :instructor, book, it => it.top_ups.truncate(1)) == ""
   write(edit book, 1, 800, none, second)
   expect broken_by("tom", :instructor, book, it => it.top_ups.truncate(1)).contains("top-up stays")
@@ -339,9 +344,9 @@ test "a step is run again only as the course allows, and only by its student" {
   twice.confirm(0)
   expect broken_by("ann", :student, twice, book => add_run(edit book, 1_000)) == rule
 
-  asking = Notebook { ..with_enough_left(), request: top_up(1, 200) }
+  asking = Notebook { ..with_enough_left(), request: top_up_for_step(1, 200) }
   expect broken_by("ann", :student, asking, book => add_run(edit book, 1_000)) == rule
-  granted = Notebook { ..with_enough_left(), top_ups: [top_up(1, 200)] }
+  granted = Notebook { ..with_enough_left(), top_ups: [top_up_for_step(1, 200)] }
   expect broken_by("ann", :student, granted, book => add_run(edit book, 1_000)).contains("rests on")
   expect broken_by("tom", :instructor, with_enough_left(), book => add_run(edit book, 1_000))
     .contains("only the student")
@@ -387,7 +392,7 @@ test "a run's top-up stays once that run or the next step has started" {
 }
 
 test "a second run doesn't reopen the issue" {
-  var book = Notebook { ..in_second_run(), issued: 1_999, top_ups: [top_up(0, 1)] }
+  var book = Notebook { ..in_second_run(), issued: 1_999, top_ups: [top_up_for_step(0, 1)] }
   expect broken_by("ann", :student, book, it => { it.issued = 2_000 }).contains("issue only grows")
 }
 
@@ -472,8 +477,8 @@ test "a step that somebody has reached keeps its place" {
   before.put_notebook(
     "ann",
     each(
-      Notebook { ..with_product(700), request: top_up(1, 100) },
-      Notebook { ..with_product(700), top_ups: [top_up(1, 100)] },
+      Notebook { ..with_product(700), request: top_up_for_step(1, 100) },
+      Notebook { ..with_product(700), top_ups: [top_up_for_step(1, 100)] },
       Notebook { ..anns_notebook(), top_ups: [] },
     ),
   )

@@ -1,48 +1,17 @@
 import calls { Edit }
 import test_tabs { css }
-import server/scenarios { TestClient, becomes_true }
+import server/scenarios { becomes_true }
 import ../share/plan { Details }
-import ./bench { Wanted, weigh }
-import ./course { chain, replan }
-import ./locking { remove_step }
-import ./runs { anns_report, lab_after_one_run }
-import ./main { play }
-import ./people { invited }
-import ./review { Lab, complete, entry, open_lab, report_of }
-
-// Ann has made 619 mg, and the second step needs 800.
-pub fn lab_with_ann_short() -> Lab {
-  lab = open_lab()
-  complete(lab, 1, 1_500, 619)
-  lab
+import ./bench { Wanted }
+import ./course
+import ./review
+import ./helpers/accounts { invited }
+import ./helpers/courses { chain, replan }
+import ./helpers/lab {
+  anns_report, anns_slip, ask, complete, entry, remove_step, report_of, top_up, weigh,
 }
-
-pub fn ask(student: TestClient, number: Int, amount: Int, run: Size = 0) {
-  link = copy chain(student)[number - 1]
-  student.send(Server.bench.ask_for_top_up(link.id, run, Seen.of(link.details.price), Wanted {
-    amount,
-  }))
-}
-
-pub fn anns_slip(lab: Lab) -> Seen<Slip> {
-  top_up = copy report_of(lab.tom, lab.ann_id).request else panic("she hasn't asked")
-  Seen.of(Slip { student_id: lab.ann_id, top_up })
-}
-
-// Ann asks for a top-up, and Tom grants it.
-pub fn top_up(lab: Lab, number: Int, amount: Int, run: Size = 0) {
-  ask(lab.ann, number, amount, run: run)
-  lab.tom.send(Server.stockroom.grant(anns_slip(lab)))
-}
-
-pub fn lab_with_two_top_ups() -> Lab {
-  lab = lab_with_ann_short()
-  top_up(lab, 2, 250)
-  complete(lab, 2, 800, 200)
-  top_up(lab, 3, 100)
-  complete(lab, 3, 300, 330)
-  lab
-}
+import ./helpers/openings { lab_after_one_run, lab_with_ann_short, lab_with_two_top_ups }
+import ./helpers/server { play }
 
 test "a student can't grant their own request, or use it before staff do" with scenarios {
   play(() => {
