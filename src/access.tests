@@ -18,7 +18,7 @@ import ./stockroom { Slip }
 import ./helpers/accounts { id_of, invited, joined, signed_in }
 import ./helpers/books { top_up_for_step, with_product }
 import ./helpers/courses { chain, replan, set_course, step }
-import ./helpers/lab { anns_slip, ask, complete, entry, open_lab, top_up, weigh }
+import ./helpers/lab { anns_slip, ask, complete, confirm_as, entry, open_lab, top_up, weigh }
 import ./helpers/openings { lab_with_ann_short }
 import ./helpers/server { play }
 
@@ -181,7 +181,7 @@ fn play_with_two_runs(scene: fn()) {
 fn set_up_second_run(name: Str) -> Customer {
   ((user, user_id), admin) = (invited(name), signed_in("admin"))
   weigh(user, 1, 1_000, 700)
-  admin.send(Server.review.confirm(entry(admin, user_id, 1)))
+  confirm_as(admin, user_id, 1)
   figures = Figures { used: 1_000, recovered: 700, note: "{name}'s crystals" }
   user.send(Server.bench.run_again(chain(user)[0].id, 1, figures))
   user.send(Server.bench.cancel_run(entry(user, user_id, 1)))
@@ -227,6 +227,6 @@ fn fill_notebook(name: Str, student: TestClient, id: Str, staff: TestClient) {
     recovered: 710,
   })))
 
-  staff.send(Server.review.confirm(entry(student, id, 1)))
+  confirm_as(staff, id, 1)
   ask(student, 2, 100)
 }

@@ -6,7 +6,7 @@ import ./review
 import ./helpers/accounts { invited, joined }
 import ./helpers/courses { chain, replan, set_course }
 import ./helpers/lab {
-  Lab, cancel_latest, complete, confirm_latest, correct_run, entry, open_lab, send_back_latest,
+  Lab, cancel_latest, complete, confirm_latest, correct_latest, entry, open_lab, send_back_latest,
   set_issue, weigh,
 }
 import ./helpers/server { play }
@@ -99,7 +99,7 @@ test "a student is told why a weighing came back, and can stand by it or change 
     lab = open_lab()
     complete(lab, 1, 1_500, 900)
     tab = lab.ann.open_tab("/")
-    lab.tom.send(Server.review.send_back(entry(lab.tom, lab.ann_id, 1), "Still damp."))
+    send_back_latest(lab, 1)
     expect becomes_true(15s, () => tab.is_visible("Still damp."))
     if each(true, false) { tab.type("Recovered", "850") }
     tab.click("Save weighing")
@@ -202,16 +202,16 @@ test "a student keeps the minimum that they started under, however often they sa
     expect tab.is_visible("From 1,000 mg to 2,000 mg.")
     expect tab.count(css(".minimum[aria-label='Step 1 needs at least 1,000 mg']")) == 1
 
-    expect correct_run(lab, 0, 1_450, 1_934) fails e and e.message.contains("at most 1,933 mg")
-    correct_run(lab, 0, 1_450, 1_933)
+    expect correct_latest(lab, 1, 1_450, 1_934) fails e and e.message.contains("at most 1,933 mg")
+    correct_latest(lab, 1, 1_450, 1_933)
     confirm_latest(lab, 1)
     tab.reload()
     expect tab.count(css(".minimum[aria-label='Step 1 needs at least 1,000 mg']")) == 1
 
     send_back_latest(lab, 1)
-    expect correct_run(lab, 0, 999, 900) fails e
+    expect correct_latest(lab, 1, 999, 900) fails e
       and e.message == "This step needs at least 1,000 mg."
-    correct_run(lab, 0, 1_000, 900)
+    correct_latest(lab, 1, 1_000, 900)
     expect weigh(invited("hal").0, 1, 1_799, none) fails e
       and e.message == "This step needs at least 1,800 mg."
   })
@@ -223,7 +223,7 @@ fn lab_after_saving_under(targets: Targets) -> Lab {
   lab = open_lab()
   weigh(lab.ann, 1, 1_500, none)
   replan(lab.instructor, 1, details => { details.targets = targets })
-  correct_run(lab, 0, 700, none)
+  correct_latest(lab, 1, 700, none)
   replan(lab.instructor, 1, details => {
     details.targets = Targets { minimum: 1_000, best_yield: 1_200 }
   })
@@ -238,10 +238,10 @@ test "a minimum that was lowered for a while lets a student keep just to what th
     tab = lab.ann.open_tab("/")
     expect tab.is_visible("From 700 mg to 2,000 mg.")
     expect tab.count(css(".minimum[aria-label='Step 1 needs at least 1,000 mg']")) == 1
-    expect correct_run(lab, 0, 699, none) fails e
+    expect correct_latest(lab, 1, 699, none) fails e
       and e.message == "This step needs at least 700 mg."
-    expect correct_run(lab, 0, 700, 841) fails e and e.message.contains("at most 840 mg")
-    correct_run(lab, 0, 700, 840)
+    expect correct_latest(lab, 1, 700, 841) fails e and e.message.contains("at most 840 mg")
+    correct_latest(lab, 1, 700, 840)
   })
 }
 
@@ -252,10 +252,10 @@ test "a lowered minimum becomes a run's own if it's saved with a higher best yie
     tab = lab.ann.open_tab("/")
     expect tab.is_visible("From 600 mg to 2,000 mg.")
     expect tab.count(css(".minimum[aria-label='Step 1 needs at least 600 mg']")) == 1
-    expect correct_run(lab, 0, 599, none) fails e
+    expect correct_latest(lab, 1, 599, none) fails e
       and e.message == "This step needs at least 600 mg."
-    expect correct_run(lab, 0, 600, 901) fails e and e.message.contains("at most 900 mg")
-    correct_run(lab, 0, 600, 900)
+    expect correct_latest(lab, 1, 600, 901) fails e and e.message.contains("at most 900 mg")
+    correct_latest(lab, 1, 600, 900)
   })
 }
 

@@ -1,5 +1,4 @@
-// Cancelling a run, by calls to the server. Every step allows 2 runs here, and the student is
-// always Ann. As in runs.tests, a step is given by its number and a run by its position.
+// Cancelling a run. Every step allows 2 runs here.
 import server/scenarios { kill, start, wait }
 import ./bench
 import ./course
@@ -11,7 +10,8 @@ import ./helpers/accounts { invited }
 import ./helpers/courses { replan }
 import ./helpers/lab {
   allow_runs, anns_cells, anns_locks, anns_report, cancel_latest, complete, complete_again,
-  correct_run, entry, open_lab, send_back_latest, start_run, take_back, top_up, weigh, weigh_again,
+  correct_latest, entry, open_lab, send_back_latest, start_run, take_back_latest, top_up, weigh,
+  weigh_again,
 }
 import ./helpers/openings { lab_after_one_run, lab_with_ann_finished }
 import ./helpers/refusals { locked_by_step_2, was_cancelled }
@@ -53,7 +53,7 @@ test "a student who cancels a step's first run may run the step before again" wi
 test "a cancelled run's top-up stays paid for, until it's used or taken back" with scenarios {
   play(() => {
     lab = lab_after_one_run(1_500, 0)
-    top_up(lab, 1, 500, run: 1)
+    top_up(lab, 1, 500, run: 2)
     weigh_again(lab, 1, 1_000, none)
     cancel_latest(lab, 1)
     expect anns_report(lab).steps[0].available == 1_000 and anns_report(lab).marks_lost == 5
@@ -62,7 +62,7 @@ test "a cancelled run's top-up stays paid for, until it's used or taken back" wi
       complete_again(lab, 1, 1_000, 901)
       expect anns_report(lab).product == Batch { total: 901, own: 450 }
     } else {
-      take_back(lab)
+      take_back_latest(lab)
       expect anns_report(lab).steps[0].available == 500 and anns_report(lab).marks_lost == 0
     }
   })
@@ -82,7 +82,7 @@ test "a run that was sent back is cancelled only if it was never confirmed" with
     expect cancel_latest(lab, 1) fails e and e.message == was_confirmed
     send_back_latest(lab, 1)
     expect cancel_latest(lab, 1) fails e and e.message == was_confirmed
-    correct_run(lab, 0, 1_000, 550)
+    correct_latest(lab, 1, 1_000, 550)
     expect cancel_latest(lab, 1) fails e and e.message == was_confirmed
     kill()
     start([])
@@ -102,7 +102,7 @@ test "only its student cancels a run, as they saw it, and the course then applie
         and e.message == "Only its own student can cancel a run."
     }
 
-    correct_run(lab, 1, 1_000, 700)
+    correct_latest(lab, 1, 1_000, 700)
     expect lab.ann.send(cancelling) fails e and e.code == "changed_elsewhere"
     allow_runs(lab, 1, 1)
     cancel_latest(lab, 1)
@@ -160,7 +160,7 @@ test "a run that was only corrected isn't said to be cancelled, though an earlie
     cancel_latest(lab, 1)
     start_run(lab, 1)
     older = entry(lab.tom, lab.ann_id, 1)
-    correct_run(lab, 1, 1_000, 550)
+    correct_latest(lab, 1, 1_000, 550)
     expect lab.tom.send(Server.review.confirm(older)) fails e and e.code == "changed_elsewhere"
   })
 }
@@ -176,7 +176,7 @@ test "a cancelled step's top-up holds up another run, until it's taken back" wit
 
     // Taking it back wouldn't unlock the weighing, so staff aren't told to.
     expect send_back_latest(lab, 1) fails e and e.message == locked_by_step_2
-    take_back(lab)
+    take_back_latest(lab)
     expect send_back_latest(lab, 1) fails e and e.message == locked_by_step_2
     weigh_again(lab, 1, 1_000, 700)
   })
@@ -186,12 +186,12 @@ test "a top-up that was left behind is unused again once the next step is cancel
     with scenarios {
   play(() => {
     lab = lab_after_one_run(1_500, 900)
-    top_up(lab, 1, 500, run: 1)
+    top_up(lab, 1, 500, run: 2)
     weigh(lab.ann, 2, 900, none)
     allow_runs(lab, 1, 1)
     cancel_latest(lab, 2)
     expect anns_report(lab).rerun == 0 and anns_report(lab).marks_lost == 5
-    take_back(lab)
+    take_back_latest(lab)
     expect anns_report(lab).rerun is none and anns_report(lab).marks_lost == 0
   })
 }

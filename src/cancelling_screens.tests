@@ -2,7 +2,7 @@
 import test_tabs { BrowserTab, css }
 import server/scenarios { becomes_true, wait }
 import ./helpers/lab {
-  allow_runs, anns_report, cancel_latest, complete, correct_run, open_lab, send_back_latest,
+  allow_runs, anns_report, cancel_latest, complete, correct_latest, open_lab, send_back_latest,
   start_run, top_up, type_in, weigh, weigh_again,
 }
 import ./helpers/openings { lab_after_one_run, lab_with_ann_finished }
@@ -104,13 +104,13 @@ test "a student never cancels figures that they weren't shown" with scenarios, t
 
     // The phone's change reaches the laptop while she's being asked, or else overtakes her answer.
     if each(true, false) {
-      correct_run(lab, 1, 1_000, 700)
+      correct_latest(lab, 1, 1_000, 700)
       wait(15s)
       laptop.click("Cancel the run")
     } else {
       laptop.set_network(:late_request(2s))
       laptop.click("Cancel the run")
-      correct_run(lab, 1, 1_000, 700)
+      correct_latest(lab, 1, 1_000, 700)
     }
 
     expect becomes_true(10s, () => laptop.has_text(css("body"), "changed since"))
@@ -128,7 +128,7 @@ test "staff have no button to cancel with, and can take back the top-up afterwar
     with scenarios, test_tabs {
   play(() => {
     lab = lab_after_one_run(1_500, 0)
-    top_up(lab, 1, 500, run: 1)
+    top_up(lab, 1, 500, run: 2)
     weigh_again(lab, 1, 1_000, none)
     tom = lab.tom.open_tab("/students/{lab.ann_id}")
     expect tom.texts(css(".now button")) == ["Send back"]

@@ -2,9 +2,8 @@ import test_tabs { BrowserTab, css }
 import server/scenarios
 import ./marks_sheet
 import ./people
-import ./review
 import ./helpers/accounts { invited }
-import ./helpers/lab { ask, confirm_latest, entry, weigh, weigh_again }
+import ./helpers/lab { ask, confirm_latest, send_back_as, weigh, weigh_again }
 import ./helpers/openings {
   lab_after_one_run, lab_of_four, lab_with_ann_short, lab_with_two_top_ups,
 }
@@ -45,7 +44,7 @@ test "each standing has its name, and someone who has asked is still short"
     (lab, (bo, bo_id), _) = (lab_with_ann_short(), invited("bo"), invited("di"))
     ask(lab.ann, 2, 250)
     weigh(bo, 1, 1_000, 700)
-    lab.tom.send(Server.review.send_back(entry(lab.tom, bo_id, 1), "Still damp."))
+    send_back_as(lab.tom, bo_id, 1)
     weigh(invited("cy").0, 1, 1_000, none)
     tab = lab.tom.open_tab("/class")
     expect tab.texts(css(".students td .status"))
@@ -88,7 +87,7 @@ test "the class's recovery counts each run once it's confirmed" with scenarios, 
 test "the stockroom's forecast leaves out what another run would need" with scenarios, test_tabs {
   play(() => {
     lab = lab_after_one_run(1_500, 600)
-    if each(true, false) { ask(lab.ann, 1, 500, run: 1) }
+    if each(true, false) { ask(lab.ann, 1, 500, run: 2) }
     expect rows(lab.tom.open_tab("/class"), ".steps")[..2]
       == ["starting material | 1 | 33% | – | 0 | –", "amide | 0 | – | – | 1 | 200 mg"]
   })

@@ -1,14 +1,10 @@
 // What becomes of an open dialog while its student goes on working. Every step allows 2 runs here.
-import calls { Seen }
 import random
 import test_tabs { BrowserTab, css }
 import server/scenarios { wait }
-import ./bench
-import ./history
-import ./review
 import ./helpers/lab {
-  Lab, anns_report, anns_slip, ask, cancel_latest, confirm_latest, correct_run, entry, weigh,
-  weigh_again,
+  Lab, anns_history, anns_report, ask, cancel_latest, confirm_as, confirm_latest, correct_latest,
+  weigh, weigh_again, withdraw_latest,
 }
 import ./helpers/moves { Move, make }
 import ./helpers/openings { lab_after_one_run }
@@ -36,7 +32,7 @@ test "a reason for a cancelled run isn't sent back with one that's started after
       weigh(lab.ann, 2, 1_000, 500)
     } else {
       weigh_again(lab, 1, 1_000, 700)
-      lab.instructor.send(Server.review.confirm(entry(lab.instructor, lab.ann_id, 1)))
+      confirm_as(lab.instructor, lab.ann_id, 1)
     }
 
     wait(15s)
@@ -66,7 +62,7 @@ test "a reason for a run that has since been locked isn't sent back with the nex
     }
 
     expect anns_report(lab).stage is :awaiting_confirmation
-    expect lab.tom.send(Server.history.of_student(lab.ann_id)).size == 3
+    expect anns_history(lab).size == 3
   })
 }
 
@@ -96,7 +92,7 @@ test "a dialog follows a correction of its own run, and says so first" with scen
     cancel_latest(lab, 1)
     weigh_again(lab, 1, 1_000, 500)
     tom = begin_sending_back(lab)
-    correct_run(lab, 1, 1_000, 550)
+    correct_latest(lab, 1, 1_000, 550)
     wait(15s)
     tom.click("Send it back")
     expect tom.has_text(css("dialog"), "changed since")
@@ -142,7 +138,7 @@ test "a decision only ever lands on the run that its dialog was opened for"
     if accept == "Send it back" { tab.type("Reason", "Wrong form.") }
     work_behind_dialog(lab, each(0..16))
 
-    lines = lab.tom.send(Server.history.of_student(lab.ann_id))
+    lines = anns_history(lab)
     is_cancelled = lines.any(it => it.step_number == 1 and it.run == 1 and it.action is :cancelled)
     for _ in 0..3 {
       if not tab.is_visible(accept) { break }
@@ -157,7 +153,7 @@ test "a decision only ever lands on the run that its dialog was opened for"
       }
     }
 
-    added = lab.tom.send(Server.history.of_student(lab.ann_id))[lines.size..]
+    added = anns_history(lab)[lines.size..]
     expect added.size <= if is_cancelled { 0 } else { 1 }
     expect added.all(it => it.step_number == 1 and it.run == 1)
   })
@@ -175,8 +171,8 @@ test "an answer only ever lands on a request for the run that its dialog was ope
 
     // His page never sees her without a request.
     tom.set_network(:offline)
-    lab.ann.send(Server.bench.withdraw_request(Seen.of(anns_slip(lab).value.top_up)))
-    ask(lab.ann, 1, 500, run: 1)
+    withdraw_latest(lab)
+    ask(lab.ann, 1, 500, run: 2)
     tom.set_network(:ok)
     wait(1m)
     expect tom.has_text(css("main"), "step 1, run 2")

@@ -1,4 +1,4 @@
-import calls { Edit, Seen }
+import calls { Edit }
 import random
 import test_tabs { css }
 import server/scenarios
@@ -7,12 +7,12 @@ import ./course
 import ./home
 import ./notebook { Figures, Review, TopUp }
 import ./notebooks { Opened }
-import ./review
-import ./stockroom
 import ./helpers/accounts { invited }
 import ./helpers/courses { chain, replan, step }
 import ./helpers/lab {
-  allow_runs, anns_slip, ask, complete, complete_again, entry, open_lab, report_of, top_up, weigh,
+  allow_runs, anns_history, anns_report, ask, complete, complete_again, confirm_latest,
+  correct_latest, decline_latest, open_lab, send_back_as, send_back_latest, top_up, weigh,
+  withdraw_latest,
 }
 import ./helpers/moves { Move, make }
 import ./helpers/openings { lab_with_ann_short }
@@ -23,11 +23,9 @@ test "the history says who did what, and keeps a figure that was corrected"
   play(() => {
     lab = open_lab()
     complete(lab, 1, 1_500, 900)
-    lab.instructor.send(Server.review.send_back(entry(lab.tom, lab.ann_id, 1), "Still damp."))
-    change =
-      Edit.of(Figures { used: 1_500, recovered: 900 }, Figures { used: 1_500, recovered: 850 })
-    _ = lab.ann.send(Server.bench.correct(chain(lab.ann)[0].id, 0, change))
-    lab.tom.send(Server.review.confirm(entry(lab.tom, lab.ann_id, 1)))
+    send_back_as(lab.instructor, lab.ann_id, 1)
+    correct_latest(lab, 1, 1_500, 850)
+    confirm_latest(lab, 1)
     complete(lab, 2, 800, 400)
     scenarios.wait(10m)
     weigh(lab.ann, 3, 350, none)
@@ -57,9 +55,9 @@ test "a request doesn't vanish without a line when its step is started" with sce
     replan(lab.instructor, 2, details => { details.targets.minimum = 600 })
     expect weigh(lab.ann, 2, 619, none) fails e
       and e.message == "Withdraw your top-up request first."
-    lab.ann.send(Server.bench.withdraw_request(Seen.of(anns_slip(lab).value.top_up)))
+    withdraw_latest(lab)
     weigh(lab.ann, 2, 619, none)
-    expect lab.tom.send(Server.history.of_student(lab.ann_id))[3].action is :withdrew
+    expect anns_history(lab)[3].action is :withdrew
   })
 }
 
@@ -75,10 +73,10 @@ test "a student can't bury their history, or fill the server with it" with scena
     expect lab.ann.send(correcting) fails e and e.message.contains("200 changes in a day")
 
     // Staff aren't held up, and she can go on once the day is over.
-    lab.tom.send(Server.review.confirm(entry(lab.tom, lab.ann_id, 1)))
+    confirm_latest(lab, 1)
     scenarios.wait(1h + 1m)
     weigh(lab.ann, 2, 800, none)
-    expect lab.tom.send(Server.history.of_student(lab.ann_id)).size == 202
+    expect anns_history(lab).size == 202
   })
 }
 
@@ -95,20 +93,18 @@ test "a student can copy in the longest course in one day, with a mishap at ever
       (number, used) = (link.number, link.details.targets.minimum)
       if number > 1 {
         ask(lab.ann, number, used)
-        lab.tom.send(Server.stockroom.decline(anns_slip(lab), "Ask for less."))
+        decline_latest(lab, "Ask for less.")
         top_up(lab, number, used - 100)
       }
 
       weigh(lab.ann, number, used, none)
-      (started, damp) = (Figures { used, recovered: none }, Figures { used, recovered: 120 })
-      _ = lab.ann.send(Server.bench.correct(link.id, 0, Edit.of(started, damp)))
-      lab.tom.send(Server.review.send_back(entry(lab.tom, lab.ann_id, number), "Still damp."))
-      dry = Figures { used, recovered: 100 }
-      _ = lab.ann.send(Server.bench.correct(link.id, 0, Edit.of(damp, dry)))
-      lab.tom.send(Server.review.confirm(entry(lab.tom, lab.ann_id, number)))
+      correct_latest(lab, number, used, 120)
+      send_back_latest(lab, number)
+      correct_latest(lab, number, used, 100)
+      confirm_latest(lab, number)
     }
 
-    expect report_of(lab.ann, lab.ann_id).stage is :finished
+    expect anns_report(lab).stage is :finished
   })
 }
 
@@ -185,9 +181,9 @@ test "after any calls, the notebook is just what its history says" with scenario
 
     // Random moves seldom get as far as a third run by themselves.
     if seed % 3 == 2 {
-      top_up(lab, 1, 500, run: 1)
+      top_up(lab, 1, 500, run: 2)
       complete_again(lab, 1, 1_000, 100)
-      top_up(lab, 1, 1_000, run: 2)
+      top_up(lab, 1, 1_000, run: 3)
     }
 
     var rng = random.new(seed)
@@ -196,7 +192,7 @@ test "after any calls, the notebook is just what its history says" with scenario
         expect 400 <= (refusal.status else 0) < 500
       }
 
-      lines = lab.tom.send(Server.history.of_student(lab.ann_id))
+      lines = anns_history(lab)
       :student(_, cancellable) = lab.ann.send(Server.home.screen()) else panic("she's a student")
       fixed_steps = lab.instructor.send(Server.course.outline()).fixed_steps
       opened = lab.tom.send(Server.notebooks.of_student(lab.ann_id))

@@ -1,5 +1,4 @@
-// What a cancelled run leaves locked. Every step allows 2 runs here. As in runs.tests, a step is
-// given by its number and a run by its position.
+// What a cancelled run leaves locked. Every step allows 2 runs here.
 import test_tabs { css }
 import server/scenarios { kill, start }
 import ./class
@@ -8,7 +7,7 @@ import ./people
 import ./review
 import ./helpers/courses { chain }
 import ./helpers/lab {
-  allow_runs, anns_report, cancel_latest, complete, complete_again, confirm_latest, correct_run,
+  allow_runs, anns_report, cancel_latest, complete, complete_again, confirm_latest, correct_latest,
   entry, open_lab, remove_step, send_back_latest, set_issue, weigh, weigh_again,
 }
 import ./helpers/openings { lab_after_one_run }
@@ -38,7 +37,7 @@ test "a cancelled step locks the run that it drew on, but not one that's made af
     tom.click("Send back to ann")
     tom.type("Reason", "Still damp.")
     tom.click("Send it back")
-    correct_run(lab, 1, 1_000, 650)
+    correct_latest(lab, 1, 1_000, 650)
     confirm_latest(lab, 1)
     ann.reload()
     expect ann.is_visible("There's 1,550 mg of amide, and this step needs 800 mg.")
@@ -54,7 +53,7 @@ test "a cancelled run locks the run before it, and a cancelled step keeps its pl
     weigh_again(lab, 1, 1_000, none)
     cancel_latest(lab, 1)
     expect send_back_latest(lab, 1) fails e and e.message == locked_by_run_2
-    expect correct_run(lab, 0, 1_000, 500) fails e and e.message == locked_by_run_2
+    expect correct_latest(lab, 1, 1_000, 500) fails e and e.message == locked_by_run_2
     expect cancel_latest(lab, 1) fails e and e.message.contains("has been confirmed")
     expect lab.ann.open_tab("/").count(css(".badge[data-tip^='A later run']")) == 1
 
@@ -101,12 +100,12 @@ test "a cancelled third run locks the second, but not the one that takes its pla
     allow_runs(lab, 1, 3)
     complete(lab, 1, 1_000, 500)
     complete_again(lab, 1, 1_000, 400)
-    weigh_again(lab, 1, 1_000, none, run: 2)
+    weigh_again(lab, 1, 1_000, none, run: 3)
     cancel_latest(lab, 1)
     expect send_back_latest(lab, 1) fails e
       and e.message == "Run 3 has been started, so this weighing can't change."
 
-    weigh_again(lab, 1, 1_000, 300, run: 2)
+    weigh_again(lab, 1, 1_000, 300, run: 3)
     confirm_latest(lab, 1)
     expect anns_report(lab).steps[1].available == 1_200
     send_back_latest(lab, 1)

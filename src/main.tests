@@ -5,17 +5,17 @@ import tasks
 import test_tabs { css }
 import time
 import server/scenarios { anonymous, becomes_true, kill, start, wait }
-import ../share/plan { Details }
 import ./bench
-import ./course
 import ./home
 import ./notebook { Figures }
 import ./notebooks
 import ./review
 import ./stockroom
 import ./helpers/accounts { invited }
-import ./helpers/courses { chain }
-import ./helpers/lab { Lab, anns_slip, ask, complete, entry, open_lab, report_of, start_run, weigh }
+import ./helpers/courses { chain, replan }
+import ./helpers/lab {
+  Lab, anns_report, anns_slip, ask, complete, entry, open_lab, start_run, weigh,
+}
 import ./helpers/openings {
   lab_after_one_run, lab_with_ann_short, lab_with_two_pools, lab_with_two_top_ups,
 }
@@ -36,7 +36,7 @@ test "two staff grant the same request at once, and it's charged once" with scen
     replies = simulate(only: [], () => tasks.map_index(2, i => staff[i].post_call(granting)))
     expect replies.count(reply => reply.status() == 200) == 1
     expect replies.count(reply => reply.contains("already been answered")) == 1
-    expect report_of(lab.ann, lab.ann_id).marks_lost == 3
+    expect anns_report(lab).marks_lost == 3
   })
 }
 
@@ -52,7 +52,7 @@ test "of sending a weighing back and drawing on it at once, just one happens" wi
     }))
 
     expect replies.count(reply => reply.status() == 200) == 1
-    expect report_of(lab.ann, lab.ann_id).stage
+    expect anns_report(lab).stage
       == if replies[toms_turn].status() == 200 { :sent_back } else { :at_bench }
   })
 }
@@ -71,7 +71,7 @@ test "of taking a top-up back and using it at once, just one happens" with scena
     }))
 
     expect replies.count(reply => reply.status() == 200) == 1
-    report = report_of(lab.ann, lab.ann_id)
+    report = anns_report(lab)
     if replies[toms_turn].status() == 200 {
       expect report.stage is :short and report.marks_lost == 0
     } else {
@@ -97,12 +97,11 @@ test "of running a step again and anything that rules that out, just one happens
     expect replies.count(reply => reply.status() == 200) == 1
     expect replies.count(reply => reply.status() == 400 or reply.status() == 409) == 3
     winner = replies.find_where(reply => reply.status() == 200) else panic("one was accepted")
-    expect report_of(lab.ann, lab.ann_id).steps.map(it => it.runs.size)
-      == match (winner + first) % 4 {
-        0 | 1 => [2, 0, 0]
-        2 => [1, 1, 0]
-        else => [1, 0, 0]
-      }
+    expect anns_report(lab).steps.map(it => it.runs.size) == match (winner + first) % 4 {
+      0 | 1 => [2, 0, 0]
+      2 => [1, 1, 0]
+      else => [1, 0, 0]
+    }
   })
 }
 
@@ -127,7 +126,7 @@ test "of cancelling a run and confirming, sending back or cancelling it at once,
       else => ("changed_elsewhere", 2, 900)
     }
 
-    report = report_of(lab.ann, lab.ann_id)
+    report = anns_report(lab)
     expect replies.count(reply => reply.contains(reason)) == 3
     expect report.steps[0].runs.size == runs and report.product?.total == product
   })
@@ -167,7 +166,7 @@ test "an assistant never confirms a figure that they weren't shown" with scenari
     }
 
     expect becomes_true(10s, () => tab.has_text(css("body"), "changed since"))
-    expect report_of(lab.ann, lab.ann_id).stage is :awaiting_confirmation
+    expect anns_report(lab).stage is :awaiting_confirmation
   })
 }
 
@@ -251,7 +250,7 @@ test "a grant is saved once, even if the server crashes or its disk fails" with 
       (lab.tom.with_header("idempotency-key", "k1"), Server.stockroom.grant(anns_slip(lab)))
     _ = simulate(() => tom.post_call(granting))
     tom.send(granting)
-    expect report_of(lab.ann, lab.ann_id).marks_lost == 3
+    expect anns_report(lab).marks_lost == 3
   })
 }
 
@@ -269,10 +268,8 @@ test "a notebook is the same after a restart" with scenarios {
 test "work is accepted after its lab day has passed" with scenarios {
   play(() => {
     lab = open_lab()
-    link = copy chain(lab.ann)[0]
-    long_ago = Details { ..link.details, day: time.Date.parse("2027-01-04") }
-    _ = lab.instructor.send(Server.course.update_step(link.id, Edit.of(link.details, long_ago)))
+    replan(lab.instructor, 1, details => { details.day = time.Date.parse("2027-01-04") })
     complete(lab, 1, 1_500, 900)
-    expect report_of(lab.ann, lab.ann_id).current == 1
+    expect anns_report(lab).current == 1
   })
 }

@@ -6,7 +6,8 @@ import ./course
 import ./helpers/accounts { id_of, signed_in }
 import ./helpers/courses { replan, step }
 import ./helpers/lab {
-  Lab, anns_locks, anns_report, confirm_latest, correct_run, remove_step, send_back_latest, weigh,
+  Lab, anns_locks, anns_report, confirm_latest, correct_latest, remove_step, send_back_latest,
+  weigh,
 }
 import ./helpers/refusals { locked_by_step_2, step_2_stays }
 import ./helpers/server { play_on }
@@ -51,10 +52,10 @@ test "a saved cancel locks too, but lets a weighing that was sent back be finish
     expect send_back_latest(cy, 1) fails e and e.message == locked_by_step_2
     expect remove_step(cy, 2) fails e and e.message == step_2_stays
 
-    correct_run(di, 0, 1_000, 550)
+    correct_latest(di, 1, 1_000, 550)
     expect anns_locks(di)[0][0] is none
     send_back_latest(di, 1)
-    correct_run(di, 0, 1_000, 500)
+    correct_latest(di, 1, 1_000, 500)
     confirm_latest(di, 1)
     expect anns_report(di).steps[1].available == 500
     expect send_back_latest(di, 1) fails e and e.message == locked_by_step_2
@@ -80,7 +81,7 @@ test "a run that an older release saved keeps the minimum that it started under"
       details.targets = Targets { minimum: 1_800, best_yield: 2_400 }
     })
 
-    correct_run(gus, 0, 1_500, 900)
-    expect correct_run(gus, 0, 1_000, 1_333) succeeds
+    correct_latest(gus, 1, 1_500, 900)
+    expect correct_latest(gus, 1, 1_000, 1_333) succeeds
   })
 }

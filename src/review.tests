@@ -1,14 +1,13 @@
 import test_tabs { css }
 import server/scenarios { becomes_true, wait }
 import ./bench
-import ./history
 import ./notebook { Figures }
 import ./people
 import ./helpers/accounts { invited }
 import ./helpers/courses { chain }
 import ./helpers/lab {
-  ask, complete, confirm_latest, correct_run, entry, open_lab, report_of, send_back_latest, top_up,
-  weigh,
+  anns_history, anns_report, ask, complete, confirm_latest, correct_latest, entry, open_lab,
+  send_back_latest, top_up, weigh,
 }
 import ./helpers/openings { lab_with_ann_short }
 import ./helpers/server { play }
@@ -33,7 +32,7 @@ test "the queue follows the lab, and has each weighed product, oldest first"
     tab.click("Confirm ann")
     expect tab.is_visible("Confirm 900 mg for ann?")
     tab.click("Confirm weighing")
-    expect report_of(lab.ann, lab.ann_id).stage is :ready
+    expect anns_report(lab).stage is :ready
     tab.click("Send back to bo")
     tab.type("Reason", "Still damp.")
     tab.click("Send it back")
@@ -95,7 +94,7 @@ test "a reason for one step isn't sent back with the next unawares" with scenari
     weigh(lab.ann, 2, 840, none)
     wait(15s)
     tab.click("Send it back")
-    expect report_of(lab.ann, lab.ann_id).stage is :at_bench
+    expect anns_report(lab).stage is :at_bench
     expect tab.has_text(css("dialog"), "Step 2 has drawn on this weighing")
     expect tab.has_text(css("dialog"), "In step 1, 1,500 mg gave 900 mg.")
   })
@@ -111,10 +110,10 @@ test "a decision that has been made already is refused, and adds nothing to the 
       and e.message == "That weighing has already been sent back."
     expect ask(lab.ann, 1, 100) fails e and e.message == "You've already started this step."
 
-    correct_run(lab, 0, 1_000, 850)
+    correct_latest(lab, 1, 1_000, 850)
     confirm_latest(lab, 1)
     expect confirm_latest(lab, 1) fails e
       and e.message == "That weighing has already been confirmed."
-    expect lab.tom.send(Server.history.of_student(lab.ann_id)).size == 4
+    expect anns_history(lab).size == 4
   })
 }

@@ -1,6 +1,5 @@
-// Running a step again, from the first call to the last. Every step allows 2 runs here. A step is
-// given by its number and a run by its position, so `run: 1` is the one that screens call run 2.
-import calls { Edit, Seen }
+// Running a step again. Every step allows 2 runs here.
+import calls { Edit }
 import test_tabs { css }
 import server/scenarios
 import ./bench
@@ -11,15 +10,16 @@ import ./stockroom
 import ./helpers/courses { chain }
 import ./helpers/lab {
   Lab, allow_runs, anns_report, anns_slip, ask, complete, complete_again, confirm_latest,
-  correct_run, entry, send_back_latest, set_issue, top_up, weigh, weigh_again,
+  correct_latest, decline_latest, entry, grant_latest, send_back_latest, set_issue, top_up, weigh,
+  weigh_again, withdraw_latest,
 }
 import ./helpers/openings { lab_after_one_run, lab_with_ann_finished, lab_with_two_pools }
 import ./helpers/refusals { locked_by_run_2 }
 import ./helpers/server { play }
 
 // The own material that went into a run, and its own yield.
-fn own_in(lab: Lab, number: Int, run: Size) -> (Int, Int) {
-  flow = anns_report(lab).steps[number - 1].runs[run].flow
+fn own_in(lab: Lab, step: Int, run: Int) -> (Int, Int) {
+  flow = anns_report(lab).steps[step - 1].runs[run - 1].flow
   (flow.used.own, flow.product.own)
 }
 
@@ -41,7 +41,7 @@ test "a student with enough left runs a step again, for nothing" with scenarios 
     report = anns_report(lab)
     expect report.product == Batch { total: 1_300, own: 1_300 }
     expect report.stage is :ready and report.marks_lost == 0
-    expect weigh_again(lab, 1, 1_000, 700, run: 2) fails e
+    expect weigh_again(lab, 1, 1_000, 700, run: 3) fails e
       and e.message == "This step allows 2 runs."
   })
 }
@@ -49,9 +49,9 @@ test "a student with enough left runs a step again, for nothing" with scenarios 
 test "a student who lost everything buys what a second run lacks" with scenarios {
   play(() => {
     lab = lab_after_one_run(1_500, 0)
-    expect ask(lab.ann, 1, each(499, 1_001), run: 1) fails e
+    expect ask(lab.ann, 1, each(499, 1_001), run: 2) fails e
       and e.message == "Ask for at least 500 mg and at most 1,000 mg."
-    top_up(lab, 1, 500, run: 1)
+    top_up(lab, 1, 500, run: 2)
     complete_again(lab, 1, 1_000, 901)
     expect anns_report(lab).product == Batch { total: 901, own: 450 }
     complete(lab, 2, 800, 500)
@@ -63,7 +63,7 @@ test "a student who lost everything buys what a second run lacks" with scenarios
 test "own yield is followed through two pools" with scenarios {
   play(() => {
     lab = lab_with_two_pools()
-    expect own_in(lab, 2, 0) == (915, 152) and own_in(lab, 2, 1) == (534, 373)
+    expect own_in(lab, 2, 1) == (915, 152) and own_in(lab, 2, 2) == (534, 373)
     report = anns_report(lab)
     expect report.product == Batch { total: 760, own: 525 } and report.steps[2].available == 760
     expect report.marks_lost == 6.5
@@ -87,7 +87,7 @@ test "a step isn't run again while the next has a request or a top-up" with scen
 test "a student who goes on without using a run's top-up still pays for it" with scenarios {
   play(() => {
     lab = lab_after_one_run(1_500, 900)
-    ask(lab.ann, 1, 500, run: 1)
+    ask(lab.ann, 1, 500, run: 2)
     expect weigh(lab.ann, 2, 900, none) fails e and e.message.contains("Withdraw your top-up")
     expect send_back_latest(lab, 1) fails e and e.message.contains("Decline that first.")
     slip = anns_slip(lab)
@@ -107,9 +107,9 @@ test "lowering the setting leaves a run that was started or paid for" with scena
   play(() => {
     is_started = each(true, false)
     lab = lab_after_one_run(if is_started { 1_000 } else { 1_500 }, 600)
-    if is_started { weigh_again(lab, 1, 1_000, none) } else { top_up(lab, 1, 500, run: 1) }
+    if is_started { weigh_again(lab, 1, 1_000, none) } else { top_up(lab, 1, 500, run: 2) }
     allow_runs(lab, 1, 1)
-    if is_started { correct_run(lab, 1, 1_000, 700) } else { weigh_again(lab, 1, 1_000, 700) }
+    if is_started { correct_latest(lab, 1, 1_000, 700) } else { weigh_again(lab, 1, 1_000, 700) }
     confirm_latest(lab, 1)
     expect anns_report(lab).product?.total == 1_300
   })
@@ -119,19 +119,13 @@ test "lowering the setting stops a request from being granted, but not from bein
     with scenarios {
   play(() => {
     lab = lab_after_one_run(1_500, 600)
-    ask(lab.ann, 1, 500, run: 1)
+    ask(lab.ann, 1, 500, run: 2)
     allow_runs(lab, 1, 1)
-    slip = anns_slip(lab)
-    expect lab.tom.send(Server.stockroom.grant(slip)) fails e
-      and e.message.contains("no longer allows")
-    if each(true, false) {
-      lab.tom.send(Server.stockroom.decline(slip, "No."))
-    } else {
-      lab.ann.send(Server.bench.withdraw_request(Seen.of(slip.value.top_up)))
-    }
+    expect grant_latest(lab) fails e and e.message.contains("no longer allows")
+    if each(true, false) { decline_latest(lab, "No.") } else { withdraw_latest(lab) }
 
     expect anns_report(lab).request is none and anns_report(lab).marks_lost == 0
-    expect ask(lab.ann, 1, 500, run: 1) fails e and e.message == "This step allows 1 run."
+    expect ask(lab.ann, 1, 500, run: 2) fails e and e.message == "This step allows 1 run."
   })
 }
 
@@ -141,14 +135,15 @@ test "a second run is corrected and sent back like a first, but gets no raised i
     lab = lab_after_one_run(1_000, 600)
     weigh_again(lab, 1, 1_000, none)
     set_issue(lab, 3_000)
-    expect correct_run(lab, 1, 1_001, 500) fails e and e.message == "You only have 1,000 mg to use."
+    expect correct_latest(lab, 1, 1_001, 500) fails e
+      and e.message == "You only have 1,000 mg to use."
 
-    correct_run(lab, 1, 1_000, 500)
+    correct_latest(lab, 1, 1_000, 500)
     confirm_latest(lab, 1)
     send_back_latest(lab, 1)
     report = anns_report(lab)
     expect report.current == 0 and report.stage is :sent_back and report.product?.total == 600
-    correct_run(lab, 1, 1_000, 450)
+    correct_latest(lab, 1, 1_000, 450)
     confirm_latest(lab, 1)
     expect anns_report(lab).product?.total == 1_050
   })
@@ -176,10 +171,10 @@ test "a call that was meant for one run doesn't fall on the next" with scenarios
     expect ask(lab.ann, 2, 800) fails e and e.message.contains("has been confirmed")
     complete_again(lab, 2, 900, 100)
     expect weigh_again(lab, 2, 800, 100) fails e and e.message.contains("already logged")
-    expect ask(lab.ann, 2, 100, run: 1) fails e and e.message.contains("already logged")
+    expect ask(lab.ann, 2, 100, run: 2) fails e and e.message.contains("already logged")
 
-    top_up(lab, 2, 200, run: 2)
-    weigh_again(lab, 2, 900, 100, run: 2)
+    top_up(lab, 2, 200, run: 3)
+    weigh_again(lab, 2, 900, 100, run: 3)
     change = Edit.of(Figures { used: 900, recovered: 100 }, Figures { used: 900, recovered: 600 })
     expect lab.ann.send(Server.bench.correct(chain(lab.ann)[1].id, 1, change)) fails e
       and e.message == "Run 3 has been started, so this weighing can't change."
@@ -222,9 +217,9 @@ test "the queue, the dialogs and the history name a second run's weighing"
 test "they name a second run's top-up too, with that run's shortfall" with scenarios, test_tabs {
   play(() => {
     lab = lab_after_one_run(1_500, 600)
-    ask(lab.ann, 1, 500, run: 1)
-    lab.ann.send(Server.bench.withdraw_request(Seen.of(anns_slip(lab).value.top_up)))
-    ask(lab.ann, 1, 550, run: 1)
+    ask(lab.ann, 1, 500, run: 2)
+    withdraw_latest(lab)
+    ask(lab.ann, 1, 550, run: 2)
     tab = lab.tom.open_tab("/")
     cells = tab.texts(css(".requests td"))
     expect cells[1] == "starting material for step 1, run 2"
@@ -234,7 +229,7 @@ test "they name a second run's top-up too, with that run's shortfall" with scena
     tab.type("Reason", "Ask for less.")
     tab.click("Decline request")
 
-    ask(lab.ann, 1, 500, run: 1)
+    ask(lab.ann, 1, 500, run: 2)
     tab.visit("/students/{lab.ann_id}")
     expect tab.is_visible("500 mg for step 1, run 2, at 5.00 marks.")
     tab.click("Grant ann")

@@ -3,11 +3,11 @@ import test_tabs { css }
 import server/scenarios { becomes_true }
 import ../share/plan { Details, max_steps }
 import ./course
-import ./stockroom
 import ./helpers/accounts { invited, signed_in }
 import ./helpers/courses { step }
 import ./helpers/lab {
-  Lab, allow_runs, anns_slip, complete, confirm_latest, report_of, top_up, type_in, weigh_again,
+  Lab, allow_runs, anns_report, complete, confirm_latest, decline_latest, grant_latest, top_up,
+  type_in, weigh_again,
 }
 import ./helpers/openings { lab_after_one_run, lab_with_ann_finished, lab_with_two_pools }
 import ./helpers/server { play }
@@ -76,11 +76,11 @@ test "a student who is short both ways sees each top-up at its own price"
     expect tab.is_visible("You asked for 600 mg for step 1, run 2, at 6.00 marks.")
     expect tab.count(css("main form, .another-run")) == 0
 
-    lab.tom.send(Server.stockroom.decline(anns_slip(lab), "Ask for less."))
+    decline_latest(lab, "Ask for less.")
     expect becomes_true(15s, () => tab.count(css("form[aria-label='{form}'] .alert")) == 1)
     expect tab.texts(css("form .alert")) == ["Your last request was declined: “Ask for less.”"]
     tab.click("Ask for a top-up for run 2")
-    lab.tom.send(Server.stockroom.grant(anns_slip(lab)))
+    grant_latest(lab)
     offer = "Step 1 can be run again from the 1,000 mg left, for nothing more."
     expect becomes_true(15s, () => tab.is_visible(offer))
   })
@@ -94,7 +94,7 @@ test "a student who has enough both ways is told what going on gives up" with sc
       "Step 1 can be run again, with a top-up. There's 400 mg left, and a run needs 1,000 mg. The smallest top-up that would do is 600 mg, for 6.00 marks.",
     ]
 
-    top_up(lab, 1, 650, run: 1)
+    top_up(lab, 1, 650, run: 2)
     tab.reload()
     expect tab.is_visible("From 800 mg to 900 mg.") and tab.is_visible("From 1,000 mg to 1,050 mg.")
     expect tab.is_visible(
@@ -139,7 +139,7 @@ test "a student who has finished can run the last step again, or ask for it"
     expect tab.is_visible("You asked for 300 mg for step 3, run 3, at 6.00 marks.")
     expect lab.tom.open_tab("/").texts(css(".requests td"))[3] == "300 mg"
     tab.click("Withdraw request")
-    expect report_of(lab.ann, lab.ann_id).request is none
+    expect anns_report(lab).request is none
   })
 }
 
@@ -195,7 +195,7 @@ fn lab_after_every_run() -> Lab {
   for number in 1..=max_steps {
     lab.instructor.send(Server.course.add_step(details))
     complete(lab, number, 300, 300)
-    for run in 1..3 {
+    for run in 2..=3 {
       weigh_again(lab, number, 300, 300, run: run)
       confirm_latest(lab, number)
     }

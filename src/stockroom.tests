@@ -1,14 +1,12 @@
-import calls { Edit }
 import test_tabs { css }
 import server/scenarios { becomes_true }
-import ../share/plan { Details }
 import ./bench { Wanted }
-import ./course
 import ./review
 import ./helpers/accounts { invited }
 import ./helpers/courses { chain, replan }
 import ./helpers/lab {
-  anns_report, anns_slip, ask, complete, entry, remove_step, report_of, top_up, weigh,
+  anns_report, anns_slip, ask, complete, confirm_as, decline_latest, entry, grant_latest,
+  remove_step, top_up, weigh,
 }
 import ./helpers/openings { lab_after_one_run, lab_with_ann_short, lab_with_two_top_ups }
 import ./helpers/server { play }
@@ -33,10 +31,9 @@ test "a student pays the price that they were shown" with scenarios {
     lab = lab_with_ann_short()
     link = copy chain(lab.ann)[1]
     ask(lab.ann, 2, 200)
-    dearer = Edit.of(link.details, Details { ..link.details, price: 9 })
-    _ = lab.instructor.send(Server.course.update_step(link.id, dearer))
-    lab.tom.send(Server.stockroom.grant(anns_slip(lab)))
-    expect report_of(lab.ann, lab.ann_id).marks_lost == 3
+    replan(lab.instructor, 2, details => { details.price = 9 })
+    grant_latest(lab)
+    expect anns_report(lab).marks_lost == 3
 
     at_old_price =
       Server.bench.ask_for_top_up(link.id, 0, Seen.of(link.details.price), Wanted { amount: 200 })
@@ -58,7 +55,7 @@ test "a decision on one request doesn't fall on the one that replaced it" with s
     expect lab.tom.send(Server.stockroom.decline(slip, "No.")) fails e
       and e.code == "changed_elsewhere"
     expect lab.ann.send(withdrawing) fails e and e.code == "changed_elsewhere"
-    lab.tom.send(Server.stockroom.grant(anns_slip(lab)))
+    grant_latest(lab)
     expect lab.tom.send(Server.stockroom.take_back(slip)) fails e and e.code == "changed_elsewhere"
   })
 }
@@ -189,7 +186,7 @@ test "the request that has waited longest is first" with scenarios, test_tabs {
   play(() => {
     (lab, (bo, bo_id)) = (lab_with_ann_short(), invited("bo"))
     weigh(bo, 1, 1_000, 700)
-    lab.tom.send(Server.review.confirm(entry(lab.tom, bo_id, 1)))
+    confirm_as(lab.tom, bo_id, 1)
     ask(bo, 2, 100)
     scenarios.wait(1m)
     ask(lab.ann, 2, 181)
@@ -213,7 +210,7 @@ test "a top-up comes back only after a newer request is answered, and its step c
     ask(lab.ann, 2, 100)
     expect lab.tom.send(Server.stockroom.take_back(slip)) fails e
       and e.message == "Answer their newer request first."
-    lab.tom.send(Server.stockroom.decline(anns_slip(lab), "No."))
+    decline_latest(lab, "No.")
     expect anns_report(lab).marks_lost == 3
 
     lab.tom.send(Server.stockroom.take_back(slip))

@@ -1,11 +1,13 @@
 // Every kind of call as a value, for scenes that make them at random.
-import calls { Edit, Seen }
+import calls { Seen }
+import ../../share/amounts { Milligrams }
 import ../bench
-import ../notebook { Figures }
-import ../review
 import ../stockroom { Slip }
 import ./courses { replan }
-import ./lab { Lab, allow_runs, ask, cancel_latest, entry, report_of, weigh_again }
+import ./lab {
+  Lab, allow_runs, ask, cancel_latest, confirm_latest, correct_latest, report_of, send_back_latest,
+  weigh, weigh_again,
+}
 
 pub type Move =
   | log
@@ -34,28 +36,22 @@ pub fn make(lab: Lab, move: Move, amount: Int) {
   match move {
     :log => {
       used = max(1, if amount % 2 == 0 { current.available } else { current.limits.least })
-      figures = Figures { used, recovered: if amount < 50 { none } else { amount } }
-      if current.runs.last() is some(work) {
-        _ = lab.ann.send(
-          Server.bench.correct(
-            link.id,
-            current.runs.size - 1,
-            Edit.of(work.weighing.figures, figures),
-          )
-        )
+      recovered: Milligrams? = if amount < 50 { none } else { amount }
+      if current.runs.is_empty() {
+        weigh(lab.ann, link.number, used, recovered)
       } else {
-        lab.ann.send(Server.bench.start_step(link.id, figures))
+        correct_latest(lab, link.number, used, recovered)
       }
     }
-    :confirm => lab.tom.send(Server.review.confirm(entry(lab.tom, lab.ann_id, started)))
-    :send_back => lab.tom.send(Server.review.send_back(entry(lab.tom, lab.ann_id, started), "No."))
+    :confirm => confirm_latest(lab, started)
+    :send_back => send_back_latest(lab, started)
     :ask => ask(lab.ann, link.number, max(1, report.shortfall))
     :withdraw => lab.ann.send(Server.bench.withdraw_request(Seen.of(report.request else return)))
     :grant => lab.tom.send(Server.stockroom.grant(slip else return))
     :decline => lab.tom.send(Server.stockroom.decline(slip else return, "No."))
     :take_back => lab.tom.send(Server.stockroom.take_back(slip else return))
-    :run_again => weigh_again(lab, started, last.limits.least, amount, run: last.current_run)
-    :ask_for_run => ask(lab.ann, started, max(1, last.shortfall), run: last.current_run)
+    :run_again => weigh_again(lab, started, last.limits.least, amount, run: last.current_run + 1)
+    :ask_for_run => ask(lab.ann, started, max(1, last.shortfall), run: last.current_run + 1)
     :cancel => cancel_latest(lab, started)
     :set_runs => allow_runs(lab, started, 1 + amount % 3)
     :set_minimum => replan(lab.instructor, link.number, details => {

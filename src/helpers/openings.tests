@@ -1,9 +1,8 @@
 // Labs in which some work has been done, for scenes to start from.
 import ../own_yield { Batch }
-import ../review
 import ./accounts { invited }
 import ./lab {
-  Lab, allow_runs, anns_report, complete, complete_again, entry, open_lab, top_up, weigh,
+  Lab, allow_runs, anns_report, complete, complete_again, confirm_as, open_lab, top_up, weigh,
 }
 
 // Ann has made 619 mg, and the second step needs 800.
@@ -33,12 +32,12 @@ pub fn lab_after_one_run(used: Int, recovered: Int) -> Lab {
 // Ann has run each of the first two steps twice, with a top-up for each second run.
 pub fn lab_with_two_pools() -> Lab {
   lab = lab_after_one_run(1_500, 1_000)
-  top_up(lab, 1, 500, run: 1)
+  top_up(lab, 1, 500, run: 2)
   complete_again(lab, 1, 1_000, 900)
   expect anns_report(lab).product == Batch { total: 1_900, own: 1_450 }
   complete(lab, 2, 1_200, 200)
   expect anns_report(lab).steps[1].available == 700
-  top_up(lab, 2, 100, run: 1)
+  top_up(lab, 2, 100, run: 2)
   complete_again(lab, 2, 800, 560)
   lab
 }
@@ -57,7 +56,7 @@ pub fn lab_of_four() -> Lab {
   for (name, recovered) in [("bo", 700), ("cy", 750)] {
     (student, id) = invited(name)
     weigh(student, 1, 1_000, recovered)
-    lab.tom.send(Server.review.confirm(entry(lab.tom, id, 1)))
+    confirm_as(lab.tom, id, 1)
   }
 
   weigh(invited("di").0, 1, 1_000, 1_200)
