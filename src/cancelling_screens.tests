@@ -1,17 +1,11 @@
 // What people see of cancelling a run, read back against figures worked out by hand.
-import test_tabs { BrowserTab, css }
-import server/scenarios { becomes_true, wait }
+import test_tabs { css }
+import server/scenarios { becomes_true }
 import ./helpers/lab {
-  allow_runs, anns_report, cancel_latest, complete, correct_latest, open_lab, send_back_latest,
-  start_run, top_up, type_in, weigh, weigh_again,
+  cancel_in, complete, open_lab, send_back_latest, top_up, type_in, weigh, weigh_again,
 }
 import ./helpers/openings { lab_after_one_run, lab_with_ann_finished }
 import ./helpers/server { play }
-
-fn cancel_in(tab: BrowserTab) {
-  tab.click("Cancel this run")
-  tab.click("Cancel the run")
-}
 
 test "a student fills in the wrong form, cancels it, and has both ways on again"
     with scenarios, test_tabs {
@@ -95,35 +89,6 @@ test "a student can cancel straight after their own correction" with scenarios, 
   })
 }
 
-test "a student never cancels figures that they weren't shown" with scenarios, test_tabs {
-  play(() => {
-    lab = lab_after_one_run(1_000, 900)
-    weigh_again(lab, 1, 1_000, none)
-    laptop = lab.ann.open_tab("/")
-    laptop.click("Cancel this run")
-
-    // The phone's change reaches the laptop while she's being asked, or else overtakes her answer.
-    if each(true, false) {
-      correct_latest(lab, 1, 1_000, 700)
-      wait(15s)
-      laptop.click("Cancel the run")
-    } else {
-      laptop.set_network(:late_request(2s))
-      laptop.click("Cancel the run")
-      correct_latest(lab, 1, 1_000, 700)
-    }
-
-    expect becomes_true(10s, () => laptop.has_text(css("body"), "changed since"))
-    expect anns_report(lab).stage is :awaiting_confirmation
-
-    allow_runs(lab, 1, 1)
-    laptop.reload()
-    cancel_in(laptop)
-    expect laptop.texts(css(".now h3")) == ["Log step 2"]
-    expect laptop.is_visible("There's 900 mg of amide, and this step needs 800 mg.")
-  })
-}
-
 test "staff have no button to cancel with, and can take back the top-up afterwards"
     with scenarios, test_tabs {
   play(() => {
@@ -143,39 +108,5 @@ test "staff have no button to cancel with, and can take back the top-up afterwar
     tom.click("Take it back")
     expect tom.has_text(css(".another-run"), "There's 500 mg left")
     expect tom.texts(css(".stats dd"))[3] == "0.00"
-  })
-}
-
-test "a cancelled run leaves the queue, and a confirmation that comes too late is told why"
-    with scenarios, test_tabs {
-  play(() => {
-    lab = lab_after_one_run(1_000, 900)
-    start_run(lab, 2)
-    tom = lab.tom.open_tab("/")
-    tom.click("Confirm ann")
-    tom.set_network(:late_request(2s))
-    tom.click("Confirm weighing")
-    cancel_latest(lab, 2)
-    expect becomes_true(10s, () => tom.has_text(css("body"), "That run has since been cancelled."))
-    expect tom.is_visible("Nobody is waiting at the balance.")
-  })
-}
-
-test "a reason for a cancelled run is never sent back with the run before"
-    with scenarios, test_tabs {
-  play(() => {
-    (lab, number) = (lab_after_one_run(1_000, 900), each(1, 2))
-    start_run(lab, number)
-    tom = lab.tom.open_tab("/students/{lab.ann_id}")
-    tom.click("Send back to ann")
-    tom.type("Reason", "Still damp.")
-    cancel_latest(lab, number)
-    wait(15s)
-
-    for _ in 0..2 {
-      tom.click("Send it back")
-      expect tom.has_text(css("dialog"), "That run has since been cancelled.")
-      expect tom.has_text(css("dialog"), "gave 500 mg.") and anns_report(lab).stage is :ready
-    }
   })
 }

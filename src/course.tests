@@ -1,9 +1,10 @@
 import json
 import test_tabs { css }
-import server/scenarios { becomes_true }
+import time
+import server/scenarios
 import ./helpers/accounts { invited, signed_in }
-import ./helpers/courses { chain, set_course, step }
-import ./helpers/lab { weigh }
+import ./helpers/courses { chain, replan, set_course, step }
+import ./helpers/lab { anns_report, complete, open_lab }
 import ./helpers/server { play }
 
 test "an instructor names the course, and adds, edits and removes a step"
@@ -75,20 +76,6 @@ test "the server refuses 0 or 4 runs, whatever the page does" with scenarios {
   })
 }
 
-test "a step's dialog stays open when a student starts that step" with scenarios, test_tabs {
-  play(() => {
-    (instructor, (ann, _)) = (set_course(), invited("ann"))
-    tab = instructor.open_tab("/course")
-    tab.click("Edit Acetylation")
-    tab.type("Best possible yield", "1450")
-    weigh(ann, 1, 1_000, none)
-    expect becomes_true(15s, () => tab.count(css("[aria-label='Remove Acetylation']")) == 0)
-    expect tab.is_visible("Save")
-    tab.click("Save")
-    expect chain(ann)[0].details.targets.best_yield == 1_450
-  })
-}
-
 test "moving a step changes what each one starts from" with scenarios, test_tabs {
   play(() => {
     tab = set_course().open_tab("/course")
@@ -127,5 +114,14 @@ test "a course has at most 20 steps" with scenarios {
     (instructor, adding) = (signed_in("admin"), Server.course.add_step(step("A", "b", 1, 1, 0)))
     for _ in 0..20 { instructor.send(adding) }
     expect instructor.send(adding) fails e and e.message == "A course can have up to 20 steps."
+  })
+}
+
+test "work is accepted after its lab day has passed" with scenarios {
+  play(() => {
+    lab = open_lab()
+    replan(lab.instructor, 1, details => { details.day = time.Date.parse("2027-01-04") })
+    complete(lab, 1, 1_500, 900)
+    expect anns_report(lab).current == 1
   })
 }

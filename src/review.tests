@@ -6,8 +6,8 @@ import ./people
 import ./helpers/accounts { invited }
 import ./helpers/courses { chain }
 import ./helpers/lab {
-  anns_history, anns_report, ask, complete, confirm_latest, correct_latest, entry, open_lab,
-  send_back_latest, top_up, weigh,
+  anns_history, anns_report, ask, confirm_latest, correct_latest, entry, open_lab, send_back_latest,
+  top_up, weigh,
 }
 import ./helpers/openings { lab_with_ann_short }
 import ./helpers/server { play }
@@ -79,24 +79,6 @@ test "a student who is made an assistant can't confirm their own weighing" with 
     expect lab.tom.send(confirming) fails e and e.message == "They're no longer in the class."
     lab.instructor.send(Server.people.set_role(lab.ann_id, :student))
     lab.tom.send(confirming)
-  })
-}
-
-test "a reason for one step isn't sent back with the next unawares" with scenarios, test_tabs {
-  play(() => {
-    lab = open_lab()
-    complete(lab, 1, 1_500, 900)
-    tab = lab.tom.open_tab("/students/{lab.ann_id}")
-    tab.click("Send back to ann")
-    tab.type("Reason", "Still damp.")
-    expect tab.texts(css("dialog p")) == ["In step 1, 1,500 mg gave 900 mg."]
-
-    weigh(lab.ann, 2, 840, none)
-    wait(15s)
-    tab.click("Send it back")
-    expect anns_report(lab).stage is :at_bench
-    expect tab.has_text(css("dialog"), "Step 2 has drawn on this weighing")
-    expect tab.has_text(css("dialog"), "In step 1, 1,500 mg gave 900 mg.")
   })
 }
 

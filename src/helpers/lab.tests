@@ -1,5 +1,5 @@
-// A course with its people, and what they can do in it by a call to the server. These helpers count
-// steps and runs from 1, as the screens do. A call that's written out takes positions, from 0.
+// A course with its people, and what they can do in it. These helpers count steps and runs from 1,
+// as the screens do. A call to the server that's written out takes positions, from 0.
 import calls { Edit, Seen }
 import test_tabs { BrowserTab, css }
 import server/scenarios { TestClient }
@@ -162,7 +162,12 @@ pub fn take_back_latest(lab: Lab) {
   lab.tom.send(Server.stockroom.take_back(Seen.of(Slip { student_id: lab.ann_id, top_up: unused })))
 }
 
-// ## Forms
+// ## On a page
+
+pub fn cancel_in(tab: BrowserTab) {
+  tab.click("Cancel this run")
+  tab.click("Cancel the run")
+}
 
 // Two forms can have fields with the same label.
 pub fn type_in(tab: BrowserTab, form: Str, field: Str, text: Str) {
