@@ -38,7 +38,7 @@ test "the class screen adds up each student and each step" with scenarios, test_
   })
 }
 
-test "each standing has its name, and someone who has asked is still short"
+test "the class screen names each standing, and counts someone who has asked as short"
     with scenarios, test_tabs {
   play(() => {
     (lab, (bo, bo_id), _) = (lab_with_ann_short(), invited("bo"), invited("di"))

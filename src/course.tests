@@ -4,7 +4,7 @@ import time
 import server/scenarios
 import ./helpers/accounts { invited, signed_in }
 import ./helpers/courses { chain, replan, set_course, step }
-import ./helpers/lab { anns_report, complete, open_lab }
+import ./helpers/lab { anns_report, cancel_latest, complete, open_lab, set_issue, weigh }
 import ./helpers/server { play }
 
 test "an instructor names the course, and adds, edits and removes a step"
@@ -123,5 +123,22 @@ test "work is accepted after its lab day has passed" with scenarios {
     replan(lab.instructor, 1, details => { details.day = time.Date.parse("2027-01-04") })
     complete(lab, 1, 1_500, 900)
     expect anns_report(lab).current == 1
+  })
+}
+
+// ## The issue
+
+test "an issue that's lowered again stays raised only for a notebook that changed meanwhile"
+    with scenarios, test_tabs {
+  play(() => {
+    (lab, (hal, _)) = (open_lab(), invited("hal"))
+    set_issue(lab, 3_000)
+    expect hal.open_tab("/").is_visible("From 1,000 mg to 3,000 mg.")
+    weigh(lab.ann, 1, 1_000, none)
+    cancel_latest(lab, 1)
+
+    set_issue(lab, 2_000)
+    expect weigh(hal, 1, 2_001, none) fails e and e.message == "You only have 2,000 mg to use."
+    weigh(lab.ann, 1, 3_000, none)
   })
 }

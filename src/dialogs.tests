@@ -98,7 +98,8 @@ test "a reason for a run that has since been locked isn't sent back with the nex
   })
 }
 
-test "a dialog names the lock, whatever else has happened to its run" with scenarios, test_tabs {
+test "a dialog for sending back names the lock, whatever else has happened to its run"
+    with scenarios, test_tabs {
   play(() => {
     lab = lab_after_one_run(1_000, 900)
     weigh_again(lab, 1, 1_000, 500)
@@ -117,7 +118,8 @@ test "a dialog names the lock, whatever else has happened to its run" with scena
   })
 }
 
-test "a dialog follows a correction of its own run, and says so first" with scenarios, test_tabs {
+test "a dialog for sending back follows a correction of its own run, and says so first"
+    with scenarios, test_tabs {
   play(() => {
     lab = lab_after_one_run(1_000, 900)
     weigh_again(lab, 1, 1_000, none)

@@ -27,7 +27,7 @@ test "staff download the marks and the confirmed weighings" with scenarios, test
   })
 }
 
-test "a step's cells add up its confirmed runs, and count them" with scenarios {
+test "the spreadsheet adds up a step's confirmed runs, and counts them" with scenarios {
   play(() => {
     lab = lab_after_one_run(1_000, 600)
     complete_again(lab, 1, 1_000, 700)
@@ -37,7 +37,7 @@ test "a step's cells add up its confirmed runs, and count them" with scenarios {
   })
 }
 
-test "a step's cells have its runs' top-ups, and keep them out of own yield" with scenarios {
+test "the spreadsheet has each step's top-ups, and keeps them out of own yield" with scenarios {
   play(() => {
     expect anns_cells(lab_with_two_pools()) == "6.50,500,2500,1900,1450,2,100,2000,760,525,2,0,,,,0"
   })

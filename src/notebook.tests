@@ -50,6 +50,8 @@ test "starting a step locks the weighing that it draws on" {
   expect write(edit book, 0, 1_500, 950, first) fails e and e.message == locked
 }
 
+// ## Changes to the course
+
 test "a step that has been started can be finished after its minimum is raised" {
   var book = with_product(900)
   write(edit book, 1, 850, none, second)
@@ -93,14 +95,13 @@ test "an issue only grows, and only until the first step is confirmed" {
   expect book.issued == 2_000
 }
 
-test "a notebook that was saved before there were runs has one for each of its steps" {
-  var book = Notebook { ..with_product(700), top_ups: [top_up_for_step(1, 100)] }
-  write(edit book, 1, 800, 250, second)
-  book.confirm(1)
-  book.request = top_up_for_step(2, 50)
-  weighings = book.started.map(runs => runs.latest)
-  saved = NotebookV1 { issued: 2_000, weighings, top_ups: book.top_ups, request: book.request }
-  expect Notebook.upgrade(saved) == book
+test "a raised issue doesn't reach a second run, even one that's sent back" {
+  var book = with_enough_left()
+  rerun(edit book, 0, 1_000, 500, first)
+  if each(true, false) { book.send_back(0, "Still damp.") }
+  book.receive_issue(3_000)
+  expect write(edit book, 0, 1_001, 500, first) fails e
+    and e.message == "You only have 1,000 mg to use."
 }
 
 // ## Running a step again
@@ -153,15 +154,6 @@ test "only the last step that was started is run again, as often as it allows" {
   expect rerun(edit book, 0, 1_000, 900, first, allowed: allowed) fails e
     and e.message.starts_with("This step allows {allowed} run")
   expect book.available_for(0) == 5_000 - 1_000 * allowed and book.carried_into(1) == 900 * allowed
-}
-
-test "a raised issue doesn't reach a second run, even one that's sent back" {
-  var book = with_enough_left()
-  rerun(edit book, 0, 1_000, 500, first)
-  if each(true, false) { book.send_back(0, "Still damp.") }
-  book.receive_issue(3_000)
-  expect write(edit book, 0, 1_001, 500, first) fails e
-    and e.message == "You only have 1,000 mg to use."
 }
 
 // ## Top-ups
@@ -304,4 +296,16 @@ test "only the run that's open can be cancelled" {
   expect book.cancel(1) fails e and e.message == "Nothing has been logged for that step."
   write(edit book, 1, 800, none, second)
   expect book.cancel(0) fails e and e.message.contains("Step 2 has drawn on")
+}
+
+// ## What an older release saved
+
+test "a notebook that was saved before there were runs has one for each of its steps" {
+  var book = Notebook { ..with_product(700), top_ups: [top_up_for_step(1, 100)] }
+  write(edit book, 1, 800, 250, second)
+  book.confirm(1)
+  book.request = top_up_for_step(2, 50)
+  weighings = book.started.map(runs => runs.latest)
+  saved = NotebookV1 { issued: 2_000, weighings, top_ups: book.top_ups, request: book.request }
+  expect Notebook.upgrade(saved) == book
 }

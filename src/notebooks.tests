@@ -1,12 +1,14 @@
 // These read the notebook's screen back, and compare it with figures that were worked out by hand.
-import test_tabs { BrowserTab, css }
+import test_tabs { css }
 import time
 import server/scenarios
+import ../share/plan { Details, max_steps }
+import ./course
 import ./review
-import ./helpers/accounts { invited }
-import ./helpers/courses { replan }
-import ./helpers/lab { complete, entry, open_lab, top_up, weigh }
-import ./helpers/openings { lab_with_ann_short, lab_with_two_top_ups }
+import ./helpers/accounts { invited, signed_in }
+import ./helpers/courses { replan, step }
+import ./helpers/lab { Lab, complete, confirm_latest, entry, open_lab, top_up, weigh, weigh_again }
+import ./helpers/openings { lab_with_ann_short, lab_with_two_pools, lab_with_two_top_ups }
 import ./helpers/server { play }
 
 test "a notebook is empty until the course has a step" with scenarios, test_tabs {
@@ -132,102 +134,62 @@ test "a granted top-up counts toward what there is, until it's taken back"
   })
 }
 
-// ## The chart
+// ## The weighings table
 
-// The heights of a bar's own material, what was made from top-ups, and its fresh top-up.
-fn layers(tab: BrowserTab, bar: Str) -> List<Text> {
-  ["fill-own", "fill-borrowed", "fill-top-up"].map(fill => {
-    tab.attribute(css(".bar[aria-label^='{bar}'] .{fill}"), "height") else ""
-  })
-}
-
-test "the chart draws each step's material to scale, by where it came from"
-    with scenarios, test_tabs {
+test "the notebook keeps top-ups out of own yield, step after step" with scenarios, test_tabs {
   play(() => {
     tab = lab_with_two_top_ups().ann.open_tab("/")
-    expect tab.texts(css(".chart .amount")) == ["1,500", "619", "800", "200", "300", "330"]
-
-    // The 2,000 mg of the axis take 240 pixels, up from a baseline at 270.
-    expect tab.texts(css(".chart .tick")) == ["mg", "0", "500", "1,000", "1,500", "2,000"]
-    expect layers(tab, "Step 1 used") == ["180", "0", "0"]
-    expect layers(tab, "Step 2 used") == ["74", "0", "22"]
-    expect layers(tab, "Step 3 used") == ["18", "6", "12"]
-    expect layers(tab, "Step 3 gave") == ["20", "19", "0"]
-    expect [150, 174, 234].all(y => tab.count(css(".minimum[y1='{y}']")) == 1)
-    expect [216, 72, 43].all(height => tab.count(css(".best[height='{height}']")) == 1)
-    expect tab.attribute(css(".bar[aria-label^='Step 3 used'] .fill-top-up"), "y") == "234"
-    expect tab.texts(css(".chart .title"))
-      == ["1. Acetylation", "2. Oxidation", "3. Esterification"]
+    expect tab.texts(css(".steps td")).chunks(8).map(row => row.join(" | ")) == [
+      "1. Acetylation | – | – | 1,500 mg | 619 mg | 34% | 619 mg | Locked",
+      "2. Oxidation | 250 mg | 3.75 | 800 mg | 200 mg | 33% | 154 mg | Locked",
+      "3. Esterification | 100 mg | 2.00 | 300 mg | 330 mg | 92% | 169 mg | Confirmed",
+    ]
+    expect tab.texts(css(".stats dd")) == ["3 of 3", "330 mg", "169 mg", "5.75"]
   })
 }
 
-test "the chart's ribbons join each bar to the next, and leave out a fresh top-up"
+test "the weighings table has a row for each run" with scenarios, test_tabs {
+  play(() => {
+    tab = lab_with_two_pools().ann.open_tab("/")
+    expect tab.texts(css(".steps td")).chunks(8).map(row => row.join(" | ")) == [
+      "1. Acetylation | – | – | 1,500 mg | 1,000 mg | 56% | 1,000 mg | Locked",
+      "1. Acetylation, run 2 | 500 mg | 5.00 | 1,000 mg | 900 mg | 75% | 450 mg | Locked",
+      "2. Oxidation | – | – | 1,200 mg | 200 mg | 22% | 152 mg | Locked",
+      "2. Oxidation, run 2 | 100 mg | 1.50 | 800 mg | 560 mg | 93% | 373 mg | Confirmed",
+    ]
+    expect tab.count(css(".badge[data-tip^='A later run']")) == 2
+    expect tab.count(css(".badge[data-tip^='A later step']")) == 1
+  })
+}
+
+// The course has as many steps and runs as it can. In all of them, Ann's 300 mg has given 300 mg.
+fn lab_after_every_run() -> Lab {
+  (instructor, (ann, ann_id)) = (signed_in("admin"), invited("ann"))
+  lab = Lab { instructor, tom: invited("tom", :assistant).0, ann, ann_id }
+  details = Details { ..step("Coupling", "amide", 100, 100, 1), runs_allowed: 3 }
+  for number in 1..=max_steps {
+    lab.instructor.send(Server.course.add_step(details))
+    complete(lab, number, 300, 300)
+    for run in 2..=3 {
+      weigh_again(lab, number, 300, 300, run: run)
+      confirm_latest(lab, number)
+    }
+  }
+
+  lab
+}
+
+test "the weighings table and the class's steps have every row of the longest course"
     with scenarios, test_tabs {
+  set_time_limit(5m)
   play(() => {
-    tab = lab_with_two_top_ups().ann.open_tab("/")
-
-    // Each of the three columns is 344 pixels wide, from 48, and each bar is 56.
-    bars = ["1 used", "1 gave", "2 used", "2 gave", "3 used", "3 gave"]
-    expect bars.filter_map(it => tab.attribute(css(".bar[aria-label^='Step {it}'] .fill-own"), "x"))
-      == ["150", "234", "494", "578", "838", "922"]
-
-    // These run from step 2's 800 mg to its 200 mg, and on into step 3.
-    for (fill, points) in [
-      ("fill-own", "550,270 550,196 578,252 578,270"),
-      ("fill-top-up", "550,196 550,174 578,246 578,252"),
-      ("fill-own", "634,270 634,252 838,252 838,270"),
-      ("fill-top-up", "634,252 634,246 838,246 838,252"),
-    ] {
-      expect tab.count(css(".ribbon.{fill}[points='{points}']")) == 1
+    lab = lab_after_every_run()
+    for tab in [lab.ann.open_tab("/"), lab.tom.open_tab("/students/{lab.ann_id}")] {
+      rows = tab.texts(css(".steps td:first-child"))
+      expect rows.size == 60 and rows.last() == "20. Coupling, run 3"
     }
 
-    expect tab.count(css(".ribbon")) == 10
-  })
-}
-
-test "the chart marks the targets that a step was logged under, or else the course's"
-    with scenarios, test_tabs {
-  play(() => {
-    lab = lab_with_ann_short()
-    replan(lab.instructor, 1, details => { details.targets.minimum = 1_100 })
-    tab = lab.ann.open_tab("/")
-    for (minimum, best) in [("1,000", "1,800"), ("800", "600"), ("300", "360")] {
-      expect tab.count(css(".minimum[data-tip='At least {minimum} mg']")) == 1
-      expect tab.count(css(".best[data-tip='At best {best} mg']")) == 1
-    }
-  })
-}
-
-test "the chart fades what hasn't been used or confirmed yet" with scenarios, test_tabs {
-  play(() => {
-    lab = lab_with_ann_short()
-    top_up(lab, 2, 250)
-    tab = lab.ann.open_tab("/")
-    expect tab.attribute(css(".bar.unsettled"), "aria-label")
-      == "Step 2 can draw on 869 mg: 619 mg own, 250 mg from top-ups"
-    weigh(lab.ann, 2, 800, 200)
-    tab.reload()
-    expect tab.attribute(css(".bar.unsettled"), "aria-label")
-      == "Step 2 gave 200 mg: 154 mg own, 46 mg from top-ups"
-    lab.tom.send(Server.review.confirm(entry(lab.tom, lab.ann_id, 2)))
-    tab.reload()
-    expect tab.attribute(css(".bar.unsettled"), "aria-label")
-      == "Step 3 can draw on 200 mg: 154 mg own, 46 mg from top-ups"
-  })
-}
-
-test "the chart's figures can be read with the keyboard alone" with scenarios, test_tabs {
-  play(() => {
-    tab = lab_with_two_top_ups().ann.open_tab("/")
-    tab.press_in(css(".chart"), "tab")
-    var tips = List<Text>()
-    for _ in 0..12 {
-      scenarios.wait(1s)
-      tips.append(tab.texts(css("[role='tooltip']")))
-      tab.press("tab")
-    }
-
-    expect tips.has("At best 1,800 mg") and tips.has("At least 800 mg")
-    expect tips.has("Step 3 used 300 mg: 154 mg own, 146 mg from top-ups")
+    // The class's table of steps has no footer either, so it has to fit on its first page.
+    expect lab.tom.open_tab("/class").count(css(".steps td:first-child")) == max_steps
   })
 }

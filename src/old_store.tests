@@ -46,7 +46,8 @@ fn old_lab_of(name: Str) -> Lab {
   Lab { instructor, tom: signed_in("tom"), ann: signed_in(name), ann_id: id_of(instructor, name) }
 }
 
-test "a saved cancel locks too, but lets a weighing that was sent back be finished" with scenarios {
+test "an older release's cancel locks a run, but lets one that was sent back be finished"
+    with scenarios {
   play_on_old_store(old_log, old_end, () => {
     (cy, di) = (old_lab_of("cy"), old_lab_of("di"))
     expect send_back_latest(cy, 1) fails e and e.message == locked_by_step_2
@@ -62,7 +63,7 @@ test "a saved cancel locks too, but lets a weighing that was sent back be finish
   })
 }
 
-test "a course still opens whose cancelled step has already been removed"
+test "a course opens from which an older release removed a cancelled step"
     with scenarios, test_tabs {
   play_on_old_store(removed_step_log, removed_step_end, () => {
     cy = old_lab_of("cy")

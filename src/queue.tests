@@ -1,7 +1,6 @@
-// Whether the queue fits its window. These need a layout, so they run in Chromium.
 import calls { Edit, Seen }
 import test_tabs { BrowserTab, css }
-import server/scenarios { wait }
+import server/scenarios { becomes_true, wait }
 import ../share/plan { Details }
 import ./bench { Wanted }
 import ./notebook { Figures }
@@ -9,8 +8,55 @@ import ./people
 import ./sample
 import ./helpers/accounts { invited, signed_in }
 import ./helpers/courses { chain, replan, step }
-import ./helpers/lab { Lab, complete, open_lab }
+import ./helpers/lab { Lab, anns_report, ask, complete, confirm_as, open_lab, weigh }
+import ./helpers/openings { lab_with_ann_short }
 import ./helpers/server { play }
+
+test "the queue follows the lab, and has each weighed product, oldest first"
+    with scenarios, test_tabs {
+  play(() => {
+    (lab, (bo, _), (cy, _)) = (open_lab(), invited("bo"), invited("cy"))
+    tab = lab.tom.open_tab("/")
+    expect tab.is_visible("Nobody is waiting at the balance.")
+    weigh(bo, 1, 1_000, 1_100)
+    wait(10m)
+    weigh(cy, 1, 1_000, none)
+    weigh(lab.ann, 1, 1_500, 900)
+    expect becomes_true(15s, () => tab.texts(css(".weighings td a")) == ["bo", "ann"])
+    expect tab.is_visible("Weighings to confirm (2)")
+    expect tab.texts(css(".weighings td:nth-child(3)"))[0] == "10 minutes ago"
+    expect tab.texts(css(".weighings td:nth-child(4)")) == ["1,000 mg", "1,500 mg"]
+    expect tab.texts(css(".weighings td:nth-child(5)")) == ["1,100 mg", "900 mg"]
+    expect tab.texts(css(".weighings td:nth-child(6)")) == ["92%", "50%"]
+
+    tab.click("Confirm ann")
+    expect tab.is_visible("Confirm 900 mg for ann?")
+    tab.click("Confirm weighing")
+    expect anns_report(lab).stage is :ready
+    tab.click("Send back to bo")
+    tab.type("Reason", "Still damp.")
+    tab.click("Send it back")
+    expect tab.is_visible("Nobody is waiting at the balance.")
+  })
+}
+
+test "the request that has waited longest is first in the queue" with scenarios, test_tabs {
+  play(() => {
+    (lab, (bo, bo_id)) = (lab_with_ann_short(), invited("bo"))
+    weigh(bo, 1, 1_000, 700)
+    confirm_as(lab.tom, bo_id, 1)
+    ask(bo, 2, 100)
+    scenarios.wait(1m)
+    ask(lab.ann, 2, 181)
+    tab = lab.tom.open_tab("/")
+    expect tab.texts(css(".requests td a")) == ["bo", "ann"]
+    expect tab.texts(css(".requests td:nth-child(3)"))[0] == "1 minute ago"
+  })
+}
+
+// ## Whether it fits its window
+
+// These need a layout, so they run in Chromium.
 
 // The widths at which a button is past the edge of the window, or anything scrolls sideways.
 fn widths_that_hide_a_button(tab: BrowserTab, widths: [Int]) -> List<Int> {
@@ -21,7 +67,8 @@ fn widths_that_hide_a_button(tab: BrowserTab, widths: [Int]) -> List<Int> {
   })
 }
 
-test "the sample class's buttons are in view on a phone and a tablet" with scenarios, test_tabs {
+test "the queue's buttons are in view on a phone and a tablet, with the sample class"
+    with scenarios, test_tabs {
   play(() => {
     instructor = signed_in("admin")
     instructor.send(Server.sample.load())
@@ -54,7 +101,8 @@ fn lab_with_widest_rows(word: Str) -> Lab {
   lab
 }
 
-test "every button is in view at any width, whatever is in the rows" with scenarios, test_tabs {
+test "the queue's buttons are in view at any width, whatever is in its rows"
+    with scenarios, test_tabs {
   set_time_limit(5m)
   play(() => {
     tab = lab_with_widest_rows(each("W", "Wide words ")).tom.open_tab("/")

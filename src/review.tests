@@ -1,44 +1,16 @@
 import test_tabs { css }
-import server/scenarios { becomes_true, wait }
+import server/scenarios
 import ./bench
 import ./notebook { Figures }
 import ./people
 import ./helpers/accounts { invited }
 import ./helpers/courses { chain }
 import ./helpers/lab {
-  anns_history, anns_report, ask, confirm_latest, correct_latest, entry, open_lab, send_back_latest,
-  top_up, weigh,
+  anns_history, ask, confirm_latest, correct_latest, entry, open_lab, send_back_latest, top_up,
+  weigh,
 }
 import ./helpers/openings { lab_with_ann_short }
 import ./helpers/server { play }
-
-test "the queue follows the lab, and has each weighed product, oldest first"
-    with scenarios, test_tabs {
-  play(() => {
-    (lab, (bo, _), (cy, _)) = (open_lab(), invited("bo"), invited("cy"))
-    tab = lab.tom.open_tab("/")
-    expect tab.is_visible("Nobody is waiting at the balance.")
-    weigh(bo, 1, 1_000, 1_100)
-    wait(10m)
-    weigh(cy, 1, 1_000, none)
-    weigh(lab.ann, 1, 1_500, 900)
-    expect becomes_true(15s, () => tab.texts(css(".weighings td a")) == ["bo", "ann"])
-    expect tab.is_visible("Weighings to confirm (2)")
-    expect tab.texts(css(".weighings td:nth-child(3)"))[0] == "10 minutes ago"
-    expect tab.texts(css(".weighings td:nth-child(4)")) == ["1,000 mg", "1,500 mg"]
-    expect tab.texts(css(".weighings td:nth-child(5)")) == ["1,100 mg", "900 mg"]
-    expect tab.texts(css(".weighings td:nth-child(6)")) == ["92%", "50%"]
-
-    tab.click("Confirm ann")
-    expect tab.is_visible("Confirm 900 mg for ann?")
-    tab.click("Confirm weighing")
-    expect anns_report(lab).stage is :ready
-    tab.click("Send back to bo")
-    tab.type("Reason", "Still damp.")
-    tab.click("Send it back")
-    expect tab.is_visible("Nobody is waiting at the balance.")
-  })
-}
 
 test "staff confirm what's on the balance, top-up and all" with scenarios, test_tabs {
   play(() => {

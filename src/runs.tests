@@ -1,7 +1,7 @@
 // Running a step again. Every step allows 2 runs here.
 import calls { Edit }
 import test_tabs { css }
-import server/scenarios
+import server/scenarios { becomes_true }
 import ./bench
 import ./notebook { Figures }
 import ./own_yield { Batch }
@@ -10,8 +10,8 @@ import ./stockroom
 import ./helpers/courses { chain }
 import ./helpers/lab {
   Lab, allow_runs, anns_report, anns_slip, ask, complete, complete_again, confirm_latest,
-  correct_latest, decline_latest, entry, grant_latest, send_back_latest, set_issue, top_up, weigh,
-  weigh_again, withdraw_latest,
+  correct_latest, decline_latest, entry, grant_latest, send_back_latest, set_issue, top_up, type_in,
+  weigh, weigh_again, withdraw_latest,
 }
 import ./helpers/openings { lab_after_one_run, lab_with_ann_finished, lab_with_two_pools }
 import ./helpers/refusals { locked_by_run_2 }
@@ -103,7 +103,7 @@ test "a student who goes on without using a run's top-up still pays for it" with
   })
 }
 
-test "lowering the setting leaves a run that was started or paid for" with scenarios {
+test "allowing fewer runs leaves one that was started or paid for" with scenarios {
   play(() => {
     is_started = each(true, false)
     lab = lab_after_one_run(if is_started { 1_000 } else { 1_500 }, 600)
@@ -115,7 +115,7 @@ test "lowering the setting leaves a run that was started or paid for" with scena
   })
 }
 
-test "lowering the setting stops a request from being granted, but not from being closed"
+test "allowing fewer runs stops a request from being granted, but not from being closed"
     with scenarios {
   play(() => {
     lab = lab_after_one_run(1_500, 600)
@@ -183,6 +183,142 @@ test "a call that was meant for one run doesn't fall on the next" with scenarios
   })
 }
 
+// ## What the student sees
+
+test "a student who is short is offered a top-up or another run, and runs the step again"
+    with scenarios, test_tabs {
+  play(() => {
+    lab = lab_after_one_run(1_000, 600)
+    tab = lab.ann.open_tab("/")
+    expect tab.texts(css(".verdict h2, .verdict p"))[1..] == [
+      "200 mg short",
+      "There's 600 mg of amide, and this step needs 800 mg.",
+      "The smallest top-up that would do is 200 mg, for 3.00 marks.",
+      "Step 1 can be run again from the 1,000 mg left, for nothing.",
+    ]
+    expect tab.texts(css(".now h3")) == ["Ask the stockroom for step 2", "Log step 1, run 2"]
+    expect tab.is_visible("Step 1 can't be run again while this is waiting or granted.")
+    expect tab.is_visible("You have 1,000 mg.")
+      and tab.is_visible("This locks run 1's weighing for good.")
+    tab.type("Used", "1001")
+    tab.click("Log run 2")
+    expect tab.is_visible("You only have 1,000 mg to use.") and tab.is_focused("Used")
+    tab.type("Used", "1000")
+    tab.click("Log run 2")
+    expect tab.texts(css(".verdict h2, .verdict p")) == [
+      "Step 1 of 3 · Acetylation, run 2",
+      "At the bench",
+      "1,000 mg has gone in, which can give up to 1,200 mg.",
+      "Step 2 will need 800 mg of it, and earlier runs have made 600 mg.",
+    ]
+    expect tab.texts(css(".stats dd")) == ["0 of 3", "600 mg", "600 mg", "0.00"]
+
+    // The forecast counts the first run's product.
+    tab.type("Recovered", "199")
+    expect tab.is_visible(
+      "17% of a possible 1,200 mg. Once confirmed, that's 1 mg short for step 2."
+    )
+    tab.type("Recovered", "700")
+    tab.click("Save weighing")
+    expect tab.is_visible("Once confirmed, that's enough for step 2.")
+    expect tab.texts(css(".verdict li"))
+      == ["Earlier runs 600 mg", "Unconfirmed product 700 mg", "Minimum 800 mg"]
+    expect (tab.attribute(css(".gauge .fill-product"), "style") else "").contains("91%")
+
+    confirm_latest(lab, 1)
+    expect becomes_true(
+      15s,
+      () => tab.is_visible("There's 1,300 mg of amide, and this step needs 800 mg."),
+    )
+    expect tab.texts(css(".stats dd")) == ["1 of 3", "1,300 mg", "1,300 mg", "0.00"]
+    expect tab.texts(css(".now h3")) == ["Log step 2"] and tab.count(css(".another-run")) == 0
+  })
+}
+
+test "a student who is short for the next step and for another run sees each at its own price"
+    with scenarios, test_tabs {
+  play(() => {
+    lab = lab_after_one_run(1_500, 0)
+    tab = lab.ann.open_tab("/")
+    expect tab.texts(css(".verdict strong"))
+      == ["800 mg", "12.00 marks", "500 mg", "500 mg", "5.00 marks"]
+    expect tab.is_visible("From 800 mg to 800 mg.") and tab.is_visible("From 500 mg to 1,000 mg.")
+    expect tab.texts(css(".preview strong")) == ["12.00 marks", "5.00 marks"]
+    form = "Ask the stockroom for step 1, run 2"
+    type_in(tab, form, "Top-up", "600")
+    tab.click("Ask for a top-up for run 2")
+    expect tab.is_visible("You asked for 600 mg for step 1, run 2, at 6.00 marks.")
+    expect tab.count(css("main form, .another-run")) == 0
+
+    decline_latest(lab, "Ask for less.")
+    expect becomes_true(15s, () => tab.count(css("form[aria-label='{form}'] .alert")) == 1)
+    expect tab.texts(css("form .alert")) == ["Your last request was declined: “Ask for less.”"]
+    tab.click("Ask for a top-up for run 2")
+    grant_latest(lab)
+    offer = "Step 1 can be run again from the 1,000 mg left, for nothing more."
+    expect becomes_true(15s, () => tab.is_visible(offer))
+  })
+}
+
+test "a student who could go on or run again is told what going on gives up"
+    with scenarios, test_tabs {
+  play(() => {
+    lab = lab_after_one_run(1_600, 900)
+    tab = lab.ann.open_tab("/")
+    expect tab.texts(css(".another-run")) == [
+      "Step 1 can be run again, with a top-up. There's 400 mg left, and a run needs 1,000 mg. The smallest top-up that would do is 600 mg, for 6.00 marks.",
+    ]
+
+    top_up(lab, 1, 650, run: 2)
+    tab.reload()
+    expect tab.is_visible("From 800 mg to 900 mg.") and tab.is_visible("From 1,000 mg to 1,050 mg.")
+    expect tab.is_visible(
+      "This locks step 1's weighing for good. That step can then be run again only if this run is cancelled. Step 1's top-up stays paid for."
+    )
+    type_in(tab, "Log step 1, run 2", "Used", "1050")
+    type_in(tab, "Log step 2", "Used", "900")
+    tab.click("Log weighing")
+    expect tab.is_visible("900 mg has gone in, which can give up to 675 mg.")
+    expect tab.count(css(".another-run")) == 0 and tab.texts(css(".stats dd"))[3] == "6.50"
+  })
+}
+
+test "a second run isn't offered, and is refused, once its step allows only one"
+    with scenarios, test_tabs {
+  play(() => {
+    lab = lab_after_one_run(1_000, 600)
+    allow_runs(lab, 1, 1)
+    tab = lab.ann.open_tab("/")
+    expect tab.texts(css(".now h3")) == ["Ask the stockroom"]
+      and tab.count(css(".another-run")) == 0
+    expect weigh_again(lab, 1, 1_000, 700) fails e and e.message == "This step allows 1 run."
+  })
+}
+
+test "a student who has finished can run the last step again, or ask for it"
+    with scenarios, test_tabs {
+  play(() => {
+    lab = lab_with_ann_finished()
+    tab = lab.ann.open_tab("/")
+    expect tab.is_visible("The chain is complete")
+    expect tab.is_visible("Step 3 can be run again from the 500 mg left, for nothing.")
+    tab.type("Used", "500")
+    tab.type("Recovered", "450")
+    tab.click("Log run 2")
+    expect tab.is_visible("Waiting to be confirmed") and tab.texts(css(".stats dd"))[0] == "2 of 3"
+
+    confirm_latest(lab, 3)
+    allow_runs(lab, 3, 3)
+    tab.reload()
+    expect tab.texts(css(".stats dd")) == ["3 of 3", "850 mg", "850 mg", "0.00"]
+    tab.click("Ask for a top-up for run 3")
+    expect tab.is_visible("You asked for 300 mg for step 3, run 3, at 6.00 marks.")
+    expect lab.tom.open_tab("/").texts(css(".requests td"))[3] == "300 mg"
+    tab.click("Withdraw request")
+    expect anns_report(lab).request is none
+  })
+}
+
 // ## What staff see
 
 test "the queue, the dialogs and the history name a second run's weighing"
@@ -214,7 +350,8 @@ test "the queue, the dialogs and the history name a second run's weighing"
   })
 }
 
-test "they name a second run's top-up too, with that run's shortfall" with scenarios, test_tabs {
+test "the queue, the dialogs and the history name a second run's top-up, with its shortfall"
+    with scenarios, test_tabs {
   play(() => {
     lab = lab_after_one_run(1_500, 600)
     ask(lab.ann, 1, 500, run: 2)

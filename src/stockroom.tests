@@ -2,13 +2,12 @@ import test_tabs { css }
 import server/scenarios { becomes_true }
 import ./bench { Wanted }
 import ./review
-import ./helpers/accounts { invited }
 import ./helpers/courses { chain, replan }
 import ./helpers/lab {
-  anns_report, anns_slip, ask, complete, confirm_as, decline_latest, entry, grant_latest,
-  remove_step, top_up, weigh,
+  anns_report, anns_slip, ask, complete, decline_latest, entry, grant_latest, remove_step, top_up,
+  weigh,
 }
-import ./helpers/openings { lab_after_one_run, lab_with_ann_short, lab_with_two_top_ups }
+import ./helpers/openings { lab_after_one_run, lab_with_ann_short }
 import ./helpers/server { play }
 
 test "a student can't grant their own request, or use it before staff do" with scenarios {
@@ -74,6 +73,30 @@ test "a top-up has to come back before the product that it made up is weighed ag
       and e.message == "A top-up rests on this weighing. Take that back first."
     lab.tom.send(Server.stockroom.take_back(slip))
     lab.tom.send(sending_back)
+  })
+}
+
+test "a top-up comes back only after a newer request is answered, and its step can then go"
+    with scenarios, test_tabs {
+  play(() => {
+    lab = lab_after_one_run(1_000, 600)
+    ask(lab.ann, 2, 200)
+    slip = anns_slip(lab)
+    lab.tom.send(Server.stockroom.grant(slip))
+    expect lab.tom.open_tab("/students/{lab.ann_id}")
+      .is_visible("The weighing before it can't be sent back while it's out.")
+
+    replan(lab.instructor, 2, details => { details.targets.minimum = 900 })
+    ask(lab.ann, 2, 100)
+    expect lab.tom.send(Server.stockroom.take_back(slip)) fails e
+      and e.message == "Answer their newer request first."
+    decline_latest(lab, "No.")
+    expect anns_report(lab).marks_lost == 3
+
+    lab.tom.send(Server.stockroom.take_back(slip))
+    expect anns_report(lab).marks_lost == 0 and anns_report(lab).shortfall == 300
+    remove_step(lab, 2)
+    expect chain(lab.ann).map(link => link.details.title) == ["Acetylation", "Esterification"]
   })
 }
 
@@ -167,55 +190,5 @@ test "a second top-up for a step makes up just the rest, at its own price"
     tab.reload()
     expect tab.texts(css(".steps td"))[9..]
       == ["281 mg", "6.24", "900 mg", "450 mg", "75%", "309 mg", "Confirmed"]
-  })
-}
-
-test "the notebook keeps top-ups out of own yield, step after step" with scenarios, test_tabs {
-  play(() => {
-    tab = lab_with_two_top_ups().ann.open_tab("/")
-    expect tab.texts(css(".steps td")).chunks(8).map(row => row.join(" | ")) == [
-      "1. Acetylation | – | – | 1,500 mg | 619 mg | 34% | 619 mg | Locked",
-      "2. Oxidation | 250 mg | 3.75 | 800 mg | 200 mg | 33% | 154 mg | Locked",
-      "3. Esterification | 100 mg | 2.00 | 300 mg | 330 mg | 92% | 169 mg | Confirmed",
-    ]
-    expect tab.texts(css(".stats dd")) == ["3 of 3", "330 mg", "169 mg", "5.75"]
-  })
-}
-
-test "the request that has waited longest is first" with scenarios, test_tabs {
-  play(() => {
-    (lab, (bo, bo_id)) = (lab_with_ann_short(), invited("bo"))
-    weigh(bo, 1, 1_000, 700)
-    confirm_as(lab.tom, bo_id, 1)
-    ask(bo, 2, 100)
-    scenarios.wait(1m)
-    ask(lab.ann, 2, 181)
-    tab = lab.tom.open_tab("/")
-    expect tab.texts(css(".requests td a")) == ["bo", "ann"]
-    expect tab.texts(css(".requests td:nth-child(3)"))[0] == "1 minute ago"
-  })
-}
-
-test "a top-up comes back only after a newer request is answered, and its step can then go"
-    with scenarios, test_tabs {
-  play(() => {
-    lab = lab_after_one_run(1_000, 600)
-    ask(lab.ann, 2, 200)
-    slip = anns_slip(lab)
-    lab.tom.send(Server.stockroom.grant(slip))
-    expect lab.tom.open_tab("/students/{lab.ann_id}")
-      .is_visible("The weighing before it can't be sent back while it's out.")
-
-    replan(lab.instructor, 2, details => { details.targets.minimum = 900 })
-    ask(lab.ann, 2, 100)
-    expect lab.tom.send(Server.stockroom.take_back(slip)) fails e
-      and e.message == "Answer their newer request first."
-    decline_latest(lab, "No.")
-    expect anns_report(lab).marks_lost == 3
-
-    lab.tom.send(Server.stockroom.take_back(slip))
-    expect anns_report(lab).marks_lost == 0 and anns_report(lab).shortfall == 300
-    remove_step(lab, 2)
-    expect chain(lab.ann).map(link => link.details.title) == ["Acetylation", "Esterification"]
   })
 }

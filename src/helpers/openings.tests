@@ -21,7 +21,7 @@ pub fn lab_with_two_top_ups() -> Lab {
   lab
 }
 
-// Ann has had her first run of step 1 confirmed.
+// Every step allows 2 runs, and Ann has had her first run of step 1 confirmed.
 pub fn lab_after_one_run(used: Int, recovered: Int) -> Lab {
   lab = open_lab()
   for number in 1..=3 { allow_runs(lab, number, 2) }

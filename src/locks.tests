@@ -1,11 +1,16 @@
-// What a cancelled run leaves locked. Every step allows 2 runs here.
+// What starting a run holds for good, even if it's cancelled: the runs before it, and its step's
+// place in the chain.
+import calls { Edit, Seen }
 import test_tabs { css }
 import server/scenarios { kill, start }
+import ./bench
 import ./class
 import ./course
+import ./notebook { Figures }
 import ./people
 import ./review
-import ./helpers/courses { chain }
+import ./helpers/accounts { invited }
+import ./helpers/courses { chain, set_course }
 import ./helpers/lab {
   allow_runs, anns_report, cancel_latest, complete, complete_again, confirm_latest, correct_latest,
   entry, open_lab, remove_step, send_back_latest, set_issue, weigh, weigh_again,
@@ -13,6 +18,22 @@ import ./helpers/lab {
 import ./helpers/openings { lab_after_one_run }
 import ./helpers/refusals { locked_by_run_2, locked_by_step_2, step_2_stays }
 import ./helpers/server { play }
+
+test "nobody can change a weighing once the next step has started" with scenarios {
+  play(() => {
+    lab = open_lab()
+    complete(lab, 1, 1_500, 900)
+    first = entry(lab.tom, lab.ann_id, 1)
+    change = Edit.of(first.value.weighing.figures, Figures { used: 1_500, recovered: 1_000 })
+    correcting = Server.bench.correct(chain(lab.ann)[0].id, 0, change)
+    expect lab.ann.send(correcting) fails e and e.message.contains("has been confirmed")
+
+    weigh(lab.ann, 2, 800, none)
+    expect lab.ann.send(correcting) fails e and e.message.contains("Step 2 has drawn on")
+    expect lab.instructor.send(Server.review.send_back(first, "Damp.")) fails e
+      and e.message.contains("Step 2 has drawn on")
+  })
+}
 
 test "a cancelled step locks the run that it drew on, but not one that's made afterwards"
     with scenarios, test_tabs {
@@ -110,6 +131,24 @@ test "a cancelled third run locks the second, but not the one that takes its pla
     expect anns_report(lab).steps[1].available == 1_200
     send_back_latest(lab, 1)
     expect anns_report(lab).product?.total == 900
+  })
+}
+
+// ## Steps that keep their place
+
+test "a step that a student has reached keeps its place" with scenarios {
+  play(() => {
+    instructor = set_course()
+    weigh(invited("ann").0, 1, 1_000, none)
+    links = chain(instructor)
+    replies = [
+      instructor.post_call(Server.course.remove_step(links[0].id, Seen.of(links[0].details))),
+      instructor.post_call(Server.course.move_step(links[0].id, none)),
+      instructor.post_call(Server.course.move_step(links[2].id, links[0].id)),
+    ]
+    expect replies.all(reply => reply.contains("Students have reached step 1"))
+    expect instructor.send(Server.course.outline()).fixed_steps == 1
+    instructor.send(Server.course.move_step(links[2].id, links[1].id))
   })
 }
 
