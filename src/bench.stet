@@ -23,21 +23,17 @@ export mutation start_step(
   spec steps = (old db).course.steps
   spec is_valid = (old db).may_write(user.id, (old tx).now)
     and steps.find_where(it => it.id == step_id) is some(at)
-    and ledger.is_next(was, at)
-    and ledger.may_log(was, at, figures, steps[at].details.targets)
+    and ledger.may_start_step(was, at, figures, steps[at].details.targets)
   claim if access.is_caller(user, old tx) { succeeds == is_valid }
   claim if succeeds and user.id == (old tx).user_id { db.is_lawful_save(old db, old tx, user.id) }
   claim if succeeds {
     db.saved_notebook(tx.user_id).started.last()?.latest.figures == figures
   }
 
-  book = access.own_notebook(db, user, tx)
+  var book = access.own_notebook(db, user, tx)
   step = course.position_of(db, step_id)
-  if step < book.started.size {
-    fail calls.invalid("You've already logged this step, perhaps on another device.")
-  }
-
-  log(edit db, tx, book, step, 0, figures)
+  book.start_step(step, figures, db.course.steps[step].details.targets, tx.now)
+  db.save(tx, tx.user_id, book, step, 0, :logged(figures))
 }
 
 export mutation run_again(
@@ -85,17 +81,13 @@ export mutation correct(
 ) -> Figures {
   claim if succeeds and user.id == (old tx).user_id { db.is_lawful_save(old db, old tx, user.id) }
 
-  book = access.own_notebook(db, user, tx)
+  var book = access.own_notebook(db, user, tx)
   step = course.position_of(db, step_id)
   figures = change.over(book.weighing_to_change(step, run).figures)
   locks.check_is_unlocked(db, user, user.id, book, step, run)
-  log(edit db, tx, book, step, run, figures)
-  figures
-}
-
-fn log(edit db: State, tx: Tx, take book: Notebook, step: Size, run: Size, figures: Figures) {
-  book.log(step, figures, db.course.steps[step].details.targets, tx.now)
+  book.correct(step, figures, db.course.steps[step].details.targets, tx.now)
   db.save(tx, tx.user_id, book, step, run, :logged(figures))
+  figures
 }
 
 export mutation cancel_run(user: User, edit db: State, edit tx: Tx, seen: Seen<Entry>) {

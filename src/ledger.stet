@@ -116,19 +116,23 @@ pub spec fn lacks_only_last_run(book: Notebook, other: Notebook) -> Bool {
 
 // ## When each change is allowed
 
-// A step starts under the course's targets. After that, it's enough to meet either those or the
-// weighing's own, and the student may always keep to what they used.
-pub spec fn may_log(book: Notebook, step: Int, figures: Figures, planned: Targets) -> Bool {
-  if figures.used > left(book, step) { return false }
-  is_enough = figures.used >= planned.minimum
-  is_possible = is_within_best_yield(figures, planned)
-  if not is_open(book, step) {
-    return is_next(book, step) and book.request is none and is_enough and is_possible
-  }
+pub spec fn may_start_step(book: Notebook, step: Int, figures: Figures, planned: Targets) -> Bool {
+  is_next(book, step)
+    and book.request is none
+    and planned.minimum <= figures.used <= left(book, step)
+    and is_within_best_yield(figures, planned)
+}
 
-  earlier = book.started[step].latest
-  (is_enough or figures.used >= own_minimum(earlier) or figures.used >= earlier.figures.used)
-    and (is_possible or is_within_best_yield(figures, earlier.targets))
+// It's enough to meet either the course's targets or the run's own, and the student may always keep
+// to what they used.
+pub spec fn may_correct(book: Notebook, step: Int, figures: Figures, planned: Targets) -> Bool {
+  if not is_open(book, step) or figures.used > left(book, step) { return false }
+  was = book.started[step].latest
+  is_enough = figures.used >= planned.minimum
+    or figures.used >= own_minimum(was)
+    or figures.used >= was.figures.used
+  is_enough
+    and (is_within_best_yield(figures, planned) or is_within_best_yield(figures, was.targets))
 }
 
 // This leaves out whether there's enough material.

@@ -183,32 +183,71 @@ pub fn Notebook.limits_for(self, step: Size, planned: Targets) -> Limits {
   }
 }
 
-// Starts the current step, or corrects its latest run. `planned` is what the course asks now.
-pub fn Notebook.log(edit self, step: Size, figures: Figures, planned: Targets, now: Moment) {
-  claim succeeds == ledger.may_log(old self, step, figures, planned)
+// A run that has just been started, under the course's targets.
+fn Notebook.new_weighing(self, figures: Figures, planned: Targets, now: Moment) -> Weighing {
+  Weighing {
+    figures,
+    targets: planned,
+    logged_at: now,
+    review: :unconfirmed,
+    cancels_before: @cancels,
+  }
+}
+
+// Starts the first run of the current step. `planned` is what the course asks now.
+pub fn Notebook.start_step(edit self, step: Size, figures: Figures, planned: Targets, now: Moment) {
+  claim succeeds == ledger.may_start_step(old self, step, figures, planned)
   claim if succeeds and ledger.uses_nothing_twice(old self) { ledger.uses_nothing_twice(self) }
   claim if succeeds {
-    (was, targets) = ((old self).started.get(step)?.latest, @started[step].latest.targets)
-    Weighing { logged_at, review, cancels_before, .. } = @started[step].latest
-    @started[step].latest.figures == figures
-      and logged_at == now
-      and review is :unconfirmed
-      and cancels_before == (was?.cancels_before else @cancels)
-      and (targets == planned or was?.targets == targets)
-  }
-
-  // A run starts under the course's minimum, and its own never rises.
-  claim if succeeds {
-    minimum = ledger.own_minimum(@started[step].latest)
-    if (old self).started.get(step)?.latest is some(was) {
-      minimum == min(ledger.own_minimum(was), @started[step].latest.targets.minimum)
-    } else {
-      minimum == planned.minimum
+    @started[step].latest == Weighing {
+      figures,
+      targets: planned,
+      logged_at: now,
+      review: :unconfirmed,
+      cancels_before: @cancels,
     }
   }
 
+  // A run starts under the course's minimum.
+  claim if succeeds { ledger.own_minimum(@started[step].latest) == planned.minimum }
+
   // Nobody starts with less than the minimum, or recovers more than the chemistry allows.
-  claim if succeeds and @started.size > old @started.size { figures.used >= planned.minimum }
+  claim if succeeds { figures.used >= planned.minimum }
+  claim if succeeds {
+    ledger.is_within_best_yield(figures, @started[step].latest.targets)
+  }
+
+  if step < @started.size {
+    fail calls.invalid("You've already logged this step, perhaps on another device.")
+  }
+
+  @check_is_current(step)
+  @check_amount_used(step, figures.used, planned.minimum)
+  check_amount_recovered(figures, planned)
+  if @request is not none { fail calls.invalid("Withdraw your top-up request first.") }
+  @started.push(Runs { latest: @new_weighing(figures, planned, now) })
+}
+
+// Changes the figures of the run that's under way. `planned` is what the course asks now.
+pub fn Notebook.correct(edit self, step: Size, figures: Figures, planned: Targets, now: Moment) {
+  claim succeeds == ledger.may_correct(old self, step, figures, planned)
+  claim if succeeds and ledger.uses_nothing_twice(old self) { ledger.uses_nothing_twice(self) }
+  claim if succeeds {
+    (was, saved) = ((old self).started[step].latest, @started[step].latest)
+    saved.figures == figures
+      and saved.logged_at == now
+      and saved.review is :unconfirmed
+      and saved.cancels_before == was.cancels_before
+      and (saved.targets == planned or saved.targets == was.targets)
+  }
+
+  // A run's own minimum never rises.
+  claim if succeeds {
+    (was, saved) = ((old self).started[step].latest, @started[step].latest)
+    ledger.own_minimum(saved) == min(ledger.own_minimum(was), saved.targets.minimum)
+  }
+
+  // Nobody recovers more than the chemistry allows.
   claim if succeeds {
     ledger.is_within_best_yield(figures, @started[step].latest.targets)
   }
@@ -216,31 +255,18 @@ pub fn Notebook.log(edit self, step: Size, figures: Figures, planned: Targets, n
   // Whatever the course has become, it takes nothing from a student who has started.
   claim if ledger.was_promised(old self, step, figures) { succeeds }
 
+  was = @weighing(step)
   @check_is_current(step)
   Limits { least, targets } = @limits_for(step, planned)
   @check_amount_used(step, figures.used, least)
   check_amount_recovered(figures, targets)
-  if step == @started.size and @request is not none {
-    fail calls.invalid("Withdraw your top-up request first.")
-  }
-
-  weighing = Weighing {
+  @started[step].latest = Weighing {
     figures,
     targets,
     logged_at: now,
     review: :unconfirmed,
-    cancels_before: @cancels,
-  }
-
-  if step < @started.size {
-    edit latest = @started[step].latest
-    latest = Weighing {
-      ..weighing,
-      cancels_before: latest.cancels_before,
-      kept_minimum: latest.minimum(),
-    }
-  } else {
-    @started.push(Runs { latest: weighing })
+    cancels_before: was.cancels_before,
+    kept_minimum: was.minimum(),
   }
 }
 
@@ -304,13 +330,7 @@ pub fn Notebook.run_again(
   @check_may_start(step, run, allowed)
   @check_amount_used(step, figures.used, planned.minimum)
   check_amount_recovered(figures, planned)
-  latest = Weighing {
-    figures,
-    targets: planned,
-    logged_at: now,
-    review: :unconfirmed,
-    cancels_before: @cancels,
-  }
+  latest = @new_weighing(figures, planned, now)
 
   // allow(slow-guard): a step has at most three runs.
   @started[step] = Runs { earlier: @started[step].all(), latest }

@@ -72,7 +72,7 @@ fn Term.log(edit self, step: Size, details: Details, recovery: Int?, note: Str) 
   recovered = recovery.map(percent => targets.best_from(used) * percent / 100)
   figures = Figures { used, recovered, note }
   if run == 0 {
-    @book.log(step, figures, targets, @now)
+    @book.start_step(step, figures, targets, @now)
   } else {
     @book.run_again(step, run, figures, targets, details.runs_allowed, @now)
   }

@@ -7,8 +7,14 @@ import ../notebook { Figures, Notebook, TopUp }
 pub const first = Targets { minimum: 1_000, best_yield: 1_200 }
 pub const second = Targets { minimum: 800, best_yield: 600 }
 
+// Starts the step, or corrects its latest run if it has one.
 pub fn write(edit book: Notebook, step: Size, used: Int, recovered: Milligrams?, targets: Targets) {
-  book.log(step, Figures { used, recovered }, targets, Moment.epoch())
+  figures = Figures { used, recovered }
+  if step < book.started.size {
+    book.correct(step, figures, targets, Moment.epoch())
+  } else {
+    book.start_step(step, figures, targets, Moment.epoch())
+  }
 }
 
 pub fn rerun(
