@@ -1,7 +1,7 @@
 // One student's notebook, and each change that can be made to it. Who may make a change is decided
 // in access.stet. A step is known here by its position in the chain, and a run by its position in
 // its step, both from 0.
-part notebook_top_ups
+part notebook_targets, notebook_top_ups
 
 import calls
 import server/store
@@ -19,10 +19,10 @@ pub data Figures { used: Portion, recovered: Milligrams?, note: Note = "" }
 
 pub type Review = unconfirmed | confirmed | sent_back(reason: Reason)
 
-// `targets` are the step's at the time, since the instructor may change them later.
+// One run. `targets` are what its best yield is scaled from, so for its minimum call `own_minimum`,
+// which notebook_targets.stet explains. `kept_minimum` is what that was before the last correction.
 // `cancels_before` is the notebook's count when the run was started, which tells it from any
-// cancelled run whose place it took. `kept_minimum` is the run's minimum before its last
-// correction, which may have taken on a higher one for the sake of a higher best yield.
+// cancelled run whose place it took.
 pub data Weighing {
   figures: Figures,
   targets: Targets,
@@ -30,13 +30,6 @@ pub data Weighing {
   review: Review,
   cancels_before: Size = 0,
   kept_minimum: Portion? = none,
-}
-
-// The lowest minimum of any targets that the run has had.
-pub fn Weighing.minimum(self) -> Portion {
-  claim result == ledger.own_minimum(self)
-
-  min(@targets.minimum, @kept_minimum else @targets.minimum)
 }
 
 // A step's weighings, one for each time that it has been run. Only the latest can still change.
@@ -55,9 +48,6 @@ pub fn Lock.refusal(self) -> calls.CallError {
     :later_step(step) => "Step {step + 1} has drawn on this weighing, so it can't change."
   })
 }
-
-// The least that a student may use in a step, and the targets that their yield is judged by.
-pub data Limits { least: Portion, targets: Targets }
 
 // Starting material from the stockroom, for one run of a step. Later runs may use what that leaves.
 pub data TopUp {
@@ -169,20 +159,6 @@ pub fn Notebook.receive_issue(edit self, amount: Milligrams) {
   if @current_step() == 0 and @current_run(0) == 0 { @issued = max(@issued, amount) }
 }
 
-// What a step's current run has to meet, given the course's targets for it. Once it has been
-// started, a change to those reaches the student only where it's in their favor.
-pub fn Notebook.limits_for(self, step: Size, planned: Targets) -> Limits {
-  unstarted = Limits { least: planned.minimum, targets: planned }
-  weighing = @started.get(step)?.latest else return unstarted
-  if weighing.review is :confirmed { return unstarted }
-  kept = weighing.targets
-  gives_more = planned.best_yield * kept.minimum > kept.best_yield * planned.minimum
-  Limits {
-    least: min(planned.minimum, min(weighing.minimum(), weighing.figures.used)),
-    targets: if gives_more { planned } else { kept },
-  }
-}
-
 // A run that has just been started, under the course's targets.
 fn Notebook.new_weighing(self, figures: Figures, planned: Targets, now: Moment) -> Weighing {
   Weighing {
@@ -222,8 +198,7 @@ pub fn Notebook.start_step(edit self, step: Size, figures: Figures, planned: Tar
   }
 
   @check_is_current(step)
-  @check_amount_used(step, figures.used, planned.minimum)
-  check_amount_recovered(figures, planned)
+  @check_figures(step, figures, limits_to_start(planned))
   if @request is not none { fail calls.invalid("Withdraw your top-up request first.") }
   @started.push(Runs { latest: @new_weighing(figures, planned, now) })
 }
@@ -257,16 +232,15 @@ pub fn Notebook.correct(edit self, step: Size, figures: Figures, planned: Target
 
   was = @weighing(step)
   @check_is_current(step)
-  Limits { least, targets } = @limits_for(step, planned)
-  @check_amount_used(step, figures.used, least)
-  check_amount_recovered(figures, targets)
+  limits = was.limits_to_correct(planned)
+  @check_figures(step, figures, limits)
   @started[step].latest = Weighing {
     figures,
-    targets,
+    targets: limits.yield_basis,
     logged_at: now,
     review: :unconfirmed,
     cancels_before: was.cancels_before,
-    kept_minimum: was.minimum(),
+    kept_minimum: was.own_minimum(),
   }
 }
 
@@ -328,8 +302,7 @@ pub fn Notebook.run_again(
   }
 
   @check_may_start(step, run, allowed)
-  @check_amount_used(step, figures.used, planned.minimum)
-  check_amount_recovered(figures, planned)
+  @check_figures(step, figures, limits_to_start(planned))
   latest = @new_weighing(figures, planned, now)
 
   // allow(slow-guard): a step has at most three runs.
@@ -458,25 +431,4 @@ fn Notebook.check_may_start(self, step: Size, run: Size, allowed: RunsAllowed) {
 
   if @bar_to_another_run(step, allowed) is some(reason) { fail calls.invalid(reason) }
   if run > @current_run(step) { fail calls.invalid("Run {run} has to be confirmed first.") }
-}
-
-fn Notebook.check_amount_used(self, step: Size, used: Portion, least: Portion) {
-  available = @available_for(step)
-  if used > available {
-    fail calls.invalid("You only have {mg(available)} to use.", field: "used")
-  }
-
-  if used < least {
-    fail calls.invalid("This step needs at least {mg(least)}.", field: "used")
-  }
-}
-
-fn check_amount_recovered(figures: Figures, targets: Targets) {
-  best = targets.best_from(figures.used)
-  if (figures.recovered else 0) > best {
-    fail calls.invalid(
-      "{mg(figures.used)} can give at most {mg(best)}. Dry your product and weigh it again.",
-      field: "recovered",
-    )
-  }
 }

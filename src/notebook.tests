@@ -81,7 +81,7 @@ test "whatever the course becomes between saves, a run can go back to the minimu
       book.send_back(0, "Still damp.")
     }
 
-    expect book.limits_for(0, planned).least <= 1_000
+    expect book.limits_for(0, planned).least_to_use <= 1_000
   }
 }
 

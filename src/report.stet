@@ -20,7 +20,7 @@ pub type Stage =
 pub data Work {
   weighing: Weighing,
   flow: Flow,
-  minimum: Int,
+  own_minimum: Int,
   best: Int,
   recovery: Int,
   granted: Int,
@@ -194,12 +194,12 @@ fn work_on(book: Notebook, step: Size, run: Size, planned: Targets, flow: Flow) 
 
   // A product that's still to be weighed will be judged by the limits as they are now.
   is_weighed = weighing.figures.recovered is not none
-  targets = if is_weighed { weighing.targets } else { book.limits_for(step, planned).targets }
-  best = targets.best_from(weighing.figures.used)
+  basis = if is_weighed { weighing.targets } else { book.limits_for(step, planned).yield_basis }
+  best = basis.best_from(weighing.figures.used)
   Work {
     weighing,
     flow,
-    minimum: weighing.minimum(),
+    own_minimum: weighing.own_minimum(),
     best,
     recovery: percent(flow.product.total, best),
     granted: top_ups.sum(top_up => Int(top_up.amount)),

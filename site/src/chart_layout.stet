@@ -73,7 +73,7 @@ fn column_for(step: StepReport, width: Int, bar_width: Int) -> Column {
     link: step.link,
     in_x: middle - bar_width / 4 - bar_width,
     out_x: middle + bar_width / 4,
-    minimum: step.runs.first()?.minimum else targets.minimum,
+    minimum: step.runs.first()?.own_minimum else targets.minimum,
     best: if step.runs.is_empty() { targets.best_yield } else { step.runs.sum(work => work.best) },
   }
 }

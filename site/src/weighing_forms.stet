@@ -89,15 +89,15 @@ pub view CancelRunButton(entry: Entry) {
 }
 
 view FigureFields(edit figures: Draft<Figures>, step: StepReport, next: read StepReport?) {
-  live minimum = step.limits.least
+  live least = step.limits.least_to_use
   live available = step.available
 
   <div class="field-pairs">
     <MassField
       label="Used"
       hint={
-        if @minimum < @available {
-          "From {mg(@minimum)} to {mg(@available)}."
+        if @least < @available {
+          "From {mg(@least)} to {mg(@available)}."
         } else {
           "You have {mg(@available)}."
         }
@@ -123,7 +123,7 @@ view FigureFields(edit figures: Draft<Figures>, step: StepReport, next: read Ste
 }
 
 view Preview(figures: Figures, step: StepReport, next: read StepReport?) {
-  best = step.limits.targets.best_from(figures.used)
+  best = step.limits.yield_basis.best_from(figures.used)
 
   <p class="preview">
     if figures.recovered is some(recovered) and recovered <= best {

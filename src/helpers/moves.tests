@@ -35,7 +35,7 @@ pub fn make(lab: Lab, move: Move, amount: Int) {
   last = report.steps[started - 1]
   match move {
     :log => {
-      used = max(1, if amount % 2 == 0 { current.available } else { current.limits.least })
+      used = max(1, if amount % 2 == 0 { current.available } else { current.limits.least_to_use })
       recovered: Milligrams? = if amount < 50 { none } else { amount }
       if current.runs.is_empty() {
         weigh(lab.ann, link.number, used, recovered)
@@ -50,7 +50,8 @@ pub fn make(lab: Lab, move: Move, amount: Int) {
     :grant => lab.tom.send(Server.stockroom.grant(slip else return))
     :decline => lab.tom.send(Server.stockroom.decline(slip else return, "No."))
     :take_back => lab.tom.send(Server.stockroom.take_back(slip else return))
-    :run_again => weigh_again(lab, started, last.limits.least, amount, run: last.current_run + 1)
+    :run_again =>
+      weigh_again(lab, started, last.limits.least_to_use, amount, run: last.current_run + 1)
     :ask_for_run => ask(lab.ann, started, max(1, last.shortfall), run: last.current_run + 1)
     :cancel => cancel_latest(lab, started)
     :set_runs => allow_runs(lab, started, 1 + amount % 3)
