@@ -161,11 +161,11 @@ test "only the last step that was started is run again, as often as it allows" {
 test "the smallest top-up is just enough, and can be used only once it's granted" {
   var book = with_product(619)
   expect book.shortfall(1, 800) == 181
-  book.ask(top_up_for_step(1, 181), 800)
+  book.ask(top_up_for_step(1, 181), 800, allowed: 1)
   expect write(edit book, 1, 800, 500, second) fails e
     and e.message == "You only have 619 mg to use."
   expect book.marks_lost() == 0
-  _ = book.grant(800)
+  _ = book.grant(800, allowed: 1)
   expect book.marks_lost() == 2.72
   expect write(edit book, 1, 801, 500, second) fails _
   write(edit book, 1, 800, 500, second)
@@ -173,26 +173,28 @@ test "the smallest top-up is just enough, and can be used only once it's granted
 
 test "only a student who is short can ask, once, for an amount that would do" {
   var enough = with_product(800), short = with_product(700)
-  expect enough.ask(top_up_for_step(1, 50), 800) fails e and e.message.contains("You have enough")
-  expect short.ask(top_up_for_step(1, each(99, 801)), 800) fails e
+  expect enough.ask(top_up_for_step(1, 50), 800, allowed: 1) fails e
+    and e.message.contains("You have enough")
+  expect short.ask(top_up_for_step(1, each(99, 801)), 800, allowed: 1) fails e
     and e.message == "Ask for at least 100 mg and at most 800 mg."
-  expect short.ask(top_up_for_step(2, 300), 300) fails e
+  expect short.ask(top_up_for_step(2, 300), 300, allowed: 1) fails e
     and e.message == "Step 2 has to be confirmed first."
-  short.ask(top_up_for_step(1, 800), 800)
-  expect short.ask(top_up_for_step(1, 100), 800) fails e and e.message.contains("already waiting")
+  short.ask(top_up_for_step(1, 800), 800, allowed: 1)
+  expect short.ask(top_up_for_step(1, 100), 800, allowed: 1) fails e
+    and e.message.contains("already waiting")
 }
 
 test "a request holds the weighing before it, and isn't granted once it's needless" {
   var book = with_product(700)
-  book.ask(top_up_for_step(1, 100), 800)
+  book.ask(top_up_for_step(1, 100), 800, allowed: 1)
   expect book.send_back(0, "Still damp.") fails e and e.message.contains("Decline that first.")
-  expect book.grant(700) fails e and e.message.contains("They have enough now")
+  expect book.grant(700, allowed: 1) fails e and e.message.contains("They have enough now")
 }
 
 test "a top-up can be taken back until it's used, and its leftovers don't carry on" {
   var book = with_product(700)
-  book.ask(top_up_for_step(1, 400), 800)
-  _ = book.grant(800)
+  book.ask(top_up_for_step(1, 400), 800, allowed: 1)
+  _ = book.grant(800, allowed: 1)
   var refunded = copy book
   _ = refunded.take_back()
   expect refunded.marks_lost() == 0 and refunded.available_for(1) == 700
@@ -218,14 +220,15 @@ test "a top-up for another run is for the next one, if that's allowed and short"
     and e.message.contains("You have enough")
   expect short.ask(top_up_for_run(0, 1, each(499, 1_001)), 1_000, allowed: 2) fails e
     and e.message == "Ask for at least 500 mg and at most 1,000 mg."
-  expect short.ask(top_up_for_run(0, 1, 500), 1_000) fails e
+  expect short.ask(top_up_for_run(0, 1, 500), 1_000, allowed: 1) fails e
     and e.message == "This step allows 1 run."
   expect short.ask(top_up_for_run(0, 2, 500), 1_000, allowed: 3) fails e
     and e.message == "Run 2 has to be confirmed first."
   expect short.ask(top_up_for_run(1, 1, 800), 800, allowed: 3) fails e
     and e.message == "That step hasn't been started."
   short.ask(top_up_for_run(0, 1, 1_000), 1_000, allowed: 2)
-  expect short.ask(top_up_for_step(1, 800), 800) fails e and e.message.contains("already waiting")
+  expect short.ask(top_up_for_step(1, 800), 800, allowed: 1) fails e
+    and e.message.contains("already waiting")
 }
 
 test "a run's top-up can be taken back until that run starts, and a later run has what's left" {
@@ -247,8 +250,8 @@ test "a run's top-up can be taken back until that run starts, and a later run ha
 test "a top-up for the next step holds up a run that has its own, until it's taken back" {
   var book = asking_to_run_again(600)
   _ = book.grant(1_000, allowed: 2)
-  book.ask(top_up_for_step(1, 200), 800)
-  _ = book.grant(800)
+  book.ask(top_up_for_step(1, 200), 800, allowed: 1)
+  _ = book.grant(800, allowed: 1)
   expect rerun(edit book, 0, 1_000, none, first) fails e
     and e.message.contains("Step 2 has a top-up")
   expect book.take_back().step == 1
@@ -257,13 +260,13 @@ test "a top-up for the next step holds up a run that has its own, until it's tak
 
 test "a run that's no longer allowed isn't topped up, unless it already has been" {
   var book = asking_to_run_again(600), lowered = copy book
-  expect lowered.grant(1_000) fails e and e.message.contains("no longer allows")
+  expect lowered.grant(1_000, allowed: 1) fails e and e.message.contains("no longer allows")
   _ = book.grant(1_000, allowed: 2)
-  book.ask(top_up_for_run(0, 1, 100), 1_100)
-  _ = book.grant(1_100)
+  book.ask(top_up_for_run(0, 1, 100), 1_100, allowed: 1)
+  _ = book.grant(1_100, allowed: 1)
   rerun(edit book, 0, 1_100, 0, first, allowed: 1)
   book.confirm(0)
-  expect book.ask(top_up_for_run(0, 2, 1_000), 1_000) fails e
+  expect book.ask(top_up_for_run(0, 2, 1_000), 1_000, allowed: 1) fails e
     and e.message == "This step allows 1 run."
 }
 

@@ -15,7 +15,7 @@ fn Notebook.has_top_up(self, step: Size, run: Size) -> Bool {
   @top_ups.any(top_up => top_up.step == step and top_up.run == run)
 }
 
-pub fn Notebook.ask(edit self, request: TopUp, minimum: Portion, allowed: RunsAllowed = 1) {
+pub fn Notebook.ask(edit self, request: TopUp, minimum: Portion, allowed: RunsAllowed) {
   claim succeeds
     == ledger.may_ask(old self, request.step, request.run, request.amount, minimum, allowed)
   claim if succeeds { @request == request }
@@ -53,7 +53,7 @@ pub fn Notebook.close_request(edit self) -> TopUp {
   @request.take() else fail calls.invalid("That request has already been answered or withdrawn.")
 }
 
-pub fn Notebook.grant(edit self, minimum: Portion, allowed: RunsAllowed = 1) -> TopUp {
+pub fn Notebook.grant(edit self, minimum: Portion, allowed: RunsAllowed) -> TopUp {
   claim succeeds == ledger.may_grant(old self, minimum, allowed)
   claim if succeeds and ledger.uses_nothing_twice(old self) { ledger.uses_nothing_twice(self) }
   claim if succeeds {

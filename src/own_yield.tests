@@ -5,8 +5,8 @@ import ./helpers/books {
 
 fn topped_up(recovered: Milligrams, amount: Portion) -> Notebook {
   var book = with_product(recovered)
-  book.ask(top_up_for_step(1, amount), 800)
-  _ = book.grant(800)
+  book.ask(top_up_for_step(1, amount), 800, allowed: 1)
+  _ = book.grant(800, allowed: 1)
   book
 }
 

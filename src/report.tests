@@ -31,8 +31,8 @@ fn make(edit book: Notebook, move: Move) {
       if move is :complete(_, _) { book.confirm(at) }
     }
     :ask(extra) | :top_up(extra) => {
-      book.ask(top_up_for_step(at, max(1, book.shortfall(at, 1_000) + extra)), 1_000)
-      if move is :top_up(_) { _ = book.grant(1_000) }
+      book.ask(top_up_for_step(at, max(1, book.shortfall(at, 1_000) + extra)), 1_000, allowed: 1)
+      if move is :top_up(_) { _ = book.grant(1_000, allowed: 1) }
     }
     :run_again(used, recovered) => {
       amount = 1_000 + max(0, book.available_for(last) - 1_000) * used / 100
