@@ -34,30 +34,17 @@ pub data Course {
   steps: List<Step> = [],
 }
 
-// A step in its place in the chain, with the compound that it starts from. The first is number 1.
-pub data Link { key id: Text, number: Int, material: Text, details: Details }
+// A step in its place in the chain, with the compound that it starts from. Code finds it by its
+// `position`, from 0, and people read its `number`, from 1.
+pub data Link { key id: Text, position: Size, number: Int, material: Text, details: Details }
 
 pub fn Link.label(self) -> Text { "{@number}. {@details.title}" }
-
-// What follows a step's name to say which of its runs is meant. The first, at position 0, needs
-// none.
-pub fn run_suffix(run: Int) -> Text {
-  if run == 0 { "" } else { ", run {run + 1}" }
-}
-
-// A run in a sentence, given its step's position and its own.
-pub fn run_name(step: Int, run: Int) -> Text { "step {step + 1}{run_suffix(run)}" }
-
-// For a sentence about a top-up, which otherwise doesn't say what that's for.
-pub fn for_later_run(step: Int, run: Int) -> Text {
-  if run == 0 { "" } else { " for {run_name(step, run)}" }
-}
 
 pub fn Course.chain(self) -> List<Link> {
   var chain = List<Link>()
   for at, step in @steps {
     material = if at == 0 { @settings.material } else { @steps[at - 1].details.product }
-    chain.push(Link { id: step.id, number: at + 1, material, details: step.details })
+    chain.push(Link { id: step.id, position: at, number: at + 1, material, details: step.details })
   }
 
   chain

@@ -73,7 +73,7 @@ fn progress_of(step: StepReport) -> Progress {
 }
 
 fn step_row(link: Link, reports: [Report]) -> StepRow {
-  at = link.number - 1
+  at = link.position
   done = reports.flat_map(report => report.steps[at].confirmed_runs())
   short = reports.filter(report => report.current == at and report.shortfall > 0)
   StepRow {

@@ -245,7 +245,7 @@ test "a decision only ever lands on the run that its dialog was opened for"
     work_behind_dialog(lab, each(0..16))
 
     lines = anns_history(lab)
-    is_cancelled = lines.any(it => it.step_number == 1 and it.run == 1 and it.action is :cancelled)
+    is_cancelled = lines.any(it => it.step == 0 and it.run == 1 and it.action is :cancelled)
     for _ in 0..3 {
       if not tab.is_visible(accept) { break }
       tab.click(accept)
@@ -261,7 +261,7 @@ test "a decision only ever lands on the run that its dialog was opened for"
 
     added = anns_history(lab)[lines.size..]
     expect added.size <= if is_cancelled { 0 } else { 1 }
-    expect added.all(it => it.step_number == 1 and it.run == 1)
+    expect added.all(it => it.step == 0 and it.run == 1)
   })
 }
 

@@ -120,32 +120,30 @@ fn check_story(lines: [Line], opened: Opened, cancellable: Entry?, fixed_steps: 
   var steps_started = 0
   var top_ups = List<TopUp>()
   var request: TopUp? = none
-  for Line { step_number, run, action, .. } in lines {
-    expect not locked.has((step_number, run))
+  for Line { step: at, run, action, .. } in lines {
+    expect not locked.has((at, run))
     match action {
       :logged(figures) => {
         // Starting a run locks all the others, for good.
         for other in weighings.keys() {
-          if other != (step_number, run) { locked.add(other) }
+          if other != (at, run) { locked.add(other) }
         }
 
-        steps_started = max(steps_started, step_number)
-        weighings[(step_number, run)] = (figures, :unconfirmed)
+        steps_started = max(steps_started, at + 1)
+        weighings[(at, run)] = (figures, :unconfirmed)
       }
       :confirmed(figures) => {
-        weighings[(step_number, run)] = (figures, :confirmed)
-        ever_confirmed.add((step_number, run))
+        weighings[(at, run)] = (figures, :confirmed)
+        ever_confirmed.add((at, run))
       }
       :cancelled => {
-        expect weighings.swap_remove((step_number, run)) is not none
-        expect not ever_confirmed.has((step_number, run))
+        expect weighings.swap_remove((at, run)) is not none
+        expect not ever_confirmed.has((at, run))
       }
-      :sent_back(reason) => weighings[(step_number, run)].1 = :sent_back(reason)
+      :sent_back(reason) => weighings[(at, run)].1 = :sent_back(reason)
       :asked(asked) => request = asked
       :withdrew | :declined(_) => {
-        expect request.take() is some(closed)
-          and closed.step == step_number - 1
-          and closed.run == run
+        expect request.take() is some(closed) and closed.step == at and closed.run == run
       }
       :granted(granted) => {
         expect request.take() == granted
@@ -155,7 +153,7 @@ fn check_story(lines: [Line], opened: Opened, cancellable: Entry?, fixed_steps: 
     }
   }
 
-  expect cancellable.map(it => (it.step + 1, it.run))
+  expect cancellable.map(it => (it.step, it.run))
     == weighings.keys().first_where(it => not ever_confirmed.has(it))
   expect report.request == request and report.marks_lost == top_ups.sum(it => it.cost)
   supplied = top_ups.map(it => it.step + 1).max() else 0
@@ -164,8 +162,8 @@ fn check_story(lines: [Line], opened: Opened, cancellable: Entry?, fixed_steps: 
     expect shown.granted == top_ups.filter(it => it.step == at).sum(it => it.amount)
     for run in 0..=3 {
       expect shown.runs.get(run).map(it => (it.weighing.figures, it.weighing.review))
-        == weighings.get((at + 1, run))
-      expect (run < shown.runs.size and locks[at][run] is not none) == locked.has((at + 1, run))
+        == weighings.get((at, run))
+      expect (run < shown.runs.size and locks[at][run] is not none) == locked.has((at, run))
     }
   }
 }

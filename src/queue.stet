@@ -2,7 +2,7 @@
 import fields
 import server/backend { User }
 import ../share/amounts { Marks }
-import ../share/plan { for_later_run, run_suffix }
+import ../share/run_names { with_run_number, with_top_up_purpose }
 import ./entries { Entry }
 import ./notebooks { Listed }
 import ./state { State }
@@ -57,7 +57,7 @@ fn waiting_weighing(listed: Listed) -> WaitingWeighing? {
   work = step.runs[entry.run]
   WaitingWeighing {
     name,
-    step: step.link.label() + run_suffix(entry.run),
+    step: with_run_number(step.link.label(), entry.run),
     used: work.flow.used.total,
     recovered: work.flow.product.total,
     recovery: work.recovery,
@@ -72,7 +72,7 @@ fn waiting_request(listed: Listed) -> WaitingRequest? {
   step = report.steps[top_up.step]
   WaitingRequest {
     name,
-    material: step.link.material + for_later_run(top_up.step, top_up.run),
+    material: with_top_up_purpose(step.link.material, top_up.step, top_up.run),
     shortfall: step.shortfall,
     amount: top_up.amount,
     cost: top_up.cost,

@@ -67,7 +67,7 @@ pub fn lay_out(report: Report, width: Int) -> Chart {
 }
 
 fn column_for(step: StepReport, width: Int, bar_width: Int) -> Column {
-  middle = left + (step.link.number - 1) * width + width / 2
+  middle = left + step.link.position * width + width / 2
   targets = step.link.details.targets
   Column {
     link: step.link,

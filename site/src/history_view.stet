@@ -1,9 +1,9 @@
 // A notebook's history, newest first.
 import widgets/relative_time { RelativeTime }
 import ../../share/amounts { marks, mg }
-import ../../share/plan { run_name }
+import ../../share/run_names { run_name }
 import ../../src/history { Line }
-import ./parts { purpose_of }
+import ./parts { describe_top_up }
 
 const recent_lines = 6
 
@@ -33,7 +33,7 @@ pub view HistoryView(student_id: Str) {
 }
 
 fn describe(line: Line) -> Text {
-  step = run_name(line.step_number - 1, line.run)
+  step = run_name(line.step, line.run)
   match line.action {
     :logged(figures) => match figures.recovered {
       some(recovered) => "logged {mg(recovered)} from {mg(figures.used)} in {step}."
@@ -46,7 +46,6 @@ fn describe(line: Line) -> Text {
     :withdrew => "withdrew the request for {step}."
     :granted(top_up) => "granted {mg(top_up.amount)} for {step}, at {marks(top_up.cost)}."
     :declined(reason) => "declined the request for {step}: “{reason}”"
-    :took_back(top_up) =>
-      "took back {mg(top_up.amount)}{purpose_of(top_up)}, and refunded {marks(top_up.cost)}."
+    :took_back(top_up) => "took back {describe_top_up(top_up)}, and refunded {marks(top_up.cost)}."
   }
 }

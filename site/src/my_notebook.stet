@@ -37,6 +37,7 @@ view NextTask(student_id: Str, report: Report, cancellable: Entry?) {
 view WayOn(student_id: Str, report: Report, at: Int) {
   step = report.steps.get(at) else return
   forgoes_run = report.rerun == at - 1
+  step_before = step.link.number - 1  // as people number it
 
   if step.shortfall > 0 {
     <TopUpForm student_id={student_id} step={step} forgoes_run={forgoes_run}/>
@@ -45,10 +46,10 @@ view WayOn(student_id: Str, report: Report, at: Int) {
       if step.current_run > 0 {
         "This locks run {step.current_run}'s weighing for good."
       } else if forgoes_run {
-        "This locks step {at}'s weighing for good. That step can then be run again only if this run is cancelled."
-        if report.unused_top_up?.step == at - 1 { " Step {at}'s top-up stays paid for." }
+        "This locks step {step_before}'s weighing for good. That step can then be run again only if this run is cancelled."
+        if report.unused_top_up?.step == at - 1 { " Step {step_before}'s top-up stays paid for." }
       } else {
-        "This locks step {at}'s weighing for good."
+        "This locks step {step_before}'s weighing for good."
       }
     </StartForm>
   }

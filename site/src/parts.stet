@@ -1,7 +1,8 @@
 // Small things that several screens draw.
 import avatar { Avatar }
 import extra/data_table { Query }
-import ../../share/plan { for_later_run }
+import ../../share/amounts { mg }
+import ../../share/run_names { with_top_up_purpose }
 import ../../src/notebook { TopUp }
 import ../../src/report { Stage }
 
@@ -21,7 +22,10 @@ pub fn on_one_page(query: Query, row_count: Int) -> Query {
   query.with_page_size(max(1, row_count))
 }
 
-pub fn purpose_of(top_up: TopUp) -> Text { for_later_run(top_up.step, top_up.run) }
+// As in "500 mg", or "500 mg for step 1, run 2".
+pub fn describe_top_up(top_up: TopUp) -> Text {
+  with_top_up_purpose(mg(top_up.amount), top_up.step, top_up.run)
+}
 
 pub table tone_of(stage: Stage) -> Literal {
   :short or :sent_back                => "danger"

@@ -3,7 +3,7 @@ import calls { Seen }
 import icons { Icon }
 import widgets/dialog
 import ../../share/amounts { mg }
-import ../../share/plan { run_name }
+import ../../share/run_names { run_name }
 import ../../src/entries { Entry }
 import ../../src/review
 import ./forms { ReasonDialog }

@@ -3,7 +3,7 @@ import fields
 import icons { Icon }
 import extra/data_table { Query }
 import ../../share/amounts { Marks, mg }
-import ../../share/plan { run_suffix }
+import ../../share/run_names { with_run_number }
 import ../../src/notebook { Lock, Weighing }
 import ../../src/report { StepReport }
 import ./parts { WithNote, on_one_page }
@@ -32,18 +32,15 @@ data Row {
 Row is fields.Fields
 
 fn rows_for(steps: [StepReport], locks: [List<Lock?>]) -> List<Row> {
-  var rows = List<Row>()
-  for at, step in steps {
-    for run in 0..step.runs.size { rows.push(row_for(step, run, locks[at][run])) }
-  }
-
-  rows
+  steps.flat_map(step => {
+    List.filled_by(step.runs.size, run => row_for(step, run, locks[step.link.position][run]))
+  })
 }
 
 fn row_for(step: StepReport, run: Size, lock: Lock?) -> Row {
   work = step.runs[run]
   Row {
-    step: step.link.label() + run_suffix(run),
+    step: with_run_number(step.link.label(), run),
     note: work.weighing.figures.note,
     granted: work.granted,
     cost: work.cost,

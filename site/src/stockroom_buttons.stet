@@ -3,18 +3,20 @@ import calls { Seen }
 import icons { Icon }
 import widgets/dialog
 import ../../share/amounts { marks, mg }
-import ../../share/plan { run_name }
+import ../../share/run_names { run_name, with_top_up_purpose }
 import ../../src/stockroom { Slip }
 import ./forms { ReasonDialog }
-import ./parts { purpose_of }
+import ./parts { describe_top_up }
 
 pub view RequestButtons(name: Str, slip: Slip) {
   live decision = calls.deciding_on(slip)
   var declining: Slip? = none  // as it was when the dialog opened
 
   fn grant() {
-    question: Text = "Grant {mg(slip.top_up.amount)} to {name}{purpose_of(slip.top_up)}?"
-    detail: Text = "It costs them {marks(slip.top_up.cost)}."
+    top_up = slip.top_up
+    offer = with_top_up_purpose("{mg(top_up.amount)} to {name}", top_up.step, top_up.run)
+    question: Text = "Grant {offer}?"
+    detail: Text = "It costs them {marks(top_up.cost)}."
     if await dialog.confirm(question, detail: detail, accept: "Grant top-up") {
       await Server.stockroom.grant(@decision.seen)
     }
@@ -53,8 +55,7 @@ pub view TakeBackButton(slip: Slip) {
 
   fn take_back() {
     top_up = slip.top_up
-    question: Text =
-      "Take back {mg(top_up.amount)}{purpose_of(top_up)}, and refund {marks(top_up.cost)}?"
+    question: Text = "Take back {describe_top_up(top_up)}, and refund {marks(top_up.cost)}?"
     if await dialog.confirm(question, accept: "Take it back") {
       await Server.stockroom.take_back(@decision.seen)
     }

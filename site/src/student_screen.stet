@@ -1,12 +1,12 @@
 // A student's notebook as staff see it.
 import ../../share/amounts { marks, mg }
-import ../../share/plan { run_suffix }
+import ../../share/run_names { with_run_number }
 import ../../src/account
 import ../../src/notebooks { Opened }
 import ../../src/stockroom { Slip }
 import ./layout { Shell }
 import ./notebook_view { NotebookView }
-import ./parts { purpose_of }
+import ./parts { describe_top_up }
 import ./review_buttons { ReviewButtons }
 import ./stockroom_buttons { RequestButtons, TakeBackButton }
 
@@ -34,7 +34,7 @@ view LatestWeighing(opened: Opened) {
 
   if weighing.review is not :sent_back(_) and not is_held {
     <div class="card stack">
-      <h3>"Step {step.link.number}'s weighing{run_suffix(run)}"</h3>
+      <h3>{with_run_number("Step {step.link.number}'s weighing", run)}</h3>
       <dl class="figures">
         <div><dt>"Used"</dt><dd>{mg(weighing.figures.used)}</dd></div>
         <div><dt>"Recovered"</dt><dd>{weighing.figures.recovered.map(mg) else "Not yet"}</dd></div>
@@ -59,14 +59,14 @@ view LatestTopUp(opened: Opened) {
   if opened.report.request is some(top_up) {
     <div class="card stack">
       <h3>"Top-up request"</h3>
-      <p>"{mg(top_up.amount)}{purpose_of(top_up)}, at {marks(top_up.cost)}."</p>
+      <p>"{describe_top_up(top_up)}, at {marks(top_up.cost)}."</p>
       if not top_up.note.is_blank() { <p class="note">"“{top_up.note}”"</p> }
       <RequestButtons name={opened.name} slip={Slip { student_id, top_up }}/>
     </div>
   } else if opened.report.unused_top_up is some(top_up) {
     <div class="card stack">
       <h3>"Unused top-up"</h3>
-      <p>"{mg(top_up.amount)}{purpose_of(top_up)}, at {marks(top_up.cost)}."</p>
+      <p>"{describe_top_up(top_up)}, at {marks(top_up.cost)}."</p>
       if opened.locks.any(runs => runs.any(lock => lock is none)) {
         <p class="muted">"The weighing before it can't be sent back while it's out."</p>
       }

@@ -2,18 +2,18 @@
 import calls
 import editing { Draft }
 import ../../share/amounts { cost_of, marks, mg }
-import ../../share/plan { run_name }
+import ../../share/run_names { run_name }
 import ../../src/bench { Wanted }
 import ../../src/history
 import ../../src/notebook { TopUp }
 import ../../src/report { StepReport }
 import ./forms { Field, MassField }
-import ./parts { purpose_of }
+import ./parts { describe_top_up }
 
 // `forgoes_run` says that the student could run the step before again instead.
 pub view TopUpForm(student_id: Str, step: StepReport, forgoes_run: Bool) {
   live link = step.link
-  live purpose = run_name(step.link.number - 1, step.current_run)
+  live purpose = run_name(step.link.position, step.current_run)
   live title: Text = if forgoes_run or step.current_run > 0 {
     "Ask the stockroom for {@purpose}"
   } else {
@@ -33,7 +33,7 @@ pub view TopUpForm(student_id: Str, step: StepReport, forgoes_run: Bool) {
   >
     <h3>{@title}</h3>
     if @lines?.last() is some(line)
-        and line.step_number == @link.number
+        and line.step == @link.position
         and line.action is :declined(reason) {
       <p class="alert warning">"Your last request was declined: “{reason}”"</p>
     }
@@ -68,7 +68,7 @@ pub view WaitingRequest(request: TopUp) {
 
   <div class="card stack">
     <h3>"Your request is with the stockroom"</h3>
-    <p>"You asked for {mg(request.amount)}{purpose_of(request)}, at {marks(request.cost)}."</p>
+    <p>"You asked for {describe_top_up(request)}, at {marks(request.cost)}."</p>
     <p class="muted">"It costs nothing unless it's granted. The answer will show here."</p>
     if request.run > 0 {
       <p class="muted">"You can't start anything while it waits."</p>

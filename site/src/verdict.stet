@@ -1,7 +1,7 @@
 // The answer to "Is there enough for next week?"
 import locale
 import ../../share/amounts { cost_of, marks, mg, percent }
-import ../../share/plan { run_suffix }
+import ../../share/run_names { with_run_number }
 import ../../src/report { Report, StepReport, Work }
 import ./parts { tone_of }
 
@@ -9,8 +9,8 @@ pub view Verdict(report: Report) {
   <div class="card stack verdict tone-{tone_of(report.stage)}">
     if report.steps.get(report.current) is some(step) {
       <p class="eyebrow">
-        "Step {step.link.number} of {report.steps.size} · {step.link.details.title}"
-        {run_suffix(step.current_run)}
+        "Step {step.link.number} of {report.steps.size} · "
+        {with_run_number(step.link.details.title, step.current_run)}
         if step.link.details.day is some(day) { " · {locale.date(day)}" }
       </p>
       if step.runs.last() is some(work) {
@@ -40,7 +40,7 @@ view NotStarted(step: StepReport) {
     product={step.carried}
     granted={step.granted}
     minimum={@details.targets.minimum}
-    source={if step.link.number == 1 { "Issued" } else { "Confirmed product" }}
+    source={if step.link.position == 0 { "Issued" } else { "Confirmed product" }}
   />
   if @shortfall > 0 { <p><SmallestTopUp step={step}/></p> }
 }

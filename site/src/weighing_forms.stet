@@ -4,7 +4,7 @@ import editing { Draft }
 import widgets/dialog
 import widgets/toasts
 import ../../share/amounts { mg, percent }
-import ../../share/plan { run_name }
+import ../../share/run_names { run_name }
 import ../../src/bench
 import ../../src/notebook { Figures, Weighing }
 import ../../src/report { StepReport }
@@ -14,7 +14,7 @@ import ./verdict { forecast }
 
 // `children` says what starting rules out.
 pub view StartForm(step: StepReport, next: read StepReport?, children: view()) {
-  live title: Text = "Log {run_name(step.link.number - 1, step.current_run)}"
+  live title: Text = "Log {run_name(step.link.position, step.current_run)}"
   var draft = Draft<Figures>.blank()
 
   <form
@@ -32,7 +32,7 @@ pub view StartForm(step: StepReport, next: read StepReport?, children: view()) {
   >
     <h3>{@title}</h3>
     <FigureFields figures={edit @draft} step={step} next={next}/>
-    if step.link.number > 1 or step.current_run > 0 { <small class="muted">children()</small> }
+    if step.link.position > 0 or step.current_run > 0 { <small class="muted">children()</small> }
     <button class="primary">
       if step.current_run == 0 { "Log weighing" } else { "Log run {step.current_run + 1}" }
     </button>
