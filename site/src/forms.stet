@@ -1,6 +1,5 @@
 // The pieces that forms are made of.
 import widgets/dialog
-import ../../src/notebook { Reason }
 
 // An input and its label. If what's typed is refused, Stet puts the reason after the label, inside
 // the div.
@@ -32,27 +31,4 @@ pub view FormButtons(accept: Str, on.cancel) {
     <button type="button" on.click={on.cancel()}>"Cancel"</button>
     <button class="primary">{accept}</button>
   </footer>
-}
-
-// Asks staff why they're saying no. `detail` says to what, since that can change behind the dialog.
-pub view ReasonDialog(title: Str, detail: Str, accept: Str, on.give: Reason, on.close) {
-  fn give(reason: Reason) {
-    await on.give(reason)
-    on.close()
-  }
-
-  <FormDialog title={title} on.close={on.close()}>
-    <p>{detail}</p>
-    <form on.submit={await give(form)}>
-      <Field
-        label="Reason"
-        name="reason"
-        placeholder="The student will see this."
-        required
-        autofocus
-        autocomplete="off"
-      />
-      <FormButtons accept={accept} on.cancel={on.close()}/>
-    </form>
-  </FormDialog>
 }

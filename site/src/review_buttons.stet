@@ -1,16 +1,17 @@
 // The buttons with which staff confirm a weighing or send it back.
-import calls { Seen }
+import calls
 import icons { Icon }
 import widgets/dialog
 import ../../share/amounts { mg }
 import ../../share/run_names { run_name }
 import ../../src/entries { Entry }
 import ../../src/review
-import ./forms { ReasonDialog }
+import ./reason_dialog { ReasonDialog, keeping_to_run }
 
 pub view ReviewButtons(name: Str, entry: Entry, is_locked: Bool = false) {
   live decision = calls.deciding_on(entry)
-  var sending_back: Entry? = none  // as it was when the dialog opened
+  live sending_back =
+    keeping_to_run(entry, @decision.seen, it => is_same_run(it, entry) and not is_locked)
 
   // Rows move up as other assistants work, so this asks in case the press landed on the wrong one.
   fn confirm(recovered: Int) {
@@ -30,34 +31,25 @@ pub view ReviewButtons(name: Str, entry: Entry, is_locked: Bool = false) {
       </button>
     }
     if entry.weighing.review is not :sent_back(_) and not is_locked {
-      <button class="small" aria-label="Send back to {name}" on.click={@sending_back = entry}>
+      <button class="small" aria-label="Send back to {name}" on.click={@sending_back.open()}>
         "Send back"
       </button>
     }
   </div>
-  if @sending_back is some(opened) {
-    // The row may move on to another run, which the reason isn't meant for. The dialog then keeps
-    // to its own, and the server says why that can't be sent back, as it does for a locked one.
-    is_too_late = is_locked or run_of(entry) != run_of(opened)
+  if @sending_back.subject is some(subject) {
     <ReasonDialog
       title="Send {name}'s weighing back"
-      detail={describe(if is_too_late { opened } else { entry })}
+      detail={describe(subject)}
       accept="Send it back"
-      on.close={@sending_back = none}
-      on.give={
-        // allow(unchecked-edit): `opened` is just what the dialog shows, and no refresh changes it.
-        await Server.review.send_back(
-          if is_too_late { Seen.of(opened) } else { @decision.seen },
-          value,
-        )
-      }
+      on.close={@sending_back.close()}
+      on.give={await Server.review.send_back(@sending_back.seen, value)}
     />
   }
 }
 
 // A run that's started after a cancel can have the cancelled one's place.
-fn run_of(entry: Entry) -> (Size, Size, Size) {
-  (entry.step, entry.run, entry.weighing.cancels_before)
+fn is_same_run(a: Entry, b: Entry) -> Bool {
+  a.step == b.step and a.run == b.run and a.weighing.cancels_before == b.weighing.cancels_before
 }
 
 fn describe(entry: Entry) -> Text {

@@ -1,16 +1,16 @@
 // The buttons with which staff answer a request, or undo a grant.
-import calls { Seen }
+import calls
 import icons { Icon }
 import widgets/dialog
 import ../../share/amounts { marks, mg }
 import ../../share/run_names { run_name, with_top_up_purpose }
 import ../../src/stockroom { Slip }
-import ./forms { ReasonDialog }
 import ./parts { describe_top_up }
+import ./reason_dialog { ReasonDialog, keeping_to_run }
 
 pub view RequestButtons(name: Str, slip: Slip) {
   live decision = calls.deciding_on(slip)
-  var declining: Slip? = none  // as it was when the dialog opened
+  live declining = keeping_to_run(slip, @decision.seen, it => is_for_same_run(it, slip))
 
   fn grant() {
     top_up = slip.top_up
@@ -26,28 +26,23 @@ pub view RequestButtons(name: Str, slip: Slip) {
     <button class="primary small" aria-label="Grant {name}" on.click={await grant()}>
       <Icon name={icons.check}/>"Grant"
     </button>
-    <button class="small" aria-label="Decline {name}" on.click={@declining = slip}>
+    <button class="small" aria-label="Decline {name}" on.click={@declining.open()}>
       "Decline"
     </button>
   </div>
-  if @declining is some(opened) {
-    // The reason isn't meant for a newer request for another run. The server refuses the older one.
-    is_too_late = (slip.top_up.step, slip.top_up.run) != (opened.top_up.step, opened.top_up.run)
-    top_up = if is_too_late { opened.top_up } else { slip.top_up }
+  if @declining.subject?.top_up is some(top_up) {
     <ReasonDialog
       title="Decline {name}'s request"
       detail="It's for {mg(top_up.amount)}, in {run_name(top_up.step, top_up.run)}."
       accept="Decline request"
-      on.close={@declining = none}
-      on.give={
-        // allow(unchecked-edit): `opened` is just what the dialog shows, and no refresh changes it.
-        await Server.stockroom.decline(
-          if is_too_late { Seen.of(opened) } else { @decision.seen },
-          value,
-        )
-      }
+      on.close={@declining.close()}
+      on.give={await Server.stockroom.decline(@declining.seen, value)}
     />
   }
+}
+
+fn is_for_same_run(a: Slip, b: Slip) -> Bool {
+  a.top_up.step == b.top_up.step and a.top_up.run == b.top_up.run
 }
 
 pub view TakeBackButton(slip: Slip) {
