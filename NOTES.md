@@ -35,14 +35,12 @@
 - Raising it reaches everyone whose first run isn't confirmed. Lowering it never leaves a student less than they had when their notebook last changed, even by a cancel. So someone whose notebook hasn't changed meanwhile can be shown 3,000 mg and then 2,000 mg again.
 
 ### Weighings
-- Steps are done in order, and one can't be started until the one before it is confirmed.
 - A student may log what they used first, and what they recovered later. The first of those starts the run. Only a weighing with both figures can be confirmed.
 - A weighing is corrected, and is only removed by cancelling its run. Staff can send one back with a reason, even a confirmed one, until it's locked. They first have to answer any request, and take back any top-up for the next step or the next run.
 - Once a notebook has had 200 changes of any kind within 24 hours, its student has to wait to make another. Staff never do.
 
 ### A run's minimum and best yield
-- A run uses at least its minimum, and at most its step's supply less what that step's earlier runs used.
-- The best possible yield is the most that the step's minimum can give. It scales with what's used, rounded down to a milligram, so someone who starts with twice the minimum may recover twice as much. Recovering more is refused, and recovering nothing is allowed.
+- The best possible yield is the most that the step's minimum can give. It scales with what's used, rounded down to a milligram, so someone who starts with twice the minimum may recover twice as much. Recovering nothing is allowed.
 - Each run starts under the course's minimum and best yield as they are then, and keeps them if the instructor changes them later. A student who is finishing or correcting it gets the lower of its minimum and the course's, and the higher of the two best yields, however often they save.
 - A lowered minimum becomes the run's own only if it's saved along with a higher best yield for each milligram. Otherwise the student may just keep to what they used.
 
@@ -89,4 +87,4 @@
 - A student is enrolled at once when staff invite them, enable their account or give them that role.
 - A student whose account is disabled, or who is made staff, leaves the class list, the queue and the spreadsheet. Their notebook is kept, and staff can open it from People.
 - Staff can correct a name, and students can't change their own. Two students may have the same name, and the queue and the class list then can't tell them apart. Staff see the address when they enroll someone.
-- The sample class loads only into a course with no steps, replaces its settings, and shows a second run. Its students have no accounts, are in the spreadsheet, and are the only ones whose work can be removed. Removing them leaves the steps.
+- The sample class loads only into a course with no steps, and shows a second run. Its students have no accounts, are in the spreadsheet, and are the only ones whose work can be removed. Removing them leaves the steps.
